@@ -1,0 +1,363 @@
+"""The Python side of syntax.stet. It rewrites Python's many constructs as a few, and runs none of them."""
+import ast
+import warnings
+from collections import Counter
+
+from stet import (
+    Action, Argument, Arm, Expression, ForLoop, Form, Function, Literal, Module, NotPython, Parameter, Statement,
+)
+
+FUNCTIONS = (ast.FunctionDef, ast.AsyncFunctionDef, ast.Lambda)
+COMPREHENSIONS = (ast.ListComp, ast.SetComp, ast.DictComp, ast.GeneratorExp)
+MUTATORS = {
+    "add", "append", "clear", "difference_update", "discard", "extend", "insert", "intersection_update", "pop",
+    "popitem", "remove", "setdefault", "symmetric_difference_update", "update",
+}
+
+
+def parse(source):
+    try:
+        with warnings.catch_warnings(action="ignore"):
+            tree = ast.parse(source)
+        constants, variables = find_constants(tree)
+        imports = [(node.asname or node.name).split(".")[0] for node in ast.walk(tree) if isinstance(node, ast.alias)]
+        return Module(list(find_functions(tree, "", False, {})), constants, variables, imports)
+    except SyntaxError as error:
+        raise NotPython(error.lineno or None, as_utf8(error.msg)) from None
+    except ValueError as error:
+        raise NotPython(None, as_utf8(str(error))) from None
+    except (RecursionError, MemoryError):
+        raise NotPython(None, "it's nested too deeply for Python to read") from None
+
+
+def as_utf8(text):
+    return text.encode(errors="backslashreplace").decode()
+
+
+def function_name(node):
+    return f"lambda_{node.lineno}_{node.col_offset}" if isinstance(node, ast.Lambda) else node.name
+
+
+def find_functions(parent, owner, is_in_class, ancestors):
+    for node in ast.iter_child_nodes(parent):
+        if isinstance(node, ast.ClassDef):
+            bases = [ancestors[name] for name in map(ast.unparse, node.bases) if name in ancestors]
+            ancestors[node.name] = bases[0] if bases else node.name
+            yield from find_functions(node, ancestors[node.name], True, ancestors)
+        elif isinstance(node, ast.Lambda):
+            yield Translator(node).function(node, owner, False)
+            yield from find_functions(node, owner, False, ancestors)
+        elif isinstance(node, FUNCTIONS):
+            yield Translator(node).function(node, owner, is_in_class)
+            yield from find_functions(node, owner if is_in_class else node.name, False, ancestors)
+        else:
+            yield from find_functions(node, owner, is_in_class, ancestors)
+
+
+def spelling(node):
+    """Returns a name as it is, and an attribute with its dot but not its object."""
+    return node.id if isinstance(node, ast.Name) else "." + node.attr if isinstance(node, ast.Attribute) else None
+
+
+def changed_names(tree):
+    """Returns the names whose values may change other than by a plain assignment in their own scope."""
+    names = set()
+    for node in ast.walk(tree):
+        match node:
+            case ast.Global() | ast.Nonlocal():
+                names.update(node.names)
+            case ast.Attribute(ctx=ast.Store() | ast.Del()):
+                names.add(spelling(node))
+            case ast.Subscript(ctx=ast.Store() | ast.Del()):
+                names.add(spelling(node.value))
+            case ast.Call(func=ast.Attribute(value=receiver, attr=method)) if method in MUTATORS:
+                names.add(spelling(receiver))
+    return names - {None}
+
+
+def assignments(parent, prefix):
+    """Yields each name that's assigned outside any function, with its value if that's written beside it."""
+    for node in ast.iter_child_nodes(parent):
+        match node:
+            case ast.Assign(targets=[ast.Name(id=name)]) | ast.AnnAssign(target=ast.Name(id=name)):
+                yield prefix + name, node.value
+            case ast.Name(ctx=ast.Store()):
+                yield prefix + node.id, None
+            case ast.ClassDef():
+                # An enum's members are known by their names, whatever their values are.
+                if not any(ast.unparse(base).endswith("Enum") for base in node.bases):
+                    yield from assignments(node, ".")
+            case _ if not isinstance(node, FUNCTIONS + COMPREHENSIONS):
+                yield from assignments(node, prefix)
+
+
+def find_constants(tree):
+    assigned = list(assignments(tree, ""))
+    counts = Counter(name for name, _ in assigned)
+    variables = changed_names(tree) | {name for name, count in counts.items() if count > 1}
+    constants = {name: Translator(value).expression(value) for name, value in assigned if value and name not in variables}
+    return constants, sorted(variables)
+
+
+def literal(value):
+    match value:
+        case None:
+            return Literal.null
+        case bool():
+            return Literal.boolean(value)
+        case int() if abs(value) < 2**63:
+            return Literal.number(value)
+        case str():
+            return Literal.string(as_utf8(value))
+    return None
+
+
+def has_call(tree):
+    return any(isinstance(node, ast.Call) for node in ast.walk(tree))
+
+
+def unknown(line, source, statements=()):
+    return Expression(line, source, Form.other(list(statements)))
+
+
+def combined(kind, tests):
+    return tests[0] if len(tests) == 1 else Expression(tests[0].line, "", kind(tests))
+
+
+def item_at(whole, index):
+    position = Expression(whole.line, str(index), Form.literal(Literal.number(index)))
+    return Expression(whole.line, f"{whole.source}[{index}]", Form.item(whole, position))
+
+
+def stash(value):
+    """Returns a statement that evaluates `value` once, and an expression that stands for it afterwards."""
+    name = f"({value.source})"
+    return Statement(value.line, Action.set_local(name, value)), value._replace(form=Form.variable(name))
+
+
+class Translator:
+    """Translates one function, or one constant's value."""
+
+    def __init__(self, scope):
+        self.shared = changed_names(scope)
+        self.is_in_function = isinstance(scope, FUNCTIONS)
+
+    def function(self, node, owner, is_method):
+        signature = node.args
+        positional = signature.posonlyargs + signature.args
+        fallbacks = [None] * (len(positional) - len(signature.defaults)) + signature.defaults
+        parameters = [self.parameter(*pair) for pair in zip(positional, fallbacks)]
+        if is_method and "staticmethod" not in map(ast.unparse, node.decorator_list):
+            del parameters[:1]
+        if signature.vararg:
+            parameters.append(Parameter(signature.vararg.arg, None, True))
+        parameters += [self.parameter(*pair) for pair in zip(signature.kwonlyargs, signature.kw_defaults)]
+
+        line = node.lineno
+        changed = [name for name, _, _ in parameters if name in self.shared]
+        body = [Statement(line, Action.set_local(name, unknown(line, name))) for name in changed]
+        if isinstance(node, ast.Lambda):
+            body.append(Statement(line, Action.give(self.expression(node.body))))
+        else:
+            body += self.block(node.body)
+        return Function(function_name(node), line, owner, is_method, parameters, body)
+
+    def parameter(self, node, fallback):
+        return Parameter(node.arg, fallback and self.expression(fallback), False)
+
+    def block(self, nodes):
+        return [statement for node in nodes for statement in self.statements(node)]
+
+    def statements(self, node):
+        def just(action):
+            return [Statement(node.lineno, action)]
+
+        match node:
+            case ast.Expr(value=ast.Call(func=callee)) if ast.unparse(callee) in ("sys.exit", "exit"):
+                return just(Action.reject)
+            case ast.Assign(targets=[target]):
+                return self.assign(target, self.expression(node.value))
+            case ast.Assign():
+                setup, value = stash(self.expression(node.value))
+                return [setup] + [each for target in node.targets for each in self.assign(target, value)]
+            case ast.AnnAssign():
+                return self.assign(node.target, self.expression(node.value)) if node.value else []
+            case ast.AugAssign():
+                value = ast.copy_location(ast.BinOp(node.target, node.op, node.value), node)
+                return self.assign(node.target, self.expression(value))
+            case ast.If():
+                arms, rest = [], [node]
+                while len(rest) == 1 and isinstance(rest[0], ast.If):
+                    arms.append(Arm(self.expression(rest[0].test), self.block(rest[0].body)))
+                    rest = rest[0].orelse
+                return just(Action.decide(arms, self.block(rest)))
+            case ast.Assert():
+                return just(Action.decide([Arm(self.expression(node.test), [])], just(Action.reject)))
+            case ast.Match():
+                setup, subject = stash(self.expression(node.subject))
+                return [setup] + just(Action.decide([self.case(subject, case) for case in node.cases], []))
+            case ast.While():
+                return just(Action.while_loop(self.expression(node.test), self.block(node.body), self.block(node.orelse)))
+            case ast.For() | ast.AsyncFor():
+                return [self.for_loop(node, self.block(node.body), self.block(node.orelse))]
+            case ast.Try() | ast.TryStar():
+                handlers = [self.handler(handler) for handler in node.handlers]
+                return just(Action.attempt(self.block(node.body + node.orelse), handlers, self.block(node.finalbody)))
+            case ast.With() | ast.AsyncWith():
+                return [each for item in node.items for each in self.enter(item)] + self.block(node.body)
+            case ast.Return():
+                nothing = Expression(node.lineno, "None", Form.literal(Literal.null))
+                return just(Action.give(self.expression(node.value) if node.value else nothing))
+            case ast.Raise():
+                return just(Action.reject)
+            case ast.Break():
+                return just(Action.leave_loop)
+            case ast.Continue():
+                return just(Action.next_turn)
+            case ast.FunctionDef() | ast.AsyncFunctionDef() | ast.ClassDef():
+                return []
+            case ast.Delete():
+                return [each for target in node.targets for each in self.assign(target, unknown(node.lineno, "del"))]
+        return self.parts(node)
+
+    def parts(self, node):
+        return [self.evaluate(part) for part in ast.iter_child_nodes(node) if isinstance(part, ast.expr)]
+
+    def evaluate(self, node):
+        return Statement(node.lineno, Action.evaluate(self.expression(node)))
+
+    def assign(self, target, value):
+        line = target.lineno
+        match target:
+            case ast.Name(id=name) if name not in self.shared:
+                return [Statement(line, Action.set_local(name, value))]
+            case ast.Tuple() | ast.List():
+                setup, whole = stash(value)
+                return [setup] + [each for i, part in enumerate(target.elts) for each in self.assign(part, item_at(whole, i))]
+            case ast.Starred():
+                return self.assign(target.value, unknown(line, value.source))
+            case ast.Subscript():
+                parts = [Statement(line, Action.evaluate(value)), self.evaluate(target.slice)]
+                return self.assign(target.value, unknown(line, value.source, parts))
+        store = Statement(line, Action.set_shared(ast.unparse(target), value))
+        return [store] + (self.parts(target) if has_call(target) else [])
+
+    def enter(self, item):
+        bound = self.assign(item.optional_vars, unknown(item.context_expr.lineno, "with")) if item.optional_vars else []
+        return [self.evaluate(item.context_expr)] + bound
+
+    def handler(self, node):
+        caught = f"except {ast.unparse(node.type)}" if node.type else "except"
+        return Arm(unknown(node.lineno, caught), self.block(node.body))
+
+    def for_loop(self, node, body, otherwise):
+        line, name = node.target.lineno, f"({ast.unparse(node.target)})"
+        setup = self.assign(node.target, Expression(line, ast.unparse(node.target), Form.variable(name)))
+        return Statement(line, Action.for_loop(ForLoop(name, self.expression(node.iter), setup + body, otherwise)))
+
+    def case(self, subject, node):
+        guard = [self.expression(node.guard)] if node.guard else []
+        return Arm(combined(Form.all_of, [self.pattern(subject, node.pattern)] + guard), self.block(node.body))
+
+    def pattern(self, subject, node):
+        """Returns the test that a `case` makes."""
+        line, source = node.lineno, f"{subject.source} matches {ast.unparse(node)}"
+        always = Expression(line, "True", Form.literal(Literal.boolean(True)))
+
+        def all_match(pairs):
+            tests = [self.pattern(part, pattern) for part, pattern in pairs]
+            return combined(Form.all_of, tests) if tests else always
+
+        match node:
+            case ast.MatchValue():
+                return Expression(line, source, Form.equal(subject, self.expression(node.value)))
+            case ast.MatchSingleton():
+                return Expression(line, source, Form.equal(subject, always._replace(form=Form.literal(literal(node.value)))))
+            case ast.MatchOr():
+                return combined(Form.any_of, [self.pattern(subject, each) for each in node.patterns])
+            case ast.MatchAs():
+                test = self.pattern(subject, node.pattern) if node.pattern else always
+                if not node.name:
+                    return test
+                return Expression(line, source, Form.after([Statement(line, Action.set_local(node.name, subject))], test))
+            case ast.MatchSequence() if not any(isinstance(each, ast.MatchStar) for each in node.patterns):
+                return all_match((item_at(subject, i), each) for i, each in enumerate(node.patterns))
+            case ast.MatchClass() if node.patterns or node.kwd_patterns:
+                fields = [Expression(line, f"{subject.source}.{name}", Form.attribute(subject, name)) for name in node.kwd_attrs]
+                return all_match([*((item_at(subject, i), each) for i, each in enumerate(node.patterns)), *zip(fields, node.kwd_patterns)])
+            case ast.MatchClass():
+                callee = Expression(line, "isinstance", Form.variable("isinstance"))
+                arguments = [Argument(None, False, each) for each in (subject, self.expression(node.cls))]
+                return Expression(line, source, Form.call(callee, arguments))
+        return unknown(line, source)
+
+    def expression(self, node):
+        return Expression(node.lineno, ast.unparse(node), self.form(node))
+
+    def expressions(self, nodes):
+        return [self.expression(node) for node in nodes]
+
+    def form(self, node):
+        match node:
+            case ast.Constant() if (value := literal(node.value)) is not None:
+                return Form.literal(value)
+            case ast.UnaryOp(op=ast.USub(), operand=ast.Constant(value=int(number))) if number < 2**63:
+                return Form.literal(Literal.number(-number))
+            case ast.Name():
+                return Form.variable(node.id)
+            case ast.Lambda():
+                return Form.variable(function_name(node))
+            case ast.Attribute():
+                return Form.attribute(self.expression(node.value), node.attr)
+            case ast.Subscript():
+                return Form.item(self.expression(node.value), self.expression(node.slice))
+            case ast.Await():
+                return self.form(node.value)
+            case ast.Call():
+                return Form.call(self.expression(node.func), [self.argument(each) for each in node.args + node.keywords])
+            case ast.Compare(ops=[ast.Eq() | ast.Is() | ast.In() | ast.NotEq() | ast.IsNot() | ast.NotIn() as operator]):
+                return self.comparison(node, operator)
+            case ast.UnaryOp(op=ast.Not()):
+                return Form.negation(self.expression(node.operand))
+            case ast.BoolOp():
+                return (Form.all_of if isinstance(node.op, ast.And) else Form.any_of)(self.expressions(node.values))
+            case ast.IfExp():
+                return Form.conditional(*self.expressions([node.test, node.body, node.orelse]))
+            case ast.Tuple() | ast.List() | ast.Set():
+                return Form.collection(self.expressions(node.elts))
+            case ast.Dict() if all(node.keys) and not (self.is_in_function and has_call(node)):
+                return Form.collection(self.expressions(node.keys))
+            case ast.Dict():
+                return Form.other([self.evaluate(part) for pair in zip(node.keys, node.values) for part in pair if part])
+            case ast.BinOp(op=ast.Add() | ast.BitOr()):
+                return Form.joined(self.expression(node.left), self.expression(node.right))
+            case ast.NamedExpr():
+                return Form.after(self.assign(node.target, self.expression(node.value)), self.expression(node.target))
+            case _ if isinstance(node, COMPREHENSIONS):
+                return Form.other(self.comprehension(node))
+        return Form.other(self.parts(node))
+
+    def argument(self, node):
+        match node:
+            case ast.keyword():
+                return Argument(node.arg, node.arg is None, self.expression(node.value))
+            case ast.Starred():
+                return Argument(None, True, self.expression(node.value))
+        return Argument(None, False, self.expression(node))
+
+    def comparison(self, node, operator):
+        is_negated = isinstance(operator, (ast.NotEq, ast.IsNot, ast.NotIn))
+        kind = Form.member if isinstance(operator, (ast.In, ast.NotIn)) else Form.equal
+        form = kind(self.expression(node.left), self.expression(node.comparators[0]))
+        if not is_negated:
+            return form
+        opposite = {ast.NotEq: ast.Eq, ast.IsNot: ast.Is, ast.NotIn: ast.In}[type(operator)]()
+        return Form.negation(Expression(node.lineno, ast.unparse(ast.Compare(node.left, [opposite], node.comparators)), form))
+
+    def comprehension(self, node):
+        body = [self.evaluate(part) for part in ([node.key, node.value] if isinstance(node, ast.DictComp) else [node.elt])]
+        for generator in reversed(node.generators):
+            for test in reversed(generator.ifs):
+                body = [Statement(test.lineno, Action.decide([Arm(self.expression(test), body)], []))]
+            body = [self.for_loop(generator, body, [])]
+        return body

@@ -1,0 +1,153 @@
+// The parts of a Python file that matter to its grammar. syntax.py makes them with Python's ast.
+
+pub data Module {
+  functions: List<Function>,
+
+  // What's assigned once, at the top level or in a class, and never changed. A class's constant
+  // has a dot before its name, as it does where it's used.
+  constants: Map<Text, Expression>,
+
+  variables: List<Text>,  // The names, spelled in the same way, that are changed as the file runs.
+  imports: List<Text>,
+}
+
+pub data Function {
+  name: Text,
+  line: Int,
+  owner: Text,  // The function that it's in, or its class's first ancestor in the file.
+  is_method: Bool,
+  parameters: List<Parameter>,  // A method's `self` is left out.
+  body: List<Statement>,
+}
+
+pub data Parameter { name: Text, fallback: Expression?, is_variadic: Bool }
+pub data Statement { line: Int, action: Action }
+
+pub type Action =
+  | evaluate(Expression)
+  | set_local(name: Text, value: Expression)
+  | set_shared(target: Text, value: Expression)  // Other code can change it, as with `self.depth`.
+  | decide(arms: List<Arm>, otherwise: List<Statement>)
+  | while_loop(test: Expression, body: List<Statement>, otherwise: List<Statement>)
+  | for_loop(each: ForLoop)
+  | attempt(body: List<Statement>, handlers: List<Arm>, cleanup: List<Statement>)
+  | give(Expression)
+  | reject
+  | leave_loop
+  | next_turn
+
+pub data Arm { test: Expression, body: List<Statement> }
+
+pub data ForLoop {
+  variable: Text,
+  items: Expression,
+  body: List<Statement>,
+  otherwise: List<Statement>,
+}
+
+pub data Expression { line: Int, source: Text, form: Form }
+pub type Literal = string(Text) | number(Int) | boolean(Bool) | null
+
+pub type Form =
+  | literal(Literal)
+  | variable(Text)
+  | attribute(Expression, Text)
+  | item(Expression, Expression)
+  | call(callee: Expression, arguments: List<Argument>)
+  | equal(Expression, Expression)
+  | member(Expression, Expression)
+  | negation(Expression)
+  | all_of(List<Expression>)
+  | any_of(List<Expression>)
+  | conditional(test: Expression, yes: Expression, no: Expression)
+  | collection(List<Expression>)    // A dictionary counts as its keys.
+  | joined(Expression, Expression)  // `+` or `|`
+  | other(List<Statement>)          // An unknown value, which is worked out by these statements.
+  | after(List<Statement>, Expression)
+
+pub data Argument { keyword: Text?, is_spread: Bool, value: Expression }
+pub data NotPython { line: Int?, message: Text }
+
+pub port Python {
+  parse(source: [u8]) readonly -> Module fails NotPython
+}
+
+// Returns a name such as `self.tokens.peek`. An object that has no name is left out, so
+// `Parser(text).rule` gives `.rule`.
+pub fn Expression.dotted_name(self) -> Text? {
+  match @form {
+    :variable(name) => name
+    :attribute(object, name) => "{object.dotted_name() else ""}.{name}"
+    else => none
+  }
+}
+
+pub type Part = statement(read Statement) | expression(read Expression)
+
+// Calls `visit` on every statement and expression in `body`, however deep.
+pub fn walk(body: [Statement], visit: fn(Part)) {
+  for statement in body {
+    visit(:statement(statement))
+    match statement.action {
+      :evaluate(value) | :set_local(_, value) | :set_shared(_, value) | :give(value) => {
+        walk_expression(value, visit)
+      }
+      :decide(arms, rest) => walk_arms(arms, rest, visit)
+      :attempt(attempted, handlers, cleanup) => {
+        walk(attempted, visit)
+        walk_arms(handlers, cleanup, visit)
+      }
+      :while_loop(test, inner, otherwise)
+          | :for_loop(ForLoop { items: test, body: inner, otherwise, .. }) => {
+        walk_expression(test, visit)
+        walk(inner, visit)
+        walk(otherwise, visit)
+      }
+      :reject | :leave_loop | :next_turn => {}
+    }
+  }
+}
+
+fn walk_arms(arms: [Arm], rest: [Statement], visit: fn(Part)) {
+  for arm in arms {
+    walk_expression(arm.test, visit)
+    walk(arm.body, visit)
+  }
+
+  walk(rest, visit)
+}
+
+fn walk_expression(expression: Expression, visit: fn(Part)) {
+  visit(:expression(expression))
+  match expression.form {
+    :literal(_) | :variable(_) => {}
+    :attribute(inner, _) | :negation(inner) => walk_expression(inner, visit)
+    :item(left, right) | :equal(left, right) | :member(left, right) | :joined(left, right) => {
+      walk_expression(left, visit)
+      walk_expression(right, visit)
+    }
+    :call(callee, arguments) => {
+      walk_expression(callee, visit)
+      for argument in arguments { walk_expression(argument.value, visit) }
+    }
+    :all_of(parts) | :any_of(parts) | :collection(parts) => {
+      for part in parts { walk_expression(part, visit) }
+    }
+    :conditional(test, yes, no) => {
+      walk_expression(test, visit)
+      walk_expression(yes, visit)
+      walk_expression(no, visit)
+    }
+    :other(body) => walk(body, visit)
+    :after(body, value) => {
+      walk(body, visit)
+      walk_expression(value, visit)
+    }
+  }
+}
+
+pub fn Function.has_part(self, matches: fn(Part) -> Bool) -> Bool {
+  var is_found = false
+  walk(@body, part => if matches(part) { is_found = true })
+  is_found
+}

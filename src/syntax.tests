@@ -1,0 +1,70 @@
+fn names_in(function: Function) -> List<Text> {
+  var names = List<Text>()
+  walk(function.body, part => {
+    if part is :expression(Expression { form: :call(callee, _), .. }) {
+      names.push(callee.dotted_name() else "?")
+    }
+  })
+
+  names
+}
+
+test "methods, nested functions and lambdas are found, with their owners" {
+  module = Python.parse("""
+    class Base:
+        def rule(self, closer="]", *more): pass
+    class Parser(Base):
+        def rule(self): pass
+    def parse(tokens):
+        def item(): return lambda: 1
+    """)
+  expect module.functions.map(each => "{each.owner}.{each.name}")
+    == ["Base.rule", "Base.rule", ".parse", "parse.item", "item.lambda_6_23"]
+  expect module.functions[0].parameters.map(each => each.name) == ["closer", "more"]
+}
+
+test "a name is only a constant if nothing changes it" {
+  module = Python.parse("""
+    VOWELS = "aeiou"
+    STOPS = ["p"]
+    TWICE = 1
+    TWICE = 2
+    class Parser:
+        OPENERS = ("(", "[")
+        strict = False
+        def relax(self):
+            self.strict = True
+            STOPS.append("t")
+    """)
+  expect module.constants.keys() == ["VOWELS", ".OPENERS"]
+  expect module.variables == [".strict", "STOPS", "TWICE"]
+}
+
+test "an elif chain is one decision" {
+  module = Python.parse("def f():\n  if a: pass\n  elif b != c: pass\n  else: raise E")
+  expect module.functions[0].body is [Statement { action: :decide(arms, [_]), .. }]
+    and arms.map(arm => arm.test.source) == ["a", "b != c"]
+}
+
+test "no call is lost, wherever it's written" {
+  module = Python.parse("""
+    def f(self):
+        x, *y = a()
+        self.table[b()] = \{c(): d()}
+        with e() as g: yield f"\{h()}"
+        assert i() < (n := j())
+        try: [k() for _ in l() if m()]
+        except E: o().field = 1
+        finally: Parser(t).p()
+        match q():
+            case [1, z] if r(): return -s()
+    """)
+  expect names_in(module.functions[0]).sorted().join(" ")
+    == ".p Parser a b c d e h i j k l m o q r s"
+}
+
+test "what isn't Python is refused" {
+  expect Python.parse("x = 1\ndef f(:") fails NotPython { line: some(2), .. }
+  expect Python.parse([0xff, 0]) fails NotPython { .. }
+  expect Python.parse("x = 1{" + 1".repeat(5000)}") fails NotPython { .. }
+}
