@@ -21,7 +21,8 @@ def parse(source):
             tree = ast.parse(source)
         constants, variables = find_constants(tree)
         imports = [(node.asname or node.name).split(".")[0] for node in ast.walk(tree) if isinstance(node, ast.alias)]
-        return Module(list(find_functions(tree, "", False, {})), constants, variables, imports)
+        classes = [node.name for node in ast.walk(tree) if isinstance(node, ast.ClassDef)]
+        return Module(list(find_functions(tree, "", False, {})), constants, variables, imports, classes)
     except SyntaxError as error:
         raise NotPython(error.lineno or None, as_utf8(error.msg)) from None
     except ValueError as error:
@@ -147,7 +148,8 @@ class Translator:
         positional = signature.posonlyargs + signature.args
         fallbacks = [None] * (len(positional) - len(signature.defaults)) + signature.defaults
         parameters = [self.parameter(*pair) for pair in zip(positional, fallbacks)]
-        if is_method and "staticmethod" not in map(ast.unparse, node.decorator_list):
+        decorators = [ast.unparse(each) for each in node.decorator_list] if is_method else []
+        if is_method and "staticmethod" not in decorators:
             del parameters[:1]
         if signature.vararg:
             parameters.append(Parameter(signature.vararg.arg, None, True))
@@ -160,7 +162,7 @@ class Translator:
             body.append(Statement(line, Action.give(self.expression(node.body))))
         else:
             body += self.block(node.body)
-        return Function(function_name(node), line, owner, is_method, parameters, body)
+        return Function(function_name(node), line, owner, is_method, "property" in decorators, parameters, body)
 
     def parameter(self, node, fallback):
         return Parameter(node.arg, fallback and self.expression(fallback), False)

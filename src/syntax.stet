@@ -9,6 +9,7 @@ pub data Module {
 
   variables: List<Text>,  // The names, spelled in the same way, that are changed as the file runs.
   imports: List<Text>,
+  classes: List<Text>,
 }
 
 pub data Function {
@@ -16,6 +17,7 @@ pub data Function {
   line: Int,
   owner: Text,  // The function that it's in, or its class's first ancestor in the file.
   is_method: Bool,
+  is_property: Bool,
   parameters: List<Parameter>,  // A method's `self` is left out.
   body: List<Statement>,
 }
@@ -80,6 +82,37 @@ pub fn Expression.dotted_name(self) -> Text? {
     :attribute(object, name) => "{object.dotted_name() else ""}.{name}"
     else => none
   }
+}
+
+// Returns the end of a dotted name, as `Module.variables` spells it: `depth` or `.depth`.
+pub fn last_part(dotted: Str) -> Str { dotted[(dotted.find_last('.') else 0)..] }
+
+// Whether a name is written in capitals, as constants and kinds of token are.
+pub fn is_in_capitals(name: Str) -> Bool {
+  name.bytes.any(byte => byte is 'A'..='Z')
+    and name.bytes.all(byte => byte is 'A'..='Z' | '0'..='9' | '_')
+}
+
+// Returns the position of the parameter that each argument is for, where that can be told.
+pub fn Function.slots(self, arguments: [Argument]) -> List<Int?> {
+  variadic = @parameters.find_where(parameter => parameter.is_variadic)
+  var slots = List<Int?>(), is_after_spread = false
+  for at, argument in arguments {
+    is_after_spread = is_after_spread or argument.is_spread
+    slots.push(
+      if argument.keyword is some(keyword) {
+        @parameters.find_where(parameter => parameter.name == keyword)
+      } else if variadic is some(slot) and slot <= at {
+        slot
+      } else if at < @parameters.size and not is_after_spread {
+        at
+      } else {
+        none
+      }
+    )
+  }
+
+  slots
 }
 
 pub type Part = statement(read Statement) | expression(read Expression)

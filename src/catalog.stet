@@ -1,0 +1,209 @@
+// Works out what the names in a parser refer to, and what each function does to its tokens.
+import ./syntax { Expression, Function, Module }
+
+pub type Role = peek | consume | accept | at_end
+
+// `name` is the end of a dotted name, such as `peek` or `tokens.pop`.
+pub data Helper { name: Text, role: Role }
+
+// A function is known by its position in `Module.functions`.
+pub type Meaning =
+  | helper(Role, definition: Int?)
+  | function(Int)
+  | inherited  // A member of `self` that isn't a function in this file.
+  | other
+
+// The most that a function does, by itself or through what it calls.
+pub type Effect = plain | rejects | peeks | consumes
+
+pub data UnusedHelper { name: Text }
+
+pub type Catalog {
+  pub readonly module: Module,
+  helpers: List<Helper>,
+  by_name: Map<Text, List<Int>> = Map(),
+
+  // For each function, its local names, and whether each of those may hold a parser.
+  locals: List<Map<Text, Bool>> = [],
+
+  roles: Map<Int, Role> = Map(),  // The helpers that are taken at the user's word.
+  pub readonly uses: List<List<Meaning>> = [],
+  pub readonly effects: List<Effect> = [],
+}
+
+pub fn Catalog.new(take module: Module, helpers: [Helper]) -> Catalog {
+  var catalog = Catalog { module, helpers }
+  for id, function in catalog.module.functions {
+    catalog.by_name.get_or_insert(function.name, []).push(id)
+    catalog.locals.push(locals_of(function, catalog.module.classes))
+  }
+
+  catalog.find_helpers()
+  catalog.uses = List.filled_by(catalog.locals.size, id => catalog.find_uses(id))
+  catalog.effects = catalog.find_effects()
+  catalog
+}
+
+pub fn Catalog.function(self, id: Int) -> read Function { @module.functions[id] }
+pub fn Catalog.is_local(self, name: Str, within: Int) -> Bool { @locals[within].has(name) }
+
+fn locals_of(function: Function, classes: [Text]) -> Map<Text, Bool> {
+  var locals = Map.of(function.parameters, parameter => (parameter.name, true))
+  syntax.walk(function.body, part => {
+    if part is :statement(statement) and statement.action is :set_local(name, value) {
+      edit may_be_parser = locals.get_or_insert(name, false)
+      if value.form is :attribute(_, _) or is_new_object(value, classes) { may_be_parser = true }
+    }
+  })
+
+  locals
+}
+
+fn is_new_object(value: Expression, classes: [Text]) -> Bool {
+  value.form is :call(callee, _) and callee.form is :variable(name) and classes.has(name)
+}
+
+// A helper that consumes by way of another helper is read like any other function, since its own
+// code says best what it does.
+fn Catalog.find_helpers(edit self) {
+  for helper in @helpers {
+    name = syntax.last_part(helper.name).trim_prefix(".")
+    mentions = @module.functions.any(function => function.has_part(part => {
+      part is :expression(used) and used.dotted_name() is some(dotted) and helper.is_named(dotted)
+    }))
+
+    if not mentions and not @by_name.has(name) { fail UnusedHelper { name: helper.name } }
+
+    for id in @by_name.get(name) else [] {
+      is_built_on_another = helper.role is :consume | :accept and @function(id).has_part(part => {
+        part is :expression(Expression { form: :call(callee, _), .. })
+          and callee.dotted_name() is some(dotted)
+          and not helper.is_named(dotted)
+          and @named_role(dotted) is some(:consume | :accept)
+      })
+
+      if not is_built_on_another { @roles[id] = helper.role }
+    }
+  }
+}
+
+fn Helper.is_named(self, dotted: Str) -> Bool { dotted == @name or dotted.ends_with(".{@name}") }
+
+pub fn Catalog.named_role(self, dotted: Str) -> Role? {
+  @helpers.first_where(helper => helper.is_named(dotted))?.role
+}
+
+pub fn Catalog.meaning_of_function(self, id: Int) -> Meaning {
+  if @roles.get(id) is some(role) { :helper(role, id) } else { :function(id) }
+}
+
+// Returns what a name means inside the function `within`.
+pub fn Catalog.meaning(self, expression: Expression, within: Int, is_called: Bool) -> Meaning {
+  dotted = expression.dotted_name() else return :other
+  if expression.form is :variable(name) and @is_local(name, within) { return :other }
+  role = @named_role(dotted)
+  if @definition(expression, within, is_called, role is not none) is some(id) {
+    return @meaning_of_function(id)
+  }
+
+  if role is some(named) {
+    is_exact = dotted.has('.') and @helpers.any(helper => helper.name == dotted)
+    is_defined = @by_name.has(syntax.last_part(dotted).trim_prefix("."))
+    is_foreign = expression.form is :attribute(object, _) and @is_foreign(object, within)
+    if is_exact or not (is_defined or is_foreign) { return :helper(named, none) }
+  }
+
+  if expression.form is :attribute(object, _) and is_self(object) { :inherited } else { :other }
+}
+
+fn is_self(object: Expression) -> Bool { object.source is "self" | "cls" | "super()" }
+
+// Whether this is a module or a constant, whose `match` or `pop` has nothing to do with the parser.
+fn Catalog.is_foreign(self, object: Expression, within: Int) -> Bool {
+  :variable(name) = object.form else return false
+  if @is_local(name, within) { return false }
+  @module.imports.has(name)
+    or @module.constants.get(name) is some(value) and not is_new_object(value, @module.classes)
+}
+
+fn Catalog.definition(
+  self,
+  expression: Expression,
+  within: Int,
+  is_called: Bool,
+  is_helper: Bool,
+) -> Int? {
+  caller = @function(within)
+  if expression.form is :variable(name) {
+    visible = (try @by_name.get(name)).filter(id => not @function(id).is_method)
+    nested = visible
+      .filter(id => @function(id).owner != "")
+      .filter(id => [caller.name, caller.owner].has(@function(id).owner))
+      .min_by(id => (@function(id).line - expression.line).abs())
+    return nested else visible.last_where(id => @function(id).owner == "")
+  }
+
+  :attribute(object, name) = expression.form else return none
+  methods = (try @by_name.get(name)).filter(id => @function(id).is_method)
+  own = methods.filter(id => @function(id).owner == caller.owner)
+  if object.source == "super()" { return own.last_where(id => id < within) }
+  if is_self(object) { return own.last() else methods.last() }
+
+  is_parser = match object.form {
+    :variable(local) if @is_local(local, within) => is_helper or @locals[within][local]
+    :variable(_) => not @is_foreign(object, within)
+    :attribute(inner, _) => is_helper or is_self(inner)
+    else => is_new_object(object, @module.classes)
+  }
+
+  if not is_parser or not (is_called or is_helper) { return none }
+
+  // In `self.stack.pop()`, the method is the stack's, even if the parser has a `pop` too.
+  methods.last_where(id => not (own.has(id) and object.form is :attribute(_, _)))
+}
+
+fn Catalog.find_uses(self, id: Int) -> List<Meaning> {
+  var found = List<Meaning>()
+  syntax.walk(@function(id).body, part => {
+    :expression(used) = part else return
+    meaning = if used.form is :call(callee, _) {
+      @meaning(callee, id, is_called: true)
+    } else {
+      @meaning(used, id, is_called: false)
+    }
+
+    if meaning is :helper(_, _) | :function(_) { _ = found.push_unique(meaning) }
+  })
+
+  found
+}
+
+fn Catalog.find_effects(self) -> List<Effect> {
+  var effects = @module.functions.map(function => {
+    raises =
+      function.has_part(part => part is :statement(statement) and statement.action is :reject)
+    if raises { Effect.rejects } else { Effect.plain }
+  })
+
+  var has_changed = true
+  while has_changed {
+    has_changed = false
+    for id in reverse 0..effects.size {
+      for meaning in @uses[id] {
+        effect: Effect = match meaning {
+          :helper(:consume | :accept, _) => :consumes
+          :helper(:peek | :at_end, _) => :peeks
+          :function(callee) => effects[callee]
+          :inherited | :other => :plain
+        }
+
+        if Int(effect) > Int(effects[id]) {
+          effects[id] = effect
+          has_changed = true
+        }
+      }
+    }
+  }
+
+  effects
+}

@@ -1,0 +1,67 @@
+import ./samples { catalog_of }
+
+fn Catalog.effect_of(self, name: Str) -> Effect { @effects[@by_name[name][0]] }
+
+test "a function has the effects of what it calls" {
+  catalog = catalog_of("""
+    class Parser:
+        def rule(self): self.item()
+        def item(self): self.tokens.advance()
+        def at(self, kind): return self.peek() == kind
+        def error(self): raise SyntaxError
+        def check(self): self.error()
+        def build(self, node): return node.rule
+    def parse(text): return Parser(text).rule()
+    """)
+  expect catalog.effects[..7]
+    == [:consumes, :consumes, :peeks, :rejects, :rejects, :plain, :consumes]
+}
+
+test "another object's method isn't mistaken for the parser's" {
+  catalog = catalog_of(
+    """
+      import re
+      PATTERN = re.compile("a")
+      class Parser:
+          def match(self, kind): pass
+          def group(self): self.match("(")
+          def remember(self): self.stack.match(1)
+      def tokenize(text):
+          found = re.match("a", text) or PATTERN.match(text)
+          return found.group()
+      def main():
+          parser = Parser()
+          parser.group()
+      """,
+    [Helper { name: "match", role: :accept }],
+  )
+  expect catalog.effect_of("remember") == :plain and catalog.effect_of("tokenize") == :plain
+  expect catalog.effect_of("main") == :consumes
+}
+
+test "a subclass's method overrides its parent's" {
+  catalog = catalog_of("""
+    class Old:
+        def rule(self): self.item()
+        def item(self): pass
+    class New(Old):
+        def item(self): super().item()
+    """)
+  expect catalog.uses[0] == [:function(2)] and catalog.uses[2] == [:function(1)]
+}
+
+test "a helper that's built on another is read like any function" {
+  catalog = catalog_of(
+    """
+      def advance(): pass
+      def expect(kind): advance()
+      def rule(): expect("A"), advance()
+      """,
+    [Helper { name: "expect", role: :consume }],
+  )
+  expect catalog.uses[2] == [:function(1), :helper(:consume, 0)]
+}
+
+test "a helper that the file never mentions is refused" {
+  expect catalog_of("", [Helper { name: "eat", role: :consume }]) fails UnusedHelper { name: "eat" }
+}
