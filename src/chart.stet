@@ -1,0 +1,113 @@
+// A flowchart that's being traced, and the places in it from which the trace goes on.
+import ./conditions { Condition }
+import ./flow { Node, Step }
+import ./values { Value }
+
+// One way through the code so far. It ends in the jump `tail`, which doesn't lead anywhere yet.
+pub type Route {
+  pub readonly tail: Int,
+  pub frames: List<Map<Text, Value>>,  // The local variables of each function that's under way.
+  pub operands: List<Value> = [],      // The values of the expressions that are under way.
+}
+
+pub fn Route.local(self, name: Str) -> Value { @frames[@frames.size - 1].get(name) else :unknown }
+
+pub fn Route.set_local(edit self, name: Str, take value: Value) {
+  @frames[@frames.size - 1][name] = value
+}
+
+pub fn Route.pop(edit self) -> Value { @operands.pop() else panic("an expression leaves a value") }
+
+pub fn Route.change_values(edit self, change: fn(Value) -> Value) {
+  for edit frame in @frames {
+    for _, edit value in frame { value = change(value) }
+  }
+
+  for edit value in @operands { value = change(value) }
+}
+
+pub type Chart {
+  pub readonly nodes: List<Node> = [],
+  pub line: Int = 0,  // New nodes are given this line.
+}
+
+pub fn Chart.new() -> Chart { Chart {} }
+
+pub fn Chart.start(edit self, take locals: Map<Text, Value>) -> Route {
+  Route { tail: @new_tail(), frames: [locals] }
+}
+
+fn Chart.new_tail(edit self) -> Int {
+  @nodes.push(Node { line: @line, step: :jump, next: [] })
+  @nodes.size - 1
+}
+
+// Adds a step that nothing follows.
+pub fn Chart.end(edit self, route: Route, take step: Step) {
+  @nodes[route.tail].next = [@nodes.size]
+  @nodes.push(Node { line: @line, step, next: [] })
+}
+
+// Adds a step, and returns its position.
+pub fn Chart.add(edit self, edit route: Route, take step: Step) -> ignorable Int {
+  match step {
+    :consume => route.change_values(value => value.after_token())
+    :call(_) | :unfollowed(_) => route.change_values(value => value.after_tokens())
+    else => {}
+  }
+
+  at = @nodes.size
+  @end(route, step)
+  route.tail = @new_tail()
+  @nodes[at].next = [route.tail]
+  at
+}
+
+// Adds a branch, and returns the routes on which its condition does and doesn't hold.
+pub fn Chart.fork(edit self, take route: Route, take condition: Condition) -> (Route, Route) {
+  at = @add(edit route, :branch(condition))
+  otherwise = Route { ..route, tail: @new_tail() }
+  @nodes[at].next.push(otherwise.tail)
+  (route, otherwise)
+}
+
+// Makes the routes into one, unless there are none. What they disagree on becomes unknown.
+pub fn Chart.merge(edit self, take routes: List<Route>) -> List<Route> {
+  if routes.size <= 1 { return routes }
+  var merged = Route { ..routes[0], tail: @new_tail() }
+  for route in routes {
+    @nodes[route.tail].next = [merged.tail]
+    for depth, edit frame in merged.frames {
+      frame.retain((name, value) => route.frames[depth].get(name) == value)
+    }
+
+    for at, edit value in merged.operands {
+      if value != route.operands[at] { value = :unknown }
+    }
+  }
+
+  [merged]
+}
+
+// Merges just the routes that have the same key.
+pub fn Chart.merge_by(
+  edit self,
+  take routes: List<Route>,
+  key: fn(Route) -> List<Value>,
+) -> List<Route> {
+  var keys = List<List<Value>>(), groups = List<List<Route>>()
+  for route in take routes {
+    own = key(route)
+    if keys.find(own) is some(at) {
+      groups[at].push(route)
+    } else {
+      keys.push(own)
+      groups.push([route])
+    }
+  }
+
+  groups.flat_map(group => @merge(group))
+}
+
+// Takes back the nodes from `size` on.
+pub fn Chart.rewind(edit self, size: Int) { @nodes.truncate(size) }

@@ -1,0 +1,14 @@
+import ./tokens
+
+test "merged routes keep only what they agree on" {
+  var chart = Chart()
+  start = chart.start(Map.of_pairs([("token", Value.token(0, :whole)), ("closer", :symbol("END"))]))
+  (taken, skipped) = chart.fork(start, :ahead(0, tokens.of_kind("A")))
+  var longer = taken
+  chart.add(edit longer, :consume)
+
+  expect chart.merge_by([longer, skipped], route => [route.local("token")]).size == 2
+  [merged] = chart.merge([longer, skipped]) else panic("one route is left")
+  expect merged.local("token") == :unknown and merged.local("closer") == :symbol("END")
+  expect flow.edges_into(chart.nodes)[merged.tail].size == 2
+}
