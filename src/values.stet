@@ -77,6 +77,10 @@ pub fn joined(left: Value, right: Value) -> Value {
   :collection(first + second.filter(item => not first.has(item)))
 }
 
+pub fn characters_of(word: Str) -> Value {
+  :collection(word.char_list().map(char => :literal(:string("{char}"))))
+}
+
 // Says which tokens a parser's names stand for.
 pub type Vocabulary {
   end_names: List<Text>,
@@ -108,7 +112,7 @@ pub fn Vocabulary.member_of(edit self, field: Field, names: Value) -> TokenSet? 
   items: List<Value> = match names {
     :collection(listed) => listed
     :literal(:string(word)) if field is :kind and is_kind_name(word) => [names]
-    :literal(:string(word)) => word.char_list().map(char => :literal(:string("{char}")))
+    :literal(:string(word)) => return @member_of(field, characters_of(word))
     else => return none
   }
 

@@ -1,0 +1,57 @@
+// The values of names that are defined outside any function.
+import ./syntax { Expression, Module }
+import ./values { Value }
+
+// Returns the value of a name or an attribute that isn't a local variable or a function.
+pub fn value_of(module: Module, name: Expression) -> Value { evaluate(module, name, []) }
+
+// `pending` has the constants whose values are being worked out.
+fn evaluate(module: Module, expression: Expression, pending: [Text]) -> Value {
+  match expression.form {
+    :literal(literal) => :literal(literal)
+    :variable(name) => {
+      // A class's constants can name each other with no dot.
+      is_in_class = pending.last() is some(last) and last.starts_with(".")
+      own = ".{name}"
+      look_up(module, if is_in_class and module.constants.has(own) { own } else { name }, pending)
+    }
+    :attribute(object, name) => {
+      dotted = object.dotted_name() else return :unknown
+      is_class = syntax.last_part(dotted).trim_prefix(".").get(0) is some('A'..='Z')
+      if not is_class and dotted is not "self" | "cls" and not module.imports.has(dotted) {
+        return :unknown
+      }
+
+      value = look_up(module, ".{name}", pending)
+      is_member = is_class and not module.variables.has(".{name}")
+      if value is :unknown and is_member { :symbol(expression.source) } else { value }
+    }
+    :collection(items) => values.collection_of(items.map(item => evaluate(module, item, pending)))
+    :joined(left, right) => {
+      values.joined(evaluate(module, left, pending), evaluate(module, right, pending))
+    }
+    :call(callee, [argument]) => converted(callee.source, evaluate(module, argument.value, pending))
+    else => :unknown
+  }
+}
+
+fn look_up(module: Module, name: Str, pending: [Text]) -> Value {
+  if module.variables.has(name) or pending.has(name) { return :unknown }
+  if module.constants.get(name) is some(definition) {
+    value = evaluate(module, definition, pending + [name])
+    if value is :literal(:string(_)) | :symbol(_) | :collection(_) { return value }
+  }
+
+  bare = name.trim_prefix(".")
+  if syntax.is_in_capitals(bare) { :symbol(bare) } else { :unknown }
+}
+
+// Returns the value of a call such as `frozenset("aeiou")`.
+pub fn converted(callee: Str, argument: Value) -> Value {
+  if callee is not "set" | "frozenset" | "tuple" | "list" { return :unknown }
+  match argument {
+    :collection(_) => argument
+    :literal(:string(word)) => values.characters_of(word)
+    else => :unknown
+  }
+}
