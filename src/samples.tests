@@ -10,5 +10,5 @@ pub fn catalog_of(source: Str, others: [Helper] = []) -> Catalog {
   ]
 
   // The last line only sees to it that the file mentions both.
-  Catalog(Python.parse("{source}\ndef _(): peek, advance"), helpers + others)
+  Catalog(Python.parse("{source}\ndef __init__(): peek, advance"), helpers + others)
 }

@@ -1,0 +1,89 @@
+// Reads a helper's own code, to learn what its arguments and its result mean.
+import ./catalog { Catalog }
+import ./syntax { Expression, Function }
+import ./values { Field }
+
+// Returns the field of a token that a helper compares its parameter with. It's none for a
+// parameter that has some other use, such as a message.
+pub fn compared_field(catalog: Catalog, helper: Int, parameter: Str) -> Field? {
+  var fields = List<Field>()
+  syntax.walk(catalog.function(helper).body, part => match part {
+    :expression(used) => match used.form {
+      :equal(left, right) | :member(left, right) => {
+        if right.source == parameter and left.form is not :literal(_) {
+          fields.push(field_of(left))
+        }
+
+        if left.source == parameter and right.form is not :literal(_) {
+          fields.push(field_of(right))
+        }
+      }
+      :call(callee, _) if is_passed(parameter, used) => {
+        if catalog.meaning(callee, helper, is_called: true) is :helper(_, _) { fields.push(:whole) }
+      }
+      else => {}
+    }
+    :statement(statement) => match statement.action {
+      :decide(arms, _) if arms.any(arm => is_passed(parameter, arm.test)) => fields.push(:whole)
+      :for_loop(each) if each.items.source == parameter => fields.push(:whole)
+      else => {}
+    }
+  })
+
+  first = try fields.first()
+  if fields.all(field => field == first) { first } else { :whole }
+}
+
+fn field_of(expression: Expression) -> Field {
+  match expression.form {
+    :attribute(_, name) => values.field_named(name) else :whole
+    :item(_, index) if index.source == "1" => :text
+    else => :whole
+  }
+}
+
+fn is_passed(parameter: Str, expression: Expression) -> Bool {
+  match expression.form {
+    :call(_, arguments) => arguments.any(argument => argument.value.source == parameter)
+    :negation(inner) => is_passed(parameter, inner)
+    :all_of(parts) | :any_of(parts) => parts.any(part => is_passed(parameter, part))
+    else => false
+  }
+}
+
+// Whether a helper that consumes answers a wrong token with False or None, and doesn't raise.
+pub fn is_lenient(catalog: Catalog, helper: Int) -> Bool {
+  function = catalog.function(helper)
+  raises = function.has_part(part => part is :statement(statement) and statement.action is :reject)
+  not raises and function.has_part(part => {
+    part is :statement(statement)
+      and statement.action is :give(value)
+      and value.form is :literal(:boolean(_) | :null)
+  })
+}
+
+// Returns the number that means the next token, to a helper such as `peek(n=1)`.
+pub fn first_distance(helper: Function) -> Int {
+  for parameter in helper.parameters {
+    if parameter.fallback is some(fallback) and fallback.form is :literal(:number(number)) {
+      return number
+    }
+  }
+
+  0
+}
+
+// Whether the helpers are plain functions that are handed the tokens first, as in `peek(stream)`.
+pub fn are_given_stream(catalog: Catalog) -> Bool {
+  var with_stream = 0, without = 0
+  for function in catalog.module.functions {
+    syntax.walk(function.body, part => {
+      :expression(Expression { form: :call(callee, arguments), .. }) = part else return
+      if catalog.named_role(callee.source) is not some(:peek) { return }
+      is_given = callee.form is :variable(_) and arguments.first()?.value.form is some(:variable(_))
+      if is_given { with_stream += 1 } else { without += 1 }
+    })
+  }
+
+  with_stream > 0 and without == 0
+}

@@ -1,0 +1,31 @@
+import ./samples { catalog_of }
+
+test "a parameter names a token only if the helper tests it" {
+  catalog = catalog_of("""
+    def advance(kind, text=None, message=None):
+        if not check(kind) or text is not None and peek().value != text:
+            error(message if message else "wrong")
+    """)
+  expect compared_field(catalog, 0, "kind") == :whole
+  expect compared_field(catalog, 0, "text") == :text
+  expect compared_field(catalog, 0, "message") is none
+}
+
+test "a helper that returns False for a wrong token is lenient" {
+  catalog = catalog_of("""
+    def match(kind):
+        if tokens[0] != kind: return False
+    def expect(kind):
+        if tokens[0] != kind: raise SyntaxError
+        return True
+    """)
+  expect is_lenient(catalog, 0) and not is_lenient(catalog, 1)
+}
+
+test "a peek counts from its default" {
+  catalog = catalog_of("def peek(n=1): pass\ndef look(n): pass")
+  expect first_distance(catalog.function(0)) == 1 and first_distance(catalog.function(1)) == 0
+}
+
+expect are_given_stream(catalog_of("def rule(tokens): peek(tokens), peek(tokens, 1)"))
+expect not are_given_stream(catalog_of("def rule(n): peek(), peek(n)"))
