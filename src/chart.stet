@@ -10,7 +10,8 @@ pub type Route {
   pub operands: List<Value> = [],      // The values of the expressions that are under way.
 }
 
-pub fn Route.local(self, name: Str) -> Value { @frames[@frames.size - 1].get(name) else :unknown }
+pub fn Route.locals(self) -> read Map<Text, Value> { @frames[@frames.size - 1] }
+pub fn Route.local(self, name: Str) -> Value { @locals().get(name) else :unknown }
 
 pub fn Route.set_local(edit self, name: Str, take value: Value) {
   @frames[@frames.size - 1][name] = value
@@ -18,7 +19,21 @@ pub fn Route.set_local(edit self, name: Str, take value: Value) {
 
 pub fn Route.pop(edit self) -> Value { @operands.pop() else panic("an expression leaves a value") }
 
-pub fn Route.change_values(edit self, change: fn(Value) -> Value) {
+pub fn Route.top(self) -> read Value { @operands[@operands.size - 1] }
+
+pub fn Route.pop_many(edit self, count: Int) -> List<Value> {
+  @operands.split_off(@operands.size - count)
+}
+
+// Returns the route with only what may hold on every turn of a loop that starts here.
+pub fn Route.at_loop_start(self, is_steady: fn(Text) -> Bool) -> Route {
+  var head = self
+  head.change_values(value => value.after_tokens())
+  head.frames[@frames.size - 1] = @locals().filter((name, _) => is_steady(name))
+  head
+}
+
+fn Route.change_values(edit self, change: fn(Value) -> Value) {
   for edit frame in @frames {
     for _, edit value in frame { value = change(value) }
   }
@@ -87,26 +102,6 @@ pub fn Chart.merge(edit self, take routes: List<Route>) -> List<Route> {
   }
 
   [merged]
-}
-
-// Merges just the routes that have the same key.
-pub fn Chart.merge_by(
-  edit self,
-  take routes: List<Route>,
-  key: fn(Route) -> List<Value>,
-) -> List<Route> {
-  var keys = List<List<Value>>(), groups = List<List<Route>>()
-  for route in take routes {
-    own = key(route)
-    if keys.find(own) is some(at) {
-      groups[at].push(route)
-    } else {
-      keys.push(own)
-      groups.push([route])
-    }
-  }
-
-  groups.flat_map(group => @merge(group))
 }
 
 // Takes back the nodes from `size` on.

@@ -7,7 +7,6 @@ test "merged routes keep only what they agree on" {
   var longer = taken
   chart.add(edit longer, :consume)
 
-  expect chart.merge_by([longer, skipped], route => [route.local("token")]).size == 2
   [merged] = chart.merge([longer, skipped]) else panic("one route is left")
   expect merged.local("token") == :unknown and merged.local("closer") == :symbol("END")
   expect flow.edges_into(chart.nodes)[merged.tail].size == 2

@@ -71,6 +71,16 @@ pub fn Value.is_name(self) -> Bool {
   }
 }
 
+pub fn Value.negated(self) -> Value {
+  match self {
+    :test(distance, set) => :test(distance, set.complement())
+    :token(distance, _) => :test(distance, tokens.end())
+    :truthy => :falsy
+    :falsy | :absent => :truthy
+    else => :unknown
+  }
+}
+
 // Returns the value of `left + right` or `left | right`.
 pub fn joined(left: Value, right: Value) -> Value {
   (:collection(first), :collection(second)) = (left, right) else return :unknown
@@ -91,6 +101,24 @@ pub type Vocabulary {
 }
 
 pub fn Vocabulary.new(end_names: [Text]) -> Vocabulary { Vocabulary { end_names } }
+
+// Returns the value of `left == right`.
+pub fn Vocabulary.compare(edit self, left: Value, right: Value) -> Value {
+  match (left, right) {
+    (:token(distance, field), name) | (name, :token(distance, field)) => {
+      if @equal_to(field, name) is some(set) { :test(distance, set) } else { :unknown }
+    }
+    (:absent, :literal(:null)) => :truthy
+    (:truthy, :literal(:null)) => :falsy
+    else => :unknown
+  }
+}
+
+// Returns the value of `item in names`.
+pub fn Vocabulary.look_for(edit self, item: Value, names: Value) -> Value {
+  :token(distance, field) = item else return :unknown
+  if @member_of(field, names) is some(set) { :test(distance, set) } else { :unknown }
+}
 
 // Returns the tokens whose field equals `name`.
 pub fn Vocabulary.equal_to(edit self, field: Field, name: Value) -> TokenSet? {

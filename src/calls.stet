@@ -1,0 +1,184 @@
+part of tracer
+
+// A call whose arguments have been evaluated.
+type Call {
+  whole: read Expression,
+  callee: read Expression,
+  arguments: [Argument],
+  given: List<Value>,
+}
+
+fn Tracer.call(
+  edit self,
+  whole: Expression,
+  callee: Expression,
+  arguments: [Argument],
+  take arriving: List<Route>,
+) -> List<Route> {
+  var meaning = @catalog.meaning(callee, @function, is_called: true)
+  var routes = if meaning is :other {
+    @evaluate(callee, arriving)
+  } else if callee.form is :attribute(object, _) {
+    with_value_changed(@evaluate(object, arriving), _ => :unknown)
+  } else {
+    with_value(arriving, :unknown)
+  }
+
+  for argument in arguments { routes = @evaluate(argument.value, routes) }
+
+  [merged] = @chart.merge(routes) else return []
+  var route = merged
+  given = route.pop_many(arguments.size)
+  target = route.pop()
+  if target is :function(id) { meaning = @catalog.meaning_of_function(id) }
+
+  call = Call { whole, callee, arguments, given }
+  match meaning {
+    :helper(role, definition) => @call_helper(call, role, definition, route)
+    :function(id) => @call_function(call, id, route)
+    :inherited => @call_unfollowed(call, route)
+    :other if target is :unknown and @is_chosen_as_it_runs(callee) => @call_unfollowed(call, route)
+    :other => @call_outside(call, route)
+  }
+}
+
+fn Tracer.is_chosen_as_it_runs(self, callee: Expression) -> Bool {
+  match callee.form {
+    :variable(name) => name != "cls" and @catalog.is_local(name, @function)
+    :attribute(_, _) => false
+    else => true
+  }
+}
+
+fn Tracer.call_unfollowed(edit self, call: Call, take route: Route) -> List<Route> {
+  note = @note(call.whole.line, call.whole.source, :unfollowed)
+  with_value(@add_step([route], :unfollowed(note)), :unknown)
+}
+
+// Code outside the file is taken to leave the tokens alone, unless it's handed a way to read them.
+fn Tracer.call_outside(edit self, call: Call, take route: Route) -> List<Route> {
+  is_given_reader = call.given.any(value => {
+    value is :function(id)
+      and (@catalog.effects[id] is :consumes or @catalog.meaning_of_function(id) is :helper(_, _))
+  })
+
+  if is_given_reader { return @call_unfollowed(call, route) }
+
+  with_value([route], match call.given {
+    [:token(distance, :whole), _] if call.callee.source == "isinstance" => {
+      @vocabulary.look_for(:token(distance, :kind), @classes_named(call.arguments[1].value))
+    }
+    [only] => constants.converted(call.callee.source, only)
+    else => :unknown
+  })
+}
+
+fn Tracer.classes_named(self, classes: Expression) -> Value {
+  listed: List<Expression> = if classes.form is :collection(items) { items } else { [classes] }
+  :collection(listed.map(class => {
+    if @catalog.module.classes.has(class.source) { :symbol(class.source) } else { :unknown }
+  }))
+}
+
+fn Tracer.call_function(edit self, call: Call, id: Int, take route: Route) -> List<Route> {
+  match @catalog.effects[id] {
+    :plain => with_value([route], :unknown)
+    :rejects | :peeks => @call_unfollowed(call, route)
+    :consumes => {
+      @rules.add(id)
+      rule = @rules.position(id) else panic("it was just added")
+      with_value(@add_step([route], :call(rule)), :unknown)
+    }
+  }
+}
+
+// What a helper's arguments ask for.
+type Request {
+  wanted: TokenSet? = none,
+  number: Int? = none,
+  is_unreadable: Bool = false,  // Some argument matters, and its value isn't known.
+}
+
+fn Tracer.request(edit self, call: Call, role: Role, definition: Int?) -> Request {
+  var request = Request {}, by_field = Map<Bool, TokenSet>()
+  for at, value in call.given {
+    if at == 0 and @is_given_stream and call.callee.form is :variable(_) { continue }
+    if value is :literal(:number(number)) {
+      request.number = number
+      continue
+    }
+
+    field = @field_of_argument(call, at, definition) else {
+      if role is :peek { request.is_unreadable = true }
+      continue
+    }
+
+    if value is :literal(:null) { continue }
+    set = if value is :collection(_) {
+      @vocabulary.member_of(field, value)
+    } else {
+      @vocabulary.equal_to(field, value)
+    }
+
+    if set is some(named) {
+      edit earlier = by_field.get_or_insert(field is :text, tokens.nothing())
+      earlier = earlier.union(named)
+    } else {
+      request.is_unreadable = true
+    }
+  }
+
+  for _, set in by_field { request.wanted = (request.wanted else set).intersection(set) }
+  request
+}
+
+fn Tracer.field_of_argument(self, call: Call, at: Int, definition: Int?) -> Field? {
+  id = definition else {
+    is_message = call.given[at] is :literal(:string(words)) and words.trim().has(' ')
+    return if is_message or call.arguments[at].keyword is not none { none } else { :whole }
+  }
+
+  helper = @catalog.function(id)
+  slot = helper.slots(call.arguments)[at] else return :whole
+  signatures.compared_field(@catalog, id, helper.parameters[slot].name)
+}
+
+fn Tracer.call_helper(
+  edit self,
+  call: Call,
+  role: Role,
+  definition: Int?,
+  take route: Route,
+) -> List<Route> {
+  if role is :at_end { return with_value([route], :test(0, tokens.end())) }
+  request = @request(call, role, definition)
+  if role is :peek { return with_value([route], @peeked(request, definition)) }
+  if request.number is some(count) and count != 1 { return @call_unfollowed(call, route) }
+
+  fork = if request.is_unreadable {
+    @fork_on_note([route], call.whole, :condition)
+  } else if request.wanted is some(wanted) {
+    @fork([route], :ahead(0, wanted))
+  } else {
+    return with_value(@add_step([route], :consume), :unknown)
+  }
+
+  taken = with_value(@add_step(fork.yes, :consume), :truthy)
+  if role is :accept or definition is some(id) and signatures.is_lenient(@catalog, id) {
+    return taken + with_value(fork.no, :absent)
+  }
+
+  @reject(fork.no)
+  taken
+}
+
+fn Tracer.peeked(self, request: Request, definition: Int?) -> Value {
+  first = definition.map(id => signatures.first_distance(@catalog.function(id))) else 0
+  distance = (request.number else first).checked_sub(first) else return :unknown
+  if request.is_unreadable or not 0 <= distance <= furthest_peek { return :unknown }
+  if request.wanted is some(wanted) { :test(distance, wanted) } else { :token(distance, :whole) }
+}
+
+// A grammar would spell out each token up to the one that's peeked at, so a note is clearer
+// beyond this.
+const furthest_peek = 16

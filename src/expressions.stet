@@ -1,0 +1,154 @@
+part of tracer
+
+// Returns the routes that leave an expression, each with its value as a new operand.
+fn Tracer.evaluate(edit self, expression: Expression, take routes: List<Route>) -> List<Route> {
+  if routes.is_empty() { return routes }
+  match expression.form {
+    :literal(literal) => with_value(routes, :literal(literal))
+    :variable(name) if @catalog.is_local(name, @function) => {
+      var reading = routes
+      for edit route in reading { route.operands.push(route.local(name)) }
+      reading
+    }
+    :variable(_) | :attribute(_, _) => @evaluate_name(expression, routes)
+    :call(callee, arguments) => @call(expression, callee, arguments, routes)
+    :item(left, right) | :equal(left, right) | :member(left, right) | :joined(left, right) => {
+      var operating = @evaluate(right, @evaluate(left, routes))
+      for edit route in operating {
+        second = route.pop()
+        first = route.pop()
+        route.operands.push(@operate(expression, first, second))
+      }
+
+      operating
+    }
+    :collection(items) => {
+      var listing = routes
+      for item in items { listing = @evaluate(item, listing) }
+      for edit route in listing {
+        listed = route.pop_many(items.size)
+        route.operands.push(values.collection_of(listed))
+      }
+
+      listing
+    }
+    :negation(inner) => with_value_changed(@evaluate(inner, routes), value => value.negated())
+    :all_of(parts) | :any_of(parts) => {
+      is_all = expression.form is :all_of(_)
+      (stopped, going) = @short_circuit(parts[..parts.size - 1], is_all, routes)
+      stopped + @evaluate(parts[parts.size - 1], going)
+    }
+    :conditional(test, yes, no) => {
+      fork = @test(test, routes)
+      first = @evaluate(yes, fork.yes)
+      first + @evaluate(no, fork.no)
+    }
+    :other(body) => with_value(@run_within_line(body, routes), :unknown)
+    :after(body, value) => @evaluate(value, @run_within_line(body, routes))
+  }
+}
+
+fn Tracer.run_within_line(edit self, body: [Statement], take routes: List<Route>) -> List<Route> {
+  line = @chart.line
+  done = @run(body, routes)
+  @chart.line = line
+  done
+}
+
+fn Tracer.evaluate_name(edit self, name: Expression, take routes: List<Route>) -> List<Route> {
+  meaning = @catalog.meaning(name, @function, is_called: false)
+  value: Value = match meaning {
+    :helper(_, some(id)) | :function(id) if not @catalog.function(id).is_property => :function(id)
+    :helper(:peek | :at_end, _) | :helper(_, some(_)) | :function(_) => {
+      return @call(name, name, [], routes)
+    }
+    :helper(_, none) | :inherited | :other => constants.value_of(@catalog.module, name)
+  }
+
+  :attribute(object, field) = name.form else return with_value(routes, value)
+  with_value_changed(@evaluate(object, routes), whole => {
+    if whole is :token(_, _) { whole.part(field) } else { value }
+  })
+}
+
+fn Tracer.operate(edit self, operation: Expression, left: Value, right: Value) -> Value {
+  match operation.form {
+    :equal(_, _) => @vocabulary.compare(left, right)
+    :member(_, _) => @vocabulary.look_for(left, right)
+    :joined(_, _) => values.joined(left, right)
+    else => if right is :literal(:number(at)) { left.part("{at}") } else { :unknown }
+  }
+}
+
+// Sorts the routes by a condition's truth.
+fn Tracer.test(edit self, condition: Expression, take routes: List<Route>) -> Fork {
+  fork = @sort(condition, routes)
+  Fork { yes: without_value(fork.yes), no: without_value(fork.no) }
+}
+
+// The same, but leaves the condition's value on each route, as `and` and `or` need.
+fn Tracer.sort(edit self, condition: Expression, take routes: List<Route>) -> Fork {
+  match condition.form {
+    :literal(:boolean(true) | :number(1)) => Fork { yes: with_value(routes, :truthy) }
+    :negation(inner) => {
+      fork = @test(inner, routes)
+      Fork { yes: with_value(fork.no, :truthy), no: with_value(fork.yes, :falsy) }
+    }
+    :all_of(parts) => {
+      (stopped, going) = @short_circuit(parts, true, routes)
+      Fork { yes: with_value(going, :truthy), no: stopped }
+    }
+    :any_of(parts) => {
+      (stopped, going) = @short_circuit(parts, false, routes)
+      Fork { yes: stopped, no: with_value(going, :falsy) }
+    }
+    :after(body, value) => @sort(value, @run_within_line(body, routes))
+    else => @sort_by_value(condition, @evaluate(condition, routes))
+  }
+}
+
+// Returns the routes that stop at one of the parts, with its value, and those that pass them all.
+fn Tracer.short_circuit(
+  edit self,
+  parts: [Expression],
+  goes_on_if: Bool,
+  take routes: List<Route>,
+) -> (List<Route>, List<Route>) {
+  var stopped = List<Route>(), going = routes
+  for part in parts {
+    fork = @sort(part, going)
+    stopped += if goes_on_if { fork.no } else { fork.yes }
+    going = without_value(if goes_on_if { fork.yes } else { fork.no })
+  }
+
+  (stopped, going)
+}
+
+// Every condition ends up here, and is either a test of a token, the outcome of an earlier test,
+// or a note.
+fn Tracer.sort_by_value(edit self, condition: Expression, take routes: List<Route>) -> Fork {
+  var sorted = Fork {}, undecided = List<Route>()
+  for route in take routes {
+    match route.top() {
+      :truthy => sorted.yes.push(route)
+      :falsy | :absent => sorted.no.push(route)
+      else => undecided.push(route)
+    }
+  }
+
+  [route] = @chart.merge(undecided) else return sorted
+  fork = match route.top() {
+    :test(distance, set) => @fork([route], :ahead(distance, set))
+    :token(distance, _) => @fork([route], :ahead(distance, tokens.end().complement()))
+    else => @fork_on_note([route], condition, :condition)
+  }
+
+  sorted.yes += with_value_changed(fork.yes, value => if value is :token(_, _) {
+    value
+  } else {
+    :truthy
+  })
+
+  sorted.no += with_value_changed(fork.no, _ => :falsy)
+  sorted
+}

@@ -1,0 +1,141 @@
+part of tracer
+
+// Each of these takes the routes that reach some code, and returns those that run off its end.
+fn Tracer.run(edit self, body: [Statement], take arriving: List<Route>) -> List<Route> {
+  var routes = arriving
+  for statement in body {
+    if routes.is_empty() { break }
+    @chart.line = statement.line
+    routes = @run_statement(statement, routes)
+  }
+
+  routes
+}
+
+fn Tracer.run_statement(edit self, statement: Statement, take routes: List<Route>) -> List<Route> {
+  match statement.action {
+    :evaluate(value) | :set_shared(_, value) => without_value(@evaluate(value, routes))
+    :set_local(name, value) => assigned(@evaluate(value, routes), name)
+    :decide(arms, otherwise) => @decide(arms, otherwise, routes)
+    :while_loop(test, body, otherwise) => {
+      @repeat(statement.line, :while_true(test), body, otherwise, routes)
+    }
+    :for_loop(each) => @run_for(each, routes)
+    :attempt(body, handlers, cleanup) => @attempt(body, handlers, cleanup, routes)
+    :give(value) => @leave(:give, @evaluate(value, routes))
+    :leave_loop => @leave(:leave_loop, routes)
+    :next_turn => @leave(:next_turn, routes)
+    :reject => {
+      @reject(routes)
+      []
+    }
+  }
+}
+
+fn assigned(take routes: List<Route>, name: Str) -> List<Route> {
+  for edit route in routes {
+    value = route.pop()
+    route.set_local(name, value)
+  }
+
+  routes
+}
+
+fn Tracer.leave(edit self, exit: Exit, take routes: List<Route>) -> List<Route> {
+  for route in take routes { @exits.push((exit, route)) }
+  []
+}
+
+fn Tracer.run_arm(edit self, body: [Statement], take routes: List<Route>) -> List<Route> {
+  @run(body, @add_step(routes, :arm))
+}
+
+fn Tracer.decide(
+  edit self,
+  arms: [Arm],
+  otherwise: [Statement],
+  take routes: List<Route>,
+) -> List<Route> {
+  var done = List<Route>(), left = routes
+  for arm in arms {
+    @chart.line = arm.test.line
+    fork = @test(arm.test, left)
+    done += @run_arm(arm.body, fork.yes)
+    left = fork.no
+  }
+
+  done + @run(otherwise, left)
+}
+
+// A handler is drawn as an alternative to the whole `try` block, as it is in a parser that
+// backtracks. Its note says so.
+fn Tracer.attempt(
+  edit self,
+  body: [Statement],
+  handlers: [Arm],
+  cleanup: [Statement],
+  take routes: List<Route>,
+) -> List<Route> {
+  earlier = @exits.size
+  var left = routes, caught = List<List<Route>>()
+  for handler in reverse handlers {
+    @chart.line = handler.test.line
+    fork = @fork_on_note(left, handler.test, :handler)
+    caught.insert(0, fork.yes)
+    left = fork.no
+  }
+
+  var done = @run_arm(body, left)
+  for at, handler in handlers { done += @run_arm(handler.body, caught[at]) }
+  leaving = Exit.all.map(exit => @take_exits(earlier, exit))
+  for exit in Exit.all { _ = @leave(exit, @run(cleanup, leaving[Int(exit)])) }
+  @run(cleanup, done)
+}
+
+fn Tracer.run_for(edit self, each: ForLoop, take routes: List<Route>) -> List<Route> {
+  entry = without_value(@evaluate(each.items, routes))
+  @repeat(each.items.line, :for_each(each.items), each.body, each.otherwise, entry)
+}
+
+type LoopTest = while_true(read Expression) | for_each(read Expression)
+
+// The body is traced on the guess that each variable is the same at the start of every turn, as
+// it is if it always holds the next token. Where that proves wrong, it's traced again.
+fn Tracer.repeat(
+  edit self,
+  line: Int,
+  test: LoopTest,
+  body: [Statement],
+  otherwise: [Statement],
+  take routes: List<Route>,
+) -> List<Route> {
+  [entry] = @chart.merge(routes) else return []
+  (node_count, note_count, earlier) = (@chart.nodes.size, @notes.size, @exits.size)
+  loop {
+    var head = entry.at_loop_start(name => not @unsteady.has((line, name)))
+    start = @chart.add(edit head, :loop_start)
+    fork = match test {
+      :while_true(condition) => @test(condition, [head])
+      :for_each(items) => @fork_on_note([head], items, :more_items)
+    }
+
+    fallen = @run_arm(body, fork.yes)
+    again = fallen + @take_exits(earlier, :next_turn)
+
+    changed = head.locals().filter((name, value) => {
+      value != :unknown and again.any(route => route.local(name) != value)
+    })
+
+    if changed.is_empty() {
+      for route in @chart.merge(again) { @chart.end(route, :loop_again(start)) }
+      broken = @take_exits(earlier, :leave_loop)
+      return broken + @run(otherwise, fork.no)
+    }
+
+    for name, _ in changed { @unsteady.add((line, name)) }
+    @chart.rewind(node_count)
+    @chart.line = @chart.nodes[entry.tail].line
+    @notes.truncate(note_count)
+    @exits.truncate(earlier)
+  }
+}

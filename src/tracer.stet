@@ -1,0 +1,139 @@
+// Follows each rule's code down every path at once, and draws its flowchart.
+part statements, expressions, calls
+
+import ./catalog { Catalog, Meaning, Role }
+import ./chart { Chart, Route }
+import ./conditions { Note, NoteKind }
+import ./constants
+import ./flow { Parser, Rule, Step }
+import ./signatures
+import ./simplify { simplify }
+import ./syntax { Argument, Arm, Expression, ForLoop, Statement }
+import ./tokens { TokenSet }
+import ./values { Field, Value, Vocabulary }
+
+type Exit = give | leave_loop | next_turn
+
+type Tracer {
+  catalog: read Catalog,
+  vocabulary: Vocabulary,
+  is_given_stream: Bool,
+  rules: Set<Int> = Set(),  // The function of each rule that has been met so far.
+
+  // The rest is about the rule that's being traced.
+  function: Int = 0,
+  chart: Chart = Chart(),
+  notes: List<Note> = [],
+  exits: List<(Exit, Route)> = [],  // The routes that are on their way out of a loop or a function.
+
+  // The variables that a loop is known to change, with the loop's line.
+  unsteady: Set<(Int, Text)> = Set(),
+}
+
+// Traces the functions in `starts`, and all the rules that they lead to.
+pub fn trace_parser(catalog: Catalog, starts: [Int], end_names: [Text]) -> Parser {
+  var tracer = Tracer {
+    catalog,
+    vocabulary: Vocabulary(end_names),
+    is_given_stream: signatures.are_given_stream(catalog),
+  }
+
+  // What one pass learns can change how earlier code should have been read.
+  loop {
+    text_count = tracer.vocabulary.texts.size
+    parser = tracer.trace_rules(starts)
+    if tracer.vocabulary.texts.size == text_count { return parser }
+  }
+}
+
+fn Tracer.trace_rules(edit self, starts: [Int]) -> Parser {
+  @rules = Set.of(starts)
+  start_count = @rules.size
+  var rules = List<Rule>()
+  while rules.size < @rules.size { rules.push(@trace_rule(@rules.key_at(rules.size))) }
+  Parser { rules, start_count }
+}
+
+fn Tracer.trace_rule(edit self, id: Int) -> Rule {
+  function = @catalog.function(id)
+  @function = id
+  @chart = Chart()
+  @chart.line = function.line
+  @notes = []
+  start = @chart.start(Map())
+  for route in @run_function(function.body, [start]) { @chart.end(route, :finish) }
+  nodes = simplify(@chart.nodes)
+  Rule { name: function.name, line: function.line, nodes, notes: Set.of(@notes).keys() }
+}
+
+// Returns the routes that return, each with its result.
+fn Tracer.run_function(edit self, body: [Statement], take routes: List<Route>) -> List<Route> {
+  earlier = @exits.size
+  fallen = with_value(@run(body, routes), :absent)
+  @take_exits(earlier, :give) + fallen
+}
+
+// Removes and returns the routes that have left by `exit` since there were `earlier` exits.
+fn Tracer.take_exits(edit self, earlier: Int, exit: Exit) -> List<Route> {
+  var taken = List<Route>()
+  for (kind, route) in @exits.split_off(earlier) {
+    if kind == exit { taken.push(route) } else { @exits.push((kind, route)) }
+  }
+
+  taken
+}
+
+fn Tracer.note(edit self, line: Int, source: Str, kind: NoteKind) -> Note {
+  note = Note { line, source, kind }
+  @notes.push(note)
+  note
+}
+
+// Adds one step for all the routes, and returns the route that leaves it, if any arrive.
+fn Tracer.add_step(edit self, take routes: List<Route>, step: Step) -> List<Route> {
+  var merged = @chart.merge(routes)
+  for edit route in merged { @chart.add(edit route, step) }
+  merged
+}
+
+fn Tracer.reject(edit self, take routes: List<Route>) {
+  for route in @chart.merge(routes) { @chart.end(route, :reject) }
+}
+
+// The routes on which a condition holds, and those on which it doesn't.
+type Fork { yes: List<Route> = [], no: List<Route> = [] }
+
+fn Tracer.fork(edit self, take routes: List<Route>, condition: conditions.Condition) -> Fork {
+  [route] = @chart.merge(routes) else return Fork {}
+  (yes, no) = @chart.fork(route, condition)
+  Fork { yes: [yes], no: [no] }
+}
+
+fn Tracer.fork_on_note(
+  edit self,
+  take routes: List<Route>,
+  about: Expression,
+  kind: NoteKind,
+) -> Fork {
+  if routes.is_empty() { return Fork {} }
+  @fork(routes, :note(@note(about.line, about.source, kind), true))
+}
+
+fn with_value(take routes: List<Route>, value: Value) -> List<Route> {
+  for edit route in routes { route.operands.push(value) }
+  routes
+}
+
+fn without_value(take routes: List<Route>) -> List<Route> {
+  for edit route in routes { _ = route.pop() }
+  routes
+}
+
+fn with_value_changed(take routes: List<Route>, change: fn(Value) -> Value) -> List<Route> {
+  for edit route in routes {
+    value = change(route.pop())
+    route.operands.push(value)
+  }
+
+  routes
+}

@@ -1,0 +1,144 @@
+import ./conditions { Condition }
+import ./samples { parser_of }
+import ./tokens { Token }
+
+// A plain interpreter for flowcharts, whose tokens are letters. Each note may go either way.
+fn may_hold(condition: Condition, input: Str, at: Int) -> Bool {
+  match condition {
+    :ahead(distance, allowed) => allowed.has(
+      if input.get(at + distance) is some(letter) {
+        Token.ordinary("\"{Char(letter)}\"", none)
+      } else {
+        Token.end
+      }
+    )
+    :note(_, _) => true
+    :all_of(parts) => parts.all(part => may_hold(part, input, at))
+    :any_of(parts) => parts.any(part => may_hold(part, input, at))
+  }
+}
+
+fn ends_of(parser: Parser, rule: Int, input: Str, start: Int) -> List<Int> {
+  var seen = Set.of([(0, start)]), ends = List<Int>(), done = 0
+  while done < seen.size {
+    (at, position) = seen.key_at(done)
+    done += 1
+    node = parser.rules[rule].nodes[at]
+    if node.step is :finish { ends.push(position) }
+    for way, next in node.successors() {
+      positions: List<Int> = match node.step {
+        :consume => if position < input.size { [position + 1] } else { [] }
+        :call(callee) => ends_of(parser, callee, input, position)
+        else => {
+          is_barred = node.condition(way) is some(guard) and not may_hold(guard, input, position)
+          if is_barred { [] } else { [position] }
+        }
+      }
+
+      for later in positions { seen.add((next, later)) }
+    }
+  }
+
+  ends
+}
+
+// Returns the inputs of up to three letters, from a to c, that the first function reads in full.
+fn accepted(source: Str) -> Text {
+  parser = parser_of(source)
+  var inputs: List<Text> = [""]
+  for at in 0..13 {
+    for letter in ["a", "b", "c"] { inputs.push(inputs[at] + letter) }
+  }
+
+  inputs
+    .filter(input => ends_of(parser, 0, input, 0).has(input.size))
+    .map(input => if input.is_empty() { "ε" } else { input })
+    .join(" ")
+}
+
+fn notes(source: Str) -> List<Text> {
+  parser_of(source).rules.flat_map(rule => rule.notes.map(note => "{note.kind} {note.source}"))
+}
+
+test "branches, calls and helpers" {
+  source = """
+    def rule():
+        if peek() == "a":
+            advance()
+            item()
+        elif not accept("b"):
+            raise SyntaxError
+    def item(): expect("b", "c", "an item is missing")
+    """
+  expect accepted(source) == "b ab ac" and notes(source).is_empty()
+}
+
+test "loops, with break, continue and else" {
+  expect accepted("""
+    def rule():
+        while peek() in ("a", "b"):
+            if accept("a"): continue
+            advance()
+            break
+        else:
+            expect("c")
+    """)
+    == "b c ab ac aab aac"
+}
+
+test "a variable may hold the next token all the way round a loop" {
+  source = """
+    def rule():
+        token = peek()
+        while token is not None and token.kind == "a":
+            advance()
+            token = peek()
+    """
+  expect accepted(source) == "ε a aa aaa" and notes(source).is_empty()
+  expect notes(source.replace("advance()", "advance(); continue"))
+    == ["condition token is None", "condition token.kind == 'a'"]
+}
+
+test "looking further ahead, matches and conditional expressions" {
+  source = """
+    def rule():
+        match peek(1):
+            case "a" | "b" as second if second != "b": advance(), advance()
+            case None: return expect("b") if peek("b") else expect("c")
+            case _: assert at_end()
+    """
+  expect accepted(source) == "b c aa ba ca" and notes(source).is_empty()
+}
+
+test "a finally block runs on every way out" {
+  expect accepted("""
+    def rule():
+        try:
+            if accept("a"): return
+        finally:
+            expect("c")
+    """)
+    == "c ac"
+}
+
+test "whatever isn't about tokens is a note, and may go either way" {
+  source = """
+    DEBUG = False
+    def rule(self, strict):
+        if DEBUG: print("rule")
+        if strict and peek() == "a": advance()
+        for _ in range(2): expect("b")
+        try: int(peek().text)
+        except ValueError: self.recover()
+        HANDLERS[peek()]()
+    """
+  expect accepted(source) == "ε a b ab bb abb bbb"
+  expect notes(source) == [
+    "condition DEBUG",
+    "condition strict",
+    "more_items range(2)",
+    "handler except ValueError",
+    "unfollowed self.recover()",
+    "unfollowed HANDLERS[peek()]()",
+  ]
+}
