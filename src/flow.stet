@@ -40,6 +40,22 @@ pub fn Node.lets_through(self, way: Int) -> TokenSet {
   @condition(way)?.next_tokens() else tokens.everything()
 }
 
+pub data Place { rule: Int, node: Int }
+
+pub fn Parser.node(self, place: Place) -> read Node { @rules[place.rule].nodes[place.node] }
+
+// Returns, for each rule, the nodes that call it.
+pub fn Parser.call_sites(self) -> List<List<Place>> {
+  var sites = List.filled(@rules.size, List<Place>())
+  for rule, caller in @rules {
+    for node, each in caller.nodes {
+      if each.step is :call(callee) { sites[callee].push(Place { rule, node }) }
+    }
+  }
+
+  sites
+}
+
 pub data Edge { from: Int, way: Int }
 
 pub fn edges_into(nodes: [Node]) -> List<List<Edge>> {
