@@ -1,0 +1,105 @@
+// A grammar, and how it's written.
+import unicode
+import ./conditions { Condition, Note }
+import ./tokens { TokenSet }
+
+// The parser's rules keep their positions. Productions for pieces that they share come after.
+pub data Grammar { productions: List<Production> }
+pub data Production { name: Text, line: Int, body: List<Item> }
+
+pub type Item =
+  | token(TokenSet)
+  | rule(Int)
+  | choice(List<List<Item>>)  // If the last alternative is empty, it's an option.
+  | repeat(List<Item>)
+
+  // These read nothing.
+  | guard(Condition)
+  | unfollowed(Note)
+
+pub fn Item.sequences(self) -> List<List<Item>> {
+  match self {
+    :choice(alternatives) => alternatives
+    :repeat(body) => [body]
+    else => []
+  }
+}
+
+// Returns the notes that are marked in these items.
+pub fn notes_in(items: [Item]) -> List<Note> {
+  items.flat_map(item => match item {
+    :guard(condition) => condition.notes()
+    :unfollowed(note) => [note]
+    else => item.sequences().flat_map(inner => notes_in(inner))
+  })
+}
+
+const line_width = 80
+
+// Returns the lines of the productions in `order`. A note is marked by its place in `notes`.
+pub fn Grammar.lines(self, order: [Int], notes: Set<Note>) -> List<Text> {
+  writer = Writer { grammar: self, notes }
+  width = order.map(rule => unicode.display_width(@productions[rule].name)).max() else 0
+  var lines = List<Text>()
+  for rule in order {
+    production = @productions[rule]
+    head = production.name + " ".repeat(width - unicode.display_width(production.name))
+    alternatives = writer.alternatives(production.body)
+    whole = "{head} = {alternatives.join(" | ")}"
+    if unicode.display_width(whole) <= line_width {
+      lines.push(whole)
+    } else {
+      for at, each in alternatives {
+        lines.push(if at == 0 { "{head} = {each}" } else { "{" ".repeat(width)} | {each}" })
+      }
+    }
+  }
+
+  lines
+}
+
+type Writer { grammar: read Grammar, notes: read Set<Note> }
+
+// Writes items that have brackets or a whole production to themselves.
+fn Writer.alternatives(self, items: [Item]) -> List<Text> {
+  match items {
+    [] => ["<empty>"]
+    [:token(set)] => set.terms()
+    [:choice(inner)] if inner.last() is some([_, ..]) => inner.flat_map(each => @alternatives(each))
+    else => [items.map(item => @item(item)).join(" ")]
+  }
+}
+
+fn Writer.item(self, item: Item) -> Text {
+  match item {
+    :token(set) => set.label()
+    :rule(rule) => @grammar.productions[rule].name
+    :choice([]) => "<impossible>"
+    :choice(inner) if inner.last() is some([]) => {
+      "[ {inner[..inner.size - 1].flat_map(each => @alternatives(each)).join(" | ")} ]"
+    }
+    :choice(_) => "( {@alternatives([item]).join(" | ")} )"
+    :repeat(body) => "\{ {@alternatives(body).join(" | ")} }"
+    :guard(condition) => @condition(condition)
+    :unfollowed(note) => "<note {@number(note)}>"
+  }
+}
+
+fn Writer.condition(self, condition: Condition) -> Text {
+  match condition {
+    :ahead(_, allowed) if allowed.is_empty() => "<impossible>"
+    :ahead(_, allowed) if allowed.is_everything() => "<empty>"
+    :ahead(distance, allowed) => {
+      (sign, set) = if allowed.is_named() { ("&", allowed) } else { ("!", allowed.complement()) }
+      if distance == 0 { return sign + set.label() }
+      "{sign}( {"<any> ".repeat(distance)}{set.label()} )"
+    }
+    :note(note, holds) => "<{if holds { "if" } else { "unless" }} {@number(note)}>"
+    :all_of(parts) => parts.map(part => @condition(part)).join(" ")
+    :any_of(parts) => "( {parts.map(part => @condition(part)).join(" | ")} )"
+  }
+}
+
+fn Writer.number(self, note: Note) -> Int {
+  1 + (@notes.position(note) else panic("every note in the grammar is listed"))
+}
