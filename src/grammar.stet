@@ -90,9 +90,9 @@ fn Writer.condition(self, condition: Condition) -> Text {
     :ahead(_, allowed) if allowed.is_empty() => "<impossible>"
     :ahead(_, allowed) if allowed.is_everything() => "<empty>"
     :ahead(distance, allowed) => {
-      (sign, set) = if allowed.is_named() { ("&", allowed) } else { ("!", allowed.complement()) }
-      if distance == 0 { return sign + set.label() }
-      "{sign}( {"<any> ".repeat(distance)}{set.label()} )"
+      sign = if allowed.is_named() { "&" } else { "!" }
+      label = if allowed.is_named() { allowed.label() } else { allowed.complement().label() }
+      if distance == 0 { sign + label } else { "{sign}( {"<any> ".repeat(distance)}{label} )" }
     }
     :note(note, holds) => "<{if holds { "if" } else { "unless" }} {@number(note)}>"
     :all_of(parts) => parts.map(part => @condition(part)).join(" ")

@@ -23,7 +23,10 @@ fn Texts.has(self, text: Text?) -> Bool {
 }
 
 fn Texts.is_empty(self) -> Bool { not @is_inverted and @listed.is_empty() }
-fn Texts.complement(self) -> Texts { Texts { listed: @listed, is_inverted: not @is_inverted } }
+
+fn Texts.complement(self) -> Texts {
+  Texts { listed: copy @listed, is_inverted: not @is_inverted }
+}
 
 fn Texts.intersection(self, other: Texts) -> Texts {
   claim every text: Text? { result.has(text) == (@has(text) and other.has(text)) }
@@ -32,7 +35,7 @@ fn Texts.intersection(self, other: Texts) -> Texts {
     (false, false) => @listed.intersection(other.listed)
     (false, true) => @listed.difference(other.listed)
     (true, false) => other.listed.difference(@listed)
-    (true, true) => @listed.union(other.listed)
+    (true, true) => (copy @listed).union(other.listed)
   }
 
   Texts { listed, is_inverted: @is_inverted and other.is_inverted }

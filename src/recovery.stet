@@ -1,0 +1,32 @@
+// Goes from a parser's source to all that's found out about it.
+import ./beginnings { Beginning }
+import ./catalog { Catalog, Helper }
+import ./conditions { Note }
+import ./flow { Parser }
+import ./grammar { Grammar }
+import ./rules
+import ./structure
+import ./syntax { Python }
+import ./tracer
+
+// What the user says about the parser.
+pub data Hints { helpers: List<Helper>, starts: List<Text> = [], end_names: List<Text> = ["EOF"] }
+
+// A rule has the same position in each of these.
+pub data Recovery { parser: Parser, grammar: Grammar, beginnings: List<Beginning> }
+
+pub fn recover(source: [u8], hints: Hints) -> Recovery {
+  catalog = Catalog(Python.parse(source), hints.helpers)
+  var parser = tracer.trace_parser(catalog, rules.starts(catalog, hints.starts), hints.end_names)
+  rules.give_plain_names(edit parser.rules)
+  Recovery {
+    parser,
+    grammar: structure.grammar_of(parser),
+    beginnings: beginnings.of_rules(parser),
+  }
+}
+
+// Returns the notes of all the rules, in the order of their lines.
+pub fn Recovery.notes(self) -> Set<Note> {
+  Set.of(@parser.rules.flat_map(rule => rule.notes).sorted_by(note => note.line))
+}

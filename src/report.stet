@@ -1,0 +1,74 @@
+// Writes a recovery out for people to read.
+import printf
+import unicode
+import ./beginnings { Beginning }
+import ./conditions { Note, NoteKind }
+import ./grammar
+import ./recovery { Recovery }
+
+pub fn report(recovery: Recovery) -> Text {
+  notes = recovery.notes()
+  order = printing_order(recovery)
+  rules = order.filter(rule => rule < recovery.parser.rules.size)
+  sections = [
+    section("Grammar", recovery.grammar.lines(order, notes)),
+    section("How each rule can begin", beside_names(recovery, rules, rule => {
+      [beginning_line(recovery.beginnings[rule])]
+    })),
+    section("Notes", note_lines(recovery, notes)),
+  ]
+  sections.filter(text => not text.is_empty()).join("\n")
+}
+
+// The starts come first, and then the rest as they're written in the parser.
+fn printing_order(recovery: Recovery) -> List<Int> {
+  productions = recovery.grammar.productions
+  List.filled_by(productions.size, rule => rule).sorted_by(rule => {
+    (rule >= recovery.parser.start_count, productions[rule].line)
+  })
+}
+
+fn section(title: Str, lines: [Text]) -> Text {
+  if lines.is_empty() { return "" }
+  "{title}\n{lines.map(line => "  {printf.replace_control_chars(line)}\n").join("")}"
+}
+
+fn beside_names(recovery: Recovery, rules: [Int], lines_of: fn(Int) -> List<Text>) -> List<Text> {
+  width = rules.map(rule => unicode.display_width(recovery.parser.rules[rule].name)).max() else 0
+  var lines = List<Text>()
+  for rule in rules {
+    for at, line in lines_of(rule) {
+      name = if at == 0 { recovery.parser.rules[rule].name[..] } else { "" }
+      lines.push("{name}{" ".repeat(width - unicode.display_width(name))}   {line}")
+    }
+  }
+
+  lines
+}
+
+fn beginning_line(beginning: Beginning) -> Text {
+  if not beginning.is_possible() { return "(it can't succeed)" }
+  if beginning.first.is_empty() { return "(it reads nothing)" }
+  terms = beginning.first.terms().join(" | ")
+  if beginning.skipped.is_empty() { terms } else { "{terms}  (or it reads nothing)" }
+}
+
+table explanation(kind: NoteKind) -> Str {
+  :condition  => "holds"
+  :more_items => "has another item"
+  :handler    => "catches an error, and is taken to start again where its `try` did"
+  :may_reject => "finds nothing wrong"
+  :settled    => "is decided by the arguments of each call"
+  :assumed    => "is taken to ask whether a rule found anything to read"
+  :unfollowed => "couldn't be followed, and may read tokens or reject the input"
+}
+
+fn note_lines(recovery: Recovery, notes: Set<Note>) -> List<Text> {
+  marked = Set.of(recovery.grammar.productions.flat_map(each => grammar.notes_in(each.body)))
+  List.filled_by(notes.size, at => {
+    note = notes.key_at(at)
+    is_idle = not marked.has(note) and note.kind is not :settled | :assumed
+    aside = if is_idle { " (this makes no difference to the grammar)" } else { "" }
+    "{at + 1}. line {note.line}: `{note.source}` {explanation(note.kind)}{aside}."
+  })
+}

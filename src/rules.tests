@@ -1,0 +1,30 @@
+import ./samples { catalog_of, parser_of }
+
+const source = """
+  def parse_item(): advance(), parse_item()
+  def parse_rule(): parse_item()
+  def ping(): advance(), pong()
+  def pong(): ping()
+  def tokenize(): pass
+  """
+
+test "every rule is reached from some start" { expect starts(catalog_of(source), []) == [1, 2] }
+
+test "a start may be named, with or without its prefix" {
+  expect starts(catalog_of(source), ["item", "parse_rule"]) == [0, 1]
+  expect starts(catalog_of(source), ["tokenize"]) fails :no_such_rule("tokenize")
+  expect starts(catalog_of("def tokenize(): pass"), []) fails :no_rules
+}
+
+test "names are shortened, and stay distinct" {
+  var parser = parser_of("""
+    def _parse_rule(): parse_item(), item(), NP(), Old().item()
+    def parse_item(): advance()
+    def item(): advance()
+    def NP(): advance()
+    class Old:
+        def item(self): advance()
+    """)
+  give_plain_names(edit parser.rules)
+  expect parser.rules.map(rule => rule.name) == ["rule", "parse_item", "item", "NP()", "item#2"]
+}
