@@ -89,6 +89,7 @@ fn Writer.condition(self, condition: Condition) -> Text {
   match condition {
     :ahead(_, allowed) if allowed.is_empty() => "<impossible>"
     :ahead(_, allowed) if allowed.is_everything() => "<empty>"
+    :ahead(0, allowed) if allowed == tokens.end() => allowed.label()  // There's nothing to read.
     :ahead(distance, allowed) => {
       sign = if allowed.is_named() { "&" } else { "!" }
       label = if allowed.is_named() { allowed.label() } else { allowed.complement().label() }

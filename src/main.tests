@@ -30,8 +30,8 @@ test "a parser is reported on" with scenarios {
     expect run_command("p.py --peek peek --consume eat --end END") == CommandResult {
       stdout: """
         Grammar
-          word    = \{ !<end> segment } &<end>
-          segment = &( VOWEL | STOP ) ( VOWEL | STOP )
+          word    = \{ segment } <end>
+          segment = VOWEL | STOP
 
         How each rule can begin
           word      VOWEL | STOP  (or it reads nothing)

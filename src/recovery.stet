@@ -7,6 +7,7 @@ import ./grammar { Grammar }
 import ./rules
 import ./structure
 import ./syntax { Python }
+import ./tidy { tidy }
 import ./tracer
 
 // What the user says about the parser.
@@ -19,11 +20,8 @@ pub fn recover(source: [u8], hints: Hints) -> Recovery {
   catalog = Catalog(Python.parse(source), hints.helpers)
   var parser = tracer.trace_parser(catalog, rules.starts(catalog, hints.starts), hints.end_names)
   rules.give_plain_names(edit parser.rules)
-  Recovery {
-    parser,
-    grammar: structure.grammar_of(parser),
-    beginnings: beginnings.of_rules(parser),
-  }
+  of_rules = beginnings.of_rules(parser)
+  Recovery { parser, grammar: tidy(structure.grammar_of(parser), of_rules), beginnings: of_rules }
 }
 
 // Returns the notes of all the rules, in the order of their lines.

@@ -1,31 +1,44 @@
 // What the tests of several modules share.
 import ./catalog { Catalog, Helper }
 import ./flow { Parser }
+import ./recovery { Hints, Recovery }
 import ./syntax { Python }
 import ./tracer
 
-// Reads a file whose helpers are `peek` and `advance`, and any `others`.
-pub fn catalog_of(source: Str, others: [Helper] = []) -> Catalog {
-  helpers: List<Helper> = [
-    Helper { name: "peek", role: :peek },
-    Helper { name: "advance", role: :consume },
-  ]
+// The added line only sees to it that the file mentions both of the usual helpers.
+fn whole_file(source: Str) -> Text { "{source}\ndef __init__(): peek, advance" }
 
-  // The last line only sees to it that the file mentions both.
-  Catalog(Python.parse("{source}\ndef __init__(): peek, advance"), helpers + others)
+fn usual_helpers() -> List<Helper> {
+  [Helper { name: "peek", role: :peek }, Helper { name: "advance", role: :consume }]
 }
 
-// Traces a file from its first function. It may also use `expect`, `accept` and `at_end`, unless it
-// defines its own.
-pub fn parser_of(source: Str) -> Parser {
+// A sample may also use `expect`, `accept` and `at_end`, or define its own.
+fn helpers_of(source: Str) -> List<Helper> {
   others: List<Helper> = [
     Helper { name: "expect", role: :consume },
     Helper { name: "accept", role: :accept },
     Helper { name: "at_end", role: :at_end },
   ]
-  used = others.filter(helper => {
+  usual_helpers() + others.filter(helper => {
     source.contains("{helper.name}(") and not source.contains("def {helper.name}(")
   })
+}
 
-  tracer.trace_parser(catalog_of(source, used), [0], ["EOF"])
+pub fn catalog_of(source: Str, others: [Helper] = []) -> Catalog {
+  Catalog(Python.parse(whole_file(source)), usual_helpers() + others)
+}
+
+// Traces a file from its first function.
+pub fn parser_of(source: Str) -> Parser {
+  tracer.trace_parser(Catalog(Python.parse(whole_file(source)), helpers_of(source)), [0], ["EOF"])
+}
+
+pub fn recovery_of(source: Str) -> Recovery {
+  recovery.recover(whole_file(source), Hints { helpers: helpers_of(source) })
+}
+
+pub fn grammar_of(source: Str) -> Text {
+  recovered = recovery_of(source)
+  order = List.filled_by(recovered.grammar.productions.size, rule => rule)
+  recovered.grammar.lines(order, recovered.notes()).join("\n")
 }

@@ -1,0 +1,256 @@
+// Rewrites a grammar as a person would write it.
+//
+// A reader takes the first alternative that fits, and repeats for as long as possible. A guard is
+// dropped if that, or what comes after it, already says as much. No rewrite loses an input that
+// the grammar had.
+import ./beginnings { Beginning }
+import ./conditions { Condition }
+import ./grammar { Grammar, Item }
+import ./tokens { TokenSet }
+
+pub fn tidy(take grammar: Grammar, of_rules: [Beginning]) -> Grammar {
+  var tidier = Tidier { beginnings: of_rules }
+  for piece in grammar.productions[of_rules.size..] {
+    tidier.beginnings.push(tidier.beginning(piece.body))
+  }
+
+  anywhere = Setting { follow: tokens.everything(), taken: tokens.nothing(), is_deciding: false }
+  for edit production in grammar.productions {
+    loop {
+      body = tidier.sequence(production.body, anywhere)
+      if body == production.body { break }
+      production.body = body
+    }
+  }
+
+  grammar
+}
+
+type Tidier { beginnings: List<Beginning> }
+
+// What a reader knows on coming to some items.
+type Setting {
+  follow: TokenSet,   // The tokens that can come after them.
+  taken: TokenSet,    // The tokens that can't be next, since something earlier would have had them.
+  is_deciding: Bool,  // Whether their start is what chooses them over something else.
+}
+
+fn Tidier.beginning(self, items: [Item]) -> Beginning {
+  var beginning = beginnings.empty()
+  for item in items {
+    beginning = beginning.then(match item {
+      :token(set) => beginnings.reading(set)
+      :rule(rule) => @beginnings[rule]
+      :choice(alternatives) => @beginning_of_any(alternatives)
+      :repeat(body) => @beginning(body).or_else(beginnings.empty())
+      :guard(condition) => beginnings.skipping(condition.next_tokens())
+      :unfollowed(_) => beginnings.unknown()
+    })
+
+    if beginning.skipped.is_empty() { break }
+  }
+
+  beginning
+}
+
+fn Tidier.beginning_of_any(self, alternatives: [List<Item>]) -> Beginning {
+  var any = beginnings.impossible()
+  for each in alternatives { any = any.or_else(@beginning(each)) }
+  any
+}
+
+// Returns the next tokens with which `items`, and then one of `follow`, can succeed.
+fn Tidier.admitted(self, items: [Item], follow: TokenSet) -> TokenSet {
+  @beginning(items).then(beginnings.reading(follow)).first
+}
+
+fn is_guard(item: Item) -> Bool { item is :guard(_) }
+
+// Works from the end, since a guard is judged by what follows it.
+fn Tidier.sequence(self, original: [Item], setting: Setting) -> List<Item> {
+  turned = with_loops_turned(original)
+
+  // The tokens that choose an alternative stay apart from those that it then insists on.
+  apart =
+    Int(setting.is_deciding and turned is [:guard(first), ..] and first.next_tokens().is_named())
+  items = turned[..apart] + with_guards_joined(turned[apart..])
+  var done = List<Item>()
+  for at, item in reverse items {
+    if item is not :choice(_) | :repeat(_) | :guard(_) {
+      done.insert(0, item)
+      continue
+    }
+
+    is_leading = items[..at].all(is_guard)
+    looped = if items.get(at - 1) is some(:repeat(body)) { body[..] } else { [] }
+    here = Setting {
+      follow: @admitted(done, setting.follow),
+      taken: if is_leading { copy setting.taken } else { @beginning(looped).first },
+      is_deciding: is_leading and setting.is_deciding,
+    }
+
+    tidied: List<Item> = match item {
+      :choice(alternatives) => @choice(alternatives, here)
+      :repeat(body) => @repeat(body, here.follow)
+      :guard(condition) => @guard(condition, looped, here, edit done)
+      else => panic("other items were passed over")
+    }
+
+    done = tidied + done
+  }
+
+  done
+}
+
+// `{ a b } a` becomes `a { b a }`, which is how a list with separators is written.
+fn with_loops_turned(original: [Item]) -> List<Item> {
+  var items = copy original
+  for at in 0..items.size {
+    :repeat(body) = items[at] else continue
+    var common = 0
+    while common < body.size and items.get(at + 1 + common) == body[common] { common += 1 }
+    if common == body.size or body[..common].all(is_guard) { continue }
+    turned: Item = :repeat(body[common..] + body[..common])
+    items.insert(at + 1 + common, turned)
+    _ = items.remove(at)
+  }
+
+  items
+}
+
+fn with_guards_joined(items: [Item]) -> List<Item> {
+  var joined = List<Item>()
+  for item in items {
+    if item is :guard(condition) and joined.last() is some(:guard(earlier)) {
+      joined[joined.size - 1] = :guard(conditions.both(earlier, condition))
+    } else {
+      joined.push(item)
+    }
+  }
+
+  joined
+}
+
+// `looped` is the body of the repetition just before the guard, if there is one.
+fn Tidier.guard(
+  self,
+  condition: Condition,
+  looped: [Item],
+  setting: Setting,
+  edit rest: List<Item>,
+) -> List<Item> {
+  ends_loop = entry_guards(looped)
+    .filter(entry => entry is not :ahead(0, _))
+    .flat_map(entry => entry.opposite().parts())
+  var kept = List<Item>()
+  for part in condition.parts() {
+    is_needless = ends_loop.has(part)
+      or part is :ahead(distance, allowed) and @absorb(distance, allowed, setting, edit rest)
+    if not is_needless { kept.push(:guard(part)) }
+  }
+
+  with_guards_joined(kept)
+}
+
+fn entry_guards(items: [Item]) -> List<Condition> {
+  match items {
+    [:guard(condition), ..] => [condition]
+    [:choice(alternatives), ..] => alternatives.flat_map(each => entry_guards(each))
+    else => []
+  }
+}
+
+// Returns whether `rest` says all that a test of one token does, and narrows that token if it's
+// written there.
+fn Tidier.absorb(
+  self,
+  distance: Int,
+  allowed: TokenSet,
+  setting: Setting,
+  edit rest: List<Item>,
+) -> Bool {
+  if distance == 0 {
+    admitted = if setting.is_deciding { @beginning(rest).admitted() } else { setting.follow }
+
+    // The guard also keeps tokens from a later alternative, even those that it can't use.
+    if setting.is_deciding and allowed.is_named() and not covers(admitted, allowed) { return false }
+    if covers(allowed, admitted) { return true }
+    if not setting.is_deciding and allowed.union(setting.taken).is_everything() { return true }
+  }
+
+  if distance >= rest.size or not rest[..=distance].all(item => item is :token(_)) { return false }
+  :token(set) = rest[distance] else return false
+  narrowed = allowed.intersection(set)
+  if narrowed.is_empty() { return false }
+  rest[distance] = :token(narrowed)
+  true
+}
+
+// Whether `outer` has all of `inner`. A text that `inner` has with any kind needn't come with a
+// kind that `outer` leaves out, since the lexer is unlikely to make such a token.
+fn covers(outer: TokenSet, inner: TokenSet) -> Bool {
+  inner.without(outer).samples().all(token => {
+    token is :ordinary(some(_), some(text)) and inner.has(:ordinary(none, text))
+  })
+}
+
+fn Tidier.repeat(self, body: [Item], follow: TokenSet) -> List<Item> {
+  after_turn = @admitted(body, follow).union(follow)
+  tidied =
+    @sequence(body, Setting { follow: after_turn, taken: tokens.nothing(), is_deciding: true })
+  if tidied.all(is_guard) { return [] }
+  if tidied is [:choice(alternatives)] and alternatives.last() is some([]) {
+    return [:repeat(choice_of(alternatives[..alternatives.size - 1]))]
+  }
+
+  [:repeat(tidied)]
+}
+
+fn choice_of(alternatives: [List<Item>]) -> List<Item> {
+  if alternatives is [only] { only } else { [:choice(alternatives)] }
+}
+
+fn Tidier.choice(self, original: [List<Item>], setting: Setting) -> List<Item> {
+  var alternatives = List<List<Item>>(), taken = copy setting.taken
+  for at, each in original {
+    is_last = at == original.size - 1
+    is_deciding = not is_last or setting.is_deciding
+    tidied =
+      @sequence(each, Setting { follow: copy setting.follow, taken: copy taken, is_deciding })
+    taken = taken.union(@beginning(tidied).first)
+    if tidied is [:choice(inner)] and (is_last or inner.last() is some([_, ..])) {
+      alternatives += inner
+    } else {
+      alternatives.push(tidied)
+    }
+  }
+
+  if alternatives.all(each => each.all(is_guard)) { return as_guard(alternatives) }
+  if @find_way_out(alternatives, setting.follow) is some(at) {
+    _ = alternatives.remove(at)
+    alternatives.push([])
+  }
+
+  choice_of(alternatives)
+}
+
+fn as_guard(alternatives: [List<Item>]) -> List<Item> {
+  var any: Condition? = none
+  for each in alternatives {
+    [:guard(condition)] = with_guards_joined(each) else return []
+    any = if any is some(earlier) { conditions.either(earlier, condition) } else { condition }
+  }
+
+  if any is some(condition) { [:guard(condition)] } else { [:choice([])] }
+}
+
+// Finds an alternative that reads nothing, and is taken just when no other can be. The choice is
+// then an option, as in `( &"]" | items ) "]"`.
+fn Tidier.find_way_out(self, alternatives: [List<Item>], follow: TokenSet) -> Int? {
+  at = try alternatives.find_where(each => each is [:guard(:ahead(0, _))])
+  [:guard(:ahead(_, allowed))] = alternatives[at] else return none
+  later = @beginning_of_any(alternatives[at + 1..])
+  is_apart = later.skipped.is_empty() and not later.first.overlaps(allowed)
+  others = later.or_else(@beginning_of_any(alternatives[..at])).first
+  if is_apart and covers(allowed.union(others), follow) { at } else { none }
+}
