@@ -16,6 +16,7 @@ pub type Item =
   // These read nothing.
   | guard(Condition)
   | unfollowed(Note)
+  | shadowed  // The parser never gets past this.
 
 pub fn Item.sequences(self) -> List<List<Item>> {
   match self {
@@ -82,6 +83,7 @@ fn Writer.item(self, item: Item) -> Text {
     :repeat(body) => "\{ {@alternatives(body).join(" | ")} }"
     :guard(condition) => @condition(condition)
     :unfollowed(note) => "<note {@number(note)}>"
+    :shadowed => "<shadowed>"
   }
 }
 

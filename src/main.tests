@@ -37,6 +37,9 @@ test "a parser is reported on" with scenarios {
           word      VOWEL | STOP  (or it reads nothing)
           segment   VOWEL | STOP
 
+        Warnings
+          No shadowed alternative was found.
+
         Notes
           1. line 6: `self.is_strict` holds (this makes no difference to the grammar).
 

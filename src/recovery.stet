@@ -5,6 +5,7 @@ import ./conditions { Note }
 import ./flow { Parser }
 import ./grammar { Grammar }
 import ./rules
+import ./shadows { Shadow }
 import ./structure
 import ./syntax { Python }
 import ./tidy { tidy }
@@ -13,15 +14,22 @@ import ./tracer
 // What the user says about the parser.
 pub data Hints { helpers: List<Helper>, starts: List<Text> = [], end_names: List<Text> = ["EOF"] }
 
-// A rule has the same position in each of these.
-pub data Recovery { parser: Parser, grammar: Grammar, beginnings: List<Beginning> }
+// A rule has the same position in the first three of these.
+pub data Recovery {
+  parser: Parser,
+  grammar: Grammar,
+  beginnings: List<Beginning>,
+  shadows: List<Shadow>,
+}
 
 pub fn recover(source: [u8], hints: Hints) -> Recovery {
   catalog = Catalog(Python.parse(source), hints.helpers)
   var parser = tracer.trace_parser(catalog, rules.starts(catalog, hints.starts), hints.end_names)
   rules.give_plain_names(edit parser.rules)
   of_rules = beginnings.of_rules(parser)
-  Recovery { parser, grammar: tidy(structure.grammar_of(parser), of_rules), beginnings: of_rules }
+  found = shadows.find_shadows(parser, of_rules)
+  grammar = tidy(structure.grammar_of(parser, found), of_rules)
+  Recovery { parser, grammar, beginnings: of_rules, shadows: found }
 }
 
 // Returns the notes of all the rules, in the order of their lines.

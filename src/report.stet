@@ -5,16 +5,22 @@ import ./beginnings { Beginning }
 import ./conditions { Note, NoteKind }
 import ./grammar
 import ./recovery { Recovery }
+import ./warnings { warnings }
 
 pub fn report(recovery: Recovery) -> Text {
   notes = recovery.notes()
   order = printing_order(recovery)
   rules = order.filter(rule => rule < recovery.parser.rules.size)
+  warned = warnings(recovery.parser, recovery.shadows)
   sections = [
     section("Grammar", recovery.grammar.lines(order, notes)),
     section("How each rule can begin", beside_names(recovery, rules, rule => {
       [beginning_line(recovery.beginnings[rule])]
     })),
+    section(
+      "Warnings",
+      if warned.is_empty() { ["No shadowed alternative was found."] } else { warned },
+    ),
     section("Notes", note_lines(recovery, notes)),
   ]
   sections.filter(text => not text.is_empty()).join("\n")

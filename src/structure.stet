@@ -3,20 +3,24 @@
 // A loop is written as the paths that go round it, repeated, and then the paths that leave it.
 // Every test is kept as a guard, except that an alternative doesn't repeat that the earlier ones
 // weren't taken.
-import ./flow { Node, Parser, Rule, Step }
+import ./flow { Node, Parser, Place, Rule, Step }
 import ./grammar { Grammar, Item, Production }
+import ./shadows { Shadow }
 import ./tokens { TokenSet }
 
 // Where two paths can't be nested, what they share is written twice. Beyond this many items it
 // gets a production of its own, which also keeps the grammar from doubling at each such place.
 const longest_copy = 16
 
-pub fn grammar_of(parser: Parser) -> Grammar {
+pub fn grammar_of(parser: Parser, found: [Shadow]) -> Grammar {
+  shadowed = Set.of(found.filter(shadow => shadow.is_total).map(each => (each.place, each.way)))
   var productions =
     parser.rules.map(rule => Production { name: rule.name, line: rule.line, body: [] })
   for id, rule in parser.rules {
     var builder = Builder {
+      id,
       rule,
+      shadowed,
       expected: expected_tokens(rule.nodes),
       first_piece: productions.size,
     }
@@ -85,7 +89,9 @@ fn Paths.new(nodes: [Node], loop_start: Int?) -> Paths {
 type Stretch { loop_start: Int?, from: Int, to: Int }
 
 type Builder {
+  id: Int,
   rule: read Rule,
+  shadowed: read Set<(Place, Int)>,
   expected: List<TokenSet>,
   first_piece: Int,
   is_counting: Bool = true,
@@ -143,17 +149,23 @@ fn Builder.items_at(edit self, paths: Paths, at: Int) -> List<Item> {
   node = @rule.nodes[at]
   match node.step {
     :consume => [:token(@expected[at])]
-    :call(rule) => [:rule(rule)]
+    :call(rule) => @mark(at, 0) + [:rule(rule)]
     :unfollowed(note) => [:unfollowed(note)]
     :loop_start => if @all_paths(at, node.next[0]) is some(body) { [:repeat(body)] } else { [] }
-    :branch(condition) if not paths.is_on_path[node.next[1]] => [:guard(condition)]
-    :branch(condition) if not paths.is_on_path[node.next[0]] => [:guard(condition.opposite())]
+    :branch(condition) if not paths.is_on_path[node.next[1]] => @mark(at, 0) + [:guard(condition)]
+    :branch(condition) if not paths.is_on_path[node.next[0]] => {
+      @mark(at, 1) + [:guard(condition.opposite())]
+    }
     :branch(condition) => {
       meeting = paths.meeting[at]
-      first: List<Item> = [:guard(condition)] + @sequence(paths, node.next[0], meeting)
-      rest = @sequence(paths, node.next[1], meeting)
+      first = @mark(at, 0) + [:guard(condition)] + @sequence(paths, node.next[0], meeting)
+      rest = @mark(at, 1) + @sequence(paths, node.next[1], meeting)
       [:choice([first] + if rest is [:choice(later)] { later } else { [rest] })]
     }
     :loop_again(_) | :finish | :reject | :jump | :arm => []
   }
+}
+
+fn Builder.mark(self, node: Int, way: Int) -> List<Item> {
+  if @shadowed.has((Place { rule: @id, node }, way)) { [:shadowed] } else { [] }
 }

@@ -45,6 +45,7 @@ fn Tidier.beginning(self, items: [Item]) -> Beginning {
       :repeat(body) => @beginning(body).or_else(beginnings.empty())
       :guard(condition) => beginnings.skipping(condition.next_tokens())
       :unfollowed(_) => beginnings.unknown()
+      :shadowed => beginnings.empty()
     })
 
     if beginning.skipped.is_empty() { break }
@@ -81,7 +82,7 @@ fn Tidier.sequence(self, original: [Item], setting: Setting) -> List<Item> {
       continue
     }
 
-    is_leading = items[..at].all(is_guard)
+    is_leading = items[..at].all(each => each is :guard(_) | :shadowed)
     looped = if items.get(at - 1) is some(:repeat(body)) { body[..] } else { [] }
     here = Setting {
       follow: @admitted(done, setting.follow),

@@ -64,6 +64,13 @@ pub fn of_text(text: Str) -> TokenSet {
   set
 }
 
+// Returns the tokens that have whatever kind and text this one is known to have.
+pub fn like(token: Token) -> TokenSet {
+  :ordinary(kind, text) = token else return end()
+  of_its_kind = kind.map(known => of_kind(known)) else end().complement()
+  of_its_kind.intersection(text.map(known => of_text(known)) else everything())
+}
+
 fn TokenSet.texts_of(self, kind: Str) -> read Texts { @by_kind.get(kind) else @other_kinds }
 
 pub fn TokenSet.has(self, token: Token) -> Bool {

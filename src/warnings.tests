@@ -1,0 +1,83 @@
+import ./samples { grammar_of, recovery_of }
+
+fn warned(source: Str) -> List<Text> {
+  recovered = recovery_of(source)
+  warnings(recovered.parser, recovered.shadows)
+}
+
+test "an alternative may be shadowed wholly or in part" {
+  source = """
+    def rule():
+        if peek() in "ab": advance()
+        elif peek() in "bc": advance(), advance()
+        elif peek() in "ac": advance(), rule()
+        else: raise E
+    """
+  expect warned(source) == [
+    `line 3, in rule: this alternative is never reached on "b", because line 2 takes "b" first.`,
+    `line 4, in rule: the alternative for "a" or "c" is never reached, `
+      + `because line 2 takes "a" first, and line 3 takes "c" first.`,
+  ]
+  expect grammar_of(source)
+    == `rule = "a" | "b" | ( "b" | "c" ) <any> | <shadowed> ( "a" | "c" ) rule`
+}
+
+test "a choice in a caller can shadow one in its callee" {
+  expect warned("""
+    def element():
+        if not accept("#"): segment()
+    def segment():
+        if accept("a"): return
+        if accept("#"): return segment()
+        raise E
+    """)
+    == [
+      `line 2, in element: segment is never tried on "#", because line 2 takes "#" first.`,
+      `line 5, in segment: the alternative for "#" is never reached, `
+        + `because line 2 in element takes "#" first.`,
+    ]
+}
+
+test "a loop leaves none of its tokens for what follows" {
+  expect warned("""
+    def rule():
+        many()
+        if accept("!"): expect("b")
+        else: one()
+    def many():
+        while accept("a"): pass
+    def one(): expect("a")
+    """)
+      .first()
+    == `line 4, in rule: one can never match here, because line 6 in many takes "a" first.`
+}
+
+test "an else that nothing is left for, and a test that its surroundings rule out" {
+  expect warned("""
+    def rule():
+        if peek() == "a":
+            if accept("b"): return
+        elif peek() != "a": advance()
+        else:
+            rule()
+    """)
+    == [
+      `line 3, in rule: the alternative for "b" is never reached, because line 2 rules out "b".`,
+      `line 6, in rule: this alternative is never reached, because line 2 takes "a" first.`,
+    ]
+}
+
+test "nothing is shadowed by a choice that also depends on something else" {
+  expect warned("""
+    def rule(self):
+        if peek() == "a" and self.strict: advance()
+        elif peek() == "a" and peek(1) == "b": advance(), advance()
+        elif peek().text == "x": advance()
+        elif peek() == "a": accept("a"), item()
+        elif peek() == "c": item()
+    def item():
+        if at_end(): return
+        expect("a", "c")
+    """)
+    .is_empty()
+}
