@@ -172,7 +172,7 @@ fn Catalog.find_uses(self, id: Int) -> List<Meaning> {
       @meaning(used, id, is_called: false)
     }
 
-    if meaning is :helper(_, _) | :function(_) { _ = found.push_unique(meaning) }
+    if meaning is :helper(_, _) | :function(_) { found.push_unique(meaning) }
   })
 
   found
