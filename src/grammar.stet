@@ -82,7 +82,7 @@ fn Writer.item(self, item: Item) -> Text {
     :choice(_) => "( {@alternatives([item]).join(" | ")} )"
     :repeat(body) => "\{ {@alternatives(body).join(" | ")} }"
     :guard(condition) => @condition(condition)
-    :unfollowed(note) => "<note {@number(note)}>"
+    :unfollowed(note) => "<note {number_of(note, @notes)}>"
     :shadowed => "<shadowed>"
   }
 }
@@ -97,12 +97,12 @@ fn Writer.condition(self, condition: Condition) -> Text {
       label = if allowed.is_named() { allowed.label() } else { allowed.complement().label() }
       if distance == 0 { sign + label } else { "{sign}( {"<any> ".repeat(distance)}{label} )" }
     }
-    :note(note, holds) => "<{if holds { "if" } else { "unless" }} {@number(note)}>"
+    :note(note, holds) => "<{if holds { "if" } else { "unless" }} {number_of(note, @notes)}>"
     :all_of(parts) => parts.map(part => @condition(part)).join(" ")
     :any_of(parts) => "( {parts.map(part => @condition(part)).join(" | ")} )"
   }
 }
 
-fn Writer.number(self, note: Note) -> Int {
-  1 + (@notes.position(note) else panic("every note in the grammar is listed"))
+pub fn number_of(note: Note, notes: Set<Note>) -> Int {
+  1 + (notes.position(note) else panic("a rule lists every note in its flowchart"))
 }

@@ -37,6 +37,11 @@ test "a parser is reported on" with scenarios {
           word      VOWEL | STOP  (or it reads nothing)
           segment   VOWEL | STOP
 
+        Examples
+          word      <empty>
+                    VOWEL
+          segment   VOWEL
+
         Warnings
           No shadowed alternative was found.
 

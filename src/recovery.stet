@@ -2,9 +2,11 @@
 import ./beginnings { Beginning }
 import ./catalog { Catalog, Helper }
 import ./conditions { Note }
+import ./examples { examples }
 import ./flow { Parser }
 import ./grammar { Grammar }
 import ./rules
+import ./runs { Run }
 import ./shadows { Shadow }
 import ./structure
 import ./syntax { Python }
@@ -14,11 +16,12 @@ import ./tracer
 // What the user says about the parser.
 pub data Hints { helpers: List<Helper>, starts: List<Text> = [], end_names: List<Text> = ["EOF"] }
 
-// A rule has the same position in the first three of these.
+// A rule has the same position in each of these but the last.
 pub data Recovery {
   parser: Parser,
   grammar: Grammar,
   beginnings: List<Beginning>,
+  examples: List<List<Run>>,
   shadows: List<Shadow>,
 }
 
@@ -28,8 +31,15 @@ pub fn recover(source: [u8], hints: Hints) -> Recovery {
   rules.give_plain_names(edit parser.rules)
   of_rules = beginnings.of_rules(parser)
   found = shadows.find_shadows(parser, of_rules)
-  grammar = tidy(structure.grammar_of(parser, found), of_rules)
-  Recovery { parser, grammar, beginnings: of_rules, shadows: found }
+  shadowed = shadows.dead_ends(found)
+  grammar = tidy(structure.grammar_of(parser, shadowed), of_rules)
+  Recovery {
+    parser,
+    grammar,
+    beginnings: of_rules,
+    examples: examples(parser, grammar, shadowed),
+    shadows: found,
+  }
 }
 
 // Returns the notes of all the rules, in the order of their lines.

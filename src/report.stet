@@ -5,6 +5,8 @@ import ./beginnings { Beginning }
 import ./conditions { Note, NoteKind }
 import ./grammar
 import ./recovery { Recovery }
+import ./runs { Run }
+import ./tokens { Token }
 import ./warnings { warnings }
 
 pub fn report(recovery: Recovery) -> Text {
@@ -16,6 +18,9 @@ pub fn report(recovery: Recovery) -> Text {
     section("Grammar", recovery.grammar.lines(order, notes)),
     section("How each rule can begin", beside_names(recovery, rules, rule => {
       [beginning_line(recovery.beginnings[rule])]
+    })),
+    section("Examples", beside_names(recovery, rules, rule => {
+      example_lines(recovery.examples[rule], notes)
     })),
     section(
       "Warnings",
@@ -58,6 +63,23 @@ fn beginning_line(beginning: Beginning) -> Text {
   terms = beginning.first.terms().join(" | ")
   if beginning.skipped.is_empty() { terms } else { "{terms}  (or it reads nothing)" }
 }
+
+fn example_lines(examples: [Run], notes: Set<Note>) -> List<Text> {
+  if examples.is_empty() { return ["(no short input was found)"] }
+  examples.map(run => {
+    var line = if run.input.is_empty() { "<empty>" } else { spaced(run.input) }
+    if not run.following.is_empty() { line += "  (before {spaced(run.following)})" }
+    numbers = run.notes.map(note => grammar.number_of(note, notes)).sorted()
+    noun = if numbers.size == 1 { "note" } else { "notes" }
+    if not numbers.is_empty() {
+      line += "  (see {noun} {numbers.map(each => "{each}").join(", ")})"
+    }
+
+    line
+  })
+}
+
+fn spaced(input: [Token]) -> Text { input.map(token => token.label()).join(" ") }
 
 table explanation(kind: NoteKind) -> Str {
   :condition  => "holds"

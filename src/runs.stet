@@ -23,13 +23,14 @@ pub type Finder {
   parser: read Parser,
   costs: List<List<Int>>,  // The least cost from each node to its rule's end, ignoring all tests.
   known_pairs: Set<Token>,
+  shadowed: Set<(Place, Int)>,  // A rule's callers may shadow what it could do by itself.
 }
 
 // A token is only given both a kind and a text if they're in `known_pairs`, or if nothing else will
 // do, since the lexer may never put them together.
-pub fn Finder.new(parser: Parser, known_pairs: Set<Token>) -> Finder {
+pub fn Finder.new(parser: Parser, known_pairs: Set<Token>, shadowed: Set<(Place, Int)>) -> Finder {
   costs = parser.rules.map(rule => List.filled(rule.nodes.size, out_of_reach))
-  var finder = Finder { parser, costs, known_pairs }
+  var finder = Finder { parser, costs, known_pairs, shadowed }
   loop {
     var has_changed = false
     for rule, each in reverse parser.rules {
@@ -174,6 +175,7 @@ fn Search.record(edit self, edit state: State, take event: Event) {
 }
 
 fn Search.step(edit self, from: State, node: Node, way: Int) {
+  if @finder.shadowed.has((from.position.place, way)) { return }
   var state = State { ..from, cost: from.cost + own_cost(node) }
   state.position.place.node = node.successors()[way]
   if from.position.frame is none {

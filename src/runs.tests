@@ -2,7 +2,7 @@ import ./samples { parser_of }
 
 fn shortest(source: Str) -> Text? {
   parser = parser_of(source)
-  run = try Finder(parser, Set()).find(0, none)
+  run = try Finder(parser, Set(), Set()).find(0, none)
   labels = (run.input + run.following).map(token => token.label())
   "{labels[..run.input.size].join(" ")} / {labels[run.input.size..].join(" ")}"
 }

@@ -49,6 +49,11 @@ pub fn find_shadows(parser: Parser, of_rules: [Beginning]) -> List<Shadow> {
   shadows
 }
 
+// Returns the edges that are never taken, each as a node and a way out of it.
+pub fn dead_ends(found: [Shadow]) -> Set<(Place, Int)> {
+  Set.of(found.filter(shadow => shadow.is_total).map(shadow => (shadow.place, shadow.way)))
+}
+
 // Returns the tokens that can be next at each node of each rule.
 fn arriving_tokens(parser: Parser) -> List<List<TokenSet>> {
   var arriving = parser.rules.map(rule => List.filled(rule.nodes.size, tokens.nothing()))

@@ -5,15 +5,13 @@
 // weren't taken.
 import ./flow { Node, Parser, Place, Rule, Step }
 import ./grammar { Grammar, Item, Production }
-import ./shadows { Shadow }
 import ./tokens { TokenSet }
 
 // Where two paths can't be nested, what they share is written twice. Beyond this many items it
 // gets a production of its own, which also keeps the grammar from doubling at each such place.
 const longest_copy = 16
 
-pub fn grammar_of(parser: Parser, found: [Shadow]) -> Grammar {
-  shadowed = Set.of(found.filter(shadow => shadow.is_total).map(each => (each.place, each.way)))
+pub fn grammar_of(parser: Parser, shadowed: Set<(Place, Int)>) -> Grammar {
   var productions =
     parser.rules.map(rule => Production { name: rule.name, line: rule.line, body: [] })
   for id, rule in parser.rules {

@@ -1,7 +1,7 @@
 import ./samples { parser_of }
 
 fn written(source: Str) -> Text {
-  grammar = grammar_of(parser_of(source), [])
+  grammar = grammar_of(parser_of(source), Set())
   grammar.lines(List.filled_by(grammar.productions.size, rule => rule), Set()).join("\n")
 }
 
@@ -32,6 +32,6 @@ test "a rule that always raises is impossible" {
 
 test "early returns don't double the grammar" {
   steps = List.filled_by(40, at => "  if accept('a{at}'):\n    if accept('b{at}'): return")
-  grammar = grammar_of(parser_of("def rule():\n{steps.join("\n")}"), [])
+  grammar = grammar_of(parser_of("def rule():\n{steps.join("\n")}"), Set())
   expect grammar.productions.sum(production => weight(production.body)) < 1000
 }
