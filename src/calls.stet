@@ -65,7 +65,8 @@ fn Tracer.call_outside(edit self, call: Call, take route: Route) -> List<Route> 
   if is_given_reader { return @call_unfollowed(call, route) }
 
   with_value([route], match call.given {
-    [:token(distance, :whole), _] if call.callee.source == "isinstance" => {
+    [token, _]
+        if call.callee.source == "isinstance" and token.as_token() is some((distance, :whole)) => {
       @vocabulary.look_for(:token(distance, :kind), @classes_named(call.arguments[1].value))
     }
     [only] => constants.converted(call.callee.source, only)
@@ -155,21 +156,33 @@ fn Tracer.call_helper(
   if role is :peek { return with_value([route], @peeked(request, definition)) }
   if request.number is some(count) and count != 1 { return @call_unfollowed(call, route) }
 
+  gives_next = definition is some(id) and signatures.gives_next_token(@catalog, id)
+  result: Value = :token(Int(gives_next), :whole)
   fork = if request.is_unreadable {
     @fork_on_note([route], call.whole, :condition)
   } else if request.wanted is some(wanted) {
     @fork([route], :ahead(0, wanted))
   } else {
-    return with_value(@add_step([route], :consume), :unknown)
+    return @consume([route], result)
   }
 
-  taken = with_value(@add_step(fork.yes, :consume), :truthy)
   if role is :accept or definition is some(id) and signatures.is_lenient(@catalog, id) {
+    taken = with_value_changed(@consume(fork.yes, result), value => if value is :taken {
+      value
+    } else {
+      :truthy
+    })
+
     return taken + with_value(fork.no, :absent)
   }
 
   @reject(fork.no)
-  taken
+  @consume(fork.yes, result)
+}
+
+// `result` is the call's value, as it's known before the token is read.
+fn Tracer.consume(edit self, take routes: List<Route>, result: Value) -> List<Route> {
+  @add_step(with_value(routes, result), :consume)
 }
 
 fn Tracer.peeked(self, request: Request, definition: Int?) -> Value {

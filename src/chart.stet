@@ -7,7 +7,8 @@ import ./values { Value }
 pub type Route {
   pub readonly tail: Int,
   pub frames: List<Map<Text, Value>>,  // The local variables of each function that's under way.
-  pub operands: List<Value> = [],      // The values of the expressions that are under way.
+  pub operands: List<Value> = [],  // The values of the expressions that are under way.
+  pub readonly is_next_real: Bool = false,  // A test has shown that the next token isn't the end.
 }
 
 pub fn Route.locals(self) -> read Map<Text, Value> { @frames[@frames.size - 1] }
@@ -29,7 +30,9 @@ pub fn Route.pop_many(edit self, count: Int) -> List<Value> {
 pub fn Route.at_loop_start(self, is_steady: fn(Text) -> Bool) -> Route {
   var head = self
   head.change_values(value => value.after_tokens())
-  head.frames[@frames.size - 1] = @locals().filter((name, _) => is_steady(name))
+  head.frames[@frames.size - 1] =
+    @locals().filter((name, value) => is_steady(name) and not value.looks_back())
+  head.is_next_real = false
   head
 }
 
@@ -66,11 +69,15 @@ pub fn Chart.end(edit self, route: Route, take step: Step) {
 // Adds a step, and returns its position.
 pub fn Chart.add(edit self, edit route: Route, take step: Step) -> ignorable Int {
   match step {
-    :consume => route.change_values(value => value.after_token())
+    :consume => {
+      is_real = route.is_next_real
+      route.change_values(value => value.after_token(is_real))
+    }
     :call(_) | :unfollowed(_) => route.change_values(value => value.after_tokens())
     else => {}
   }
 
+  if step is :consume | :call(_) | :unfollowed(_) { route.is_next_real = false }
   at = @nodes.size
   @end(route, step)
   route.tail = @new_tail()
@@ -81,8 +88,10 @@ pub fn Chart.add(edit self, edit route: Route, take step: Step) -> ignorable Int
 // Adds a branch, and returns the routes on which its condition does and doesn't hold.
 pub fn Chart.fork(edit self, take route: Route, take condition: Condition) -> (Route, Route) {
   at = @add(edit route, :branch(condition))
-  otherwise = Route { ..route, tail: @new_tail() }
+  var otherwise = Route { ..route, tail: @new_tail() }
   @nodes[at].next.push(otherwise.tail)
+  if not @nodes[at].lets_through(0).has(:end) { route.is_next_real = true }
+  if not @nodes[at].lets_through(1).has(:end) { otherwise.is_next_real = true }
   (route, otherwise)
 }
 
@@ -92,6 +101,7 @@ pub fn Chart.merge(edit self, take routes: List<Route>) -> List<Route> {
   var merged = Route { ..routes[0], tail: @new_tail() }
   for route in routes {
     @nodes[route.tail].next = [merged.tail]
+    if not route.is_next_real { merged.is_next_real = false }
     for depth, edit frame in merged.frames {
       frame.retain((name, value) => route.frames[depth].get(name) == value)
     }

@@ -21,6 +21,16 @@ pub fn Condition.opposite(self) -> Condition {
   }
 }
 
+// Returns the condition as it's asked one token earlier.
+pub fn Condition.one_earlier(self) -> Condition {
+  match self {
+    :ahead(distance, allowed) => :ahead(distance + 1, allowed)
+    :note(_, _) => self
+    :all_of(parts) => :all_of(parts.map(part => part.one_earlier()))
+    :any_of(parts) => :any_of(parts.map(part => part.one_earlier()))
+  }
+}
+
 // Returns the conditions that all have to hold.
 pub fn Condition.parts(self) -> List<Condition> {
   if self is :all_of(parts) { parts } else { [self] }

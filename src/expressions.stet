@@ -32,7 +32,11 @@ fn Tracer.evaluate(edit self, expression: Expression, take routes: List<Route>) 
 
       listing
     }
-    :negation(inner) => with_value_changed(@evaluate(inner, routes), value => value.negated())
+    :negation(inner) => {
+      var negating = @evaluate(inner, routes)
+      for edit route in negating { route.operands.push(@vocabulary.negate(route.pop())) }
+      negating
+    }
     :all_of(parts) | :any_of(parts) => {
       is_all = expression.form is :all_of(_)
       (stopped, going) = @short_circuit(parts[..parts.size - 1], is_all, routes)
@@ -67,7 +71,7 @@ fn Tracer.evaluate_name(edit self, name: Expression, take routes: List<Route>) -
 
   :attribute(object, field) = name.form else return with_value(routes, value)
   with_value_changed(@evaluate(object, routes), whole => {
-    if whole is :token(_, _) { whole.part(field) } else { value }
+    if whole.as_token() is none { value } else { whole.part(field) }
   })
 }
 
@@ -130,17 +134,17 @@ fn Tracer.sort_by_value(edit self, condition: Expression, take routes: List<Rout
   var sorted = Fork {}, undecided = List<Route>()
   for route in take routes {
     match route.top() {
-      :truthy => sorted.yes.push(route)
+      :truthy | :taken => sorted.yes.push(route)
       :falsy | :absent => sorted.no.push(route)
       else => undecided.push(route)
     }
   }
 
   [route] = @chart.merge(undecided) else return sorted
-  fork = match route.top() {
-    :test(distance, set) => @fork([route], :ahead(distance, set))
-    :token(distance, _) => @fork([route], :ahead(distance, tokens.end().complement()))
-    else => @fork_on_note([route], condition, :condition)
+  fork = if @vocabulary.negate(route.top()) is :test(distance, refused) {
+    @fork([route], :ahead(distance, refused.complement()))
+  } else {
+    @fork_on_note([route], condition, :condition)
   }
 
   sorted.yes += with_value_changed(fork.yes, value => if value is :token(_, _) {

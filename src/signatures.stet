@@ -62,6 +62,14 @@ pub fn is_lenient(catalog: Catalog, helper: Int) -> Bool {
   })
 }
 
+// Whether a helper that consumes returns the token after the one that it read.
+pub fn gives_next_token(catalog: Catalog, helper: Int) -> Bool {
+  some(:give(value)) = catalog.function(helper).body.last()?.action else return false
+  if value.form is :variable(local) and catalog.is_local(local, helper) { return false }
+  name = if value.form is :call(callee, []) { callee.source } else { value.source }
+  catalog.named_role(name) is some(:peek)
+}
+
 // Returns the number that means the next token, to a helper such as `peek(n=1)`.
 pub fn first_distance(helper: Function) -> Int {
   for parameter in helper.parameters {

@@ -3,13 +3,18 @@ import ./conditions
 import ./flow { Node }
 
 pub fn simplify(traced: [Node]) -> List<Node> {
-  var nodes = compacted(bypassed(traced, (all, at) => {
-    if all[at].step is :jump { all[at].next[0] } else { none }
-  }))
-
+  var nodes = without_jumps(traced)
   join_conditions(edit nodes)
   put_earlier_alternatives_first(edit nodes)
-  compacted(bypassed(nodes, way_round_idle))
+  without_jumps(with_tests_before_reads(compacted(bypassed(nodes, way_round_idle))))
+}
+
+fn without_jumps(nodes: [Node]) -> List<Node> {
+  compacted(bypassed(nodes, (all, at) => if all[at].step is :jump {
+    all[at].next[0]
+  } else {
+    none
+  }))
 }
 
 // Points every edge past the nodes for which `way_round` names a later one. The start is left as
@@ -138,4 +143,45 @@ fn way_round_idle_loop(nodes: [Node], start: Int) -> Int? {
   exit = try exits.first()
   if not exits.all(other => does_the_same(nodes, exit, other)) { return none }
   if flow.leads_to(nodes, step => step == :loop_again(start))[exit] { none } else { exit }
+}
+
+// A parser may read a token and only then ask what it was. This moves such branches ahead of the
+// read, so that no condition looks back.
+//
+// Each node becomes three, of which most are never reached: a read that leads to the node, the node
+// as it is before that read, and the node itself.
+fn with_tests_before_reads(nodes: [Node]) -> List<Node> {
+  var looks_back = List.filled(nodes.size, false)
+  for at, node in reverse nodes {
+    looks_back[at] = node.step is :branch(condition)
+      and (condition.tests().any(test => test is :ahead(-1, _))
+        or node.next.any(next => looks_back[next]))
+  }
+
+  var tripled = List<Node>()
+  for at, node in nodes {
+    before_read = node.next.map(next => 3 * next + Int(looks_back[next]))
+    var itself = Node { ..node, next: node.next.map(next => 3 * next + 2) }
+    match node.step {
+      :loop_again(start) => itself.step = :loop_again(3 * start + 2)
+      :consume if looks_back[node.next[0]] => itself = Node {
+        ..node,
+        step: :jump,
+        next: before_read,
+      }
+      else => {}
+    }
+
+    tripled.push(Node { ..node, step: if at == 0 { :jump } else { :consume }, next: [3 * at + 2] })
+    tripled.push(
+      if node.step is :branch(condition) {
+        Node { ..node, step: :branch(condition.one_earlier()), next: before_read }
+      } else {
+        Node { ..node, step: :reject, next: [] }
+      }
+    )
+    tripled.push(itself)
+  }
+
+  tripled
 }

@@ -161,8 +161,8 @@ fn entry_guards(items: [Item]) -> List<Condition> {
   }
 }
 
-// Returns whether `rest` says all that a test of one token does, and narrows that token if it's
-// written there.
+// Returns whether `rest` says all that a test of one token does, once the test has been moved as
+// close to that token as it can be.
 fn Tidier.absorb(
   self,
   distance: Int,
@@ -179,11 +179,15 @@ fn Tidier.absorb(
     if not setting.is_deciding and allowed.union(setting.taken).is_everything() { return true }
   }
 
-  if distance >= rest.size or not rest[..=distance].all(item => item is :token(_)) { return false }
-  :token(set) = rest[distance] else return false
+  some(:token(set)) = rest.first() else return false
+  if distance > 0 {
+    rest.insert(1, :guard(:ahead(distance - 1, allowed)))
+    return true
+  }
+
   narrowed = allowed.intersection(set)
   if narrowed.is_empty() { return false }
-  rest[distance] = :token(narrowed)
+  rest[0] = :token(narrowed)
   true
 }
 

@@ -40,9 +40,9 @@ pub fn trace_parser(catalog: Catalog, starts: [Int], end_names: [Text]) -> Parse
 
   // What one pass learns can change how earlier code should have been read.
   loop {
-    text_count = tracer.vocabulary.texts.size
+    known = copy tracer.vocabulary
     parser = tracer.trace_rules(starts)
-    if tracer.vocabulary.texts.size == text_count { return parser }
+    if tracer.vocabulary == known { return parser }
   }
 }
 

@@ -1,5 +1,5 @@
 import ./conditions { Condition }
-import ./samples { parser_of }
+import ./samples { grammar_of, parser_of }
 import ./tokens { Token }
 
 // A plain interpreter for flowcharts, whose tokens are letters. Each note may go either way.
@@ -141,4 +141,33 @@ test "whatever isn't about tokens is a note, and may go either way" {
     "unfollowed self.recover()",
     "unfollowed HANDLERS[peek()]()",
   ]
+}
+
+test "a token may be tested after it's read" {
+  expect grammar_of("""
+    def rule():
+        token = advance()
+        if token.kind == "(" and peek().kind != ")": rule()
+        elif token.kind == "a": pass
+        elif (other := accept("b", "c")) and other.kind == "c": rule()
+        else: raise E
+    """)
+    == `rule = "(" !")" rule | "a" | ( <any> - "a" ) "c" rule`
+  expect notes("def rule():\n  first = advance()\n  advance()\n  if first == 'a': raise E")
+    == ["condition first == 'a'"]
+}
+
+test "a helper may return the token after the one it read" {
+  expect grammar_of("""
+    def rule():
+        if advance() == "a": advance()
+    def advance():
+        return peek()
+    """)
+    == `rule = <any> [ "a" ]`
+}
+
+test "EOF is the end, unless the parser looks for None as well" {
+  expect grammar_of("def rule(): expect('EOF')") == "rule = <end>"
+  expect grammar_of("def rule():\n  assert peek()\n  expect('EOF')") == "rule = EOF"
 }

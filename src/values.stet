@@ -4,11 +4,13 @@ import ./tokens { TokenSet }
 
 pub type Field = whole | kind | text
 
-// A distance counts from the next token, so it changes whenever one is read.
+// A distance counts from the next token, so it changes whenever one is read. Of those that have
+// been read, only the last is kept track of.
 pub type Value =
   | unknown
   | token(distance: Int, Field)
   | test(distance: Int, TokenSet)  // True if that token is in the set.
+  | taken                          // The token at -1, which is known not to be the end.
   | literal(Literal)
   | symbol(Text)  // A name in capitals, such as an enum's member.
   | collection(List<Value>)
@@ -28,39 +30,49 @@ pub table field_named(name: Str) -> Field? {
 }
 
 pub fn Value.part(self, name: Str) -> Value {
+  (distance, outer) = @as_token() else return :unknown
+  field: Field = match outer {
+    :whole => field_named(name) else return :unknown
+    :kind if name is "name" | "value" => :kind
+    else => return :unknown
+  }
+
+  :token(distance, field)
+}
+
+pub fn Value.as_token(self) -> (Int, Field)? {
   match self {
-    :token(distance, :whole) if field_named(name) is some(field) => :token(distance, field)
-    :token(_, :kind) if name is "name" | "value" => self
-    else => :unknown
+    :token(distance, field) => (distance, field)
+    :taken => (-1, :whole)
+    else => none
   }
 }
 
-// Returns the value as it is once a token has been read.
-pub fn Value.after_token(self) -> Value {
-  @moved(distance => if distance > 0 { distance - 1 } else { none })
+// Returns the value as it is once a token has been read. `is_real` says that it wasn't the end.
+pub fn Value.after_token(self, is_real: Bool) -> Value {
+  match self {
+    :token(0, :whole) if is_real => :taken
+    :token(distance, field) if distance >= 0 => :token(distance - 1, field)
+    :test(distance, set) if distance >= 0 => :test(distance - 1, set)
+    else => @after_tokens()
+  }
 }
 
 // Returns the value as it is once any number of tokens have been read.
-pub fn Value.after_tokens(self) -> Value { @moved(_ => none) }
-
-fn Value.moved(self, move: fn(Int) -> Int?) -> Value {
+pub fn Value.after_tokens(self) -> Value {
   match self {
-    :token(distance, field) => if move(distance) is some(now) {
-      :token(now, field)
-    } else {
-      :unknown
-    }
-    :test(distance, set) => if move(distance) is some(now) { :test(now, set) } else { :unknown }
+    :token(_, _) | :test(_, _) => :unknown
+    :taken => :truthy
     else => self
   }
 }
+
+pub fn Value.looks_back(self) -> Bool { self is :token(-1, _) | :test(-1, _) | :taken }
 
 // A collection keeps no tokens, since it's only of use as a list of names.
 pub fn collection_of(items: [Value]) -> Value {
   :collection(items.map(item => item.after_tokens()))
 }
-
-pub fn Value.is_outcome(self) -> Bool { self is :truthy | :falsy | :absent }
 
 // Whether the value could stand for one or more tokens.
 pub fn Value.is_name(self) -> Bool {
@@ -68,16 +80,6 @@ pub fn Value.is_name(self) -> Bool {
     :literal(:string(_)) | :symbol(_) => true
     :collection(items) => items.all(item => item.is_name() or item is :literal(:null))
     else => false
-  }
-}
-
-pub fn Value.negated(self) -> Value {
-  match self {
-    :test(distance, set) => :test(distance, set.complement())
-    :token(distance, _) => :test(distance, tokens.end())
-    :truthy => :falsy
-    :falsy | :absent => :truthy
-    else => :unknown
   }
 }
 
@@ -97,34 +99,56 @@ pub type Vocabulary {
 
   // The strings that are compared with a token's text. One of these is also taken for a text where
   // the code doesn't say, as in `expect("(")`.
-  pub readonly texts: Set<Text> = Set(),
+  texts: Set<Text> = Set(),
+
+  has_met_none: Bool = false,
 }
+
+pub Vocabulary is Equal
 
 pub fn Vocabulary.new(end_names: [Text]) -> Vocabulary { Vocabulary { end_names } }
 
-// Returns the value of `left == right`.
-pub fn Vocabulary.compare(edit self, left: Value, right: Value) -> Value {
-  match (left, right) {
-    (:token(distance, field), name) | (name, :token(distance, field)) => {
-      if @equal_to(field, name) is some(set) { :test(distance, set) } else { :unknown }
-    }
-    (:absent, :literal(:null)) => :truthy
-    (:truthy, :literal(:null)) => :falsy
+// Where a parser asks for None as well as for a name such as EOF, they're two things, and that
+// name is an ordinary token which comes before the end.
+fn Vocabulary.is_end(self, word: Str) -> Bool { not @has_met_none and @end_names.has(word) }
+
+// Returns the value of `not value`.
+pub fn Vocabulary.negate(edit self, value: Value) -> Value {
+  match value {
+    :test(distance, set) => :test(distance, set.complement())
+    :token(_, _) => @compare(value, :absent)
+    :truthy | :taken => :falsy
+    :falsy | :absent => :truthy
     else => :unknown
   }
 }
 
+// Returns the value of `left == right`.
+pub fn Vocabulary.compare(edit self, left: Value, right: Value) -> Value {
+  if right is :literal(:null) {
+    if left is :absent { return :truthy }
+    if left is :truthy | :taken { return :falsy }
+  }
+
+  (token, name) = if left.as_token() is none { (right, left) } else { (left, right) }
+  (distance, field) = token.as_token() else return :unknown
+  if @equal_to(field, name) is some(set) { :test(distance, set) } else { :unknown }
+}
+
 // Returns the value of `item in names`.
 pub fn Vocabulary.look_for(edit self, item: Value, names: Value) -> Value {
-  :token(distance, field) = item else return :unknown
+  (distance, field) = item.as_token() else return :unknown
   if @member_of(field, names) is some(set) { :test(distance, set) } else { :unknown }
 }
 
 // Returns the tokens whose field equals `name`.
 pub fn Vocabulary.equal_to(edit self, field: Field, name: Value) -> TokenSet? {
   match name {
-    :literal(:null | :string("")) | :absent => tokens.end()
-    :literal(:string(word)) | :symbol(word) if @end_names.has(word) => tokens.end()
+    :literal(:null | :string("")) | :absent => {
+      @has_met_none = true
+      tokens.end()
+    }
+    :literal(:string(word)) | :symbol(word) if @is_end(word) => tokens.end()
     :symbol(word) => if field is :text { tokens.of_text(word) } else { tokens.of_kind(word) }
     :literal(:string(word)) => {
       if field is :text { @texts.add(word) }

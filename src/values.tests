@@ -1,7 +1,9 @@
 fn string(word: Str) -> Value { :literal(:string(word)) }
 
 test "a peeked token comes closer as others are read, and is forgotten after a rule" {
-  expect Value.token(1, :whole).part("kind").after_token() == :token(0, :kind)
+  expect Value.token(1, :whole).part("kind").after_token(true) == :token(0, :kind)
+  expect Value.token(0, :kind).after_token(true) == :token(-1, :kind)
+  expect Value.token(-1, :kind).after_token(true) == :unknown
   expect Value.token(1, :whole).after_tokens() == :unknown
   expect Value.token(0, :whole).part("stressed") == :unknown
 }
