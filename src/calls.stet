@@ -103,7 +103,7 @@ type Request {
 fn Tracer.request(edit self, call: Call, role: Role, definition: Int?) -> Request {
   var request = Request {}, by_field = Map<Bool, TokenSet>()
   for at, value in call.given {
-    if at == 0 and @is_given_stream and call.callee.form is :variable(_) { continue }
+    if at == 0 and @catalog.is_given_stream and call.callee.form is :variable(_) { continue }
     if value is :literal(:number(number)) {
       request.number = number
       continue

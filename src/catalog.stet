@@ -29,6 +29,9 @@ pub type Catalog {
   roles: Map<Int, Role> = Map(),  // The helpers that are taken at the user's word.
   pub readonly uses: List<List<Meaning>> = [],
   pub readonly effects: List<Effect> = [],
+
+  // The helpers are plain functions that are handed the tokens first, as in `peek(stream)`.
+  pub readonly is_given_stream: Bool = false,
 }
 
 pub fn Catalog.new(take module: Module, helpers: [Helper]) -> Catalog {
@@ -39,6 +42,7 @@ pub fn Catalog.new(take module: Module, helpers: [Helper]) -> Catalog {
   }
 
   catalog.find_helpers()
+  catalog.is_given_stream = catalog.finds_stream_given()
   catalog.uses = List.filled_by(catalog.locals.size, id => catalog.find_uses(id))
   catalog.effects = catalog.find_effects()
   catalog
@@ -206,4 +210,18 @@ fn Catalog.find_effects(self) -> List<Effect> {
   }
 
   effects
+}
+
+fn Catalog.finds_stream_given(self) -> Bool {
+  var with_stream = 0, without = 0
+  for function in @module.functions {
+    syntax.walk(function.body, part => {
+      :expression(Expression { form: :call(callee, arguments), .. }) = part else return
+      if @named_role(callee.source) is not some(:peek) { return }
+      is_given = callee.form is :variable(_) and arguments.first()?.value.form is some(:variable(_))
+      if is_given { with_stream += 1 } else { without += 1 }
+    })
+  }
+
+  with_stream > 0 and without == 0
 }

@@ -65,3 +65,6 @@ test "a helper that's built on another is read like any function" {
 test "a helper that the file never mentions is refused" {
   expect catalog_of("", [Helper { name: "eat", role: :consume }]) fails UnusedHelper { name: "eat" }
 }
+
+expect catalog_of("def rule(tokens): peek(tokens), peek(tokens, 1)").is_given_stream
+expect not catalog_of("def rule(n): peek(), peek(n)").is_given_stream

@@ -80,18 +80,3 @@ pub fn first_distance(helper: Function) -> Int {
 
   0
 }
-
-// Whether the helpers are plain functions that are handed the tokens first, as in `peek(stream)`.
-pub fn are_given_stream(catalog: Catalog) -> Bool {
-  var with_stream = 0, without = 0
-  for function in catalog.module.functions {
-    syntax.walk(function.body, part => {
-      :expression(Expression { form: :call(callee, arguments), .. }) = part else return
-      if catalog.named_role(callee.source) is not some(:peek) { return }
-      is_given = callee.form is :variable(_) and arguments.first()?.value.form is some(:variable(_))
-      if is_given { with_stream += 1 } else { without += 1 }
-    })
-  }
-
-  with_stream > 0 and without == 0
-}

@@ -26,6 +26,3 @@ test "a peek counts from its default" {
   catalog = catalog_of("def peek(n=1): pass\ndef look(n): pass")
   expect first_distance(catalog.function(0)) == 1 and first_distance(catalog.function(1)) == 0
 }
-
-expect are_given_stream(catalog_of("def rule(tokens): peek(tokens), peek(tokens, 1)"))
-expect not are_given_stream(catalog_of("def rule(n): peek(), peek(n)"))

@@ -17,7 +17,6 @@ type Exit = give | leave_loop | next_turn
 type Tracer {
   catalog: read Catalog,
   vocabulary: Vocabulary,
-  is_given_stream: Bool,
   rules: Set<Int> = Set(),  // The function of each rule that has been met so far.
 
   // The rest is about the rule that's being traced.
@@ -32,11 +31,7 @@ type Tracer {
 
 // Traces the functions in `starts`, and all the rules that they lead to.
 pub fn trace_parser(catalog: Catalog, starts: [Int], end_names: [Text]) -> Parser {
-  var tracer = Tracer {
-    catalog,
-    vocabulary: Vocabulary(end_names),
-    is_given_stream: signatures.are_given_stream(catalog),
-  }
+  var tracer = Tracer { catalog, vocabulary: Vocabulary(end_names) }
 
   // What one pass learns can change how earlier code should have been read.
   loop {

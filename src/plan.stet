@@ -1,0 +1,142 @@
+// Decides which functions are rules, and which are helpers to be traced wherever they're called.
+import ./catalog { Catalog }
+import ./signatures
+import ./syntax { Argument, Expression, Function }
+
+pub type Treatment =
+  | ignored
+  | inlined
+  | summarized  // It may raise, and one note stands for all its reasons.
+  | rule
+
+pub data Plan {
+  treatments: List<Treatment>,
+
+  // For each function, the parameters that say which token or which rule it's to read.
+  token_parameters: List<Set<Text>>,
+}
+
+pub fn Plan.new(catalog: Catalog) -> Plan {
+  token_parameters = find_token_parameters(catalog)
+  var treatments = List.filled_by(catalog.effects.size, id => first_treatment(catalog, id))
+
+  // One like `expect(kind)` is a helper if all that it consumes with are helpers too.
+  var has_changed = true
+  while has_changed {
+    has_changed = false
+    for id, parameters in token_parameters {
+      if treatments[id] is not :rule or parameters.is_empty() { continue }
+      calls_rule =
+        catalog.uses[id].any(use => use is :function(callee) and treatments[callee] is :rule)
+      if not calls_rule and not has_loop(catalog.function(id), counts_for: false) {
+        treatments[id] = :inlined
+        has_changed = true
+      }
+    }
+  }
+
+  Plan { treatments, token_parameters }
+}
+
+fn first_treatment(catalog: Catalog, id: Int) -> Treatment {
+  function = catalog.function(id)
+  match catalog.effects[id] {
+    :plain => :ignored
+    :rejects => {
+      ends_in_raise = function.body.last()?.action is some(:reject)
+      if ends_in_raise or not has_loop(function, counts_for: true) { :inlined } else { :summarized }
+    }
+    :peeks => :inlined
+    :consumes => {
+      is_helper = catalog.named_role(function.name) is not none
+      if is_helper or function.name.starts_with("lambda_") { :inlined } else { :rule }
+    }
+  }
+}
+
+fn has_loop(function: Function, counts_for: Bool) -> Bool {
+  function.has_part(part => {
+    :statement(statement) = part else return false
+    statement.action is :while_loop(_, _, _) or counts_for and statement.action is :for_loop(_)
+  })
+}
+
+fn find_token_parameters(catalog: Catalog) -> List<Set<Text>> {
+  var found = List.filled(catalog.effects.size, Set<Text>())
+  loop {
+    var has_changed = false
+    for id, function in catalog.module.functions {
+      if catalog.effects[id] is :plain | :rejects or function.parameters.is_empty() { continue }
+      used = variables_naming_tokens(catalog, id, found)
+      for parameter in function.parameters {
+        if used.has(parameter.name) and found[id].add(parameter.name) { has_changed = true }
+      }
+    }
+
+    if not has_changed { return found }
+  }
+}
+
+// A variable that's only compared with a literal, as in `side == "left"`, is a setting.
+fn variables_naming_tokens(catalog: Catalog, id: Int, known: [Set<Text>]) -> Set<Text> {
+  var names = Set<Text>()
+  syntax.walk(catalog.function(id).body, part => match part {
+    :statement(statement) => if statement.action is :for_loop(each) {
+      names.extend(variables_in(each.items))
+    }
+    :expression(used) => match used.form {
+      :equal(left, right) | :member(left, right) => {
+        if not is_fixed(left) { names.extend(variables_in(right)) }
+        if not is_fixed(right) and used.form is :equal(_, _) { names.extend(variables_in(left)) }
+      }
+      :call(callee, arguments) => {
+        names.extend(variables_in(callee))
+        for at, argument in arguments {
+          if names_token(catalog, id, callee, arguments, at, known) {
+            names.extend(variables_in(argument.value))
+          }
+        }
+      }
+      else => {}
+    }
+  })
+
+  names
+}
+
+fn names_token(
+  catalog: Catalog,
+  caller: Int,
+  callee: Expression,
+  arguments: [Argument],
+  at: Int,
+  known: [Set<Text>],
+) -> Bool {
+  meaning = catalog.meaning(callee, caller, is_called: true)
+  if at == 0
+      and meaning is :helper(_, _)
+      and callee.form is :variable(_)
+      and catalog.is_given_stream {
+    return false
+  }
+
+  (:helper(_, some(id)) | :function(id)) = meaning else return meaning is :helper(_, none)
+  slot = catalog.function(id).slots(arguments)[at] else return false
+  name = catalog.function(id).parameters[slot].name
+  if meaning is :function(_) { return known[id].has(name) }
+  signatures.compared_field(catalog, id, name) is not none
+}
+
+fn is_fixed(expression: Expression) -> Bool {
+  expression.form is :literal(_)
+    or syntax.is_in_capitals(syntax.last_part(expression.source).trim_prefix("."))
+}
+
+fn variables_in(expression: Expression) -> List<Text> {
+  match expression.form {
+    :variable(name) => [name]
+    :collection(items) => items.flat_map(variables_in)
+    :joined(left, right) => variables_in(left) + variables_in(right)
+    else => []
+  }
+}
