@@ -16,7 +16,7 @@ fn Tracer.call(
   take arriving: List<Route>,
 ) -> List<Route> {
   var meaning = @catalog.meaning(callee, @function, is_called: true)
-  var routes = if meaning is :other {
+  var routes = if meaning is :other | :untraceable {
     @evaluate(callee, arriving)
   } else if callee.form is :attribute(object, _) {
     with_value_changed(@evaluate(object, arriving), _ => :unknown)
@@ -36,17 +36,8 @@ fn Tracer.call(
   match meaning {
     :helper(role, definition) => @call_helper(call, role, definition, route)
     :function(id) => @call_function(call, id, route)
-    :inherited => @call_unfollowed(call, route)
-    :other if target is :unknown and @is_chosen_as_it_runs(callee) => @call_unfollowed(call, route)
-    :other => @call_outside(call, route)
-  }
-}
-
-fn Tracer.is_chosen_as_it_runs(self, callee: Expression) -> Bool {
-  match callee.form {
-    :variable(name) => name != "cls" and @catalog.is_local(name, @function)
-    :attribute(_, _) => false
-    else => true
+    :untraceable if target is :unknown => @call_unfollowed(call, route)
+    :untraceable | :other => @call_outside(call, route)
   }
 }
 
@@ -79,18 +70,6 @@ fn Tracer.classes_named(self, classes: Expression) -> Value {
   :collection(listed.map(class => {
     if @catalog.module.classes.has(class.source) { :symbol(class.source) } else { :unknown }
   }))
-}
-
-fn Tracer.call_function(edit self, call: Call, id: Int, take route: Route) -> List<Route> {
-  match @catalog.effects[id] {
-    :plain => with_value([route], :unknown)
-    :rejects | :peeks => @call_unfollowed(call, route)
-    :consumes => {
-      @rules.add(id)
-      rule = @rules.position(id) else panic("it was just added")
-      with_value(@add_step([route], :call(rule)), :unknown)
-    }
-  }
 }
 
 // What a helper's arguments ask for.

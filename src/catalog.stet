@@ -10,10 +10,12 @@ pub data Helper { name: Text, role: Role }
 pub type Meaning =
   | helper(Role, definition: Int?)
   | function(Int)
-  | inherited  // A member of `self` that isn't a function in this file.
+  // A method of `self` that isn't in this file, or a function that's chosen as it runs.
+  | untraceable
   | other
 
-// The most that a function does, by itself or through what it calls.
+// The most that a function does, by itself or through what it calls. A call that can't be traced
+// counts as a peek.
 pub type Effect = plain | rejects | peeks | consumes
 
 pub data UnusedHelper { name: Text }
@@ -57,6 +59,8 @@ fn locals_of(function: Function, classes: [Text]) -> Map<Text, Bool> {
     if part is :statement(statement) and statement.action is :set_local(name, value) {
       edit may_be_parser = locals.get_or_insert(name, false)
       if value.form is :attribute(_, _) or is_new_object(value, classes) { may_be_parser = true }
+    } else if part is :statement(statement) and statement.action is :for_loop(each) {
+      locals[each.variable] = false
     }
   })
 
@@ -103,8 +107,9 @@ pub fn Catalog.meaning_of_function(self, id: Int) -> Meaning {
 
 // Returns what a name means inside the function `within`.
 pub fn Catalog.meaning(self, expression: Expression, within: Int, is_called: Bool) -> Meaning {
-  dotted = expression.dotted_name() else return :other
-  if expression.form is :variable(name) and @is_local(name, within) { return :other }
+  unknown: Meaning = if is_called { :untraceable } else { :other }
+  dotted = expression.dotted_name() else return unknown
+  if expression.form is :variable(name) and @is_local(name, within) { return unknown }
   role = @named_role(dotted)
   if @definition(expression, within, is_called, role is not none) is some(id) {
     return @meaning_of_function(id)
@@ -117,7 +122,7 @@ pub fn Catalog.meaning(self, expression: Expression, within: Int, is_called: Boo
     if is_exact or not (is_defined or is_foreign) { return :helper(named, none) }
   }
 
-  if expression.form is :attribute(object, _) and is_self(object) { :inherited } else { :other }
+  if expression.form is :attribute(object, _) and is_self(object) { unknown } else { :other }
 }
 
 fn is_self(object: Expression) -> Bool { object.source is "self" | "cls" | "super()" }
@@ -176,7 +181,7 @@ fn Catalog.find_uses(self, id: Int) -> List<Meaning> {
       @meaning(used, id, is_called: false)
     }
 
-    if meaning is :helper(_, _) | :function(_) { found.push_unique(meaning) }
+    if meaning is :helper(_, _) | :function(_) | :untraceable { found.push_unique(meaning) }
   })
 
   found
@@ -196,9 +201,9 @@ fn Catalog.find_effects(self) -> List<Effect> {
       for meaning in @uses[id] {
         effect: Effect = match meaning {
           :helper(:consume | :accept, _) => :consumes
-          :helper(:peek | :at_end, _) => :peeks
+          :helper(:peek | :at_end, _) | :untraceable => :peeks
           :function(callee) => effects[callee]
-          :inherited | :other => :plain
+          :other => :plain
         }
 
         if Int(effect) > Int(effects[id]) {

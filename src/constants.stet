@@ -2,8 +2,10 @@
 import ./syntax { Expression, Module }
 import ./values { Value }
 
-// Returns the value of a name or an attribute that isn't a local variable or a function.
-pub fn value_of(module: Module, name: Expression) -> Value { evaluate(module, name, []) }
+// Returns the value of an expression that names no local variable or function.
+pub fn value_of(module: Module, expression: Expression) -> Value {
+  evaluate(module, expression, [])
+}
 
 // `pending` has the constants whose values are being worked out.
 fn evaluate(module: Module, expression: Expression, pending: [Text]) -> Value {

@@ -66,7 +66,7 @@ fn Tracer.evaluate_name(edit self, name: Expression, take routes: List<Route>) -
     :helper(:peek | :at_end, _) | :helper(_, some(_)) | :function(_) => {
       return @call(name, name, [], routes)
     }
-    :helper(_, none) | :inherited | :other => constants.value_of(@catalog.module, name)
+    :helper(_, none) | :untraceable | :other => constants.value_of(@catalog.module, name)
   }
 
   :attribute(object, field) = name.form else return with_value(routes, value)
@@ -76,11 +76,25 @@ fn Tracer.evaluate_name(edit self, name: Expression, take routes: List<Route>) -
 }
 
 fn Tracer.operate(edit self, operation: Expression, left: Value, right: Value) -> Value {
+  if is_about_local(operation, name => @catalog.is_local(name, @function))
+      and values.fixed_answer(operation.form is :member(_, _), left, right) is some(answer) {
+    return :literal(:boolean(answer))
+  }
+
   match operation.form {
     :equal(_, _) => @vocabulary.compare(left, right)
     :member(_, _) => @vocabulary.look_for(left, right)
     :joined(_, _) => values.joined(left, right)
     else => if right is :literal(:number(at)) { left.part("{at}") } else { :unknown }
+  }
+}
+
+// A test of a global, such as `MODE == "strict"`, is left open, since that's how settings are made.
+fn is_about_local(test: Expression, is_local: fn(Text) -> Bool) -> Bool {
+  match test.form {
+    :variable(name) => is_local(name)
+    :equal(left, _) | :member(left, _) => is_about_local(left, is_local)
+    else => false
   }
 }
 
@@ -128,15 +142,25 @@ fn Tracer.short_circuit(
   (stopped, going)
 }
 
+fn Tracer.known_truth(edit self, condition: Expression, value: Value) -> Bool? {
+  if value is :truthy | :taken { return true }
+  if value is :falsy | :absent { return false }
+  is_local = is_about_local(condition, name => @catalog.is_local(name, @function))
+  if not is_local and value is not :literal(:boolean(_)) { return none }
+  truth = try value.fixed_truth()
+  _ = @note(condition.line, condition.source, :settled)
+  truth
+}
+
 // Every condition ends up here, and is either a test of a token, the outcome of an earlier test,
 // or a note.
 fn Tracer.sort_by_value(edit self, condition: Expression, take routes: List<Route>) -> Fork {
   var sorted = Fork {}, undecided = List<Route>()
   for route in take routes {
-    match route.top() {
-      :truthy | :taken => sorted.yes.push(route)
-      :falsy | :absent => sorted.no.push(route)
-      else => undecided.push(route)
+    match @known_truth(condition, route.top()) {
+      some(true) => sorted.yes.push(route)
+      some(false) => sorted.no.push(route)
+      none => undecided.push(route)
     }
   }
 

@@ -5,6 +5,7 @@ import ./conditions { Note }
 import ./examples { examples }
 import ./flow { Parser }
 import ./grammar { Grammar }
+import ./plan { Plan }
 import ./rules
 import ./runs { Run }
 import ./shadows { Shadow }
@@ -27,7 +28,9 @@ pub data Recovery {
 
 pub fn recover(source: [u8], hints: Hints) -> Recovery {
   catalog = Catalog(Python.parse(source), hints.helpers)
-  var parser = tracer.trace_parser(catalog, rules.starts(catalog, hints.starts), hints.end_names)
+  plan = Plan(catalog)
+  starts = rules.starts(catalog, plan, hints.starts)
+  var parser = tracer.trace_parser(catalog, plan, starts, hints.end_names)
   rules.give_plain_names(edit parser.rules)
   of_rules = beginnings.of_rules(parser)
   found = shadows.find_shadows(parser, of_rules)

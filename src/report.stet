@@ -86,7 +86,7 @@ table explanation(kind: NoteKind) -> Str {
   :more_items => "has another item"
   :handler    => "catches an error, and is taken to start again where its `try` did"
   :may_reject => "finds nothing wrong"
-  :settled    => "is decided by the arguments of each call"
+  :settled    => "is settled by values that are written in the code, and has been worked out"
   :assumed    => "is taken to ask whether a rule found anything to read"
   :unfollowed => "couldn't be followed, and may read tokens or reject the input"
 }

@@ -1,13 +1,14 @@
 // Which functions a parser starts from, and what its rules are called.
 import ./catalog { Catalog }
 import ./flow { Rule }
+import ./plan { Plan }
 import ./values
 
 pub type StartError = no_rules | no_such_rule(Text)
 
 // Returns the functions with these names. With no names, it returns the rules that no other rule
 // calls, and then the first of any that only call each other.
-pub fn starts(catalog: Catalog, names: [Text]) -> List<Int> {
+pub fn starts(catalog: Catalog, plan: Plan, names: [Text]) -> List<Int> {
   rules = List.filled_by(catalog.effects.size, id => id).filter(id => is_rule(catalog, id))
   if rules.is_empty() { fail StartError.no_rules }
 
@@ -22,7 +23,9 @@ pub fn starts(catalog: Catalog, names: [Text]) -> List<Int> {
 
   called = Set.of(rules.flat_map(id => callees(catalog, id)))
   var reached = Set<Int>()
-  for id in rules.filter(id => not called.has(id)) + rules {
+  proper = rules.filter(id => plan.treatments[id] is :rule)
+  candidates = if proper.is_empty() { rules } else { proper }
+  for id in candidates.filter(id => not called.has(id)) + candidates {
     if reached.has(id) { continue }
     found.push(id)
     var done = reached.size
@@ -49,7 +52,7 @@ fn callees(catalog: Catalog, id: Int) -> List<Int> {
   })
 }
 
-fn short_name(name: Str) -> Str {
+pub fn short_name(name: Str) -> Str {
   short = name.trim_prefix("_").trim_prefix("parse_")
   if short.is_empty() or short[0].is_digit() { name } else { short }
 }

@@ -6,14 +6,20 @@ const source = """
   def ping(): advance(), pong()
   def pong(): ping()
   def tokenize(): pass
+  def unused_helper(kind): advance() if peek() == kind else None
   """
 
-test "every rule is reached from some start" { expect starts(catalog_of(source), []) == [1, 2] }
+fn starts_of(file: Str, names: [Text]) -> List<Int> {
+  catalog = catalog_of(file)
+  starts(catalog, Plan(catalog), names)
+}
+
+test "every rule is reached from some start" { expect starts_of(source, []) == [1, 2] }
 
 test "a start may be named, with or without its prefix" {
-  expect starts(catalog_of(source), ["item", "parse_rule"]) == [0, 1]
-  expect starts(catalog_of(source), ["tokenize"]) fails :no_such_rule("tokenize")
-  expect starts(catalog_of("def tokenize(): pass"), []) fails :no_rules
+  expect starts_of(source, ["item", "parse_rule"]) == [0, 1]
+  expect starts_of(source, ["tokenize"]) fails :no_such_rule("tokenize")
+  expect starts_of("def tokenize(): pass", []) fails :no_rules
 }
 
 test "names are shortened, and stay distinct" {

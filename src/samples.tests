@@ -1,6 +1,7 @@
 // What the tests of several modules share.
 import ./catalog { Catalog, Helper }
 import ./flow { Parser }
+import ./plan { Plan }
 import ./recovery { Hints, Recovery }
 import ./syntax { Python }
 import ./tracer
@@ -30,7 +31,8 @@ pub fn catalog_of(source: Str, others: [Helper] = []) -> Catalog {
 
 // Traces a file from its first function.
 pub fn parser_of(source: Str) -> Parser {
-  tracer.trace_parser(Catalog(Python.parse(whole_file(source)), helpers_of(source)), [0], ["EOF"])
+  catalog = Catalog(Python.parse(whole_file(source)), helpers_of(source))
+  tracer.trace_parser(catalog, Plan(catalog), [0], ["EOF"])
 }
 
 pub fn recovery_of(source: Str) -> Recovery {

@@ -5,7 +5,7 @@ fn Tracer.run(edit self, body: [Statement], take arriving: List<Route>) -> List<
   var routes = arriving
   for statement in body {
     if routes.is_empty() { break }
-    @chart.line = statement.line
+    @move_to_line(statement.line)
     routes = @run_statement(statement, routes)
   }
 
@@ -22,7 +22,11 @@ fn Tracer.run_statement(edit self, statement: Statement, take routes: List<Route
     }
     :for_loop(each) => @run_for(each, routes)
     :attempt(body, handlers, cleanup) => @attempt(body, handlers, cleanup, routes)
-    :give(value) => @leave(:give, @evaluate(value, routes))
+    :give(value) => @leave(:give, match value.form {
+      :literal(:boolean(truth)) => with_value(routes, if truth { :truthy } else { :falsy })
+      :literal(:null) => with_value(routes, :absent)
+      else => @evaluate(value, routes)
+    })
     :leave_loop => @leave(:leave_loop, routes)
     :next_turn => @leave(:next_turn, routes)
     :reject => {
@@ -47,7 +51,7 @@ fn Tracer.leave(edit self, exit: Exit, take routes: List<Route>) -> List<Route> 
 }
 
 fn Tracer.run_arm(edit self, body: [Statement], take routes: List<Route>) -> List<Route> {
-  @run(body, @add_step(routes, :arm))
+  @run(body, if @callers.is_empty() { @add_step(routes, :arm) } else { routes })
 }
 
 fn Tracer.decide(
@@ -58,7 +62,7 @@ fn Tracer.decide(
 ) -> List<Route> {
   var done = List<Route>(), left = routes
   for arm in arms {
-    @chart.line = arm.test.line
+    @move_to_line(arm.test.line)
     fork = @test(arm.test, left)
     done += @run_arm(arm.body, fork.yes)
     left = fork.no
@@ -79,7 +83,7 @@ fn Tracer.attempt(
   earlier = @exits.size
   var left = routes, caught = List<List<Route>>()
   for handler in reverse handlers {
-    @chart.line = handler.test.line
+    @move_to_line(handler.test.line)
     fork = @fork_on_note(left, handler.test, :handler)
     caught.insert(0, fork.yes)
     left = fork.no
@@ -93,8 +97,20 @@ fn Tracer.attempt(
 }
 
 fn Tracer.run_for(edit self, each: ForLoop, take routes: List<Route>) -> List<Route> {
-  entry = without_value(@evaluate(each.items, routes))
-  @repeat(each.items.line, :for_each(each.items), each.body, each.otherwise, entry)
+  [entry] = @chart.merge(@evaluate(each.items, routes)) else return []
+  var going = without_value([entry])
+  :collection(items) = entry.top()
+    else return @repeat(each.items.line, :for_each(each.items), each.body, each.otherwise, going)
+
+  // A loop over a list that's written in the code is traced once for each item.
+  earlier = @exits.size
+  for item in items {
+    fallen = @run(each.body, assigned(with_value(going, item), each.variable))
+    going = fallen + @take_exits(earlier, :next_turn)
+  }
+
+  broken = @take_exits(earlier, :leave_loop)
+  broken + @run(each.otherwise, going)
 }
 
 type LoopTest = while_true(read Expression) | for_each(read Expression)

@@ -177,6 +177,8 @@ class Translator:
         match node:
             case ast.Expr(value=ast.Call(func=callee)) if ast.unparse(callee) in ("sys.exit", "exit"):
                 return just(Action.reject)
+            case ast.Expr(value=ast.Constant()):
+                return []
             case ast.Assign(targets=[target]):
                 return self.assign(target, self.expression(node.value))
             case ast.Assign():
@@ -325,6 +327,8 @@ class Translator:
                 return (Form.all_of if isinstance(node.op, ast.And) else Form.any_of)(self.expressions(node.values))
             case ast.IfExp():
                 return Form.conditional(*self.expressions([node.test, node.body, node.orelse]))
+            case ast.List(elts=[]) | ast.Dict(keys=[]):
+                return Form.other([])  # It's there to be filled, perhaps by some other function.
             case ast.Tuple() | ast.List() | ast.Set():
                 return Form.collection(self.expressions(node.elts))
             case ast.Dict() if all(node.keys) and not (self.is_in_function and has_call(node)):

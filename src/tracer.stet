@@ -1,14 +1,16 @@
 // Follows each rule's code down every path at once, and draws its flowchart.
-part statements, expressions, calls
+part statements, expressions, calls, functions
 
 import ./catalog { Catalog, Meaning, Role }
 import ./chart { Chart, Route }
 import ./conditions { Note, NoteKind }
 import ./constants
 import ./flow { Parser, Rule, Step }
+import ./plan { Plan }
+import ./rules
 import ./signatures
 import ./simplify { simplify }
-import ./syntax { Argument, Arm, Expression, ForLoop, Statement }
+import ./syntax { Argument, Arm, Expression, ForLoop, Function, Module, Statement }
 import ./tokens { TokenSet }
 import ./values { Field, Value, Vocabulary }
 
@@ -16,11 +18,13 @@ type Exit = give | leave_loop | next_turn
 
 type Tracer {
   catalog: read Catalog,
+  plan: read Plan,
   vocabulary: Vocabulary,
-  rules: Set<Int> = Set(),  // The function of each rule that has been met so far.
+  rules: List<Instance> = [],  // Those that have been met so far.
 
   // The rest is about the rule that's being traced.
   function: Int = 0,
+  callers: List<Int> = [],  // The functions that `function` is being traced inside.
   chart: Chart = Chart(),
   notes: List<Note> = [],
   exits: List<(Exit, Route)> = [],  // The routes that are on their way out of a loop or a function.
@@ -30,8 +34,8 @@ type Tracer {
 }
 
 // Traces the functions in `starts`, and all the rules that they lead to.
-pub fn trace_parser(catalog: Catalog, starts: [Int], end_names: [Text]) -> Parser {
-  var tracer = Tracer { catalog, vocabulary: Vocabulary(end_names) }
+pub fn trace_parser(catalog: Catalog, plan: Plan, starts: [Int], end_names: [Text]) -> Parser {
+  var tracer = Tracer { catalog, plan, vocabulary: Vocabulary(end_names) }
 
   // What one pass learns can change how earlier code should have been read.
   loop {
@@ -42,20 +46,21 @@ pub fn trace_parser(catalog: Catalog, starts: [Int], end_names: [Text]) -> Parse
 }
 
 fn Tracer.trace_rules(edit self, starts: [Int]) -> Parser {
-  @rules = Set.of(starts)
+  @rules = Set.of(starts).map(function => Instance { function, bound: Map() })
   start_count = @rules.size
-  var rules = List<Rule>()
-  while rules.size < @rules.size { rules.push(@trace_rule(@rules.key_at(rules.size))) }
-  Parser { rules, start_count }
+  var traced = List<Rule>()
+  while traced.size < @rules.size { traced.push(@trace_rule(copy @rules[traced.size])) }
+  for at, edit rule in traced { rule.name = @name_of(@rules[at]) }
+  Parser { rules: traced, start_count }
 }
 
-fn Tracer.trace_rule(edit self, id: Int) -> Rule {
-  function = @catalog.function(id)
-  @function = id
+fn Tracer.trace_rule(edit self, instance: Instance) -> Rule {
+  function = @catalog.function(instance.function)
+  @function = instance.function
   @chart = Chart()
   @chart.line = function.line
   @notes = []
-  start = @chart.start(Map())
+  start = @chart.start(instance.bound)
   for route in @run_function(function.body, [start]) { @chart.end(route, :finish) }
   nodes = simplify(@chart.nodes)
   Rule { name: function.name, line: function.line, nodes, notes: Set.of(@notes).keys() }
@@ -76,6 +81,11 @@ fn Tracer.take_exits(edit self, earlier: Int, exit: Exit) -> List<Route> {
   }
 
   taken
+}
+
+// A helper's steps all count as being on the line of the rule that called it.
+fn Tracer.move_to_line(edit self, line: Int) {
+  if @callers.is_empty() { @chart.line = line }
 }
 
 fn Tracer.note(edit self, line: Int, source: Str, kind: NoteKind) -> Note {

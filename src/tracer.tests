@@ -171,3 +171,79 @@ test "EOF is the end, unless the parser looks for None as well" {
   expect grammar_of("def rule(): expect('EOF')") == "rule = <end>"
   expect grammar_of("def rule():\n  assert peek()\n  expect('EOF')") == "rule = EOF"
 }
+
+test "helpers that are written in the parser are traced where they're called" {
+  source = """
+    def rule():
+        while match("a", "b"): need("c", "the c is missing")
+        if is_vowel(peek()): need("VOWEL", "no vowel", text="i")
+    def check(kind):
+        if at_end(): return False
+        return peek().kind == kind
+    def match(*kinds):
+        for kind in kinds:
+            if check(kind):
+                advance()
+                return True
+        return False
+    def need(kind, message, text=None):
+        if not check(kind) or (text is not None and peek().text != text): error(message)
+        return advance()
+    def error(message): raise SyntaxError(message)
+    def is_vowel(token): return token.kind == "VOWEL"
+    """
+  expect grammar_of(source) == `rule = { ( "a" | "b" ) "c" } [ &VOWEL VOWEL:"i" ]`
+  expect notes(source) == ["settled text is None"]
+}
+
+test "a rule is written out for each list of tokens or rules that it's given" {
+  expect grammar_of("""
+    def rule():
+        listed(parse_item, ","), listed(parse_item, ";"), skip("a")
+    def listed(element, separator):
+        element()
+        while accept(separator): element()
+    def skip(*kinds):
+        while peek() in kinds: advance()
+    def parse_item(): expect("b")
+    """)
+    == """
+      rule              = listed(item, ",") listed(item, ";") skip
+      listed(item, ",") = item \{ "," item }
+      listed(item, ";") = item \{ ";" item }
+      skip              = \{ "a" }
+      item              = "b"
+      """
+}
+
+test "a rule may be handed the token that its caller peeked at" {
+  expect grammar_of("""
+    def rule(): item(peek())
+    def item(token):
+        if token.kind == "a": advance()
+    """)
+    == "rule = item\nitem = [ \"a\" ]"
+}
+
+test "settings and checks in other functions are notes too" {
+  expect notes("""
+    def rule():
+        if MODE == "strict": check(advance())
+        item(side="left"), validate(), hook()
+    def check(token):
+        if token.text not in inventory(): raise E
+    def item(side):
+        if side == "left": advance()
+    def validate():
+        for each in seen: assert each
+    def hook(): getattr(self, name)()
+    MODE = "strict"
+    """)
+    == [
+      "condition MODE == 'strict'",
+      "condition token.text in inventory()",
+      "may_reject validate()",
+      "unfollowed getattr(self, name)()",
+      "condition side == 'left'",
+    ]
+}

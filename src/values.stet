@@ -83,10 +83,41 @@ pub fn Value.is_name(self) -> Bool {
   }
 }
 
+// Returns whether a value that's written in the code counts as true.
+pub fn Value.fixed_truth(self) -> Bool? {
+  match self {
+    :literal(:boolean(truth)) => truth
+    :literal(:null) => false
+    :literal(:number(number)) => number != 0
+    :literal(:string(word)) => not word.is_empty()
+    :collection(items) => not items.is_empty()
+    :symbol(_) | :function(_) => true
+    else => none
+  }
+}
+
+// Returns `left == right`, or with `is_membership` `left in right`, if both are written in the
+// code.
+pub fn fixed_answer(is_membership: Bool, left: Value, right: Value) -> Bool? {
+  if is_membership {
+    :collection(items) = right else return none
+    answers = items.map(item => fixed_answer(false, left, item))
+    return if answers.has(true) { true } else if answers.has(none) { none } else { false }
+  }
+
+  match (left, right) {
+    (:literal(:string(_)), :literal(:string(_))) | (:symbol(_), :symbol(_)) => left == right
+    (_, :literal(:null)) if left.fixed_truth() is not none => left == right
+    else => none
+  }
+}
+
 // Returns the value of `left + right` or `left | right`.
-pub fn joined(left: Value, right: Value) -> Value {
-  (:collection(first), :collection(second)) = (left, right) else return :unknown
-  :collection(first + second.filter(item => not first.has(item)))
+pub fn joined(take left: Value, right: Value) -> Value {
+  :collection(items) = edit left else return :unknown
+  :collection(more) = right else return :unknown
+  for item in more { items.push_unique(item) }
+  left
 }
 
 pub fn characters_of(word: Str) -> Value {
@@ -119,6 +150,7 @@ pub fn Vocabulary.negate(edit self, value: Value) -> Value {
     :token(_, _) => @compare(value, :absent)
     :truthy | :taken => :falsy
     :falsy | :absent => :truthy
+    :literal(:boolean(truth)) => :literal(:boolean(not truth))
     else => :unknown
   }
 }
@@ -153,7 +185,7 @@ pub fn Vocabulary.equal_to(edit self, field: Field, name: Value) -> TokenSet? {
     :literal(:string(word)) => {
       if field is :text { @texts.add(word) }
       if field is not :kind and @texts.has(word) { return tokens.of_text(quoted(word)) }
-      tokens.of_kind(if is_kind_name(word) { word } else { quoted(word) })
+      tokens.of_kind(spelled(word))
     }
     else => none
   }
@@ -176,7 +208,11 @@ pub fn Vocabulary.member_of(edit self, field: Field, names: Value) -> TokenSet? 
 // Whether a string is printed with no quotes.
 pub fn is_kind_name(word: Str) -> Bool { word.size > 1 and syntax.is_in_capitals(word) }
 
-pub fn quoted(word: Str) -> Text {
+pub fn spelled(word: Str) -> Text {
+  if is_kind_name(word) { word } else { quoted(word) }
+}
+
+fn quoted(word: Str) -> Text {
   var text = `"`
   for char in word.chars {
     text.add(match char {

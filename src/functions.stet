@@ -1,0 +1,110 @@
+part of tracer
+
+// A rule. A function has one for each list of tokens or rules that it's called with.
+type Instance { function: Int, bound: Map<Text, Value> }
+
+fn Tracer.call_function(edit self, call: Call, id: Int, take route: Route) -> List<Route> {
+  function = @catalog.function(id)
+  match @plan.treatments[id] {
+    :rule => {
+      rule = @rule_for(id, bind(@catalog.module, function, call))
+      with_value(@add_step([route], :call(rule)), :unknown)
+    }
+    :inlined if not @callers.has(id) and id != @function => @inline(call, id, route)
+    :inlined | :summarized if @catalog.effects[id] is :rejects => {
+      fork = @fork_on_note([route], call.whole, :may_reject)
+      @reject(fork.no)
+      with_value(fork.yes, :unknown)
+    }
+    :inlined | :summarized => @call_unfollowed(call, route)
+    :ignored
+        if is_question_about_token(function, call) and not @callers.has(id) and id != @function => {
+      @inline(call, id, route)
+    }
+    :ignored => with_value([route], :unknown)
+  }
+}
+
+// Whether this is a call such as `is_vowel(token)`, to a function that only returns a test.
+fn is_question_about_token(function: Function, call: Call) -> Bool {
+  [Statement { action: :give(result), .. }] = function.body else return false
+  result.form is :equal(_, _) | :member(_, _) | :negation(_) | :all_of(_) | :any_of(_)
+    and call.given.any(value => value.as_token() is not none)
+}
+
+// Returns the value of each parameter, where it's known.
+fn bind(module: Module, function: Function, call: Call) -> Map<Text, Value> {
+  slots = function.slots(call.arguments)
+  is_unclear = slots.has(none)
+  var bound = Map<Text, Value>()
+  for slot, parameter in function.parameters {
+    places = List.filled_by(slots.size, at => at).filter(at => slots[at] == slot)
+    bound[parameter.name] = if parameter.is_variadic {
+      var items = values.collection_of([])
+      for at in places {
+        more = if call.arguments[at].is_spread {
+          call.given[at]
+        } else {
+          values.collection_of([call.given[at]])
+        }
+
+        items = values.joined(items, more)
+      }
+
+      if is_unclear { :unknown } else { items }
+    } else if places.first() is some(at) {
+      call.given[at]
+    } else if parameter.fallback is some(fallback) and not is_unclear {
+      constants.value_of(module, fallback)
+    } else {
+      :unknown
+    }
+  }
+
+  bound
+}
+
+fn Tracer.inline(edit self, call: Call, id: Int, take route: Route) -> List<Route> {
+  function = @catalog.function(id)
+  route.frames.push(bind(@catalog.module, function, call))
+  @callers.push(@function)
+  @function = id
+  var returned = @run_function(function.body, [route])
+  @function = @callers.pop() else panic("it was pushed above")
+  for edit each in returned { _ = each.frames.pop() }
+  returned
+}
+
+// Any other argument is left unknown, so that a test of it is a note.
+fn Tracer.rule_for(edit self, function: Int, arguments: Map<Text, Value>) -> Int {
+  bound = arguments.filter((name, value) => {
+    is_known = value.is_name() or value is :function(_) | :literal(:null)
+    is_known and @plan.token_parameters[function].has(name)
+      or value is :token(distance, _) and distance >= 0
+  })
+
+  instance = Instance { function, bound }
+  @rules.find(instance) else {
+    @rules.push(instance)
+    return @rules.size - 1
+  }
+}
+
+// A rule's arguments are part of its name if they're needed to tell it from another.
+fn Tracer.name_of(self, instance: Instance) -> Text {
+  name = @catalog.function(instance.function).name
+  labels = instance.bound.values().filter_map(value => @label(value))
+  is_alone = @rules.count(each => each.function == instance.function) == 1
+  if is_alone or labels.is_empty() { name } else { "{name}({labels.join(", ")})" }
+}
+
+fn Tracer.label(self, value: Value) -> Text? {
+  match value {
+    :literal(:string(word)) => values.spelled(word)
+    :literal(:null) => "None"
+    :symbol(name) => name
+    :function(id) => rules.short_name(@catalog.function(id).name)
+    :collection(items) => items.filter_map(item => @label(item)).join(" | ")
+    else => none
+  }
+}
