@@ -37,6 +37,8 @@ fn Tracer.call(
     :helper(role, definition) => @call_helper(call, role, definition, route)
     :function(id) => @call_function(call, id, route)
     :untraceable if target is :unknown => @call_unfollowed(call, route)
+    :other if @catalog.cursor.is_moved_by(whole, @catalog.function(@function)) =>
+      @call_unfollowed(call, route)
     :untraceable | :other => @call_outside(call, route)
   }
 }

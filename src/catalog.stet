@@ -1,5 +1,6 @@
 // Works out what the names in a parser refer to, and what each function does to its tokens.
-import ./syntax { Expression, Function, Module }
+import ./cursor { Cursor }
+import ./syntax { Expression, Function, Module, Statement }
 
 pub type Role = peek | consume | accept | at_end
 
@@ -29,6 +30,7 @@ pub type Catalog {
   locals: List<Map<Text, Bool>> = [],
 
   roles: Map<Int, Role> = Map(),  // The helpers that are taken at the user's word.
+  pub readonly cursor: Cursor = Cursor(),
   pub readonly uses: List<List<Meaning>> = [],
   pub readonly effects: List<Effect> = [],
 
@@ -44,6 +46,7 @@ pub fn Catalog.new(take module: Module, helpers: [Helper]) -> Catalog {
   }
 
   catalog.find_helpers()
+  catalog.cursor = catalog.find_cursor()
   catalog.is_given_stream = catalog.finds_stream_given()
   catalog.uses = List.filled_by(catalog.locals.size, id => catalog.find_uses(id))
   catalog.effects = catalog.find_effects()
@@ -93,6 +96,17 @@ fn Catalog.find_helpers(edit self) {
       if not is_built_on_another { @roles[id] = helper.role }
     }
   }
+}
+
+fn Catalog.find_cursor(self) -> Cursor {
+  var found = Cursor()
+  for id, role in @roles {
+    if role is :consume | :accept {
+      found.learn(@function(id), name => @named_role(name) is some(:peek))
+    }
+  }
+
+  found
 }
 
 fn Helper.is_named(self, dotted: Str) -> Bool { dotted == @name or dotted.ends_with(".{@name}") }
@@ -174,11 +188,19 @@ fn Catalog.definition(
 fn Catalog.find_uses(self, id: Int) -> List<Meaning> {
   var found = List<Meaning>()
   syntax.walk(@function(id).body, part => {
-    :expression(used) = part else return
-    meaning = if used.form is :call(callee, _) {
-      @meaning(callee, id, is_called: true)
-    } else {
-      @meaning(used, id, is_called: false)
+    meaning: Meaning = match part {
+      :expression(used) if @cursor.is_moved_by(used, @function(id)) => :untraceable
+      :expression(Expression { form: :call(callee, _), .. }) =>
+        @meaning(callee, id, is_called: true)
+      :expression(used) => @meaning(used, id, is_called: false)
+      :statement(Statement { action: :set_shared(target, value), .. }) => {
+        match @cursor.move_by_assigning(target, value, @function(id)) {
+          some(:step) => :helper(:consume, none)
+          some(:reset | :jump) => :untraceable
+          none => :other
+        }
+      }
+      :statement(_) => :other
     }
 
     if meaning is :helper(_, _) | :function(_) | :untraceable { found.push_unique(meaning) }

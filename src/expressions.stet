@@ -60,6 +60,10 @@ fn Tracer.run_within_line(edit self, body: [Statement], take routes: List<Route>
 }
 
 fn Tracer.evaluate_name(edit self, name: Expression, take routes: List<Route>) -> List<Route> {
+  if @catalog.cursor.is_counter(name.source, @catalog.function(@function)) {
+    return with_value(routes, :bookmark)
+  }
+
   meaning = @catalog.meaning(name, @function, is_called: false)
   value: Value = match meaning {
     :helper(_, some(id)) | :function(id) if not @catalog.function(id).is_property => :function(id)

@@ -84,7 +84,7 @@ fn spaced(input: [Token]) -> Text { input.map(token => token.label()).join(" ") 
 table explanation(kind: NoteKind) -> Str {
   :condition  => "holds"
   :more_items => "has another item"
-  :handler    => "catches an error, and is taken to start again where its `try` did"
+  :handler    => "catches an error, perhaps partway through its `try`"
   :may_reject => "finds nothing wrong"
   :settled    => "is settled by values that are written in the code, and has been worked out"
   :assumed    => "is taken to ask whether a rule found anything to read"

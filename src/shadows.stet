@@ -61,7 +61,7 @@ fn arriving_tokens(parser: Parser) -> List<List<TokenSet>> {
   call_sites = parser.call_sites()
 
   // Code that wasn't followed may call any rule.
-  is_open = parser.rules.any(rule => rule.nodes.any(node => node.step is :unfollowed(_)))
+  is_open = parser.rules.any(rule => rule.notes.any(note => note.kind is :unfollowed))
   var pending = Set<Int>()
   for rule in 0..if is_open { parser.rules.size } else { parser.start_count } {
     arriving[rule][0] = tokens.everything()

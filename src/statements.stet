@@ -14,7 +14,8 @@ fn Tracer.run(edit self, body: [Statement], take arriving: List<Route>) -> List<
 
 fn Tracer.run_statement(edit self, statement: Statement, take routes: List<Route>) -> List<Route> {
   match statement.action {
-    :evaluate(value) | :set_shared(_, value) => without_value(@evaluate(value, routes))
+    :evaluate(value) => without_value(@evaluate(value, routes))
+    :set_shared(target, value) => @set_shared(target, value, @evaluate(value, routes))
     :set_local(name, value) => assigned(@evaluate(value, routes), name)
     :decide(arms, otherwise) => @decide(arms, otherwise, routes)
     :while_loop(test, body, otherwise) => {
@@ -32,6 +33,26 @@ fn Tracer.run_statement(edit self, statement: Statement, take routes: List<Route
     :reject => {
       @reject(routes)
       []
+    }
+  }
+}
+
+fn Tracer.set_shared(
+  edit self,
+  target: Str,
+  value: Expression,
+  take evaluated: List<Route>,
+) -> List<Route> {
+  is_in_place = evaluated.all(route => route.top() is :bookmark)
+  routes = without_value(evaluated)
+  match @catalog.cursor.move_by_assigning(target, value, @catalog.function(@function)) {
+    none => routes
+    some(:step) => @add_step(routes, :consume)
+    some(:reset) if not @chart.nodes.any(node => node.step is :consume | :call(_) | :loop_start) =>
+      routes
+    some(:jump) if is_in_place => routes
+    some(:reset | :jump) => {
+      @add_step(routes, :unfollowed(@note(value.line, "{target} = {value.source}", :unfollowed)))
     }
   }
 }
@@ -71,8 +92,8 @@ fn Tracer.decide(
   done + @run(otherwise, left)
 }
 
-// A handler is drawn as an alternative to the whole `try` block, as it is in a parser that
-// backtracks. Its note says so.
+// A handler is drawn as an alternative to the whole `try` block. Unless it goes back to where that
+// began, it starts with a note that stands for the part that had been read.
 fn Tracer.attempt(
   edit self,
   body: [Statement],
@@ -89,11 +110,28 @@ fn Tracer.attempt(
     left = fork.no
   }
 
+  node_count = @chart.nodes.size
   var done = @run_arm(body, left)
-  for at, handler in handlers { done += @run_arm(handler.body, caught[at]) }
+  has_read =
+    @chart.nodes[node_count..].any(node => node.step is :consume | :call(_) | :unfollowed(_))
+  for at, handler in handlers {
+    var handling = caught[at]
+    if has_read and not @goes_back(handler.body) {
+      handling =
+        @add_step(handling, :unfollowed(@note(handler.test.line, handler.test.source, :handler)))
+    }
+
+    done += @run_arm(handler.body, handling)
+  }
+
   leaving = Exit.all.map(exit => @take_exits(earlier, exit))
   for exit in Exit.all { _ = @leave(exit, @run(cleanup, leaving[Int(exit)])) }
   @run(cleanup, done)
+}
+
+fn Tracer.goes_back(self, handler: [Statement]) -> Bool {
+  [Statement { action: :set_shared(target, value), .. }, ..] = handler else return false
+  @catalog.cursor.move_by_assigning(target, value, @catalog.function(@function)) is some(:jump)
 }
 
 fn Tracer.run_for(edit self, each: ForLoop, take routes: List<Route>) -> List<Route> {

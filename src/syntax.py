@@ -117,6 +117,10 @@ def has_call(tree):
     return any(isinstance(node, ast.Call) for node in ast.walk(tree))
 
 
+def is_plain_pairing(targets, values):
+    return len(targets) == len(values) and not any(isinstance(each, ast.Starred) for each in targets + values)
+
+
 def unknown(line, source, statements=()):
     return Expression(line, source, Form.other(list(statements)))
 
@@ -179,6 +183,10 @@ class Translator:
                 return just(Action.reject)
             case ast.Expr(value=ast.Constant()):
                 return []
+            case ast.Assign(targets=[ast.Tuple(elts=targets)], value=ast.Tuple(elts=values)) if is_plain_pairing(targets, values):
+                stashed = [stash(value) for value in self.expressions(values)]
+                pairs = zip(targets, (value for _, value in stashed))
+                return [setup for setup, _ in stashed] + [each for pair in pairs for each in self.assign(*pair)]
             case ast.Assign(targets=[target]):
                 return self.assign(target, self.expression(node.value))
             case ast.Assign():

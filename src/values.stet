@@ -11,6 +11,7 @@ pub type Value =
   | token(distance: Int, Field)
   | test(distance: Int, TokenSet)  // True if that token is in the set.
   | taken                          // The token at -1, which is known not to be the end.
+  | bookmark                       // The parser's present place in its input.
   | literal(Literal)
   | symbol(Text)  // A name in capitals, such as an enum's member.
   | collection(List<Value>)
@@ -61,7 +62,7 @@ pub fn Value.after_token(self, is_real: Bool) -> Value {
 // Returns the value as it is once any number of tokens have been read.
 pub fn Value.after_tokens(self) -> Value {
   match self {
-    :token(_, _) | :test(_, _) => :unknown
+    :token(_, _) | :test(_, _) | :bookmark => :unknown
     :taken => :truthy
     else => self
   }
