@@ -150,7 +150,7 @@ fn Tracer.known_truth(edit self, condition: Expression, value: Value) -> Bool? {
   if value is :truthy | :taken { return true }
   if value is :falsy | :absent { return false }
   is_local = is_about_local(condition, name => @catalog.is_local(name, @function))
-  if not is_local and value is not :literal(:boolean(_)) { return none }
+  if not is_local and value is not :literal(:boolean(_)) | :built { return none }
   truth = try value.fixed_truth()
   _ = @note(condition.line, condition.source, :settled)
   truth

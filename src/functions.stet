@@ -6,10 +6,7 @@ type Instance { function: Int, bound: Map<Text, Value> }
 fn Tracer.call_function(edit self, call: Call, id: Int, take route: Route) -> List<Route> {
   function = @catalog.function(id)
   match @plan.treatments[id] {
-    :rule => {
-      rule = @rule_for(id, bind(@catalog.module, function, call))
-      with_value(@add_step([route], :call(rule)), :unknown)
-    }
+    :rule => @call_rule(@rule_for(id, bind(@catalog.module, function, call)), route)
     :inlined if not @callers.has(id) and id != @function => @inline(call, id, route)
     :inlined | :summarized if @catalog.effects[id] is :rejects => {
       fork = @fork_on_note([route], call.whole, :may_reject)
@@ -23,6 +20,25 @@ fn Tracer.call_function(edit self, call: Call, id: Int, take route: Route) -> Li
     }
     :ignored => with_value([route], :unknown)
   }
+}
+
+// If the rule declines some tokens, the test for them is drawn here, and left out of the rule.
+fn Tracer.call_rule(edit self, rule: Int, take route: Route) -> List<Route> {
+  outcome = @outcome_of(rule) else return with_value(@add_step([route], :call(rule)), :unknown)
+  fork = if outcome.declined.is_empty() {
+    Fork { yes: [route] }
+  } else {
+    @fork([route], :ahead(0, outcome.declined.complement()))
+  }
+
+  found = with_value(@add_step(fork.yes, :call(rule)), outcome.found)
+  found + with_value(fork.no, outcome.refusal)
+}
+
+fn Tracer.outcome_of(self, rule: Int) -> Outcome? {
+  if rule < @start_count { return none }
+  instance = @rules[rule]
+  (try @outcomes.get(instance.function)).first_where(known => known.0 == instance.bound)?.1
 }
 
 // Whether this is a call such as `is_vowel(token)`, to a function that only returns a test.

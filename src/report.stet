@@ -86,8 +86,7 @@ table explanation(kind: NoteKind) -> Str {
   :more_items => "has another item"
   :handler    => "catches an error, perhaps partway through its `try`"
   :may_reject => "finds nothing wrong"
-  :settled    => "is settled by values that are written in the code, and has been worked out"
-  :assumed    => "is taken to ask whether a rule found anything to read"
+  :settled    => "is settled by the code that leads to it, and the grammar follows that"
   :unfollowed => "couldn't be followed, and may read tokens or reject the input"
 }
 
@@ -95,7 +94,7 @@ fn note_lines(recovery: Recovery, notes: Set<Note>) -> List<Text> {
   marked = Set.of(recovery.grammar.productions.flat_map(each => grammar.notes_in(each.body)))
   List.filled_by(notes.size, at => {
     note = notes.key_at(at)
-    is_idle = not marked.has(note) and note.kind is not :settled | :assumed
+    is_idle = not marked.has(note) and note.kind is not :settled
     aside = if is_idle { " (this makes no difference to the grammar)" } else { "" }
     "{at + 1}. line {note.line}: `{note.source}` {explanation(note.kind)}{aside}."
   })

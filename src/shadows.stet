@@ -29,14 +29,14 @@ pub fn find_shadows(parser: Parser, of_rules: [Beginning]) -> List<Shadow> {
 
   var shadows = List<Shadow>()
   for id, rule in parser.rules {
-    can_finish = beginnings.of_nodes(rule.nodes, of_rules).map(rest => rest.is_possible())
+    rests = beginnings.of_nodes(rule.nodes, of_rules)
     for at, node in rule.nodes {
       place = Place { rule: id, node: at }
       if search.tokens_at(place).is_empty() { continue }
       for way, next in node.next {
         shadow = match node.step {
-          _ if not can_finish[next] => none
-          :branch(_) => search.shadow_on_branch(place, way)
+          _ if not rests[next].is_possible() => none
+          :branch(_) => search.shadow_on_branch(place, way, rests[next])
           :call(callee) => search.shadow_on_call(place, of_rules[callee])
           else => none
         }
@@ -123,7 +123,8 @@ pub fn named_tokens(node: Node, way: Int) -> TokenSet {
   named.intersection(node.lets_through(way))
 }
 
-fn Search.shadow_on_branch(self, place: Place, way: Int) -> Shadow? {
+// `rest` is how the code beyond the branch begins.
+fn Search.shadow_on_branch(self, place: Place, way: Int, rest: Beginning) -> Shadow? {
   node = @parser.node(place)
   allowed = node.lets_through(way)
   if allowed.overlaps(@tokens_at(place)) { return @partial(place, way, named_tokens(node, way)) }
@@ -132,7 +133,8 @@ fn Search.shadow_on_branch(self, place: Place, way: Int) -> Shadow? {
   target = Place { rule: place.rule, node: node.next[way] }
   is_code_lost = @tokens_at(target).is_empty() and @parser.node(target).step is not :finish
   if not is_code_lost and (way == 1 or allowed == tokens.end()) { return none }
-  @total(place, way, allowed)
+  usable = rest.admitted().intersection(allowed)
+  @total(place, way, if allowed.is_named() or usable.is_empty() { allowed } else { usable })
 }
 
 fn Search.shadow_on_call(self, place: Place, callee: Beginning) -> Shadow? {

@@ -7,6 +7,7 @@ import ./conditions { Note, NoteKind }
 import ./constants
 import ./flow { Parser, Rule, Step }
 import ./plan { Plan }
+import ./results { Outcome }
 import ./rules
 import ./signatures
 import ./simplify { simplify }
@@ -21,6 +22,11 @@ type Tracer {
   plan: read Plan,
   vocabulary: Vocabulary,
   rules: List<Instance> = [],  // Those that have been met so far.
+  start_count: Int = 0,
+
+  // For each function, the outcomes that are known, each with the arguments that it's for.
+  outcomes: Map<Int, List<(Map<Text, Value>, Outcome)>> = Map(),
+  has_new_outcome: Bool = false,
 
   // The rest is about the rule that's being traced.
   function: Int = 0,
@@ -40,28 +46,49 @@ pub fn trace_parser(catalog: Catalog, plan: Plan, starts: [Int], end_names: [Tex
   // What one pass learns can change how earlier code should have been read.
   loop {
     known = copy tracer.vocabulary
+    tracer.has_new_outcome = false
     parser = tracer.trace_rules(starts)
-    if tracer.vocabulary == known { return parser }
+    if tracer.vocabulary != known {
+      tracer.outcomes.clear()
+    } else if tracer.has_new_outcome {
+      // Going from callees to callers learns a whole chain of outcomes in one pass.
+      for rule in reverse 0..parser.rules.size { _ = tracer.trace_rule(rule) }
+    } else {
+      return parser
+    }
   }
 }
 
 fn Tracer.trace_rules(edit self, starts: [Int]) -> Parser {
   @rules = Set.of(starts).map(function => Instance { function, bound: Map() })
-  start_count = @rules.size
+  @start_count = @rules.size
   var traced = List<Rule>()
-  while traced.size < @rules.size { traced.push(@trace_rule(copy @rules[traced.size])) }
+  while traced.size < @rules.size { traced.push(@trace_rule(traced.size)) }
   for at, edit rule in traced { rule.name = @name_of(@rules[at]) }
-  Parser { rules: traced, start_count }
+  Parser { rules: traced, start_count: @start_count }
 }
 
-fn Tracer.trace_rule(edit self, instance: Instance) -> Rule {
-  function = @catalog.function(instance.function)
-  @function = instance.function
+fn Tracer.trace_rule(edit self, rule: Int) -> Rule {
+  Instance { function: id, bound } = copy @rules[rule]
+  function = @catalog.function(id)
+  @function = id
   @chart = Chart()
   @chart.line = function.line
   @notes = []
-  start = @chart.start(instance.bound)
-  for route in @run_function(function.body, [start]) { @chart.end(route, :finish) }
+  returns = @run_function(function.body, [@chart.start(bound)])
+
+  is_known = @outcome_of(rule) is not none
+  if not is_known
+      and rule >= @start_count
+      and results.outcome(@chart.nodes, returns) is some(outcome) {
+    @outcomes.get_or_insert(id, []).push((bound, outcome))
+    @has_new_outcome = true
+  }
+
+  for route in returns {
+    @chart.end(route, if is_known and results.is_refusal(route.top()) { :reject } else { :finish })
+  }
+
   nodes = simplify(@chart.nodes)
   Rule { name: function.name, line: function.line, nodes, notes: Set.of(@notes).keys() }
 }

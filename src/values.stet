@@ -16,6 +16,7 @@ pub type Value =
   | symbol(Text)  // A name in capitals, such as an enum's member.
   | collection(List<Value>)
   | function(Int)
+  | built  // A new object, such as a node of the parser's tree.
 
   // These are known from the way that the trace has come, so testing them asks nothing new.
   | truthy
@@ -92,7 +93,7 @@ pub fn Value.fixed_truth(self) -> Bool? {
     :literal(:number(number)) => number != 0
     :literal(:string(word)) => not word.is_empty()
     :collection(items) => not items.is_empty()
-    :symbol(_) | :function(_) => true
+    :symbol(_) | :function(_) | :built => true
     else => none
   }
 }
@@ -161,6 +162,7 @@ pub fn Vocabulary.compare(edit self, left: Value, right: Value) -> Value {
   if right is :literal(:null) {
     if left is :absent { return :truthy }
     if left is :truthy | :taken { return :falsy }
+    if left is :built { return :literal(:boolean(false)) }
   }
 
   (token, name) = if left.as_token() is none { (right, left) } else { (left, right) }
