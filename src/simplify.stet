@@ -1,12 +1,22 @@
 // Turns a flowchart as it was traced into one that's fit to be read as a grammar.
 import ./conditions
 import ./flow { Node }
+import ./tokens { TokenSet }
 
 pub fn simplify(traced: [Node]) -> List<Node> {
   var nodes = without_jumps(traced)
-  join_conditions(edit nodes)
-  put_earlier_alternatives_first(edit nodes)
-  without_jumps(with_tests_before_reads(compacted(bypassed(nodes, way_round_idle))))
+  join_branches(edit nodes, joined_on_one_line)
+
+  // Nodes are traced in the order in which the code is written.
+  swap_ways(edit nodes, (_, branch) => branch.next[0] > branch.next[1])
+  nodes = without_jumps(with_tests_before_reads(compacted(bypassed(nodes, way_round_idle))))
+
+  // An error is no alternative, so it goes last wherever it's written.
+  swap_ways(edit nodes, (all, branch) => all[branch.next[0]].step is :reject)
+  join_branches(edit nodes, joined_with_nested)
+  nodes = compacted(nodes)
+  skip_ruled_out_tests(edit nodes)
+  nodes
 }
 
 fn without_jumps(nodes: [Node]) -> List<Node> {
@@ -64,15 +74,16 @@ fn does_the_same(nodes: [Node], first: Int, second: Int) -> Bool {
   nodes[first].next == nodes[second].next
 }
 
-// `and`, `or` and helpers that test a token are traced as several branches. This makes those that
-// came from one line into one again.
-fn join_conditions(edit nodes: List<Node>) {
+// Replaces a branch and one that only it leads to with whatever `join` makes of the two.
+fn join_branches(edit nodes: List<Node>, join: fn([Node], Node, Int) -> Node?) {
   var uses = flow.edges_into(nodes).map(edges => edges.size)
   for at in reverse 0..nodes.size {
-    while joined_branch(nodes, uses, at) is some(joined) {
-      for next in joined.next { uses[next] += 1 }
+    while nodes[at].step is :branch(_) {
+      ways = List.filled_by(2, way => way).filter(way => uses[nodes[at].next[way]] == 1)
+      [both, ..] = ways.filter_map(way => join(nodes, nodes[at], way)) else break
+      for next in both.next { uses[next] += 1 }
       for next in nodes[at].next { release(nodes, edit uses, next) }
-      nodes[at] = joined
+      nodes[at] = both
     }
   }
 }
@@ -84,29 +95,69 @@ fn release(nodes: [Node], edit uses: List<Int>, at: Int) {
   }
 }
 
-fn joined_branch(nodes: [Node], uses: [Int], at: Int) -> Node? {
-  outer = nodes[at]
-  if outer.step is not :branch(_) { return none }
-  for way, next in outer.next {
-    inner = nodes[next]
-    if inner.step is not :branch(_) or inner.line != outer.line or uses[next] != 1 { continue }
-    shared = outer.next[1 - way]
-    for inner_way, target in inner.next {
-      if does_the_same(nodes, inner.next[1 - inner_way], shared) {
-        condition = conditions.both(try outer.condition(way), try inner.condition(inner_way))
-        return Node { line: outer.line, step: :branch(condition), next: [target, shared] }
-      }
-    }
-  }
-
-  none
+// `and`, `or` and helpers that test a token are traced as several branches.
+fn joined_on_one_line(nodes: [Node], outer: Node, way: Int) -> Node? {
+  if nodes[outer.next[way]].line != outer.line { return none }
+  joined(nodes, outer, way, 0) else joined(nodes, outer, way, 1)
 }
 
-// Nodes are traced in the order in which the code is written.
-fn put_earlier_alternatives_first(edit nodes: List<Node>) {
-  for edit node in nodes {
-    if node.step is :branch(condition) and node.next[0] > node.next[1] {
-      node = Node { ..node, step: :branch(condition.opposite()), next: node.next.reversed() }
+// An `if` that holds only another `if` is the same as `and`. Two tests of the next token are left
+// apart, so that a warning can say which is at fault.
+fn joined_with_nested(nodes: [Node], outer: Node, way: Int) -> Node? {
+  inner = nodes[outer.next[way]]
+  if way != 0 or outer.step is :branch(:ahead(0, _)) and inner.step is :branch(:ahead(0, _)) {
+    return none
+  }
+
+  both = try joined(nodes, outer, 0, 0)
+  Node { ..both, line: if asks_only_notes(outer) { inner.line } else { outer.line } }
+}
+
+// Returns one branch for going `way` and then `inner_way`, if both the other ways lead to one
+// place.
+fn joined(nodes: [Node], outer: Node, way: Int, inner_way: Int) -> Node? {
+  inner = nodes[outer.next[way]]
+  shared = outer.next[1 - way]
+  if inner.step is not :branch(_) or not does_the_same(nodes, inner.next[1 - inner_way], shared) {
+    return none
+  }
+
+  condition = conditions.both(try outer.condition(way), try inner.condition(inner_way))
+  Node { line: outer.line, step: :branch(condition), next: [inner.next[inner_way], shared] }
+}
+
+// A path that falls out of one alternative may run on through the tests of others, which it can't
+// pass. This leads it round them, so that they aren't written inside that alternative as well.
+fn skip_ruled_out_tests(edit nodes: List<Node>) {
+  var uses = flow.edges_into(nodes).map(edges => edges.size)
+  var arriving = List.filled(nodes.size, tokens.nothing())
+  arriving[0] = tokens.everything()
+  for at in 0..nodes.size {
+    for way in 0..nodes[at].next.size {
+      var leaving = nodes[at].lets_through(way), next = nodes[at].next[way]
+      if nodes[at].step is :branch(_) { leaving = leaving.intersection(arriving[at]) }
+      while uses[next] > 1 and is_ruled_out(nodes[next], leaving) {
+        uses[next] -= 1
+        next = nodes[next].next[1]
+        uses[next] += 1
+      }
+
+      nodes[at].next[way] = next
+      arriving[next] = arriving[next].union(leaving)
+    }
+  }
+}
+
+fn is_ruled_out(node: Node, known: TokenSet) -> Bool {
+  wanted = node.lets_through(0)
+  known.is_named() and not known.is_empty() and wanted.is_named() and not wanted.overlaps(known)
+}
+
+fn swap_ways(edit nodes: List<Node>, is_backward: fn([Node], Node) -> Bool) {
+  for at in 0..nodes.size {
+    if nodes[at].step is :branch(condition) and is_backward(nodes, nodes[at]) {
+      nodes[at].step = :branch(condition.opposite())
+      nodes[at].next.reverse()
     }
   }
 }

@@ -1,6 +1,6 @@
 import ./conditions { Condition, Note }
 import ./flow { Step }
-import ./tokens
+import ./samples { grammar_of }
 
 fn node(step: Step, next: [Int], line: Int = 1) -> Node { Node { line, step, next } }
 fn next_is(kind: Str) -> Condition { :ahead(0, tokens.of_kind(kind)) }
@@ -48,4 +48,17 @@ test "a loop or a branch that reads nothing and tests no token is removed" {
     node(:finish, []),
   ]
   expect simplify(nodes) == [node(:finish, [])]
+}
+
+test "what follows a nested test isn't written twice" {
+  expect grammar_of("""
+    def rule(strict):
+        if strict:
+            if accept("a"): return
+        if peek() in "bc":
+            if accept("b"): return
+        if accept("d"): return
+        expect("e")
+    """)
+    == `rule = <if 1> "a" | &( "b" | "c" ) "b" | "d" | "e"`
 }
