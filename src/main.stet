@@ -12,7 +12,7 @@ import ./syntax
 
 type Names = List<Text> where it.size > 0, "is required"
 
-// Recovers the grammar of a hand-written Python parser. Each option may be given several times.
+// Recovers the grammar of a hand-written Python parser.
 data Options {
   file: cli.File,
   peek: Names,         // a helper or an attribute that gives the next token, and leaves it there

@@ -46,7 +46,12 @@ test "a parser is reported on" with scenarios {
           No shadowed alternative was found.
 
         Notes
-          1. line 6: `self.is_strict` holds (this makes no difference to the grammar).
+          1. line 6: whether `self.is_strict` is true (this makes no difference to the grammar).
+
+        Key
+          a | b          a, or else b. The parser takes the first that fits
+          \{ a }          a, as many times as it fits, or not at all
+          <end>          the end of the input
 
         """,
     }

@@ -2,7 +2,7 @@
 import printf
 import unicode
 import ./beginnings { Beginning }
-import ./conditions { Note, NoteKind }
+import ./conditions { Note }
 import ./grammar
 import ./recovery { Recovery }
 import ./runs { Run }
@@ -14,7 +14,7 @@ pub fn report(recovery: Recovery) -> Text {
   order = printing_order(recovery)
   rules = order.filter(rule => rule < recovery.parser.rules.size)
   warned = warnings(recovery.parser, recovery.shadows)
-  sections = [
+  sections: List<Text> = [
     section("Grammar", recovery.grammar.lines(order, notes)),
     section("How each rule can begin", beside_names(recovery, rules, rule => {
       [beginning_line(recovery.beginnings[rule])]
@@ -28,7 +28,8 @@ pub fn report(recovery: Recovery) -> Text {
     ),
     section("Notes", note_lines(recovery, notes)),
   ]
-  sections.filter(text => not text.is_empty()).join("\n")
+  key = section("Key", key_lines(sections[..3].join("")))
+  (sections + [key]).filter(text => not text.is_empty()).join("\n")
 }
 
 // The starts come first, and then the rest as they're written in the parser.
@@ -81,21 +82,52 @@ fn example_lines(examples: [Run], notes: Set<Note>) -> List<Text> {
 
 fn spaced(input: [Token]) -> Text { input.map(token => token.label()).join(" ") }
 
-table explanation(kind: NoteKind) -> Str {
-  :condition  => "holds"
-  :more_items => "has another item"
-  :handler    => "catches an error, perhaps partway through its `try`"
-  :may_reject => "finds nothing wrong"
-  :settled    => "is settled by the code that leads to it, and the grammar follows that"
-  :unfollowed => "couldn't be followed, and may read tokens or reject the input"
+fn explanation(note: Note) -> Text {
+  code = "`{note.source}`"
+  match note.kind {
+    :condition => "whether {code} is true"
+    :more_items => "whether {code} has another item"
+    :handler => "whether {code} catches an error, perhaps partway through its `try`"
+    :may_reject => "whether {code} returns without raising an error"
+    :settled => "{code} is settled by the code that leads to it, and the grammar follows that"
+    :unfollowed => "{code} couldn't be followed, and may read tokens or reject the input"
+  }
 }
 
+// A note that the grammar has no use for is listed all the same.
 fn note_lines(recovery: Recovery, notes: Set<Note>) -> List<Text> {
+  claim result.size == notes.size
+
   marked = Set.of(recovery.grammar.productions.flat_map(each => grammar.notes_in(each.body)))
   List.filled_by(notes.size, at => {
     note = notes.key_at(at)
     is_idle = not marked.has(note) and note.kind is not :settled
     aside = if is_idle { " (this makes no difference to the grammar)" } else { "" }
-    "{at + 1}. line {note.line}: `{note.source}` {explanation(note.kind)}{aside}."
+    "{at + 1}. line {note.line}: {explanation(note)}{aside}."
   })
+}
+
+// Each mark is explained if the report has its `sign`.
+table Mark   | sign: Str      | form: Str      | meaning: Str {
+  choice     | " | "          | "a | b"        | "a, or else b. The parser takes the first that fits"
+  option     | "[ "           | "[ a ]"        | "a, or nothing"
+  repetition | "\{ "          | "\{ a }"       | "a, as many times as it fits, or not at all"
+  wanted     | " &"           | "&a"           | "a has to come next, but isn't read here"
+  unwanted   | " !"           | "!a"           | "a mustn't come next"
+  exception  | " - "          | "A - B"        | "a token that's an A but not a B"
+  pair       | `:"`           | `KIND:"t"`     | "a token with that kind and that text"
+  anything   | "<any>"        | "<any>"        | "any one token"
+  other      | "<other>"      | "<other>"      | "a token that the parser doesn't mention"
+  end        | "<end>"        | "<end>"        | "the end of the input"
+  holds      | "<if "         | "<if 1>"       | "only if the answer to that note is yes"
+  is_denied  | "<unless "     | "<unless 1>"   | "only if the answer to that note is no"
+  note       | "<note "       | "<note 1>"     | "something that only the note describes"
+  shadowed   | "<shadowed>"   | "<shadowed>"   | "the parser never gets here, and a warning says why"
+  impossible | "<impossible>" | "<impossible>" | "no input gets past this"
+}
+
+fn key_lines(text: Str) -> List<Text> {
+  Mark.all
+    .filter(mark => text.contains(mark.sign))
+    .map(mark => "{mark.form.pad_end(12)}   {mark.meaning}")
 }

@@ -48,7 +48,7 @@ pub fn Finder.new(parser: Parser, known_pairs: Set<Token>, shadowed: Set<(Place,
 fn own_cost(node: Node) -> Int {
   match node.step {
     :consume => token_cost
-    :unfollowed(_) => note_cost
+    :unfollowed(_) => 10 * token_cost  // Nobody knows what it reads, so it makes a poor example.
     :branch(condition) if not condition.notes().is_empty() => note_cost
     else => 1
   }

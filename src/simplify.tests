@@ -60,5 +60,5 @@ test "what follows a nested test isn't written twice" {
         if accept("d"): return
         expect("e")
     """)
-    == `rule = <if 1> "a" | &( "b" | "c" ) "b" | "d" | "e"`
+    == `rule = <if 1> "a" | "b" | "d" | "e"`
 }

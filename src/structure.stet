@@ -3,6 +3,7 @@
 // A loop is written as the paths that go round it, repeated, and then the paths that leave it.
 // Every test is kept as a guard, except that an alternative doesn't repeat that the earlier ones
 // weren't taken.
+import ./conditions { Condition }
 import ./flow { Node, Parser, Place, Rule, Step }
 import ./grammar { Grammar, Item, Production }
 import ./tokens { TokenSet }
@@ -150,18 +151,29 @@ fn Builder.items_at(edit self, paths: Paths, at: Int) -> List<Item> {
     :call(rule) => @mark(at, 0) + [:rule(rule)]
     :unfollowed(note) => [:unfollowed(note)]
     :loop_start => if @all_paths(at, node.next[0]) is some(body) { [:repeat(body)] } else { [] }
-    :branch(condition) if not paths.is_on_path[node.next[1]] => @mark(at, 0) + [:guard(condition)]
+    :branch(condition) if not paths.is_on_path[node.next[1]] => @first_way(at, condition)
     :branch(condition) if not paths.is_on_path[node.next[0]] => {
       @mark(at, 1) + [:guard(condition.opposite())]
     }
     :branch(condition) => {
       meeting = paths.meeting[at]
-      first = @mark(at, 0) + [:guard(condition)] + @sequence(paths, node.next[0], meeting)
+      first = @first_way(at, condition) + @sequence(paths, node.next[0], meeting)
       rest = @mark(at, 1) + @sequence(paths, node.next[1], meeting)
       [:choice([first] + if rest is [:choice(later)] { later } else { [rest] })]
     }
     :loop_again(_) | :finish | :reject | :jump | :arm => []
   }
+}
+
+// A test of a text is written with the kind that's known to go with it.
+fn Builder.first_way(self, at: Int, condition: Condition) -> List<Item> {
+  if condition is :ahead(0, allowed)
+      and @expected[at].is_named()
+      and allowed.overlaps(@expected[at]) {
+    return @mark(at, 0) + [:guard(:ahead(0, allowed.intersection(@expected[at])))]
+  }
+
+  @mark(at, 0) + [:guard(condition)]
 }
 
 fn Builder.mark(self, node: Int, way: Int) -> List<Item> {

@@ -14,7 +14,7 @@ pub fn tidy(take grammar: Grammar, of_rules: [Beginning]) -> Grammar {
     tidier.beginnings.push(tidier.beginning(piece.body))
   }
 
-  anywhere = Setting { follow: tokens.everything(), taken: tokens.nothing(), is_deciding: false }
+  anywhere = Setting { follow: tokens.everything(), taken: tokens.nothing() }
   for edit production in grammar.productions {
     loop {
       body = tidier.sequence(production.body, anywhere)
@@ -30,9 +30,10 @@ type Tidier { beginnings: List<Beginning> }
 
 // What a reader knows on coming to some items.
 type Setting {
-  follow: TokenSet,   // The tokens that can come after them.
-  taken: TokenSet,    // The tokens that can't be next, since something earlier would have had them.
-  is_deciding: Bool,  // Whether their start is what chooses them over something else.
+  follow: TokenSet,  // The tokens that can come after them.
+  taken: TokenSet,  // The tokens that can't be next, since something earlier would have had them.
+  is_deciding: Bool = false,  // Whether their start is what chooses them over something else.
+  rivals: TokenSet = tokens.nothing(),  // The tokens that the something else could use.
 }
 
 fn Tidier.beginning(self, items: [Item]) -> Beginning {
@@ -88,6 +89,7 @@ fn Tidier.sequence(self, original: [Item], setting: Setting) -> List<Item> {
       follow: @admitted(done, setting.follow),
       taken: if is_leading { copy setting.taken } else { @beginning(looped).first },
       is_deciding: is_leading and setting.is_deciding,
+      rivals: if is_leading { copy setting.rivals } else { tokens.nothing() },
     }
 
     tidied: List<Item> = match item {
@@ -174,7 +176,7 @@ fn Tidier.absorb(
     admitted = if setting.is_deciding { @beginning(rest).admitted() } else { setting.follow }
 
     // The guard also keeps tokens from a later alternative, even those that it can't use.
-    if setting.is_deciding and allowed.is_named() and not covers(admitted, allowed) { return false }
+    if allowed.is_named() and allowed.without(admitted).overlaps(setting.rivals) { return false }
     if covers(allowed, admitted) { return true }
     if not setting.is_deciding and allowed.union(setting.taken).is_everything() { return true }
   }
@@ -201,8 +203,13 @@ fn covers(outer: TokenSet, inner: TokenSet) -> Bool {
 
 fn Tidier.repeat(self, body: [Item], follow: TokenSet) -> List<Item> {
   after_turn = @admitted(body, follow).union(follow)
-  tidied =
-    @sequence(body, Setting { follow: after_turn, taken: tokens.nothing(), is_deciding: true })
+  tidied = @sequence(body, Setting {
+    follow: after_turn,
+    taken: tokens.nothing(),
+    is_deciding: true,
+    rivals: follow,
+  })
+
   if tidied.all(is_guard) { return [] }
   if tidied is [:choice(alternatives)] and alternatives.last() is some([]) {
     return [:repeat(choice_of(alternatives[..alternatives.size - 1]))]
@@ -216,12 +223,21 @@ fn choice_of(alternatives: [List<Item>]) -> List<Item> {
 }
 
 fn Tidier.choice(self, original: [List<Item>], setting: Setting) -> List<Item> {
+  var rivals = List.filled(original.size, setting.rivals)
+  for at in reverse 1..original.size {
+    rivals[at - 1] = rivals[at].union(@admitted(original[at], setting.follow))
+  }
+
   var alternatives = List<List<Item>>(), taken = copy setting.taken
   for at, each in original {
     is_last = at == original.size - 1
-    is_deciding = not is_last or setting.is_deciding
-    tidied =
-      @sequence(each, Setting { follow: copy setting.follow, taken: copy taken, is_deciding })
+    tidied = @sequence(each, Setting {
+      follow: copy setting.follow,
+      taken: copy taken,
+      is_deciding: not is_last or setting.is_deciding,
+      rivals: copy rivals[at],
+    })
+
     taken = taken.union(@beginning(tidied).first)
     if tidied is [:choice(inner)] and (is_last or inner.last() is some([_, ..])) {
       alternatives += inner

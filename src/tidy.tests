@@ -21,14 +21,25 @@ test "a guard stays if it's narrower or wider than what follows" {
     def rule():
         if peek() == "a": item()
         elif peek() in ("a", "b", "c"): item()
-        else: expect("d")
+        else: expect("c", "d")
     def item(): expect("a", "b")
     """)
-    .lines()[0]
-    .ends_with(`&( "a" | "b" | "c" ) item | "d"`)
+      .lines()[0]
+    == `rule = &"a" item | &( "a" | "b" | "c" ) item | "c" | "d"`
   expect grammar_of("def rule():\n  if peek() in 'ab': expect('a')")
     == `rule = [ &( "a" | "b" ) "a" ]`
   expect grammar_of("def rule():\n  while peek() != 'EOF': expect('a')") == `rule = { "a" } <end>`
+}
+
+test "a wide guard goes if nothing else could use its tokens" {
+  expect grammar_of("""
+    def rule():
+        if peek().kind == "OP":
+            if peek().text == "+": return advance()
+            if peek().text == "-": return advance(), rule()
+        expect("NAME")
+    """)
+    == `rule = OP:"+" | OP:"-" rule | NAME`
 }
 
 test "lists with separators" {
