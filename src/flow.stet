@@ -6,7 +6,16 @@ import ./tokens { TokenSet }
 pub data Parser { rules: List<Rule>, start_count: Int }
 
 // A rule begins at node 0. `notes` also has those that no node needs.
-pub data Rule { name: Text, line: Int, nodes: List<Node>, notes: List<Note> }
+pub data Rule {
+  name: Text,
+  line: Int,
+  nodes: List<Node>,
+  notes: List<Note>,
+
+  // The tokens for which the function returns None at once. Its callers test for them, and the
+  // flowchart rejects them.
+  declined: TokenSet,
+}
 
 // Every node in `next` comes later in the rule, so only `loop_again` leads back.
 pub data Node { line: Int, step: Step, next: List<Int> }

@@ -28,7 +28,7 @@ pub fn report(recovery: Recovery) -> Text {
     ),
     section("Notes", note_lines(recovery, notes)),
   ]
-  key = section("Key", key_lines(sections[..3].join("")))
+  key = section("Key", key_lines(sections[..4].join("")))
   (sections + [key]).filter(text => not text.is_empty()).join("\n")
 }
 

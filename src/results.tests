@@ -28,8 +28,9 @@ test "rules that return None for another's token make a choice" {
     """
 
   recovered = recovery_of(source)
-  expect warnings(recovered.parser, recovered.shadows)
-    == [`line 4, in element: this alternative is never reached, because line 4 takes "a" first.`]
+  expect warnings(recovered.parser, recovered.shadows) == [
+    `line 4, in element: the alternative for "a" is never reached, because line 4 takes "a" first.`,
+  ]
 }
 
 test "a rule that may return None after reading leaves a note" {

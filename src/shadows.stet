@@ -74,7 +74,8 @@ fn arriving_tokens(parser: Parser) -> List<List<TokenSet>> {
     for at, node in parser.rules[rule].nodes {
       here = copy arriving[rule][at]
       if here.is_empty() { continue }
-      if node.step is :call(callee) and widen(edit arriving[callee][0], here) {
+      if node.step is :call(callee)
+          and widen(edit arriving[callee][0], here.union(parser.rules[callee].declined)) {
         pending.add(callee)
       }
 

@@ -101,14 +101,11 @@ fn joined_on_one_line(nodes: [Node], outer: Node, way: Int) -> Node? {
   joined(nodes, outer, way, 0) else joined(nodes, outer, way, 1)
 }
 
-// An `if` that holds only another `if` is the same as `and`. Two tests of the next token are left
-// apart, so that a warning can say which is at fault.
+// An `if` that holds only another `if` is the same as `and`. If both test tokens they're left
+// apart, so that a warning can give the line of the one at fault.
 fn joined_with_nested(nodes: [Node], outer: Node, way: Int) -> Node? {
   inner = nodes[outer.next[way]]
-  if way != 0 or outer.step is :branch(:ahead(0, _)) and inner.step is :branch(:ahead(0, _)) {
-    return none
-  }
-
+  if way != 0 or not (asks_only_notes(outer) or asks_only_notes(inner)) { return none }
   both = try joined(nodes, outer, 0, 0)
   Node { ..both, line: if asks_only_notes(outer) { inner.line } else { outer.line } }
 }

@@ -188,7 +188,7 @@ fn Tracer.repeat(
 
     for name, _ in changed { @unsteady.add((line, name)) }
     @chart.rewind(node_count)
-    @chart.line = @chart.nodes[entry.tail].line
+    @move_to_line(line)
     @notes.truncate(note_count)
     @exits.truncate(earlier)
   }

@@ -174,7 +174,11 @@ pub fn TokenSet.samples(self) -> List<Token> {
 // Returns the set as alternatives, such as `VOWEL`, `"#"` and `SEGMENT - "h"`. A set that isn't
 // named is written as `<any>`, less its exceptions, with no mention of the end.
 pub fn TokenSet.terms(self) -> List<Text> {
-  if not @is_named() { return [less("<any>", @complement().without(end()).terms())] }
+  if @is_empty() { return ["<impossible>"] }
+  if not @is_named() {
+    exceptions = @complement().without(end())
+    return [less("<any>", if exceptions.is_empty() { [] } else { exceptions.terms() })]
+  }
 
   @samples().map(token => less(token.label(), match token {
     :ordinary(some(kind), none) => @texts_of(kind).listed.keys()

@@ -61,5 +61,5 @@ test "a set is written with its names in the order they were given" {
   expect stop.without(glottal).terms() == [`STOP - "ʔ"`]
   expect glottal.without(stop).terms() == [`"ʔ" - STOP`]
   expect stop.union(glottal).complement().terms() == [`<any> - ( STOP | "ʔ" )`]
-  expect everything().label() == "<any>"
+  expect everything().label() == "<any>" and nothing().label() == "<impossible>"
 }

@@ -77,7 +77,8 @@ fn Tracer.trace_rule(edit self, rule: Int) -> Rule {
   @notes = []
   returns = @run_function(function.body, [@chart.start(bound)])
 
-  is_known = @outcome_of(rule) is not none
+  known = @outcome_of(rule)
+  is_known = known is not none
   if not is_known
       and rule >= @start_count
       and results.outcome(@chart.nodes, returns) is some(outcome) {
@@ -90,7 +91,13 @@ fn Tracer.trace_rule(edit self, rule: Int) -> Rule {
   }
 
   nodes = simplify(@chart.nodes)
-  Rule { name: function.name, line: function.line, nodes, notes: Set.of(@notes).keys() }
+  Rule {
+    name: function.name,
+    line: function.line,
+    nodes,
+    notes: Set.of(@notes).keys(),
+    declined: known?.declined else tokens.nothing(),
+  }
 }
 
 // Returns the routes that return, each with its result.

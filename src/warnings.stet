@@ -33,8 +33,8 @@ fn warning(parser: Parser, shadow: Shadow) -> Text {
   }
 
   reasons = shadow.causes.map(cause => reason(parser, cause, shadow.place.rule))
-  because = if reasons.is_empty() { "" } else { ", because {reasons.join(", and ")}" }
-  "line {line_of(parser, shadow)}, in {parser.rules[shadow.place.rule].name}: {problem}{because}."
+  because = if reasons.is_empty() { "no token fits its condition" } else { reasons.join(", and ") }
+  "line {line_of(parser, shadow)}, in {parser.rules[shadow.place.rule].name}: {problem}, because {because}."
 }
 
 fn reason(parser: Parser, cause: Cause, own_rule: Int) -> Text {

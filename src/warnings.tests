@@ -81,3 +81,41 @@ test "nothing is shadowed by a choice that also depends on something else" {
     """)
     .is_empty()
 }
+
+test "a warning gives the line of the test that's at fault" {
+  expect warned("""
+    def rule():
+        if peek() == "c": raise E
+        elif peek(1) == "a":
+            accept("c")
+        if peek() == "a" and peek() == "b": advance()
+    """)
+    == [
+      `line 4, in rule: the alternative for "c" is never reached, because line 2 takes "c" first.`,
+      "line 5, in rule: this alternative is never reached, because no token fits its condition.",
+    ]
+}
+
+test "a loop that's traced twice keeps its line" {
+  expect warned("""
+    def rule():
+        token = peek()
+        if accept("a"): return
+        while peek() == "a": advance()
+    """)
+    == [
+      `line 4, in rule: the alternative for "a" is never reached, because line 3 takes "a" first.`,
+    ]
+}
+
+test "an alternative that returns None isn't shadowed by its caller's test for that" {
+  expect warned("""
+    def rule(): item()
+    def item():
+        if peek() == "c":
+            return accept("b")
+        return expect("a")
+    """)
+    .filter(warning => warning.starts_with("line 3"))
+    .is_empty()
+}
