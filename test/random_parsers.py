@@ -1,0 +1,278 @@
+#!/usr/bin/env python3
+"""Writes random parsers, runs each on every short input, and holds $PROGRAM's report against what happened.
+
+It reads only the printed report, with a grammar reader of its own. To try others: random_parsers.py FIRST_SEED COUNT
+"""
+import itertools
+import os
+import random
+import re
+import subprocess
+import sys
+
+LETTERS = "abc"
+INPUTS = [word for size in range(5) for word in itertools.product(LETTERS + "z", repeat=size)]
+MOST_TICKS = 150
+ARM = "pass  # arm"
+
+HELPERS = '''
+class Parser:
+    def peek(self, n=0):
+        tick()
+        return self.tokens[self.pos + n] if self.pos + n < len(self.tokens) else None
+    def advance(self):
+        if self.pos == len(self.tokens): return None
+        self.pos += 1
+        return self.tokens[self.pos - 1]
+    def accept(self, *kinds):
+        for kind in kinds:
+            if self.peek() == kind: return self.advance()
+    def expect(self, kind):
+        if self.peek() != kind: raise SyntaxError
+        return self.advance()
+'''
+
+
+class Writer:
+    """Writes a parser whose rules are r0, r1 and r2. Each flag is a condition that isn't about tokens."""
+
+    def __init__(self, seed):
+        self.random = random.Random(seed)
+        self.flags = 0 if seed % 3 == 0 else None
+        self.lines = HELPERS.splitlines()
+        for self.rule in range(3):
+            self.lines.append(f"    def r{self.rule}(self):")
+            self.lines.append("        token = self.peek()")
+            if self.random.random() < 0.3:
+                self.lines.append(f"        if token not in {self.letters()}: return None")
+            self.block(2, False)
+            if self.random.random() < 0.6:
+                self.lines.append("        return True")
+
+    def letter(self):
+        return repr(self.random.choice(LETTERS))
+
+    def letters(self):
+        return repr(tuple(self.random.sample(LETTERS, 2)))
+
+    def call(self):
+        is_forward = self.rule < 2 and self.random.random() < 0.8
+        return f"self.r{self.random.randint(self.rule + 1, 2) if is_forward else self.random.randint(0, 2)}()"
+
+    def condition(self, depth=0):
+        if self.flags is not None and self.flags < 3 and self.random.random() < 0.2:
+            self.flags += 1
+            return f"self.flag{self.flags}"
+        if depth < 2 and self.random.random() < 0.25:
+            parts = self.condition(depth + 1), self.condition(depth + 1)
+            return self.random.choice(["({} and {})", "({} or {})", "not ({} and {})"]).format(*parts)
+        return self.random.choice(
+            [f"self.peek() == {self.letter()}"] * 4 + [f"self.accept({self.letter()})"] * 3 + [
+                f"self.peek() != {self.letter()}", f"self.peek() in {self.letters()}", f"self.accept(*{self.letters()})",
+                f"self.peek(1) == {self.letter()}", "self.peek() is None", f"token == {self.letter()}", self.call(),
+            ])
+
+    def block(self, depth, is_in_loop):
+        def add(text):
+            self.lines.append("    " * depth + text)
+
+        def arm(head, is_loop):
+            add(head)
+            add("    " + ARM)
+            self.block(depth + 1, is_loop)
+
+        for _ in range(self.random.randint(1, 3 if depth == 2 else 2)):
+            roll = self.random.random()
+            if depth < 5 and roll < 0.3:
+                arm(f"if {self.condition()}:", is_in_loop)
+                for _ in range(self.random.choice([0, 0, 1, 2])):
+                    arm(f"elif {self.condition()}:", is_in_loop)
+                if self.random.random() < 0.4:
+                    arm("else:", is_in_loop)
+            elif depth < 4 and roll < 0.42:
+                arm(f"while {self.condition()}:" if roll < 0.38 else "while True:", True)
+            elif depth > 2 and roll > 0.75:
+                exits = ["return True", "return None", "raise SyntaxError"] + ["break", "break", "continue"] * is_in_loop
+                return add(self.random.choice(exits))
+            else:
+                add(self.random.choice([
+                    "self.advance()", "token = self.advance()", "token = self.peek()", f"self.accept({self.letter()})",
+                    f"self.expect({self.letter()})", f"self.expect({self.letter()})", self.call(),
+                ]))
+
+
+class Endless(Exception):
+    pass
+
+
+class Runner:
+    """Runs a parser, and records which of its arms are ever entered."""
+
+    def __init__(self, lines):
+        self.entered, self.flags_read = set(), set()
+        marked = [line.replace(ARM, f"tick(), entered.add({number})") for number, line in enumerate(lines)]
+        names = {"tick": self.tick, "entered": self.entered}
+        exec("\n".join(marked), names)
+        self.make = names["Parser"]
+        self.make.__getattr__ = lambda _, flag: self.flags_read.add(flag) or self.flags[int(flag[-1]) - 1]
+
+    def tick(self):
+        self.ticks += 1
+        if self.ticks > MOST_TICKS:
+            raise Endless
+
+    def read(self, rule, tokens, flags):
+        """Returns how many tokens the rule reads, or None if it fails."""
+        parser, self.ticks, self.flags = self.make(), 0, flags
+        parser.tokens, parser.pos = tokens, 0
+        try:
+            getattr(parser, rule)()
+        except (SyntaxError, Endless, RecursionError):
+            return None
+        return parser.pos
+
+
+class Grammar:
+    """The printed grammar. Each piece becomes a function from a position to the positions where it can end."""
+
+    def __init__(self, lines, is_ordered):
+        """An ordered grammar takes only the first alternative that fits, and repeats for as long as it can."""
+        self.rules, self.is_ordered = {}, is_ordered
+        for production in re.split(r"\n(?! )", "\n".join(lines)):
+            name, body = production.split("=", 1)
+            self.words = re.findall(r'<[^>]*>|"."|[\w.]+|\S', body)
+            self.rules[name.strip()] = self.choice()
+            assert not self.words
+
+    def choice(self):
+        alternatives = [[]]
+        while self.words and self.words[0] not in ")]}":
+            if self.words[0] == "|":
+                alternatives.append([])
+                self.words.pop(0)
+            else:
+                alternatives[-1].append(self.item())
+        return lambda at: self.pick(self.through(items, {at}) for items in alternatives)
+
+    def pick(self, results):
+        return next(filter(None, results), set()) if self.is_ordered else set().union(*results)
+
+    def through(self, items, positions):
+        for item in items:
+            positions = {end for at in positions for end in item(at)}
+        return positions
+
+    def item(self):
+        word = self.words.pop(0)
+        if word in "([{":
+            inner = self.choice()
+            self.words.pop(0)
+            return {"(": inner, "[": lambda at: self.pick([inner(at), {at}]), "{": lambda at: self.repeat(inner, at)}[word]
+        if word in "&!":
+            inner = self.item()
+            return lambda at: {at} if bool(inner(at)) == (word == "&") else set()
+        if word == "<any>" and self.words[:1] == ["-"]:
+            self.words.pop(0)
+            barred = self.item()
+            return lambda at: set() if barred(at) else {min(at + 1, len(self.tokens))}
+        if word == "<any>":
+            return lambda at: {min(at + 1, len(self.tokens))}
+        if word == "<end>":
+            return lambda at: {at} if at == len(self.tokens) else set()
+        if word[0] == "<":
+            return lambda at: set() if word in ("<shadowed>", "<impossible>") else {at}
+        if word[0] == '"':
+            return lambda at: {at + 1} if self.tokens[at:at + 1] == (word[1],) else set()
+        return lambda at: self.call(word, at)
+
+    def repeat(self, body, start):
+        ends = [start]
+        for at in ends:
+            ends += body(at) - set(ends)
+        return set(ends[-1:] if self.is_ordered else ends)
+
+    def call(self, rule, at):
+        if (rule, at) not in self.tried:
+            self.tried.add((rule, at))
+            self.ends[rule, at] = self.rules[rule](at) | self.ends.get((rule, at), set())
+        return self.ends.get((rule, at), set())
+
+    def derives(self, rule, tokens, size):
+        self.tokens, self.ends = tokens, {}
+        while True:
+            before, self.tried = dict(self.ends), set()
+            if size in self.call(rule, 0):
+                return True
+            if self.ends == before:
+                return False
+
+
+def tokens_in(text):
+    return tuple(word[1] if word != "<other>" else "z" for word in re.findall(r'"."|<other>', text))
+
+
+def check(seed, counts):
+    writer = Writer(seed)
+    lines = writer.lines
+    with open("parser.py", "w") as file:
+        file.write("\n".join(lines))
+    command = [os.environ["PROGRAM"], "parser.py", "--peek", "peek", "--consume", "advance", "--start", "r0"]
+    done = subprocess.run(command, capture_output=True, text=True)
+    if "consumes a token" in done.stderr:
+        return
+    assert done.returncode == 0, done.stderr
+    report = {part.split("\n")[0]: [line[2:] for line in part.splitlines()[1:]] for part in done.stdout.split("\n\n")}
+    grammar, ordered, runner = Grammar(report["Grammar"], False), Grammar(report["Grammar"], True), Runner(lines)
+    settings = list(itertools.product([False, True], repeat=3)) if writer.flags else [(False,) * 3]
+
+    beginning = report["How each rule can begin"][0]
+    for tokens in INPUTS:
+        for size in {runner.read("r0", tokens, flags) for flags in settings} - {None}:
+            counts["accepted inputs"] += 1
+            assert grammar.derives("r0", tokens, size), f"the grammar leaves out {tokens[:size]} in {tokens}"
+            # A loop that's left partway through a turn needs more than a greedy reading.
+            if "Notes" not in report and not any("{" in line for line in report["Grammar"]):
+                counts["ordered readings"] += 1
+                assert ordered.derives("r0", tokens, size), f"read in order, the grammar doesn't take {tokens[:size]} in {tokens}"
+            if size == 0 and tokens:
+                assert "reads nothing" in beginning, "r0 may read nothing"
+            elif tokens:
+                assert (f'"{tokens[0]}"' in beginning) != ("<any>" in beginning), f"r0 may begin with {tokens[0]}"
+    entered = set(runner.entered)
+
+    for line in report["Examples"]:
+        rule = line.split()[0] if line[0] != " " else rule
+        if "no short input" not in line:
+            example, _, following = line.partition("(before")
+            tokens, size = tokens_in(example) + tokens_in(following), len(tokens_in(example))
+            counts["examples"] += 1
+            assert grammar.derives(rule, tokens, size), f"can't derive {line}"
+            # A loop that reads nothing is taken to end, and here its condition may never change.
+            may_hang = any("no difference" in note for note in report.get("Notes", []))
+            if "(see note" not in line:
+                read = runner.read(rule, tokens, settings[0])
+                assert read == size or may_hang and runner.ticks > MOST_TICKS, f"refused: {line}"
+
+    for warning in report["Warnings"]:
+        found = re.match(r"line (\d+), .*the alternative for .* is never reached,", warning)
+        if found and re.fullmatch(r" *(if|elif|while) self\.\w+\([^()]*\)( (==|in) [^ ]+( '.'\))?)?:", lines[int(found[1]) - 1]):
+            counts["unreachable arms"] += 1
+            assert int(found[1]) not in entered, f"untrue: {warning}"
+
+    for flag in runner.flags_read:
+        counts["notes"] += 1
+        assert any(f"whether `self.{flag}` is true" in note for note in report["Notes"]), f"{flag} has no note"
+
+
+def main(first_seed=0, count=300):
+    counts = dict.fromkeys(["accepted inputs", "ordered readings", "examples", "unreachable arms", "notes"], 0)
+    for seed in range(first_seed, first_seed + count):
+        try:
+            check(seed, counts)
+        except AssertionError as error:
+            sys.exit(f"seed {seed}: {error}")
+    print(counts)
+    assert all(counts.values()), "some check was never made"
+
+
+main(*map(int, sys.argv[1:]))
