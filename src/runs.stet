@@ -243,9 +243,13 @@ fn Search.assume(edit self, state: State, condition: Condition) -> List<State> {
   }
 }
 
+// A long condition can hold in very many ways, of which a few are enough to try.
+const most_ways = 32
+
 fn distinct(states: [State]) -> List<State> {
   var kept = List<State>()
   for state in states {
+    if kept.size == most_ways { break }
     if not kept.any(each => each.window == state.window) { kept.push(state) }
   }
 

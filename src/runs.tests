@@ -44,3 +44,8 @@ test "the search gives up on endless and enormous runs" {
   doubling = List.filled_by(80, at => "def r{at}(): r{at + 1}(), r{at + 1}()").join("\n")
   expect shortest("{doubling}\ndef r80(): advance()") is none
 }
+
+test "a condition that can hold in very many ways doesn't hang the search" {
+  tests = List.filled_by(40, at => "(flag{at} or peek({at % 5}) == 'a{at}')")
+  expect shortest("def rule():\n  assert {tests.join(" and ")}\n  expect('b')") == `"b" / `
+}

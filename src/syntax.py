@@ -14,6 +14,9 @@ MUTATORS = {
     "popitem", "remove", "setdefault", "symmetric_difference_update", "update",
 }
 
+# A result can only be handed to Stet if its records, cases and lists nest a little less than 256 deep.
+DEEPEST = 240
+
 
 def parse(source):
     try:
@@ -22,13 +25,25 @@ def parse(source):
         constants, variables = find_constants(tree)
         imports = [(node.asname or node.name).split(".")[0] for node in ast.walk(tree) if isinstance(node, ast.alias)]
         classes = [node.name for node in ast.walk(tree) if isinstance(node, ast.ClassDef)]
-        return Module(list(find_functions(tree, "", False, {})), constants, variables, imports, classes)
+        functions = list(find_functions(tree, "", False, {}))
+        for part in [*functions, *constants.values()]:
+            if depth(part) > DEEPEST:
+                raise NotPython(part.line, "this definition is nested too deeply")
+        return Module(functions, constants, variables, imports, classes)
     except SyntaxError as error:
         raise NotPython(error.lineno or None, as_utf8(error.msg)) from None
     except ValueError as error:
         raise NotPython(None, as_utf8(str(error))) from None
     except (RecursionError, MemoryError):
         raise NotPython(None, "it's nested too deeply for Python to read") from None
+
+
+def depth(value):
+    if isinstance(value, (tuple, list)):
+        return 1 + max(map(depth, value), default=0)
+    if isinstance(value, (Action, Form)):
+        return 1 + max((depth(getattr(value, field)) for field in getattr(value, "__match_args__", ())), default=0)
+    return 0
 
 
 def as_utf8(text):

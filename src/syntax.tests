@@ -66,5 +66,15 @@ test "no call is lost, wherever it's written" {
 test "what isn't Python is refused" {
   expect Python.parse("x = 1\ndef f(:") fails NotPython { line: some(2), .. }
   expect Python.parse([0xff, 0]) fails NotPython { .. }
-  expect Python.parse("x = 1{" + 1".repeat(5000)}") fails NotPython { .. }
+  expect Python.parse("x = 1{" + 1".repeat(each(200, 5000))}") fails NotPython { .. }
+}
+
+test "code that's too deep to hand over is refused, and never crashes" {
+  terms = each(50, 110, 117, 118, 119, 126)
+  source = "x = 1\ndef f(): return 1{" + 1".repeat(terms)}"
+  if terms <= 117 {
+    expect Python.parse(source).functions.size == 1
+  } else {
+    expect Python.parse(source) fails NotPython { line: some(2), .. }
+  }
 }
