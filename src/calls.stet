@@ -138,6 +138,10 @@ fn Tracer.call_helper(
   definition: Int?,
   take route: Route,
 ) -> List<Route> {
+  for test in definition.map(id => signatures.side_conditions(@catalog, id)) else [] {
+    _ = @note(test.line, test.source, :in_helper)
+  }
+
   if role is :at_end { return with_value([route], :test(0, tokens.end())) }
   request = @request(call, role, definition)
   if role is :peek { return with_value([route], @peeked(request, definition)) }

@@ -47,6 +47,8 @@ fn Cursor.variable(self, name: Str, within: Function) -> read Variable? {
   if name == "self{part}" and within.owner != variable.owner { none } else { variable }
 }
 
+pub fn Cursor.has(self, name: Str, within: Function) -> Bool { @variable(name, within) is not none }
+
 pub fn Cursor.is_counter(self, name: Str, within: Function) -> Bool {
   @variable(name, within)?.is_counter else false
 }

@@ -90,6 +90,7 @@ fn explanation(note: Note) -> Text {
     :handler => "whether {code} catches an error, perhaps partway through its `try`"
     :may_reject => "whether {code} returns without raising an error"
     :settled => "{code} is settled by the code that leads to it, and the grammar follows that"
+    :in_helper => "{code} is asked inside a helper, and the grammar leaves out what it changes"
     :unfollowed => "{code} couldn't be followed, and may read tokens or reject the input"
   }
 }
@@ -101,7 +102,7 @@ fn note_lines(recovery: Recovery, notes: Set<Note>) -> List<Text> {
   marked = Set.of(recovery.grammar.productions.flat_map(each => grammar.notes_in(each.body)))
   List.filled_by(notes.size, at => {
     note = notes.key_at(at)
-    is_idle = not marked.has(note) and note.kind is not :settled
+    is_idle = not marked.has(note) and note.kind is not :settled | :in_helper
     aside = if is_idle { " (this makes no difference to the grammar)" } else { "" }
     "{at + 1}. line {note.line}: {explanation(note)}{aside}."
   })

@@ -1,6 +1,6 @@
 // Reads a helper's own code, to learn what its arguments and its result mean.
 import ./catalog { Catalog }
-import ./syntax { Expression, Function }
+import ./syntax { Expression, Function, Statement }
 import ./values { Field }
 
 // Returns the field of a token that a helper compares its parameter with. It's none for a
@@ -79,4 +79,45 @@ pub fn first_distance(helper: Function) -> Int {
   }
 
   0
+}
+
+// Returns the conditions in a helper that have nothing to do with its tokens or its arguments, such
+// as `self.is_strict`. The helper isn't traced, so they'd otherwise go unmentioned.
+pub fn side_conditions(catalog: Catalog, helper: Int) -> List<Expression> {
+  var tests = List<Expression>()
+  syntax.walk(catalog.function(helper).body, part => match part {
+    :statement(Statement { action: :decide(arms, _), .. }) => {
+      tests += arms.flat_map(arm => single_tests(arm.test))
+    }
+    :statement(Statement { action: :while_loop(test, _, _), .. })
+      | :expression(Expression { form: :conditional(test, _, _), .. }) =>
+        tests += single_tests(test)
+    else => {}
+  })
+
+  tests.filter(test => not is_about_tokens(catalog, helper, test))
+}
+
+fn single_tests(test: Expression) -> List<Expression> {
+  match test.form {
+    :literal(_) => []
+    :negation(inner) => single_tests(inner)
+    :all_of(parts) | :any_of(parts) => parts.flat_map(single_tests)
+    else => [test]
+  }
+}
+
+fn is_about_tokens(catalog: Catalog, helper: Int, test: Expression) -> Bool {
+  var is_found = false
+  syntax.walk_expression(test, part => {
+    :expression(used) = part else return
+    meaning = catalog.meaning(used, helper, is_called: false)
+    is_found = is_found
+      or catalog.is_local(used.source, helper)
+      or catalog.cursor.has(used.source, catalog.function(helper))
+      or meaning is :helper(_, _)
+      or meaning is :function(id) and catalog.effects[id] is :peeks | :consumes
+  })
+
+  is_found
 }

@@ -1,4 +1,4 @@
-import ./samples { catalog_of }
+import ./samples { catalog_of, recovery_of }
 
 test "a parameter names a token only if the helper tests it" {
   catalog = catalog_of("""
@@ -25,4 +25,17 @@ test "a helper that returns False for a wrong token is lenient" {
 test "a peek counts from its default" {
   catalog = catalog_of("def peek(n=1): pass\ndef look(n): pass")
   expect first_distance(catalog.function(0)) == 1 and first_distance(catalog.function(1)) == 0
+}
+
+test "a helper's own settings are notes, and its checks on its place aren't" {
+  recovered = recovery_of("""
+    class Parser:
+        def peek(self): return self.tokens[self.pos] if self.pos < len(self.tokens) else None
+        def is_done(self): return self.peek() is None
+        def advance(self, kind):
+            if self.is_done() or self.peek() != kind and not self.is_lax: raise E
+            self.pos += 1
+        def rule(self): self.advance("a")
+    """)
+  expect recovered.notes().map(note => "{note.kind} {note.source}") == ["in_helper self.is_lax"]
 }

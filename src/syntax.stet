@@ -150,7 +150,7 @@ fn walk_arms(arms: [Arm], rest: [Statement], visit: fn(Part)) {
   walk(rest, visit)
 }
 
-fn walk_expression(expression: Expression, visit: fn(Part)) {
+pub fn walk_expression(expression: Expression, visit: fn(Part)) {
   visit(:expression(expression))
   match expression.form {
     :literal(_) | :variable(_) => {}
