@@ -210,12 +210,8 @@ fn Catalog.find_uses(self, id: Int) -> List<Meaning> {
 }
 
 fn Catalog.find_effects(self) -> List<Effect> {
-  var effects = @module.functions.map(function => {
-    raises =
-      function.has_part(part => part is :statement(statement) and statement.action is :reject)
-    if raises { Effect.rejects } else { Effect.plain }
-  })
-
+  var effects =
+    @module.functions.map(each => if each.raises() { Effect.rejects } else { Effect.plain })
   var has_changed = true
   while has_changed {
     has_changed = false

@@ -54,12 +54,18 @@ fn is_passed(parameter: Str, expression: Expression) -> Bool {
 // Whether a helper that consumes answers a wrong token with False or None, and doesn't raise.
 pub fn is_lenient(catalog: Catalog, helper: Int) -> Bool {
   function = catalog.function(helper)
-  raises = function.has_part(part => part is :statement(statement) and statement.action is :reject)
-  not raises and function.has_part(part => {
-    part is :statement(statement)
-      and statement.action is :give(value)
+  may_raise = function.raises() or catalog.uses[helper].any(use => {
+    use is :untraceable or use is :function(id) and catalog.function(id).raises()
+  })
+
+  returns_answer = function.has_part(part => {
+    part is :statement(Statement { action: :give(value), .. })
       and value.form is :literal(:boolean(_) | :null)
   })
+
+  falls_through = function.body.last()?.action is some(:decide([arm], []))
+    and arm.body.last()?.action is some(:give(_))
+  not may_raise and (returns_answer or falls_through)
 }
 
 // Whether a helper that consumes returns the token after the one that it read.

@@ -11,15 +11,21 @@ test "a parameter names a token only if the helper tests it" {
   expect compared_field(catalog, 0, "message") is none
 }
 
-test "a helper that returns False for a wrong token is lenient" {
+test "a helper that returns False or None for a wrong token is lenient" {
   catalog = catalog_of("""
     def match(kind):
         if tokens[0] != kind: return False
     def expect(kind):
         if tokens[0] != kind: raise SyntaxError
         return True
+    def maybe(kind):
+        if tokens[0] == kind: return tokens.pop(0)
+    def need(kind):
+        if tokens[0] == kind: return True
+        expect(kind)
     """)
   expect is_lenient(catalog, 0) and not is_lenient(catalog, 1)
+  expect is_lenient(catalog, 2) and not is_lenient(catalog, 3)
 }
 
 test "a peek counts from its default" {

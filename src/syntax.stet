@@ -184,3 +184,8 @@ pub fn Function.has_part(self, matches: fn(Part) -> Bool) -> Bool {
   walk(@body, part => if matches(part) { is_found = true })
   is_found
 }
+
+// Whether it has a `raise` or an `assert` of its own.
+pub fn Function.raises(self) -> Bool {
+  @has_part(part => part is :statement(statement) and statement.action is :reject)
+}
