@@ -44,6 +44,15 @@ fn Tracer.call(
 }
 
 fn Tracer.call_unfollowed(edit self, call: Call, take route: Route) -> List<Route> {
+  // The call may well be to a rule that this function names, as in a table, so those are shown too.
+  for use in @catalog.uses[@function] {
+    if use is :function(id)
+        and @plan.treatments[id] is :rule
+        and @plan.token_parameters[id].is_empty() {
+      _ = @rule_for(id, Map())
+    }
+  }
+
   note = @note(call.whole.line, call.whole.source, :unfollowed)
   with_value(@add_step([route], :unfollowed(note)), :unknown)
 }

@@ -29,6 +29,7 @@ fn evaluate(module: Module, expression: Expression, pending: [Text]) -> Value {
       if value is :unknown and is_member { :symbol(expression.source) } else { value }
     }
     :collection(items) => values.collection_of(items.map(item => evaluate(module, item, pending)))
+    :after(_, value) => evaluate(module, value, pending)
     :joined(left, right) => {
       values.joined(evaluate(module, left, pending), evaluate(module, right, pending))
     }

@@ -4,7 +4,7 @@ fn value_in_file(name: Str) -> Value {
   module = Python.parse("""
     import lexer
     PLUS = "+"
-    VOWELS = frozenset("ai") | \{PLUS}
+    VOWELS = frozenset("ai") | set(\{PLUS: 1})
     LOOP = LOOP
     CLOSER = "]"
     class Kind(Enum):

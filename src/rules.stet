@@ -23,7 +23,9 @@ pub fn starts(catalog: Catalog, plan: Plan, names: [Text]) -> List<Int> {
 
   called = Set.of(rules.flat_map(id => callees(catalog, id)))
   var reached = Set<Int>()
-  proper = rules.filter(id => plan.treatments[id] is :rule)
+  proper = rules.filter(
+    id => plan.treatments[id] is :rule or is_dispatcher(catalog, id) and not called.has(id)
+  )
   candidates = if proper.is_empty() { rules } else { proper }
   for id in candidates.filter(id => not called.has(id)) + candidates {
     if reached.has(id) { continue }
@@ -41,9 +43,14 @@ pub fn starts(catalog: Catalog, plan: Plan, names: [Text]) -> List<Int> {
 
 // A constructor only consumes to load the first token.
 fn is_rule(catalog: Catalog, id: Int) -> Bool {
-  catalog.effects[id] is :consumes
+  (catalog.effects[id] is :consumes or is_dispatcher(catalog, id))
     and catalog.meaning_of_function(id) is :function(_)
     and catalog.function(id).name != "__init__"
+}
+
+// Whether it looks at a token, and then makes a call that can't be traced, as with `getattr`.
+fn is_dispatcher(catalog: Catalog, id: Int) -> Bool {
+  catalog.uses[id].has(:untraceable) and catalog.uses[id].any(use => use is :helper(:peek, _))
 }
 
 fn callees(catalog: Catalog, id: Int) -> List<Int> {

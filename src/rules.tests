@@ -34,3 +34,7 @@ test "names are shortened, and stay distinct" {
   give_plain_names(edit parser.rules)
   expect parser.rules.map(rule => rule.name) == ["rule", "parse_item", "item", "NP()", "item#2"]
 }
+
+test "a function that chooses a rule by its name is a start, so that its note is shown" {
+  expect starts_of("def rule(): globals()[peek()]()\ndef group(): advance()", []) == [0, 1]
+}

@@ -160,7 +160,6 @@ class Translator:
 
     def __init__(self, scope):
         self.shared = changed_names(scope)
-        self.is_in_function = isinstance(scope, FUNCTIONS)
 
     def function(self, node, owner, is_method):
         signature = node.args
@@ -354,8 +353,9 @@ class Translator:
                 return Form.other([])  # It's there to be filled, perhaps by some other function.
             case ast.Tuple() | ast.List() | ast.Set():
                 return Form.collection(self.expressions(node.elts))
-            case ast.Dict() if all(node.keys) and not (self.is_in_function and has_call(node)):
-                return Form.collection(self.expressions(node.keys))
+            case ast.Dict() if all(node.keys):
+                keys = Expression(node.lineno, "", Form.collection(self.expressions(node.keys)))
+                return Form.after([self.evaluate(value) for value in node.values], keys)
             case ast.Dict():
                 return Form.other([self.evaluate(part) for pair in zip(node.keys, node.values) for part in pair if part])
             case ast.BinOp(op=ast.Add() | ast.BitOr()):

@@ -247,3 +247,11 @@ test "settings and checks in other functions are notes too" {
       "condition side == 'left'",
     ]
 }
+
+test "rules that are only called through a table are still shown" {
+  expect grammar_of("""
+    def rule(): \{"(": group}[peek()]()
+    def group(): expect("("), expect(")")
+    """)
+    == "rule  = <note 1>\ngroup = \"(\" \")\""
+}
