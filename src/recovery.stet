@@ -47,5 +47,9 @@ pub fn recover(source: [u8], hints: Hints) -> Recovery {
 
 // Returns the notes of all the rules, in the order of their lines.
 pub fn Recovery.notes(self) -> Set<Note> {
+  claim every rule in @parser.rules {
+    every note in rule.notes { result.has(note) }
+  }
+
   Set.of(@parser.rules.flat_map(rule => rule.notes).sorted_by(note => note.line))
 }
