@@ -14,3 +14,26 @@
 4. The grammar leaves out nothing that the parser accepts.
 5. An alternative is only called unreachable if no input reaches it.
 6. The parser is only read. It's never run or changed.
+
+## Other rules
+- A token's kind is the token itself, `[0]`, or a field such as `.kind` or `.type`. Its text is `[1]`,
+  or a field such as `.text` or `.value`. `field_named` in src/values.stet has them all.
+- `peek() in "aeiou"` means one of those characters, and not a longer piece of the string.
+- `None`, `""` and `EOF` all mean the end. If a parser looks for `EOF` as well as one of the others,
+  `EOF` is an ordinary token. Consuming at the end of the input reads nothing, and isn't an error.
+- A named helper is taken to do what it was named for. One given to `--consume` counts as `--accept`
+  if its code answers a wrong token with `False` or `None`.
+- Code outside the file, constructors, and functions that neither touch a token nor raise are taken
+  not to affect the input. Conditions inside those get no note, and nor does code that can't be reached.
+- A function that only peeks or raises, or that's told what to read and calls no rule, is a helper,
+  and is written out where it's called. Any other that consumes is a rule, named without its `parse_`.
+- A rule that's told what to read is printed once for each way that it's called, as `list(item, ",")`.
+- A rule that returns `None` or `False` for another's token is printed without that case, and its
+  callers have the option.
+- Code that two paths share is printed twice if it's short, and otherwise as a rule such as `word.1`.
+- A note is listed even if it makes no difference to the grammar, or if the code settles it. A loop
+  that reads nothing is taken to end.
+- An alternative that only raises is no alternative, so it's neither printed nor warned about.
+- A rule has at most six examples, and none if a bounded search finds no input for it.
+- A peek more than 16 tokens ahead is a note. A definition that's nested more than about 75 blocks or
+  115 operators deep is refused.

@@ -1,6 +1,10 @@
 #!/bin/sh
-# Runs the built program, $PROGRAM, on a real file.
+# Runs the built program, $PROGRAM, on real files.
 set -e
+examples=$(dirname "$0")/../examples
+
+"$PROGRAM" "$examples/sound_changes.py" --peek peek --consume advance > out
+diff "$examples/sound_changes.txt" out
 
 # The parser is only read, so its first line must leave no file behind.
 cat > parser.py <<'END'
@@ -10,10 +14,20 @@ def rule():
         advance()
 END
 "$PROGRAM" parser.py --peek peek --consume advance > out
-grep -q 'rule = .*"ŋ"' out
+grep -q 'rule = \[ "ŋ" \]' out
 test ! -e ran
 
 code=0
 "$PROGRAM" missing.py --peek peek --consume advance 2> err || code=$?
 test "$code" = 2
 grep -q 'no such file' err
+
+# Far more than anyone would write by hand: 2,000 rules, each with one shadowed alternative.
+awk 'BEGIN {
+  for (i = 0; i < 2000; i++) {
+    printf "def r%d():\n  if accept(\"K%d\"): r%d()\n", i, i, (i + 1) % 2000
+    printf "  elif peek() == \"K%d\": advance()\n  else: advance()\n", i
+  }
+}' > large.py
+"$PROGRAM" large.py --peek peek --consume advance --accept accept > out
+test "$(grep -c 'is never reached' out)" = 2000
