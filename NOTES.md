@@ -17,7 +17,8 @@
 
 ## Other rules
 - A token's kind is the token itself, `[0]`, or a field such as `.kind` or `.type`. Its text is `[1]`,
-  or a field such as `.text` or `.value`. `field_named` in src/values.stet has them all.
+  or a field such as `.text` or `.value`. `field_named` in src/values.stet has them all. A peek
+  whose name ends in one of the latter, as `peek_value` does, gives the text.
 - `peek() in "aeiou"` means one of those characters, and not a longer piece of the string.
 - `None`, `""` and `EOF` all mean the end. If a parser looks for `EOF` as well as one of the others,
   `EOF` is an ordinary token. Consuming at the end of the input reads nothing, and isn't an error.

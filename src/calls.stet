@@ -153,7 +153,10 @@ fn Tracer.call_helper(
 
   if role is :at_end { return with_value([route], :test(0, tokens.end())) }
   request = @request(call, role, definition)
-  if role is :peek { return with_value([route], @peeked(request, definition)) }
+  if role is :peek {
+    return with_value([route], @peeked(call.callee, request, definition))
+  }
+
   if request.number is some(count) and count != 1 { return @call_unfollowed(call, route) }
 
   gives_next = definition is some(id) and signatures.gives_next_token(@catalog, id)
@@ -185,12 +188,18 @@ fn Tracer.consume(edit self, take routes: List<Route>, result: Value) -> List<Ro
   @add_step(with_value(routes, result), :consume)
 }
 
-fn Tracer.peeked(self, request: Request, definition: Int?) -> Value {
+fn Tracer.peeked(self, callee: Expression, request: Request, definition: Int?) -> Value {
   first = definition.map(id => signatures.first_distance(@catalog.function(id))) else 0
   distance = (request.number else first).checked_sub(first) else return :unknown
   if request.is_unreadable or not 0 <= distance <= furthest_peek { return :unknown }
-  if request.wanted is some(wanted) { :test(distance, wanted) } else { :token(distance, :whole) }
+  if request.wanted is some(wanted) { return :test(distance, wanted) }
+
+  // A parser may have one helper for each field, such as `self.type` and `peek_value()`.
+  last_word = callee.source.split_in(name_separators).last() else ""
+  :token(distance, if values.field_named(last_word) is some(:text) { :text } else { :whole })
 }
+
+const name_separators = ascii_set("._")
 
 // A grammar would spell out each token up to the one that's peeked at, so a note is clearer
 // beyond this.

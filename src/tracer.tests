@@ -255,3 +255,15 @@ test "rules that are only called through a table are still shown" {
     """)
     == "rule  = <note 1>\ngroup = \"(\" \")\""
 }
+
+test "a peek may give just a token's text" {
+  source = """
+    class Parser:
+        def rule(self):
+            if self.type == "OP" and self.value == "|": self.advance()
+    """
+  helpers = ["type", "value"].map(name => catalog.Helper { name, role: :peek })
+  found = samples.catalog_of(source, helpers)
+  parser = trace_parser(found, Plan(found), [0], [])
+  expect parser.rules[0].nodes[0].lets_through(0).label() == `OP:"|"`
+}
