@@ -35,6 +35,7 @@
 - A note is listed even if it makes no difference to the grammar, or if the code settles it. A loop
   that reads nothing is taken to end.
 - An alternative that only raises is no alternative, so it's neither printed nor warned about.
+- A warning about a test inside a helper gives the line on which the rule calls that helper.
 - A rule has at most six examples, and none if a bounded search finds no input for it.
 - A peek more than 16 tokens ahead is a note. A definition that's nested more than about 75 blocks or
   115 operators deep is refused.

@@ -211,6 +211,12 @@ def tokens_in(text):
     return tuple(word[1] if word != "<other>" else "z" for word in re.findall(r'"."|<other>', text))
 
 
+def is_one_test(line, grammar):
+    """A function that only peeks isn't a rule, and a warning about any of its tests has its caller's line."""
+    found = re.fullmatch(r" *(if|elif|while) self\.(\w+)\([^()]*\)( (==|in) [^ ]+( '.'\))?)?:", line)
+    return found and found[2] in ["peek", "accept", *grammar.rules]
+
+
 def check(seed, counts):
     writer = Writer(seed)
     lines = writer.lines
@@ -255,7 +261,7 @@ def check(seed, counts):
 
     for warning in report["Warnings"]:
         found = re.match(r"line (\d+), .*the alternative for .* is never reached,", warning)
-        if found and re.fullmatch(r" *(if|elif|while) self\.\w+\([^()]*\)( (==|in) [^ ]+( '.'\))?)?:", lines[int(found[1]) - 1]):
+        if found and is_one_test(lines[int(found[1]) - 1], grammar):
             counts["unreachable arms"] += 1
             assert int(found[1]) not in entered, f"untrue: {warning}"
 
