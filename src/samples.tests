@@ -39,8 +39,18 @@ pub fn recovery_of(source: Str) -> Recovery {
   recovery.recover(whole_file(source), Hints { helpers: helpers_of(source) })
 }
 
-pub fn grammar_of(source: Str) -> Text {
-  recovered = recovery_of(source)
+// For a sample whose helpers have other names.
+pub fn recovery_with(source: Str, peek: Str, consume: Str) -> Recovery {
+  helpers: List<Helper> = [
+    Helper { name: peek, role: :peek },
+    Helper { name: consume, role: :consume },
+  ]
+  recovery.recover(source, Hints { helpers })
+}
+
+pub fn grammar_of(source: Str) -> Text { grammar_in(recovery_of(source)) }
+
+pub fn grammar_in(recovered: Recovery) -> Text {
   order = List.filled_by(recovered.grammar.productions.size, rule => rule)
   recovered.grammar.lines(order, recovered.notes()).join("\n")
 }
