@@ -211,6 +211,17 @@ def tokens_in(text):
     return tuple(word[1] if word != "<other>" else "z" for word in re.findall(r'"."|<other>', text))
 
 
+def report_on(lines, *options):
+    """Returns the lines of each section of the report on a parser, or None if it has no such rule."""
+    with open("parser.py", "w") as file:
+        file.write("\n".join(lines))
+    done = subprocess.run([os.environ["PROGRAM"], "parser.py", *options], capture_output=True, text=True)
+    if "consumes a token" in done.stderr:
+        return None
+    assert done.returncode == 0, done.stderr
+    return {part.split("\n")[0]: [line[2:] for line in part.splitlines()[1:]] for part in done.stdout.split("\n\n")}
+
+
 def is_one_test(line, grammar):
     """A function that only peeks isn't a rule, and a warning about any of its tests has its caller's line."""
     found = re.fullmatch(r" *(if|elif|while) self\.(\w+)\([^()]*\)( (==|in) [^ ]+( '.'\))?)?:", line)
@@ -220,14 +231,9 @@ def is_one_test(line, grammar):
 def check(seed, counts):
     writer = Writer(seed)
     lines = writer.lines
-    with open("parser.py", "w") as file:
-        file.write("\n".join(lines))
-    command = [os.environ["PROGRAM"], "parser.py", "--peek", "peek", "--consume", "advance", "--start", "r0"]
-    done = subprocess.run(command, capture_output=True, text=True)
-    if "consumes a token" in done.stderr:
+    report = report_on(lines, "--peek", "peek", "--consume", "advance", "--start", "r0")
+    if not report:
         return
-    assert done.returncode == 0, done.stderr
-    report = {part.split("\n")[0]: [line[2:] for line in part.splitlines()[1:]] for part in done.stdout.split("\n\n")}
     grammar, ordered, runner = Grammar(report["Grammar"], False), Grammar(report["Grammar"], True), Runner(lines)
     settings = list(itertools.product([False, True], repeat=3)) if writer.flags else [(False,) * 3]
 
@@ -270,8 +276,8 @@ def check(seed, counts):
         assert any(f"whether `self.{flag}` is true" in note for note in report["Notes"]), f"{flag} has no note"
 
 
-def main(first_seed=0, count=300):
-    counts = dict.fromkeys(["accepted inputs", "ordered readings", "examples", "unreachable arms", "notes"], 0)
+def check_seeds(check, counted, first_seed=0, count=300):
+    counts = dict.fromkeys(counted, 0)
     for seed in range(first_seed, first_seed + count):
         try:
             check(seed, counts)
@@ -281,4 +287,6 @@ def main(first_seed=0, count=300):
     assert all(counts.values()), "some check was never made"
 
 
-main(*map(int, sys.argv[1:]))
+if __name__ == "__main__":
+    counted = ["accepted inputs", "ordered readings", "examples", "unreachable arms", "notes"]
+    check_seeds(check, counted, *map(int, sys.argv[1:]))
