@@ -6,6 +6,9 @@
 - SPEC.md doesn't say what "tokens" covers. Here a test of a token's kind or text against names that
   are written in the file is grammar. Any other question about a token, such as `peek().isalpha()`, is
   a note.
+- Read to the letter, `self.tok = None` starts the input wherever it is. But partway through the input
+  it drops a token, and the grammar would then leave out what the parser accepts. There rule 4 wins,
+  and the consume reads a token.
 
 ## Rules that must always hold
 1. Alternatives are printed in the order in which the parser tries them.
@@ -24,6 +27,8 @@
   `EOF` is an ordinary token. Consuming at the end of the input reads nothing, and isn't an error.
 - A named helper is taken to do what it was named for. One given to `--consume` counts as `--accept`
   if its code answers a wrong token with `False` or `None`.
+- If only some of the ways to a consume have started the input, and the grammar can't keep them apart,
+  as in a loop, a note asks whether that consume only loads the first token.
 - Code outside the file, constructors, and functions that neither touch a token nor raise are taken
   not to affect the input. Conditions inside those get no note, and nor does code that can't be reached.
 - A function that only peeks or raises, or that's told what to read and calls no rule, is a helper,

@@ -39,6 +39,21 @@ The first two are required, and each may be repeated. Only the innermost helpers
 It exits with 0 if it printed a report, even one with warnings, 1 if the file isn't a parser that it
 can read, 2 for a wrong option or a file that can't be opened, and 3 if output was lost.
 
+## Loading the first token
+
+Where `--peek` names an attribute or a variable that the consuming helper fills, a function starts
+the input if it sets that to `None`, or sets afresh the stream that the helper fills it from. Its next
+consume only loads the first token, and reads nothing. Later ones read as usual. If the function tests
+the attribute, gives it a token or calls a rule before that consume, the consume reads a token.
+
+The limit is that the start and the load have to be in one function, counting the helpers that it
+calls. A parser that starts in its constructor and loads in some rule, or that only resets a position,
+or that consumes twice to fill two tokens of lookahead, still gets an `<any>` that it doesn't read.
+
+To set the attribute to `None` partway through the input only drops a token, so the consume after it
+does read one. That's missed in a rule that's only called in a way that can't be followed. A stream
+that's swapped partway through is taken for a new input, unless it's written in terms of the old one.
+
 ## What it can't see
 
 - A condition that isn't about tokens is a note, and is taken to go either way each time it's asked.
@@ -63,4 +78,6 @@ anything is printed. If one can't be, the program stops. The matcher and the pri
 styles. Three hundred random parsers are also run in Python on every input of up to four tokens, to
 see that the printed grammar and the start's beginning leave out nothing that's accepted, that the
 examples are derivable and are accepted unless they depend on a note, that a plain test that's called
-unreachable is never passed, and that every setting that's read has a note. The rest has example tests.
+unreachable is never passed, and that every setting that's read has a note.
+Three hundred more keep their next token in a variable and start their input in many ways, to see that
+the grammar reads just as many tokens as they do. The rest has example tests.

@@ -16,6 +16,16 @@ fn Tracer.call(
   take arriving: List<Route>,
 ) -> List<Route> {
   var meaning = @catalog.meaning(callee, @function, is_called: true)
+
+  // The routes on which a consume only loads the first token are kept apart from the others.
+  if meaning is :helper(:consume, _)
+      and arriving.any(route => route.is_about_to_load())
+      and not arriving.all(route => route.is_about_to_load()) {
+    loaded = @call(whole, callee, arguments, arriving.filter(route => route.is_about_to_load()))
+    return loaded
+      + @call(whole, callee, arguments, arriving.filter(route => not route.is_about_to_load()))
+  }
+
   var routes = if meaning is :other | :untraceable {
     @evaluate(callee, arriving)
   } else if callee.form is :attribute(object, _) {
@@ -49,6 +59,7 @@ fn Tracer.call_unfollowed(edit self, call: Call, take route: Route) -> List<Rout
     if use is :function(id)
         and @plan.treatments[id] is :rule
         and @plan.token_parameters[id].is_empty() {
+      @enter(id, loading.only(:under_way))
       _ = @rule_for(id, Map())
     }
   }
@@ -166,7 +177,7 @@ fn Tracer.call_helper(
   } else if request.wanted is some(wanted) {
     @fork([route], :ahead(0, wanted))
   } else {
-    return @consume([route], result)
+    return @load_or_consume(call, route, result)
   }
 
   if role is :accept or definition is some(id) and signatures.is_lenient(@catalog, id) {
@@ -186,6 +197,21 @@ fn Tracer.call_helper(
 // `result` is the call's value, as it's known before the token is read.
 fn Tracer.consume(edit self, take routes: List<Route>, result: Value) -> List<Route> {
   @add_step(with_value(routes, result), :consume)
+}
+
+// Where the input has been started on only some of the ways here, a note asks which it is.
+fn Tracer.load_or_consume(edit self, call: Call, take route: Route, result: Value) -> List<Route> {
+  if not route.stages.has(:started) { return @consume([route], result) }
+  var fork = if route.is_about_to_load() {
+    Fork { yes: [route] }
+  } else {
+    @fork_on_note([route], call.whole, :may_load)
+  }
+
+  @has_loaded = true
+  for edit each in fork.yes { each.load() }
+  loaded = with_value(fork.yes, if result is :token(1, _) { :token(0, :whole) } else { :unknown })
+  loaded + @consume(fork.no, result)
 }
 
 fn Tracer.peeked(self, callee: Expression, request: Request, definition: Int?) -> Value {

@@ -56,6 +56,12 @@ pub fn Catalog.new(take module: Module, helpers: [Helper]) -> Catalog {
 pub fn Catalog.function(self, id: Int) -> read Function { @module.functions[id] }
 pub fn Catalog.is_local(self, name: Str, within: Int) -> Bool { @locals[within].has(name) }
 
+pub fn Catalog.callees(self, id: Int) -> List<Int> {
+  @uses[id].filter_map(meaning => {
+    if meaning is :function(callee) and callee != id { callee } else { none }
+  })
+}
+
 fn locals_of(function: Function, classes: [Text]) -> Map<Text, Bool> {
   var locals = Map.of(function.parameters, parameter => (parameter.name, true))
   syntax.walk(function.body, part => {

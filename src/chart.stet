@@ -1,6 +1,7 @@
 // A flowchart that's being traced, and the places in it from which the trace goes on.
 import ./conditions { Condition }
 import ./flow { Node, Step }
+import ./loading { Stages }
 import ./values { Value }
 
 // One way through the code so far. It ends in the jump `tail`, which doesn't lead anywhere yet.
@@ -9,6 +10,7 @@ pub type Route {
   pub frames: List<Map<Text, Value>>,  // The local variables of each function that's under way.
   pub operands: List<Value> = [],  // The values of the expressions that are under way.
   pub readonly is_next_real: Bool = false,  // A test has shown that the next token isn't the end.
+  pub stages: Stages,
 }
 
 pub fn Route.locals(self) -> read Map<Text, Value> { @frames[@frames.size - 1] }
@@ -36,6 +38,15 @@ pub fn Route.at_loop_start(self, is_steady: fn(Text) -> Bool) -> Route {
   head
 }
 
+pub fn Route.is_about_to_load(self) -> Bool { @stages == loading.only(:started) }
+
+// The first token is loaded, so whatever was peeked at before says nothing about it.
+pub fn Route.load(edit self) {
+  @change_values(value => value.after_tokens())
+  @is_next_real = false
+  @stages = @stages.after(:consume)
+}
+
 fn Route.change_values(edit self, change: fn(Value) -> Value) {
   for edit frame in @frames {
     for _, edit value in frame { value = change(value) }
@@ -51,8 +62,8 @@ pub type Chart {
 
 pub fn Chart.new() -> Chart { Chart {} }
 
-pub fn Chart.start(edit self, take locals: Map<Text, Value>) -> Route {
-  Route { tail: @new_tail(), frames: [locals] }
+pub fn Chart.start(edit self, take locals: Map<Text, Value>, stages: Stages) -> Route {
+  Route { tail: @new_tail(), frames: [locals], stages }
 }
 
 fn Chart.new_tail(edit self) -> Int {
@@ -78,6 +89,8 @@ pub fn Chart.add(edit self, edit route: Route, take step: Step) -> ignorable Int
   }
 
   if step is :consume | :call(_) | :unfollowed(_) { route.is_next_real = false }
+  if step is :consume | :call(_) { route.stages = route.stages.after(:consume) }
+  if step is :branch(:ahead(_, _)) { route.stages = route.stages.after(:hold) }
   at = @nodes.size
   @end(route, step)
   route.tail = @new_tail()
@@ -102,6 +115,7 @@ pub fn Chart.merge(edit self, take routes: List<Route>) -> List<Route> {
   for route in routes {
     @nodes[route.tail].next = [merged.tail]
     if not route.is_next_real { merged.is_next_real = false }
+    merged.stages = merged.stages.union(route.stages)
     for depth, edit frame in merged.frames {
       frame.retain((name, value) => route.frames[depth].get(name) == value)
     }

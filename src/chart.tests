@@ -1,8 +1,11 @@
+import ./loading
 import ./tokens
 
 test "merged routes keep only what they agree on" {
   var chart = Chart()
-  start = chart.start(Map.of_pairs([("token", Value.token(0, :whole)), ("closer", :symbol("END"))]))
+  locals: Map<Text, Value> =
+    Map.of_pairs([("token", Value.token(0, :whole)), ("closer", :symbol("END"))])
+  start = chart.start(locals, loading.only(:under_way))
   (taken, skipped) = chart.fork(start, :ahead(0, tokens.of_kind("A")))
   var longer = taken
   chart.add(edit longer, :consume)

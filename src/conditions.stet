@@ -4,7 +4,15 @@ import ./tokens { TokenSet }
 // Something in the parser that a grammar can't say.
 pub data Note { line: Int, source: Text, kind: NoteKind }
 
-pub type NoteKind = condition | more_items | handler | may_reject | settled | in_helper | unfollowed
+pub type NoteKind =
+  | condition
+  | more_items
+  | handler
+  | may_reject
+  | settled
+  | in_helper
+  | unfollowed
+  | may_load
 
 pub type Condition =
   | ahead(distance: Int, allowed: TokenSet)  // The next token is at 0, and the last one read at -1.

@@ -171,6 +171,10 @@ fn Tracer.sort_by_value(edit self, condition: Expression, take routes: List<Rout
   [route] = @chart.merge(undecided) else return sorted
   fork = if @vocabulary.negate(route.top()) is :test(distance, refused) {
     @fork([route], :ahead(distance, refused.complement()))
+  } else if condition.has_part(
+    used => @catalog.meaning(used, @function, is_called: false) is :helper(:peek, _)
+  ) {
+    @fork_on_note(after_event([route], :hold), condition, :condition)
   } else {
     @fork_on_note([route], condition, :condition)
   }

@@ -6,9 +6,13 @@ type Instance { function: Int, bound: Map<Text, Value> }
 fn Tracer.call_function(edit self, call: Call, id: Int, take route: Route) -> List<Route> {
   function = @catalog.function(id)
   match @plan.treatments[id] {
-    :rule => @call_rule(@rule_for(id, bind(@catalog.module, function, call)), route)
+    :rule => {
+      @enter(id, route.stages)
+      @call_rule(@rule_for(id, bind(@catalog.module, function, call)), route)
+    }
     :inlined if not @callers.has(id) and id != @function => @inline(call, id, route)
     :inlined | :summarized if @catalog.effects[id] is :rejects => {
+      route.stages = @lookahead.after_call(@catalog, id, route.stages)
       fork = @fork_on_note([route], call.whole, :may_reject)
       @reject(fork.no)
       with_value(fork.yes, :unknown)
@@ -18,7 +22,10 @@ fn Tracer.call_function(edit self, call: Call, id: Int, take route: Route) -> Li
         if is_question_about_token(function, call) and not @callers.has(id) and id != @function => {
       @inline(call, id, route)
     }
-    :ignored => with_value([route], :unknown)
+    :ignored => {
+      route.stages = @lookahead.after_call(@catalog, id, route.stages)
+      with_value([route], :unknown)
+    }
   }
 }
 

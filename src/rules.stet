@@ -21,7 +21,7 @@ pub fn starts(catalog: Catalog, plan: Plan, names: [Text]) -> List<Int> {
 
   if not names.is_empty() { return found }
 
-  called = Set.of(rules.flat_map(id => callees(catalog, id)))
+  called = Set.of(rules.flat_map(id => catalog.callees(id)))
   var reached = Set<Int>()
   proper = rules.filter(
     id => plan.treatments[id] is :rule or is_dispatcher(catalog, id) and not called.has(id)
@@ -33,7 +33,7 @@ pub fn starts(catalog: Catalog, plan: Plan, names: [Text]) -> List<Int> {
     var done = reached.size
     reached.add(id)
     while done < reached.size {
-      reached.extend(callees(catalog, reached.key_at(done)))
+      reached.extend(catalog.callees(reached.key_at(done)))
       done += 1
     }
   }
@@ -51,12 +51,6 @@ fn is_rule(catalog: Catalog, id: Int) -> Bool {
 // Whether it looks at a token, and then makes a call that can't be traced, as with `getattr`.
 fn is_dispatcher(catalog: Catalog, id: Int) -> Bool {
   catalog.uses[id].has(:untraceable) and catalog.uses[id].any(use => use is :helper(:peek, _))
-}
-
-fn callees(catalog: Catalog, id: Int) -> List<Int> {
-  catalog.uses[id].filter_map(meaning => {
-    if meaning is :function(callee) and callee != id { callee } else { none }
-  })
 }
 
 pub fn short_name(name: Str) -> Str {

@@ -15,8 +15,13 @@ fn Tracer.run(edit self, body: [Statement], take arriving: List<Route>) -> List<
 fn Tracer.run_statement(edit self, statement: Statement, take routes: List<Route>) -> List<Route> {
   match statement.action {
     :evaluate(value) => without_value(@evaluate(value, routes))
-    :set_shared(target, value) => @set_shared(target, value, @evaluate(value, routes))
-    :set_local(name, value) => assigned(@evaluate(value, routes), name)
+    :set_shared(target, value) | :set_local(target, value) => {
+      var evaluated = @evaluate(value, routes)
+      event = @lookahead.event_of(@catalog, statement, @function)
+      if event is some(happened) { evaluated = after_event(evaluated, happened) }
+      if statement.action is :set_local(_, _) { return assigned(evaluated, target) }
+      @set_shared(target, value, event, evaluated)
+    }
     :decide(arms, otherwise) => @decide(arms, otherwise, routes)
     :while_loop(test, body, otherwise) => {
       @repeat(statement.line, :while_true(test), body, otherwise, routes)
@@ -41,15 +46,18 @@ fn Tracer.set_shared(
   edit self,
   target: Str,
   value: Expression,
+  event: Event?,
   take evaluated: List<Route>,
 ) -> List<Route> {
   is_in_place = evaluated.all(route => route.top() is :bookmark)
+  replaces_first = @has_loaded and event is some(:hold)
   routes = without_value(evaluated)
   match @catalog.cursor.move_by_assigning(target, value, @catalog.function(@function)) {
     none => routes
     some(:step) => @add_step(routes, :consume)
-    some(:reset) if not @chart.nodes.any(node => node.step is :consume | :call(_) | :loop_start) =>
-      routes
+    some(:reset)
+      if not replaces_first
+        and not @chart.nodes.any(node => node.step is :consume | :call(_) | :loop_start) => routes
     some(:jump) if is_in_place => routes
     some(:reset | :jump) => {
       @add_step(routes, :unfollowed(@note(value.line, "{target} = {value.source}", :unfollowed)))
@@ -115,7 +123,7 @@ fn Tracer.attempt(
   has_read =
     @chart.nodes[node_count..].any(node => node.step is :consume | :call(_) | :unfollowed(_))
   for at, handler in handlers {
-    var handling = caught[at]
+    var handling = if has_read { after_event(caught[at], :consume) } else { caught[at] }
     if has_read and not @goes_back(handler.body) {
       handling =
         @add_step(handling, :unfollowed(@note(handler.test.line, handler.test.source, :handler)))
@@ -154,7 +162,8 @@ fn Tracer.run_for(edit self, each: ForLoop, take routes: List<Route>) -> List<Ro
 type LoopTest = while_true(read Expression) | for_each(read Expression)
 
 // The body is traced on the guess that each variable is the same at the start of every turn, as
-// it is if it always holds the next token. Where that proves wrong, it's traced again.
+// it is if it always holds the next token, and that the input's stage is too. Where that proves
+// wrong, it's traced again.
 fn Tracer.repeat(
   edit self,
   line: Int,
@@ -165,8 +174,10 @@ fn Tracer.repeat(
 ) -> List<Route> {
   [entry] = @chart.merge(routes) else return []
   (node_count, note_count, earlier) = (@chart.nodes.size, @notes.size, @exits.size)
+  var stages = entry.stages
   loop {
     var head = entry.at_loop_start(name => not @unsteady.has((line, name)))
+    head.stages = stages
     start = @chart.add(edit head, :loop_start)
     fork = match test {
       :while_true(condition) => @test(condition, [head])
@@ -180,7 +191,8 @@ fn Tracer.repeat(
       value != :unknown and again.any(route => route.local(name) != value)
     })
 
-    if changed.is_empty() {
+    for route in again { stages = stages.with_later_turn(route.stages) }
+    if changed.is_empty() and stages == head.stages {
       for route in @chart.merge(again) { @chart.end(route, :loop_again(start)) }
       broken = @take_exits(earlier, :leave_loop)
       return broken + @run(otherwise, fork.no)

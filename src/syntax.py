@@ -263,7 +263,9 @@ class Translator:
             case ast.Starred():
                 return self.assign(target.value, unknown(line, value.source))
             case ast.Subscript():
-                parts = [Statement(line, Action.evaluate(value)), self.evaluate(target.slice)]
+                # The new value is made from the old, which is named here but not evaluated again.
+                old = unknown(line, ast.unparse(target.value))
+                parts = [Statement(line, Action.evaluate(each)) for each in (value, old)] + [self.evaluate(target.slice)]
                 return self.assign(target.value, unknown(line, value.source, parts))
         store = Statement(line, Action.set_shared(ast.unparse(target), value))
         return [store] + (self.parts(target) if has_call(target) else [])

@@ -185,6 +185,12 @@ pub fn Function.has_part(self, matches: fn(Part) -> Bool) -> Bool {
   is_found
 }
 
+pub fn Expression.has_part(self, matches: fn(Expression) -> Bool) -> Bool {
+  var is_found = false
+  walk_expression(self, part => if part is :expression(used) and matches(used) { is_found = true })
+  is_found
+}
+
 // Whether it has a `raise` or an `assert` of its own.
 pub fn Function.raises(self) -> Bool {
   @has_part(part => part is :statement(statement) and statement.action is :reject)

@@ -6,6 +6,7 @@ import ./chart { Chart, Route }
 import ./conditions { Note, NoteKind }
 import ./constants
 import ./flow { Parser, Rule, Step }
+import ./loading { Event, Lookahead, Stages }
 import ./plan { Plan }
 import ./results { Outcome }
 import ./rules
@@ -20,6 +21,7 @@ type Exit = give | leave_loop | next_turn
 type Tracer {
   catalog: read Catalog,
   plan: read Plan,
+  lookahead: Lookahead,
   vocabulary: Vocabulary,
   rules: List<Instance> = [],  // Those that have been met so far.
   start_count: Int = 0,
@@ -28,12 +30,16 @@ type Tracer {
   outcomes: Map<Int, List<(Map<Text, Value>, Outcome)>> = Map(),
   has_new_outcome: Bool = false,
 
+  // For each function, the stages at which it's called as a rule.
+  entries: Map<Int, Stages> = Map(),
+
   // The rest is about the rule that's being traced.
   function: Int = 0,
   callers: List<Int> = [],  // The functions that `function` is being traced inside.
   chart: Chart = Chart(),
   notes: List<Note> = [],
   exits: List<(Exit, Route)> = [],  // The routes that are on their way out of a loop or a function.
+  has_loaded: Bool = false,
 
   // The variables that a loop is known to change, with the loop's line.
   unsteady: Set<(Int, Text)> = Set(),
@@ -41,14 +47,17 @@ type Tracer {
 
 // Traces the functions in `starts`, and all the rules that they lead to.
 pub fn trace_parser(catalog: Catalog, plan: Plan, starts: [Int], end_names: [Text]) -> Parser {
-  var tracer = Tracer { catalog, plan, vocabulary: Vocabulary(end_names) }
+  lookahead = Lookahead(catalog)
+  var tracer = Tracer { catalog, plan, lookahead, vocabulary: Vocabulary(end_names) }
+  for start in starts { tracer.enter(start, loading.only(:unstarted)) }
 
   // What one pass learns can change how earlier code should have been read.
   loop {
     known = copy tracer.vocabulary
+    entries = copy tracer.entries
     tracer.has_new_outcome = false
     parser = tracer.trace_rules(starts)
-    if tracer.vocabulary != known {
+    if tracer.vocabulary != known or tracer.entries != entries {
       tracer.outcomes.clear()
     } else if tracer.has_new_outcome {
       // Going from callees to callers learns a whole chain of outcomes in one pass.
@@ -57,6 +66,13 @@ pub fn trace_parser(catalog: Catalog, plan: Plan, starts: [Int], end_names: [Tex
       return parser
     }
   }
+}
+
+// With no variable to load, the stage makes no difference, and isn't worth another pass.
+fn Tracer.enter(edit self, rule_function: Int, stages: Stages) {
+  if @lookahead.is_empty() { return }
+  edit known = @entries.get_or_insert(rule_function, Stages {})
+  known = known.union(stages.after(:enter_rule))
 }
 
 fn Tracer.trace_rules(edit self, starts: [Int]) -> Parser {
@@ -75,7 +91,9 @@ fn Tracer.trace_rule(edit self, rule: Int) -> Rule {
   @chart = Chart()
   @chart.line = function.line
   @notes = []
-  returns = @run_function(function.body, [@chart.start(bound)])
+  @has_loaded = false
+  stages = @entries.get(id) else loading.only(:under_way)
+  returns = @run_function(function.body, [@chart.start(bound, stages)])
 
   known = @outcome_of(rule)
   is_known = known is not none
@@ -160,6 +178,11 @@ fn Tracer.fork_on_note(
 
 fn with_value(take routes: List<Route>, value: Value) -> List<Route> {
   for edit route in routes { route.operands.push(value) }
+  routes
+}
+
+fn after_event(take routes: List<Route>, event: Event) -> List<Route> {
+  for edit route in routes { route.stages = route.stages.after(event) }
   routes
 }
 

@@ -1,0 +1,204 @@
+// A parser that keeps its next token in a variable may load the first one with the helper that
+// consumes. That call reads nothing, and this module tells it from the others.
+import ./catalog { Catalog }
+import ./syntax { Expression, Function, Statement }
+
+// How far a parser has got with its input.
+pub type Stage =
+  | unstarted
+  | started  // The next consume loads the first token.
+  | holding  // The variable has been tested or given a token, which the next consume reads.
+  | under_way
+
+pub type Event = clear | fresh_stream | hold | consume | enter_rule | next_turn
+
+// To clear the variable once the input is under way is only to drop its token.
+table next_stage(stage: Stage, event: Event) -> Stage {
+  _          | :hold                     => :holding
+  _          | :consume                  => :under_way
+  :unstarted | :clear                    => :started
+  :holding   | :fresh_stream             => :holding
+  _          | :fresh_stream             => :started
+  :started   | :enter_rule               => :unstarted
+  :holding   | :enter_rule or :next_turn => :under_way
+  _          | _                         => stage
+}
+
+// The stages that the parser may be at, over all the ways of reaching some code.
+pub data Stages { is_possible: [Bool; 4] = [false; 4] }
+
+pub fn only(stage: Stage) -> Stages {
+  var stages = Stages {}
+  stages.is_possible[Int(stage)] = true
+  stages
+}
+
+pub fn Stages.has(self, stage: Stage) -> Bool { @is_possible[Int(stage)] }
+
+pub fn Stages.union(self, other: Stages) -> Stages {
+  var both = self
+  for at, is_possible in other.is_possible {
+    if is_possible { both.is_possible[at] = true }
+  }
+
+  both
+}
+
+pub fn Stages.after(self, event: Event) -> Stages {
+  var later = Stages {}
+  for stage in Stage.all {
+    if @has(stage) { later.is_possible[Int(next_stage(stage, event))] = true }
+  }
+
+  later
+}
+
+// Adds the stages at which a turn of a loop ends to those at which one begins, where that changes
+// what a consume could do.
+pub fn Stages.with_later_turn(self, later: Stages) -> Stages {
+  if not [self, later].any(stages => stages.has(:unstarted) or stages.has(:started)) { return self }
+  @union(later.after(:next_turn))
+}
+
+// The variables that `--peek` names and a consuming helper fills, and the streams that it fills
+// them from.
+pub type Lookahead { variables: List<Variable> = [] }
+
+// `name` is as the helper spells it, and `owner` is the helper's.
+type Variable { name: Text, owner: Text, is_stream: Bool }
+
+pub fn Lookahead.new(catalog: Catalog) -> Lookahead {
+  var found = Lookahead {}, done = 0
+  var fillers = Set.of(List.filled_by(catalog.effects.size, id => id).filter(id => {
+    catalog.meaning_of_function(id) is :helper(:consume | :accept, _)
+  }))
+
+  while done < fillers.size {
+    id = fillers.key_at(done)
+    done += 1
+    fillers.extend(catalog.callees(id))
+    owner = catalog.function(id).owner
+    syntax.walk(catalog.function(id).body, part => {
+      :statement(Statement { action: :set_shared(target, value), .. }) = part else return
+      if catalog.named_role(target) is not some(:peek) { return }
+      found.variables.push_unique(Variable { name: target, owner, is_stream: false })
+      for name in streams_in(catalog, value, id, []) {
+        found.variables.push_unique(Variable { name, owner, is_stream: true })
+      }
+    })
+  }
+
+  found
+}
+
+pub fn Lookahead.is_empty(self) -> Bool { @variables.is_empty() }
+
+// Returns what a value is drawn from: the `s` in `next(s)`, `s.pop()`, `s[at]` or `s()`. In
+// `kinds[next(s)]` it's just the inner one. `pending` has the names that are being followed.
+fn streams_in(catalog: Catalog, value: Expression, within: Int, pending: [Text]) -> List<Text> {
+  var operands = List<Expression>(), source: read Expression? = none
+  match value.form {
+    :variable(local) => {
+      if pending.has(local) { return [local] }
+      return values_of(catalog.function(within), local)
+        .flat_map(given => streams_in(catalog, given, within, pending + [local]))
+    }
+    :call(callee, arguments) => {
+      operands = [callee] + arguments.map(argument => argument.value)
+      source = arguments.first()?.value else callee
+      if catalog.meaning(callee, within, is_called: true) is :function(id) {
+        if pending.has(callee.source) { return [] }
+        inner = values_of(catalog.function(id), "return")
+          .flat_map(result => streams_in(catalog, result, id, pending + [callee.source]))
+        if not inner.is_empty() { return inner }
+      } else if callee.form is :attribute(object, _) and object.source != "self" {
+        source = object
+      }
+    }
+    :item(whole, index) => (operands, source) = ([whole, index], whole)
+    :attribute(inner, _) => operands = [inner]
+    :conditional(_, yes, no) => operands = [yes, no]
+    :any_of(parts) | :all_of(parts) => operands = parts
+    else => {}
+  }
+
+  inner = operands.flat_map(operand => streams_in(catalog, operand, within, pending))
+  if inner.is_empty() and source is some(stream) { names_of(stream) } else { inner }
+}
+
+// Returns all that a function assigns to a local, or with "return" all that it returns.
+fn values_of(function: Function, local: Str) -> List<Expression> {
+  var found = List<Expression>()
+  syntax.walk(function.body, part => match part {
+    :statement(Statement { action: :set_local(name, value), .. }) if name == local =>
+      found.push(value)
+    :statement(Statement { action: :give(value), .. }) if local == "return" => found.push(value)
+    else => {}
+  })
+
+  found
+}
+
+// A new `self.lexer` brings a new `self.lexer.tokens`.
+fn names_of(stream: Expression) -> List<Text> {
+  match stream.form {
+    :variable(name) => [name]
+    :attribute(object, _) => [stream.source] + names_of(object)
+    else => []
+  }
+}
+
+// Returns what a statement in the function `within` does to the input, if it's an assignment.
+pub fn Lookahead.event_of(self, catalog: Catalog, statement: Statement, within: Int) -> Event? {
+  (:set_shared(target, value) | :set_local(target, value)) = statement.action else return none
+  function = catalog.function(within)
+  variable = try @variables.first_where(each => {
+    if statement.action is :set_local(_, _) {
+      return each.is_stream and each.name == target and each.owner == function.name
+    }
+
+    part = syntax.last_part(target)
+    if syntax.last_part(each.name) != part { return false }
+    if target == "self{part}" { return each.owner == function.owner }
+    each.name == target or is_parser(catalog, target.trim_suffix(part), within)
+  })
+
+  if variable.is_stream {
+    is_derived = value.has_part(used => used.source == target)
+    return if is_derived { none } else { :fresh_stream }
+  }
+
+  if value.source == "None" { :clear } else if value.source == "''" { none } else { :hold }
+}
+
+// Whether the function consumes with this object, which a node with like-named fields never does.
+fn is_parser(catalog: Catalog, object: Str, within: Int) -> Bool {
+  catalog.function(within).has_part(part => {
+    :expression(Expression { form: :call(callee, arguments), .. }) = part else return false
+    receiver = if callee.form is :attribute(it, _) {
+      it.source
+    } else {
+      arguments.first()?.value.source else ""
+    }
+
+    receiver == object and catalog.meaning(callee, within, is_called: true) is :helper(_, _)
+  })
+}
+
+// Returns the stages after a function that isn't traced, going by its own assignments.
+pub fn Lookahead.after_call(self, catalog: Catalog, id: Int, before: Stages) -> Stages {
+  var stages = before
+  if @is_empty() { return stages }
+  for statement in catalog.function(id).body {
+    if @event_of(catalog, statement, id) is some(event) { stages = stages.after(event) }
+
+    // What's nested in a statement may not be run.
+    syntax.walk([statement], part => {
+      if part is :statement(inner) and @event_of(catalog, inner, id) is some(event) {
+        stages = stages.union(stages.after(event))
+      }
+    })
+  }
+
+  stages
+}
