@@ -176,3 +176,152 @@ test "a consume reads the token that was loaded by hand" {
 
     """
 }
+
+test "a data class's check is a note" {
+  source = """
+    from dataclasses import dataclass
+
+    @dataclass
+    class Change:
+        old: list
+        new: list
+
+        def __post_init__(self):
+            if len(self.old) != len(self.new):
+                raise SyntaxError("the sides differ in length")
+
+    def change():
+        old = side()
+        advance(">")
+        return Change(old, side())
+
+    def side():
+        found = []
+        while peek() == "p":
+            found.append(advance())
+        return found
+    """
+  expect report(recovery_with(source, "peek", "advance")) == """
+    Grammar
+      change = side ">" side <if 1>
+      side   = \{ "p" }
+
+    How each rule can begin
+      change   "p" | ">"
+      side     "p"  (or it reads nothing)
+
+    Examples
+      change   ">"  (see note 1)
+      side     <empty>
+               "p"
+
+    Warnings
+      No shadowed alternative was found.
+
+    Notes
+      1. line 9: whether `len(self.old) == len(self.new)` is true.
+
+    Key
+      a | b          a, or else b. The parser takes the first that fits
+      \{ a }          a, as many times as it fits, or not at all
+      <if 1>         only if the answer to that note is yes
+
+    """
+}
+
+test "only a constructor that can refuse adds a note" {
+  source = """
+    ALLOW_DELETION = False
+
+    class Deletion:
+        def __init__(self, target):
+            if not ALLOW_DELETION:
+                raise SyntaxError("nothing may be deleted")
+            self.target = target
+
+    class Shift:
+        def __init__(self, target, result):
+            self.is_idle = True if target == result else False
+
+    def change():
+        target = advance("p")
+        advance(">")
+        if peek() == "0":
+            advance()
+            return Deletion(target)
+        return Shift(target, advance("f"))
+    """
+  expect report(recovery_with(source, "peek", "advance")) == """
+    Grammar
+      change = "p" ">" ( "0" <if 1> | "f" )
+
+    How each rule can begin
+      change   "p"
+
+    Examples
+      change   "p" ">" "f"
+               "p" ">" "0"  (see note 1)
+
+    Warnings
+      No shadowed alternative was found.
+
+    Notes
+      1. line 5: whether `ALLOW_DELETION` is true.
+
+    Key
+      a | b          a, or else b. The parser takes the first that fits
+      <if 1>         only if the answer to that note is yes
+
+    """
+}
+
+test "the parser's own constructor has its check noted, and its load reads nothing" {
+  source = """
+    class Parser:
+        def __init__(self, tokens, dialect):
+            if dialect is None:
+                raise ValueError("no dialect")
+            self.tokens = iter(tokens)
+            self.tok = None
+            self.advance()
+
+        def advance(self):
+            self.tok = next(self.tokens, None)
+
+        def expect(self, wanted):
+            if self.tok != wanted:
+                raise SyntaxError(wanted)
+            self.advance()
+
+        def change(self):
+            self.expect("p")
+            self.expect(">")
+            self.expect("f")
+
+    def parse(tokens, dialect):
+        return Parser(tokens, dialect).change()
+    """
+  expect report(recovery_with(source, "tok", "advance")) == """
+    Grammar
+      parse  = <unless 1> change
+      change = "p" ">" "f"
+
+    How each rule can begin
+      parse    "p"
+      change   "p"
+
+    Examples
+      parse    "p" ">" "f"  (see note 1)
+      change   "p" ">" "f"
+
+    Warnings
+      No shadowed alternative was found.
+
+    Notes
+      1. line 3: whether `dialect is None` is true.
+
+    Key
+      <unless 1>     only if the answer to that note is no
+
+    """
+}
