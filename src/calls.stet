@@ -96,7 +96,7 @@ fn is_class_name(callee: Expression) -> Bool {
 fn Tracer.classes_named(self, classes: Expression) -> Value {
   listed: List<Expression> = if classes.form is :collection(items) { items } else { [classes] }
   :collection(listed.map(class => {
-    if @catalog.module.classes.has(class.source) { :symbol(class.source) } else { :unknown }
+    if @catalog.module.has_class(class.source) { :symbol(class.source) } else { :unknown }
   }))
 }
 

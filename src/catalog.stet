@@ -42,7 +42,7 @@ pub fn Catalog.new(take module: Module, helpers: [Helper]) -> Catalog {
   var catalog = Catalog { module, helpers }
   for id, function in catalog.module.functions {
     catalog.by_name.get_or_insert(function.name, []).push(id)
-    catalog.locals.push(locals_of(function, catalog.module.classes))
+    catalog.locals.push(locals_of(function, catalog.module))
   }
 
   catalog.find_helpers()
@@ -62,12 +62,12 @@ pub fn Catalog.callees(self, id: Int) -> List<Int> {
   })
 }
 
-fn locals_of(function: Function, classes: [Text]) -> Map<Text, Bool> {
+fn locals_of(function: Function, module: Module) -> Map<Text, Bool> {
   var locals = Map.of(function.parameters, parameter => (parameter.name, true))
   syntax.walk(function.body, part => {
     if part is :statement(statement) and statement.action is :set_local(name, value) {
       edit may_be_parser = locals.get_or_insert(name, false)
-      if value.form is :attribute(_, _) or is_new_object(value, classes) { may_be_parser = true }
+      if value.form is :attribute(_, _) or is_new_object(value, module) { may_be_parser = true }
     } else if part is :statement(statement) and statement.action is :for_loop(each) {
       locals[each.variable] = false
     }
@@ -76,8 +76,8 @@ fn locals_of(function: Function, classes: [Text]) -> Map<Text, Bool> {
   locals
 }
 
-fn is_new_object(value: Expression, classes: [Text]) -> Bool {
-  value.form is :call(callee, _) and callee.form is :variable(name) and classes.has(name)
+fn is_new_object(value: Expression, module: Module) -> Bool {
+  value.form is :call(callee, _) and callee.form is :variable(name) and module.has_class(name)
 }
 
 // A helper that consumes by way of another helper is read like any other function, since its own
@@ -152,7 +152,7 @@ fn Catalog.is_foreign(self, object: Expression, within: Int) -> Bool {
   :variable(name) = object.form else return false
   if @is_local(name, within) { return false }
   @module.imports.has(name)
-    or @module.constants.get(name) is some(value) and not is_new_object(value, @module.classes)
+    or @module.constants.get(name) is some(value) and not is_new_object(value, @module)
 }
 
 fn Catalog.definition(
@@ -164,7 +164,7 @@ fn Catalog.definition(
 ) -> Int? {
   caller = @function(within)
   if expression.form is :variable(name) {
-    visible = (try @by_name.get(name)).filter(id => not @function(id).is_method)
+    visible = (try @by_name.get(name)).filter(id => not @function(id).is_method())
     nested = visible
       .filter(id => @function(id).owner != "")
       .filter(id => [caller.name, caller.owner].has(@function(id).owner))
@@ -173,7 +173,7 @@ fn Catalog.definition(
   }
 
   :attribute(object, name) = expression.form else return none
-  methods = (try @by_name.get(name)).filter(id => @function(id).is_method)
+  methods = (try @by_name.get(name)).filter(id => @function(id).is_method())
   own = methods.filter(id => @function(id).owner == caller.owner)
   if object.source == "super()" { return own.last_where(id => id < within) }
   if is_self(object) { return own.last() else methods.last() }
@@ -182,7 +182,7 @@ fn Catalog.definition(
     :variable(local) if @is_local(local, within) => is_helper or @locals[within][local]
     :variable(_) => not @is_foreign(object, within)
     :attribute(inner, _) => is_helper or is_self(inner)
-    else => is_new_object(object, @module.classes)
+    else => is_new_object(object, @module)
   }
 
   if not is_parser or not (is_called or is_helper) { return none }

@@ -4,7 +4,8 @@ import warnings
 from collections import Counter
 
 from stet import (
-    Action, Argument, Arm, Expression, ForLoop, Form, Function, Literal, Module, NotPython, Parameter, Statement,
+    Action, Argument, Arm, Class, Expression, ForLoop, Form, Function, Literal, Module, NotPython, Parameter,
+    Statement,
 )
 
 FUNCTIONS = (ast.FunctionDef, ast.AsyncFunctionDef, ast.Lambda)
@@ -24,12 +25,12 @@ def parse(source):
             tree = ast.parse(source)
         constants, variables = find_constants(tree)
         imports = [(node.asname or node.name).split(".")[0] for node in ast.walk(tree) if isinstance(node, ast.alias)]
-        classes = [node.name for node in ast.walk(tree) if isinstance(node, ast.ClassDef)]
-        functions = list(find_functions(tree, "", False, {}))
+        classes = find_classes(tree)
+        functions = list(find_functions(tree, "", None, {}, {node: at for at, node in enumerate(classes)}))
         for part in [*functions, *constants.values()]:
             if depth(part) > DEEPEST:
                 raise NotPython(part.line, "this definition is nested too deeply")
-        return Module(functions, constants, variables, imports, classes)
+        return Module(functions, constants, variables, imports, list(classes.values()))
     except SyntaxError as error:
         raise NotPython(error.lineno or None, as_utf8(error.msg)) from None
     except ValueError as error:
@@ -54,20 +55,51 @@ def function_name(node):
     return f"lambda_{node.lineno}_{node.col_offset}" if isinstance(node, ast.Lambda) else node.name
 
 
-def find_functions(parent, owner, is_in_class, ancestors):
+def find_functions(parent, owner, in_class, ancestors, positions):
     for node in ast.iter_child_nodes(parent):
         if isinstance(node, ast.ClassDef):
             bases = [ancestors[name] for name in map(ast.unparse, node.bases) if name in ancestors]
             ancestors[node.name] = bases[0] if bases else node.name
-            yield from find_functions(node, ancestors[node.name], True, ancestors)
+            yield from find_functions(node, ancestors[node.name], positions[node], ancestors, positions)
         elif isinstance(node, ast.Lambda):
-            yield Translator(node).function(node, owner, False)
-            yield from find_functions(node, owner, False, ancestors)
+            yield Translator(node).function(node, owner, None)
+            yield from find_functions(node, owner, None, ancestors, positions)
         elif isinstance(node, FUNCTIONS):
-            yield Translator(node).function(node, owner, is_in_class)
-            yield from find_functions(node, owner if is_in_class else node.name, False, ancestors)
+            yield Translator(node).function(node, owner, in_class)
+            yield from find_functions(node, node.name if in_class is None else owner, None, ancestors, positions)
         else:
-            yield from find_functions(node, owner, is_in_class, ancestors)
+            yield from find_functions(node, owner, in_class, ancestors, positions)
+
+
+def find_classes(tree):
+    """Returns the Class for each definition, in the order in which they're written."""
+    nodes = list(ast.walk(tree))
+    definitions = sorted((node for node in nodes if isinstance(node, ast.ClassDef)), key=lambda node: node.lineno)
+    nested = {inner for node in definitions for inner in node.body}
+    aliases = {node.asname: node.name for node in nodes if isinstance(node, ast.alias)}
+    classes, stand_ins = {}, {}
+    for position, node in enumerate(definitions):
+        # Python puts the bases in order, given an empty class to stand in for each.
+        names = [ast.unparse(base).split("[")[0] for base in node.bases]
+        bases = tuple(stand_ins[name] for name in names if name in stand_ins)
+        try:
+            stand_in = type(node.name, bases, {"position": position})
+        except TypeError:
+            stand_in = type(node.name, bases[:1], {"position": position})
+        if any(name.endswith(("Error", "Exception", "Warning")) for name in names if name not in stand_ins):
+            stand_in.is_error = True
+        stand_ins[node.name] = stand_in
+        lineage = [each.position for each in stand_in.__mro__[:-1]]
+        is_data = any(writes_init(decorator, aliases) for decorator in node.decorator_list)
+        classes[node] = Class(node.name, lineage, node in nested, is_data, hasattr(stand_in, "is_error"))
+    return classes
+
+
+def writes_init(decorator, aliases):
+    if isinstance(decorator, ast.Call):
+        return writes_init(decorator.func, aliases) and "init=False" not in map(ast.unparse, decorator.keywords)
+    name = ast.unparse(decorator).split(".")[-1]
+    return aliases.get(name, name) == "dataclass"
 
 
 def spelling(node):
@@ -161,7 +193,8 @@ class Translator:
     def __init__(self, scope):
         self.shared = changed_names(scope)
 
-    def function(self, node, owner, is_method):
+    def function(self, node, owner, in_class):
+        is_method = in_class is not None
         signature = node.args
         positional = signature.posonlyargs + signature.args
         fallbacks = [None] * (len(positional) - len(signature.defaults)) + signature.defaults
@@ -180,7 +213,7 @@ class Translator:
             body.append(Statement(line, Action.give(self.expression(node.body))))
         else:
             body += self.block(node.body)
-        return Function(function_name(node), line, owner, is_method, "property" in decorators, parameters, body)
+        return Function(function_name(node), line, owner, in_class, "property" in decorators, parameters, body)
 
     def parameter(self, node, fallback):
         return Parameter(node.arg, fallback and self.expression(fallback), False)

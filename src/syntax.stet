@@ -9,14 +9,23 @@ pub data Module {
 
   variables: List<Text>,  // The names, spelled in the same way, that are changed as the file runs.
   imports: List<Text>,
-  classes: List<Text>,
+  classes: List<Class>,
+}
+
+// A class is known by its position in `Module.classes`.
+pub data Class {
+  name: Text,
+  lineage: List<Int>,  // Itself and its ancestors in the file, in the order that Python tries them.
+  is_nested: Bool,     // It's written directly in another class.
+  is_data: Bool,       // `@dataclass` writes its `__init__`, unless it has one.
+  is_error: Bool,
 }
 
 pub data Function {
   name: Text,
   line: Int,
-  owner: Text,  // The function that it's in, or its class's first ancestor in the file.
-  is_method: Bool,
+  owner: Text,     // The function that it's in, or its class's first ancestor in the file.
+  in_class: Int?,  // The class that it's a method of.
   is_property: Bool,
   parameters: List<Parameter>,  // A method's `self` is left out.
   body: List<Statement>,
@@ -73,6 +82,9 @@ pub data NotPython { line: Int?, message: Text }
 pub port Python {
   parse(source: [u8]) readonly -> Module fails NotPython
 }
+
+pub fn Module.has_class(self, name: Str) -> Bool { @classes.any(class => class.name == name) }
+pub fn Function.is_method(self) -> Bool { @in_class is not none }
 
 // Returns a name such as `self.tokens.peek`. An object that has no name is left out, so
 // `Parser(text).rule` gives `.rule`.

@@ -23,6 +23,26 @@ test "methods, nested functions and lambdas are found, with their owners" {
   expect module.functions[0].parameters.map(each => each.name) == ["closer", "more"]
 }
 
+test "a class has its ancestors in Python's order" {
+  module = Python.parse("""
+    from dataclasses import dataclass as record
+    class Node(Outside): pass
+    @record(frozen=True)
+    class Left(Node): pass
+    @dataclasses.dataclass(init=False)
+    class Right(Node[T], ValueError): pass
+    class Both(Left, Right):
+        class Inner(Node, Left):
+            def check(self): pass
+    """)
+  classes = module.classes
+  expect classes.map(class => class.lineage) == [[0], [1, 0], [2, 0], [3, 1, 2, 0], [4, 0]]
+  expect classes.filter(class => class.is_data).map(class => class.name) == ["Left"]
+  expect classes.filter(class => class.is_error).map(class => class.name) == ["Right", "Both"]
+  expect classes.filter(class => class.is_nested).map(class => class.name) == ["Inner"]
+  expect module.functions[0].in_class == 4
+}
+
 test "a name is only a constant if nothing changes it" {
   module = Python.parse("""
     VOWELS = "aeiou"
