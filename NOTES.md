@@ -29,8 +29,14 @@
   if its code answers a wrong token with `False` or `None`.
 - If only some of the ways to a consume have started the input, and the grammar can't keep them apart,
   as in a loop, a note asks whether that consume only loads the first token.
-- Code outside the file, constructors, and functions that neither touch a token nor raise are taken
-  not to affect the input. Conditions inside those get no note, and nor does code that can't be reached.
+- Code outside the file, constructors that can't refuse anything, and functions that neither touch a
+  token nor raise are taken not to affect the input. Conditions inside those get no note, and nor does
+  code that can't be reached, or the making of an error that's being raised.
+- A constructor can refuse if it, or anything that it calls, raises, asserts or insists on a token. It's
+  then written out where its object is made, and is never a rule.
+- A class is a parser if it has a consuming helper, or calls one through `self`. Its constructor always
+  starts the input, whatever `--peek` names. Unless that helper is seen to fill the peeked attribute
+  straight from a stream, every consume there before the first test only loads.
 - A function that only peeks or raises, or that's told what to read and calls no rule, is a helper,
   and is written out where it's called. Any other that consumes is a rule, named without its `parse_`.
 - A rule that's told what to read is printed once for each way that it's called, as `list(item, ",")`.

@@ -54,12 +54,21 @@ To set the attribute to `None` partway through the input only drops a token, so 
 does read one. That's missed in a rule that's only called in a way that can't be followed. A stream
 that's swapped partway through is taken for a new input, unless it's written in terms of the old one.
 
+## Checks in constructors
+
+When a rule or a helper makes an object of a class in the file, a check that can refuse it is reported
+as it would be in an ordinary function called there. That covers `__init__`, `__new__` and a data
+class's `__post_init__`, whether they're the class's own or inherited from a class in the file. The
+parser's own constructor counts too, and loading the first token there reads nothing.
+
 ## What it can't see
 
 - A condition that isn't about tokens is a note, and is taken to go either way each time it's asked.
   So an example that says "see note" may need settings that never occur together.
 - A call that it can't follow, such as one through a table, is a note too. The grammar doesn't have
   what that call reads.
+- It doesn't see checks in a property's setter, a metaclass or a library's validators, or the tokens
+  that are skipped by a constructor that can't refuse anything.
 - It doesn't know which texts go with which kinds. So it won't warn that a test for the kind `NAME`
   shadows a later one for the text `"if"`.
 - It only finds shadows that are cast by the next token, and not by `peek(1)` or by backtracking.
@@ -80,4 +89,6 @@ see that the printed grammar and the start's beginning leave out nothing that's 
 examples are derivable and are accepted unless they depend on a note, that a plain test that's called
 unreachable is never passed, and that every setting that's read has a note.
 Three hundred more keep their next token in a variable and start their input in many ways, to see that
-the grammar reads just as many tokens as they do. The rest has example tests.
+the grammar reads just as many tokens as they do. And three hundred families of classes are run, to
+see that the grammar depends on just the settings with which a constructor refuses. The rest has
+example tests.

@@ -12,9 +12,10 @@ fn Tracer.call(
   edit self,
   whole: Expression,
   callee: Expression,
-  arguments: [Argument],
+  written: [Argument],
   take arriving: List<Route>,
 ) -> List<Route> {
+  arguments = @catalog.passed(callee, written, @function)
   var meaning = @catalog.meaning(callee, @function, is_called: true)
 
   // The routes on which a consume only loads the first token are kept apart from the others.
@@ -43,12 +44,20 @@ fn Tracer.call(
   if target is :function(id) { meaning = @catalog.meaning_of_function(id) }
 
   call = Call { whole, callee, arguments, given }
+  if meaning is :other | :untraceable and @catalog.class_named(callee, @function) is some(class) {
+    [made] = @chart.merge(@construct(call, class, route)) else return []
+    route = made
+    if @catalog.made[class].constructors.any(id => @catalog.can_refuse[id]) { meaning = :other }
+  }
+
   match meaning {
     :helper(role, definition) => @call_helper(call, role, definition, route)
     :function(id) => @call_function(call, id, route)
     :untraceable if target is :unknown => @call_unfollowed(call, route)
-    :other if @catalog.cursor.is_moved_by(whole, @catalog.function(@function)) =>
-      @call_unfollowed(call, route)
+    :other
+      if not @is_making_parser
+        and @catalog.cursor.is_moved_by(whole, @catalog.function(@function)) =>
+          @call_unfollowed(call, route)
     :untraceable | :other => @call_outside(call, route)
   }
 }
@@ -199,8 +208,10 @@ fn Tracer.consume(edit self, take routes: List<Route>, result: Value) -> List<Ro
   @add_step(with_value(routes, result), :consume)
 }
 
-// Where the input has been started on only some of the ways here, a note asks which it is.
+// A parser's own constructor always starts the input. Where that has been started on only some of
+// the ways here, a note asks which it is.
 fn Tracer.load_or_consume(edit self, call: Call, take route: Route, result: Value) -> List<Route> {
+  if @is_making_parser { route.stages = route.stages.after(:clear) }
   if not route.stages.has(:started) { return @consume([route], result) }
   var fork = if route.is_about_to_load() {
     Fork { yes: [route] }
@@ -209,7 +220,13 @@ fn Tracer.load_or_consume(edit self, call: Call, take route: Route, result: Valu
   }
 
   @has_loaded = true
-  for edit each in fork.yes { each.load() }
+  for edit each in fork.yes {
+    each.load()
+
+    // Unless the helper is seen to draw straight from a stream, it may take several to fill it.
+    if @is_making_parser and not @lookahead.has_stream() { each.stages = loading.only(:unstarted) }
+  }
+
   loaded = with_value(fork.yes, if result is :token(1, _) { :token(0, :whole) } else { :unknown })
   loaded + @consume(fork.no, result)
 }

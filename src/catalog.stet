@@ -1,6 +1,8 @@
 // Works out what the names in a parser refer to, and what each function does to its tokens.
+part constructors
+
 import ./cursor { Cursor }
-import ./syntax { Expression, Function, Module, Statement }
+import ./syntax { Argument, Expression, Function, Module, Statement }
 
 pub type Role = peek | consume | accept | at_end
 
@@ -36,11 +38,20 @@ pub type Catalog {
 
   // The helpers are plain functions that are handed the tokens first, as in `peek(stream)`.
   pub readonly is_given_stream: Bool = false,
+
+  classes_by_name: Map<Text, Int> = Map(),  // A nested class has a dot before its name.
+  methods: List<Map<Text, Int>> = [],  // For each class, those that are written in it.
+  pub readonly made: Map<Int, MadeClass> = Map(),  // The classes that some function makes.
+  copies: Map<(Int, Int), Int> = Map(),  // By the original and the class that's being made.
+  copied_for: Map<Int, Int> = Map(),  // Each copy's class.
+  pub readonly can_refuse: List<Bool> = [],  // This is only worked out if there are copies.
 }
 
 pub fn Catalog.new(take module: Module, helpers: [Helper]) -> Catalog {
   var catalog = Catalog { module, helpers }
+  catalog.methods = catalog.module.classes.map(_ => Map())
   for id, function in catalog.module.functions {
+    if function.in_class is some(class) { catalog.methods[class][function.name] = id }
     catalog.by_name.get_or_insert(function.name, []).push(id)
     catalog.locals.push(locals_of(function, catalog.module))
   }
@@ -50,6 +61,7 @@ pub fn Catalog.new(take module: Module, helpers: [Helper]) -> Catalog {
   catalog.is_given_stream = catalog.finds_stream_given()
   catalog.uses = List.filled_by(catalog.locals.size, id => catalog.find_uses(id))
   catalog.effects = catalog.find_effects()
+  catalog.add_constructors()
   catalog
 }
 
@@ -128,6 +140,7 @@ pub fn Catalog.meaning_of_function(self, id: Int) -> Meaning {
 // Returns what a name means inside the function `within`.
 pub fn Catalog.meaning(self, expression: Expression, within: Int, is_called: Bool) -> Meaning {
   unknown: Meaning = if is_called { :untraceable } else { :other }
+  if @meaning_in_copy(expression, within, unknown) is some(meaning) { return meaning }
   dotted = expression.dotted_name() else return unknown
   if expression.form is :variable(name) and @is_local(name, within) { return unknown }
   role = @named_role(dotted)

@@ -70,6 +70,7 @@ fn Tracer.evaluate_name(edit self, name: Expression, take routes: List<Route>) -
     :helper(:peek | :at_end, _) | :helper(_, some(_)) | :function(_) => {
       return @call(name, name, [], routes)
     }
+    :other if @catalog.is_field(name, @function) => :unknown
     :helper(_, none) | :untraceable | :other => constants.value_of(@catalog.module, name)
   }
 

@@ -49,6 +49,14 @@ pub fn Node.lets_through(self, way: Int) -> TokenSet {
   @condition(way)?.next_tokens() else tokens.everything()
 }
 
+pub fn Node.notes(self) -> List<Note> {
+  match @step {
+    :branch(condition) => condition.notes()
+    :unfollowed(note) => [note]
+    else => []
+  }
+}
+
 pub data Place { rule: Int, node: Int }
 
 pub fn Parser.node(self, place: Place) -> read Node { @rules[place.rule].nodes[place.node] }

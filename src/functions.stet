@@ -5,12 +5,14 @@ type Instance { function: Int, bound: Map<Text, Value> }
 
 fn Tracer.call_function(edit self, call: Call, id: Int, take route: Route) -> List<Route> {
   function = @catalog.function(id)
+  is_free = not @callers.has(id) and id != @function
   match @plan.treatments[id] {
+    :rule if is_free and @may_be_loader(id, route) => @inline(call, id, route)
     :rule => {
       @enter(id, route.stages)
       @call_rule(@rule_for(id, bind(@catalog.module, function, call)), route)
     }
-    :inlined if not @callers.has(id) and id != @function => @inline(call, id, route)
+    :inlined if is_free => @inline(call, id, route)
     :inlined | :summarized if @catalog.effects[id] is :rejects => {
       route.stages = @lookahead.after_call(@catalog, id, route.stages)
       fork = @fork_on_note([route], call.whole, :may_reject)
@@ -18,15 +20,54 @@ fn Tracer.call_function(edit self, call: Call, id: Int, take route: Route) -> Li
       with_value(fork.yes, :unknown)
     }
     :inlined | :summarized => @call_unfollowed(call, route)
-    :ignored
-        if is_question_about_token(function, call) and not @callers.has(id) and id != @function => {
-      @inline(call, id, route)
-    }
+    :ignored if is_free and is_question_about_token(function, call) => @inline(call, id, route)
     :ignored => {
       route.stages = @lookahead.after_call(@catalog, id, route.stages)
       with_value([route], :unknown)
     }
   }
+}
+
+// Runs the constructors that can refuse an object, as if they were ordinary functions.
+fn Tracer.construct(edit self, call: Call, class: Int, take route: Route) -> List<Route> {
+  made = @catalog.made[class]
+  (was_making_parser, note_count, earlier) = (@is_making_parser, @notes.size, route.stages)
+  if made.is_parser {
+    @is_making_parser = true
+    route.stages = loading.only(:unstarted)
+  }
+
+  var routes: List<Route> = [route]
+  for id in made.constructors {
+    routes = @chart.merge(routes)
+    if not @catalog.can_refuse[id] {
+      for edit each in routes {
+        each.stages = @lookahead.after_call(@catalog, id, each.stages)
+      }
+    } else if routes.pop() is some(only) {
+      routes = without_value(@call_function(call, id, only))
+    }
+  }
+
+  @is_making_parser = was_making_parser
+
+  // One parser's method may make another, and then go on with its own input.
+  if made.is_parser and @catalog.function(@function).is_method() {
+    for edit each in routes { each.stages = each.stages.after(:enter_rule).union(earlier) }
+  }
+
+  // It can't matter whether an error that's raised is refused, so only the flowchart's notes count.
+  if @catalog.module.classes[class].is_error { @notes.truncate(note_count) }
+  routes
+}
+
+// Whether a parser's constructor may be calling this to load its first token, as with `reset()`.
+fn Tracer.may_be_loader(self, id: Int, route: Route) -> Bool {
+  @is_making_parser
+    and route.stages.may_be_unloaded()
+    and not @catalog.insists(id)
+    and not @catalog.callees(id)
+      .any(callee => @catalog.effects[callee] is :consumes and @catalog.can_refuse[callee])
 }
 
 // If the rule declines some tokens, the test for them is drawn here, and left out of the rule.

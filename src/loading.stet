@@ -35,6 +35,8 @@ pub fn only(stage: Stage) -> Stages {
 
 pub fn Stages.has(self, stage: Stage) -> Bool { @is_possible[Int(stage)] }
 
+pub fn Stages.may_be_unloaded(self) -> Bool { @has(:unstarted) or @has(:started) }
+
 pub fn Stages.union(self, other: Stages) -> Stages {
   var both = self
   for at, is_possible in other.is_possible {
@@ -56,7 +58,7 @@ pub fn Stages.after(self, event: Event) -> Stages {
 // Adds the stages at which a turn of a loop ends to those at which one begins, where that changes
 // what a consume could do.
 pub fn Stages.with_later_turn(self, later: Stages) -> Stages {
-  if not [self, later].any(stages => stages.has(:unstarted) or stages.has(:started)) { return self }
+  if not @may_be_unloaded() and not later.may_be_unloaded() { return self }
   @union(later.after(:next_turn))
 }
 
@@ -92,6 +94,7 @@ pub fn Lookahead.new(catalog: Catalog) -> Lookahead {
 }
 
 pub fn Lookahead.is_empty(self) -> Bool { @variables.is_empty() }
+pub fn Lookahead.has_stream(self) -> Bool { @variables.any(variable => variable.is_stream) }
 
 // Returns what a value is drawn from: the `s` in `next(s)`, `s.pop()`, `s[at]` or `s()`. In
 // `kinds[next(s)]` it's just the inner one. `pending` has the names that are being followed.
@@ -185,18 +188,31 @@ fn is_parser(catalog: Catalog, object: Str, within: Int) -> Bool {
   })
 }
 
-// Returns the stages after a function that isn't traced, going by its own assignments.
-pub fn Lookahead.after_call(self, catalog: Catalog, id: Int, before: Stages) -> Stages {
+// Returns the stages after a function that isn't traced. `callers` has those that it's called from.
+pub fn Lookahead.after_call(
+  self,
+  catalog: Catalog,
+  id: Int,
+  before: Stages,
+  callers: [Int] = [],
+) -> Stages {
+  if @is_empty() or callers.has(id) { return before }
+  if catalog.effects[id] is :consumes { return before.after(:consume) }
   var stages = before
-  if @is_empty() { return stages }
   for statement in catalog.function(id).body {
-    if @event_of(catalog, statement, id) is some(event) { stages = stages.after(event) }
-
-    // What's nested in a statement may not be run.
+    is_sure = statement.action is :evaluate(_) | :set_local(_, _) | :set_shared(_, _)
     syntax.walk([statement], part => {
-      if part is :statement(inner) and @event_of(catalog, inner, id) is some(event) {
-        stages = stages.union(stages.after(event))
+      later = match part {
+        :statement(inner) => stages.after(@event_of(catalog, inner, id) else return)
+        :expression(Expression { form: :call(callee, _), .. }) => {
+          :function(called) = catalog.meaning(callee, id, is_called: true) else return
+          if catalog.effects[called] is not :peeks { return }
+          @after_call(catalog, called, stages, callers + [id])
+        }
+        :expression(_) => return
       }
+
+      stages = if is_sure { later } else { stages.union(later) }
     })
   }
 

@@ -48,7 +48,7 @@ fn first_treatment(catalog: Catalog, id: Int) -> Treatment {
     }
     :peeks => :inlined
     :consumes => {
-      is_helper = catalog.named_role(function.name) is not none
+      is_helper = catalog.named_role(function.name) is not none or catalog.is_copy(id)
       if is_helper or function.name.starts_with("lambda_") { :inlined } else { :rule }
     }
   }

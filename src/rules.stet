@@ -41,11 +41,11 @@ pub fn starts(catalog: Catalog, plan: Plan, names: [Text]) -> List<Int> {
   found
 }
 
-// A constructor only consumes to load the first token.
+// A constructor is written out where its object is made.
 fn is_rule(catalog: Catalog, id: Int) -> Bool {
   (catalog.effects[id] is :consumes or is_dispatcher(catalog, id))
     and catalog.meaning_of_function(id) is :function(_)
-    and catalog.function(id).name != "__init__"
+    and not catalog.is_constructor(id)
 }
 
 // Whether it looks at a token, and then makes a call that can't be traced, as with `getattr`.

@@ -55,7 +55,8 @@ fn is_passed(parameter: Str, expression: Expression) -> Bool {
 pub fn is_lenient(catalog: Catalog, helper: Int) -> Bool {
   function = catalog.function(helper)
   may_raise = function.raises() or catalog.uses[helper].any(use => {
-    use is :untraceable or use is :function(id) and catalog.function(id).raises()
+    use is :untraceable
+      or use is :function(id) and catalog.function(id).raises() and not catalog.is_copy(id)
   })
 
   returns_answer = function.has_part(part => {

@@ -58,6 +58,7 @@ fn Tracer.set_shared(
     some(:reset)
       if not replaces_first
         and not @chart.nodes.any(node => node.step is :consume | :call(_) | :loop_start) => routes
+    some(:reset | :jump) if @is_making_parser => routes
     some(:jump) if is_in_place => routes
     some(:reset | :jump) => {
       @add_step(routes, :unfollowed(@note(value.line, "{target} = {value.source}", :unfollowed)))

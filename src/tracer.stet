@@ -40,6 +40,7 @@ type Tracer {
   notes: List<Note> = [],
   exits: List<(Exit, Route)> = [],  // The routes that are on their way out of a loop or a function.
   has_loaded: Bool = false,
+  is_making_parser: Bool = false,  // The parser's own constructor is being traced.
 
   // The variables that a loop is known to change, with the loop's line.
   unsteady: Set<(Int, Text)> = Set(),
@@ -109,6 +110,7 @@ fn Tracer.trace_rule(edit self, rule: Int) -> Rule {
   }
 
   nodes = simplify(@chart.nodes)
+  for node in nodes { @notes += node.notes() }
   Rule {
     name: function.name,
     line: function.line,

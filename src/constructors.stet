@@ -1,0 +1,215 @@
+part of catalog
+
+// What `self.check()` or `super().__init__()` means in a constructor depends on the class that's
+// being made. So each such class gets its own copy of the methods that run as it's made, and those
+// are then read like any other function.
+
+const constructor_names: List<Text> = ["__new__", "__init__", "__post_init__"]
+
+pub data MadeClass {
+  constructors: List<Int> = [],  // The copies that run, in order.
+  is_parser: Bool,
+}
+
+// Returns the class that a call makes an object of, if it's in the file.
+pub fn Catalog.class_named(self, callee: Expression, within: Int) -> Int? {
+  match callee.form {
+    :variable(name) if @is_local(name, within) => none
+    :variable("cls") => @copied_for.get(within) else @function(within).in_class
+    :variable(name) => @classes_by_name.get(name)
+    :attribute(object, name) if not @is_foreign(object, within) => @classes_by_name.get(".{name}")
+    else => none
+  }
+}
+
+// A constructor only counts as called if it can refuse its object.
+fn Catalog.add_constructors(edit self) {
+  for at, class in @module.classes {
+    @classes_by_name[if class.is_nested { ".{class.name}" } else { class.name }] = at
+  }
+
+  // The copies are added to the functions, so the classes that they make are found too.
+  var called = List<List<Int>>()
+  while called.size < @module.functions.size {
+    var constructors = List<Int>()
+    for class in @classes_made_by(called.size) {
+      if not @made.has(class) { @copy_constructors(class) }
+      constructors += @made[class].constructors
+    }
+
+    called.push(constructors)
+  }
+
+  if @copies.is_empty() { return }
+  for id in @uses.size..called.size { @uses.push(@find_uses(id)) }
+  @can_refuse = @find_refusals(called)
+  for id, constructors in called {
+    for each in constructors {
+      if @can_refuse[each] { @uses[id].push_unique(:function(each)) }
+    }
+  }
+
+  @effects = @find_effects()
+}
+
+fn Catalog.classes_made_by(self, id: Int) -> List<Int> {
+  var classes = List<Int>()
+  syntax.walk(@function(id).body, part => {
+    :expression(Expression { form: :call(callee, _), .. }) = part else return
+    if @class_named(callee, id) is some(class) { classes.push_unique(class) }
+  })
+
+  classes
+}
+
+fn Catalog.copy_constructors(edit self, class: Int) {
+  lineage = copy @module.classes[class].lineage
+  var made = MadeClass { is_parser: lineage.any(ancestor => @consumes_by_itself(ancestor)) }
+  var next = @module.functions.size
+  for name in ["__new__", "__init__"] {
+    if @method_in(lineage, name, class) is some(id) { made.constructors.push(@copy_of(id, class)) }
+  }
+
+  @made[class] = made
+  while next < @module.functions.size {
+    var named = List<Int>()
+    syntax.walk(@function(next).body, part => {
+      if part is :expression(used) and @own_method(used, next) is some(id) { named.push(id) }
+    })
+
+    // A rule or a helper stays the one that it is everywhere else.
+    for id in named {
+      is_shared = @roles.has(id) or @effects[id] is :consumes
+      if not is_shared or constructor_names.has(@function(id).name) { _ = @copy_of(id, class) }
+    }
+
+    next += 1
+  }
+}
+
+fn Catalog.copy_of(edit self, original: Int, class: Int) -> Int {
+  if @copies.get((original, class)) is some(known) { return known }
+  var function = copy @function(original)
+
+  // Its arguments aren't those of the call that makes the object, so they're left unknown.
+  if function.name == "__post_init__" { function.parameters.clear() }
+  id = @module.functions.size
+  @module.functions.push(function)
+  @locals.push(copy @locals[original])
+  @copies[(original, class)] = id
+  @copied_for[id] = class
+  id
+}
+
+// Whether a class has a consuming helper, or calls one through `self`.
+fn Catalog.consumes_by_itself(self, class: Int) -> Bool {
+  @methods[class].any((_, id) => {
+    @roles.get(id) is some(:consume | :accept) or @function(id).has_part(part => {
+      part is :expression(Expression { form: :call(callee, _), .. })
+        and callee.source.starts_with("self.")
+        and @meaning(callee, id, is_called: true) is :helper(:consume | :accept, _)
+    })
+  })
+}
+
+// Returns the method that these classes give an object of the class `made`. All that a data
+// class's `__init__` does of note is to call `__post_init__`, if that class has one.
+fn Catalog.method_in(self, classes: [Int], name: Str, made: Int) -> Int? {
+  for class in classes {
+    if @methods[class].get(name) is some(id) { return id }
+    if name == "__init__" and @module.classes[class].is_data {
+      _ = try @method_in(@module.classes[class].lineage, "__post_init__", made)
+      return @method_in(@module.classes[made].lineage, "__post_init__", made)
+    }
+  }
+
+  none
+}
+
+// Returns the method that a copy means by `self.name`, `super().name` or `Ancestor.name`.
+fn Catalog.own_method(self, expression: Expression, within: Int) -> Int? {
+  :attribute(object, name) = expression.form else return none
+  class = try @copied_for.get(within)
+  lineage = @module.classes[class].lineage
+  if object.source.starts_with("super(") {
+    at = try lineage.find(try @function(within).in_class)
+    return @method_in(lineage[at + 1..], name, class)
+  }
+
+  named = if is_self(object) { class } else { try @class_named(object, within) }
+  if lineage.has(named) { @method_in(@module.classes[named].lineage, name, class) } else { none }
+}
+
+// Returns what a name means in a copy, where that isn't what it would mean anywhere else.
+fn Catalog.meaning_in_copy(
+  self,
+  expression: Expression,
+  within: Int,
+  unknown: Meaning,
+) -> Meaning? {
+  :attribute(object, name) = expression.form else return none
+  class = try @copied_for.get(within)
+  if @own_method(expression, within) is some(id) {
+    return @meaning_of_function(@copies.get((id, class)) else id)
+  }
+
+  if constructor_names.has(name) { return Meaning.other }
+
+  // A node's `self.token` is its own, whatever the parser's is called.
+  if is_self(object) and not @made[class].is_parser { unknown } else { none }
+}
+
+// Returns whether each function may raise, or insists on a token, by itself or through what it
+// calls. `constructors` has those that each one calls.
+fn Catalog.find_refusals(self, constructors: [List<Int>]) -> List<Bool> {
+  var callers = List.filled(@uses.size, List<Int>()), refusing = Set<Int>(), done = 0
+  for id, called in constructors {
+    for callee in called + @callees(id) { callers[callee].push(id) }
+    if @function(id).raises() or @insists(id) { refusing.add(id) }
+  }
+
+  while done < refusing.size {
+    refusing.extend(callers[refusing.key_at(done)])
+    done += 1
+  }
+
+  List.filled_by(@uses.size, id => refusing.has(id))
+}
+
+// Whether a function tells a named helper which token to consume.
+pub fn Catalog.insists(self, id: Int) -> Bool {
+  @function(id).has_part(part => {
+    part is :expression(Expression { form: :call(callee, arguments), .. })
+      and arguments.size > Int(@is_given_stream)
+      and @meaning(callee, id, is_called: true) is :helper(:consume, _)
+  })
+}
+
+pub fn Catalog.is_copy(self, id: Int) -> Bool { @copied_for.has(id) }
+
+// Whether a function is only run as a part of making an object.
+pub fn Catalog.is_constructor(self, id: Int) -> Bool {
+  name = @function(id).name
+  name == "__init__"
+    or @is_copy(id)
+    or constructor_names.has(name) and @copies.any((key, _) => key.0 == id)
+}
+
+// Returns a call's arguments, without the `self` in `Ancestor.__init__(self, text)`.
+pub fn Catalog.passed(self, callee: Expression, arguments: [Argument], within: Int) -> [Argument] {
+  is_given_self = callee.form is :attribute(object, _)
+    and @class_named(object, within) is not none
+    and @own_method(callee, within) is not none
+    and arguments.first() is some(first)
+    and is_self(first.value)
+  arguments[Int(is_given_self)..]
+}
+
+// Whether this is a field of a data class that's being made, whose default is no constant.
+pub fn Catalog.is_field(self, name: Expression, within: Int) -> Bool {
+  :attribute(object, field) = name.form else return false
+  class = @copied_for.get(within) else return false
+  is_self(object)
+    and not syntax.is_in_capitals(field)
+    and @module.classes[class].lineage.any(ancestor => @module.classes[ancestor].is_data)
+}

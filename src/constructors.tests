@@ -1,0 +1,148 @@
+import ./samples { grammar_in, grammar_of, recovery_of, recovery_with }
+
+// Returns the notes of a rule that reads "a" and then runs `making`, beside these definitions.
+fn notes_with(definitions: Str, making: Str) -> List<Text> {
+  recovery_of("{definitions}\ndef rule():\n  expect('a')\n  {making}")
+    .notes()
+    .map(note => "{note.kind} {note.source}")
+}
+
+test "a constructor's check is reported as an ordinary function's is" {
+  check = each(
+    "if token not in ('a', 'b'): raise E",
+    "assert mode == 'lax' or strict",
+    "for each in items(): assert each",
+    "if verbose: print()\n    expect('b')",
+  )
+  rule = "def rule(): Made(advance()), expect('c')\n"
+  made = recovery_of("{rule}class Made:\n  def __init__(self, token, mode='lax'):\n    {check}")
+  called = recovery_of("{rule}\ndef Made(token, mode='lax'):\n    {check}")
+  expect made.notes().keys() == called.notes().keys()
+  if check.contains("expect") {
+    expect grammar_in(made) == `rule = <any> "b" "c"`
+  } else {
+    expect grammar_in(made) == grammar_in(called)
+  }
+}
+
+test "a class is found however it's named" {
+  classes = """
+    class Change:
+        def __init__(self): assert strict
+        @classmethod
+        def make(cls): return cls()
+    class Tree:
+        class Leaf(Change): pass
+    """
+  expect notes_with(classes, each("Change.make()", "Tree.Leaf()")) == ["condition strict"]
+  expect notes_with("import other\n{classes}", "other.Leaf(), other.Change()").is_empty()
+}
+
+test "an ancestor from outside the file adds no note" {
+  call = each("super().__init__()", "super(Node, self).__init__()", "Outside.__init__(self)")
+  classes = "class Node(Outside):\n  def __init__(self):\n    {call}\n    assert strict"
+  expect notes_with(classes, "Node()") == ["condition strict"]
+}
+
+test "an ancestor's constructor gets the arguments after self" {
+  expect grammar_of("""
+    class Segment:
+        def __init__(self, token): assert token == "a"
+    class Vowel(Segment):
+        def __init__(self, token): Segment.__init__(self, token)
+    def rule(): Vowel(advance())
+    """)
+    == `rule = "a"`
+}
+
+test "making an error only adds a note if the parser goes on" {
+  error = "class Problem(SyntaxError):\n  def __init__(self, text): assert text"
+  making = each(
+    "raise Problem(why)",
+    "found = Problem(why); raise found",
+    "stop(Problem(why))\ndef stop(found): raise found",
+  )
+  expect notes_with(error, "if accept('b'): {making}").is_empty()
+  expect notes_with(error, "problems.append(Problem(why))") == ["condition text"]
+}
+
+test "a node's field is neither the parser's next token nor its default" {
+  classes = """
+    @dataclass
+    class Node:
+        peek: str
+        items: tuple = ()
+        def __post_init__(self, size=0):
+            assert self.peek == "a" and size
+            assert peek() not in self.items
+    """
+  expect notes_with(classes, "Node(1, 2, 3)")
+    == ["condition self.peek == 'a'", "condition size", "condition peek() in self.items"]
+}
+
+test "a constructor that makes its own class is a note" {
+  classes = "class Node:\n  def __init__(self, size):\n    assert size\n    Node(size - 1)"
+  expect notes_with(classes, "Node(depth)") == ["condition size", "may_reject Node(size - 1)"]
+}
+
+test "a named helper that makes a checked object still only accepts" {
+  expect grammar_of("""
+    class Node:
+        def __init__(self): assert strict
+    def advance(kind):
+        if peek() == kind: return Node()
+    def rule(): advance("a")
+    """)
+    == `rule = [ "a" ]`
+}
+
+// Returns what a function reads by making a parser, whose constructor checks and then runs `setup`.
+fn made_with(setup: Str, fill: Str, peek: Str) -> Text {
+  source = """
+    def parse(lines):
+        for line in lines: Parser(line).rule()
+    class Parser:
+        def __init__(self, line): assert strict; {setup}
+        def peek(self): return self.tok
+        def advance(self): {fill}
+        def prime(self): self.advance()
+        def rule(self): self.advance("p")
+    """
+  grammar_in(recovery_with(source, peek, "advance")).lines()[0].cut_text("= ").1 else ""
+}
+
+test "the parser's own constructor loads its first token, in any style" {
+  (setup, fill) = each(
+    ("self.tokens = iter(line); self.advance()", "self.tok = next(self.tokens)"),
+    ("self.prime()", "self.tok = next(self.tokens)"),
+    ("self.pos = -1; self.advance()", "self.pos += 1; self.tok = self.tokens[self.pos]"),
+    ("self.tok = self.tokens.pop(0)", "self.tok = self.tokens.pop(0)"),
+    ("self.advance(); self.advance()", "self.tok, self.after = self.after, next(self.tokens)"),
+  )
+  expect made_with(setup, fill, each("tok", "peek")) == "\{ <if 1> <if 2> rule }"
+}
+
+test "what the parser's constructor consumes after that is read" {
+  fill = "self.tok = next(self.tokens)"
+  expect made_with("self.advance(); self.advance()", fill, "tok") == "\{ <if 1> <if 2> <any> rule }"
+  expect made_with("self.advance(); self.advance('#')", fill, each("tok", "peek"))
+    == `{ <if 1> <if 2> "#" rule }`
+}
+
+test "a new parser has a new input, and the one that made it keeps its own" {
+  source = """
+    def parse(lines):
+        for line in lines: Parser(line).run()
+    @dataclass
+    class Parser:
+        def __post_init__(self): self.tokens = iter(self.line)
+        def advance(self): self.tok = next(self.tokens)
+        def run(self):
+            self.tok = None
+            self.advance()
+            inner = Parser(self.tok)
+            self.advance()
+    """
+  expect grammar_in(recovery_with(source, "tok", "advance"))
+    == "parse = \{ <if 1> run }\nrun   = <any>"
+}
