@@ -64,25 +64,30 @@ pub fn Stages.with_later_turn(self, later: Stages) -> Stages {
 
 // The variables that `--peek` names and a consuming helper fills, and the streams that it fills
 // them from.
-pub type Lookahead { variables: List<Variable> = [] }
+pub type Lookahead {
+  variables: List<Variable> = [],
+  // The functions that fill them, whose None means the end of the input.
+  fillers: Set<Int> = Set(),
+}
 
 // `name` is as the helper spells it, and `owner` is the helper's.
 type Variable { name: Text, owner: Text, is_stream: Bool }
 
 pub fn Lookahead.new(catalog: Catalog) -> Lookahead {
   var found = Lookahead {}, done = 0
-  var fillers = Set.of(List.filled_by(catalog.effects.size, id => id).filter(id => {
+  var reached = Set.of(List.filled_by(catalog.effects.size, id => id).filter(id => {
     catalog.meaning_of_function(id) is :helper(:consume | :accept, _)
   }))
 
-  while done < fillers.size {
-    id = fillers.key_at(done)
+  while done < reached.size {
+    id = reached.key_at(done)
     done += 1
-    fillers.extend(catalog.callees(id))
+    reached.extend(catalog.callees(id))
     owner = catalog.function(id).owner
     syntax.walk(catalog.function(id).body, part => {
       :statement(Statement { action: :set_shared(target, value), .. }) = part else return
       if catalog.named_role(target) is not some(:peek) { return }
+      found.fillers.add(id)
       found.variables.push_unique(Variable { name: target, owner, is_stream: false })
       for name in streams_in(catalog, value, id, []) {
         found.variables.push_unique(Variable { name, owner, is_stream: true })
@@ -171,6 +176,7 @@ pub fn Lookahead.event_of(self, catalog: Catalog, statement: Statement, within: 
     return if is_derived { none } else { :fresh_stream }
   }
 
+  if @fillers.has(within) { return :hold }
   if value.source == "None" { :clear } else if value.source == "''" { none } else { :hold }
 }
 
@@ -198,6 +204,7 @@ pub fn Lookahead.after_call(
 ) -> Stages {
   if @is_empty() or callers.has(id) { return before }
   if catalog.effects[id] is :consumes { return before.after(:consume) }
+  if @fillers.has(id) { return before.after(:hold) }
   var stages = before
   for statement in catalog.function(id).body {
     is_sure = statement.action is :evaluate(_) | :set_local(_, _) | :set_shared(_, _)

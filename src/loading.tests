@@ -53,6 +53,22 @@ test "a token that's given or tested is read, in whichever order that's written"
   expect start_with("self.tokens = given; self.tok = ''; self.last = self.tok") == `"p"`
 }
 
+test "a None that stands for the end of the input doesn't start it" {
+  load = "try: self.tok = next(self.tokens)\n    except StopIteration: self.tok = None"
+  expect grammar_with("def parse(self):\n    {load}\n    self.advance(), self.expect('p')")
+    == `parse = <any> "p"`
+
+  methods = """
+    def fill(self):
+        if self.tokens: self.tok = self.tokens.pop()
+        else: self.tok = None
+    def parse(self, given):
+        self.tokens = given
+        self.fill(), self.advance(), self.expect("p")
+    """
+  expect grammar_with(methods, "self.fill()") == `parse = <any> "p"`
+}
+
 test "a consume in a rule that's called, or after one, reads a token" {
   expect grammar_with("""
     def parse(self):

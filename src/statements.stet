@@ -123,8 +123,12 @@ fn Tracer.attempt(
   var done = @run_arm(body, left)
   has_read =
     @chart.nodes[node_count..].any(node => node.step is :consume | :call(_) | :unfollowed(_))
+  gives_token = body.any(each => @lookahead.event_of(@catalog, each, @function) is some(:hold))
   for at, handler in handlers {
     var handling = if has_read { after_event(caught[at], :consume) } else { caught[at] }
+
+    // A None that's set here means that there was no token to give.
+    if gives_token { handling = after_event(handling, :hold) }
     if has_read and not @goes_back(handler.body) {
       handling =
         @add_step(handling, :unfollowed(@note(handler.test.line, handler.test.source, :handler)))
