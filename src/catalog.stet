@@ -161,7 +161,7 @@ pub fn Catalog.meaning(self, expression: Expression, within: Int, is_called: Boo
 fn is_self(object: Expression) -> Bool { object.source is "self" | "cls" | "super()" }
 
 // Whether this is a module or a constant, whose `match` or `pop` has nothing to do with the parser.
-fn Catalog.is_foreign(self, object: Expression, within: Int) -> Bool {
+pub fn Catalog.is_foreign(self, object: Expression, within: Int) -> Bool {
   :variable(name) = object.form else return false
   if @is_local(name, within) { return false }
   @module.imports.has(name)

@@ -114,13 +114,13 @@ fn streams_in(catalog: Catalog, value: Expression, within: Int, pending: [Text])
     :call(callee, arguments) => {
       operands = [callee] + arguments.map(argument => argument.value)
       source = arguments.first()?.value else callee
-      if catalog.meaning(callee, within, is_called: true) is :function(id) {
+      if callee.form is :attribute(object, _) and object.source != "self" {
+        if not catalog.is_foreign(object, within) { source = object }
+      } else if catalog.meaning(callee, within, is_called: true) is :function(id) {
         if pending.has(callee.source) { return [] }
         inner = values_of(catalog.function(id), "return")
           .flat_map(result => streams_in(catalog, result, id, pending + [callee.source]))
         if not inner.is_empty() { return inner }
-      } else if callee.form is :attribute(object, _) and object.source != "self" {
-        source = object
       }
     }
     :item(whole, index) => (operands, source) = ([whole, index], whole)
@@ -134,12 +134,15 @@ fn streams_in(catalog: Catalog, value: Expression, within: Int, pending: [Text])
   if inner.is_empty() and source is some(stream) { names_of(stream) } else { inner }
 }
 
-// Returns all that a function assigns to a local, or with "return" all that it returns.
+// Returns all that a function assigns to a local, or with "return" all that it returns. A
+// loop's variable is given an item of what it goes through.
 fn values_of(function: Function, local: Str) -> List<Expression> {
   var found = List<Expression>()
   syntax.walk(function.body, part => match part {
     :statement(Statement { action: :set_local(name, value), .. }) if name == local =>
       found.push(value)
+    :statement(Statement { action: :for_loop(each), .. }) if each.variable == local =>
+      found.push(Expression { ..each.items, form: :item(each.items, each.items) })
     :statement(Statement { action: :give(value), .. }) if local == "return" => found.push(value)
     else => {}
   })
@@ -150,7 +153,7 @@ fn values_of(function: Function, local: Str) -> List<Expression> {
 // A new `self.lexer` brings a new `self.lexer.tokens`.
 fn names_of(stream: Expression) -> List<Text> {
   match stream.form {
-    :variable(name) => [name]
+    :variable(_) => [stream.source]
     :attribute(object, _) => [stream.source] + names_of(object)
     else => []
   }

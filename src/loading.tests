@@ -3,6 +3,9 @@ import ./samples { grammar_in, recovery_with }
 // Returns the grammar of a class with these methods, whose helper has this one line.
 fn grammar_with(methods: Str, fill: Str = "self.tok = next(self.tokens, None)") -> Text {
   source = """
+    PATTERN = compile(".")
+    class Lexer:
+        def read(self): return self.kinds[self.at]
     class Parser:
         def advance(self): {fill}
         def expect(self, kind):
@@ -25,6 +28,10 @@ test "only the stream that the helper draws from starts the input" {
     "self.tok = self.tokens.pop(0) if self.tokens else None",
     "self.tok = self.tokens.lexer.scan(self.mode)",
     "self.tok = self.tokens()",
+    "self.tok, *self.tokens = self.tokens",
+    "\n        for each in self.tokens: self.tok = each; break",
+    "self.tok = PATTERN.match(self.tokens, self.pos).group()",
+    "self.tok = self.tokens.read()",
     "self.tok = scan(self.tokens, self.mode)",
     "word = next(self.tokens, self.eof); word = self.kinds[word]; self.tok = Token(self.mode, word)",
   )
