@@ -44,6 +44,7 @@ pub type Catalog {
   pub readonly made: Map<Int, MadeClass> = Map(),  // The classes that some function makes.
   copies: Map<(Int, Int), Int> = Map(),  // By the original and the class that's being made.
   copied_for: Map<Int, Int> = Map(),  // Each copy's class.
+  originals: Map<Int, Int> = Map(),  // What each copy is of.
   pub readonly can_refuse: List<Bool> = [],  // This is only worked out if there are copies.
 }
 

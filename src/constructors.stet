@@ -98,6 +98,7 @@ fn Catalog.copy_of(edit self, original: Int, class: Int) -> Int {
   @locals.push(copy @locals[original])
   @copies[(original, class)] = id
   @copied_for[id] = class
+  @originals[id] = original
   id
 }
 
@@ -185,14 +186,15 @@ pub fn Catalog.insists(self, id: Int) -> Bool {
   })
 }
 
-pub fn Catalog.is_copy(self, id: Int) -> Bool { @copied_for.has(id) }
+pub fn Catalog.is_copy(self, id: Int) -> Bool { @originals.has(id) }
+pub fn Catalog.original_of(self, id: Int) -> Int { @originals.get(id) else id }
 
 // Whether a function is only run as a part of making an object.
 pub fn Catalog.is_constructor(self, id: Int) -> Bool {
   name = @function(id).name
   name == "__init__"
     or @is_copy(id)
-    or constructor_names.has(name) and @copies.any((key, _) => key.0 == id)
+    or constructor_names.has(name) and @originals.any((_, original) => original == id)
 }
 
 // Returns a call's arguments, without the `self` in `Ancestor.__init__(self, text)`.

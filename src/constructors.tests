@@ -129,6 +129,20 @@ test "what the parser's constructor consumes after that is read" {
     == `{ <if 1> <if 2> "#" rule }`
 }
 
+test "a constructor may load the first token with the code that the helper uses" {
+  source = """
+    def parse(text): Source(text).advance()
+    class Source:
+        def __init__(self, text): self.text = text; self.fill()
+        def fill(self):
+            if self.is_empty: self.tok = None; return
+            assert self.is_open
+            self.tok = next(self.text)
+        def advance(self): self.fill(); return self.tok
+    """
+  expect grammar_in(recovery_with(source, "tok", "advance")) == "parse = ( <if 1> | <if 2> ) <any>"
+}
+
 test "a new parser has a new input, and the one that made it keeps its own" {
   source = """
     def parse(lines):

@@ -179,7 +179,7 @@ pub fn Lookahead.event_of(self, catalog: Catalog, statement: Statement, within: 
     return if is_derived { none } else { :fresh_stream }
   }
 
-  if @fillers.has(within) { return :hold }
+  if @fillers.has(catalog.original_of(within)) { return :hold }
   if value.source == "None" { :clear } else if value.source == "''" { none } else { :hold }
 }
 
@@ -207,7 +207,7 @@ pub fn Lookahead.after_call(
 ) -> Stages {
   if @is_empty() or callers.has(id) { return before }
   if catalog.effects[id] is :consumes { return before.after(:consume) }
-  if @fillers.has(id) { return before.after(:hold) }
+  if @fillers.has(catalog.original_of(id)) { return before.after(:hold) }
   var stages = before
   for statement in catalog.function(id).body {
     is_sure = statement.action is :evaluate(_) | :set_local(_, _) | :set_shared(_, _)
