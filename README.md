@@ -77,8 +77,9 @@ parser's own constructor counts too, and loading the first token there reads not
 ## What's proved, checked and tested
 
 **Proved:** the union, intersection, difference and complement of sets of tokens have just the
-tokens that they should, and a set that's called empty has none. Every note that was made for a rule
-is on the report's list of notes. Finding those notes, and wording them, is only tested.
+tokens that they should, and a set that's called empty has none. Every note that a traced rule has is
+on the report's list of notes. Finding those notes, leaving out the ones about an error that's being
+raised, and wording them, is only tested.
 
 **Checked on every run:** each example is derived from the grammar, by a separate matcher, before
 anything is printed. If one can't be, the program stops. The matcher and the printing are only tested.
