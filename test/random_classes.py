@@ -8,7 +8,7 @@ import random
 import re
 import sys
 
-from random_parsers import check_seeds, report_on
+from reports import check_seeds, report_on
 
 MAKERS = [
     ["def rule(): advance('a'), {0}(advance('b'))"],

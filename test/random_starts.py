@@ -9,7 +9,8 @@ import random
 import re
 import sys
 
-from random_parsers import INPUTS, Grammar, check_seeds, report_on, tokens_in
+from random_parsers import INPUTS
+from reports import Grammar, check_seeds, report_on, tokens_in
 
 FILLS = [
     ["self.tok = next(self.stream, None)"],
