@@ -8,10 +8,9 @@ import random
 import re
 import sys
 
-from reports import Grammar, check_seeds, report_on, tokens_in
+from reports import Grammar, check_seeds, examples_in, report_on, short_inputs
 
 LETTERS = "abc"
-INPUTS = [word for size in range(5) for word in itertools.product(LETTERS + "z", repeat=size)]
 MOST_TICKS = 150
 ARM = "pass  # arm"
 
@@ -36,18 +35,32 @@ class Parser:
 class Writer:
     """Writes a parser whose rules are r0, r1 and r2. Each flag is a condition that isn't about tokens."""
 
+    INPUTS = short_inputs([(f'"{letter}"',) for letter in LETTERS] + [()])
+    OPTIONS = ["--peek", "peek", "--consume", "advance"]
+
     def __init__(self, seed):
         self.random = random.Random(seed)
         self.flags = 0 if seed % 3 == 0 else None
-        self.lines = HELPERS.splitlines()
+        self.lines = self.helpers().splitlines()
         for self.rule in range(3):
             self.lines.append(f"    def r{self.rule}(self):")
             self.lines.append("        token = self.peek()")
             if self.random.random() < 0.3:
-                self.lines.append(f"        if token not in {self.letters()}: return None")
+                self.lines.append(f"        if {self.declining_test()}: return None")
             self.block(2, False)
             if self.random.random() < 0.6:
                 self.lines.append("        return True")
+
+    def helpers(self):
+        return HELPERS
+
+    @staticmethod
+    def token(names):
+        """Returns a token as the parser sees it."""
+        return names[0].strip('"') if names else "z"
+
+    def declining_test(self):
+        return f"token not in {self.letters()}"
 
     def letter(self):
         return repr(self.random.choice(LETTERS))
@@ -66,11 +79,20 @@ class Writer:
         if depth < 2 and self.random.random() < 0.25:
             parts = self.condition(depth + 1), self.condition(depth + 1)
             return self.random.choice(["({} and {})", "({} or {})", "not ({} and {})"]).format(*parts)
+        return self.test()
+
+    def test(self):
         return self.random.choice(
             [f"self.peek() == {self.letter()}"] * 4 + [f"self.accept({self.letter()})"] * 3 + [
                 f"self.peek() != {self.letter()}", f"self.peek() in {self.letters()}", f"self.accept(*{self.letters()})",
                 f"self.peek(1) == {self.letter()}", "self.peek() is None", f"token == {self.letter()}", self.call(),
             ])
+
+    def statement(self, depth, is_in_loop):
+        self.lines.append("    " * depth + self.random.choice([
+            "self.advance()", "token = self.advance()", "token = self.peek()", f"self.accept({self.letter()})",
+            f"self.expect({self.letter()})", f"self.expect({self.letter()})", self.call(),
+        ]))
 
     def block(self, depth, is_in_loop):
         def add(text):
@@ -95,10 +117,7 @@ class Writer:
                 exits = ["return True", "return None", "raise SyntaxError"] + ["break", "break", "continue"] * is_in_loop
                 return add(self.random.choice(exits))
             else:
-                add(self.random.choice([
-                    "self.advance()", "token = self.advance()", "token = self.peek()", f"self.accept({self.letter()})",
-                    f"self.expect({self.letter()})", f"self.expect({self.letter()})", self.call(),
-                ]))
+                self.statement(depth, is_in_loop)
 
 
 class Endless(Exception):
@@ -108,9 +127,9 @@ class Endless(Exception):
 class Runner:
     """Runs a parser, and records which of its arms are ever entered."""
 
-    def __init__(self, lines):
-        self.entered, self.flags_read = set(), set()
-        marked = [line.replace(ARM, f"tick(), entered.add({number})") for number, line in enumerate(lines)]
+    def __init__(self, writer):
+        self.writer, self.entered, self.flags_read = writer, set(), set()
+        marked = [line.replace(ARM, f"tick(), entered.add({number})") for number, line in enumerate(writer.lines)]
         names = {"tick": self.tick, "entered": self.entered}
         exec("\n".join(marked), names)
         self.make = names["Parser"]
@@ -124,7 +143,7 @@ class Runner:
     def read(self, rule, tokens, flags):
         """Returns how many tokens the rule reads, or None if it fails."""
         parser, self.ticks, self.flags = self.make(), 0, flags
-        parser.tokens, parser.pos = tokens, 0
+        parser.tokens, parser.pos = [self.writer.token(names) for names in tokens], 0
         try:
             getattr(parser, rule)()
         except (SyntaxError, Endless, RecursionError):
@@ -134,58 +153,76 @@ class Runner:
 
 def is_one_test(line, grammar):
     """A function that only peeks isn't a rule, and a warning about any of its tests has its caller's line."""
-    found = re.fullmatch(r" *(if|elif|while) self\.(\w+)\([^()]*\)( (==|in) [^ ]+( '.'\))?)?:", line)
-    return found and found[2] in ["peek", "accept", *grammar.rules]
+    is_plain = re.fullmatch(r" *(if|elif|while|case) .*:", line) and not re.search(r" (and|or|not|!=|is None)\b| != ", line)
+    return is_plain and "token" not in line and all(rule in grammar.rules for rule in re.findall(r"\br\d", line))
 
 
-def check(seed, counts):
-    writer = Writer(seed)
-    lines = writer.lines
-    report = report_on(lines, "--peek", "peek", "--consume", "advance", "--start", "r0")
-    if not report:
-        return
-    grammar, ordered, runner = Grammar(report["Grammar"], False), Grammar(report["Grammar"], True), Runner(lines)
-    settings = list(itertools.product([False, True], repeat=3)) if writer.flags else [(False,) * 3]
-
+def check_inputs(report, runner, settings, counts):
+    """Whatever the parser accepts is in the grammar, with each setting's mark as it's answered."""
+    grammar, ordered = Grammar(report["Grammar"], False), Grammar(report["Grammar"], True)
+    numbers = {int(number): int(flag) for number, flag in re.findall(r"(\d+)\. .*`self.flag(\d)` is true", "\n".join(report.get("Notes", [])))}
     beginning = report["How each rule can begin"][0]
-    for tokens in INPUTS:
-        for size in {runner.read("r0", tokens, flags) for flags in settings} - {None}:
-            counts["accepted inputs"] += 1
-            assert grammar.derives("r0", tokens, size), f"the grammar leaves out {tokens[:size]} in {tokens}"
-            # A loop that's left partway through a turn needs more than a greedy reading.
-            if "Notes" not in report and not any("{" in line for line in report["Grammar"]):
-                counts["ordered readings"] += 1
-                assert ordered.derives("r0", tokens, size), f"read in order, the grammar doesn't take {tokens[:size]} in {tokens}"
-            if size == 0 and tokens:
-                assert "reads nothing" in beginning, "r0 may read nothing"
-            elif tokens:
-                assert (f'"{tokens[0]}"' in beginning) != ("<any>" in beginning), f"r0 may begin with {tokens[0]}"
-    entered = set(runner.entered)
+    first = Grammar(["first = " + re.sub(r"^r0|\((or )?it .*", "", beginning)], False)
+    goes_back = any("<note" in line for line in report["Grammar"])
 
-    for line in report["Examples"]:
-        rule = line.split()[0] if line[0] != " " else rule
-        if "no short input" not in line:
-            example, _, following = line.partition("(before")
-            tokens, size = tokens_in(example) + tokens_in(following), len(tokens_in(example))
-            counts["examples"] += 1
-            assert grammar.derives(rule, tokens, size), f"can't derive {line}"
-            # A loop that reads nothing is taken to end, and here its condition may never change.
-            may_hang = any("no difference" in note for note in report.get("Notes", []))
-            if "(see note" not in line:
-                read = runner.read(rule, tokens, settings[0])
-                assert read == size or may_hang and runner.ticks > MOST_TICKS, f"refused: {line}"
+    # A loop that's left partway through a turn needs more than a greedy reading.
+    is_ordered = "Notes" not in report and not any("{" in line for line in report["Grammar"])
+    for tokens, flags in itertools.product(runner.writer.INPUTS, settings):
+        size = runner.read("r0", tokens, flags)
+        if size is None:
+            continue
+        counts["accepted inputs"] += 1
+        answers = {number: flags[flag - 1] for number, flag in numbers.items()}
+        assert grammar.derives("r0", tokens, size, answers, True), f"the grammar leaves out {tokens[:size]} in {tokens}, with {flags}"
+        if is_ordered:
+            counts["ordered readings"] += 1
+            assert ordered.derives("r0", tokens, size), f"read in order, the grammar doesn't take {tokens[:size]} in {tokens}"
+        if size == 0 and tokens:
+            assert "reads nothing" in beginning or goes_back, "r0 may read nothing"
+        elif tokens:
+            assert first.derives("first", tokens[:1], 1), f"r0 may begin with {tokens[0]}"
 
+
+def check_examples(report, runner, counts):
+    grammar = Grammar(report["Grammar"], False)
+    for line, rule, tokens, size in examples_in(report):
+        counts["examples"] += 1
+        assert grammar.derives(rule, tokens, size), f"can't derive {line}"
+        # A loop that reads nothing is taken to end, and here its condition may never change.
+        may_hang = any("no difference" in note for note in report.get("Notes", []))
+        if "(see note" not in line:
+            read = runner.read(rule, tokens, (False,) * 3)
+            assert read == size or may_hang and runner.ticks > MOST_TICKS, f"refused: {line}"
+
+
+def check_warnings(report, runner, counts):
+    grammar = Grammar(report["Grammar"], False)
     for warning in report["Warnings"]:
         found = re.match(r"line (\d+), .*the alternative for .* is never reached,", warning)
-        if found and is_one_test(lines[int(found[1]) - 1], grammar):
+        if found and is_one_test(runner.writer.lines[int(found[1]) - 1], grammar):
             counts["unreachable arms"] += 1
-            assert int(found[1]) not in entered, f"untrue: {warning}"
+            assert int(found[1]) not in runner.entered, f"untrue: {warning}"
 
+
+def check_notes(report, runner, counts):
     for flag in runner.flags_read:
         counts["notes"] += 1
         assert any(f"whether `self.{flag}` is true" in note for note in report["Notes"]), f"{flag} has no note"
 
 
+def check(writer, counts):
+    report = report_on(writer.lines, *writer.OPTIONS, "--start", "r0")
+    if not report:
+        return
+    runner, flag_count = Runner(writer), writer.flags or 0
+    settings = [flags + (False,) * (3 - flag_count) for flags in itertools.product([False, True], repeat=flag_count)]
+    check_inputs(report, runner, settings, counts)
+    check_warnings(report, runner, counts)  # Only the runs so far began at the start.
+    check_examples(report, runner, counts)
+    check_notes(report, runner, counts)
+
+
+COUNTED = ["accepted inputs", "ordered readings", "examples", "unreachable arms", "notes"]
+
 if __name__ == "__main__":
-    counted = ["accepted inputs", "ordered readings", "examples", "unreachable arms", "notes"]
-    check_seeds(check, counted, *map(int, sys.argv[1:]))
+    check_seeds(lambda seed, counts: check(Writer(seed), counts), COUNTED, *map(int, sys.argv[1:]))

@@ -9,8 +9,8 @@ import random
 import re
 import sys
 
-from random_parsers import INPUTS
-from reports import Grammar, check_seeds, report_on, tokens_in
+from random_parsers import Writer as PlainWriter
+from reports import Grammar, check_seeds, examples_in, report_on
 
 FILLS = [
     ["self.tok = next(self.stream, None)"],
@@ -108,7 +108,7 @@ class Source:
 
 def read(names, tokens, flags):
     """Returns how many tokens the parser reads, or None if it fails. The one that it holds is still unread."""
-    source = Source(tokens)
+    source = Source([PlainWriter.token(each) for each in tokens])
     state = dict(source=source, stream=source, tok=None, last=None, mode=None, flag1=flags[0], flag2=flags[1])
     names.update(state)
     if "Parser" in names:
@@ -127,18 +127,16 @@ def check(seed, counts):
     exec("\n".join(lines), names)
     settings = list(itertools.product([False, True], repeat=2))
 
-    for tokens in INPUTS:
+    for tokens in PlainWriter.INPUTS:
         sizes = {read(names, tokens, flags) for flags in settings} - {None}
         for size in sizes:
             counts["accepted inputs"] += 1
             assert grammar.derives("main", tokens, size), f"the grammar leaves out {tokens[:size]} in {tokens}"
 
-    for line in itertools.takewhile(lambda line: line.startswith(("main ", " ")), report["Examples"]):
-        if "no short input" not in line and "(see note" not in line:
-            example, _, following = line.partition("(before")
+    for line, rule, tokens, size in examples_in(report):
+        if rule == "main" and "(see note" not in line:
             counts["examples"] += 1
-            size = read(names, tokens_in(example) + tokens_in(following), settings[0])
-            assert size == len(tokens_in(example)), f"refused: {line}"
+            assert read(names, tokens, settings[0]) == size, f"refused: {line}"
 
 
 check_seeds(check, ["accepted inputs", "examples"], *map(int, sys.argv[1:]))

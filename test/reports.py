@@ -1,8 +1,14 @@
-"""What the scripts share: they run $PROGRAM, and read its printed report with a grammar reader of their own."""
+"""What the scripts share: they run $PROGRAM, and read its printed report with a grammar reader of their own.
+
+A token here is a tuple of its names as they're printed, such as ('NAME', '"if"'), or () for `<other>`.
+"""
+import itertools
 import os
 import re
 import subprocess
 import sys
+
+NAME = r'"[^"]*"|[\w.]+'
 
 
 class Grammar:
@@ -11,20 +17,25 @@ class Grammar:
     def __init__(self, lines, is_ordered):
         """An ordered grammar takes only the first alternative that fits, and repeats for as long as it can."""
         self.rules, self.is_ordered = {}, is_ordered
+        self.choices = []  # Each is the words of its alternatives.
         for production in re.split(r"\n(?! )", "\n".join(lines)):
             name, body = production.split("=", 1)
-            self.words = re.findall(r'<[^>]*>|"."|[\w.]+|\S', body)
+            self.words = re.findall(rf"<[^>]*>|(?:{NAME})(?::(?:{NAME}))?|\S", body)
             self.rules[name.strip()] = self.choice()
             assert not self.words
 
     def choice(self):
-        alternatives = [[]]
+        alternatives, written = [[]], [[]]
         while self.words and self.words[0] not in ")]}":
             if self.words[0] == "|":
                 alternatives.append([])
+                written.append([])
                 self.words.pop(0)
             else:
+                left = list(self.words)
                 alternatives[-1].append(self.item())
+                written[-1] += left[:len(left) - len(self.words)]
+        self.choices.append(written)
         return lambda at: self.pick(self.through(items, {at}) for items in alternatives)
 
     def pick(self, results):
@@ -44,19 +55,30 @@ class Grammar:
         if word in "&!":
             inner = self.item()
             return lambda at: {at} if bool(inner(at)) == (word == "&") else set()
-        if word == "<any>" and self.words[:1] == ["-"]:
+        plain = self.word(word)
+        if self.words[:1] == ["-"]:
             self.words.pop(0)
             barred = self.item()
-            return lambda at: set() if barred(at) else {min(at + 1, len(self.tokens))}
+            return lambda at: set() if barred(at) else plain(at)
+        return plain
+
+    def word(self, word):
         if word == "<any>":
             return lambda at: {min(at + 1, len(self.tokens))}
         if word == "<end>":
             return lambda at: {at} if at == len(self.tokens) else set()
+        if word.startswith("<note "):
+            return lambda at: set(range(len(self.tokens) + 1)) if self.may_jump else {at}
+        if mark := re.fullmatch(r"<(if|unless) (\d+)>", word):
+            number, holds = int(mark[2]), mark[1] == "if"
+            return lambda at: {at} if self.answers.get(number, holds) == holds else set()
         if word[0] == "<":
-            return lambda at: set() if word in ("<shadowed>", "<impossible>") else {at}
-        if word[0] == '"':
-            return lambda at: {at + 1} if self.tokens[at:at + 1] == (word[1],) else set()
-        return lambda at: self.call(word, at)
+            return lambda at: {at} if word == "<empty>" else set()
+        names = set(re.findall(NAME, word))
+        return lambda at: self.call(word, at) if word in self.rules else self.read(names, at)
+
+    def read(self, names, at):
+        return {at + 1} if at < len(self.tokens) and names.issubset(self.tokens[at]) else set()
 
     def repeat(self, body, start):
         ends = [start]
@@ -70,8 +92,9 @@ class Grammar:
             self.ends[rule, at] = self.rules[rule](at) | self.ends.get((rule, at), set())
         return self.ends.get((rule, at), set())
 
-    def derives(self, rule, tokens, size):
-        self.tokens, self.ends = tokens, {}
+    def derives(self, rule, tokens, size, answers={}, may_jump=False):
+        """A note that has no answer may go either way. With `may_jump`, a `<note 1>` may move to any place."""
+        self.tokens, self.ends, self.answers, self.may_jump = tokens, {}, answers, may_jump
         while True:
             before, self.tried = dict(self.ends), set()
             if size in self.call(rule, 0):
@@ -81,7 +104,22 @@ class Grammar:
 
 
 def tokens_in(text):
-    return tuple(word[1] if word != "<other>" else "z" for word in re.findall(r'"."|<other>', text))
+    words = [word for word in text.replace(")", "").split() if word != "<empty>"]
+    return tuple(() if word == "<other>" else tuple(re.findall(NAME, word)) for word in words)
+
+
+def examples_in(report):
+    """Yields each example's line, its rule, its tokens with those that follow, and how many of them it reads."""
+    for line in report["Examples"]:
+        name, text = re.match(r"(\S*) +([^(]*(?:\(before [^)]*)?)", line).groups()
+        rule = name or rule
+        if "no short input" not in line:
+            example, _, following = text.partition("(before")
+            yield line, rule, tokens_in(example) + tokens_in(following), len(tokens_in(example))
+
+
+def short_inputs(tokens):
+    return [word for size in range(5) for word in itertools.product(tokens, repeat=size)]
 
 
 def report_on(lines, *options):
