@@ -108,6 +108,12 @@ pub fn Chart.fork(edit self, take route: Route, take condition: Condition) -> (R
   (route, otherwise)
 }
 
+// Whether the route has just left a branch, whose two tails come straight after it.
+pub fn Chart.ends_in_branch(self, route: Route) -> Bool {
+  @nodes[..route.tail].last_items(2)
+    .any(node => { node.step is :branch(_) and node.next.has(route.tail) })
+}
+
 // Makes the routes into one, unless there are none. What they disagree on becomes unknown.
 pub fn Chart.merge(edit self, take routes: List<Route>) -> List<Route> {
   if routes.size <= 1 { return routes }

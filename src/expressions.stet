@@ -122,7 +122,10 @@ fn Tracer.sort(edit self, condition: Expression, take routes: List<Route>) -> Fo
       Fork { yes: with_value(going, :truthy), no: stopped }
     }
     :any_of(parts) => {
-      (stopped, going) = @short_circuit(parts, false, routes)
+      // Tests that read nothing are joined into one branch. Those in `peek() == "a" or accept("b")`
+      // stay apart, so the first begins an alternative, which keeps it ahead of the second.
+      has_alternatives = condition.has_part(part => @may_read(part))
+      (stopped, going) = @short_circuit(parts, false, routes, has_alternatives)
       Fork { yes: stopped, no: with_value(going, :falsy) }
     }
     :after(body, value) => @sort(value, @run_within_line(body, routes))
@@ -136,15 +139,28 @@ fn Tracer.short_circuit(
   parts: [Expression],
   goes_on_if: Bool,
   take routes: List<Route>,
+  has_alternatives: Bool = false,
 ) -> (List<Route>, List<Route>) {
   var stopped = List<Route>(), going = routes
   for part in parts {
-    fork = @sort(part, going)
+    var fork = @sort(part, going)
+    for edit route in fork.yes {
+      if has_alternatives and @chart.ends_in_branch(route) { @chart.add(edit route, :arm) }
+    }
+
     stopped += if goes_on_if { fork.no } else { fork.yes }
     going = without_value(if goes_on_if { fork.yes } else { fork.no })
   }
 
   (stopped, going)
+}
+
+// Whether this is a call to a helper or a function that consumes.
+fn Tracer.may_read(self, expression: Expression) -> Bool {
+  :call(callee, _) = expression.form else return false
+  meaning = @catalog.meaning(callee, @function, is_called: true)
+  meaning is :helper(:consume | :accept, _)
+    or meaning is :function(id) and @catalog.effects[id] is :consumes
 }
 
 fn Tracer.known_truth(edit self, condition: Expression, value: Value) -> Bool? {

@@ -48,6 +48,19 @@ test "alternatives keep their order, and just the repeated ones are shadowed" (
   expect warnings(recovered.parser, recovered.shadows).size == letters.size - Set.of(letters).size
 }
 
+test "the parts of an `or` keep their order, even if only some of them read" {
+  first = each(`peek() == "a"`, "strict", "is_a()")
+  guard = if first == "strict" { "<if 1>" } else { `&"a"` }
+  expect grammar_of("""
+    def rule():
+        if {first} or accept("b"): item()
+        else: expect("c")
+    def is_a(): return peek() == "a"
+    def item(): advance()
+    """)
+    == "rule = {guard} item | \"b\" item | \"c\"\nitem = <any>"
+}
+
 // Each of these puts the condition `strict` somewhere else.
 table Spot       | code: Str {
   in_if          | "if strict: advance()"

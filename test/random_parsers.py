@@ -3,12 +3,13 @@
 
 To try others: random_parsers.py FIRST_SEED COUNT
 """
+import collections
 import itertools
 import random
 import re
 import sys
 
-from reports import Grammar, check_seeds, examples_in, report_on, short_inputs
+from reports import Grammar, check_seeds, examples_in, report_on, short_inputs, tokens_in
 
 LETTERS = "abc"
 MOST_TICKS = 150
@@ -125,12 +126,14 @@ class Endless(Exception):
 
 
 class Runner:
-    """Runs a parser, and records which of its arms are ever entered."""
+    """Runs a parser, and records which of its arms are ever entered, and which tokens come to each test."""
 
     def __init__(self, writer):
         self.writer, self.entered, self.flags_read = writer, set(), set()
         marked = [line.replace(ARM, f"tick(), entered.add({number})") for number, line in enumerate(writer.lines)]
-        names = {"tick": self.tick, "entered": self.entered}
+        marked = [re.sub(r"^( *(if|elif|while)) ", rf"\1 arrive(self, {number}) or ", line) for number, line in enumerate(marked, 1)]
+        self.arrived = collections.defaultdict(set)
+        names = {"tick": self.tick, "entered": self.entered, "arrive": self.arrive}
         exec("\n".join(marked), names)
         self.make = names["Parser"]
         self.make.__getattr__ = lambda _, flag: self.flags_read.add(flag) or self.flags[int(flag[-1]) - 1]
@@ -140,9 +143,12 @@ class Runner:
         if self.ticks > MOST_TICKS:
             raise Endless
 
+    def arrive(self, parser, line):
+        self.arrived[line].update(self.tokens[parser.pos:parser.pos + 1])
+
     def read(self, rule, tokens, flags):
         """Returns how many tokens the rule reads, or None if it fails."""
-        parser, self.ticks, self.flags = self.make(), 0, flags
+        parser, self.ticks, self.flags, self.tokens = self.make(), 0, flags, tokens
         parser.tokens, parser.pos = [self.writer.token(names) for names in tokens], 0
         try:
             getattr(parser, rule)()
@@ -202,6 +208,26 @@ def check_warnings(report, runner, counts):
         if found and is_one_test(runner.writer.lines[int(found[1]) - 1], grammar):
             counts["unreachable arms"] += 1
             assert int(found[1]) not in runner.entered, f"untrue: {warning}"
+        found = re.match(r"line (\d+), .*this alternative is never reached on (.*), because", warning)
+        if found and is_one_test(runner.writer.lines[int(found[1]) - 1], grammar):
+            for lost in tokens_in(re.sub(r",| or |<end>", " ", found[2])):
+                counts["lost tokens"] += 1
+                assert not any(set(lost) <= set(token) for token in runner.arrived[int(found[1])]), f"untrue: {warning}"
+
+
+def check_order(writer, counts):
+    """Each arm is made to read a token that's named after its line, so the printed order can be seen."""
+    lines = [line.replace(ARM, f"self.expect('LINE{number}'); token = self.peek()") for number, line in enumerate(writer.lines, 1)]
+    # After `if not accept("a")` it's the `else` that's tried first, so such a test is made to read nothing.
+    lines = [re.sub(r"self.(accept|keyword|r\d)\b", "ask", line) if "not (" in line else line for line in lines]
+    # A function that only peeks would be written out where it's called, with its arms among its caller's.
+    lines = [re.sub(r"^    def r[12]", r"        self.advance()\n\g<0>", line) for line in lines] + ["        self.advance()"]
+    report = report_on(lines, *writer.OPTIONS, "--start", "r0")
+    for choice in Grammar(report["Grammar"], False).choices if report else []:
+        arms = [int(found[1]) for words in choice if (found := re.search(r"LINE(\d+)", " ".join(words)))]
+        arms = list(dict.fromkeys(arms))  # An arm is printed again for each way of coming to it.
+        counts["ordered choices"] += len(arms) > 1
+        assert arms == sorted(arms), f"the arms on lines {arms} are out of order"
 
 
 def check_notes(report, runner, counts):
@@ -220,9 +246,10 @@ def check(writer, counts):
     check_warnings(report, runner, counts)  # Only the runs so far began at the start.
     check_examples(report, runner, counts)
     check_notes(report, runner, counts)
+    check_order(writer, counts)
 
 
-COUNTED = ["accepted inputs", "ordered readings", "examples", "unreachable arms", "notes"]
+COUNTED = ["accepted inputs", "ordered readings", "ordered choices", "examples", "unreachable arms", "lost tokens", "notes"]
 
 if __name__ == "__main__":
     check_seeds(lambda seed, counts: check(Writer(seed), counts), COUNTED, *map(int, sys.argv[1:]))

@@ -17,7 +17,7 @@ class Grammar:
     def __init__(self, lines, is_ordered):
         """An ordered grammar takes only the first alternative that fits, and repeats for as long as it can."""
         self.rules, self.is_ordered = {}, is_ordered
-        self.choices = []  # Each is the words of its alternatives.
+        self.choices = []  # For each alternative of each choice, the first word of each of its items.
         for production in re.split(r"\n(?! )", "\n".join(lines)):
             name, body = production.split("=", 1)
             self.words = re.findall(rf"<[^>]*>|(?:{NAME})(?::(?:{NAME}))?|\S", body)
@@ -32,9 +32,8 @@ class Grammar:
                 written.append([])
                 self.words.pop(0)
             else:
-                left = list(self.words)
+                written[-1].append(self.words[0])
                 alternatives[-1].append(self.item())
-                written[-1] += left[:len(left) - len(self.words)]
         self.choices.append(written)
         return lambda at: self.pick(self.through(items, {at}) for items in alternatives)
 
