@@ -159,10 +159,23 @@ fn Builder.items_at(edit self, paths: Paths, at: Int) -> List<Item> {
       meeting = paths.meeting[at]
       first = @first_way(at, condition) + @sequence(paths, node.next[0], meeting)
       rest = @mark(at, 1) + @sequence(paths, node.next[1], meeting)
-      [:choice([first] + if rest is [:choice(later)] { later } else { [rest] })]
+      choice: Item = :choice([first] + if rest is [:choice(later)] { later } else { [rest] })
+
+      // Tidying keeps every note's mark, so one that decides nothing is left out here.
+      if not condition.notes().is_empty() and does_nothing(choice) { [] } else { [choice] }
     }
     :loop_again(_) | :finish | :reject | :jump | :arm => []
   }
+}
+
+// Whether this is a choice that neither reads nor refuses anything, whichever way it goes. Each
+// alternative but the last begins with the guard that chooses it.
+fn does_nothing(item: Item) -> Bool {
+  :choice(alternatives) = item else return false
+  otherwise = alternatives.last() else return false
+  otherwise.all(does_nothing) and alternatives[..alternatives.size - 1].all(each => {
+    each is [:guard(_), ..] and each[1..].all(does_nothing)
+  })
 }
 
 // A test of a text is written with the kind that's known to go with it.

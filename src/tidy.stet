@@ -2,10 +2,10 @@
 //
 // A reader takes the first alternative that fits, and repeats for as long as possible. A guard is
 // dropped if that, or what comes after it, already says as much. No rewrite loses an input that
-// the grammar had.
+// the grammar had, or the last mark of a note.
 import ./beginnings { Beginning }
 import ./conditions { Condition }
-import ./grammar { Grammar, Item }
+import ./grammar { Grammar, Item, notes_in }
 import ./tokens { TokenSet }
 
 pub fn tidy(take grammar: Grammar, of_rules: [Beginning]) -> Grammar {
@@ -94,7 +94,7 @@ fn Tidier.sequence(self, original: [Item], setting: Setting) -> List<Item> {
 
     tidied: List<Item> = match item {
       :choice(alternatives) => @choice(alternatives, here)
-      :repeat(body) => @repeat(body, here.follow)
+      :repeat(body) => @repeat(body, here.follow, done)
       :guard(condition) => @guard(condition, looped, here, edit done)
       else => panic("other items were passed over")
     }
@@ -201,7 +201,7 @@ fn covers(outer: TokenSet, inner: TokenSet) -> Bool {
   })
 }
 
-fn Tidier.repeat(self, body: [Item], follow: TokenSet) -> List<Item> {
+fn Tidier.repeat(self, body: [Item], follow: TokenSet, rest: [Item]) -> List<Item> {
   after_turn = @admitted(body, follow).union(follow)
   tidied = @sequence(body, Setting {
     follow: after_turn,
@@ -210,7 +210,8 @@ fn Tidier.repeat(self, body: [Item], follow: TokenSet) -> List<Item> {
     rivals: follow,
   })
 
-  if tidied.all(is_guard) { return [] }
+  // A loop that reads nothing may still refuse the input, and then only its notes say so.
+  if tidied.all(is_guard) and notes_in(tidied).all(note => notes_in(rest).has(note)) { return [] }
   if tidied is [:choice(alternatives)] and alternatives.last() is some([]) {
     return [:repeat(choice_of(alternatives[..alternatives.size - 1]))]
   }
@@ -246,7 +247,11 @@ fn Tidier.choice(self, original: [List<Item>], setting: Setting) -> List<Item> {
     }
   }
 
-  if alternatives.all(each => each.all(is_guard)) { return as_guard(alternatives) }
+  if alternatives.all(each => each.all(is_guard)) {
+    if not alternatives.has([]) { return as_guard(alternatives) }
+    if alternatives.all(each => notes_in(each).is_empty()) { return [] }
+  }
+
   if @find_way_out(alternatives, setting.follow) is some(at) {
     _ = alternatives.remove(at)
     alternatives.push([])
@@ -258,7 +263,7 @@ fn Tidier.choice(self, original: [List<Item>], setting: Setting) -> List<Item> {
 fn as_guard(alternatives: [List<Item>]) -> List<Item> {
   var any: Condition? = none
   for each in alternatives {
-    [:guard(condition)] = with_guards_joined(each) else return []
+    [:guard(condition)] = with_guards_joined(each) else panic("it has guards, and nothing else")
     any = if any is some(earlier) { conditions.either(earlier, condition) } else { condition }
   }
 

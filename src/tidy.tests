@@ -104,3 +104,41 @@ test "a note stays where it decides something" {
     """)
     == `rule = { <if 1> "a" } <unless 2> [ ( <if 3> | &"b" ) ( "b" | "c" ) ]`
 }
+
+test "a check that reads nothing keeps its marks" {
+  expect grammar_of("""
+    def rule(self):
+        found = []
+        while peek() == "p": found.append(advance())
+        for seg in found:
+            if seg not in self.inventory: raise SyntaxError(seg)
+    """)
+    == `rule = { "p" } { <if 1> <if 2> }`
+  expect grammar_of("""
+    def rule(self):
+        if self.strict:
+            if self.old: raise E
+            if peek() == "a": raise E
+        advance()
+    """)
+    == `rule = [ <if 1> <unless 2> !"a" ] <any>`
+}
+
+test "a note that decides nothing has no mark, even beside a test of a token" {
+  expect grammar_of("""
+    def rule(self):
+        if self.loud and peek() == "a": print()
+        elif peek() == "b": print()
+        advance()
+    """)
+    == "rule = <any>"
+}
+
+test "a search that reads nothing is left out if what follows has its marks" {
+  expect grammar_of("""
+    def rule(self):
+        for each in self.known:
+            if each.fits: return advance()
+    """)
+    == "rule = [ <if 1> <if 2> <any> ]"
+}

@@ -38,6 +38,7 @@ class Writer:
 
     INPUTS = short_inputs([(f'"{letter}"',) for letter in LETTERS] + [()])
     OPTIONS = ["--peek", "peek", "--consume", "advance"]
+    MOST_FLAGS = 3
 
     def __init__(self, seed):
         self.random = random.Random(seed)
@@ -73,10 +74,13 @@ class Writer:
         is_forward = self.rule < 2 and self.random.random() < 0.8
         return f"self.r{self.random.randint(self.rule + 1, 2) if is_forward else self.random.randint(0, 2)}()"
 
+    def new_flag(self):
+        self.flags += 1
+        return f"self.flag{self.flags}"
+
     def condition(self, depth=0):
-        if self.flags is not None and self.flags < 3 and self.random.random() < 0.2:
-            self.flags += 1
-            return f"self.flag{self.flags}"
+        if self.flags is not None and self.flags < self.MOST_FLAGS and self.random.random() < 0.2:
+            return self.new_flag()
         if depth < 2 and self.random.random() < 0.25:
             parts = self.condition(depth + 1), self.condition(depth + 1)
             return self.random.choice(["({} and {})", "({} or {})", "not ({} and {})"]).format(*parts)
@@ -132,11 +136,16 @@ class Runner:
         self.writer, self.entered, self.flags_read = writer, set(), set()
         marked = [line.replace(ARM, f"tick(), entered.add({number})") for number, line in enumerate(writer.lines)]
         marked = [re.sub(r"^( *(if|elif|while)) ", rf"\1 arrive(self, {number}) or ", line) for number, line in enumerate(marked, 1)]
-        self.arrived = collections.defaultdict(set)
+        self.arrived, self.endless = collections.defaultdict(set), set()
         names = {"tick": self.tick, "entered": self.entered, "arrive": self.arrive}
         exec("\n".join(marked), names)
         self.make = names["Parser"]
-        self.make.__getattr__ = lambda _, flag: self.flags_read.add(flag) or self.flags[int(flag[-1]) - 1]
+        self.make.__getattr__ = lambda _, flag: self.flag(flag)
+
+    def flag(self, name):
+        """A flag that's on is a list of one item, so that a loop can ask about it too."""
+        self.flags_read.add(name)
+        return [1] * self.flags[int(name[-1]) - 1]
 
     def tick(self):
         self.ticks += 1
@@ -152,7 +161,10 @@ class Runner:
         parser.tokens, parser.pos = [self.writer.token(names) for names in tokens], 0
         try:
             getattr(parser, rule)()
-        except (SyntaxError, Endless, RecursionError):
+        except SyntaxError:
+            return None
+        except (Endless, RecursionError):
+            self.endless.add((tokens, flags))
             return None
         return parser.pos
 
@@ -163,7 +175,7 @@ def is_one_test(line, grammar):
     return is_plain and "token" not in line and all(rule in grammar.rules for rule in re.findall(r"\br\d", line))
 
 
-def check_inputs(report, runner, settings, counts):
+def check_inputs(report, sizes, counts):
     """Whatever the parser accepts is in the grammar, with each setting's mark as it's answered."""
     grammar, ordered = Grammar(report["Grammar"], False), Grammar(report["Grammar"], True)
     numbers = {int(number): int(flag) for number, flag in re.findall(r"(\d+)\. .*`self.flag(\d)` is true", "\n".join(report.get("Notes", [])))}
@@ -173,8 +185,7 @@ def check_inputs(report, runner, settings, counts):
 
     # A loop that's left partway through a turn needs more than a greedy reading.
     is_ordered = "Notes" not in report and not any("{" in line for line in report["Grammar"])
-    for tokens, flags in itertools.product(runner.writer.INPUTS, settings):
-        size = runner.read("r0", tokens, flags)
+    for (tokens, flags), size in sizes.items():
         if size is None:
             continue
         counts["accepted inputs"] += 1
@@ -197,7 +208,7 @@ def check_examples(report, runner, counts):
         # A loop that reads nothing is taken to end, and here its condition may never change.
         may_hang = any("no difference" in note for note in report.get("Notes", []))
         if "(see note" not in line:
-            read = runner.read(rule, tokens, (False,) * 3)
+            read = runner.read(rule, tokens, (False,) * runner.writer.MOST_FLAGS)
             assert read == size or may_hang and runner.ticks > MOST_TICKS, f"refused: {line}"
 
 
@@ -230,10 +241,22 @@ def check_order(writer, counts):
         assert arms == sorted(arms), f"the arms on lines {arms} are out of order"
 
 
-def check_notes(report, runner, counts):
+def check_notes(report, runner, sizes, counts):
     for flag in runner.flags_read:
         counts["notes"] += 1
-        assert any(f"whether `self.{flag}` is true" in note for note in report["Notes"]), f"{flag} has no note"
+        notes = [note for note in report["Notes"] if re.search(f"whether `self.{flag}` (is true|has another item)", note)]
+        assert notes, f"{flag} has no note"
+        if any("no difference" in note for note in notes):
+            counts["idle notes"] += 1
+            check_idle(int(flag[-1]) - 1, sizes, runner.endless)
+
+
+def check_idle(flag, sizes, endless):
+    """A setting that's said to make no difference changes neither whether an input is accepted, nor how much is read."""
+    for (tokens, flags), size in sizes.items():
+        turned_on = tokens, flags[:flag] + (True,) + flags[flag + 1:]
+        if not endless & {(tokens, flags), turned_on}:
+            assert sizes[turned_on] == size, f"flag{flag + 1} makes a difference to {tokens}, with {flags}"
 
 
 def check(writer, counts):
@@ -241,15 +264,16 @@ def check(writer, counts):
     if not report:
         return
     runner, flag_count = Runner(writer), writer.flags or 0
-    settings = [flags + (False,) * (3 - flag_count) for flags in itertools.product([False, True], repeat=flag_count)]
-    check_inputs(report, runner, settings, counts)
+    settings = itertools.product([False, True], repeat=flag_count)
+    sizes = {(tokens, flags): runner.read("r0", tokens, flags) for flags in settings for tokens in writer.INPUTS}
+    check_inputs(report, sizes, counts)
     check_warnings(report, runner, counts)  # Only the runs so far began at the start.
     check_examples(report, runner, counts)
-    check_notes(report, runner, counts)
+    check_notes(report, runner, sizes, counts)
     check_order(writer, counts)
 
 
-COUNTED = ["accepted inputs", "ordered readings", "ordered choices", "examples", "unreachable arms", "lost tokens", "notes"]
+COUNTED = ["accepted inputs", "ordered readings", "ordered choices", "examples", "unreachable arms", "lost tokens", "notes", "idle notes"]
 
 if __name__ == "__main__":
     check_seeds(lambda seed, counts: check(Writer(seed), counts), COUNTED, *map(int, sys.argv[1:]))
