@@ -4,7 +4,8 @@ import ./catalog { Catalog, Helper }
 import ./conditions { Note }
 import ./examples { examples }
 import ./flow { Parser }
-import ./grammar { Grammar }
+import ./grammar { Grammar, notes_in }
+import ./influence
 import ./plan { Plan }
 import ./rules
 import ./runs { Run }
@@ -17,13 +18,17 @@ import ./tracer
 // What the user says about the parser.
 pub data Hints { helpers: List<Helper>, starts: List<Text> = [], end_names: List<Text> = ["EOF"] }
 
-// A rule has the same position in each of these but the last.
+// A rule has the same position in each of these but the last three.
 pub data Recovery {
   parser: Parser,
   grammar: Grammar,
   beginnings: List<Beginning>,
   examples: List<List<Run>>,
   shadows: List<Shadow>,
+
+  // The notes that have no mark in the grammar, by whether they may change another's answer.
+  feeding: Set<Note> = Set(),
+  idle: Set<Note> = Set(),
 }
 
 pub fn recover(source: [u8], hints: Hints) -> Recovery {
@@ -36,13 +41,25 @@ pub fn recover(source: [u8], hints: Hints) -> Recovery {
   found = shadows.find_shadows(parser, of_rules)
   shadowed = shadows.dead_ends(found)
   grammar = tidy(structure.grammar_of(parser, shadowed), of_rules)
-  Recovery {
+  var recovered = Recovery {
     parser,
     grammar,
     beginnings: of_rules,
     examples: examples(parser, grammar, shadowed),
     shadows: found,
   }
+
+  recovered.sort_unmarked_notes(catalog)
+  recovered
+}
+
+fn Recovery.sort_unmarked_notes(edit self, catalog: Catalog) {
+  marked = Set.of(@grammar.productions.flat_map(each => notes_in(each.body)))
+  notes = @notes().keys().filter(note => note.kind is not :settled)
+  deciding = notes.filter(note => marked.has(note) or note.kind is :in_helper)
+  unmarked = Set.of(notes).difference(Set.of(deciding))
+  @feeding = Set.of(influence.feeding(catalog, deciding, unmarked.keys()))
+  @idle = unmarked.difference(@feeding)
 }
 
 // Returns the notes of all the rules, in the order of their lines.

@@ -100,11 +100,16 @@ fn explanation(note: Note) -> Text {
 fn note_lines(recovery: Recovery, notes: Set<Note>) -> List<Text> {
   claim result.size == notes.size
 
-  marked = Set.of(recovery.grammar.productions.flat_map(each => grammar.notes_in(each.body)))
   List.filled_by(notes.size, at => {
     note = notes.key_at(at)
-    is_idle = not marked.has(note) and note.kind is not :settled | :in_helper
-    aside = if is_idle { " (this makes no difference to the grammar)" } else { "" }
+    aside = if recovery.idle.has(note) {
+      " (this makes no difference to the grammar)"
+    } else if recovery.feeding.has(note) {
+      " (this may change the answer to another note)"
+    } else {
+      ""
+    }
+
     "{at + 1}. line {note.line}: {explanation(note)}{aside}."
   })
 }

@@ -325,3 +325,24 @@ test "the parser's own constructor has its check noted, and its load reads nothi
 
     """
 }
+
+test "only a note that changes nothing is said to make no difference" {
+  source = """
+    class Parser:
+        def word(self):
+            found = []
+            while self.peek() == "p":
+                found.append(self.advance())
+            if self.is_loud: print(found)
+            if self.is_old: self.inventory = OLD
+            for seg in found:
+                if seg not in self.inventory: raise SyntaxError(seg)
+    """
+  text = report(recovery_with(source, "peek", "advance"))
+  expect text.lines().filter(line => line.contains(". line ")) == [
+    "  1. line 6: whether `self.is_loud` is true (this makes no difference to the grammar).",
+    "  2. line 7: whether `self.is_old` is true (this may change the answer to another note).",
+    "  3. line 8: whether `found` has another item.",
+    "  4. line 9: whether `seg in self.inventory` is true.",
+  ]
+}

@@ -1,5 +1,5 @@
 #!/usr/bin/env python3
-"""Makes the checks of random_parsers.py on parsers that ask about many settings, and often only to check something.
+"""Makes the checks of random_parsers.py on parsers that ask about many settings, often only to check or to record something.
 
 To try others: random_notes.py FIRST_SEED COUNT
 """
@@ -16,10 +16,16 @@ class NoteWriter(Writer):
     def __init__(self, seed):
         super().__init__(3 * seed)  # These are the seeds that have flags.
 
+    def helpers(self):
+        return super().helpers() + "    def remember(self, token): self.mode = token\n"
+
     def question(self):
         if self.flags < self.MOST_FLAGS and self.random.random() < 0.7:
             return self.new_flag()
-        return f"self.peek() == {self.letter()}"
+        return self.random.choice([f"self.peek() == {self.letter()}", "self.mode", "self.seen"])
+
+    def test(self):
+        return self.random.choice(["self.mode", "self.seen"]) if self.random.random() < 0.2 else super().test()
 
     def statement(self, depth, is_in_loop):
         if self.flags == self.MOST_FLAGS or self.random.random() < 0.5:
@@ -27,7 +33,10 @@ class NoteWriter(Writer):
         head = self.random.choice(["if {}:", "if not {}:", "for each in {}:", "if {} and self.peek() != 'a':"])
         self.lines.append("    " * depth + head.format(self.new_flag()))
         for _ in range(self.random.randint(1, 2)):
-            action = self.random.choice(["raise SyntaxError", "raise SyntaxError", "str(token)", "return True"])
+            action = self.random.choice([
+                "raise SyntaxError", "raise SyntaxError", "str(token)", "str(token)", "return True", "return None",
+                "self.mode = not self.mode", "self.seen.append(token)", "self.remember(token)", "token = None",
+            ])
             self.lines.append("    " * (depth + 1) + f"if {self.question()}: {action}")
 
 

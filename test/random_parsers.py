@@ -159,6 +159,7 @@ class Runner:
         """Returns how many tokens the rule reads, or None if it fails."""
         parser, self.ticks, self.flags, self.tokens = self.make(), 0, flags, tokens
         parser.tokens, parser.pos = [self.writer.token(names) for names in tokens], 0
+        parser.mode, parser.seen = False, []
         try:
             getattr(parser, rule)()
         except SyntaxError:
@@ -206,7 +207,7 @@ def check_examples(report, runner, counts):
         counts["examples"] += 1
         assert grammar.derives(rule, tokens, size), f"can't derive {line}"
         # A loop that reads nothing is taken to end, and here its condition may never change.
-        may_hang = any("no difference" in note for note in report.get("Notes", []))
+        may_hang = any("(this " in note for note in report.get("Notes", []))
         if "(see note" not in line:
             read = runner.read(rule, tokens, (False,) * runner.writer.MOST_FLAGS)
             assert read == size or may_hang and runner.ticks > MOST_TICKS, f"refused: {line}"
