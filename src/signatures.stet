@@ -1,5 +1,6 @@
 // Reads a helper's own code, to learn what its arguments and its result mean.
 import ./catalog { Catalog }
+import ./constants
 import ./syntax { Expression, Function, Statement }
 import ./values { Field }
 
@@ -115,6 +116,7 @@ fn single_tests(test: Expression) -> List<Expression> {
 }
 
 fn is_about_tokens(catalog: Catalog, helper: Int, test: Expression) -> Bool {
+  if test.form is :member(_, listed) and is_setting(catalog, helper, listed) { return false }
   var is_found = false
   syntax.walk_expression(test, part => {
     :expression(used) = part else return
@@ -127,4 +129,11 @@ fn is_about_tokens(catalog: Catalog, helper: Int, test: Expression) -> Bool {
   })
 
   is_found
+}
+
+// Whether this is a name such as `self.inventory`, whose value isn't written in the file.
+fn is_setting(catalog: Catalog, helper: Int, name: Expression) -> Bool {
+  name.form is :variable(_) | :attribute(_, _)
+    and not is_about_tokens(catalog, helper, name)
+    and constants.value_of(catalog.module, name) is :unknown
 }

@@ -45,3 +45,16 @@ test "a helper's own settings are notes, and its checks on its place aren't" {
     """)
   expect recovered.notes().map(note => "{note.kind} {note.source}") == ["in_helper self.is_lax"]
 }
+
+test "a named helper's check of a token against a setting is a note" {
+  listed = each("self.inventory", "inventory", "kinds", "VOWELS")
+  recovered = recovery_of("""
+    VOWELS = "aeiou"
+    class Parser:
+        def rule(self): self.advance("a")
+        def advance(self, *kinds):
+            if self.peek() not in {listed}: raise E
+    """)
+  expect recovered.notes().keys().map(note => "{note.kind} {note.source}")
+    == if listed.ends_with("inventory") { ["in_helper self.peek() in {listed}"] } else { [] }
+}
