@@ -61,6 +61,16 @@ test "the parts of an `or` keep their order, even if only some of them read" {
     == "rule = {guard} item | \"b\" item | \"c\"\nitem = <any>"
 }
 
+test "an error that's suppressed leads on to the next alternative" {
+  expect grammar_of("""
+    def rule():
+        with {each("suppress", "contextlib.suppress")}(SyntaxError):
+            return expect("a")
+        expect("b")
+    """)
+    == `rule = <unless 1> "a" | <note 1> "b"`
+}
+
 // Each of these puts the condition `strict` somewhere else.
 table Spot       | code: Str {
   in_if          | "if strict: advance()"

@@ -164,6 +164,10 @@ def has_call(tree):
     return any(isinstance(node, ast.Call) for node in ast.walk(tree))
 
 
+def is_suppress(node):
+    return isinstance(node, ast.Call) and spelling(node.func) in ("suppress", ".suppress")
+
+
 def is_plain_pairing(targets, values):
     return len(targets) == len(values) and not any(isinstance(each, ast.Starred) for each in targets + values)
 
@@ -263,7 +267,10 @@ class Translator:
                 handlers = [self.handler(handler) for handler in node.handlers]
                 return just(Action.attempt(self.block(node.body + node.orelse), handlers, self.block(node.finalbody)))
             case ast.With() | ast.AsyncWith():
-                return [each for item in node.items for each in self.enter(item)] + self.block(node.body)
+                body = self.block(node.body)
+                if handlers := [self.suppression(item.context_expr) for item in node.items if is_suppress(item.context_expr)]:
+                    body = just(Action.attempt(body, handlers, []))
+                return [each for item in node.items for each in self.enter(item)] + body
             case ast.Return():
                 nothing = Expression(node.lineno, "None", Form.literal(Literal.null))
                 return just(Action.give(self.expression(node.value) if node.value else nothing))
@@ -310,6 +317,9 @@ class Translator:
     def handler(self, node):
         caught = f"except {ast.unparse(node.type)}" if node.type else "except"
         return Arm(unknown(node.lineno, caught), self.block(node.body))
+
+    def suppression(self, call):
+        return Arm(unknown(call.lineno, ast.unparse(call)), [])
 
     def for_loop(self, node, body, otherwise):
         line, name = node.target.lineno, f"({ast.unparse(node.target)})"

@@ -27,6 +27,7 @@ STYLES = [
 ]
 
 HELPERS = '''
+from contextlib import suppress
 {style.definitions}
 class Parser:
     def peek(self, n=0):
@@ -126,9 +127,12 @@ class StyledWriter(Writer):
         place = f"place{len(self.lines)}"
         save, restore = self.random.choice([(f"{place} = self.pos", f"self.pos = {place}")] * 3 + [(f"{place} = self.mark()", f"self.reset({place})")])
         self.add(depth, save)
-        if self.random.random() < 0.2:
-            self.add(depth, f"if {self.condition()} and {self.condition()}: return True", restore)
-            return
+        roll = self.random.random()
+        if roll < 0.2:
+            return self.add(depth, f"if {self.condition()} and {self.condition()}: return True", restore)
+        if roll < 0.3:
+            self.add(depth, "with suppress(SyntaxError):", "    " + ARM)
+            return self.block(depth + 1, is_in_loop)
         self.add(depth, "try:", "    " + ARM)
         self.block(depth + 1, is_in_loop)
         self.add(depth, "except SyntaxError:", "    " + (restore if self.random.random() < 0.9 else "pass"), "    " + ARM)
