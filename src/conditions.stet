@@ -1,5 +1,5 @@
 // What a parser asks before it goes one way or another.
-import ./tokens { TokenSet }
+import ./tokens { Token, TokenSet }
 
 // Something in the parser that a grammar can't say.
 pub data Note { line: Int, source: Text, kind: NoteKind }
@@ -20,7 +20,32 @@ pub type Condition =
   | all_of(List<Condition>)
   | any_of(List<Condition>)
 
+// All that a condition can depend on. A token that isn't in `around` is the end.
+pub spec data Situation { around: Map<Int, Token>, true_notes: Set<Note> }
+
+pub spec fn Situation.token_at(self, distance: Int) -> Token { @around.get(distance) else :end }
+
+pub spec fn Condition.holds(self, now: Situation) -> Bool {
+  match self {
+    :ahead(distance, allowed) => allowed.has(now.token_at(distance))
+    :note(note, answer) => now.true_notes.has(note) == answer
+    :all_of(parts) => every part in parts { part.holds(now) }
+    :any_of(parts) => any part in parts { part.holds(now) }
+  }
+}
+
+pub spec fn Condition.asks(self, note: Note) -> Bool {
+  match self {
+    :ahead(_, _) => false
+    :note(own, _) => own == note
+    :all_of(parts) | :any_of(parts) => any part in parts { part.asks(note) }
+  }
+}
+
 pub fn Condition.opposite(self) -> Condition {
+  claim every now: Situation { result.holds(now) == not @holds(now) }
+  claim every note: Note { result.asks(note) == @asks(note) }
+
   match self {
     :ahead(distance, allowed) => :ahead(distance, allowed.complement())
     :note(note, holds) => :note(note, not holds)
@@ -31,6 +56,8 @@ pub fn Condition.opposite(self) -> Condition {
 
 // Returns the condition as it's asked one token earlier.
 pub fn Condition.one_earlier(self) -> Condition {
+  claim every note: Note { result.asks(note) == @asks(note) }
+
   match self {
     :ahead(distance, allowed) => :ahead(distance + 1, allowed)
     :note(_, _) => self
@@ -46,8 +73,25 @@ pub fn Condition.parts(self) -> List<Condition> {
 
 // Tests of the same token become one.
 pub fn both(first: Condition, second: Condition) -> Condition {
+  claim every now: Situation {
+    result.holds(now) == (first.holds(now) and second.holds(now))
+  }
+
+  claim every note: Note { result.asks(note) == (first.asks(note) or second.asks(note)) }
+
   var parts = first.parts()
-  for part in second.parts() {
+  added = second.parts()
+  for done, part in added {
+    invariant every now: Situation {
+      (every each in parts { each.holds(now) })
+        == (first.holds(now) and every each in added[..done] { each.holds(now) })
+    }
+
+    invariant every note: Note {
+      (any each in parts { each.asks(note) })
+        == (first.asks(note) or any each in added[..done] { each.asks(note) })
+    }
+
     if part is :ahead(distance, allowed)
         and parts.find_where(each => each is :ahead(other, _) and other == distance) is some(at)
         and parts[at] is :ahead(_, earlier) {
@@ -61,11 +105,18 @@ pub fn both(first: Condition, second: Condition) -> Condition {
 }
 
 pub fn either(first: Condition, second: Condition) -> Condition {
+  claim every now: Situation { result.holds(now) == (first.holds(now) or second.holds(now)) }
+  claim every note: Note { result.asks(note) == (first.asks(note) or second.asks(note)) }
+
   both(first.opposite(), second.opposite()).opposite()
 }
 
 // Returns the next tokens with which the condition may hold.
 pub fn Condition.next_tokens(self) -> TokenSet {
+  claim every now: Situation {
+    if @holds(now) { result.has(now.token_at(0)) }
+  }
+
   match self {
     :ahead(0, allowed) => allowed
     :ahead(_, _) | :note(_, _) => tokens.everything()
@@ -91,5 +142,11 @@ pub fn Condition.tests(self) -> List<Condition> {
 }
 
 pub fn Condition.notes(self) -> List<Note> {
-  @tests().filter_map(test => if test is :note(note, _) { note } else { none })
+  claim every note: Note { result.has(note) == @asks(note) }
+
+  match self {
+    :ahead(_, _) => []
+    :note(note, _) => [note]
+    :all_of(parts) | :any_of(parts) => parts.flat_map(part => part.notes())
+  }
 }
