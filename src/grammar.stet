@@ -26,12 +26,30 @@ pub fn Item.sequences(self) -> List<List<Item>> {
   }
 }
 
+pub spec fn marks(items: [Item], note: Note) -> Bool {
+  any item in items { item.marks(note) }
+}
+
+pub spec fn Item.marks(self, note: Note) -> Bool {
+  match self {
+    :guard(condition) => condition.asks(note)
+    :unfollowed(own) => own == note
+    :choice(alternatives) => any each in alternatives { marks(each, note) }
+    :repeat(body) => marks(body, note)
+    :token(_) | :rule(_) | :shadowed => false
+  }
+}
+
 // Returns the notes that are marked in these items.
 pub fn notes_in(items: [Item]) -> List<Note> {
+  claim every note: Note { result.has(note) == marks(items, note) }
+
   items.flat_map(item => match item {
     :guard(condition) => condition.notes()
     :unfollowed(note) => [note]
-    else => item.sequences().flat_map(inner => notes_in(inner))
+    :choice(alternatives) => alternatives.flat_map(each => notes_in(each))
+    :repeat(body) => notes_in(body)
+    :token(_) | :rule(_) | :shadowed => []
   })
 }
 

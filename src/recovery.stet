@@ -4,7 +4,7 @@ import ./catalog { Catalog, Helper }
 import ./conditions { Note }
 import ./examples { examples }
 import ./flow { Parser }
-import ./grammar { Grammar, notes_in }
+import ./grammar { Grammar, marks, notes_in }
 import ./influence
 import ./plan { Plan }
 import ./rules
@@ -54,6 +54,11 @@ pub fn recover(source: [u8], hints: Hints) -> Recovery {
 }
 
 fn Recovery.sort_unmarked_notes(edit self, catalog: Catalog) {
+  claim every note in @idle {
+    note.kind is not :settled | :in_helper
+      and every production in @grammar.productions { not marks(production.body, note) }
+  }
+
   marked = Set.of(@grammar.productions.flat_map(each => notes_in(each.body)))
   notes = @notes().keys().filter(note => note.kind is not :settled)
   deciding = notes.filter(note => marked.has(note) or note.kind is :in_helper)

@@ -4,11 +4,16 @@
 // dropped if that, or what comes after it, already says as much. No rewrite loses an input that
 // the grammar had, or the last mark of a note.
 import ./beginnings { Beginning }
-import ./conditions { Condition }
-import ./grammar { Grammar, Item, notes_in }
+import ./conditions { Condition, Note }
+import ./grammar { Grammar, Item, marks, notes_in }
 import ./tokens { TokenSet }
 
 pub fn tidy(take grammar: Grammar, of_rules: [Beginning]) -> Grammar {
+  claim result.productions.size == (old grammar).productions.size
+  claim every rule, before in (old grammar).productions {
+    keeps_marks(result.productions[rule].body, before.body)
+  }
+
   var tidier = Tidier { beginnings: of_rules }
   for piece in grammar.productions[of_rules.size..] {
     tidier.beginnings.push(tidier.beginning(piece.body))
@@ -16,14 +21,16 @@ pub fn tidy(take grammar: Grammar, of_rules: [Beginning]) -> Grammar {
 
   anywhere = Setting { follow: tokens.everything(), taken: tokens.nothing() }
   for edit production in grammar.productions {
-    loop {
-      body = tidier.sequence(production.body, anywhere)
-      if body == production.body { break }
-      production.body = body
-    }
+    production.body = tidier.settled(production.body, anywhere)
   }
 
   grammar
+}
+
+pub spec fn keeps_marks(after: [Item], before: [Item]) -> Bool {
+  every note: Note {
+    if marks(before, note) { marks(after, note) }
+  }
 }
 
 type Tidier { beginnings: List<Beginning> }
@@ -68,8 +75,24 @@ fn Tidier.admitted(self, items: [Item], follow: TokenSet) -> TokenSet {
 
 fn is_guard(item: Item) -> Bool { item is :guard(_) }
 
+// One rewrite may make way for another.
+fn Tidier.settled(self, original: [Item], setting: Setting) -> List<Item> {
+  claim keeps_marks(result, original)
+
+  var items = copy original
+  loop {
+    invariant keeps_marks(items, original)
+
+    tidied = @sequence(items, setting)
+    if tidied == items { return items }
+    items = tidied
+  }
+}
+
 // Works from the end, since a guard is judged by what follows it.
 fn Tidier.sequence(self, original: [Item], setting: Setting) -> List<Item> {
+  claim keeps_marks(result, original)
+
   turned = with_loops_turned(original)
 
   // The tokens that choose an alternative stay apart from those that it then insists on.
@@ -78,6 +101,8 @@ fn Tidier.sequence(self, original: [Item], setting: Setting) -> List<Item> {
   items = turned[..apart] + with_guards_joined(turned[apart..])
   var done = List<Item>()
   for at, item in reverse items {
+    invariant keeps_marks(items[..at] + done, items)
+
     if item is not :choice(_) | :repeat(_) | :guard(_) {
       done.insert(0, item)
       continue
@@ -107,23 +132,31 @@ fn Tidier.sequence(self, original: [Item], setting: Setting) -> List<Item> {
 
 // `{ a b } a` becomes `a { b a }`, which is how a list with separators is written.
 fn with_loops_turned(original: [Item]) -> List<Item> {
+  claim keeps_marks(result, original)
+
   var items = copy original
   for at in 0..items.size {
+    invariant keeps_marks(items, original)
+
     :repeat(body) = items[at] else continue
     var common = 0
     while common < body.size and items.get(at + 1 + common) == body[common] { common += 1 }
     if common == body.size or body[..common].all(is_guard) { continue }
-    turned: Item = :repeat(body[common..] + body[..common])
-    items.insert(at + 1 + common, turned)
-    _ = items.remove(at)
+    end = at + 1 + common
+    turned: Item = :repeat(body[common..] + items[at + 1..end])
+    items = items[..at] + body[..common] + [turned] + items[end..]
   }
 
   items
 }
 
 fn with_guards_joined(items: [Item]) -> List<Item> {
+  claim keeps_marks(result, items)
+
   var joined = List<Item>()
-  for item in items {
+  for at, item in items {
+    invariant keeps_marks(joined, items[..at])
+
     if item is :guard(condition) and joined.last() is some(:guard(earlier)) {
       joined[joined.size - 1] = :guard(conditions.both(earlier, condition))
     } else {
@@ -142,17 +175,36 @@ fn Tidier.guard(
   setting: Setting,
   edit rest: List<Item>,
 ) -> List<Item> {
+  claim keeps_marks(rest, old rest)
+  claim every note: Note {
+    if condition.asks(note) { marks(result, note) or marks(looped, note) }
+  }
+
   ends_loop = entry_guards(looped)
     .filter(entry => entry is not :ahead(0, _))
     .flat_map(entry => entry.opposite().parts())
   var kept = List<Item>()
-  for part in condition.parts() {
-    is_needless = ends_loop.has(part)
+  parts = condition.parts()
+  for at, part in parts {
+    invariant keeps_marks(rest, old rest)
+    invariant every done in parts[..at] {
+      every note: Note {
+        if done.asks(note) { marks(kept, note) or marks(looped, note) }
+      }
+    }
+
+    is_needless = ends_loop.has(part) and are_marked(part.notes(), looped)
       or part is :ahead(distance, allowed) and @absorb(distance, allowed, setting, edit rest)
     if not is_needless { kept.push(:guard(part)) }
   }
 
   with_guards_joined(kept)
+}
+
+fn are_marked(notes: [Note], items: [Item]) -> Bool {
+  claim result == every note in notes { marks(items, note) }
+
+  notes.all(note => notes_in(items).has(note))
 }
 
 fn entry_guards(items: [Item]) -> List<Condition> {
@@ -172,6 +224,8 @@ fn Tidier.absorb(
   setting: Setting,
   edit rest: List<Item>,
 ) -> Bool {
+  claim keeps_marks(rest, old rest)
+
   if distance == 0 {
     admitted = if setting.is_deciding { @beginning(rest).admitted() } else { setting.follow }
 
@@ -202,6 +256,10 @@ fn covers(outer: TokenSet, inner: TokenSet) -> Bool {
 }
 
 fn Tidier.repeat(self, body: [Item], follow: TokenSet, rest: [Item]) -> List<Item> {
+  claim every note: Note {
+    if marks(body, note) { marks(result, note) or marks(rest, note) }
+  }
+
   after_turn = @admitted(body, follow).union(follow)
   tidied = @sequence(body, Setting {
     follow: after_turn,
@@ -211,7 +269,7 @@ fn Tidier.repeat(self, body: [Item], follow: TokenSet, rest: [Item]) -> List<Ite
   })
 
   // A loop that reads nothing may still refuse the input, and then only its notes say so.
-  if tidied.all(is_guard) and notes_in(tidied).all(note => notes_in(rest).has(note)) { return [] }
+  if tidied.all(is_guard) and are_marked(notes_in(tidied), rest) { return [] }
   if tidied is [:choice(alternatives)] and alternatives.last() is some([]) {
     return [:repeat(choice_of(alternatives[..alternatives.size - 1]))]
   }
@@ -224,6 +282,8 @@ fn choice_of(alternatives: [List<Item>]) -> List<Item> {
 }
 
 fn Tidier.choice(self, original: [List<Item>], setting: Setting) -> List<Item> {
+  claim every each in original { keeps_marks(result, each) }
+
   var rivals = List.filled(original.size, setting.rivals)
   for at in reverse 1..original.size {
     rivals[at - 1] = rivals[at].union(@admitted(original[at], setting.follow))
@@ -231,6 +291,12 @@ fn Tidier.choice(self, original: [List<Item>], setting: Setting) -> List<Item> {
 
   var alternatives = List<List<Item>>(), taken = copy setting.taken
   for at, each in original {
+    invariant every note: Note {
+      if any done in original[..at] { marks(done, note) } {
+        any done in alternatives { marks(done, note) }
+      }
+    }
+
     is_last = at == original.size - 1
     tidied = @sequence(each, Setting {
       follow: copy setting.follow,
@@ -261,13 +327,21 @@ fn Tidier.choice(self, original: [List<Item>], setting: Setting) -> List<Item> {
 }
 
 fn as_guard(alternatives: [List<Item>]) -> List<Item> {
-  var any: Condition? = none
-  for each in alternatives {
+  claim every each in alternatives { keeps_marks(result, each) }
+
+  var so_far: Condition? = none
+  for at, each in alternatives {
+    invariant every done in alternatives[..at] {
+      every note: Note {
+        if marks(done, note) { so_far is some(joined) and joined.asks(note) }
+      }
+    }
+
     [:guard(condition)] = with_guards_joined(each) else panic("it has guards, and nothing else")
-    any = if any is some(earlier) { conditions.either(earlier, condition) } else { condition }
+    so_far = if so_far is some(earlier) { conditions.either(earlier, condition) } else { condition }
   }
 
-  if any is some(condition) { [:guard(condition)] } else { [:choice([])] }
+  if so_far is some(condition) { [:guard(condition)] } else { [:choice([])] }
 }
 
 // Finds an alternative that reads nothing, and is taken just when no other can be. The choice is
