@@ -1,7 +1,7 @@
 // A grammar, and how it's written.
 import unicode
 import ./conditions { Condition, Note }
-import ./tokens { TokenSet }
+import ./tokens { Token, TokenSet }
 
 // The parser's rules keep their positions. Productions for pieces that they share come after.
 pub data Grammar { productions: List<Production> }
@@ -51,6 +51,22 @@ pub fn notes_in(items: [Item]) -> List<Note> {
     :repeat(body) => notes_in(body)
     :token(_) | :rule(_) | :shadowed => []
   })
+}
+
+// The items that may read something, in the order in which they're printed.
+pub spec fn readers(items: [Item]) -> [Item] { items.flat_map(item => item.readers()) }
+
+pub spec fn Item.readers(self) -> [Item] {
+  match self {
+    :token(_) | :rule(_) | :unfollowed(_) => [self]
+    :choice(alternatives) => readers_of_each(alternatives)
+    :repeat(body) => readers(body)
+    :guard(_) | :shadowed => []
+  }
+}
+
+pub spec fn readers_of_each(alternatives: [List<Item>]) -> [Item] {
+  alternatives.flat_map(each => readers(each))
 }
 
 const line_width = 80

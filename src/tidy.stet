@@ -5,13 +5,14 @@
 // the grammar had, or the last mark of a note.
 import ./beginnings { Beginning }
 import ./conditions { Condition, Note }
-import ./grammar { Grammar, Item, marks, notes_in }
-import ./tokens { TokenSet }
+import ./grammar { Grammar, Item, marks, notes_in, readers, readers_of_each }
+import ./tokens { Token, TokenSet }
 
 pub fn tidy(take grammar: Grammar, of_rules: [Beginning]) -> Grammar {
   claim result.productions.size == (old grammar).productions.size
   claim every rule, before in (old grammar).productions {
     keeps_marks(result.productions[rule].body, before.body)
+      and lines_up(readers(result.productions[rule].body), readers(before.body))
   }
 
   var tidier = Tidier { beginnings: of_rules }
@@ -31,6 +32,31 @@ pub spec fn keeps_marks(after: [Item], before: [Item]) -> Bool {
   every note: Note {
     if marks(before, note) { marks(after, note) }
   }
+}
+
+// Nothing is added, dropped or moved, though a guard may have narrowed the token that it's about.
+pub spec fn lines_up(after: [Item], before: [Item]) -> Bool {
+  after.size == before.size and every at in 0..after.size { is_within(after[at], before[at]) }
+}
+
+pub spec fn is_within(after: Item, before: Item) -> Bool {
+  if after is :token(narrow) and before is :token(wide) {
+    every token: Token {
+      if narrow.has(token) { wide.has(token) }
+    }
+  } else {
+    identical(after, before)
+  }
+}
+
+proof fn lines_up_joined(left: [Item], old_left: [Item], right: [Item], old_right: [Item]) {
+  require lines_up(left, old_left), lines_up(right, old_right)
+  claim lines_up(left + right, old_left + old_right)
+}
+
+proof fn lines_up_twice(last: [Item], middle: [Item], first: [Item]) {
+  require lines_up(last, middle), lines_up(middle, first)
+  claim lines_up(last, first)
 }
 
 type Tidier { beginnings: List<Beginning> }
@@ -78,12 +104,15 @@ fn is_guard(item: Item) -> Bool { item is :guard(_) }
 // One rewrite may make way for another.
 fn Tidier.settled(self, original: [Item], setting: Setting) -> List<Item> {
   claim keeps_marks(result, original)
+  claim lines_up(readers(result), readers(original))
 
   var items = copy original
   loop {
     invariant keeps_marks(items, original)
+    invariant lines_up(readers(items), readers(original))
 
     tidied = @sequence(items, setting)
+    proof lines_up_twice(readers(tidied), readers(items), readers(original))
     if tidied == items { return items }
     items = tidied
   }
@@ -92,6 +121,7 @@ fn Tidier.settled(self, original: [Item], setting: Setting) -> List<Item> {
 // Works from the end, since a guard is judged by what follows it.
 fn Tidier.sequence(self, original: [Item], setting: Setting) -> List<Item> {
   claim keeps_marks(result, original)
+  claim lines_up(readers(result), readers(original))
 
   turned = with_loops_turned(original)
 
@@ -99,14 +129,20 @@ fn Tidier.sequence(self, original: [Item], setting: Setting) -> List<Item> {
   apart =
     Int(setting.is_deciding and turned is [:guard(first), ..] and first.next_tokens().is_named())
   items = turned[..apart] + with_guards_joined(turned[apart..])
+  prove identical(readers(items), readers(original))
   var done = List<Item>()
   for at, item in reverse items {
     invariant keeps_marks(items[..at] + done, items)
+    invariant lines_up(readers(done), readers(items[at..]))
 
+    prove identical(readers(items[at..]), item.readers() + readers(items[at + 1..]))
     if item is not :choice(_) | :repeat(_) | :guard(_) {
+      proof lines_up_joined(item.readers(), item.readers(), readers(done), readers(items[at + 1..]))
       done.insert(0, item)
       continue
     }
+
+    spec earlier = done
 
     is_leading = items[..at].all(each => each is :guard(_) | :shadowed)
     looped = if items.get(at - 1) is some(:repeat(body)) { body[..] } else { [] }
@@ -124,6 +160,8 @@ fn Tidier.sequence(self, original: [Item], setting: Setting) -> List<Item> {
       else => panic("other items were passed over")
     }
 
+    proof lines_up_twice(readers(done), readers(earlier), readers(items[at + 1..]))
+    proof lines_up_joined(readers(tidied), item.readers(), readers(done), readers(items[at + 1..]))
     done = tidied + done
   }
 
@@ -133,29 +171,58 @@ fn Tidier.sequence(self, original: [Item], setting: Setting) -> List<Item> {
 // `{ a b } a` becomes `a { b a }`, which is how a list with separators is written.
 fn with_loops_turned(original: [Item]) -> List<Item> {
   claim keeps_marks(result, original)
+  claim identical(readers(result), readers(original))
 
   var items = copy original
   for at in 0..items.size {
     invariant keeps_marks(items, original)
+    invariant identical(readers(items), readers(original))
 
     :repeat(body) = items[at] else continue
     var common = 0
     while common < body.size and items.get(at + 1 + common) == body[common] { common += 1 }
     if common == body.size or body[..common].all(is_guard) { continue }
     end = at + 1 + common
-    turned: Item = :repeat(body[common..] + items[at + 1..end])
-    items = items[..at] + body[..common] + [turned] + items[end..]
+    turned = loop_turned(body, items[at + 1..end])
+    prove identical(items[at..end], [items[at]] + items[at + 1..end])
+    prove identical(readers(items[at..end]), readers(turned))
+    prove keeps_marks(turned, items[at..end])
+    items = spliced(items, at, end, turned)
   }
 
   items
 }
 
+// `repeated` comes after the loop, and is the same as the start of its body.
+fn loop_turned(body: [Item], repeated: [Item]) -> List<Item> {
+  require repeated.size <= body.size
+  claim keeps_marks(result, body) and keeps_marks(result, repeated)
+  claim identical(readers(result), readers(body) + readers(repeated))
+
+  turned: Item = :repeat(body[repeated.size..] + repeated)
+  prove identical(body[..repeated.size] + body[repeated.size..], body)
+  body[..repeated.size] + [turned]
+}
+
+fn spliced(items: [Item], from: Size, to: Size, middle: [Item]) -> List<Item> {
+  require from <= to <= items.size
+  claim if keeps_marks(middle, items[from..to]) { keeps_marks(result, items) }
+  claim if identical(readers(middle), readers(items[from..to])) {
+    identical(readers(result), readers(items))
+  }
+
+  prove identical(items[..from] + items[from..to] + items[to..], items)
+  items[..from] + middle + items[to..]
+}
+
 fn with_guards_joined(items: [Item]) -> List<Item> {
   claim keeps_marks(result, items)
+  claim identical(readers(result), readers(items))
 
   var joined = List<Item>()
   for at, item in items {
     invariant keeps_marks(joined, items[..at])
+    invariant identical(readers(joined), readers(items[..at]))
 
     if item is :guard(condition) and joined.last() is some(:guard(earlier)) {
       joined[joined.size - 1] = :guard(conditions.both(earlier, condition))
@@ -175,6 +242,7 @@ fn Tidier.guard(
   setting: Setting,
   edit rest: List<Item>,
 ) -> List<Item> {
+  claim readers(result).size == 0 and lines_up(readers(rest), readers(old rest))
   claim keeps_marks(rest, old rest)
   claim every note: Note {
     if condition.asks(note) { marks(result, note) or marks(looped, note) }
@@ -186,6 +254,7 @@ fn Tidier.guard(
   var kept = List<Item>()
   parts = condition.parts()
   for at, part in parts {
+    invariant readers(kept).size == 0 and lines_up(readers(rest), readers(old rest))
     invariant keeps_marks(rest, old rest)
     invariant every done in parts[..at] {
       every note: Note {
@@ -225,6 +294,7 @@ fn Tidier.absorb(
   edit rest: List<Item>,
 ) -> Bool {
   claim keeps_marks(rest, old rest)
+  claim lines_up(readers(rest), readers(old rest))
 
   if distance == 0 {
     admitted = if setting.is_deciding { @beginning(rest).admitted() } else { setting.follow }
@@ -256,6 +326,7 @@ fn covers(outer: TokenSet, inner: TokenSet) -> Bool {
 }
 
 fn Tidier.repeat(self, body: [Item], follow: TokenSet, rest: [Item]) -> List<Item> {
+  claim lines_up(readers(result), readers(body))
   claim every note: Note {
     if marks(body, note) { marks(result, note) or marks(rest, note) }
   }
@@ -278,11 +349,14 @@ fn Tidier.repeat(self, body: [Item], follow: TokenSet, rest: [Item]) -> List<Ite
 }
 
 fn choice_of(alternatives: [List<Item>]) -> List<Item> {
+  claim identical(readers(result), readers_of_each(alternatives))
+
   if alternatives is [only] { only } else { [:choice(alternatives)] }
 }
 
 fn Tidier.choice(self, original: [List<Item>], setting: Setting) -> List<Item> {
   claim every each in original { keeps_marks(result, each) }
+  claim lines_up(readers(result), readers_of_each(original))
 
   var rivals = List.filled(original.size, setting.rivals)
   for at in reverse 1..original.size {
@@ -291,6 +365,7 @@ fn Tidier.choice(self, original: [List<Item>], setting: Setting) -> List<Item> {
 
   var alternatives = List<List<Item>>(), taken = copy setting.taken
   for at, each in original {
+    invariant lines_up(readers_of_each(alternatives), readers_of_each(original[..at]))
     invariant every note: Note {
       if any done in original[..at] { marks(done, note) } {
         any done in alternatives { marks(done, note) }
@@ -305,6 +380,12 @@ fn Tidier.choice(self, original: [List<Item>], setting: Setting) -> List<Item> {
       rivals: copy rivals[at],
     })
 
+    proof lines_up_joined(
+      readers_of_each(alternatives),
+      readers_of_each(original[..at]),
+      readers(tidied),
+      readers(each),
+    )
     taken = taken.union(@beginning(tidied).first)
     if tidied is [:choice(inner)] and (is_last or inner.last() is some([_, ..])) {
       alternatives += inner
@@ -313,21 +394,28 @@ fn Tidier.choice(self, original: [List<Item>], setting: Setting) -> List<Item> {
     }
   }
 
+  @shortest_form(alternatives, setting.follow)
+}
+
+fn Tidier.shortest_form(self, alternatives: [List<Item>], follow: TokenSet) -> List<Item> {
+  claim every each in alternatives { keeps_marks(result, each) }
+  claim identical(readers(result), readers_of_each(alternatives))
+
   if alternatives.all(each => each.all(is_guard)) {
-    if not alternatives.has([]) { return as_guard(alternatives) }
+    prove every each in alternatives { readers(each).size == 0 }
+    if not alternatives.any(each => each.is_empty()) { return as_guard(alternatives) }
     if alternatives.all(each => notes_in(each).is_empty()) { return [] }
   }
 
-  if @find_way_out(alternatives, setting.follow) is some(at) {
-    _ = alternatives.remove(at)
-    alternatives.push([])
-  }
-
-  choice_of(alternatives)
+  at = @find_way_out(alternatives, follow) else return choice_of(alternatives)
+  prove identical(alternatives[..at] + [alternatives[at]] + alternatives[at + 1..], alternatives)
+  prove readers(alternatives[at]).size == 0
+  choice_of(alternatives[..at] + alternatives[at + 1..] + [List<Item>()])
 }
 
 fn as_guard(alternatives: [List<Item>]) -> List<Item> {
   claim every each in alternatives { keeps_marks(result, each) }
+  claim readers(result).size == 0
 
   var so_far: Condition? = none
   for at, each in alternatives {
@@ -347,6 +435,10 @@ fn as_guard(alternatives: [List<Item>]) -> List<Item> {
 // Finds an alternative that reads nothing, and is taken just when no other can be. The choice is
 // then an option, as in `( &"]" | items ) "]"`.
 fn Tidier.find_way_out(self, alternatives: [List<Item>], follow: TokenSet) -> Int? {
+  claim if result is some(at) {
+    0 <= at < alternatives.size and alternatives[at] is [:guard(:ahead(0, _))]
+  }
+
   at = try alternatives.find_where(each => each is [:guard(:ahead(0, _))])
   [:guard(:ahead(_, allowed))] = alternatives[at] else return none
   later = @beginning_of_any(alternatives[at + 1..])
