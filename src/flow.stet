@@ -1,5 +1,5 @@
 // A parser as flowcharts, one for each rule, with only the steps that matter to its input.
-import ./conditions { Condition, Note }
+import ./conditions { Condition, Note, Situation }
 import ./tokens { TokenSet }
 
 // The rules that the parser starts from come first.
@@ -42,6 +42,17 @@ pub fn Node.successors(self) -> List<Int> {
 pub fn Node.condition(self, way: Int) -> Condition? {
   :branch(condition) = @step else return none
   if way == 0 { condition } else { condition.opposite() }
+}
+
+// Whether this is a branch that goes to `target`.
+pub spec fn Node.sends_to(self, target: Int, now: Situation) -> Bool {
+  @step is :branch(condition)
+    and @next is [yes, no]
+    and target == if condition.holds(now) { yes } else { no }
+}
+
+pub spec fn Node.asks(self, note: Note) -> Bool {
+  @step is :branch(condition) and condition.asks(note)
 }
 
 // Returns the next tokens with which the node may be left by `successors()[way]`.

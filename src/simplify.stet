@@ -1,18 +1,14 @@
 // Turns a flowchart as it was traced into one that's fit to be read as a grammar.
-import ./conditions
+import ./conditions { Note, Situation }
 import ./flow { Node }
 import ./tokens { TokenSet }
 
 pub fn simplify(traced: [Node]) -> List<Node> {
   var nodes = without_jumps(traced)
   join_branches(edit nodes, joined_on_one_line)
-
-  // Nodes are traced in the order in which the code is written.
-  swap_ways(edit nodes, (_, branch) => branch.next[0] > branch.next[1])
+  put_in_written_order(edit nodes)
   nodes = without_jumps(with_tests_before_reads(compacted(bypassed(nodes, way_round_idle))))
-
-  // An error is no alternative, so it goes last wherever it's written.
-  swap_ways(edit nodes, (all, branch) => all[branch.next[0]].step is :reject)
+  put_errors_last(edit nodes)
   join_branches(edit nodes, joined_with_nested)
   nodes = compacted(nodes)
   skip_ruled_out_tests(edit nodes)
@@ -104,6 +100,8 @@ fn joined_on_one_line(nodes: [Node], outer: Node, way: Int) -> Node? {
 // An `if` that holds only another `if` is the same as `and`. If both test tokens they're left
 // apart, so that a warning can give the line of the one at fault.
 fn joined_with_nested(nodes: [Node], outer: Node, way: Int) -> Node? {
+  claim if result is some(both) { both.next == [nodes[outer.next[0]].next[0], outer.next[1]] }
+
   inner = nodes[outer.next[way]]
   if way != 0 or not (asks_only_notes(outer) or asks_only_notes(inner)) { return none }
   both = try joined(nodes, outer, 0, 0)
@@ -113,6 +111,24 @@ fn joined_with_nested(nodes: [Node], outer: Node, way: Int) -> Node? {
 // Returns one branch for going `way` and then `inner_way`, if both the other ways lead to one
 // place.
 fn joined(nodes: [Node], outer: Node, way: Int, inner_way: Int) -> Node? {
+  spec second = nodes[outer.next[way]]
+  claim if result is some(both) {
+    every note: Note { both.asks(note) == (outer.asks(note) or second.asks(note)) }
+  }
+
+  claim if result is some(both) and outer.step is :branch(asked) and second.step is :branch(then) {
+    every now: Situation {
+      both.sends_to(
+        if asked.holds(now) == (way == 0) and then.holds(now) == (inner_way == 0) {
+          second.next[inner_way]
+        } else {
+          outer.next[1 - way]
+        },
+        now,
+      )
+    }
+  }
+
   inner = nodes[outer.next[way]]
   shared = outer.next[1 - way]
   if inner.step is not :branch(_) or not does_the_same(nodes, inner.next[1 - inner_way], shared) {
@@ -150,13 +166,48 @@ fn is_ruled_out(node: Node, known: TokenSet) -> Bool {
   known.is_named() and not known.is_empty() and wanted.is_named() and not wanted.overlaps(known)
 }
 
-fn swap_ways(edit nodes: List<Node>, is_backward: fn([Node], Node) -> Bool) {
-  for at in 0..nodes.size {
-    if nodes[at].step is :branch(condition) and is_backward(nodes, nodes[at]) {
-      nodes[at].step = :branch(condition.opposite())
-      nodes[at].next.reverse()
-    }
+// Nodes are traced in the order in which the code is written.
+fn put_in_written_order(edit nodes: List<Node>) {
+  claim nodes.size == (old nodes).size
+  claim every at, node in nodes {
+    decides_alike(node, (old nodes)[at])
+      and if node.step is :branch(_) and node.next is [first, second] { first <= second }
   }
+
+  for edit node in nodes {
+    if node.next is [first, second] and first > second { node = with_ways_swapped(node) }
+  }
+}
+
+// An error is no alternative, so it goes last wherever it's written.
+fn put_errors_last(edit nodes: List<Node>) {
+  claim nodes.size == (old nodes).size
+  claim every at, before in old nodes {
+    decides_alike(nodes[at], before)
+      and (identical(nodes[at], before)
+        or before.next is [first, _] and (old nodes).get(first) is some(Node { step: :reject, .. }))
+  }
+
+  is_error = nodes.map(node => node.step is :reject)
+  for edit node in nodes {
+    if node.next is [first, _] and is_error[first] { node = with_ways_swapped(node) }
+  }
+}
+
+spec fn decides_alike(after: Node, before: Node) -> Bool {
+  (every note: Note { after.asks(note) == before.asks(note) })
+    and every target: Int, now: Situation {
+      after.sends_to(target, now) == before.sends_to(target, now)
+    }
+}
+
+fn with_ways_swapped(node: Node) -> Node {
+  require node.next.size == 2
+  claim decides_alike(result, node)
+  claim if node.step is :branch(_) { result.next == [node.next[1], node.next[0]] }
+
+  :branch(condition) = node.step else panic("only a branch has two ways")
+  Node { ..node, step: :branch(condition.opposite()), next: [node.next[1], node.next[0]] }
 }
 
 // Returns where a node leads, if it makes no difference to the input. A test of a token is kept

@@ -5,7 +5,7 @@
 // weren't taken.
 import ./conditions { Condition }
 import ./flow { Node, Parser, Place, Rule, Step }
-import ./grammar { Grammar, Item, Production }
+import ./grammar { Grammar, Item, Production, readers }
 import ./tokens { TokenSet }
 
 // Where two paths can't be nested, what they share is written twice. Beyond this many items it
@@ -158,24 +158,40 @@ fn Builder.items_at(edit self, paths: Paths, at: Int) -> List<Item> {
     :branch(condition) => {
       meeting = paths.meeting[at]
       first = @first_way(at, condition) + @sequence(paths, node.next[0], meeting)
-      rest = @mark(at, 1) + @sequence(paths, node.next[1], meeting)
-      choice: Item = :choice([first] + if rest is [:choice(later)] { later } else { [rest] })
-
-      // Tidying keeps every note's mark, so one that decides nothing is left out here.
-      if not condition.notes().is_empty() and does_nothing(choice) { [] } else { [choice] }
+      choice_between(condition, first, @mark(at, 1) + @sequence(paths, node.next[1], meeting))
     }
     :loop_again(_) | :finish | :reject | :jump | :arm => []
   }
 }
 
+fn choice_between(condition: Condition, first: [Item], rest: [Item]) -> List<Item> {
+  claim identical(readers(result), readers(first) + readers(rest))
+
+  choice: Item = :choice([copy first] + if rest is [:choice(later)] { later } else { [copy rest] })
+
+  // Tidying keeps every note's mark, so one that decides nothing is left out here.
+  if not condition.notes().is_empty() and does_nothing(choice) { [] } else { [choice] }
+}
+
 // Whether this is a choice that neither reads nor refuses anything, whichever way it goes. Each
 // alternative but the last begins with the guard that chooses it.
 fn does_nothing(item: Item) -> Bool {
+  claim if result { item.readers().size == 0 }
+
   :choice(alternatives) = item else return false
-  otherwise = alternatives.last() else return false
-  otherwise.all(does_nothing) and alternatives[..alternatives.size - 1].all(each => {
-    each is [:guard(_), ..] and each[1..].all(does_nothing)
-  })
+  for at, each in alternatives {
+    invariant every done in alternatives[..at] { readers(done).size == 0 }
+
+    is_last = at == alternatives.size - 1
+    if not is_last and each is not [:guard(_), ..] { return false }
+    for place, inner in each {
+      invariant every done in each[..place] { done.readers().size == 0 }
+
+      if (is_last or place > 0) and not does_nothing(inner) { return false }
+    }
+  }
+
+  not alternatives.is_empty()
 }
 
 // A test of a text is written with the kind that's known to go with it.
