@@ -1,5 +1,5 @@
 // Short inputs for each rule, which between them show its alternatives.
-import ./derivation { derives }
+import ./derivation { derives, is_derivable }
 import ./flow { Edge, Parser, Place }
 import ./grammar { Grammar, Item }
 import ./runs { Finder, Run }
@@ -12,7 +12,7 @@ const most_searches = 24
 pub fn examples(parser: Parser, grammar: Grammar, shadowed: Set<(Place, Int)>) -> List<List<Run>> {
   claim result.size == parser.rules.size
   claim every rule, own in result {
-    every run in own { derives(grammar, rule, run.input, run.following) }
+    every run in own { is_derivable(grammar, rule, run.input, run.following) }
   }
 
   known_pairs = Set.of(grammar.productions.flat_map(each => tokens_in(each.body)))
@@ -26,7 +26,7 @@ pub fn examples(parser: Parser, grammar: Grammar, shadowed: Set<(Place, Int)>) -
 }
 
 fn checked(grammar: Grammar, rule: Int, take found: List<Run>) -> List<Run> {
-  claim every run in result { derives(grammar, rule, run.input, run.following) }
+  claim every run in result { is_derivable(grammar, rule, run.input, run.following) }
 
   for run in found {
     if not derives(grammar, rule, run.input, run.following) {
