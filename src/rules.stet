@@ -62,12 +62,19 @@ pub fn short_name(name: Str) -> Str {
 // rule or like a kind of token.
 pub fn give_plain_names(edit rules: List<Rule>) {
   var taken = Set.of(rules.map(rule => rule.name)), counts = Map<Text, Int>()
+  kinds = Set.of(rules.flat_map(kinds_tested_in))
   for edit rule in rules {
     short: Text = short_name(rule.name)
     if taken.add(short) { rule.name = short }
     counts.increment(rule.name)
     count = counts[rule.name]
-    if values.is_kind_name(rule.name) { rule.name += "()" }
+    if values.is_kind_name(rule.name) or kinds.has(rule.name) { rule.name += "()" }
     if count > 1 { rule.name += "#{count}" }
   }
+}
+
+// A kind that's a class, as in `isinstance(peek(), Number)`, needn't be in capitals.
+fn kinds_tested_in(rule: Rule) -> List<Text> {
+  tests = rule.nodes.flat_map(node => node.condition(0)?.tests() else [])
+  tests.flat_map(test => if test is :ahead(_, allowed) { allowed.kinds() } else { [] })
 }

@@ -38,3 +38,16 @@ test "names are shortened, and stay distinct" {
 test "a function that chooses a rule by its name is a start, so that its note is shown" {
   expect starts_of("def rule(): globals()[peek()]()\ndef group(): advance()", []) == [0, 1]
 }
+
+test "a rule isn't given the name of a class that's a kind of token" {
+  var parser = parser_of("""
+    def parse_Number():
+        assert isinstance(peek(), Number)
+        advance(), parse_Sum()
+    def parse_Sum(): return Sum(advance())
+    class Number: pass
+    class Sum: pass
+    """)
+  give_plain_names(edit parser.rules)
+  expect parser.rules.map(rule => rule.name) == ["Number()", "Sum"]
+}

@@ -89,6 +89,9 @@ pub fn TokenSet.is_empty(self) -> Bool {
   not @has_end and @other_kinds.is_empty() and @by_kind.all((_, texts) => texts.is_empty())
 }
 
+// Returns the kinds that the set names, whether to have them or to leave them out.
+pub fn TokenSet.kinds(self) -> List<Text> { @by_kind.keys() }
+
 pub fn TokenSet.is_everything(self) -> Bool { self == everything() }
 
 // Whether the set is a list of names, as opposed to everything but such a list.
