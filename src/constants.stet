@@ -26,7 +26,7 @@ fn evaluate(module: Module, expression: Expression, pending: [Text]) -> Value {
 
       value = look_up(module, ".{name}", pending)
       is_member = is_class and not module.variables.has(".{name}")
-      if value is :unknown and is_member { :symbol(expression.source) } else { value }
+      if value is :unknown and is_member { :symbol("{dotted}.{name}") } else { value }
     }
     :collection(items) => values.collection_of(items.map(item => evaluate(module, item, pending)))
     :after(_, value) => evaluate(module, value, pending)

@@ -1,6 +1,7 @@
 // Reads a printed grammar and its examples back, knowing only what a person who reads them knows.
 // So a name such as "(" stands for a kind and for a text alike, and a note is just its number.
 import ./conditions { Note }
+import ./derivation { is_derivable }
 import ./grammar { Grammar, Item, Production }
 import ./tokens { Token, TokenSet }
 
@@ -35,6 +36,21 @@ pub fn read_example(line: Str) -> Example? {
   input = if reader.accept("<empty>") { [] } else { try reader.tokens() }
   has_following = reader.accept("(") and reader.accept("before")
   Example { input, following: if has_following { try reader.tokens() } else { [] } }
+}
+
+// Whether a line shows an input that the rule with this name derives.
+pub spec fn Printed.is_example(self, name: Str, line: Str) -> Bool {
+  @names.position(name) is some(rule)
+    and read_example(line) is some(example)
+    and is_derivable(@grammar, rule, example.input, example.following)
+}
+
+pub fn Printed.derives(self, name: Str, line: Str) -> Bool {
+  claim if result { @is_example(name, line) }
+
+  rule = @names.position(name) else panic("every rule is printed")
+  example = read_example(line) else panic("an example can be read back")
+  derivation.derives(@grammar, rule, example.input, example.following)
 }
 
 fn words_of(line: Str) -> List<Text> {

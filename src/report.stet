@@ -4,6 +4,7 @@ import unicode
 import ./beginnings { Beginning }
 import ./conditions { Note }
 import ./grammar
+import ./printed { read_grammar }
 import ./recovery { Recovery }
 import ./runs { Run }
 import ./tokens { Token }
@@ -14,13 +15,15 @@ pub fn report(recovery: Recovery) -> Text {
   order = printing_order(recovery)
   rules = order.filter(rule => rule < recovery.parser.rules.size)
   warned = warnings(recovery.parser, recovery.shadows)
+  grammar_lines = recovery.grammar.lines(order, notes)
+  examples = derivable_examples(recovery, grammar_lines, notes)
   sections: List<Text> = [
-    section("Grammar", recovery.grammar.lines(order, notes)),
+    section("Grammar", grammar_lines),
     section("How each rule can begin", beside_names(recovery, rules, rule => {
       [beginning_line(recovery.beginnings[rule])]
     })),
     section("Examples", beside_names(recovery, rules, rule => {
-      example_lines(recovery.examples[rule], notes)
+      if examples[rule].is_empty() { ["(no short input was found)"] } else { examples[rule] }
     })),
     section(
       "Warnings",
@@ -65,19 +68,38 @@ fn beginning_line(beginning: Beginning) -> Text {
   if beginning.skipped.is_empty() { terms } else { "{terms}  (or it reads nothing)" }
 }
 
-fn example_lines(examples: [Run], notes: Set<Note>) -> List<Text> {
-  if examples.is_empty() { return ["(no short input was found)"] }
-  examples.map(run => {
-    var line = if run.input.is_empty() { "<empty>" } else { spaced(run.input) }
-    if not run.following.is_empty() { line += "  (before {spaced(run.following)})" }
-    numbers = run.notes.map(note => grammar.number_of(note, notes)).sorted()
-    noun = if numbers.size == 1 { "note" } else { "notes" }
-    if not numbers.is_empty() {
-      line += "  (see {noun} {numbers.map(each => "{each}").join(", ")})"
-    }
+// Returns the lines of each rule's examples. A kind and a text that are spelled alike are one thing
+// in print, so an example that needs them to differ is left out.
+fn derivable_examples(
+  recovery: Recovery,
+  grammar_lines: [Text],
+  notes: Set<Note>,
+) -> List<List<Text>> {
+  claim result.size == recovery.examples.size
+  claim read_grammar(grammar_lines) is some(shown) and every rule, lines in result {
+    every line in lines { shown.is_example(recovery.parser.rules[rule].name, line) }
+  }
 
-    line
-  })
+  shown = read_grammar(grammar_lines) else panic("a printed grammar can be read back")
+  var all = List<List<Text>>()
+  for rule, runs in recovery.examples {
+    name = recovery.parser.rules[rule].name
+    all.push(runs.map(run => example_line(run, notes)).filter(line => shown.derives(name, line)))
+  }
+
+  all
+}
+
+fn example_line(run: Run, notes: Set<Note>) -> Text {
+  var line = if run.input.is_empty() { "<empty>" } else { spaced(run.input) }
+  if not run.following.is_empty() { line += "  (before {spaced(run.following)})" }
+  numbers = run.notes.map(note => grammar.number_of(note, notes)).sorted()
+  noun = if numbers.size == 1 { "note" } else { "notes" }
+  if not numbers.is_empty() {
+    line += "  (see {noun} {numbers.map(each => "{each}").join(", ")})"
+  }
+
+  line
 }
 
 fn spaced(input: [Token]) -> Text { input.map(token => token.label()).join(" ") }

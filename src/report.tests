@@ -346,3 +346,33 @@ test "only a note that changes nothing is said to make no difference" {
     "  4. line 9: whether `seg in self.inventory` is true.",
   ]
 }
+
+fn examples_of(source: Str) -> List<Text> {
+  recovered = recovery_with(source, "peek", "advance")
+  notes = recovered.notes()
+  lines = recovered.grammar.lines(printing_order(recovered), notes)
+  derivable_examples(recovered, lines, notes).flat_map(own => own)
+}
+
+test "examples are derived from the printed grammar, however things are named" {
+  expect examples_of("""
+    def parse_Number():
+        assert isinstance(peek(), Number)
+        advance(), listed(")"), listed('" | '), advance(kinds(" (").Kind.Open)
+    def listed(mark):
+        while peek() == mark: advance()
+    class Number: pass
+    """)
+    == ["Number .Kind.Open", "<empty>", `")"`, "<empty>", `"\" | "`]
+}
+
+test "an example is left out if it needs a kind to differ from a text that's spelled alike" {
+  source = """
+    def rule():
+        assert peek().text != "("
+        if peek().kind == "(": item()
+        else: advance("WORD")
+    def item(): advance()
+    """
+  expect examples_of(source) == ["WORD", "<other>"]
+}
