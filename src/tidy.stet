@@ -155,17 +155,42 @@ fn Tidier.sequence(self, original: [Item], setting: Setting) -> List<Item> {
 
     tidied: List<Item> = match item {
       :choice(alternatives) => @choice(alternatives, here)
-      :repeat(body) => @repeat(body, here.follow, done)
+      :repeat(body) => @repeat(body, here.follow)
       :guard(condition) => @guard(condition, looped, here, edit done)
       else => panic("other items were passed over")
     }
 
     proof lines_up_twice(readers(done), readers(earlier), readers(items[at + 1..]))
     proof lines_up_joined(readers(tidied), item.readers(), readers(done), readers(items[at + 1..]))
+
+    // Such a check may still refuse the input, so it stays unless its notes are marked beside it.
+    if is_optional_check(tidied) and are_marked(notes_in(tidied), items[..at], done) { continue }
     done = tidied + done
   }
 
   done
+}
+
+// Whether this is a loop or an option that holds nothing but guards.
+fn is_optional_check(items: [Item]) -> Bool {
+  claim if result { readers(items).size == 0 }
+
+  is_optional = items is [:repeat(_)]
+    or items is [:choice(alternatives)] and alternatives.any(each => each.is_empty())
+  is_optional and has_only_guards(items)
+}
+
+fn has_only_guards(items: [Item]) -> Bool {
+  claim if result {
+    every item in items { item.readers().size == 0 }
+  }
+
+  items.all(item => match item {
+    :guard(_) => true
+    :choice(alternatives) => alternatives.all(each => has_only_guards(each))
+    :repeat(body) => has_only_guards(body)
+    :token(_) | :rule(_) | :unfollowed(_) | :shadowed => false
+  })
 }
 
 // `{ a b } a` becomes `a { b a }`, which is how a list with separators is written.
@@ -262,7 +287,7 @@ fn Tidier.guard(
       }
     }
 
-    is_needless = ends_loop.has(part) and are_marked(part.notes(), looped)
+    is_needless = ends_loop.has(part) and are_marked(part.notes(), looped, [])
       or part is :ahead(distance, allowed) and @absorb(distance, allowed, setting, edit rest)
     if not is_needless { kept.push(:guard(part)) }
   }
@@ -270,10 +295,11 @@ fn Tidier.guard(
   with_guards_joined(kept)
 }
 
-fn are_marked(notes: [Note], items: [Item]) -> Bool {
-  claim result == every note in notes { marks(items, note) }
+fn are_marked(notes: [Note], before: [Item], after: [Item]) -> Bool {
+  claim result == every note in notes { marks(before, note) or marks(after, note) }
 
-  notes.all(note => notes_in(items).has(note))
+  marked = Set.of(notes_in(before) + notes_in(after))
+  notes.all(note => marked.has(note))
 }
 
 fn entry_guards(items: [Item]) -> List<Condition> {
@@ -325,11 +351,9 @@ fn covers(outer: TokenSet, inner: TokenSet) -> Bool {
   })
 }
 
-fn Tidier.repeat(self, body: [Item], follow: TokenSet, rest: [Item]) -> List<Item> {
+fn Tidier.repeat(self, body: [Item], follow: TokenSet) -> List<Item> {
   claim lines_up(readers(result), readers(body))
-  claim every note: Note {
-    if marks(body, note) { marks(result, note) or marks(rest, note) }
-  }
+  claim keeps_marks(result, body)
 
   after_turn = @admitted(body, follow).union(follow)
   tidied = @sequence(body, Setting {
@@ -339,8 +363,6 @@ fn Tidier.repeat(self, body: [Item], follow: TokenSet, rest: [Item]) -> List<Ite
     rivals: follow,
   })
 
-  // A loop that reads nothing may still refuse the input, and then only its notes say so.
-  if tidied.all(is_guard) and are_marked(notes_in(tidied), rest) { return [] }
   if tidied is [:choice(alternatives)] and alternatives.last() is some([]) {
     return [:repeat(choice_of(alternatives[..alternatives.size - 1]))]
   }
@@ -403,8 +425,8 @@ fn Tidier.shortest_form(self, alternatives: [List<Item>], follow: TokenSet) -> L
 
   if alternatives.all(each => each.all(is_guard)) {
     prove every each in alternatives { readers(each).size == 0 }
-    if not alternatives.any(each => each.is_empty()) { return as_guard(alternatives) }
-    if alternatives.all(each => notes_in(each).is_empty()) { return [] }
+    is_optional = alternatives.any(each => each.is_empty())
+    return if is_optional { choice_of(alternatives) } else { as_guard(alternatives) }
   }
 
   at = @find_way_out(alternatives, follow) else return choice_of(alternatives)

@@ -142,3 +142,13 @@ test "a search that reads nothing is left out if what follows has its marks" {
     """)
     == "rule = [ <if 1> <if 2> <any> ]"
 }
+
+test "a way out of a loop is left out if the loop has its marks" {
+  expect grammar_of("""
+    def rule(self):
+        while self.more:
+            if self.is_done: break
+            advance()
+    """)
+    == "rule = \{ <if 1> <unless 2> <any> }"
+}
