@@ -116,9 +116,18 @@ pub fn Chart.ends_in_branch(self, route: Route) -> Bool {
 
 // Makes the routes into one, unless there are none. What they disagree on becomes unknown.
 pub fn Chart.merge(edit self, take routes: List<Route>) -> List<Route> {
+  claim result.size == min((old routes).size, 1)
+  claim every merged in result {
+    merged.operands.size == (old routes)[0].operands.size
+      and every route in old routes { agrees(merged.operands, route.operands) }
+  }
+
   if routes.size <= 1 { return routes }
   var merged = Route { ..routes[0], tail: @new_tail() }
-  for route in routes {
+  for done, route in routes {
+    invariant merged.operands.size == routes[0].operands.size
+    invariant every each in routes[..done] { agrees(merged.operands, each.operands) }
+
     @nodes[route.tail].next = [merged.tail]
     if not route.is_next_real { merged.is_next_real = false }
     merged.stages = merged.stages.union(route.stages)
@@ -132,6 +141,10 @@ pub fn Chart.merge(edit self, take routes: List<Route>) -> List<Route> {
   }
 
   [merged]
+}
+
+pub spec fn agrees(merged: [Value], own: [Value]) -> Bool {
+  every at, value in merged { value is :unknown or at < own.size and value == own[at] }
 }
 
 // Takes back the nodes from `size` on.

@@ -164,6 +164,10 @@ fn Tracer.may_read(self, expression: Expression) -> Bool {
 }
 
 fn Tracer.known_truth(edit self, condition: Expression, value: Value) -> Bool? {
+  claim if has_note_on(old @notes, condition) or result is not none and not needs_no_note(value) {
+    has_note_on(@notes, condition)
+  }
+
   if value is :truthy | :taken { return true }
   if value is :falsy | :absent { return false }
   is_local = is_about_local(condition, name => @catalog.is_local(name, @function))
@@ -173,11 +177,35 @@ fn Tracer.known_truth(edit self, condition: Expression, value: Value) -> Bool? {
   truth
 }
 
+// Whether a value is a token, a test of one, or known from the way that the trace has come.
+spec fn needs_no_note(value: Value) -> Bool {
+  value is :token(_, _) | :test(_, _) | :taken | :truthy | :falsy | :absent
+}
+
+spec fn has_note_on(notes: [Note], about: Expression) -> Bool {
+  any note in notes { note.line == about.line and note.source == about.source }
+}
+
 // Every condition ends up here, and is either a test of a token, the outcome of an earlier test,
 // or a note.
 fn Tracer.sort_by_value(edit self, condition: Expression, take routes: List<Route>) -> Fork {
+  spec is_level = every route in old routes { route.operands.size == (old routes)[0].operands.size }
+  claim if is_level {
+    every route in old routes { needs_no_note(route.top()) or has_note_on(@notes, condition) }
+  }
+
   var sorted = Fork {}, undecided = List<Route>()
-  for route in take routes {
+  for at, route in take routes {
+    invariant if is_level {
+      every each in undecided { each.operands.size == (old routes)[0].operands.size }
+    }
+
+    invariant every done in (old routes)[..at] {
+      needs_no_note(done.top())
+        or has_note_on(@notes, condition)
+        or any each in undecided { not needs_no_note(each.top()) }
+    }
+
     match @known_truth(condition, route.top()) {
       some(true) => sorted.yes.push(route)
       some(false) => sorted.no.push(route)

@@ -61,6 +61,10 @@ pub fn Node.lets_through(self, way: Int) -> TokenSet {
 }
 
 pub fn Node.notes(self) -> List<Note> {
+  claim every note: Note {
+    if @asks(note) { result.has(note) }
+  }
+
   match @step {
     :branch(condition) => condition.notes()
     :unfollowed(note) => [note]

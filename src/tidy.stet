@@ -163,6 +163,9 @@ fn Tidier.sequence(self, original: [Item], setting: Setting) -> List<Item> {
     proof lines_up_twice(readers(done), readers(earlier), readers(items[at + 1..]))
     proof lines_up_joined(readers(tidied), item.readers(), readers(done), readers(items[at + 1..]))
 
+    prove identical(items[..at + 1], items[..at] + [item])
+    prove keeps_marks(items[..at] + tidied + done, items)
+
     // Such a check may still refuse the input, so it stays unless its notes are marked beside it.
     if is_optional_check(tidied) and are_marked(notes_in(tidied), items[..at], done) { continue }
     done = tidied + done

@@ -86,6 +86,13 @@ fn Tracer.trace_rules(edit self, starts: [Int]) -> Parser {
 }
 
 fn Tracer.trace_rule(edit self, rule: Int) -> Rule {
+  claim every note in @notes { result.notes.has(note) }
+  claim every node in result.nodes {
+    every note: Note {
+      if node.asks(note) { result.notes.has(note) }
+    }
+  }
+
   Instance { function: id, bound } = copy @rules[rule]
   function = @catalog.function(id)
   @function = id
@@ -110,7 +117,7 @@ fn Tracer.trace_rule(edit self, rule: Int) -> Rule {
   }
 
   nodes = simplify(@chart.nodes)
-  for node in nodes { @notes += node.notes() }
+  @notes += nodes.flat_map(node => node.notes())
   Rule {
     name: function.name,
     line: function.line,
@@ -174,6 +181,8 @@ fn Tracer.fork_on_note(
   about: Expression,
   kind: NoteKind,
 ) -> Fork {
+  claim (old routes).is_empty() or has_note_on(@notes, about)
+
   if routes.is_empty() { return Fork {} }
   @fork(routes, :note(@note(about.line, about.source, kind), true))
 }
@@ -184,6 +193,8 @@ fn with_value(take routes: List<Route>, value: Value) -> List<Route> {
 }
 
 fn after_event(take routes: List<Route>, event: Event) -> List<Route> {
+  claim result.size == (old routes).size
+
   for edit route in routes { route.stages = route.stages.after(event) }
   routes
 }
