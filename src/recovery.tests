@@ -4,14 +4,22 @@ import ./warnings { warnings }
 type Letter = a | b | c | d
 
 // The ways of writing the same choice.
-type Style = elif_chain | early_returns | nested_else | cases | accepted | read_first
+type Style =
+  | elif_chain
+  | early_returns
+  | nested_else
+  | cases
+  | accepted
+  | read_first
+  | texts
+  | enum_members
 
 fn choice_in(style: Style, letters: [Letter]) -> Text {
   var lines: List<Text> = ["def rule():"], indent = "  "
   if style is :read_first { lines.push("  token = advance()") }
   if style is :cases { lines.push("  match peek():") }
   for at, letter in letters {
-    name = "'{letter.name}'"
+    name = if style is :enum_members { printed(style, letter) } else { "'{letter.name}'" }
     action = "expect('T{at}')"
     lines.push(match style {
       :elif_chain =>
@@ -22,12 +30,18 @@ fn choice_in(style: Style, letters: [Letter]) -> Text {
       :cases => "    case {name}: return advance(), {action}"
       :accepted => "  if accept({name}): return {action}"
       :read_first => "  if token == {name}: return {action}"
+      :texts => "  if peek().text == {name}: return advance(), {action}"
+      :enum_members => "  if peek().type is {name}: return advance(), {action}"
     })
 
     indent += " "
   }
 
   "{lines.join("\n")}\n  raise E"
+}
+
+fn printed(style: Style, letter: Letter) -> Text {
+  if style is :enum_members { "Kind.{letter.name}" } else { "\"{letter.name}\"" }
 }
 
 type Letters = List<Letter> where 1 <= it.size <= 6
@@ -38,7 +52,7 @@ test "alternatives keep their order, and just the repeated ones are shadowed" (
 ) {
   expected = List.filled_by(letters.size, at => {
     mark = if letters[..at].has(letters[at]) { "<shadowed> " } else { "" }
-    "{mark}\"{letters[at].name}\" T{at}"
+    "{mark}{printed(style, letters[at])} T{at}"
   })
 
   source = choice_in(style, letters)
@@ -46,6 +60,21 @@ test "alternatives keep their order, and just the repeated ones are shadowed" (
 
   recovered = recovery_of(source)
   expect warnings(recovered.parser, recovered.shadows).size == letters.size - Set.of(letters).size
+}
+
+test "alternatives that go back on an error keep their order, and none is shadowed" (
+  letters: Letters,
+) {
+  tries = List.filled_by(letters.size, at => """
+      try: return self.expect('{letters[at].name}'), self.expect('T{at}')
+      except SyntaxError: self.pos = start
+    """)
+  source = "def rule(self):\n  start = self.pos\n{tries.join("\n")}\n  raise E"
+  helper = "def advance(): self.pos += 1"
+  expected = List.filled_by(letters.size, at => "<unless {at + 1}> \"{letters[at].name}\" T{at}")
+  recovered = recovery_of("{source}\n{helper}")
+  expect samples.grammar_in(recovered).words().list().join(" ") == "rule = {expected.join(" | ")}"
+  expect recovered.shadows.is_empty()
 }
 
 test "the parts of an `or` keep their order, even if only some of them read" {
