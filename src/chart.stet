@@ -125,7 +125,6 @@ pub fn Chart.merge(edit self, take routes: List<Route>) -> List<Route> {
   if routes.size <= 1 { return routes }
   var merged = Route { ..routes[0], tail: @new_tail() }
   for done, route in routes {
-    invariant merged.operands.size == routes[0].operands.size
     invariant every each in routes[..done] { agrees(merged.operands, each.operands) }
 
     @nodes[route.tail].next = [merged.tail]

@@ -132,8 +132,6 @@ fn Matcher.ends_of(edit self, items: [Item], start: Int) -> Set<Int> {
 
     var ends = Set<Int>()
     for middle in positions {
-      invariant every end in ends { spans(@grammar, @input, items[..at + 1], start, end) }
-
       more = @ends_of_item(item, middle)
       prove every end in more { spans(@grammar, @input, items[..at + 1], start, end) } by {
         by_one_more(@grammar, @input, items[..at + 1], start, middle, end)
@@ -162,8 +160,6 @@ fn Matcher.ends_of_item(edit self, item: Item, start: Int) -> Set<Int> {
     :choice(alternatives) => {
       var ends = Set<Int>()
       for at, each in alternatives {
-        invariant every end in ends { item_spans(@grammar, @input, item, start, end) }
-
         more = @ends_of(each, start)
         prove every end in more { item_spans(@grammar, @input, item, start, end) } by {
           by_alternative(@grammar, @input, item, at, start, end)

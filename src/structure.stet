@@ -185,8 +185,6 @@ fn does_nothing(item: Item) -> Bool {
     is_last = at == alternatives.size - 1
     if not is_last and each is not [:guard(_), ..] { return false }
     for place, inner in each {
-      invariant every done in each[..place] { done.readers().size == 0 }
-
       if (is_last or place > 0) and not does_nothing(inner) { return false }
     }
   }

@@ -54,11 +54,6 @@ proof fn lines_up_joined(left: [Item], old_left: [Item], right: [Item], old_righ
   claim lines_up(left + right, old_left + old_right)
 }
 
-proof fn lines_up_twice(last: [Item], middle: [Item], first: [Item]) {
-  require lines_up(last, middle), lines_up(middle, first)
-  claim lines_up(last, first)
-}
-
 type Tidier { beginnings: List<Beginning> }
 
 // What a reader knows on coming to some items.
@@ -108,11 +103,7 @@ fn Tidier.settled(self, original: [Item], setting: Setting) -> List<Item> {
 
   var items = copy original
   loop {
-    invariant keeps_marks(items, original)
-    invariant lines_up(readers(items), readers(original))
-
     tidied = @sequence(items, setting)
-    proof lines_up_twice(readers(tidied), readers(items), readers(original))
     if tidied == items { return items }
     items = tidied
   }
@@ -137,12 +128,9 @@ fn Tidier.sequence(self, original: [Item], setting: Setting) -> List<Item> {
 
     prove identical(readers(items[at..]), item.readers() + readers(items[at + 1..]))
     if item is not :choice(_) | :repeat(_) | :guard(_) {
-      proof lines_up_joined(item.readers(), item.readers(), readers(done), readers(items[at + 1..]))
       done.insert(0, item)
       continue
     }
-
-    spec earlier = done
 
     is_leading = items[..at].all(each => each is :guard(_) | :shadowed)
     looped = if items.get(at - 1) is some(:repeat(body)) { body[..] } else { [] }
@@ -159,9 +147,6 @@ fn Tidier.sequence(self, original: [Item], setting: Setting) -> List<Item> {
       :guard(condition) => @guard(condition, looped, here, edit done)
       else => panic("other items were passed over")
     }
-
-    proof lines_up_twice(readers(done), readers(earlier), readers(items[at + 1..]))
-    proof lines_up_joined(readers(tidied), item.readers(), readers(done), readers(items[at + 1..]))
 
     prove identical(items[..at + 1], items[..at] + [item])
     prove keeps_marks(items[..at] + tidied + done, items)
@@ -203,7 +188,6 @@ fn with_loops_turned(original: [Item]) -> List<Item> {
 
   var items = copy original
   for at in 0..items.size {
-    invariant keeps_marks(items, original)
     invariant identical(readers(items), readers(original))
 
     :repeat(body) = items[at] else continue
@@ -213,8 +197,6 @@ fn with_loops_turned(original: [Item]) -> List<Item> {
     end = at + 1 + common
     turned = loop_turned(body, items[at + 1..end])
     prove identical(items[at..end], [items[at]] + items[at + 1..end])
-    prove identical(readers(items[at..end]), readers(turned))
-    prove keeps_marks(turned, items[at..end])
     items = spliced(items, at, end, turned)
   }
 
@@ -228,7 +210,6 @@ fn loop_turned(body: [Item], repeated: [Item]) -> List<Item> {
   claim identical(readers(result), readers(body) + readers(repeated))
 
   turned: Item = :repeat(body[repeated.size..] + repeated)
-  prove identical(body[..repeated.size] + body[repeated.size..], body)
   body[..repeated.size] + [turned]
 }
 
@@ -239,7 +220,6 @@ fn spliced(items: [Item], from: Size, to: Size, middle: [Item]) -> List<Item> {
     identical(readers(result), readers(items))
   }
 
-  prove identical(items[..from] + items[from..to] + items[to..], items)
   items[..from] + middle + items[to..]
 }
 
@@ -248,10 +228,7 @@ fn with_guards_joined(items: [Item]) -> List<Item> {
   claim identical(readers(result), readers(items))
 
   var joined = List<Item>()
-  for at, item in items {
-    invariant keeps_marks(joined, items[..at])
-    invariant identical(readers(joined), readers(items[..at]))
-
+  for item in items {
     if item is :guard(condition) and joined.last() is some(:guard(earlier)) {
       joined[joined.size - 1] = :guard(conditions.both(earlier, condition))
     } else {
@@ -283,7 +260,6 @@ fn Tidier.guard(
   parts = condition.parts()
   for at, part in parts {
     invariant readers(kept).size == 0 and lines_up(readers(rest), readers(old rest))
-    invariant keeps_marks(rest, old rest)
     invariant every done in parts[..at] {
       every note: Note {
         if done.asks(note) { marks(kept, note) or marks(looped, note) }
@@ -427,13 +403,11 @@ fn Tidier.shortest_form(self, alternatives: [List<Item>], follow: TokenSet) -> L
   claim identical(readers(result), readers_of_each(alternatives))
 
   if alternatives.all(each => each.all(is_guard)) {
-    prove every each in alternatives { readers(each).size == 0 }
     is_optional = alternatives.any(each => each.is_empty())
     return if is_optional { choice_of(alternatives) } else { as_guard(alternatives) }
   }
 
   at = @find_way_out(alternatives, follow) else return choice_of(alternatives)
-  prove identical(alternatives[..at] + [alternatives[at]] + alternatives[at + 1..], alternatives)
   prove readers(alternatives[at]).size == 0
   choice_of(alternatives[..at] + alternatives[at + 1..] + [List<Item>()])
 }

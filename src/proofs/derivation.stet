@@ -104,8 +104,6 @@ proof fn by_nothing(grammar: Grammar, input: [Token], items: [Item], at: Int) {
 proof fn at_once(grammar: Grammar, input: [Token], item: Item, from: Int) {
   claim every to: Int {
     if item_fits(grammar, input, item, from, to, 1) { item_spans(grammar, input, item, from, to) }
-  } by {
-    item_found_at(grammar, input, item, from, to, Depth { levels: 1 })
   }
 }
 
