@@ -9,6 +9,10 @@
 - Read to the letter, `self.tok = None` starts the input wherever it is. But partway through the input
   it drops a token, and the grammar would then leave out what the parser accepts. There rule 4 wins,
   and the consume reads a token.
+- SPEC.md doesn't say whether rule 1 covers cases whose order can't be seen in what's accepted. Here it
+  doesn't: tokens that lead to the same code are listed with kinds before texts, and a way that reads
+  nothing may be written last, as in `[ a ]`. So may the first part of an `or` whose value is returned
+  or stored, if that part reads nothing.
 
 ## Rules that must always hold
 1. Alternatives are printed in the order in which the parser tries them.
@@ -17,6 +21,7 @@
 4. The grammar leaves out nothing that the parser accepts.
 5. An alternative is only called unreachable if no input reaches it.
 6. The parser is only read. It's never run or changed.
+7. A note is only said to make no difference if it changes neither what's accepted nor what's read.
 
 ## Other rules
 - A token's kind is the token itself, `[0]`, or a field such as `.kind` or `.type`. Its text is `[1]`,
@@ -44,9 +49,16 @@
   callers have the option.
 - Code that two paths share is printed twice if it's short, and otherwise as a rule such as `word.1`.
 - A note is listed even if it makes no difference to the grammar, or if the code settles it. A loop
-  that reads nothing is taken to end.
+  that reads nothing is taken to end. A note with no mark says so if it may change another's answer.
+- A check that reads nothing is printed as its marks alone, as in `{ <if 1> <if 2> }`. It's left out if
+  it's a loop or an option, and the items beside it have those marks.
+- Inside a named helper, a test gets a note if it mentions no token, argument or position, or if it
+  looks one up in a name whose value isn't in the file, as `token in self.inventory` does.
+- `with suppress(…)` is read as a `try` whose handler does nothing.
+- A rule whose name looks like a kind of token has `()` after it.
 - An alternative that only raises is no alternative, so it's neither printed nor warned about.
 - A warning about a test inside a helper gives the line on which the rule calls that helper.
-- A rule has at most six examples, and none if a bounded search finds no input for it.
+- A rule has at most six examples, and none if a bounded search finds no input for it. One that needs a
+  kind to differ from a text that's spelled alike is left out.
 - A peek more than 16 tokens ahead is a note. A definition that's nested more than about 75 blocks or
   115 operators deep is refused.

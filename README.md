@@ -65,6 +65,8 @@ parser's own constructor counts too, and loading the first token there reads not
 
 - A condition that isn't about tokens is a note, and is taken to go either way each time it's asked.
   So an example that says "see note" may need settings that never occur together.
+- Whether one condition changes the answer to another is judged by the names that they use. So it's
+  often said of one that doesn't, and is missed if an object is changed under another name.
 - A call that it can't follow, such as one through a table, is a note too. The grammar doesn't have
   what that call reads.
 - It doesn't see checks in a property's setter, a metaclass or a library's validators, or the tokens
@@ -76,19 +78,48 @@ parser's own constructor counts too, and loading the first token there reads not
 
 ## What's proved, checked and tested
 
-**Proved:** the union, intersection, difference and complement of sets of tokens have just the
-tokens that they should, and a set that's called empty has none. Every note that a traced rule has is
-on the report's list of notes. Finding those notes, leaving out the ones about an error that's being
-raised, and wording them, is only tested.
+The parser is traced into flowcharts, which are simplified, turned into a grammar, tidied and printed.
+The proofs are about single steps, and none joins the Python source to the report.
 
-**Checked on every run:** each example is derived from the grammar, by a separate matcher, before
-anything is printed. If one can't be, the program stops. The matcher and the printing are only tested.
+**Proved:**
+- *Order.* Tidying keeps every token, rule and `<note>` in its order, and adds or drops none, though it
+  may narrow a token. Making a choice from a branch's two ways keeps the first ahead of the second, and
+  so does joining an `if` with the one inside it. Putting a branch's ways in the order in which they
+  were traced, or an error last, doesn't change what it decides. That tracing meets the alternatives as
+  the parser does, the rest of simplifying and of building the grammar, the place of an alternative
+  that reads nothing, and printing are only tested.
+- *Notes.* When the tracer decides a condition whose value isn't a token, a test of one, or the outcome
+  of an earlier test, it has a note on it. That assumes the ways to it have equally many values under
+  way. The notes that a rule has once it's traced are all on the report's list. Tidying never drops the
+  last mark of a note, and a note that has a mark is never classed as making no difference. That each
+  condition comes to be decided and keeps its note until the rule is traced, which ones lose their
+  marks before tidying, which may change another's answer, and the wording are only tested.
+- *Derivation.* The matcher only accepts an input that the grammar derives, as src/derivation.stet
+  defines that: any alternative may be used, and a note may go either way. That it accepts every such
+  input is only tested.
+- *Sets and conditions.* The union, intersection, difference and complement of sets of tokens have just
+  the tokens that they should, and a set that's called empty has none. Negating or joining conditions
+  keeps their meaning and their notes, and a token with which a condition can hold is never ruled out
+  by it. The search for shadows, which builds on those, is only tested.
 
-**Tested:** everything else. Alternatives keep their order in generated choices, written in six
-styles. Three hundred random parsers are also run in Python on every input of up to four tokens, to
-see that the printed grammar and the start's beginning leave out nothing that's accepted, that the
-examples are derivable and are accepted unless they depend on a note, that a plain test that's called
-unreachable is never passed, and that every setting that's read has a note.
+**Checked on every run:** the matcher derives each example twice. If it can't from the grammar before
+printing, the program stops. Then the printed grammar and the example's line are read back from their
+text, and an example that fails is left out. Reading them back, and laying out the report, are only
+tested.
+
+**Tested:** everything else. Generated choices, in eight styles, keep their order, and just their
+repeated alternatives are shadowed. Those that backtrack keep their order, and none is shadowed.
+Generated grammars derive the same inputs once they're printed and read back.
+
+Nine hundred random parsers are run in Python on every short input. A third have plain tokens, a third
+have kinds, texts, enums and backtracking, and a third ask about many settings. The scripts see that:
+- the grammar, with each setting's mark answered, and the start's beginning leave out nothing that's
+  accepted, where a `<note>` may stand for going back
+- the arms of each choice are printed in order
+- the examples are derivable, and are accepted unless they depend on a note
+- a plain test that's called unreachable, wholly or on some token, is never passed with it
+- every setting that's read has a note, and one that "makes no difference" changes no result.
+
 Three hundred more keep their next token in a variable and start their input in many ways, to see that
 the grammar reads just as many tokens as they do. And three hundred families of classes are run, to
 see that the grammar depends on just the settings with which a constructor refuses. The rest has
