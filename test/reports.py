@@ -2,7 +2,9 @@
 
 A token here is a tuple of its names as they're printed, such as ('NAME', '"if"'), or () for `<other>`.
 """
+import collections
 import itertools
+import multiprocessing
 import os
 import re
 import subprocess
@@ -123,21 +125,36 @@ def short_inputs(tokens):
 
 def report_on(lines, *options):
     """Returns the lines of each section of the report on a parser, or None if it has no such rule."""
-    with open("parser.py", "w") as file:
+    path = f"parser{os.getpid()}.py"
+    with open(path, "w") as file:
         file.write("\n".join(lines))
-    done = subprocess.run([os.environ["PROGRAM"], "parser.py", *options], capture_output=True, text=True)
+    done = subprocess.run([os.environ["PROGRAM"], path, *options], capture_output=True, text=True)
     if "consumes a token" in done.stderr:
         return None
     assert done.returncode == 0, done.stderr
     return {part.split("\n")[0]: [line[2:] for line in part.splitlines()[1:]] for part in done.stdout.split("\n\n")}
 
 
+def check_seed(seed):
+    counts = collections.Counter()
+    try:
+        current_check(seed, counts)
+    except AssertionError as error:
+        raise AssertionError(f"seed {seed}: {error}") from None
+    return counts
+
+
+def start_worker(check):
+    global current_check
+    current_check = check
+
+
 def check_seeds(check, counted, first_seed=0, count=300):
-    counts = dict.fromkeys(counted, 0)
-    for seed in range(first_seed, first_seed + count):
+    """Much of the time goes in waiting for $PROGRAM, so a few seeds are checked at once."""
+    with multiprocessing.get_context("fork").Pool(3, start_worker, [check]) as pool:
         try:
-            check(seed, counts)
+            counts = sum(pool.imap(check_seed, range(first_seed, first_seed + count)), collections.Counter())
         except AssertionError as error:
-            sys.exit(f"seed {seed}: {error}")
-    print(counts)
-    assert all(counts.values()), "some check was never made"
+            sys.exit(str(error))
+    print(dict(counts))
+    assert all(counts[name] for name in counted), "some check was never made"
