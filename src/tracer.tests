@@ -267,3 +267,32 @@ test "a peek may give just a token's text" {
   parser = trace_parser(found, Plan(found), [0], [])
   expect parser.rules[0].nodes[0].lets_through(0).label() == `OP:"|"`
 }
+
+test "a setting isn't taken to be true just because it has a name" {
+  (definition, value, question) = each(
+    ("STRICT = False", "STRICT", "held"),
+    ("from config import STRICT", "STRICT", "held"),
+    ("MODE = int(argv[1])\nNEW = 2", "MODE", "held != NEW"),
+    ("class Side:\n  def __len__(self): return 0", "Side(items)", "held"),
+  )
+  source = "def rule():\n  held = {value}\n  expect('a')\n  if {question}: expect('b')"
+  expect accepted("{source}\n{definition}") == "a ab"
+}
+
+test "a constant that's chosen by a condition is a note" {
+  expect notes("def rule(): expect(MARK)\nMARK = 'a' if loose else 'b'")
+    == ["condition expect(MARK)"]
+}
+
+test "a handler may see what its `try` had set before it failed" {
+  expect accepted("""
+    def rule():
+        seen = False
+        try:
+            seen = True
+            expect("a")
+        except SyntaxError: pass
+        expect("b") if seen else expect("c")
+    """)
+    == "b c ab"
+}
