@@ -1,0 +1,129 @@
+#!/usr/bin/env python3
+"""Writes small parsers that say one thing in many of Python's ways, and holds each report against what Python does.
+
+A family draws the parsers for one kind of thing. Any of them may use SETTING, which isn't defined in its file.
+To try others: random_forms.py FIRST_SEED COUNT
+"""
+import dataclasses
+import itertools
+import random
+import sys
+import textwrap
+
+from reports import Grammar, check_seeds, examples_in, report_on
+
+HELPERS = {
+    "peek": "def peek(self, n=0): return self.tokens[self.pos + n] if self.pos + n < len(self.tokens) else None",
+    "advance": "def advance(self):\n    self.pos += 1\n    return self.tokens[self.pos - 1]",
+    "accept": "def accept(self, kind):\n    if self.peek() == kind: return self.advance()",
+    "expect": "def expect(self, kind):\n    if self.peek() != kind: raise SyntaxError\n    return self.advance()",
+}
+LETTERS = {('"a"',): "'a'", ('"b"',): "'b'", ('"c"',): "'c'"}
+
+
+@dataclasses.dataclass
+class Sample:
+    rule: str  # The body of `Parser.rule`.
+    before: str = ""  # What's defined above the class.
+    methods: dict = dataclasses.field(default_factory=dict)
+    after: str = ""
+    options: str = "--peek peek --consume advance"
+    start: str = "Parser()"
+
+    # The names that each token may be printed with, and the code that makes it.
+    tokens: dict = dataclasses.field(default_factory=lambda: LETTERS)
+
+    def source(self):
+        methods = {**HELPERS, **self.methods, "rule": block("def rule(self):", self.rule)}
+        return "\n".join([self.before, block("class Parser:", *methods.values()), self.after])
+
+
+def block(head, *lines):
+    return "\n".join([head, *(textwrap.indent(line, "    ") for line in lines)])
+
+
+def either(test):
+    return f"if {test}: self.expect('a')\nelse: self.expect('b')"
+
+
+def reader(sample, setting):
+    """Returns a function that says how many of some tokens the parser reads, or None if it fails."""
+    names = {"SETTING": setting}
+    exec(sample.source(), names)
+    tokens = {printed: eval(code, names) for printed, code in sample.tokens.items()}
+
+    def read(given):
+        parser = eval(sample.start, names)
+        parser.tokens, parser.pos, parser.setting = [tokens.get(each, "z") for each in given], 0, setting
+        try:
+            parser.rule()
+        except (SyntaxError, IndexError):
+            return None
+        size = parser.pos + len(given) - len(parser.tokens)
+        return size if size <= len(given) else None
+
+    return read
+
+
+def check(sample, counts):
+    try:
+        check_report(sample, report_on([sample.source()], *sample.options.split(), "--start", "rule"), counts)
+    except AssertionError as error:
+        raise AssertionError(f"{error}\n{sample.source()}") from None
+
+
+def check_report(sample, report, counts):
+    assert report, "no rule was found"
+    grammar, notes = Grammar(report["Grammar"], False), report.get("Notes", [])
+    inputs = [tokens for size in range(5) for tokens in itertools.product(sample.tokens, repeat=size)]
+    readers = [reader(sample, setting) for setting in (False, True)]
+    off, on = ({tokens: read(tokens) for tokens in inputs} for read in readers)
+    if off != on:
+        counts["settings that matter"] += 1
+        assert any("is settled" not in note and "no difference" not in note for note in notes), "the setting has no note"
+
+    # Such a note owns up to a grammar that's wrong when the answer goes one way.
+    if any("the grammar leaves out what it changes" in note for note in notes):
+        return
+    for tokens, size in {*off.items(), *on.items()}:
+        if size is not None:
+            counts["accepted inputs"] += 1
+            assert grammar.derives("rule", tokens, size, may_jump=True), f"the grammar leaves out {tokens[:size]} in {tokens}"
+    for line, rule, tokens, size in examples_in(report):
+        if rule == "rule" and "(see note" not in line:
+            counts["examples"] += 1
+            assert all(read(tokens) == size for read in readers), f"refused: {line}"
+
+
+def held_values(draw):
+    """A value reaches a test by way of a variable, an argument or a result."""
+    before, value = draw.choice([
+        ("", "SETTING"), ("VALUE = SETTING", "VALUE"), ("VALUE = int(SETTING)", "VALUE"),
+        (f"VALUE = {draw.choice([False, True, None, 0, 1, (), repr(''), repr('c')])}", "VALUE"),
+        ("VALUE = 'c' if SETTING else None", "VALUE"), ("VALUE = SETTING and 'c' or 'b'", "VALUE"),
+        ("class Options: strict = False", "Options.strict"), ("class Options: STRICT = SETTING", "Options.STRICT"),
+        ("import enum\nclass Mode(enum.Enum): OLD = 1", "Mode.OLD"),
+        ("class Side(list): pass", "Side([1] * SETTING)"),
+        ("class Node:\n    def __init__(self, size): self.size = size\n    def __len__(self): return self.size\n"
+         "class Side(Node): pass", "Side(SETTING)"),
+    ])
+    question = draw.choice(["held", "held", "not held", "held is None", "held == ONE", "held in (ONE, TWO)"])
+    rule, method = draw.choice([
+        (f"held = {value}\n{either(question)}", ""),
+        (f"if self.ask({value}): self.expect('a')", f"def ask(self, held): return {question} and self.peek() != 'b'"),
+        ("if self.ask(): self.expect('a')", f"def ask(self, held={value}): return {question} and self.peek() != 'b'"),
+        (f"held = self.item()\n{either(question)}", f"def item(self):\n    self.expect('c')\n    return {value}"),
+        (f"held = {value}\ntry:\n    held = not held\n    self.expect('c')\n    held = None\n"
+         f"except SyntaxError: self.pos = start\n{either(question)}", ""),
+        (f"held = None\ntry:\n    while self.accept('c'): held = {value}; self.expect('c')\n"
+         f"except SyntaxError: self.pos = start\n{either(question)}", ""),
+    ] + [(either(f"self.peek() == {value}"), "")] * ("'c'" in before))
+    return Sample(f"start = self.pos\n{rule}", f"ONE, TWO = 1, 2\n{before}", {"other": method})
+
+
+FAMILIES = [held_values]
+
+if __name__ == "__main__":
+    seeds = map(int, sys.argv[1:] or [0, 60 * len(FAMILIES)])
+    check_seeds(lambda seed, counts: check(FAMILIES[seed % len(FAMILIES)](random.Random(seed // len(FAMILIES))), counts),
+                ["settings that matter", "accepted inputs", "examples"], *seeds)
