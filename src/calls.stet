@@ -91,13 +91,15 @@ fn Tracer.call_outside(edit self, call: Call, take route: Route) -> List<Route> 
         if call.callee.source == "isinstance" and token.as_token() is some((distance, :whole)) => {
       @vocabulary.look_for(:token(distance, :kind), @classes_named(call.arguments[1].value))
     }
-    [_, ..] if is_class_name(call.callee) => :built
+    [_, ..] if @makes_true_object(call.callee) => :built
     [only] => constants.converted(call.callee.source, only)
     else => :unknown
   })
 }
 
-fn is_class_name(callee: Expression) -> Bool {
+fn Tracer.makes_true_object(self, callee: Expression) -> Bool {
+  class = @catalog.class_named(callee, @function)
+  if class is some(known) and @catalog.module.classes[known].may_be_false { return false }
   name = syntax.last_part(callee.source).trim_prefix(".")
   name.get(0) is some('A'..='Z') and not syntax.is_in_capitals(name)
 }

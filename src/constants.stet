@@ -40,12 +40,13 @@ fn evaluate(module: Module, expression: Expression, pending: [Text]) -> Value {
 
 fn look_up(module: Module, name: Str, pending: [Text]) -> Value {
   if module.variables.has(name) or pending.has(name) { return :unknown }
+  bare = name.trim_prefix(".")
   if module.constants.get(name) is some(definition) {
     value = evaluate(module, definition, pending + [name])
     if value is :literal(:string(_)) | :symbol(_) | :collection(_) { return value }
+    if value is :literal(:null) and syntax.is_in_capitals(bare) { return value }
   }
 
-  bare = name.trim_prefix(".")
   if syntax.is_in_capitals(bare) { :symbol(bare) } else { :unknown }
 }
 

@@ -82,7 +82,11 @@ fn Tracer.evaluate_name(edit self, name: Expression, take routes: List<Route>) -
 
 fn Tracer.operate(edit self, operation: Expression, left: Value, right: Value) -> Value {
   if is_about_local(operation, name => @catalog.is_local(name, @function))
-      and values.fixed_answer(operation.form is :member(_, _), left, right) is some(answer) {
+      and values.fixed_answer(
+        operation.form is :member(_, _),
+        @vocabulary.without_settings(left),
+        @vocabulary.without_settings(right),
+      ) is some(answer) {
     return :literal(:boolean(answer))
   }
 
@@ -172,7 +176,7 @@ fn Tracer.known_truth(edit self, condition: Expression, value: Value) -> Bool? {
   if value is :falsy | :absent { return false }
   is_local = is_about_local(condition, name => @catalog.is_local(name, @function))
   if not is_local and value is not :literal(:boolean(_)) | :built { return none }
-  truth = try value.fixed_truth()
+  truth = try @vocabulary.without_settings(value).fixed_truth()
   _ = @note(condition.line, condition.source, :settled)
   truth
 }

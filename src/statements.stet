@@ -127,6 +127,10 @@ fn Tracer.attempt(
   for at, handler in handlers {
     var handling = if has_read { after_event(caught[at], :consume) } else { caught[at] }
 
+    for name in set_before_failing(body) {
+      handling = assigned(with_value(handling, :unknown), name)
+    }
+
     // A None that's set here means that there was no token to give.
     if gives_token { handling = after_event(handling, :hold) }
     if has_read and not @goes_back(handler.body) {
@@ -140,6 +144,24 @@ fn Tracer.attempt(
   leaving = Exit.all.map(exit => @take_exits(earlier, exit))
   for exit in Exit.all { _ = @leave(exit, @run(cleanup, leaving[Int(exit)])) }
   @run(cleanup, done)
+}
+
+// Returns the locals that a `try` block may have set by the time that it fails.
+fn set_before_failing(body: [Statement]) -> List<Text> {
+  last = body.find_last_where(may_fail) else return []
+  var names = List<Text>()
+  syntax.walk(body[..last + Int(body[last].action is not :set_local(_, _))], part => {
+    if part is :statement(Statement { action: :set_local(name, _), .. }) { names.push(name) }
+  })
+
+  names
+}
+
+fn may_fail(statement: Statement) -> Bool {
+  (:set_local(_, value) | :give(value)) =
+    statement.action else return statement.action is not :leave_loop | :next_turn
+
+  value.form is not :literal(_) | :variable(_)
 }
 
 fn Tracer.goes_back(self, handler: [Statement]) -> Bool {

@@ -10,6 +10,7 @@ from stet import (
 
 FUNCTIONS = (ast.FunctionDef, ast.AsyncFunctionDef, ast.Lambda)
 COMPREHENSIONS = (ast.ListComp, ast.SetComp, ast.DictComp, ast.GeneratorExp)
+CONTAINERS = {"deque", "dict", "frozenset", "int", "list", "set", "str", "tuple", "UserList"}
 MUTATORS = {
     "add", "append", "clear", "difference_update", "discard", "extend", "insert", "intersection_update", "pop",
     "popitem", "remove", "setdefault", "symmetric_difference_update", "update",
@@ -30,7 +31,7 @@ def parse(source):
         for part in [*functions, *constants.values()]:
             if depth(part) > DEEPEST:
                 raise NotPython(part.line, "this definition is nested too deeply")
-        return Module(functions, constants, variables, imports, list(classes.values()))
+        return Module(functions, constants, variables, enum_members(classes), imports, list(classes.values()))
     except SyntaxError as error:
         raise NotPython(error.lineno or None, as_utf8(error.msg)) from None
     except ValueError as error:
@@ -88,11 +89,21 @@ def find_classes(tree):
             stand_in = type(node.name, bases[:1], {"position": position})
         if any(name.endswith(("Error", "Exception", "Warning")) for name in names if name not in stand_ins):
             stand_in.is_error = True
+        methods = {inner.name for inner in node.body if isinstance(inner, ast.FunctionDef)}
+        if methods & {"__bool__", "__len__"} or CONTAINERS & {name.split(".")[-1] for name in names}:
+            stand_in.may_be_false = True
         stand_ins[node.name] = stand_in
         lineage = [each.position for each in stand_in.__mro__[:-1]]
         is_data = any(writes_init(decorator, aliases) for decorator in node.decorator_list)
-        classes[node] = Class(node.name, lineage, node in nested, is_data, hasattr(stand_in, "is_error"))
+        is_error, may_be_false = hasattr(stand_in, "is_error"), hasattr(stand_in, "may_be_false")
+        classes[node] = Class(node.name, lineage, node in nested, is_data, is_error, may_be_false)
     return classes
+
+
+def enum_members(classes):
+    enums = [node for node in classes if any(spelling(base) in ("Enum", ".Enum") for base in node.bases)]
+    members = [(node.name, name) for node in enums for name, _ in assignments(node, "")]
+    return [name if name.isupper() else f"{enum}.{name}" for enum, name in members]
 
 
 def writes_init(decorator, aliases):
@@ -143,6 +154,7 @@ def find_constants(tree):
     assigned = list(assignments(tree, ""))
     counts = Counter(name for name, _ in assigned)
     variables = changed_names(tree) | {name for name, count in counts.items() if count > 1}
+    variables |= {name for name, value in assigned if isinstance(value, (ast.IfExp, ast.BoolOp))}
     constants = {name: Translator(value).expression(value) for name, value in assigned if value and name not in variables}
     return constants, sorted(variables)
 

@@ -7,7 +7,10 @@ pub data Module {
   // has a dot before its name, as it does where it's used.
   constants: Map<Text, Expression>,
 
-  variables: List<Text>,  // The names, spelled in the same way, that are changed as the file runs.
+  // The names, spelled in the same way, whose values are changed or chosen as the file runs.
+  variables: List<Text>,
+
+  enum_members: List<Text>,  // As they're printed: `NAME`, or `Kind.name`.
   imports: List<Text>,
   classes: List<Class>,
 }
@@ -19,6 +22,7 @@ pub data Class {
   is_nested: Bool,     // It's written directly in another class.
   is_data: Bool,       // `@dataclass` writes its `__init__`, unless it has one.
   is_error: Bool,
+  may_be_false: Bool,  // Its objects may count as false, as an empty list does.
 }
 
 pub data Function {

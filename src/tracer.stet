@@ -49,7 +49,8 @@ type Tracer {
 // Traces the functions in `starts`, and all the rules that they lead to.
 pub fn trace_parser(catalog: Catalog, plan: Plan, starts: [Int], end_names: [Text]) -> Parser {
   lookahead = Lookahead(catalog)
-  var tracer = Tracer { catalog, plan, lookahead, vocabulary: Vocabulary(end_names) }
+  vocabulary = Vocabulary(end_names, catalog.module.enum_members)
+  var tracer = Tracer { catalog, plan, lookahead, vocabulary }
   for start in starts { tracer.enter(start, loading.only(:unstarted)) }
 
   // What one pass learns can change how earlier code should have been read.
@@ -101,7 +102,8 @@ fn Tracer.trace_rule(edit self, rule: Int) -> Rule {
   @notes = []
   @has_loaded = false
   stages = @entries.get(id) else loading.only(:under_way)
-  returns = @run_function(function.body, [@chart.start(bound, stages)])
+  returned = @run_function(function.body, [@chart.start(bound, stages)])
+  returns = with_value_changed(returned, value => @vocabulary.without_settings(value))
 
   known = @outcome_of(rule)
   is_known = known is not none

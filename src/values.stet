@@ -134,12 +134,27 @@ pub type Vocabulary {
   // the code doesn't say, as in `expect("(")`.
   texts: Set<Text> = Set(),
 
+  // The symbols that are an enum's members or are compared with a token. Any other may be a
+  // setting.
+  symbols: Set<Text>,
+
   has_met_none: Bool = false,
 }
 
 pub Vocabulary is Equal
 
-pub fn Vocabulary.new(end_names: [Text]) -> Vocabulary { Vocabulary { end_names } }
+pub fn Vocabulary.new(end_names: [Text], enum_members: [Text] = []) -> Vocabulary {
+  Vocabulary { end_names, symbols: Set.of(enum_members) }
+}
+
+// Returns as much of a value as may be relied on to settle a condition.
+pub fn Vocabulary.without_settings(self, value: Value) -> Value {
+  match value {
+    :symbol(name) if not @symbols.has(name) => :unknown
+    :collection(items) => :collection(items.map(item => @without_settings(item)))
+    else => value
+  }
+}
 
 // Where a parser asks for None as well as for a name such as EOF, they're two things, and that
 // name is an ordinary token which comes before the end.
@@ -178,6 +193,7 @@ pub fn Vocabulary.look_for(edit self, item: Value, names: Value) -> Value {
 
 // Returns the tokens whose field equals `name`.
 pub fn Vocabulary.equal_to(edit self, field: Field, name: Value) -> TokenSet? {
+  if name is :symbol(word) { @symbols.add(word) }
   match name {
     :literal(:null | :string("")) | :absent => {
       @has_met_none = true
