@@ -296,3 +296,20 @@ test "a handler may see what its `try` had set before it failed" {
     """)
     == "b c ab"
 }
+
+test "a loop over a list of tokens reads each as often as it's listed" {
+  rule = each(
+    "in_turn('a', 'b', 'a')",
+    "in_turn(*HEAD, 'a')",
+    "for kind in HEAD + ('a',): expect(kind)",
+    "for kind in [*HEAD, 'a']: expect(kind)",
+  )
+  expect grammar_of("""
+    def rule():
+        {rule}
+    def in_turn(*kinds):
+        for kind in kinds: expect(kind)
+    HEAD = ("a", "b")
+    """)
+    == `rule = "a" "b" "a"`
+}
