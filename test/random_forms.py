@@ -7,6 +7,7 @@ To try others: random_forms.py FIRST_SEED COUNT
 import dataclasses
 import itertools
 import random
+import re
 import sys
 import textwrap
 
@@ -65,6 +66,14 @@ def reader(sample, setting):
     return read
 
 
+def with_plain_names(report):
+    """The grammar reader takes a name to be one word, so `go("a" | "b")` becomes `go_a_b_`."""
+    def plain(line):
+        return re.sub(r"(?<=\w)\([^()]*\)", lambda found: re.sub(r"\W+", "_", found[0]), line)
+
+    return {title: list(map(plain, lines)) for title, lines in report.items()}
+
+
 def check(sample, counts):
     try:
         check_report(sample, report_on([sample.source()], *sample.options.split(), "--start", "rule"), counts)
@@ -74,6 +83,7 @@ def check(sample, counts):
 
 def check_report(sample, report, counts):
     assert report, "no rule was found"
+    report = with_plain_names(report)
     grammar, notes = Grammar(report["Grammar"], False), report.get("Notes", [])
     inputs = [tokens for size in range(5) for tokens in itertools.product(sample.tokens, repeat=size)]
     readers = [reader(sample, setting) for setting in (False, True)]
@@ -121,7 +131,26 @@ def held_values(draw):
     return Sample(f"start = self.pos\n{rule}", f"ONE, TWO = 1, 2\n{before}", {"other": method})
 
 
-FAMILIES = [held_values]
+def lists(draw):
+    """A list of tokens is put together, and is then gone through or searched."""
+    def items(least=1):
+        return "".join(f"{draw.choice('ab')!r}, " for _ in range(draw.randint(least, 2)))
+
+    listed = draw.choice([
+        f"({items()}{items()})", f"HEAD + ({items()})", f"({items()}*HEAD, )", f"(*HEAD, {items(0)})", f"(*HEAD, *({items()}))",
+        f"(*['a'] * SETTING, {items()})", "{'a', 'a'}", "{'a'} | {'a'}", "set('aa')", "{'a': 1, 'a': 2}", "tuple('aba')",
+    ])
+    use = draw.choice(["for kind in kinds: self.expect(kind)"] * 2 + ["while self.peek() in kinds: self.advance()"])
+    again = draw.choice(["", "", "kinds + ('a',)", "kinds", "(kinds,)"]) if listed[0] in "(H" else ""
+    method = draw.choice([use, f"{use}\nwhile self.accept('c'): pass"]) + f"\nif self.accept('c'): self.go({again})" * bool(again)
+    rule, head = draw.choice([(f"self.go({listed})", "def go(self, kinds):")] + [
+        (f"self.go(*{listed})", "def go(self, *kinds):"), (f"self.go(*{listed}, {items()})", "def go(self, *kinds):"),
+        (f"kinds = {listed}\n{use}", "def go(self):"),
+    ] * (not again))
+    return Sample(rule, f"HEAD = ({items()})", {"go": block(head, method)})
+
+
+FAMILIES = [held_values, lists]
 
 if __name__ == "__main__":
     seeds = map(int, sys.argv[1:] or [0, 60 * len(FAMILIES)])

@@ -10,7 +10,7 @@ import re
 import subprocess
 import sys
 
-NAME = r'"[^"]*"|[\w.]+'
+NAME = r'"[^"]*"|[\w.#]+'
 
 
 class Grammar:
@@ -128,7 +128,7 @@ def report_on(lines, *options):
     path = f"parser{os.getpid()}.py"
     with open(path, "w") as file:
         file.write("\n".join(lines))
-    done = subprocess.run([os.environ["PROGRAM"], path, *options], capture_output=True, text=True)
+    done = subprocess.run([os.environ["PROGRAM"], path, *options], capture_output=True, text=True, timeout=60)
     if "consumes a token" in done.stderr:
         return None
     assert done.returncode == 0, done.stderr
