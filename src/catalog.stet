@@ -75,6 +75,17 @@ pub fn Catalog.callees(self, id: Int) -> List<Int> {
   })
 }
 
+// Returns a function and all that it calls, directly or not.
+pub fn Catalog.reached_from(self, id: Int) -> Set<Int> {
+  var reached = Set.of([id]), done = 0
+  while done < reached.size {
+    reached.extend(@callees(reached.key_at(done)))
+    done += 1
+  }
+
+  reached
+}
+
 fn locals_of(function: Function, module: Module) -> Map<Text, Bool> {
   var locals = Map.of(function.parameters, parameter => (parameter.name, true))
   syntax.walk(function.body, part => {

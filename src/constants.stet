@@ -29,6 +29,7 @@ fn evaluate(module: Module, expression: Expression, pending: [Text]) -> Value {
       if value is :unknown and is_member { :symbol("{dotted}.{name}") } else { value }
     }
     :collection(items) => values.collection_of(items.map(item => evaluate(module, item, pending)))
+    :distinct(inner) => evaluate(module, inner, pending).distinct()
     :after(_, value) => evaluate(module, value, pending)
     :joined(left, right) => {
       values.joined(evaluate(module, left, pending), evaluate(module, right, pending))
@@ -53,9 +54,11 @@ fn look_up(module: Module, name: Str, pending: [Text]) -> Value {
 // Returns the value of a call such as `frozenset("aeiou")`.
 pub fn converted(callee: Str, argument: Value) -> Value {
   if callee is not "set" | "frozenset" | "tuple" | "list" { return :unknown }
-  match argument {
+  listed = match argument {
     :collection(_) => argument
     :literal(:string(word)) => values.characters_of(word)
-    else => :unknown
+    else => return :unknown
   }
+
+  if callee is "set" | "frozenset" { listed.distinct() } else { listed }
 }

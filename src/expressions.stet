@@ -32,6 +32,7 @@ fn Tracer.evaluate(edit self, expression: Expression, take routes: List<Route>) 
 
       listing
     }
+    :distinct(inner) => with_value_changed(@evaluate(inner, routes), listed => listed.distinct())
     :negation(inner) => {
       var negating = @evaluate(inner, routes)
       for edit route in negating { route.operands.push(@vocabulary.negate(route.pop())) }

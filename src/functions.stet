@@ -141,7 +141,8 @@ fn Tracer.inline(edit self, call: Call, id: Int, take route: Route) -> List<Rout
 
 // Any other argument is left unknown, so that a test of it is a note.
 fn Tracer.rule_for(edit self, function: Int, arguments: Map<Text, Value>) -> Int {
-  bound = arguments.filter((name, value) => {
+  given = Map.of(arguments.entry_list(), each => (each.key, @bounded(each.value, function)))
+  bound = given.filter((name, value) => {
     is_known = value.is_name() or value is :function(_) | :literal(:null)
     is_known and @plan.token_parameters[function].has(name)
       or value is :token(distance, _) and distance >= 0
@@ -152,6 +153,22 @@ fn Tracer.rule_for(edit self, function: Int, arguments: Map<Text, Value>) -> Int
     @rules.push(instance)
     return @rules.size - 1
   }
+}
+
+// A rule that calls itself with a longer or a deeper list would be written out for ever. So repeats
+// are only kept for a rule that may go through them, and then only if it never comes back to
+// itself.
+fn Tracer.bounded(self, argument: Value, function: Int) -> Value {
+  :collection(items) = argument else return argument
+  is_flat = not items.any(item => item is :collection(_))
+  if is_flat and argument.distinct() == argument { return argument }
+  reached = @catalog.reached_from(function)
+  if is_flat and not reached.any(id => @catalog.function(id).has_for_loop()) {
+    return argument.distinct()
+  }
+
+  calls_itself = reached.any(id => @catalog.uses[id].has(:function(function)))
+  if calls_itself { :unknown } else { argument }
 }
 
 // A rule's arguments are part of its name if they're needed to tell it from another.

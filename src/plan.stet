@@ -137,6 +137,7 @@ fn variables_in(expression: Expression) -> List<Text> {
     :variable(name) => [name]
     :collection(items) => items.flat_map(variables_in)
     :joined(left, right) => variables_in(left) + variables_in(right)
+    :distinct(inner) => variables_in(inner)
     else => []
   }
 }

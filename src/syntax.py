@@ -2,6 +2,8 @@
 import ast
 import warnings
 from collections import Counter
+from functools import reduce
+from itertools import groupby
 
 from stet import (
     Action, Argument, Arm, Class, Expression, ForLoop, Form, Function, Literal, Module, NotPython, Parameter,
@@ -408,20 +410,35 @@ class Translator:
                 return Form.conditional(*self.expressions([node.test, node.body, node.orelse]))
             case ast.List(elts=[]) | ast.Dict(keys=[]):
                 return Form.other([])  # It's there to be filled, perhaps by some other function.
-            case ast.Tuple() | ast.List() | ast.Set():
-                return Form.collection(self.expressions(node.elts))
+            case ast.Tuple() | ast.List():
+                return self.listing(node.lineno, node.elts).form
+            case ast.Set():
+                return Form.distinct(self.listing(node.lineno, node.elts))
             case ast.Dict() if all(node.keys):
-                keys = Expression(node.lineno, "", Form.collection(self.expressions(node.keys)))
+                keys = Expression(node.lineno, "", Form.distinct(self.listing(node.lineno, node.keys)))
                 return Form.after([self.evaluate(value) for value in node.values], keys)
             case ast.Dict():
                 return Form.other([self.evaluate(part) for pair in zip(node.keys, node.values) for part in pair if part])
             case ast.BinOp(op=ast.Add() | ast.BitOr()):
-                return Form.joined(self.expression(node.left), self.expression(node.right))
+                both = Form.joined(self.expression(node.left), self.expression(node.right))
+                return both if isinstance(node.op, ast.Add) else Form.distinct(Expression(node.lineno, "", both))
             case ast.NamedExpr():
                 return Form.after(self.assign(node.target, self.expression(node.value)), self.expression(node.target))
             case _ if isinstance(node, COMPREHENSIONS):
                 return Form.other(self.comprehension(node))
         return Form.other(self.parts(node))
+
+    def listing(self, line, nodes):
+        """Returns `(a, *b, c)` as `(a,) + b + (c,)`."""
+        pieces = []
+        for is_spread, run in groupby(nodes, lambda node: isinstance(node, ast.Starred)):
+            if is_spread:
+                pieces += self.expressions(node.value for node in run)
+            else:
+                pieces.append(Expression(line, "", Form.collection(self.expressions(run))))
+        if not nodes or isinstance(nodes[0], ast.Starred):
+            pieces.insert(0, Expression(line, "", Form.collection([])))
+        return reduce(lambda left, right: Expression(line, "", Form.joined(left, right)), pieces)
 
     def argument(self, node):
         match node:

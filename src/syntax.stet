@@ -76,7 +76,8 @@ pub type Form =
   | any_of(List<Expression>)
   | conditional(test: Expression, yes: Expression, no: Expression)
   | collection(List<Expression>)    // A dictionary counts as its keys.
-  | joined(Expression, Expression)  // `+` or `|`
+  | joined(Expression, Expression)  // `+`, or inside `distinct` a `|`
+  | distinct(Expression)            // A collection without its repeats.
   | other(List<Statement>)          // An unknown value, which is worked out by these statements.
   | after(List<Statement>, Expression)
 
@@ -170,7 +171,7 @@ pub fn walk_expression(expression: Expression, visit: fn(Part)) {
   visit(:expression(expression))
   match expression.form {
     :literal(_) | :variable(_) => {}
-    :attribute(inner, _) | :negation(inner) => walk_expression(inner, visit)
+    :attribute(inner, _) | :negation(inner) | :distinct(inner) => walk_expression(inner, visit)
     :item(left, right) | :equal(left, right) | :member(left, right) | :joined(left, right) => {
       walk_expression(left, visit)
       walk_expression(right, visit)
@@ -210,4 +211,8 @@ pub fn Expression.has_part(self, matches: fn(Expression) -> Bool) -> Bool {
 // Whether it has a `raise` or an `assert` of its own.
 pub fn Function.raises(self) -> Bool {
   @has_part(part => part is :statement(statement) and statement.action is :reject)
+}
+
+pub fn Function.has_for_loop(self) -> Bool {
+  @has_part(part => part is :statement(statement) and statement.action is :for_loop(_))
 }

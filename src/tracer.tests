@@ -313,3 +313,14 @@ test "a loop over a list of tokens reads each as often as it's listed" {
     """)
     == `rule = "a" "b" "a"`
 }
+
+test "a rule that hands itself a longer list is written out only while that matters" {
+  source = """
+    def rule(): skip((";",))
+    def skip(stops):
+        while peek() not in stops:
+            if advance() == "(": skip(stops + (")",))
+    """
+  expect parser_of(source).rules.map(rule => rule.name) == ["rule", `skip(";")`, `skip(";" | ")")`]
+  expect notes(source.replace(`stops + (")",)`, "(stops,)")) == ["condition peek() in stops"]
+}

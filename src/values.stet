@@ -114,12 +114,23 @@ pub fn fixed_answer(is_membership: Bool, left: Value, right: Value) -> Bool? {
   }
 }
 
-// Returns the value of `left + right` or `left | right`.
+// Returns the value of `left + right`.
 pub fn joined(take left: Value, right: Value) -> Value {
   :collection(items) = edit left else return :unknown
   :collection(more) = right else return :unknown
-  for item in more { items.push_unique(item) }
+  items.extend(more)
   left
+}
+
+// Returns a collection without its repeats.
+pub fn Value.distinct(self) -> Value {
+  :collection(items) = self else return self
+  var kept = List<Value>()
+  for item in items {
+    if item is :unknown or not kept.has(item) { kept.push(item) }
+  }
+
+  :collection(kept)
 }
 
 pub fn characters_of(word: Str) -> Value {
