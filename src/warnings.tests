@@ -119,3 +119,29 @@ test "an alternative that returns None isn't shadowed by its caller's test for t
     .filter(warning => warning.starts_with("line 3"))
     .is_empty()
 }
+
+test "a token of a subclass is one of its parent's too" {
+  classes = "class Segment: pass\nclass Vowel(Segment): pass"
+  expect warned("""
+    def rule():
+        if isinstance(peek(), Segment):
+            if isinstance(advance(), Vowel): expect(":")
+    {classes}
+    """)
+    .is_empty()
+  expect warned("""
+    def rule():
+        if isinstance(peek(), Segment): advance()
+        elif isinstance(peek(), Vowel): advance(), expect(":")
+    {classes}
+    """)
+    == [
+      "line 3, in rule: the alternative for Vowel is never reached, because line 2 takes Vowel first.",
+    ]
+}
+
+test "a token's second way of being sorted doesn't clash with its kind" {
+  question = each("peek().category == 'vowel'", "isinstance(peek(), Vowel)")
+  source = "def rule():\n  if {question} and peek().type == 'SEG': advance()\nclass Vowel: pass"
+  expect warned(source).is_empty() and grammar_of(source) == "rule = [ <if 1> SEG ]"
+}
