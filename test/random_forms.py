@@ -33,6 +33,7 @@ class Sample:
 
     # The names that each token may be printed with, and the code that makes it.
     tokens: dict = dataclasses.field(default_factory=lambda: LETTERS)
+    has_every_token: bool = True  # Otherwise an example may have one that can't be made, so it isn't run.
 
     def source(self):
         methods = {**HELPERS, **self.methods, "rule": block("def rule(self):", self.rule)}
@@ -100,7 +101,7 @@ def check_report(sample, report, counts):
             counts["accepted inputs"] += 1
             assert grammar.derives("rule", tokens, size, may_jump=True), f"the grammar leaves out {tokens[:size]} in {tokens}"
     for line, rule, tokens, size in examples_in(report):
-        if rule == "rule" and "(see note" not in line:
+        if rule == "rule" and sample.has_every_token and "(see note" not in line:
             counts["examples"] += 1
             assert all(read(tokens) == size for read in readers), f"refused: {line}"
 
@@ -150,7 +151,44 @@ def lists(draw):
     return Sample(rule, f"HEAD = ({items()})", {"go": block(head, method)})
 
 
-FAMILIES = [held_values, lists]
+TOKEN_CLASSES = """
+import dataclasses
+@dataclasses.dataclass
+class Token:
+    type: str
+    category: str
+class Segment(Token): pass
+class Vowel(Segment): pass
+class Mark(Token): pass
+"""
+CLASSED = {
+    ("Segment", "SEG", "STOP"): "Segment('SEG', 'STOP')", ("Vowel", "SEG", "OPEN"): "Vowel('SEG', 'OPEN')",
+    ("Mark", "SIGN", "OPEN"): "Mark('SIGN', 'OPEN')",
+}
+
+
+def classed(rule):
+    peek = "def peek(self): return self.tokens[self.pos] if self.pos < len(self.tokens) else Token('EOF', 'EOF')"
+    return Sample(rule, TOKEN_CLASSES, {"peek": peek}, tokens=CLASSED, has_every_token=False)
+
+
+def kinds(draw):
+    """A token is asked about by its class, its parent class and two of its fields."""
+    questions = draw.choice([[0], [0], [0, 1], [1, 2], [0, 1, 2]])
+
+    def test():
+        return [
+            f"isinstance(self.peek(), {draw.choice(['Segment', 'Vowel', 'Mark', '(Vowel, Mark)'])})",
+            f"self.peek().type == {draw.choice(['SEG', 'SIGN'])!r}", f"self.peek().category == {draw.choice(['STOP', 'OPEN'])!r}",
+        ][draw.choice(questions)]
+
+    one, two = "self.advance()", "self.advance(), self.advance()"
+    return classed(draw.choice([
+        f"if {test()} and {test()}: {one}\nelif {test()}: {two}", f"if {test()}:\n    if {test()}: {two}\n    else: {one}",
+    ]))
+
+
+FAMILIES = [held_values, lists, kinds]
 
 if __name__ == "__main__":
     seeds = map(int, sys.argv[1:] or [0, 60 * len(FAMILIES)])
