@@ -87,9 +87,8 @@ fn Tracer.call_outside(edit self, call: Call, take route: Route) -> List<Route> 
   if is_given_reader { return @call_unfollowed(call, route) }
 
   with_value([route], match call.given {
-    [token, _]
-        if call.callee.source == "isinstance" and token.as_token() is some((distance, :whole)) => {
-      @vocabulary.look_for(:token(distance, :kind), @classes_named(call.arguments[1].value))
+    [token, _] if call.callee.source == "isinstance" and token.as_token() is some((_, :whole)) => {
+      @vocabulary.is_instance(token, @classes_named(call.arguments[1].value))
     }
     [_, ..] if @makes_true_object(call.callee) => :built
     [only] => constants.converted(call.callee.source, only)
@@ -104,10 +103,15 @@ fn Tracer.makes_true_object(self, callee: Expression) -> Bool {
   name.get(0) is some('A'..='Z') and not syntax.is_in_capitals(name)
 }
 
+// Returns the classes that are named, each with those that descend from it.
 fn Tracer.classes_named(self, classes: Expression) -> Value {
   listed: List<Expression> = if classes.form is :collection(items) { items } else { [classes] }
-  :collection(listed.map(class => {
-    if @catalog.module.has_class(class.source) { :symbol(class.source) } else { :unknown }
+  module = @catalog.module
+  if not listed.all(class => module.has_class(class.source)) { return :unknown }
+  :collection(listed.flat_map(named => {
+    module.classes
+      .filter(class => class.lineage.any(ancestor => module.classes[ancestor].name == named.source))
+      .map(class => Value.symbol(class.name))
   }))
 }
 
@@ -171,6 +175,10 @@ fn Tracer.call_helper(
 ) -> List<Route> {
   for test in definition.map(id => signatures.side_conditions(@catalog, id)) else [] {
     _ = @note(test.line, test.source, :in_helper)
+  }
+
+  for name in definition.map(id => signatures.compared_attributes(@catalog.function(id))) else [] {
+    @vocabulary.meet(name)
   }
 
   if role is :at_end { return with_value([route], :test(0, tokens.end())) }

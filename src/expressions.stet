@@ -77,7 +77,7 @@ fn Tracer.evaluate_name(edit self, name: Expression, take routes: List<Route>) -
 
   :attribute(object, field) = name.form else return with_value(routes, value)
   with_value_changed(@evaluate(object, routes), whole => {
-    if whole.as_token() is none { value } else { whole.part(field) }
+    if whole.as_token() is none { value } else { @vocabulary.attribute(whole, field) }
   })
 }
 

@@ -35,6 +35,18 @@ pub fn compared_field(catalog: Catalog, helper: Int, parameter: Str) -> Field? {
   if fields.all(field => field == first) { first } else { :whole }
 }
 
+// Returns the attributes that a helper compares with something, as in `token.type == kind`.
+pub fn compared_attributes(helper: Function) -> List<Text> {
+  var names = List<Text>()
+  syntax.walk(helper.body, part => {
+    :expression(used) = part else return
+    (:equal(left, _) | :member(left, _)) = used.form else return
+    if left.form is :attribute(_, name) { names.push(name) }
+  })
+
+  names
+}
+
 fn field_of(expression: Expression) -> Field {
   match expression.form {
     :attribute(_, name) => values.field_named(name) else :whole

@@ -149,6 +149,10 @@ pub type Vocabulary {
   // setting.
   symbols: Set<Text>,
 
+  // A token has one kind here, though it may have a class and several attributes that could be it.
+  kind_attributes: Set<Text> = Set(),
+  has_tested_kind: Bool = false,
+
   has_met_none: Bool = false,
 }
 
@@ -165,6 +169,23 @@ pub fn Vocabulary.without_settings(self, value: Value) -> Value {
     :collection(items) => :collection(items.map(item => @without_settings(item)))
     else => value
   }
+}
+
+// Records that tokens have this attribute.
+pub fn Vocabulary.meet(edit self, attribute: Str) {
+  if field_named(attribute) is some(:kind) { @kind_attributes.add(attribute) }
+}
+
+// Returns an attribute of a token. Where several could be its kind, only the likeliest is.
+pub fn Vocabulary.attribute(edit self, token: Value, name: Str) -> Value {
+  if token.as_token() is some((_, :whole)) { @meet(name) }
+  likeliest = @kind_attributes.keys().min_by(each => each is "tag" | "category" | "cat")
+  if @kind_attributes.has(name) and likeliest != name { :unknown } else { token.part(name) }
+}
+
+// Returns the value of `isinstance(token, …)`. A class is only a kind if no field is.
+pub fn Vocabulary.is_instance(edit self, token: Value, classes: Value) -> Value {
+  if @has_tested_kind { :unknown } else { @look_for(token, classes) }
 }
 
 // Where a parser asks for None as well as for a name such as EOF, they're two things, and that
@@ -205,6 +226,7 @@ pub fn Vocabulary.look_for(edit self, item: Value, names: Value) -> Value {
 // Returns the tokens whose field equals `name`.
 pub fn Vocabulary.equal_to(edit self, field: Field, name: Value) -> TokenSet? {
   if name is :symbol(word) { @symbols.add(word) }
+  if field is :kind { @has_tested_kind = true }
   match name {
     :literal(:null | :string("")) | :absent => {
       @has_met_none = true
