@@ -324,3 +324,27 @@ test "a rule that hands itself a longer list is written out only while that matt
   expect parser_of(source).rules.map(rule => rule.name) == ["rule", `skip(";")`, `skip(";" | ")")`]
   expect notes(source.replace(`stops + (")",)`, "(stops,)")) == ["condition peek() in stops"]
 }
+
+test "a case that only captures still asks for its class or its length" {
+  source = """
+    def rule():
+        match advance():
+            case Segment(text): expect("a")
+            case Mark(text): expect("b")
+            case _: raise E
+    class Segment: pass
+    class Mark: pass
+    """
+  expect grammar_of(source) == `rule = Segment "a" | Mark "b"`
+  expect notes("def rule(side):\n  match side:\n    case [only]: advance()")
+    == ["condition side matches [only]"]
+}
+
+test "a case that names the kind needs no note on the tokens' one class" {
+  expect grammar_of("""
+    def rule():
+        match peek():
+            case Token("NAME", text) | Token(kind="(") | ("OP", "+"): advance()
+    """)
+    == `rule = [ NAME | "(" | OP:"+" ]`
+}
