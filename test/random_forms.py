@@ -188,7 +188,19 @@ def kinds(draw):
     ]))
 
 
-FAMILIES = [held_values, lists, kinds]
+def patterns(draw):
+    """A `match` takes apart a token, or something that depends on the setting."""
+    is_token = draw.random() < 0.5
+    cases = draw.choice([
+        ["Vowel()", "Vowel(x)", "Segment(x, y)", "Segment(type=x)", "Mark(_)", "Mark(x) | Vowel(x)"],
+        ["Token('SEG')", "Token(type='SIGN')", "Token(x, y)", "Vowel(x)"], ["Vowel('SEG')", "Segment('SEG')", "Mark(type='SIGN')"],
+    ]) if is_token else ["[]", "[x]", "[x, y]", "[_, *rest]", "[1]", "[[x]]", "([x] as y)", "Mark(x)", "list(x)", "str()", "{}"]
+    subject = "self.peek()" if is_token else draw.choice(["[1] * SETTING", "[[1]] if SETTING else [1]", "Mark(1, 2) if SETTING else []"])
+    chosen = draw.sample(cases, 2) + ["_"]
+    return classed(block(f"match {subject}:", *(f"case {case}: {'self.advance(), ' * size}" for size, case in enumerate(chosen, 1))))
+
+
+FAMILIES = [held_values, lists, kinds, patterns]
 
 if __name__ == "__main__":
     seeds = map(int, sys.argv[1:] or [0, 60 * len(FAMILIES)])
