@@ -272,7 +272,9 @@ class Translator:
                 return just(Action.decide([Arm(self.expression(node.test), [])], just(Action.reject)))
             case ast.Match():
                 setup, subject = stash(self.expression(node.subject))
-                return [setup] + just(Action.decide([self.case(subject, case) for case in node.cases], []))
+                patterns = [each for case in node.cases for each in ast.walk(case.pattern)]
+                has_one_class = len({ast.unparse(each.cls) for each in patterns if isinstance(each, ast.MatchClass)}) == 1
+                return [setup] + just(Action.decide([self.case(subject, case, has_one_class) for case in node.cases], []))
             case ast.While():
                 return just(Action.while_loop(self.expression(node.test), self.block(node.body), self.block(node.orelse)))
             case ast.For() | ast.AsyncFor():
@@ -340,18 +342,18 @@ class Translator:
         setup = self.assign(node.target, Expression(line, ast.unparse(node.target), Form.variable(name)))
         return Statement(line, Action.for_loop(ForLoop(name, self.expression(node.iter), setup + body, otherwise)))
 
-    def case(self, subject, node):
+    def case(self, subject, node, has_one_class):
         guard = [self.expression(node.guard)] if node.guard else []
-        return Arm(combined(Form.all_of, [self.pattern(subject, node.pattern)] + guard), self.block(node.body))
+        return Arm(combined(Form.all_of, [self.pattern(subject, node.pattern, has_one_class)] + guard), self.block(node.body))
 
-    def pattern(self, subject, node):
-        """Returns the test that a `case` makes."""
+    def pattern(self, subject, node, has_one_class):
+        """Returns the test that a `case` makes. All tokens are taken to have the shape of one that names a value."""
         line, source = node.lineno, f"{subject.source} matches {ast.unparse(node)}"
         always = Expression(line, "True", Form.literal(Literal.boolean(True)))
+        names_value = any(isinstance(each, ast.MatchValue) for each in ast.walk(node))
 
-        def all_match(pairs):
-            tests = [self.pattern(part, pattern) for part, pattern in pairs]
-            return combined(Form.all_of, tests) if tests else always
+        def all_match(shape, pairs):
+            return combined(Form.all_of, shape + [self.pattern(part, pattern, has_one_class) for part, pattern in pairs])
 
         match node:
             case ast.MatchValue():
@@ -359,21 +361,21 @@ class Translator:
             case ast.MatchSingleton():
                 return Expression(line, source, Form.equal(subject, always._replace(form=Form.literal(literal(node.value)))))
             case ast.MatchOr():
-                return combined(Form.any_of, [self.pattern(subject, each) for each in node.patterns])
+                return combined(Form.any_of, [self.pattern(subject, each, has_one_class) for each in node.patterns])
             case ast.MatchAs():
-                test = self.pattern(subject, node.pattern) if node.pattern else always
+                test = self.pattern(subject, node.pattern, has_one_class) if node.pattern else always
                 if not node.name:
                     return test
                 return Expression(line, source, Form.after([Statement(line, Action.set_local(node.name, subject))], test))
             case ast.MatchSequence() if not any(isinstance(each, ast.MatchStar) for each in node.patterns):
-                return all_match((item_at(subject, i), each) for i, each in enumerate(node.patterns))
-            case ast.MatchClass() if node.patterns or node.kwd_patterns:
-                fields = [Expression(line, f"{subject.source}.{name}", Form.attribute(subject, name)) for name in node.kwd_attrs]
-                return all_match([*((item_at(subject, i), each) for i, each in enumerate(node.patterns)), *zip(fields, node.kwd_patterns)])
+                shape = [] if names_value else [unknown(line, source)]
+                return all_match(shape, ((item_at(subject, i), each) for i, each in enumerate(node.patterns)))
             case ast.MatchClass():
                 callee = Expression(line, "isinstance", Form.variable("isinstance"))
                 arguments = [Argument(None, False, each) for each in (subject, self.expression(node.cls))]
-                return Expression(line, source, Form.call(callee, arguments))
+                shape = [] if names_value and has_one_class else [Expression(line, source, Form.call(callee, arguments))]
+                fields = [Expression(line, f"{subject.source}.{name}", Form.attribute(subject, name)) for name in node.kwd_attrs]
+                return all_match(shape, [*((item_at(subject, i), each) for i, each in enumerate(node.patterns)), *zip(fields, node.kwd_patterns)])
         return unknown(line, source)
 
     def expression(self, node):
