@@ -58,3 +58,34 @@ test "a named helper's check of a token against a setting is a note" {
   expect recovered.notes().keys().map(note => "{note.kind} {note.source}")
     == if listed.ends_with("inventory") { ["in_helper self.peek() in {listed}"] } else { [] }
 }
+
+// Returns the notes on a rule that makes one call, to a helper that ends by reading a token.
+fn notes_on(call: Str, parameters: Str, check: Str) -> List<Text> {
+  recovered = recovery_of("""
+    class Parser:
+        def rule(self): self.advance({call})
+        def check_size(self):
+            if self.size > self.limit: raise E
+        def advance(self, {parameters}):
+            {check}
+            self.pos += 1
+    """)
+  recovered.notes().keys().map(note => "{note.kind} {note.source}")
+}
+
+test "a setting that reaches a named helper in a roundabout way is a note" {
+  check = "if self.peek() != kind and optional: return"
+  expect notes_on("'a', True", "kind, optional", check) == ["in_helper optional"]
+  expect notes_on("", "", "strict = self.strict; assert strict") == ["in_helper strict"]
+  expect notes_on("", "", "self.check_size()") == ["in_helper self.size > self.limit"]
+  expect notes_on("", "", "assert self.peek() != self.stop")
+    == ["in_helper self.peek() == self.stop"]
+}
+
+test "an argument that a named helper goes by is a note if it can't be read" {
+  expect notes_on("is_vowel", "fits", "assert fits(self.peek())")
+    == ["condition self.advance(is_vowel)"]
+  expect notes_on("self.width", "count", "self.pos += count - 1")
+    == ["unfollowed self.advance(self.width)"]
+  expect notes_on("self.hint", "message", "if self.peek() is None: error(message)").is_empty()
+}
