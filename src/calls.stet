@@ -120,6 +120,7 @@ type Request {
   wanted: TokenSet? = none,
   number: Int? = none,
   is_unreadable: Bool = false,  // Some argument matters, and its value isn't known.
+  has_unknown_count: Bool = false,
 }
 
 fn Tracer.request(edit self, call: Call, role: Role, definition: Int?) -> Request {
@@ -133,6 +134,13 @@ fn Tracer.request(edit self, call: Call, role: Role, definition: Int?) -> Reques
 
     field = @field_of_argument(call, at, definition) else {
       if role is :peek { request.is_unreadable = true }
+      if definition is some(id)
+          and @parameter_of(call, at, id) is some(name)
+          and not signatures.is_stream(@catalog, id, name) {
+        if signatures.is_tested(@catalog, id, name) { request.is_unreadable = true }
+        if signatures.is_count(@catalog.function(id), name) { request.has_unknown_count = true }
+      }
+
       continue
     }
 
@@ -161,9 +169,12 @@ fn Tracer.field_of_argument(self, call: Call, at: Int, definition: Int?) -> Fiel
     return if is_message or call.arguments[at].keyword is not none { none } else { :whole }
   }
 
-  helper = @catalog.function(id)
-  slot = helper.slots(call.arguments)[at] else return :whole
-  signatures.compared_field(@catalog, id, helper.parameters[slot].name)
+  signatures.compared_field(@catalog, id, @parameter_of(call, at, id) else return :whole)
+}
+
+fn Tracer.parameter_of(self, call: Call, at: Int, function: Int) -> Text? {
+  callee = @catalog.function(function)
+  callee.parameters[try callee.slots(call.arguments)[at]].name
 }
 
 fn Tracer.call_helper(
@@ -187,11 +198,13 @@ fn Tracer.call_helper(
     return with_value([route], @peeked(call.callee, request, definition))
   }
 
-  if request.number is some(count) and count != 1 { return @call_unfollowed(call, route) }
+  if request.has_unknown_count or request.number is some(count) and count != 1 {
+    return @call_unfollowed(call, route)
+  }
 
   gives_next = definition is some(id) and signatures.gives_next_token(@catalog, id)
   result: Value = :token(Int(gives_next), :whole)
-  fork = if request.is_unreadable {
+  fork = if request.is_unreadable or role is :accept and request.wanted is none {
     @fork_on_note([route], call.whole, :condition)
   } else if request.wanted is some(wanted) {
     @fork([route], :ahead(0, wanted))

@@ -1,7 +1,7 @@
 // A parser that keeps its next token in a variable may load the first one with the helper that
 // consumes. That call reads nothing, and this module tells it from the others.
 import ./catalog { Catalog }
-import ./syntax { Expression, Function, Statement }
+import ./syntax { Expression, Statement }
 
 // How far a parser has got with its input.
 pub type Stage =
@@ -108,7 +108,8 @@ fn streams_in(catalog: Catalog, value: Expression, within: Int, pending: [Text])
   match value.form {
     :variable(local) => {
       if pending.has(local) { return [local] }
-      return values_of(catalog.function(within), local)
+      return catalog.function(within)
+        .values_of(local)
         .flat_map(given => streams_in(catalog, given, within, pending + [local]))
     }
     :call(callee, arguments) => {
@@ -118,7 +119,8 @@ fn streams_in(catalog: Catalog, value: Expression, within: Int, pending: [Text])
         if not catalog.is_foreign(object, within) { source = object }
       } else if catalog.meaning(callee, within, is_called: true) is :function(id) {
         if pending.has(callee.source) { return [] }
-        inner = values_of(catalog.function(id), "return")
+        inner = catalog.function(id)
+          .values_of("return")
           .flat_map(result => streams_in(catalog, result, id, pending + [callee.source]))
         if not inner.is_empty() { return inner }
       }
@@ -132,22 +134,6 @@ fn streams_in(catalog: Catalog, value: Expression, within: Int, pending: [Text])
 
   inner = operands.flat_map(operand => streams_in(catalog, operand, within, pending))
   if inner.is_empty() and source is some(stream) { names_of(stream) } else { inner }
-}
-
-// Returns all that a function assigns to a local, or with "return" all that it returns. A
-// loop's variable is given an item of what it goes through.
-fn values_of(function: Function, local: Str) -> List<Expression> {
-  var found = List<Expression>()
-  syntax.walk(function.body, part => match part {
-    :statement(Statement { action: :set_local(name, value), .. }) if name == local =>
-      found.push(value)
-    :statement(Statement { action: :for_loop(each), .. }) if each.variable == local =>
-      found.push(Expression { ..each.items, form: :item(each.items, each.items) })
-    :statement(Statement { action: :give(value), .. }) if local == "return" => found.push(value)
-    else => {}
-  })
-
-  found
 }
 
 // A new `self.lexer` brings a new `self.lexer.tokens`.
@@ -175,7 +161,7 @@ pub fn Lookahead.event_of(self, catalog: Catalog, statement: Statement, within: 
   })
 
   if variable.is_stream {
-    is_derived = value.has_part(used => used.source == target)
+    is_derived = value.mentions(target)
     return if is_derived { none } else { :fresh_stream }
   }
 

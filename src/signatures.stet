@@ -67,9 +67,16 @@ fn is_passed(parameter: Str, expression: Expression) -> Bool {
 // Whether a helper that consumes answers a wrong token with False or None, and doesn't raise.
 pub fn is_lenient(catalog: Catalog, helper: Int) -> Bool {
   function = catalog.function(helper)
-  may_raise = function.raises() or catalog.uses[helper].any(use => {
-    use is :untraceable
-      or use is :function(id) and catalog.function(id).raises() and not catalog.is_copy(id)
+
+  // A function that it's handed is taken for a test of the token.
+  calls_unknown = function.has_part(part => {
+    part is :expression(Expression { form: :call(callee, _), .. })
+      and catalog.meaning(callee, helper, is_called: true) is :untraceable
+      and not catalog.is_local(callee.source, helper)
+  })
+
+  may_raise = function.raises() or calls_unknown or catalog.uses[helper].any(use => {
+    use is :function(id) and catalog.function(id).raises() and not catalog.is_copy(id)
   })
 
   returns_answer = function.has_part(part => {
@@ -101,11 +108,51 @@ pub fn first_distance(helper: Function) -> Int {
   0
 }
 
-// Returns the conditions in a helper that have nothing to do with its tokens or its arguments, such
-// as `self.is_strict`. The helper isn't traced, so they'd otherwise go unmentioned.
+// Whether a parameter is the parser or its tokens, as `p` is in `p.peek()`.
+pub fn is_stream(catalog: Catalog, helper: Int, parameter: Str) -> Bool {
+  function = catalog.function(helper)
+  catalog.is_given_stream and function.parameters[0].name == parameter
+    or function.has_part(part => {
+      part is :expression(used)
+        and used.source.starts_with("{parameter}.")
+        and touches_tokens(catalog, helper, used)
+    })
+}
+
+// Whether a helper asks about a token in terms of a parameter, as in `if fits(peek())`.
+pub fn is_tested(catalog: Catalog, helper: Int, parameter: Str) -> Bool {
+  function = catalog.function(helper)
+  tests_in(function).any(test => {
+    test.mentions(parameter) and is_about_tokens(catalog, helper, test)
+      or test.has_part(used => function.values_of(used.source).any(it => it.mentions(parameter)))
+  })
+}
+
+// Whether a parameter says how far a helper goes, as in `self.pos += count`.
+pub fn is_count(helper: Function, parameter: Str) -> Bool {
+  helper.has_part(part => {
+    :statement(statement) = part else return false
+    match statement.action {
+      :set_shared(target, value) => value.mentions(target) and value.mentions(parameter)
+      :for_loop(each) => each.items.mentions(parameter)
+      else => false
+    }
+  })
+}
+
+// Returns the conditions in a helper that have nothing to do with its tokens, such as
+// `self.is_strict`. The helper isn't traced, so they'd otherwise go unmentioned.
 pub fn side_conditions(catalog: Catalog, helper: Int) -> List<Expression> {
+  own = tests_in(catalog.function(helper))
+  own.filter(test => not is_about_tokens(catalog, helper, test))
+    + catalog.callees(helper).flat_map(callee => {
+      checks_in(catalog.function(callee)).filter(test => not is_about_tokens(catalog, callee, test))
+    })
+}
+
+fn tests_in(function: Function) -> List<Expression> {
   var tests = List<Expression>()
-  syntax.walk(catalog.function(helper).body, part => match part {
+  syntax.walk(function.body, part => match part {
     :statement(Statement { action: :decide(arms, _), .. }) => {
       tests += arms.flat_map(arm => single_tests(arm.test))
     }
@@ -115,7 +162,19 @@ pub fn side_conditions(catalog: Catalog, helper: Int) -> List<Expression> {
     else => {}
   })
 
-  tests.filter(test => not is_about_tokens(catalog, helper, test))
+  tests
+}
+
+// Returns the tests in a function that only decide whether it raises. A lexer's choices and the
+// wording of an error are no part of the grammar.
+fn checks_in(function: Function) -> List<Expression> {
+  var tests = List<Expression>()
+  syntax.walk(function.body, part => {
+    :statement(Statement { action: :decide([arm], otherwise), .. }) = part else return
+    if syntax.raises(arm.body) or syntax.raises(otherwise) { tests += single_tests(arm.test) }
+  })
+
+  tests
 }
 
 fn single_tests(test: Expression) -> List<Expression> {
@@ -129,23 +188,52 @@ fn single_tests(test: Expression) -> List<Expression> {
 
 fn is_about_tokens(catalog: Catalog, helper: Int, test: Expression) -> Bool {
   if test.form is :member(_, listed) and is_setting(catalog, helper, listed) { return false }
-  var is_found = false
-  syntax.walk_expression(test, part => {
-    :expression(used) = part else return
-    meaning = catalog.meaning(used, helper, is_called: false)
-    is_found = is_found
-      or catalog.is_local(used.source, helper)
-      or catalog.cursor.has(used.source, catalog.function(helper))
-      or meaning is :helper(_, _)
-      or meaning is :function(id) and catalog.effects[id] is :peeks | :consumes
-  })
+  if test.form is :equal(token, name) and is_setting(catalog, helper, name) {
+    if token.has_part(used => is_helper(catalog, helper, used)) { return false }
+  }
 
-  is_found
+  test.has_part(used => {
+    catalog.is_local(used.source, helper) and not holds_setting(catalog, helper, used.source, [])
+      or touches_tokens(catalog, helper, used)
+  })
+}
+
+fn is_helper(catalog: Catalog, within: Int, name: Expression) -> Bool {
+  catalog.meaning(name, within, is_called: false) is :helper(_, _)
+}
+
+fn touches_tokens(catalog: Catalog, within: Int, name: Expression) -> Bool {
+  catalog.cursor.has(name.source, catalog.function(within))
+    or is_helper(catalog, within, name)
+    or catalog.meaning(name, within, is_called: false) is :function(id)
+      and catalog.effects[id] is :peeks | :consumes
+}
+
+// Whether a local is a copy of a setting, or a parameter that names no token, count or stream.
+// `pending` has the locals that are being followed.
+fn holds_setting(catalog: Catalog, helper: Int, local: Str, pending: [Text]) -> Bool {
+  function = catalog.function(helper)
+  if function.parameters.any(each => each.name == local) {
+    return catalog.meaning_of_function(helper) is :helper(:consume | :accept, _)
+      and not is_stream(catalog, helper, local)
+      and compared_field(catalog, helper, local) is none
+      and not is_count(function, local)
+  }
+
+  not pending.has(local) and function.values_of(local).flat_map(single_tests).any(name => {
+    if catalog.is_local(name.source, helper) {
+      return holds_setting(catalog, helper, name.source, pending + [local])
+    }
+
+    is_setting(catalog, helper, name)
+  })
 }
 
 // Whether this is a name such as `self.inventory`, whose value isn't written in the file.
 fn is_setting(catalog: Catalog, helper: Int, name: Expression) -> Bool {
   name.form is :variable(_) | :attribute(_, _)
-    and not is_about_tokens(catalog, helper, name)
+    and not name.has_part(used => {
+      catalog.is_local(used.source, helper) or touches_tokens(catalog, helper, used)
+    })
     and constants.value_of(catalog.module, name) is :unknown
 }

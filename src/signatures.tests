@@ -89,3 +89,13 @@ test "an argument that a named helper goes by is a note if it can't be read" {
     == ["unfollowed self.advance(self.width)"]
   expect notes_on("self.hint", "message", "if self.peek() is None: error(message)").is_empty()
 }
+
+test "a named helper may be handed the parser" {
+  expect samples.grammar_of("""
+    def rule(p): advance(p, "a")
+    def advance(p, kind):
+        if not p.tokens or p.peek() != kind: raise E
+        p.pos += 1
+    """)
+    == `rule = "a"`
+}

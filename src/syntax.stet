@@ -196,9 +196,11 @@ pub fn walk_expression(expression: Expression, visit: fn(Part)) {
   }
 }
 
-pub fn Function.has_part(self, matches: fn(Part) -> Bool) -> Bool {
+pub fn Function.has_part(self, matches: fn(Part) -> Bool) -> Bool { has_part(@body, matches) }
+
+pub fn has_part(body: [Statement], matches: fn(Part) -> Bool) -> Bool {
   var is_found = false
-  walk(@body, part => if matches(part) { is_found = true })
+  walk(body, part => if matches(part) { is_found = true })
   is_found
 }
 
@@ -208,9 +210,29 @@ pub fn Expression.has_part(self, matches: fn(Expression) -> Bool) -> Bool {
   is_found
 }
 
+pub fn Expression.mentions(self, name: Str) -> Bool { @has_part(used => used.source == name) }
+
+// Returns all that a function assigns to a local, or with "return" all that it returns. A
+// loop's variable is given an item of what it goes through.
+pub fn Function.values_of(self, local: Str) -> List<Expression> {
+  var found = List<Expression>()
+  walk(@body, part => match part {
+    :statement(Statement { action: :set_local(name, value), .. }) if name == local =>
+      found.push(value)
+    :statement(Statement { action: :for_loop(each), .. }) if each.variable == local =>
+      found.push(Expression { ..each.items, form: :item(each.items, each.items) })
+    :statement(Statement { action: :give(value), .. }) if local == "return" => found.push(value)
+    else => {}
+  })
+
+  found
+}
+
 // Whether it has a `raise` or an `assert` of its own.
-pub fn Function.raises(self) -> Bool {
-  @has_part(part => part is :statement(statement) and statement.action is :reject)
+pub fn Function.raises(self) -> Bool { raises(@body) }
+
+pub fn raises(body: [Statement]) -> Bool {
+  has_part(body, part => part is :statement(statement) and statement.action is :reject)
 }
 
 pub fn Function.has_for_loop(self) -> Bool {

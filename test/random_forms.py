@@ -203,13 +203,14 @@ def patterns(draw):
 def named_helpers(draw):
     """What a helper that's named on the command line does depends on the setting."""
     wrong = draw.choice(["raise SyntaxError", "return False"])
+    relation, stops = draw.choice([("==", "'ab'"), ("in", "[('a',), ('b',)]")])
     parameters, arguments, lines = draw.choice([
         ("kind, lax", "'a', SETTING", [f"if self.peek() != kind and not lax: {wrong}"]),
         ("kind, lax=False", "'a', lax=SETTING", [block("if self.peek() != kind:", "if lax: return False", wrong)]),
         ("kind", "'a'", [f"if self.peek() != kind or self.setting: {wrong}"]),
         ("kind", "'a'", ["strict = self.setting", "checks = not strict", f"if checks and self.peek() != kind: {wrong}"]),
         ("kind", "'a'", ["self.check()", f"if self.peek() != kind: {wrong}"]),
-        ("", "", [f"if self.peek() {draw.choice(['==', 'in'])} self.stop: {wrong}"]),
+        ("", "", [f"if self.peek() {relation} self.stop: {wrong}"]),
         ("fits", "lambda token: SETTING or token == 'a'", [f"if not fits(self.peek()): {wrong}"]),
         ("kind", "'A' if SETTING else 'B'", [f"if self.peek() != kind.lower(): {wrong}"]),
         ("kind", "'AB'[SETTING]", ["wanted = kind.lower()", f"if self.peek() != wanted: {wrong}"]),
@@ -218,10 +219,10 @@ def named_helpers(draw):
     check = draw.choice(["if self.setting: raise SyntaxError", "strict = self.setting\nif strict: raise SyntaxError"])
     methods = {
         "take": block(f"def take(self, {parameters}):", *lines, "self.pos += 1", "return True"),
-        "check": block("def check(self):", check), "stop": "stop = property(lambda self: 'ab'[self.setting])",
+        "check": block("def check(self):", check), "stop": "stop = property(lambda self: STOPS[self.setting])",
     }
     role = "--accept" if wrong == "return False" and draw.random() < 0.5 else "--consume"
-    return Sample(f"if self.take({arguments}): self.expect('c')", "", methods, options=f"--peek peek --consume advance {role} take")
+    return Sample(f"if self.take({arguments}): self.expect('c')", f"STOPS = {stops}", methods, options=f"--peek peek --consume advance {role} take")
 
 
 FAMILIES = [held_values, lists, kinds, patterns, named_helpers]
