@@ -56,3 +56,30 @@ test "a handler that doesn't go back may start anywhere" {
     """)
     == `rule = !"a" | <unless 1> "a" "b" | <note 1> "c"`
 }
+
+test "going back is noticed however the helper steps" {
+  step = each("self.pos = min(self.pos + 1, self.size)", "self.pos += count", "self.bump()")
+  expect grammar_of("""
+    class Parser:
+        def peek(self): return self.tokens[self.pos]
+        def advance(self, count=1): {step}
+        def bump(self): self.pos += 1
+        def rule(self):
+            saved = self.pos
+            self.advance()
+            self.pos = saved
+    """)
+    .starts_with("rule = <any> <note 1>")
+}
+
+test "a token that's skipped by hand is noticed before any other is read" {
+  step = each("del self.tokens[0]", "self.peek = next(self.stream)")
+  expect grammar_of("""
+    class Parser:
+        def advance(self): {step.replace("del self.tokens[0]", "self.tokens.pop(0)")}
+        def rule(self):
+            if self.peek == "a": {step}
+            self.advance()
+    """)
+    == `rule = [ &"a" <note 1> ] <any>`
+}
