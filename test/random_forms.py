@@ -48,6 +48,12 @@ def either(test):
     return f"if {test}: self.expect('a')\nelse: self.expect('b')"
 
 
+def stream(parser):
+    while True:
+        parser.pos += 1
+        yield parser.peek()
+
+
 def reader(sample, setting):
     """Returns a function that says how many of some tokens the parser reads, or None if it fails."""
     names = {"SETTING": setting}
@@ -57,6 +63,7 @@ def reader(sample, setting):
     def read(given):
         parser = eval(sample.start, names)
         parser.tokens, parser.pos, parser.setting = [tokens.get(each, "z") for each in given], 0, setting
+        parser.next, parser.stream = parser.peek(), stream(parser)
         try:
             parser.rule()
         except (SyntaxError, IndexError):
@@ -225,7 +232,25 @@ def named_helpers(draw):
     return Sample(f"if self.take({arguments}): self.expect('c')", f"STOPS = {stops}", methods, options=f"--peek peek --consume advance {role} take")
 
 
-FAMILIES = [held_values, lists, kinds, patterns, named_helpers]
+def moves(draw):
+    """A rule moves through its input by hand, as well as with a helper that steps in one of many ways."""
+    counting = ["self.pos += 1", "self.pos = min(self.pos + 1, 9)", "self.pos += count", "self.pos = 1 + self.pos", "self.bump()"]
+    steps, place, peek = draw.choice([
+        (counting, "self.pos", "peek"), (counting, "self.pos", "peek"),
+        (["self.tokens.pop(0)", "del self.tokens[0]", "self.tokens = self.tokens[1:]"], "self.tokens", "peek"),
+        (["self.next = next(self.stream)"], None, "next"),
+    ])
+    by_hand = draw.choice(steps).replace("count", "2")
+    test = f"if self.{'peek()' if peek == 'peek' else 'next'} == 'a'"
+    saving = f"saved = {place}" + "[:]" * (place == "self.tokens")
+    rule = draw.choice([f"{test}: {by_hand}\nself.advance()", f"self.advance()\n{test}: {by_hand}"] + [
+        f"{saving}\nself.advance()\n{test}: {place} = saved",
+    ] * bool(place))
+    methods = {"advance": f"def advance(self, count=1): {draw.choice(steps)}", "bump": "def bump(self): self.pos += 1"}
+    return Sample(rule, "", methods, options=f"--peek {peek} --consume advance")
+
+
+FAMILIES = [held_values, lists, kinds, patterns, named_helpers, moves]
 
 if __name__ == "__main__":
     seeds = map(int, sys.argv[1:] or [0, 60 * len(FAMILIES)])
