@@ -242,7 +242,6 @@ fn Tracer.load_or_consume(edit self, call: Call, take route: Route, result: Valu
     @fork_on_note([route], call.whole, :may_load)
   }
 
-  @has_loaded = true
   for edit each in fork.yes {
     each.load()
 

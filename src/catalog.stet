@@ -129,14 +129,30 @@ fn Catalog.find_helpers(edit self) {
 }
 
 fn Catalog.find_cursor(self) -> Cursor {
+  consuming = @roles.filter((_, role) => role is :consume | :accept).keys()
   var found = Cursor()
-  for id, role in @roles {
-    if role is :consume | :accept {
-      found.learn(@function(id), name => @named_role(name) is some(:peek))
+  for id in consuming {
+    found.learn(@function(id), name => @named_role(name) is some(:peek))
+  }
+
+  for id in consuming {
+    found.learn_steps(@function(id), is_helper: true, name => @is_read_by_peek(name))
+  }
+
+  for use in consuming.flat_map(id => @find_uses(id)) {
+    if use is :function(id) {
+      found.learn_steps(@function(id), is_helper: false, name => @is_read_by_peek(name))
     }
   }
 
   found
+}
+
+fn Catalog.is_read_by_peek(self, variable: Str) -> Bool {
+  @roles.any((id, role) => {
+    role is :peek
+      and @function(id).has_part(part => { part is :expression(used) and used.source == variable })
+  })
 }
 
 fn Helper.is_named(self, dotted: Str) -> Bool { dotted == @name or dotted.ends_with(".{@name}") }

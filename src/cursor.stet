@@ -30,6 +30,25 @@ pub fn Cursor.learn(edit self, helper: Function, is_peeked: fn(Str) -> Bool) {
   })
 }
 
+// Learns of any other step, such as `self.pos += count`, in a consuming helper or in what it calls.
+// `is_read` says whether a peek goes by a variable.
+pub fn Cursor.learn_steps(
+  edit self,
+  function: Function,
+  is_helper: Bool,
+  is_read: fn(Str) -> Bool,
+) {
+  syntax.walk(function.body, part => {
+    :statement(Statement { action: :set_shared(target, value), .. }) = part else return
+    if not value.mentions(target) or not is_read(target) { return }
+    is_sum = value.has_part(used => used.form is :joined(_, _))
+
+    // If it were a counter, a function that the helper steps with would be taken for a rule.
+    variable = Variable { owner: function.owner, is_counter: is_sum and is_helper }
+    _ = @variables.get_or_insert(syntax.last_part(target), variable)
+  })
+}
+
 fn is_increment(target: Str, value: Expression) -> Bool {
   value.form is :joined(left, right) and left.source == target and right.source == "1"
 }
@@ -54,7 +73,10 @@ pub fn Cursor.is_counter(self, name: Str, within: Function) -> Bool {
 }
 
 pub fn Cursor.move_by_assigning(self, target: Str, value: Expression, within: Function) -> Move? {
-  if not (try @variable(target, within)).is_counter { return :reset }
+  if not (try @variable(target, within)).is_counter {
+    return if value.mentions(target) { :jump } else { :reset }
+  }
+
   if is_increment(target, value) { :step } else if value.source == "0" { :reset } else { :jump }
 }
 

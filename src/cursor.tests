@@ -69,7 +69,8 @@ test "going back is noticed however the helper steps" {
             self.advance()
             self.pos = saved
     """)
-    .starts_with("rule = <any> <note 1>")
+    .lines()
+    .has("rule = <any> <note 1>")
 }
 
 test "a token that's skipped by hand is noticed before any other is read" {

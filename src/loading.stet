@@ -36,6 +36,7 @@ pub fn only(stage: Stage) -> Stages {
 pub fn Stages.has(self, stage: Stage) -> Bool { @is_possible[Int(stage)] }
 
 pub fn Stages.may_be_unloaded(self) -> Bool { @has(:unstarted) or @has(:started) }
+pub fn Stages.may_be_loaded(self) -> Bool { @has(:holding) or @has(:under_way) }
 
 pub fn Stages.union(self, other: Stages) -> Stages {
   var both = self

@@ -18,9 +18,10 @@ fn Tracer.run_statement(edit self, statement: Statement, take routes: List<Route
     :set_shared(target, value) | :set_local(target, value) => {
       var evaluated = @evaluate(value, routes)
       event = @lookahead.event_of(@catalog, statement, @function)
+      replaces_token = event is some(:hold) and evaluated.any(route => route.stages.may_be_loaded())
       if event is some(happened) { evaluated = after_event(evaluated, happened) }
       if statement.action is :set_local(_, _) { return assigned(evaluated, target) }
-      @set_shared(target, value, event, evaluated)
+      @set_shared(target, value, replaces_token, evaluated)
     }
     :decide(arms, otherwise) => @decide(arms, otherwise, routes)
     :while_loop(test, body, otherwise) => {
@@ -46,17 +47,16 @@ fn Tracer.set_shared(
   edit self,
   target: Str,
   value: Expression,
-  event: Event?,
+  replaces_token: Bool,
   take evaluated: List<Route>,
 ) -> List<Route> {
   is_in_place = evaluated.all(route => route.top() is :bookmark)
-  replaces_first = @has_loaded and event is some(:hold)
   routes = without_value(evaluated)
   match @catalog.cursor.move_by_assigning(target, value, @catalog.function(@function)) {
     none => routes
     some(:step) => @add_step(routes, :consume)
     some(:reset)
-      if not replaces_first
+      if not replaces_token
         and not @chart.nodes.any(node => node.step is :consume | :call(_) | :loop_start) => routes
     some(:reset | :jump) if @is_making_parser => routes
     some(:jump) if is_in_place => routes

@@ -39,8 +39,7 @@ type Tracer {
   chart: Chart = Chart(),
   notes: List<Note> = [],
   exits: List<(Exit, Route)> = [],  // The routes that are on their way out of a loop or a function.
-  has_loaded: Bool = false,
-  is_making_parser: Bool = false,  // The parser's own constructor is being traced.
+  is_making_parser: Bool = false,   // The parser's own constructor is being traced.
 
   // The variables that a loop is known to change, with the loop's line.
   unsteady: Set<(Int, Text)> = Set(),
@@ -100,7 +99,6 @@ fn Tracer.trace_rule(edit self, rule: Int) -> Rule {
   @chart = Chart()
   @chart.line = function.line
   @notes = []
-  @has_loaded = false
   stages = @entries.get(id) else loading.only(:under_way)
   returned = @run_function(function.body, [@chart.start(bound, stages)])
   returns = with_value_changed(returned, value => @vocabulary.without_settings(value))
