@@ -68,3 +68,50 @@ test "a helper that the file never mentions is refused" {
 
 expect catalog_of("def rule(tokens): peek(tokens), peek(tokens, 1)").is_given_stream
 expect not catalog_of("def rule(n): peek(), peek(n)").is_given_stream
+
+test "a method that's called through a class is that class's" {
+  expect samples.grammar_of("""
+    def rule(p): Vowel.read(p), Long().read_stop()
+    class Vowel:
+        @classmethod
+        def read(cls, p): expect("a")
+    class Stop:
+        def read(self, kind): expect(kind), expect("h")
+    class Long(Stop):
+        def read_stop(self): Stop.read(self, "p")
+    """)
+    == """
+      rule      = read read_stop
+      read      = "a"
+      read_stop = "p" "h"
+      """
+}
+
+test "a name that may mean several functions is a choice, with a note" {
+  definitions = each(
+    "class Parser:\n  def rule(self): self.end('a')\n  def end(self, kind): expect(kind)\n"
+      + "class Lax(Parser):\n  def end(self, kind): accept(kind)",
+    "def rule(): end('a')\nif strict:\n  def end(kind): expect(kind)\n"
+      + "else:\n  def end(kind): accept(kind)",
+  )
+  expect samples.grammar_of(definitions).lines()[0] == `rule = <if 1> "a" | [ "a" ]`
+}
+
+test "a call isn't lost for being made by a roundabout name" {
+  (call, definition) = each(
+    ("other()", "other = item"),
+    ("other()", "other = partial(item)"),
+    ("make().read()", "def make(): return Reader()"),
+    ("readers[0].read()", ""),
+    ("with Reader() as reader: reader.read()", ""),
+  )
+  catalog = catalog_of("""
+    def rule():
+        {call}
+    def item(): advance()
+    class Reader:
+        def read(self): advance()
+    {definition}
+    """)
+  expect catalog.effect_of("rule") is :peeks | :consumes
+}
