@@ -250,7 +250,32 @@ def moves(draw):
     return Sample(rule, "", methods, options=f"--peek {peek} --consume advance")
 
 
-FAMILIES = [held_values, lists, kinds, patterns, named_helpers, moves]
+def calls(draw):
+    """Several functions have the same name, and a rule reaches one of them in one of many ways."""
+    def method(name, body, decorator="", first="self, "):
+        return block(f"class {name}:", *[decorator] * bool(decorator), f"def read({first}p): {body}")
+
+    bodies = ["p.expect('a')", "p.expect('b'), p.expect('b')", "p.accept('c')", "assert_not(SETTING)"]
+    one, two, three = draw.sample(bodies, 3)
+    classes = [method("One", one), method("Two(One)", draw.choice([two, f"super().read(p), {two}", f"One.read(self, p), {two}"]))]
+    classes += [method("Three(One)", f"{three}, super().read(p)"), method("Four", two, "@classmethod"), method("Five", three, "@staticmethod", "")]
+    classes[0] += "\n    def go(self, p): self.read(p)"
+    made = draw.choice(["One()", "Two()", "Three()", "Four()"])
+    chosen = "[One(), Three()][SETTING]"
+    rule, definitions = draw.choice([
+        (f"{made}.read(self)", ""), (f"reader = {made}\nreader.read(self)", ""), (f"{draw.choice(['Four', 'Five'])}.read(self)", ""),
+        (f"{draw.choice(['One()', 'Two()', 'Three()', chosen])}.go(self)", ""), (f"{chosen}.read(self)", ""),
+        ("make().read(self)", f"def make(): return {chosen}"), ("reader = make()\nreader.read(self)", f"def make(): return {made}"),
+        ("read(self)", f"if SETTING:\n    def read(p): {one}\nelse:\n    def read(p): {two}"),
+        ("other(self)", f"def read(p): {one}\nother = {draw.choice(['read', 'functools.partial(read)', 'lambda p: read(p)'])}"),
+        ("other(self)", f"def read(p): {one}\ndef skip(p): {two}\nother = read if SETTING else skip"),
+        ("twice(self, read)", f"def read(p): {one}\ndef twice(p, each):\n    def once(): each(p)\n    once(), once()"),
+    ])
+    before = ["import functools", "def assert_not(flag):\n    if flag: raise SyntaxError", *classes, definitions]
+    return Sample(f"{rule}\nself.expect('c')", "\n".join(before))
+
+
+FAMILIES = [held_values, lists, kinds, patterns, named_helpers, moves, calls]
 
 if __name__ == "__main__":
     seeds = map(int, sys.argv[1:] or [0, 60 * len(FAMILIES)])
