@@ -50,7 +50,17 @@ fn Tracer.call(
     if @catalog.made[class].constructors.any(id => @catalog.can_refuse[id]) { meaning = :other }
   }
 
-  match meaning {
+  matters = meaning is :function(id) and @catalog.effects[id] is not :plain
+  var called = List<Route>()
+  for rival in @catalog.rivals(callee, @function, is_called: true) {
+    if not matters and @catalog.effects[rival] is :plain { continue }
+    note = @note(whole.line, whole.source, :calls(@catalog.function(rival).line))
+    (yes, no) = @chart.fork(route, :note(note, true))
+    called += @call_function(call, rival, yes)
+    route = no
+  }
+
+  called + match meaning {
     :helper(role, definition) => @call_helper(call, role, definition, route)
     :function(id) => @call_function(call, id, route)
     :untraceable if target is :unknown => @call_unfollowed(call, route)

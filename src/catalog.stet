@@ -1,5 +1,5 @@
 // Works out what the names in a parser refer to, and what each function does to its tokens.
-part constructors
+part constructors, targets
 
 import ./cursor { Cursor }
 import ./syntax { Argument, Expression, Function, Module, Statement }
@@ -51,6 +51,10 @@ pub type Catalog {
 pub fn Catalog.new(take module: Module, helpers: [Helper]) -> Catalog {
   var catalog = Catalog { module, helpers }
   catalog.methods = catalog.module.classes.map(_ => Map())
+  for at, class in catalog.module.classes {
+    catalog.classes_by_name[if class.is_nested { ".{class.name}" } else { class.name }] = at
+  }
+
   for id, function in catalog.module.functions {
     if function.in_class is some(class) { catalog.methods[class][function.name] = id }
     catalog.by_name.get_or_insert(function.name, []).push(id)
@@ -172,7 +176,7 @@ pub fn Catalog.meaning(self, expression: Expression, within: Int, is_called: Boo
   dotted = expression.dotted_name() else return unknown
   if expression.form is :variable(name) and @is_local(name, within) { return unknown }
   role = @named_role(dotted)
-  if @definition(expression, within, is_called, role is not none) is some(id) {
+  if @definitions(expression, within, is_called, role is not none).last() is some(id) {
     return @meaning_of_function(id)
   }
 
@@ -183,10 +187,18 @@ pub fn Catalog.meaning(self, expression: Expression, within: Int, is_called: Boo
     if is_exact or not (is_defined or is_foreign) { return :helper(named, none) }
   }
 
-  if expression.form is :attribute(object, _) and is_self(object) { unknown } else { :other }
+  match expression.form {
+    :attribute(object, _) if is_self(object) => unknown
+    :variable(name) if is_called and @may_hold_function(name, within) => :untraceable
+    else => :other
+  }
 }
 
-fn is_self(object: Expression) -> Bool { object.source is "self" | "cls" | "super()" }
+fn is_self(object: Expression) -> Bool { object.source is "self" | "cls" or is_super(object) }
+
+fn is_super(object: Expression) -> Bool {
+  object.form is :call(callee, _) and callee.source == "super"
+}
 
 // Whether this is a module or a constant, whose `match` or `pop` has nothing to do with the parser.
 pub fn Catalog.is_foreign(self, object: Expression, within: Int) -> Bool {
@@ -194,42 +206,6 @@ pub fn Catalog.is_foreign(self, object: Expression, within: Int) -> Bool {
   if @is_local(name, within) { return false }
   @module.imports.has(name)
     or @module.constants.get(name) is some(value) and not is_new_object(value, @module)
-}
-
-fn Catalog.definition(
-  self,
-  expression: Expression,
-  within: Int,
-  is_called: Bool,
-  is_helper: Bool,
-) -> Int? {
-  caller = @function(within)
-  if expression.form is :variable(name) {
-    visible = (try @by_name.get(name)).filter(id => not @function(id).is_method())
-    nested = visible
-      .filter(id => @function(id).owner != "")
-      .filter(id => [caller.name, caller.owner].has(@function(id).owner))
-      .min_by(id => (@function(id).line - expression.line).abs())
-    return nested else visible.last_where(id => @function(id).owner == "")
-  }
-
-  :attribute(object, name) = expression.form else return none
-  methods = (try @by_name.get(name)).filter(id => @function(id).is_method())
-  own = methods.filter(id => @function(id).owner == caller.owner)
-  if object.source == "super()" { return own.last_where(id => id < within) }
-  if is_self(object) { return own.last() else methods.last() }
-
-  is_parser = match object.form {
-    :variable(local) if @is_local(local, within) => is_helper or @locals[within][local]
-    :variable(_) => not @is_foreign(object, within)
-    :attribute(inner, _) => is_helper or is_self(inner)
-    else => is_new_object(object, @module)
-  }
-
-  if not is_parser or not (is_called or is_helper) { return none }
-
-  // In `self.stack.pop()`, the method is the stack's, even if the parser has a `pop` too.
-  methods.last_where(id => not (own.has(id) and object.form is :attribute(_, _)))
 }
 
 fn Catalog.find_uses(self, id: Int) -> List<Meaning> {
@@ -251,6 +227,9 @@ fn Catalog.find_uses(self, id: Int) -> List<Meaning> {
     }
 
     if meaning is :helper(_, _) | :function(_) | :untraceable { found.push_unique(meaning) }
+    if part is :expression(Expression { form: :call(callee, _), .. }) {
+      for rival in @rivals(callee, id, is_called: true) { found.push_unique(:function(rival)) }
+    }
   })
 
   found

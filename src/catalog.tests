@@ -39,7 +39,7 @@ test "another object's method isn't mistaken for the parser's" {
   expect catalog.effect_of("main") == :consumes
 }
 
-test "a subclass's method overrides its parent's" {
+test "a method may be its own class's or a subclass's" {
   catalog = catalog_of("""
     class Old:
         def rule(self): self.item()
@@ -47,7 +47,7 @@ test "a subclass's method overrides its parent's" {
     class New(Old):
         def item(self): super().item()
     """)
-  expect catalog.uses[0] == [:function(2)] and catalog.uses[2] == [:function(1)]
+  expect catalog.uses[0] == [:function(2), :function(1)] and catalog.uses[2] == [:function(1)]
 }
 
 test "a helper that's built on another is read like any function" {
@@ -94,7 +94,7 @@ test "a name that may mean several functions is a choice, with a note" {
     "def rule(): end('a')\nif strict:\n  def end(kind): expect(kind)\n"
       + "else:\n  def end(kind): accept(kind)",
   )
-  expect samples.grammar_of(definitions).lines()[0] == `rule = <if 1> "a" | [ "a" ]`
+  expect samples.grammar_of(definitions).lines()[0] == `rule = [ <if 1> "a" | "a" ]`
 }
 
 test "a call isn't lost for being made by a roundabout name" {

@@ -13,6 +13,7 @@ pub type NoteKind =
   | in_helper
   | unfollowed
   | may_load
+  | calls(line: Int)  // The line of one of the functions that a name may mean.
 
 pub type Condition =
   | ahead(distance: Int, allowed: TokenSet)  // The next token is at 0, and the last one read at -1.

@@ -24,10 +24,6 @@ pub fn Catalog.class_named(self, callee: Expression, within: Int) -> Int? {
 
 // A constructor only counts as called if it can refuse its object.
 fn Catalog.add_constructors(edit self) {
-  for at, class in @module.classes {
-    @classes_by_name[if class.is_nested { ".{class.name}" } else { class.name }] = at
-  }
-
   // The copies are added to the functions, so the classes that they make are found too.
   var called = List<List<Int>>()
   while called.size < @module.functions.size {
@@ -132,7 +128,7 @@ fn Catalog.own_method(self, expression: Expression, within: Int) -> Int? {
   :attribute(object, name) = expression.form else return none
   class = try @copied_for.get(within)
   lineage = @module.classes[class].lineage
-  if object.source.starts_with("super(") {
+  if is_super(object) {
     at = try lineage.find(try @function(within).in_class)
     return @method_in(lineage[at + 1..], name, class)
   }
@@ -201,9 +197,10 @@ pub fn Catalog.is_constructor(self, id: Int) -> Bool {
 pub fn Catalog.passed(self, callee: Expression, arguments: [Argument], within: Int) -> [Argument] {
   is_given_self = callee.form is :attribute(object, _)
     and @class_named(object, within) is not none
-    and @own_method(callee, within) is not none
-    and arguments.first() is some(first)
-    and is_self(first.value)
+    and not is_self(object)
+    and arguments.first()?.value.form is some(:variable(_))
+    and (@own_method(callee, within) is not none and is_self(arguments[0].value)
+      or @definitions(callee, within, true, false).any(id => @function(id).takes_self))
   arguments[Int(is_given_self)..]
 }
 

@@ -66,7 +66,9 @@ fn Tracer.evaluate_name(edit self, name: Expression, take routes: List<Route>) -
   }
 
   meaning = @catalog.meaning(name, @function, is_called: false)
+  has_rivals = not @catalog.rivals(name, @function, is_called: false).is_empty()
   value: Value = match meaning {
+    :function(id) if has_rivals and not @catalog.function(id).is_property => :unknown
     :helper(_, some(id)) | :function(id) if not @catalog.function(id).is_property => :function(id)
     :helper(:peek | :at_end, _) | :helper(_, some(_)) | :function(_) => {
       return @call(name, name, [], routes)

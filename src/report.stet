@@ -112,6 +112,7 @@ fn explanation(note: Note) -> Text {
     :handler => "whether {code} catches an error, perhaps partway through its `try`"
     :may_reject => "whether {code} returns without raising an error"
     :may_load => "whether {code} only loads the first token, as it does once the input is started"
+    :calls(line) => "whether {code} calls the function on line {line}"
     :settled => "{code} is settled by the code that leads to it, and the grammar follows that"
     :in_helper => "{code} is asked inside a helper, and the grammar leaves out what it changes"
     :unfollowed => "{code} couldn't be followed, and may read tokens or reject the input"

@@ -11,6 +11,7 @@ from stet import (
 )
 
 FUNCTIONS = (ast.FunctionDef, ast.AsyncFunctionDef, ast.Lambda)
+SCOPES = (ast.Module, ast.ClassDef, *FUNCTIONS)
 COMPREHENSIONS = (ast.ListComp, ast.SetComp, ast.DictComp, ast.GeneratorExp)
 CONTAINERS = {"deque", "dict", "frozenset", "int", "list", "set", "str", "tuple", "UserList"}
 MUTATORS = {
@@ -65,10 +66,10 @@ def find_functions(parent, owner, in_class, ancestors, positions):
             ancestors[node.name] = bases[0] if bases else node.name
             yield from find_functions(node, ancestors[node.name], positions[node], ancestors, positions)
         elif isinstance(node, ast.Lambda):
-            yield Translator(node).function(node, owner, None)
+            yield Translator(node).function(node, owner, None, False)
             yield from find_functions(node, owner, None, ancestors, positions)
         elif isinstance(node, FUNCTIONS):
-            yield Translator(node).function(node, owner, in_class)
+            yield Translator(node).function(node, owner, in_class, not isinstance(parent, SCOPES))
             yield from find_functions(node, node.name if in_class is None else owner, None, ancestors, positions)
         else:
             yield from find_functions(node, owner, in_class, ancestors, positions)
@@ -211,7 +212,7 @@ class Translator:
     def __init__(self, scope):
         self.shared = changed_names(scope)
 
-    def function(self, node, owner, in_class):
+    def function(self, node, owner, in_class, is_conditional):
         is_method = in_class is not None
         signature = node.args
         positional = signature.posonlyargs + signature.args
@@ -231,7 +232,8 @@ class Translator:
             body.append(Statement(line, Action.give(self.expression(node.body))))
         else:
             body += self.block(node.body)
-        return Function(function_name(node), line, owner, in_class, "property" in decorators, parameters, body)
+        is_property, takes_self = "property" in decorators, is_method and not {"staticmethod", "classmethod"} & set(decorators)
+        return Function(function_name(node), line, owner, in_class, is_property, takes_self, is_conditional, parameters, body)
 
     def parameter(self, node, fallback):
         return Parameter(node.arg, fallback and self.expression(fallback), False)
@@ -327,8 +329,11 @@ class Translator:
         return [store] + (self.parts(target) if has_call(target) else [])
 
     def enter(self, item):
-        bound = self.assign(item.optional_vars, unknown(item.context_expr.lineno, "with")) if item.optional_vars else []
-        return [self.evaluate(item.context_expr)] + bound
+        if not item.optional_vars:
+            return [self.evaluate(item.context_expr)]
+        # The name is often given the object itself, but nothing more is known about its value.
+        values = [self.expression(item.context_expr), unknown(item.context_expr.lineno, "with")]
+        return [statement for value in values for statement in self.assign(item.optional_vars, value)]
 
     def handler(self, node):
         caught = f"except {ast.unparse(node.type)}" if node.type else "except"

@@ -31,6 +31,8 @@ pub data Function {
   owner: Text,     // The function that it's in, or its class's first ancestor in the file.
   in_class: Int?,  // The class that it's a method of.
   is_property: Bool,
+  takes_self: Bool,             // It's a method that's neither static nor a class's.
+  is_conditional: Bool,         // Its `def` is inside an `if` or a `try`.
   parameters: List<Parameter>,  // A method's `self` is left out.
   body: List<Statement>,
 }

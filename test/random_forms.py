@@ -258,7 +258,7 @@ def calls(draw):
     bodies = ["p.expect('a')", "p.expect('b'), p.expect('b')", "p.accept('c')", "assert_not(SETTING)"]
     one, two, three = draw.sample(bodies, 3)
     classes = [method("One", one), method("Two(One)", draw.choice([two, f"super().read(p), {two}", f"One.read(self, p), {two}"]))]
-    classes += [method("Three(One)", f"{three}, super().read(p)"), method("Four", two, "@classmethod"), method("Five", three, "@staticmethod", "")]
+    classes += [method("Three(One)", f"{three}, super(Three, self).read(p)"), method("Four", two, "@classmethod"), method("Five", three, "@staticmethod", "")]
     classes[0] += "\n    def go(self, p): self.read(p)"
     made = draw.choice(["One()", "Two()", "Three()", "Four()"])
     chosen = "[One(), Three()][SETTING]"
