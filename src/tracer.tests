@@ -348,3 +348,41 @@ test "a case that names the kind needs no note on the tokens' one class" {
     """)
     == `rule = [ NAME | "(" | OP:"+" ]`
 }
+
+test "code that's suspended round a block isn't taken to run before it" {
+  source = """
+    def rule():
+        with brackets(): expect("a")
+        for _ in commas(): expect("b")
+    @contextmanager
+    def brackets():
+        expect("("); yield; expect(")")
+    def commas():
+        yield
+        while accept(","): yield
+    """
+  expect grammar_of(source).lines()[0]
+    == `rule     = <note 1> "a" <note 1> { <if 2> <note 3> "b" } <note 3>`
+}
+
+test "a generator or a `with` that can't disturb its block is read as before" {
+  expect grammar_of("""
+    def rule():
+        with span():
+            for each in items(): print(each)
+    @contextmanager
+    def span():
+        start = peek(); yield
+    def items():
+        while accept("a"): yield
+    """)
+    == "rule  = items\nitems = \{ \"a\" }"
+}
+
+test "`any` stops at the first token that it takes" {
+  expect accepted("def rule(): any(accept(kind) for kind in ('a', 'b'))") == "ε a b"
+}
+
+test "a decorator is a note" {
+  expect notes("@optional\ndef rule(): advance()") == ["decorator @optional"]
+}
