@@ -275,7 +275,32 @@ def calls(draw):
     return Sample(f"{rule}\nself.expect('c')", "\n".join(before))
 
 
-FAMILIES = [held_values, lists, kinds, patterns, named_helpers, moves, calls]
+def wrappers(draw):
+    """Some code runs round a part of a rule, or takes turns with it."""
+    steps = ["pass", "p.expect('a')", "p.accept('b')", "if SETTING: raise SyntaxError", "if p.peek() == 'c': raise SyntaxError"]
+    first, last = draw.choice(steps), draw.choice(steps)
+    catches = draw.random() < 0.4
+    body = draw.choice(["self.expect('c')", "self.expect('c'), self.expect('a')", "if self.accept('c'): return"])
+
+    def around(middle):
+        return first, f"try: {middle}\nexcept SyntaxError: pass" if catches else middle, last
+
+    manager = block("class Manager:", "def __init__(self, p): self.p = p", block("def __enter__(self):", "p = self.p", first),
+                    block("def __exit__(self, *error):", "p = self.p", last, *["return True"] * catches))
+    wrapper = block("def wrap(function):", block("def wrapper(p):", *around("function(p)")), "return wrapper")
+    rule, before, method = draw.choice([
+        (block("with manager(self):", body), "@contextlib.contextmanager\n" + block("def manager(p):", *around("yield")), ""),
+        (block("with Manager(self):", body), manager, ""),
+        (block(f"for _ in {draw.choice(['turns(self)', 'enumerate(turns(self))'])}:", draw.choice([body, "break"])),
+         block("def turns(p):", first, "yield", "while p.accept('a'): yield", last), ""),
+        (f"{draw.choice(['any', 'all'])}(self.{draw.choice(['accept', 'expect'])}(kind) for kind in ('a', 'b'))", "", ""),
+        ("next((self.expect(kind) for kind in ('a', 'b') for _ in (1, 2)), None)", "", ""),
+        ("self.item()", wrapper, "@wrap\n" + block("def item(self):", body)),
+    ])
+    return Sample(f"{rule}\nself.expect('b')", f"import contextlib\n{before}", {"item": method})
+
+
+FAMILIES = [held_values, lists, kinds, patterns, named_helpers, moves, calls, wrappers]
 
 if __name__ == "__main__":
     seeds = map(int, sys.argv[1:] or [0, 60 * len(FAMILIES)])
