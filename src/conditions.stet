@@ -11,6 +11,7 @@ pub type NoteKind =
   | may_reject
   | settled
   | in_helper
+  | decorator
   | unfollowed
   | may_load
   | calls(line: Int)  // The line of one of the functions that a name may mean.

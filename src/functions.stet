@@ -130,6 +130,7 @@ fn bind(module: Module, function: Function, call: Call) -> Map<Text, Value> {
 
 fn Tracer.inline(edit self, call: Call, id: Int, take route: Route) -> List<Route> {
   function = @catalog.function(id)
+  @note_decorators(id)
   route.frames.push(bind(@catalog.module, function, call))
   @callers.push(@function)
   @function = id

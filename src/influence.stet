@@ -100,6 +100,7 @@ fn Graph.add_statement(edit self, statement: Statement) {
 
   match statement.action {
     :set_shared(target, value) => @link(:code(value.line, "{target} = {value.source}"), own)
+    :managed(managed) => syntax.walk(managed.body, part => @link_to_code(managed.manager, part))
     :attempt(body, handlers, _) => for handler in handlers {
       syntax.walk(body, part => @link_to_code(handler.test, part))
     }
@@ -117,6 +118,7 @@ fn own_expressions(statement: Statement) -> List<Expression> {
     :decide(arms, _) | :attempt(_, arms, _) => arms.map(arm => arm.test)
     :while_loop(test, _, _) => [test]
     :for_loop(each) => [each.items]
+    :managed(managed) => [managed.manager]
     :reject | :leave_loop | :next_turn => []
   }
 }

@@ -55,13 +55,13 @@ pub fn recover(source: [u8], hints: Hints) -> Recovery {
 
 fn Recovery.sort_unmarked_notes(edit self, catalog: Catalog) {
   claim every note in @idle {
-    note.kind is not :settled | :in_helper
+    note.kind is not :settled | :in_helper | :decorator
       and every production in @grammar.productions { not marks(production.body, note) }
   }
 
   marked = Set.of(@grammar.productions.flat_map(each => notes_in(each.body)))
   notes = @notes().keys().filter(note => note.kind is not :settled)
-  deciding = notes.filter(note => marked.has(note) or note.kind is :in_helper)
+  deciding = notes.filter(note => marked.has(note) or note.kind is :in_helper | :decorator)
   unmarked = Set.of(notes).difference(Set.of(deciding))
   @feeding = Set.of(influence.feeding(catalog, deciding, unmarked.keys()))
   @idle = unmarked.difference(@feeding)

@@ -115,6 +115,7 @@ fn explanation(note: Note) -> Text {
     :calls(line) => "whether {code} calls the function on line {line}"
     :settled => "{code} is settled by the code that leads to it, and the grammar follows that"
     :in_helper => "{code} is asked inside a helper, and the grammar leaves out what it changes"
+    :decorator => "{code} wraps a function, and the grammar leaves out what it changes"
     :unfollowed => "{code} couldn't be followed, and may read tokens or reject the input"
   }
 }

@@ -29,6 +29,7 @@ fn Tracer.run_statement(edit self, statement: Statement, take routes: List<Route
     }
     :for_loop(each) => @run_for(each, routes)
     :attempt(body, handlers, cleanup) => @attempt(body, handlers, cleanup, routes)
+    :managed(managed) => @run_managed(managed, routes)
     :give(value) => @leave(:give, match value.form {
       :literal(:boolean(truth)) => with_value(routes, if truth { :truthy } else { :falsy })
       :literal(:null) => with_value(routes, :absent)
@@ -170,6 +171,10 @@ fn Tracer.goes_back(self, handler: [Statement]) -> Bool {
 }
 
 fn Tracer.run_for(edit self, each: ForLoop, take routes: List<Route>) -> List<Route> {
+  if @with_turns_noted(each) is some(noted) {
+    return @repeat(each.items.line, :for_each(each.items), noted.body, noted.otherwise, routes)
+  }
+
   [entry] = @chart.merge(@evaluate(each.items, routes)) else return []
   var going = without_value([entry])
   :collection(items) = entry.top()

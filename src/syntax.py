@@ -6,13 +6,16 @@ from functools import reduce
 from itertools import groupby
 
 from stet import (
-    Action, Argument, Arm, Class, Expression, ForLoop, Form, Function, Literal, Module, NotPython, Parameter,
-    Statement,
+    Action, Argument, Arm, Class, Expression, ForLoop, Form, Function, Literal, Managed, Module, NotPython,
+    Parameter, Statement,
 )
 
 FUNCTIONS = (ast.FunctionDef, ast.AsyncFunctionDef, ast.Lambda)
 SCOPES = (ast.Module, ast.ClassDef, *FUNCTIONS)
 COMPREHENSIONS = (ast.ListComp, ast.SetComp, ast.DictComp, ast.GeneratorExp)
+PLAIN_DECORATORS = {
+    "abstractmethod", "classmethod", "contextmanager", "final", "override", "property", "setter", "staticmethod", "wraps",
+}
 CONTAINERS = {"deque", "dict", "frozenset", "int", "list", "set", "str", "tuple", "UserList"}
 MUTATORS = {
     "add", "append", "clear", "difference_update", "discard", "extend", "insert", "intersection_update", "pop",
@@ -179,6 +182,15 @@ def has_call(tree):
     return any(isinstance(node, ast.Call) for node in ast.walk(tree))
 
 
+def yields(parent):
+    inside = [node for node in ast.iter_child_nodes(parent) if not isinstance(node, FUNCTIONS)]
+    return any(isinstance(node, (ast.Yield, ast.YieldFrom)) or yields(node) for node in inside)
+
+
+def may_wrap(decorator):
+    return ast.unparse(decorator).split("(")[0].split(".")[-1] not in PLAIN_DECORATORS
+
+
 def is_suppress(node):
     return isinstance(node, ast.Call) and spelling(node.func) in ("suppress", ".suppress")
 
@@ -233,7 +245,11 @@ class Translator:
         else:
             body += self.block(node.body)
         is_property, takes_self = "property" in decorators, is_method and not {"staticmethod", "classmethod"} & set(decorators)
-        return Function(function_name(node), line, owner, in_class, is_property, takes_self, is_conditional, parameters, body)
+        wrappers = [unknown(each.lineno, f"@{ast.unparse(each)}") for each in getattr(node, "decorator_list", []) if may_wrap(each)]
+        return Function(
+            function_name(node), line, owner, in_class, is_property, takes_self, is_conditional, yields(node), wrappers,
+            parameters, body,
+        )
 
     def parameter(self, node, fallback):
         return Parameter(node.arg, fallback and self.expression(fallback), False)
@@ -288,7 +304,9 @@ class Translator:
                 body = self.block(node.body)
                 if handlers := [self.suppression(item.context_expr) for item in node.items if is_suppress(item.context_expr)]:
                     body = just(Action.attempt(body, handlers, []))
-                return [each for item in node.items for each in self.enter(item)] + body
+                for item in reversed(node.items):
+                    body = just(Action.managed(Managed(self.expression(item.context_expr), self.enter(item), body)))
+                return body
             case ast.Return():
                 nothing = Expression(node.lineno, "None", Form.literal(Literal.null))
                 return just(Action.give(self.expression(node.value) if node.value else nothing))
@@ -405,6 +423,8 @@ class Translator:
                 return Form.item(self.expression(node.value), self.expression(node.slice))
             case ast.Await():
                 return self.form(node.value)
+            case ast.Call(func=ast.Name(id="any" | "all" | "next" as name), args=[ast.GeneratorExp() as items, *rest]):
+                return Form.other([*map(self.evaluate, rest), *self.search(name, items)])
             case ast.Call():
                 return Form.call(self.expression(node.func), [self.argument(each) for each in node.args + node.keywords])
             case ast.Compare(ops=[ast.Eq() | ast.Is() | ast.In() | ast.NotEq() | ast.IsNot() | ast.NotIn() as operator]):
@@ -466,8 +486,24 @@ class Translator:
 
     def comprehension(self, node):
         body = [self.evaluate(part) for part in ([node.key, node.value] if isinstance(node, ast.DictComp) else [node.elt])]
+        return self.loops(node, body, False)
+
+    def search(self, name, node):
+        """Returns the statements for `any`, `all` or `next`, which stop at the first item that settles them."""
+        stop, test = [Statement(node.lineno, Action.leave_loop)], self.expression(node.elt)
+        if name == "next":
+            return self.loops(node, [self.evaluate(node.elt)] + stop, True)
+        yes, no = (stop, []) if name == "any" else ([], stop)
+        return self.loops(node, [Statement(node.lineno, Action.decide([Arm(test, yes)], no))], True)
+
+    def loops(self, node, body, may_stop):
         for generator in reversed(node.generators):
             for test in reversed(generator.ifs):
                 body = [Statement(test.lineno, Action.decide([Arm(self.expression(test), body)], []))]
-            body = [self.for_loop(generator, body, [])]
+            if may_stop and generator is not node.generators[0]:
+                # Leaving an inner loop early leaves the outer one too.
+                go_on, stop = (Statement(node.lineno, action) for action in (Action.next_turn, Action.leave_loop))
+                body = [self.for_loop(generator, body, [go_on]), stop]
+            else:
+                body = [self.for_loop(generator, body, [])]
         return body

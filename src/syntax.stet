@@ -31,9 +31,11 @@ pub data Function {
   owner: Text,     // The function that it's in, or its class's first ancestor in the file.
   in_class: Int?,  // The class that it's a method of.
   is_property: Bool,
-  takes_self: Bool,             // It's a method that's neither static nor a class's.
-  is_conditional: Bool,         // Its `def` is inside an `if` or a `try`.
-  parameters: List<Parameter>,  // A method's `self` is left out.
+  takes_self: Bool,      // It's a method that's neither static nor a class's.
+  is_conditional: Bool,  // Its `def` is inside an `if` or a `try`.
+  is_generator: Bool,
+  decorators: List<Expression>,  // Those that may change what it does.
+  parameters: List<Parameter>,   // A method's `self` is left out.
   body: List<Statement>,
 }
 
@@ -48,12 +50,16 @@ pub type Action =
   | while_loop(test: Expression, body: List<Statement>, otherwise: List<Statement>)
   | for_loop(each: ForLoop)
   | attempt(body: List<Statement>, handlers: List<Arm>, cleanup: List<Statement>)
+  | managed(Managed)
   | give(Expression)
   | reject
   | leave_loop
   | next_turn
 
 pub data Arm { test: Expression, body: List<Statement> }
+
+// A `with` block. `entry` evaluates `manager`, and gives it its name.
+pub data Managed { manager: Expression, entry: List<Statement>, body: List<Statement> }
 
 pub data ForLoop {
   variable: Text,
@@ -154,6 +160,10 @@ pub fn walk(body: [Statement], visit: fn(Part)) {
         walk_expression(test, visit)
         walk(inner, visit)
         walk(otherwise, visit)
+      }
+      :managed(managed) => {
+        walk(managed.entry, visit)
+        walk(managed.body, visit)
       }
       :reject | :leave_loop | :next_turn => {}
     }

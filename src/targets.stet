@@ -26,10 +26,7 @@ fn Catalog.definitions(
   methods = @methods_named(name)
   if methods.is_empty() { return [] }
 
-  found = @lineages_of(object, within).filter_map(lineage => {
-    lineage.filter_map(class => @methods[class].get(name)).first()
-  })
-
+  found = @lineages_of(object, within).filter_map(lineage => @first_method(lineage, name))
   if not found.is_empty() {
     return @without_stubs(found.flat_map(id => @with_variants(id)))
   }
@@ -49,6 +46,14 @@ fn Catalog.definitions(
   // In `self.stack.pop()`, the method is the stack's, even if the parser has a `pop` too.
   if object.form is not :attribute(_, _) { return methods }
   methods.filter(id => @function(id).owner != @function(within).owner)
+}
+
+pub fn Catalog.method_of(self, class: Int, name: Str) -> Int? {
+  @first_method(@module.classes[class].lineage, name)
+}
+
+fn Catalog.first_method(self, classes: [Int], name: Str) -> Int? {
+  classes.filter_map(class => @methods[class].get(name)).first()
 }
 
 fn Catalog.methods_named(self, name: Str) -> List<Int> {

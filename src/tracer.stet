@@ -1,5 +1,5 @@
 // Follows each rule's code down every path at once, and draws its flowchart.
-part statements, expressions, calls, functions
+part statements, expressions, calls, functions, wrappers
 
 import ./catalog { Catalog, Meaning, Role }
 import ./chart { Chart, Route }
@@ -12,7 +12,7 @@ import ./results { Outcome }
 import ./rules
 import ./signatures
 import ./simplify { simplify }
-import ./syntax { Argument, Arm, Expression, ForLoop, Function, Module, Statement }
+import ./syntax { Argument, Arm, Expression, ForLoop, Function, Managed, Module, Part, Statement }
 import ./tokens { TokenSet }
 import ./values { Field, Value, Vocabulary }
 
@@ -99,6 +99,7 @@ fn Tracer.trace_rule(edit self, rule: Int) -> Rule {
   @chart = Chart()
   @chart.line = function.line
   @notes = []
+  @note_decorators(id)
   stages = @entries.get(id) else loading.only(:under_way)
   returned = @run_function(function.body, [@chart.start(bound, stages)])
   returns = with_value_changed(returned, value => @vocabulary.without_settings(value))
