@@ -386,3 +386,23 @@ test "`any` stops at the first token that it takes" {
 test "a decorator is a note" {
   expect notes("@optional\ndef rule(): advance()") == ["decorator @optional"]
 }
+
+test "what an assignment reads is read once, in Python's order" {
+  statement = each(
+    "table = \{expect('a'): expect('b')}",
+    "counts[expect('a')] += weight(expect('b'))",
+    "table[expect('a')][expect('b')] = 1",
+    "node(expect('a')).size += len(expect('b'))",
+    "expect('b')[0] = expect('a')",
+  )
+  expect grammar_of("def rule(): {statement}") == `rule = "a" "b"`
+}
+
+test "two tokens that are taken in one assignment aren't mixed up" {
+  expect grammar_of("""
+    def rule():
+        first, second = advance(), advance()
+        if first == "a": expect("b")
+    """)
+    == `rule = <any> <any> [ <if 1> "b" ]`
+}
