@@ -300,7 +300,35 @@ def wrappers(draw):
     return Sample(f"{rule}\nself.expect('b')", f"import contextlib\n{before}", {"item": method})
 
 
-FAMILIES = [held_values, lists, kinds, patterns, named_helpers, moves, calls, wrappers]
+EXPRESSIONS = [
+    "@", "@", "@", "note($, $)", "note(key=$, *[$])", "note({$: $})", "note([$, $])", "note(f'{$}{$}')", "table[$][$]",
+    "note($ == $)", "(held := $)", "note([$ for _ in [$]])",
+]
+STATEMENTS = [
+    "$", "table[$] = $", "table[$] += $", "table[$][$] = $", "table[$][$] += $", "note($).size = $", "note($).size += $",
+    "note($)[$] = $", "del table[$]", "table[$] = table[$] = $", "first, table[$] = $, $", "size: int = $",
+]
+ANYTHING = """
+class Anything:
+    __getitem__ = __iadd__ = __call__ = __setitem__ = __delitem__ = __getattr__ = lambda self, *_, **__: self
+table = note = Anything()
+"""
+
+
+def evaluation(draw):
+    """One statement reads several tokens, in places that Python doesn't come to from left to right."""
+    if draw.random() < 0.2:
+        takes = [draw.choice(["self.advance()", "self.peek()"]) for _ in range(3)]
+        test = f"{draw.choice(['first', 'second', 'third'])} == 'a'"
+        return Sample(f"first, second, third = {', '.join(takes)}\n{either(test)}")
+
+    while True:
+        statement = re.sub(r"\$", lambda _: draw.choice(EXPRESSIONS).replace("$", "@"), draw.choice(STATEMENTS))
+        if statement.count("@") <= 4:
+            return Sample(re.sub("@", lambda _: 'self.expect("%s")' % draw.choice("abc"), statement), ANYTHING)
+
+
+FAMILIES = [held_values, lists, kinds, patterns, named_helpers, moves, calls, wrappers, evaluation]
 
 if __name__ == "__main__":
     seeds = map(int, sys.argv[1:] or [0, 60 * len(FAMILIES)])
