@@ -212,9 +212,9 @@ def item_at(whole, index):
     return Expression(whole.line, f"{whole.source}[{index}]", Form.item(whole, position))
 
 
-def stash(value):
+def stash(value, position=0):
     """Returns a statement that evaluates `value` once, and an expression that stands for it afterwards."""
-    name = f"({value.source})"
+    name = f"({position}: {value.source})"
     return Statement(value.line, Action.set_local(name, value)), value._replace(form=Form.variable(name))
 
 
@@ -267,7 +267,7 @@ class Translator:
             case ast.Expr(value=ast.Constant()):
                 return []
             case ast.Assign(targets=[ast.Tuple(elts=targets)], value=ast.Tuple(elts=values)) if is_plain_pairing(targets, values):
-                stashed = [stash(value) for value in self.expressions(values)]
+                stashed = [stash(value, at) for at, value in enumerate(self.expressions(values))]
                 pairs = zip(targets, (value for _, value in stashed))
                 return [setup for setup, _ in stashed] + [each for pair in pairs for each in self.assign(*pair)]
             case ast.Assign(targets=[target]):
@@ -278,8 +278,7 @@ class Translator:
             case ast.AnnAssign():
                 return self.assign(node.target, self.expression(node.value)) if node.value else []
             case ast.AugAssign():
-                value = ast.copy_location(ast.BinOp(node.target, node.op, node.value), node)
-                return self.assign(node.target, self.expression(value))
+                return [self.store(node.target, self.expression(ast.copy_location(ast.BinOp(node.target, node.op, node.value), node)))]
             case ast.If():
                 arms, rest = [], [node]
                 while len(rest) == 1 and isinstance(rest[0], ast.If):
@@ -331,20 +330,26 @@ class Translator:
     def assign(self, target, value):
         line = target.lineno
         match target:
-            case ast.Name(id=name) if name not in self.shared:
-                return [Statement(line, Action.set_local(name, value))]
             case ast.Tuple() | ast.List():
                 setup, whole = stash(value)
                 return [setup] + [each for i, part in enumerate(target.elts) for each in self.assign(part, item_at(whole, i))]
             case ast.Starred():
                 return self.assign(target.value, unknown(line, value.source))
             case ast.Subscript():
-                # The new value is made from the old, which is named here but not evaluated again.
-                old = unknown(line, ast.unparse(target.value))
-                parts = [Statement(line, Action.evaluate(each)) for each in (value, old)] + [self.evaluate(target.slice)]
-                return self.assign(target.value, unknown(line, value.source, parts))
-        store = Statement(line, Action.set_shared(ast.unparse(target), value))
-        return [store] + (self.parts(target) if has_call(target) else [])
+                # Python works out the value, and then where it goes.
+                parts = [Statement(line, Action.evaluate(value))] + self.parts(target)
+                return [self.store(target, unknown(line, value.source, parts))]
+        return [self.store(target, value)] + (self.parts(target) if has_call(target) else [])
+
+    def store(self, target, value):
+        """Evaluates nothing in `target`. To change an item is to give its collection an unknown value."""
+        line = target.lineno
+        match target:
+            case ast.Name(id=name) if name not in self.shared:
+                return Statement(line, Action.set_local(name, value))
+            case ast.Subscript():
+                return self.store(target.value, unknown(line, value.source, [Statement(line, Action.evaluate(value))]))
+        return Statement(line, Action.set_shared(ast.unparse(target), value))
 
     def enter(self, item):
         if not item.optional_vars:
@@ -441,7 +446,7 @@ class Translator:
                 return self.listing(node.lineno, node.elts).form
             case ast.Set():
                 return Form.distinct(self.listing(node.lineno, node.elts))
-            case ast.Dict() if all(node.keys):
+            case ast.Dict() if all(key and not has_call(key) for key in node.keys):
                 keys = Expression(node.lineno, "", Form.distinct(self.listing(node.lineno, node.keys)))
                 return Form.after([self.evaluate(value) for value in node.values], keys)
             case ast.Dict():
