@@ -145,3 +145,33 @@ test "a token's second way of being sorted doesn't clash with its kind" {
   source = "def rule():\n  if {question} and peek().type == 'SEG': advance()\nclass Vowel: pass"
   expect warned(source).is_empty() and grammar_of(source) == "rule = [ <if 1> SEG ]"
 }
+
+test "a rule that never declines shadows the alternatives after it" {
+  choice = each(
+    "return word() or mark()",
+    "if not word(): mark()",
+    "if (found := word()) is not None: return found\n  mark()",
+    "found = word()\n  if found is None: mark()",
+  )
+  source = "def rule():\n  {choice}\ndef word(): return Word(expect('p'))\ndef mark(): expect('#')"
+  expect grammar_of(source) == "rule = word | <shadowed> mark\nword = \"p\"\nmark = \"#\""
+  expect warned(source) is [only] and only.ends_with("either matches or raises an error.")
+}
+
+test "a needless check on such a rule is no alternative" {
+  source = "def rule():\n  if not word(): raise E\n  word()\ndef word(): return Word(expect('p'))"
+  expect warned(source).is_empty() and grammar_of(source) == "rule = word word\nword = \"p\""
+}
+
+test "a peek further ahead can shadow an alternative" {
+  first = each("peek(1) == '='", "peek() == 'a' and peek(1) in '=:'")
+  source = """
+    def rule():
+        if {first}: advance()
+        elif peek() == "a" and peek(1) == "=": advance(), rule()
+    """
+  expect warned(source) == [
+    `line 3, in rule: the alternative for "a" is never reached, because line 2 takes its tokens first.`,
+  ]
+  expect warned(source.replace(`== "="`, `== ">"`)).is_empty()
+}
