@@ -71,6 +71,7 @@ def reader(sample, setting):
         size = parser.pos + len(given) - len(parser.tokens)
         return size if size <= len(given) else None
 
+    read.names = names
     return read
 
 
@@ -99,6 +100,11 @@ def check_report(sample, report, counts):
     if off != on:
         counts["settings that matter"] += 1
         assert any("is settled" not in note and "no difference" not in note for note in notes), "the setting has no note"
+
+    if "reached" in readers[0].names:
+        is_warned = any("is never reached," in warning for warning in report["Warnings"])
+        counts["shadows"] += is_warned
+        assert is_warned != bool(readers[0].names["reached"]), "the warning is untrue" if is_warned else "a shadow has no warning"
 
     # Such a note owns up to a grammar that's wrong when the answer goes one way.
     if any("the grammar leaves out what it changes" in note for note in notes):
@@ -328,9 +334,28 @@ def evaluation(draw):
             return Sample(re.sub("@", lambda _: 'self.expect("%s")' % draw.choice("abc"), statement), ANYTHING)
 
 
-FAMILIES = [held_values, lists, kinds, patterns, named_helpers, moves, calls, wrappers, evaluation]
+def choices(draw):
+    """The second alternative of a choice may never be reached, and must be warned about just then."""
+    def test():
+        first, second = (draw.choice(["== 'a'", "== 'a'", "== 'b'", "in ('a', 'b')"]) for _ in range(2))
+        return draw.choice([f"self.peek() {first}", f"self.peek(1) {second}", *[f"self.peek() {first} and self.peek(1) {second}"] * 2])
+
+    word = draw.choice([
+        "return Word(self.expect('a'))", "if self.peek() == 'a': return Word(self.advance())",
+        "while self.accept('a'): pass\nreturn Word(1)", "if self.peek() not in ('a', 'b'): return\nreturn Word(self.advance())",
+    ])
+    rule = draw.choice([
+        "return self.word() or self.mark()", "if not self.word(): self.mark()", "if self.word(): pass\nelse: self.mark()",
+        "found = self.word()\nif found: return found\nself.mark()", "if (found := self.word()) is None: self.mark()",
+        *[f"if {test()}: self.advance()\nelif {test()}: self.mark()"] * 5,
+    ])
+    methods = {"word": block("def word(self):", word), "mark": "def mark(self): reached.append(1), self.advance()"}
+    return Sample(rule, "reached = []\nclass Word:\n    def __init__(self, text): pass", methods)
+
+
+FAMILIES = [held_values, lists, kinds, patterns, named_helpers, moves, calls, wrappers, evaluation, choices]
 
 if __name__ == "__main__":
     seeds = map(int, sys.argv[1:] or [0, 60 * len(FAMILIES)])
     check_seeds(lambda seed, counts: check(FAMILIES[seed % len(FAMILIES)](random.Random(seed // len(FAMILIES))), counts),
-                ["settings that matter", "accepted inputs", "examples"], *seeds)
+                ["settings that matter", "shadows", "accepted inputs", "examples"], *seeds)
