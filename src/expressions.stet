@@ -40,6 +40,7 @@ fn Tracer.evaluate(edit self, expression: Expression, take routes: List<Route>) 
     }
     :all_of(parts) | :any_of(parts) => {
       is_all = expression.form is :all_of(_)
+      if not is_all { @find_fallbacks_among(parts) }
       (stopped, going) = @short_circuit(parts[..parts.size - 1], is_all, routes)
       stopped + @evaluate(parts[parts.size - 1], going)
     }
@@ -132,6 +133,7 @@ fn Tracer.sort(edit self, condition: Expression, take routes: List<Route>) -> Fo
       // Tests that read nothing are joined into one branch. Those in `peek() == "a" or accept("b")`
       // stay apart, so the first begins an alternative, which keeps it ahead of the second.
       has_alternatives = condition.has_part(part => @may_read(part))
+      @find_fallbacks_among(parts)
       (stopped, going) = @short_circuit(parts, false, routes, has_alternatives)
       Fork { yes: stopped, no: with_value(going, :falsy) }
     }

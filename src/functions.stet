@@ -10,7 +10,7 @@ fn Tracer.call_function(edit self, call: Call, id: Int, take route: Route) -> Li
     :rule if is_free and @may_be_loader(id, route) => @inline(call, id, route)
     :rule => {
       @enter(id, route.stages)
-      @call_rule(@rule_for(id, bind(@catalog.module, function, call)), route)
+      @call_rule(call, @rule_for(id, bind(@catalog.module, function, call)), route)
     }
     :inlined if is_free => @inline(call, id, route)
     :inlined | :summarized if @catalog.effects[id] is :rejects => {
@@ -71,9 +71,10 @@ fn Tracer.may_be_loader(self, id: Int, route: Route) -> Bool {
 }
 
 // If the rule declines some tokens, the test for them is drawn here, and left out of the rule.
-fn Tracer.call_rule(edit self, rule: Int, take route: Route) -> List<Route> {
+fn Tracer.call_rule(edit self, call: Call, rule: Int, take route: Route) -> List<Route> {
   outcome = @outcome_of(rule) else return with_value(@add_step([route], :call(rule)), :unknown)
-  fork = if outcome.declined.is_empty() {
+  has_fallback = @with_fallback.has((call.whole.line, call.whole.source))
+  fork = if outcome.declined.is_empty() and not has_fallback {
     Fork { yes: [route] }
   } else {
     @fork([route], :ahead(0, outcome.declined.complement()))

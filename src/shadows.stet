@@ -3,6 +3,7 @@
 // It works out which tokens can be next at each node, counting every note as able to go either
 // way. That may be too many tokens, but never too few, so a shadow that's found is real.
 import ./beginnings { Beginning }
+import ./conditions { Condition, Situation }
 import ./flow { Edge, Node, Parser, Place }
 import ./tokens { Token, TokenSet }
 
@@ -16,7 +17,7 @@ pub data Shadow {
 pub data Cause {
   branch: Place,
   is_taken: Bool,  // Another alternative has the tokens. Otherwise the branch just rules them out.
-  lost: List<Token>,
+  lost: List<Token>,  // It's empty if no one token is lost, but only some in a row.
 }
 
 pub fn find_shadows(parser: Parser, of_rules: [Beginning]) -> List<Shadow> {
@@ -128,7 +129,13 @@ pub fn named_tokens(node: Node, way: Int) -> TokenSet {
 fn Search.shadow_on_branch(self, place: Place, way: Int, rest: Beginning) -> Shadow? {
   node = @parser.node(place)
   allowed = node.lets_through(way)
-  if allowed.overlaps(@tokens_at(place)) { return @partial(place, way, named_tokens(node, way)) }
+  if allowed.overlaps(@tokens_at(place)) {
+    if way == 0 and @culprit_further_ahead(place) is some(cause) {
+      return Shadow { place, way, is_total: true, causes: [cause] }
+    }
+
+    return @partial(place, way, named_tokens(node, way))
+  }
 
   // An `else` that isn't needed only matters if it has code of its own.
   target = Place { rule: place.rule, node: node.next[way] }
@@ -206,4 +213,57 @@ fn Search.culprit(self, start: Place, token: Token, is_total: Bool) -> (Place, B
   }
 
   none
+}
+
+// Walks back from a branch that peeks past the next token, along the tests that every way to it
+// has passed, until no run of tokens is left that fits them all.
+fn Search.culprit_further_ahead(self, start: Place) -> Cause? {
+  own = try @parser.node(start).condition(0)
+  if not own.tests().any(test => test is :ahead(1.., _)) { return none }
+  var window = Window {}, place = start
+  window.narrow(own)
+  while @edges[place.rule][place.node] is [edge] {
+    place.node = edge.from
+    passed = try @parser.node(place).condition(edge.way)
+    if not window.allows(passed) {
+      return Cause { branch: place, is_taken: edge.way == 1, lost: [] }
+    }
+
+    window.narrow(passed)
+  }
+
+  none
+}
+
+// The tokens that may be at each distance. It may have too many, but never too few.
+type Window { by_distance: Map<Int, TokenSet> = Map() }
+
+fn Window.at(self, distance: Int) -> TokenSet {
+  @by_distance.get(distance) else tokens.everything()
+}
+
+spec fn Window.fits(self, now: Situation) -> Bool {
+  every distance, allowed in @by_distance { allowed.has(now.token_at(distance)) }
+}
+
+fn Window.allows(self, condition: Condition) -> Bool {
+  claim every now: Situation {
+    if @fits(now) and condition.holds(now) { result }
+  }
+
+  match condition {
+    :ahead(distance, allowed) => allowed.overlaps(@at(distance))
+    :note(_, _) => true
+    :all_of(parts) => parts.all(part => @allows(part))
+    :any_of(parts) => parts.any(part => @allows(part))
+  }
+}
+
+fn Window.narrow(edit self, condition: Condition) {
+  match condition {
+    :ahead(distance, allowed) => @by_distance[distance] = @at(distance).intersection(allowed)
+    :note(_, _) => {}
+    :all_of(parts) => for part in parts { @narrow(part) }
+    :any_of(parts) => if parts.filter(part => @allows(part)) is [only] { @narrow(only) }
+  }
 }

@@ -2,6 +2,7 @@ part of tracer
 
 // Each of these takes the routes that reach some code, and returns those that run off its end.
 fn Tracer.run(edit self, body: [Statement], take arriving: List<Route>) -> List<Route> {
+  @find_fallbacks(body)
   var routes = arriving
   for statement in body {
     if routes.is_empty() { break }

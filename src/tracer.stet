@@ -1,5 +1,5 @@
 // Follows each rule's code down every path at once, and draws its flowchart.
-part statements, expressions, calls, functions, wrappers
+part statements, expressions, calls, functions, wrappers, fallbacks
 
 import ./catalog { Catalog, Meaning, Role }
 import ./chart { Chart, Route }
@@ -43,6 +43,9 @@ type Tracer {
 
   // The variables that a loop is known to change, with the loop's line.
   unsteady: Set<(Int, Text)> = Set(),
+
+  // The calls after which other code reads if they find nothing, each as its line and its source.
+  with_fallback: Set<(Int, Text)> = Set(),
 }
 
 // Traces the functions in `starts`, and all the rules that they lead to.

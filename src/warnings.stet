@@ -33,15 +33,27 @@ fn warning(parser: Parser, shadow: Shadow) -> Text {
   }
 
   reasons = shadow.causes.map(cause => reason(parser, cause, shadow.place.rule))
-  because = if reasons.is_empty() { "no token fits its condition" } else { reasons.join(", and ") }
+  because = if reasons.is_empty() { own_reason(parser, shadow) } else { reasons.join(", and ") }
   "line {line_of(parser, shadow)}, in {parser.rules[shadow.place.rule].name}: {problem}, because {because}."
+}
+
+// A rule that never declines is drawn behind a test that every token passes.
+fn own_reason(parser: Parser, shadow: Shadow) -> Text {
+  node = parser.node(shadow.place)
+  if is_else(shadow)
+      and node.lets_through(0).is_everything()
+      and parser.rules[shadow.place.rule].nodes[node.next[0]].step is :call(callee) {
+    return "{parser.rules[callee].name}, on line {node.line}, either matches or raises an error"
+  }
+
+  "no token fits its condition"
 }
 
 fn reason(parser: Parser, cause: Cause, own_rule: Int) -> Text {
   rule = cause.branch.rule
   place = "line {parser.node(cause.branch).line}"
     + if rule == own_rule { "" } else { " in {parser.rules[rule].name}" }
-  lost = listed(cause.lost)
+  lost = if cause.lost.is_empty() { "its tokens" } else { listed(cause.lost) }
   if cause.is_taken { "{place} takes {lost} first" } else { "{place} rules out {lost}" }
 }
 
