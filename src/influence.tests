@@ -54,3 +54,7 @@ test "a condition that only prints, or sets something else, feeds nothing" {
       """,
   )
 }
+
+test "a condition feeds a check on an object that it changes under another name" {
+  expect is_feeding("seen = self.seen\n  if strict: seen.append(1)", "self.seen")
+}

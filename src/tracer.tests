@@ -406,3 +406,15 @@ test "two tokens that are taken in one assignment aren't mixed up" {
     """)
     == `rule = <any> <any> [ <if 1> "b" ]`
 }
+
+test "a list of tokens that's changed under another name isn't known" {
+  change = each("widen(stops)", "widen(listed=stops)", "other = stops; other.append('b')")
+  expect notes("""
+    def rule():
+        stops = ["a"]
+        {change}
+        if peek() in stops: advance()
+    def widen(listed): listed.append("b")
+    """)
+    == ["condition peek() in stops"]
+}
