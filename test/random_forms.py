@@ -100,6 +100,7 @@ def check_report(sample, report, counts):
     if off != on:
         counts["settings that matter"] += 1
         assert any("is settled" not in note and "no difference" not in note for note in notes), "the setting has no note"
+        assert not any("`SETTING`" in note and "no difference" in note for note in notes), "the setting makes a difference"
 
     if "reached" in readers[0].names:
         is_warned = any("is never reached," in warning for warning in report["Warnings"])
@@ -353,7 +354,21 @@ def choices(draw):
     return Sample(rule, "reached = []\nclass Word:\n    def __init__(self, text): pass", methods)
 
 
-FAMILIES = [held_values, lists, kinds, patterns, named_helpers, moves, calls, wrappers, evaluation, choices]
+def aliases(draw):
+    """The setting decides whether a list gets another token, by way of other names for that list."""
+    made, name, before = draw.choice([
+        ("stops = ['a']", "stops", ""), ("self.stops = ['a']", "self.stops", ""), ("STOPS[:] = ['a']", "STOPS", "STOPS = ['a']"),
+    ])
+    change = draw.choice([
+        "if SETTING: widen({})", "if SETTING: self.widen(1, {})", "if SETTING: widen(listed={})", "if SETTING: pass_on({})",
+        "other = {}\nif SETTING: other.append('b')", "other = {}\nthird = other\nif SETTING: widen(third)",
+    ])
+    before += "\ndef pass_on(given): widen(given)\ndef widen(listed): listed.append('b')"
+    test = f"if self.peek() in {name}: self.advance()"
+    return Sample("\n".join([made, change.format(name), test]), before, {"widen": "def widen(self, count, into): into[count:] = 'b'"})
+
+
+FAMILIES = [held_values, lists, kinds, patterns, named_helpers, moves, calls, wrappers, evaluation, choices, aliases]
 
 if __name__ == "__main__":
     seeds = map(int, sys.argv[1:] or [0, 60 * len(FAMILIES)])
