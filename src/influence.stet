@@ -98,6 +98,12 @@ fn Graph.add_statement(edit self, statement: Statement) {
     }
   })
 
+  // After `seen = self.seen`, to change either name's object is to change the other's.
+  if statement.action is :set_local(target, value) | :set_shared(target, value)
+      and value.form is :variable(_) | :attribute(_, _) {
+    @link(@variable(value.source), @variable(target))
+  }
+
   match statement.action {
     :set_shared(target, value) => @link(:code(value.line, "{target} = {value.source}"), own)
     :managed(managed) => syntax.walk(managed.body, part => @link_to_code(managed.manager, part))

@@ -1,7 +1,7 @@
 """The Python side of syntax.stet. It rewrites Python's many constructs as a few, and runs none of them."""
 import ast
 import warnings
-from collections import Counter
+from collections import Counter, defaultdict
 from functools import reduce
 from itertools import groupby
 
@@ -30,6 +30,7 @@ def parse(source):
     try:
         with warnings.catch_warnings(action="ignore"):
             tree = ast.parse(source)
+        mark_lent_lists(tree)
         constants, variables = find_constants(tree)
         imports = [(node.asname or node.name).split(".")[0] for node in ast.walk(tree) if isinstance(node, ast.alias)]
         classes = find_classes(tree)
@@ -124,20 +125,58 @@ def spelling(node):
     return node.id if isinstance(node, ast.Name) else "." + node.attr if isinstance(node, ast.Attribute) else None
 
 
+def object_changed_by(node):
+    match node:
+        case ast.Subscript(ctx=ast.Store() | ast.Del()):
+            return spelling(node.value)
+        case ast.Call(func=ast.Attribute(value=receiver, attr=method)) if method in MUTATORS:
+            return spelling(receiver)
+    return None
+
+
 def changed_names(tree):
     """Returns the names whose values may change other than by a plain assignment in their own scope."""
     names = set()
     for node in ast.walk(tree):
-        match node:
-            case ast.Global() | ast.Nonlocal():
-                names.update(node.names)
-            case ast.Attribute(ctx=ast.Store() | ast.Del()):
-                names.add(spelling(node))
-            case ast.Subscript(ctx=ast.Store() | ast.Del()):
-                names.add(spelling(node.value))
-            case ast.Call(func=ast.Attribute(value=receiver, attr=method)) if method in MUTATORS:
-                names.add(spelling(receiver))
+        if isinstance(node, (ast.Global, ast.Nonlocal)):
+            names.update(node.names)
+        elif isinstance(node, ast.Attribute) and not isinstance(node.ctx, ast.Load) or hasattr(node, "is_lent"):
+            names.add(spelling(node))
+        else:
+            names.add(object_changed_by(node))
     return names - {None}
+
+
+def is_mutable_list(node):
+    match node:
+        case ast.List(elts=[_, *_]) | ast.Set() | ast.Dict(keys=[_, *_]):
+            return True
+        case ast.Call(func=ast.Name(id="list" | "set"), args=[items]):
+            return not has_call(items)
+    return False
+
+
+def mark_lent_lists(tree):
+    """Marks each place where a list that's written in the file is given a name under which it's changed."""
+    nodes, signatures, pairs = list(ast.walk(tree)), defaultdict(list), []
+    for node in nodes:
+        if isinstance(node, ast.FunctionDef):
+            signatures[node.name].append([each.arg for each in node.args.args if each.arg not in ("self", "cls")])
+    for node in nodes:
+        match node:
+            case ast.Assign(targets=[target]) | ast.AnnAssign(target=target):
+                pairs.append((node.value, spelling(target)))
+            case ast.Call(func=ast.Name(id=name) | ast.Attribute(attr=name)) if name in signatures:
+                pairs += [pair for parameters in signatures[name] for pair in zip(node.args, parameters)]
+                pairs += [(keyword.value, keyword.arg) for keyword in node.keywords]
+
+    changed = set(map(object_changed_by, nodes)) - {None}
+    while more := {spelling(value) for value, name in pairs if name in changed} - changed - {None}:
+        changed |= more
+    lists = {name for value, name in pairs if is_mutable_list(value)} - {None}
+    for value, name in pairs:
+        if name in changed and spelling(value) in lists:
+            value.is_lent = True
 
 
 def assignments(parent, prefix):
