@@ -141,13 +141,15 @@ pub fn is_count(helper: Function, parameter: Str) -> Bool {
 }
 
 // Returns the conditions in a helper that have nothing to do with its tokens, such as
-// `self.is_strict`. The helper isn't traced, so they'd otherwise go unmentioned.
+// `self.is_strict`. The helper isn't traced, so they'd otherwise go unmentioned. A lexer in
+// another class is left out.
 pub fn side_conditions(catalog: Catalog, helper: Int) -> List<Expression> {
   own = tests_in(catalog.function(helper))
-  own.filter(test => not is_about_tokens(catalog, helper, test))
-    + catalog.callees(helper).flat_map(callee => {
-      checks_in(catalog.function(callee)).filter(test => not is_about_tokens(catalog, callee, test))
-    })
+  callees = catalog.callees(helper)
+    .filter(id => catalog.function(id).owner == catalog.function(helper).owner)
+  own.filter(test => not is_about_tokens(catalog, helper, test)) + callees.flat_map(callee => {
+    checks_in(catalog.function(callee)).filter(test => not is_about_tokens(catalog, callee, test))
+  })
 }
 
 fn tests_in(function: Function) -> List<Expression> {

@@ -99,3 +99,16 @@ test "a named helper may be handed the parser" {
     """)
     == `rule = "a"`
 }
+
+test "the checks of a lexer that a named helper calls aren't notes" {
+  expect recovery_of("""
+    class Lexer:
+        def scan(self):
+            if self.char is None: raise E
+    class Parser:
+        def rule(self): self.advance()
+        def advance(self): self.token = self.lexer.scan()
+    """)
+    .notes()
+    .is_empty()
+}
