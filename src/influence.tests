@@ -58,3 +58,9 @@ test "a condition that only prints, or sets something else, feeds nothing" {
 test "a condition feeds a check on an object that it changes under another name" {
   expect is_feeding("seen = self.seen\n  if strict: seen.append(1)", "self.seen")
 }
+
+test "a condition feeds a case by way of what's matched" {
+  pattern = each("[]", "[_, *rest]", "\{}")
+  code = "match [] if strict else other:\n    case {pattern}: raise E"
+  expect is_feeding(code, "x")
+}
