@@ -417,6 +417,7 @@ class Translator:
         """Returns the test that a `case` makes. All tokens are taken to have the shape of one that names a value."""
         line, source = node.lineno, f"{subject.source} matches {ast.unparse(node)}"
         always = Expression(line, "True", Form.literal(Literal.boolean(True)))
+        has_shape = unknown(line, source, [Statement(line, Action.evaluate(subject))])
         names_value = any(isinstance(each, ast.MatchValue) for each in ast.walk(node))
 
         def all_match(shape, pairs):
@@ -435,7 +436,7 @@ class Translator:
                     return test
                 return Expression(line, source, Form.after([Statement(line, Action.set_local(node.name, subject))], test))
             case ast.MatchSequence() if not any(isinstance(each, ast.MatchStar) for each in node.patterns):
-                shape = [] if names_value else [unknown(line, source)]
+                shape = [] if names_value else [has_shape]
                 return all_match(shape, ((item_at(subject, i), each) for i, each in enumerate(node.patterns)))
             case ast.MatchClass():
                 callee = Expression(line, "isinstance", Form.variable("isinstance"))
@@ -443,7 +444,7 @@ class Translator:
                 shape = [] if names_value and has_one_class else [Expression(line, source, Form.call(callee, arguments))]
                 fields = [Expression(line, f"{subject.source}.{name}", Form.attribute(subject, name)) for name in node.kwd_attrs]
                 return all_match(shape, [*((item_at(subject, i), each) for i, each in enumerate(node.patterns)), *zip(fields, node.kwd_patterns)])
-        return unknown(line, source)
+        return has_shape
 
     def expression(self, node):
         return Expression(node.lineno, ast.unparse(node), self.form(node))
