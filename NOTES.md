@@ -13,6 +13,21 @@
   doesn't: tokens that lead to the same code are listed with kinds before texts, and a way that reads
   nothing may be written last, as in `[ a ]`. So may the first part of an `or` whose value is returned
   or stored, if that part reads nothing.
+- Must a grammar be complete where a note owns up to a gap? Here a decorator, and a setting inside a
+  named helper, get a note that says the grammar leaves out what they change. The alternative is a
+  `<note>` at every call, which would bury the grammar of a parser that puts `@memoize` on each rule.
+- Is a name in capitals always a kind of token? Here `expect(SEP)` is printed as `SEP`, with no note,
+  even if `SEP` is imported or comes from `os.environ`, since kinds are defined in those ways too.
+- Does a peek that's named with `--peek` always give the next token? Here it does, so one that looks
+  further with no argument, or counts from 1 with no default, gives a wrong grammar or a false warning.
+  The alternative is an option that says where a peek counts from.
+- Is a token with no text the end? Here `token.value is None` and `not token.value` both ask for the
+  end, which is wrong for a lexer whose punctuation has no value.
+- Is the parser one file of functions that read one input? Here it is. So these get no note: a rule in
+  another module that's handed the parser, code at the top level, and a second parser that's run on a
+  token's text, whose rules are printed as if they read the same input.
+- Should a constructor that skips tokens, but can't refuse, be traced? Here it isn't, so the grammar
+  lacks those tokens. Nor is a property's setter, even one that can refuse.
 
 ## Rules that must always hold
 1. Alternatives are printed in the order in which the parser tries them.
@@ -27,6 +42,12 @@
 - A token's kind is the token itself, `[0]`, or a field such as `.kind` or `.type`. Its text is `[1]`,
   or a field such as `.text` or `.value`. `field_named` in src/values.stet has them all. A peek
   whose name ends in one of the latter, as `peek_value` does, gives the text.
+- A token has one kind. If several attributes could be it, it's the first that's met, with `.tag`,
+  `.category` and `.cat` last, and a test of another is a note. A class, with its subclasses, is a kind
+  only if no field is tested as one.
+- A `case` that names a value, as `Token("NAME", text)` does, is taken to fit every token's length, and
+  its class too unless the `match` has cases for several.
+- A name in capitals only settles a condition if it's an enum's member or is compared with a token.
 - `peek() in "aeiou"` means one of those characters, and not a longer piece of the string.
 - `None`, `""` and `EOF` all mean the end. If a parser looks for `EOF` as well as one of the others,
   `EOF` is an ordinary token. Consuming at the end of the input reads nothing, and isn't an error.
@@ -45,6 +66,8 @@
 - A function that only peeks or raises, or that's told what to read and calls no rule, is a helper,
   and is written out where it's called. Any other that consumes is a rule, named without its `parse_`.
 - A rule that's told what to read is printed once for each way that it's called, as `list(item, ",")`.
+- A rule that calls itself and has a `for` isn't told a list that has repeats, and no rule that calls
+  itself is told a nested one. Its tests of such a list are notes.
 - A rule that returns `None` or `False` for another's token is printed without that case, and its
   callers have the option.
 - Code that two paths share is printed twice if it's short, and otherwise as a rule such as `word.1`.
@@ -52,8 +75,13 @@
   that reads nothing is taken to end. A note with no mark says so if it may change another's answer.
 - A check that reads nothing is printed as its marks alone, as in `{ <if 1> <if 2> }`. It's left out if
   it's a loop or an option, and the items beside it have those marks.
-- Inside a named helper, a test gets a note if it mentions no token, argument or position, or if it
-  looks one up in a name whose value isn't in the file, as `token in self.inventory` does.
+- Inside a named helper, a test gets a note if it mentions no token, position, or argument that names
+  one, or if it holds a token against a name whose value isn't in the file, as `token in self.inventory`
+  does. So does a check that raises, in a function of the same class that the helper calls.
+- A name that may mean several functions, as an overridden method does, is a choice among them, with a
+  note. A method that only raises is left out if another overrides it.
+- A `with` whose manager may read, refuse or catch has a `<note>` before and after its block. So does
+  each turn of a loop that reads or leaves early, over a generator that reads or refuses.
 - `with suppress(…)` is read as a `try` whose handler does nothing.
 - A rule whose name looks like a kind of token has `()` after it.
 - An alternative that only raises is no alternative, so it's neither printed nor warned about.

@@ -66,14 +66,20 @@ parser's own constructor counts too, and loading the first token there reads not
 - A condition that isn't about tokens is a note, and is taken to go either way each time it's asked.
   So an example that says "see note" may need settings that never occur together.
 - Whether one condition changes the answer to another is judged by the names that they use. So it's
-  often said of one that doesn't, and is missed if an object is changed under another name.
+  often said of one that doesn't. That, or a change to a list of tokens, is missed if the object gets
+  to another name by being returned, or by being put inside something else.
 - A call that it can't follow, such as one through a table, is a note too. The grammar doesn't have
   what that call reads.
 - It doesn't see checks in a property's setter, a metaclass or a library's validators, or the tokens
   that are skipped by a constructor that can't refuse anything.
 - It doesn't know which texts go with which kinds. So it won't warn that a test for the kind `NAME`
   shadows a later one for the text `"if"`.
-- It only finds shadows that are cast by the next token, and not by `peek(1)` or by backtracking.
+- It doesn't find shadows that are cast by backtracking. One that's cast by `peek(1)` is only found if
+  it's total, and if both tests peek ahead in one rule with nothing read between them.
+- It doesn't see a rule in another module, or code outside any function. A generator that's kept in a
+  variable is taken to run to its end where it's made. NOTES.md has the other guesses that it makes.
+- Time grows quickly with the options in one rule: 200 in a row take half a second, and 1,000 more than
+  half a minute. It doubles with each level of helpers that call the next one twice.
 - The grammar may allow more than the parser does, mainly where a loop is left partway through a turn.
 
 ## What's proved, checked and tested
@@ -83,24 +89,26 @@ The proofs are about single steps, and none joins the Python source to the repor
 
 **Proved:**
 - *Order.* Tidying keeps every token, rule and `<note>` in its order, and adds or drops none, though it
-  may narrow a token. Making a choice from a branch's two ways keeps the first ahead of the second, and
-  so does joining an `if` with the one inside it. Putting a branch's ways in the order in which they
-  were traced, or an error last, doesn't change what it decides. That tracing meets the alternatives as
-  the parser does, the rest of simplifying and of building the grammar, the place of an alternative
-  that reads nothing, and printing are only tested.
+  may narrow a token, and that it loses no input is only tested. Making a choice from a branch's two
+  ways keeps the first ahead of the second, and so does joining an `if` with the one inside it. Putting
+  a branch's ways in the order in which they were traced, or an error last, doesn't change what it
+  decides. That tracing meets the alternatives as the parser does, the rest of simplifying and of
+  building the grammar, the place of an alternative that reads nothing, and printing are only tested.
 - *Notes.* When the tracer decides a condition whose value isn't a token, a test of one, or the outcome
   of an earlier test, it has a note on it. That assumes the ways to it have equally many values under
-  way. The notes that a rule has once it's traced are all on the report's list. Tidying never drops the
-  last mark of a note, and a note that has a mark is never classed as making no difference. That each
-  condition comes to be decided and keeps its note until the rule is traced, which ones lose their
-  marks before tidying, which may change another's answer, and the wording are only tested.
+  way. The note may only say that the code settles it, and that this is right is only tested. The notes
+  that a rule has once it's traced are all on the report's list. Tidying never drops the last mark of a
+  note, and a note that has a mark is never classed as making no difference. That each condition comes
+  to be decided and keeps its note until the rule is traced, which ones lose their marks before
+  tidying, which may change another's answer, and the wording are only tested.
 - *Derivation.* The matcher only accepts an input that the grammar derives, as src/derivation.stet
   defines that: any alternative may be used, and a note may go either way. That it accepts every such
   input is only tested.
 - *Sets and conditions.* The union, intersection, difference and complement of sets of tokens have just
   the tokens that they should, and a set that's called empty has none. Negating or joining conditions
   keeps their meaning and their notes, and a token with which a condition can hold is never ruled out
-  by it. The search for shadows, which builds on those, is only tested.
+  by it. Nor is a test of several tokens, if some that are still possible pass it. The search for
+  shadows, which builds on those, is only tested.
 
 **Checked on every run:** the matcher derives each example twice. If it can't from the grammar before
 printing, the program stops. Then the printed grammar and the example's line are read back from their
@@ -122,5 +130,10 @@ have kinds, texts, enums and backtracking, and a third ask about many settings. 
 
 Three hundred more keep their next token in a variable and start their input in many ways, to see that
 the grammar reads just as many tokens as they do. And three hundred families of classes are run, to
-see that the grammar depends on just the settings with which a constructor refuses. The rest has
-example tests.
+see that the grammar depends on just the settings with which a constructor refuses.
+
+Six hundred and sixty small parsers say one thing in many of Python's ways: settings in variables, lists
+of tokens, classes of tokens, `match`, named helpers, moves by hand, overrides and aliases, generators
+and decorators, and assignments. Each is run, to see that the grammar leaves out nothing unless a note
+says so, and that a setting that matters has a note. In those that are a choice of two, the second is
+called unreachable just when no input reaches it. The rest has example tests.
