@@ -144,3 +144,14 @@ test "the input may be started from outside the class, or in a closure" {
   )
   expect grammar_in(recovery_with(source, "tok", "advance")) == "parse = <any>"
 }
+
+test "an input may be started inside a `with`, in a function that isn't traced" {
+  source = """
+    class Parser:
+        def parse(self): self.load(), self.advance(), self.advance(), self.tok
+        def load(self):
+            with open(self.path) as file: self.stream = iter(scan(file.read()))
+        def advance(self): self.tok = next(self.stream, None)
+    """
+  expect samples.grammar_in(samples.recovery_with(source, "tok", "advance")) == "parse = <any>"
+}
