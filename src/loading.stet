@@ -196,7 +196,7 @@ pub fn Lookahead.after_call(
   if catalog.effects[id] is :consumes { return before.after(:consume) }
   if @fillers.has(catalog.original_of(id)) { return before.after(:hold) }
   var stages = before
-  for statement in catalog.function(id).body {
+  for statement in without_managers(catalog.function(id).body) {
     is_sure = statement.action is :evaluate(_) | :set_local(_, _) | :set_shared(_, _)
     syntax.walk([statement], part => {
       later = match part {
@@ -214,4 +214,12 @@ pub fn Lookahead.after_call(
   }
 
   stages
+}
+
+// What's directly inside a `with` is as sure to run as the `with` is.
+fn without_managers(body: [Statement]) -> List<Statement> {
+  body.flat_map(statement => {
+    :managed(managed) = statement.action else return [copy statement]
+    managed.entry + without_managers(managed.body)
+  })
 }
