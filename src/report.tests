@@ -376,3 +376,64 @@ test "an example is left out if it needs a kind to differ from a text that's spe
     """
   expect examples_of(source) == ["WORD", "<other>"]
 }
+
+test "a call that stops the program is an error" {
+  source = """
+    import os, sys
+    class Parser:
+        def peek(self):
+            return self.tokens[self.pos] if self.pos < len(self.tokens) else None
+
+        def advance(self):
+            self.pos += 1
+            return self.tokens[self.pos - 1]
+
+        def accept(self, wanted):
+            if self.peek() == wanted:
+                return self.advance()
+
+        def expect(self, wanted):
+            if self.peek() != wanted:
+                raise SyntaxError(wanted)
+            return self.advance()
+
+        def fail(self, why):
+            print(why)
+            quit()
+
+        def change(self):
+            self.segment()
+            if self.peek() != ">":
+                return sys.exit("expected an arrow")
+            self.advance()
+            self.segment()
+            if self.peek() != ";":
+                os._exit(1)
+            self.advance()
+
+        def segment(self):
+            if self.peek() in ("p", "f"):
+                return self.advance()
+            self.fail("expected a segment")
+    """
+  expect report(recovery_with(source, "peek", "advance")) == """
+    Grammar
+      change  = segment ">" segment ";"
+      segment = "p" | "f"
+
+    How each rule can begin
+      change    "p" | "f"
+      segment   "p" | "f"
+
+    Examples
+      change    "p" ">" "p" ";"
+      segment   "p"
+
+    Warnings
+      No shadowed alternative was found.
+
+    Key
+      a | b          a, or else b. The parser takes the first that fits
+
+    """
+}

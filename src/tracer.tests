@@ -418,3 +418,55 @@ test "a list of tokens that's changed under another name isn't known" {
     """)
     == ["condition peek() in stops"]
 }
+
+test "a call that stops the program is an error wherever it's written" {
+  stop = each("quit", "exit", "sys.exit", "os._exit", "os.abort", "system.exit", "abort", "die")
+  check = each(
+    "if not accept('a'): STOP()",
+    "if not accept('a'): return STOP()",
+    "if not accept('a'): code = STOP()",
+    "accept('a') or STOP()",
+    "advance() if peek() == 'a' else STOP()",
+  )
+  expect grammar_of("""
+    import os, sys, sys as system
+    from os import abort
+    die = sys.exit
+    def rule():
+        {check.replace("STOP", stop)}
+        expect("b")
+    """)
+    == `rule = "a" "b"`
+}
+
+test "a parser may have a `quit` or an `exit` of its own" {
+  name = each("quit", "exit")
+  expect accepted("def rule():\n  {name}()\n  return {name}()\ndef {name}(): expect('a')") == "aa"
+  expect accepted("def rule({name}): return expect('a'), {name}()") == "a"
+}
+
+test "a `finally` that's left early is a handler that catches everything" {
+  (loop_head, leaving) = each(("if True", "return"), ("while True", "break"))
+  source = """
+    def rule():
+        {loop_head}:
+            try: expect("a"), expect("b")
+            finally: expect("c"); {leaving}
+    """
+  expect grammar_of(source)
+    == grammar_of(source.replace("finally", "except: pass\n        finally"))
+  expect notes(source) == ["handler finally"]
+}
+
+test "a `finally` only swallows an error on the ways that leave it" {
+  source = """
+    def rule():
+        try: expect("a")
+        finally:
+            for _ in ("b",): break
+            if lax: return
+        expect("c")
+    """
+  expect accepted(source) == "ε a ac"
+  expect accepted(source.replace("return", "pass")) == "ac"
+}
