@@ -4,12 +4,14 @@
 A family draws the parsers for one kind of thing. Any of them may use SETTING, which isn't defined in its file.
 To try others: random_forms.py FIRST_SEED COUNT
 """
+import builtins
 import dataclasses
 import itertools
 import random
 import re
 import sys
 import textwrap
+import types
 
 from reports import Grammar, check_seeds, examples_in, report_on
 
@@ -30,6 +32,7 @@ class Sample:
     after: str = ""
     options: str = "--peek peek --consume advance"
     start: str = "Parser()"
+    modules: dict = dataclasses.field(default_factory=dict)  # The source of each one that's made up for it to import.
 
     # The names that each token may be printed with, and the code that makes it.
     tokens: dict = dataclasses.field(default_factory=lambda: LETTERS)
@@ -54,9 +57,21 @@ def stream(parser):
         yield parser.peek()
 
 
+def builtins_for(sample):
+    """The real `quit` and `exit` would close standard input."""
+    def load(name, *rest):
+        if name not in sample.modules:
+            return __import__(name, *rest)
+        module = types.ModuleType(name)
+        exec(sample.modules[name], vars(module))
+        return module
+
+    return {**vars(builtins), "__import__": load, "quit": sys.exit, "exit": sys.exit}
+
+
 def reader(sample, setting):
     """Returns a function that says how many of some tokens the parser reads, or None if it fails."""
-    names = {"SETTING": setting}
+    names = {"SETTING": setting, "__builtins__": builtins_for(sample)}
     exec(sample.source(), names)
     tokens = {printed: eval(code, names) for printed, code in sample.tokens.items()}
 
@@ -66,7 +81,7 @@ def reader(sample, setting):
         parser.next, parser.stream = parser.peek(), stream(parser)
         try:
             parser.rule()
-        except (SyntaxError, IndexError):
+        except (SyntaxError, IndexError, SystemExit):
             return None
         size = parser.pos + len(given) - len(parser.tokens)
         return size if size <= len(given) else None
@@ -368,7 +383,28 @@ def aliases(draw):
     return Sample("\n".join([made, change.format(name), test]), before, {"widen": "def widen(self, count, into): into[count:] = 'b'"})
 
 
-FAMILIES = [held_values, lists, kinds, patterns, named_helpers, moves, calls, wrappers, evaluation, choices, aliases]
+def stops(draw):
+    """A rule refuses by stopping the program, and a `finally` may swallow that."""
+    before, stop = draw.choice([
+        ("", "quit"), ("", "exit"), ("import sys", "sys.exit"), ("import os", "os._exit"), ("import os", "os.abort"),
+        ("import sys as system", "system.exit"), ("from os import _exit", "_exit"), ("from sys import exit as leave", "leave"),
+        ("import sys\ndie = sys.exit", "die"), ("def fail(code): return quit(code)", "fail"), ("def exit(code): pass", "exit"),
+    ])
+    test = draw.choice(["self.accept('a')", "self.accept('a')", "SETTING"])
+    rule = draw.choice([
+        "if not {0}: {1}(1)", "if not {0}: return {1}(1)", "if not {0}: code = {1}(1)", "{0} or {1}(1)", "[1 if {0} else {1}(1)]",
+    ]).format(test, stop) + "\nself.expect('b')"
+    if draw.random() < 0.5:
+        leave = draw.choice(["return", "break", "continue", "pass"])
+        cleanup = draw.choice([leave, f"self.accept('c')\n{leave}", f"if SETTING: {leave}", "while True: break"])
+        handlers = draw.choice([[], [], ["except SyntaxError: self.expect('c')"]])
+        rule = block("for _ in (1,):", block("try:", rule), *handlers, block("finally:", cleanup), "self.expect('a')")
+    return Sample(rule, before, modules={"os": "from sys import exit as _exit, exit as abort"})
+
+
+FAMILIES = [
+    held_values, lists, kinds, patterns, named_helpers, moves, calls, wrappers, evaluation, choices, aliases, stops,
+]
 
 if __name__ == "__main__":
     seeds = map(int, sys.argv[1:] or [0, 60 * len(FAMILIES)])
