@@ -21,6 +21,7 @@ MUTATORS = {
     "add", "append", "clear", "difference_update", "discard", "extend", "insert", "intersection_update", "pop",
     "popitem", "remove", "setdefault", "symmetric_difference_update", "update",
 }
+STOPS = {"quit", "exit", "sys.exit", "os._exit", "os.abort"}
 
 # A result can only be handed to Stet if its records, cases and lists nest a little less than 256 deep.
 DEEPEST = 240
@@ -31,6 +32,7 @@ def parse(source):
         with warnings.catch_warnings(action="ignore"):
             tree = ast.parse(source)
         mark_lent_lists(tree)
+        mark_stops(tree, {})
         constants, variables = find_constants(tree)
         imports = [(node.asname or node.name).split(".")[0] for node in ast.walk(tree) if isinstance(node, ast.alias)]
         classes = find_classes(tree)
@@ -179,6 +181,45 @@ def mark_lent_lists(tree):
             value.is_lent = True
 
 
+def nodes_in(parents, closed=SCOPES):
+    """Returns these nodes and all that's in them, but for the insides of those whose types are `closed`."""
+    nodes = list(parents)
+    for node in nodes:
+        if not isinstance(node, closed):
+            nodes += ast.iter_child_nodes(node)
+    return nodes
+
+
+def mark_stops(scope, outer):
+    """Marks each call that stops the program. `outer` has what names stand for, or "" if they're the file's own."""
+    nodes, meanings, aliases = nodes_in(ast.iter_child_nodes(scope)), dict(outer), set()
+
+    def meaning(node):
+        match node:
+            case ast.Name(id=name):
+                return meanings.get(name, name)
+            case ast.Attribute(value=ast.Name() as module):
+                return f"{meaning(module)}.{node.attr}"
+        return ""
+
+    for node in nodes:
+        match node:
+            case ast.Import():
+                meanings |= {each.asname: each.name for each in node.names if each.asname}
+            case ast.ImportFrom(module="os" | "sys"):
+                meanings |= {each.asname or each.name: f"{node.module}.{each.name}" for each in node.names}
+            case ast.Assign(targets=[ast.Name() as target]) if meaning(node.value) in STOPS:
+                meanings[target.id] = meaning(node.value)
+                aliases.add(target)
+            case ast.Name(id=name, ctx=ast.Store()) | ast.arg(arg=name) | ast.FunctionDef(name=name) if node not in aliases:
+                meanings[name] = ""
+    for node in nodes:
+        if isinstance(node, ast.Call) and meaning(node.func) in STOPS:
+            node.is_stop = True
+        elif isinstance(node, SCOPES):
+            mark_stops(node, outer if isinstance(scope, ast.ClassDef) else meanings)
+
+
 def assignments(parent, prefix):
     """Yields each name that's assigned outside any function, with its value if that's written beside it."""
     for node in ast.iter_child_nodes(parent):
@@ -232,6 +273,20 @@ def may_wrap(decorator):
 
 def is_suppress(node):
     return isinstance(node, ast.Call) and spelling(node.func) in ("suppress", ".suppress")
+
+
+def ways_out(block):
+    """Returns each `return`, `break` and `continue` that leaves a block."""
+    nodes = nodes_in(block)
+    loops = [node for node in nodes if isinstance(node, (ast.While, ast.For, ast.AsyncFor))]
+    looped = set(nodes_in(statement for loop in loops for statement in loop.body))
+    jumps = [node for node in nodes if isinstance(node, (ast.Break, ast.Continue)) and node not in looped]
+    return [node for node in nodes if isinstance(node, ast.Return)] + jumps
+
+
+def catches_all(handlers):
+    may_raise = any(isinstance(node, (ast.Call, ast.Raise, ast.Assert)) for node in nodes_in(handlers))
+    return not may_raise and any(handler.type is None for handler in handlers)
 
 
 def is_plain_pairing(targets, values):
@@ -301,7 +356,7 @@ class Translator:
             return [Statement(node.lineno, action)]
 
         match node:
-            case ast.Expr(value=ast.Call(func=callee)) if ast.unparse(callee) in ("sys.exit", "exit"):
+            case ast.Expr() | ast.Return() if hasattr(node.value, "is_stop"):
                 return just(Action.reject)
             case ast.Expr(value=ast.Constant()):
                 return []
@@ -336,8 +391,7 @@ class Translator:
             case ast.For() | ast.AsyncFor():
                 return [self.for_loop(node, self.block(node.body), self.block(node.orelse))]
             case ast.Try() | ast.TryStar():
-                handlers = [self.handler(handler) for handler in node.handlers]
-                return just(Action.attempt(self.block(node.body + node.orelse), handlers, self.block(node.finalbody)))
+                return [self.attempt(node)]
             case ast.With() | ast.AsyncWith():
                 body = self.block(node.body)
                 if handlers := [self.suppression(item.context_expr) for item in node.items if is_suppress(item.context_expr)]:
@@ -396,6 +450,21 @@ class Translator:
         # The name is often given the object itself, but nothing more is known about its value.
         values = [self.expression(item.context_expr), unknown(item.context_expr.lineno, "with")]
         return [statement for value in values for statement in self.assign(item.optional_vars, value)]
+
+    def attempt(self, node):
+        """A `finally` that's left early catches every error, even one from a handler."""
+        def attempted(*parts):
+            return Statement(node.lineno, Action.attempt(*parts))
+
+        body, cleanup = self.block(node.body + node.orelse), self.block(node.finalbody)
+        handlers, leaving = [self.handler(handler) for handler in node.handlers], ways_out(node.finalbody)
+        if not leaving or catches_all(node.handlers):
+            return attempted(body, handlers, cleanup)
+        caught = unknown(leaving[0].lineno, "finally")
+        if node.finalbody[-1] in leaving:
+            return attempted([attempted(body, handlers, [])] if handlers else body, [Arm(caught, [])], cleanup)
+        raise_again = Statement(caught.line, Action.reject)
+        return attempted([attempted(body, handlers, cleanup)], [Arm(caught, cleanup + [raise_again])], [])
 
     def handler(self, node):
         caught = f"except {ast.unparse(node.type)}" if node.type else "except"
@@ -468,6 +537,8 @@ class Translator:
                 return Form.item(self.expression(node.value), self.expression(node.slice))
             case ast.Await():
                 return self.form(node.value)
+            case ast.Call() if hasattr(node, "is_stop"):
+                return Form.other([Statement(node.lineno, Action.reject)])
             case ast.Call(func=ast.Name(id="any" | "all" | "next" as name), args=[ast.GeneratorExp() as items, *rest]):
                 return Form.other([*map(self.evaluate, rest), *self.search(name, items)])
             case ast.Call():

@@ -396,8 +396,9 @@ def stops(draw):
     ]).format(test, stop) + "\nself.expect('b')"
     if draw.random() < 0.5:
         leave = draw.choice(["return", "break", "continue", "pass"])
-        cleanup = draw.choice([leave, f"self.accept('c')\n{leave}", f"if SETTING: {leave}", "while True: break"])
-        handlers = draw.choice([[], [], ["except SyntaxError: self.expect('c')"]])
+        setting = "self.setting" if test == "SETTING" else "SETTING"  # One of the two may make no difference.
+        cleanup = draw.choice([leave, f"self.accept('c')\n{leave}", f"if {setting}: {leave}", "while True: break"])
+        handlers = draw.choice([[], [], ["except SyntaxError: self.expect('c')"], ["except: pass"]])
         rule = block("for _ in (1,):", block("try:", rule), *handlers, block("finally:", cleanup), "self.expect('a')")
     return Sample(rule, before, modules={"os": "from sys import exit as _exit, exit as abort"})
 
