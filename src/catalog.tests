@@ -1,4 +1,4 @@
-import ./samples { catalog_of }
+import ./samples { catalog_of, grammar_of, recovery_of }
 
 fn Catalog.effect_of(self, name: Str) -> Effect { @effects[@by_name[name][0]] }
 
@@ -70,7 +70,7 @@ expect catalog_of("def rule(tokens): peek(tokens), peek(tokens, 1)").is_given_st
 expect not catalog_of("def rule(n): peek(), peek(n)").is_given_stream
 
 test "a method that's called through a class is that class's" {
-  expect samples.grammar_of("""
+  expect grammar_of("""
     def rule(p): Vowel.read(p), Long().read_stop()
     class Vowel:
         @classmethod
@@ -94,7 +94,7 @@ test "a name that may mean several functions is a choice, with a note" {
     "def rule(): end('a')\nif strict:\n  def end(kind): expect(kind)\n"
       + "else:\n  def end(kind): accept(kind)",
   )
-  expect samples.grammar_of(definitions).lines()[0] == `rule = [ <if 1> "a" | "a" ]`
+  expect grammar_of(definitions).lines()[0] == `rule = [ <if 1> "a" | "a" ]`
 }
 
 test "a call isn't lost for being made by a roundabout name" {
@@ -114,4 +114,79 @@ test "a call isn't lost for being made by a roundabout name" {
     {definition}
     """)
   expect catalog.effect_of("rule") is :peeks | :consumes
+}
+
+// Returns the grammar of a method that runs `code` between two tokens.
+fn grammar_round(code: Str) -> Text {
+  grammar_of("""
+    import features, sounds.stops
+    from environments import read, Reader, ParseError, make_error
+    READ = features.read
+    class Inherited(Reader): pass
+    class Node:
+        def check(self): read(self)
+    class Parser:
+        def rule(self):
+            self.expect("a")
+            {code}
+            self.expect("b")
+        def hand_over(self): read(self)
+    def pass_on(given): read(given)
+    """)
+}
+
+test "imported code is a note however it's handed the parser" {
+  code = each(
+    "read(self)",
+    "read(1, parser=self)",
+    "sounds.stops.format(self)",
+    "Reader(self).run()",
+    "Reader().rule(self)",
+    "READ([self])",
+    "Inherited(self)",
+    "self.plugin.run(self)",
+    "other = self; read(other)",
+    "self.hand_over()",
+    "pass_on(self)",
+  )
+  expect grammar_round(code) == `rule = "a" <note 1> "b"`
+}
+
+test "built-ins, calls that only get tokens and the making of an error aren't notes" {
+  code = each(
+    "print(self, repr(self), '\{}'.format(self))",
+    "self.stack.append(self)",
+    "read(self.peek(), self.tokens, self.pos)",
+    "Node().check()",
+    "self.errors.append(ParseError(self, read(self)))",
+  )
+  expect grammar_round(code) == `rule = "a" "b"`
+}
+
+test "code that runs straight on to a `raise` is the making of an error" {
+  expect recovery_of("""
+    from errors import make_error
+    def rule(p):
+        if not p.accept("a"):
+            error = make_error(p)
+            raise error
+    """)
+    .notes()
+    .is_empty()
+}
+
+test "a parser is known by what's done with it, whatever it's called" {
+  (parameter, parser, reading) = each(
+    ("p", "p", "p.peek(), p.advance()"),
+    ("tokens", "tokens", "peek(tokens), advance(tokens)"),
+    ("state", "state.stream", "state.stream.advance()"),
+    ("p", "p", "skip(p, 'a')"),
+  )
+  grammar = grammar_of("""
+    from environments import *
+    def rule({parameter}, other): {reading}, read({parser}), read(other), print({parser})
+    def skip(given, kind):
+        if given.advance() == kind: pass
+    """)
+  expect grammar.lines()[0] == "rule = <any> <note 1>"
 }

@@ -437,3 +437,61 @@ test "a call that stops the program is an error" {
 
     """
 }
+
+test "imported code that's handed the parser is a note" {
+  source = """
+    from environments import read_environment
+    import features
+    class Parser:
+        def peek(self):
+            return self.tokens[self.pos] if self.pos < len(self.tokens) else None
+
+        def advance(self):
+            self.pos += 1
+            return self.tokens[self.pos - 1]
+
+        def accept(self, wanted):
+            if self.peek() == wanted:
+                return self.advance()
+
+        def expect(self, wanted):
+            if self.peek() != wanted:
+                raise SyntaxError(wanted)
+            return self.advance()
+
+        def change(self):
+            target = self.expect("p")
+            if self.accept("["):
+                features.read(self)
+            self.expect(">")
+            result = self.expect("f")
+            if self.accept("/"):
+                read_environment(self)
+            self.expect(";")
+            print(target, result)
+    """
+  expect report(recovery_with(source, "peek", "advance")) == """
+    Grammar
+      change = "p" [ "[" <note 1> ] ">" "f" [ "/" <note 2> ] ";"
+
+    How each rule can begin
+      change   "p"
+
+    Examples
+      change   "p" ">" "f" ";"
+               "p" "[" ">" "f" ";"  (see note 1)
+               "p" ">" "f" "/" ";"  (see note 2)
+
+    Warnings
+      No shadowed alternative was found.
+
+    Notes
+      1. line 23: `features.read(self)` couldn't be followed, and may read tokens or reject the input.
+      2. line 27: `read_environment(self)` couldn't be followed, and may read tokens or reject the input.
+
+    Key
+      [ a ]          a, or nothing
+      <note 1>       something that only the note describes
+
+    """
+}
