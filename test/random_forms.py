@@ -37,6 +37,7 @@ class Sample:
     # The names that each token may be printed with, and the code that makes it.
     tokens: dict = dataclasses.field(default_factory=lambda: LETTERS)
     has_every_token: bool = True  # Otherwise an example may have one that can't be made, so it isn't run.
+    is_plain: bool = False  # There's nothing in it that calls for a note.
 
     def source(self):
         methods = {**HELPERS, **self.methods, "rule": block("def rule(self):", self.rule)}
@@ -109,6 +110,7 @@ def check_report(sample, report, counts):
     assert report, "no rule was found"
     report = with_plain_names(report)
     grammar, notes = Grammar(report["Grammar"], False), report.get("Notes", [])
+    assert not (sample.is_plain and notes), f"a needless note: {notes}"
     inputs = [tokens for size in range(5) for tokens in itertools.product(sample.tokens, repeat=size)]
     readers = [reader(sample, setting) for setting in (False, True)]
     off, on = ({tokens: read(tokens) for tokens in inputs} for read in readers)
@@ -403,8 +405,44 @@ def stops(draw):
     return Sample(rule, before, modules={"os": "from sys import exit as _exit, exit as abort"})
 
 
+OTHER_FILE = """
+def read(p): p.expect('b')
+def show(thing): pass
+class Made:
+    def __init__(self, p): read(p)
+class Reader:
+    def run(self, p): read(p)
+class ParseError(Exception): pass
+"""
+
+
+def imports(draw):
+    """Code in another file is handed the parser, and reads from it, or is handed something else."""
+    before, prefix = draw.choice([
+        ("import other", "other."), ("import other as o", "o."), ("from other import *", ""),
+        ("from other import read, show, Made, Reader, ParseError", ""),
+    ])
+    is_plain = draw.random() < 0.3
+    call, definition = draw.choice([
+        ("@show(p.peek())", ""), ("@show(p.pos)", ""), ("id(p)", ""), ("[].append(p)", ""), ("problem = @ParseError(p)", ""),
+        ("Node().go()", "class Node:\n    def go(self): @show(self)"),
+    ] if is_plain else [
+        ("@read(p)", ""), ("@read(p=p)", ""), ("@read(*[p])", ""), ("@Made(p)", ""), ("@Reader().run(p)", ""),
+        ("reader = @Reader()\nreader.run(p)", ""), ("READER.run(p)", "READER = @Reader()"), ("alias(p)", "alias = @read"),
+        ("Own(p)", "class Own(@Made): pass"), ("Own().run(p)", "class Own(@Reader): pass"), ("same = p\n@read(same)", ""),
+        ("pass_on(p)", "def pass_on(given): @read(given)"),
+    ])
+    rule, method = draw.choice([
+        (re.sub(r"\bp\b(?!=)", "self", call), ""), ("part(self)", ""), ("self.part()", block("def part(self):", "p = self", call)),
+    ])
+    before = "\n".join([before, definition, block("def part(p):", call)]).replace("@", prefix)
+    rule = "\n".join(["self.expect('a')", rule.replace("@", prefix), "self.expect('c')"])
+    return Sample(rule, before, {"part": method.replace("@", prefix)}, modules={"other": OTHER_FILE}, is_plain=is_plain)
+
+
 FAMILIES = [
     held_values, lists, kinds, patterns, named_helpers, moves, calls, wrappers, evaluation, choices, aliases, stops,
+    imports,
 ]
 
 if __name__ == "__main__":
