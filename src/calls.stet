@@ -68,6 +68,7 @@ fn Tracer.call(
       if not @is_making_parser
         and @catalog.cursor.is_moved_by(whole, @catalog.function(@function)) =>
           @call_unfollowed(call, route)
+    :other if @catalog.hands_over(whole, @function) => @call_unfollowed(call, route)
     :untraceable | :other => @call_outside(call, route)
   }
 }

@@ -1,5 +1,5 @@
 // Works out what the names in a parser refer to, and what each function does to its tokens.
-part constructors, targets
+part constructors, holders, targets
 
 import ./cursor { Cursor }
 import ./syntax { Argument, Expression, Function, Module, Statement }
@@ -13,7 +13,8 @@ pub data Helper { name: Text, role: Role }
 pub type Meaning =
   | helper(Role, definition: Int?)
   | function(Int)
-  // A method of `self` that isn't in this file, or a function that's chosen as it runs.
+  // A method of `self` that isn't in this file, other code outside it that's handed the parser, or
+  // a function that's chosen as it runs.
   | untraceable
   | other
 
@@ -38,6 +39,8 @@ pub type Catalog {
 
   // The helpers are plain functions that are handed the tokens first, as in `peek(stream)`.
   pub readonly is_given_stream: Bool = false,
+
+  holders: Set<Holder> = Set(),  // The names that may hold a parser.
 
   classes_by_name: Map<Text, Int> = Map(),  // A nested class has a dot before its name.
   methods: List<Map<Text, Int>> = [],  // For each class, those that are written in it.
@@ -64,6 +67,7 @@ pub fn Catalog.new(take module: Module, helpers: [Helper]) -> Catalog {
   catalog.find_helpers()
   catalog.cursor = catalog.find_cursor()
   catalog.is_given_stream = catalog.finds_stream_given()
+  catalog.find_holders()
   catalog.uses = List.filled_by(catalog.locals.size, id => catalog.find_uses(id))
   catalog.effects = catalog.find_effects()
   catalog.add_constructors()
@@ -213,6 +217,7 @@ fn Catalog.find_uses(self, id: Int) -> List<Meaning> {
   syntax.walk(@function(id).body, part => {
     meaning: Meaning = match part {
       :expression(used) if @cursor.is_moved_by(used, @function(id)) => :untraceable
+      :expression(used) if @hands_over(used, id) => :untraceable
       :expression(Expression { form: :call(callee, _), .. }) =>
         @meaning(callee, id, is_called: true)
       :expression(used) => @meaning(used, id, is_called: false)

@@ -190,3 +190,12 @@ test "a parser is known by what's done with it, whatever it's called" {
     """)
   expect grammar.lines()[0] == "rule = <any> <note 1>"
 }
+
+test "the parser may reach imported code through a function that's passed around" {
+  expect grammar_of("""
+    from environments import read
+    def rule(p): p.expect("a"), apply(p, lambda given: read(given))
+    def apply(p, each): p.expect("b"), each(p)
+    """)
+    == `rule = "a" "b" <note 1>`
+}

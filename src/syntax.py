@@ -1,7 +1,8 @@
 """The Python side of syntax.stet. It rewrites Python's many constructs as a few, and runs none of them."""
 import ast
+import builtins
 import warnings
-from collections import Counter, defaultdict
+from collections import Counter, defaultdict, deque
 from functools import reduce
 from itertools import groupby
 
@@ -21,6 +22,7 @@ MUTATORS = {
     "add", "append", "clear", "difference_update", "discard", "extend", "insert", "intersection_update", "pop",
     "popitem", "remove", "setdefault", "symmetric_difference_update", "update",
 }
+BUILT_INS = dir(builtins) + [f".{name}" for kind in (deque, dict, list, set, str) for name in dir(kind)]
 STOPS = {"quit", "exit", "sys.exit", "os._exit", "os.abort"}
 
 # A result can only be handed to Stet if its records, cases and lists nest a little less than 256 deep.
@@ -40,7 +42,7 @@ def parse(source):
         for part in [*functions, *constants.values()]:
             if depth(part) > DEEPEST:
                 raise NotPython(part.line, "this definition is nested too deeply")
-        return Module(functions, constants, variables, enum_members(classes), imports, list(classes.values()))
+        return Module(functions, constants, variables, enum_members(classes), imports, BUILT_INS, list(classes.values()))
     except SyntaxError as error:
         raise NotPython(error.lineno or None, as_utf8(error.msg)) from None
     except ValueError as error:

@@ -12,6 +12,7 @@ pub data Module {
 
   enum_members: List<Text>,  // As they're printed: `NAME`, or `Kind.name`.
   imports: List<Text>,
+  built_ins: List<Text>,  // Python's own functions, and with a dot the methods of its collections.
   classes: List<Class>,
 }
 
@@ -138,6 +139,20 @@ pub fn Function.slots(self, arguments: [Argument]) -> List<Int?> {
   }
 
   slots
+}
+
+// Returns the blocks that are directly inside a statement.
+pub fn Statement.blocks(self) -> List<[Statement]> {
+  match @action {
+    :decide(arms, rest) => arms.map(arm => arm.body[..]) + [rest[..]]
+    :attempt(body, handlers, cleanup) => handlers.map(arm => arm.body[..]) + [body[..], cleanup[..]]
+    :while_loop(_, body, otherwise) | :for_loop(ForLoop { body, otherwise, .. }) => [
+      body,
+      otherwise,
+    ]
+    :managed(managed) => [managed.body]
+    else => []
+  }
 }
 
 pub type Part = statement(read Statement) | expression(read Expression)
