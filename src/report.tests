@@ -495,3 +495,9 @@ test "imported code that's handed the parser is a note" {
 
     """
 }
+
+fn key_of(source: Str) -> Text {
+  report(recovery_with(source, "peek", "advance")).cut_text("\nKey\n").1 else ""
+}
+
+expect key_of("def rule(): peek(), advance(':')") == ""
