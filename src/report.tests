@@ -501,3 +501,20 @@ fn key_of(source: Str) -> Text {
 }
 
 expect key_of("def rule(): peek(), advance(':')") == ""
+
+type Piece = sign(Mark) | quote | backslash
+
+test "the key is the same whatever the tokens' texts are" (pieces: List<Piece>, has_kind: Bool) {
+  text = pieces.map(piece => match piece {
+    :sign(mark) => mark.sign
+    :quote => `"`
+    :backslash => `\\`
+  })
+
+  source = """
+    def rule():
+        if peek().text == 'x': advance({if has_kind { "'NAME'" } else { "" }})
+        elif peek().text == 'x': advance()
+    """
+  expect key_of(source.replace("'x'", "'x{text.join("")}'")) == key_of(source)
+}
