@@ -158,7 +158,21 @@ table Mark   | sign: Str      | form: Str      | meaning: Str {
 }
 
 fn key_lines(text: Str) -> List<Text> {
+  marks = with_quotes_emptied(text)
   Mark.all
-    .filter(mark => text.contains(mark.sign))
+    .filter(mark => marks.contains(mark.sign))
     .map(mark => "{mark.form.pad_end(12)}   {mark.meaning}")
+}
+
+// A token's text is never a mark.
+fn with_quotes_emptied(text: Str) -> Text {
+  var kept = "", is_quoted = false, is_escaped = false
+  for char in text.chars {
+    is_quote = char == '"' and not is_escaped
+    if is_quote or not is_quoted { kept.push_char(char) }
+    if is_quote { is_quoted = not is_quoted }
+    is_escaped = char == '\\' and not is_escaped
+  }
+
+  kept
 }
