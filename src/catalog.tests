@@ -199,3 +199,75 @@ test "the parser may reach imported code through a function that's passed around
     """)
     == `rule = "a" "b" <note 1>`
 }
+
+// Returns the grammar of a rule that runs `code` between two tokens, in a file with these
+// functions.
+fn with_second_parser(code: Str, others: Str = "") -> List<Text> {
+  grammar_of("""
+    class Parser:
+        def advance(self): self.pos += 1
+        def rule(self):
+            inside = self.expect("a").text
+            {code}
+            self.expect("b")
+        def feature(self): self.expect("+")
+    {others}
+    """)
+    .lines()
+    .map(line => line.words().list().join(" "))
+}
+
+test "a call of a second parser's rule is a note, and the rule is still printed" {
+  (code, others) = each(
+    ("Parser(inside).feature()", ""),
+    ("sub = Parser(inside); sub.feature()", ""),
+    ("self.sub = Parser(inside); self.sub.feature()", ""),
+    ("Parser(inside, parent=self).feature()", ""),
+    ("Inner(inside).feature()", "class Inner(Parser): pass"),
+    ("make(inside).feature()", "def make(text): return Parser(text)"),
+    ("run(Parser(inside))", "def run(p): p.feature()"),
+    ("run(inside)", "def run(text): Parser(text).feature()"),
+  )
+  lines = with_second_parser(code, others)
+  expect lines[..2] == [`rule = "a" <note 1> "b"`, `feature = "+"`]
+  expect lines[2..] == if others.contains("run") { ["run = feature"] } else { [] }
+}
+
+test "a second parser's tokens aren't the rule's own" {
+  expect with_second_parser(
+    "sub = Parser(inside)\n        while sub.peek() == 'c': sub.advance()"
+  )[0] == `rule = "a" { <if 1> <note 2> } "b"`
+  checked = "class Inner(Parser):\n  def __init__(self, text): assert self.peek() == 'c'"
+  expect with_second_parser("Inner(inside)", checked)[0] == `rule = "a" <note 1> "b"`
+}
+
+test "an object that's handed the parser reads the same input" {
+  expect with_second_parser(
+    "Part(self).run()",
+    """
+      class Part:
+          def __init__(self, p): self.p = p
+          def run(self): self.p.advance()
+      """,
+  )[0] == `rule = "a" run "b"`
+}
+
+test "the parser that a function makes and reads from is its own" {
+  making = "def parse(text):\n  p = Parser(text)\n  inside = p.feature()\n  p.expect('c')"
+  expect with_second_parser("", making).has(`parse = feature "c"`)
+  expect with_second_parser("", "{making}\n  Parser(inside).rule()")
+    .has(`parse = feature "c" <note 1>`)
+}
+
+test "a rule that's handed a new list of tokens reads another input" {
+  expect grammar_of("""
+    def rule(tokens):
+        inside = advance(tokens, "a")
+        {each("feature(inside.split())", "other = scan(inside); feature(other)")}
+        advance(tokens, "b")
+    def feature(tokens):
+        if peek(tokens) == "+": advance(tokens)
+    def scan(text): return [word for word in text]
+    """)
+    == "rule    = \"a\" <note 1> \"b\"\nfeature = [ \"+\" ]"
+}

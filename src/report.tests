@@ -518,3 +518,58 @@ test "the key is the same whatever the tokens' texts are" (pieces: List<Piece>, 
     """
   expect key_of(source.replace("'x'", "'x{text.join("")}'")) == key_of(source)
 }
+
+test "a second parser's rule isn't printed as if it read the same input" {
+  source = """
+    class Parser:
+        def __init__(self, text):
+            self.tokens = tokenize(text)
+            self.pos = 0
+
+        def peek(self):
+            return self.tokens[self.pos]
+
+        def advance(self):
+            self.pos += 1
+            return self.tokens[self.pos - 1]
+
+        def expect(self, kind):
+            if self.peek().kind != kind:
+                raise SyntaxError(kind)
+            return self.advance()
+
+        def segment(self):
+            self.expect("SEGMENT")
+            inside = self.expect("BUNDLE").text[1:-1]
+            found = Parser(inside).feature()
+            self.expect("ARROW")
+            return found
+
+        def feature(self):
+            self.expect("PLUS")
+            return self.expect("NAME")
+    """
+  expect report(recovery_with(source, "peek", "advance")) == """
+    Grammar
+      segment = SEGMENT BUNDLE <note 1> ARROW
+      feature = PLUS NAME
+
+    How each rule can begin
+      segment   SEGMENT
+      feature   PLUS
+
+    Examples
+      segment   SEGMENT BUNDLE ARROW  (see note 1)
+      feature   PLUS NAME
+
+    Warnings
+      No shadowed alternative was found.
+
+    Notes
+      1. line 21: `Parser(inside).feature()` couldn't be followed, and may read tokens or reject the input.
+
+    Key
+      <note 1>       something that only the note describes
+
+    """
+}
