@@ -440,9 +440,31 @@ def imports(draw):
     return Sample(rule, before, {"part": method.replace("@", prefix)}, modules={"other": OTHER_FILE}, is_plain=is_plain)
 
 
+def second_parsers(draw):
+    """A rule makes another parser with an input of its own, or hands its own input to another object."""
+    reading = draw.choice(["$.item()", "$.item()", "item($)", "$.expect('b')", "$.accept('b')", "Part($).run()"])
+    made = draw.choice(["Parser('bc')", "Inner('bc')", "make('bc')", "Checked('bc')", "Parser('bc', self)"])
+    is_plain = draw.random() < 0.25
+    code = reading.replace("$", "self") if is_plain else draw.choice([
+        reading.replace("$", made), f"sub = {made}\n{reading.replace('$', 'sub')}", "run('bc')",
+        f"self.sub = {made}\n{reading.replace('$', 'self.sub')}", f"sub = {made}\nif sub.peek() == 'b': self.expect('a')",
+    ])
+    after = [
+        "class Inner(Parser): pass", "def make(text): return Parser(text)", "def item(p): p.expect('b')",
+        block("class Checked(Parser):", block("def __init__(self, text):", "super().__init__(text)", "assert self.peek() == 'b'")),
+        block("class Part:", "def __init__(self, p): self.p = p", "def run(self): self.p.item()"),
+        block("def run(text):", "sub = Parser(text)", reading.replace("$", "sub")),
+    ]
+    methods = {
+        "init": "def __init__(self, text='', parent=None): self.tokens, self.pos = list(text), 0",
+        "item": "def item(self): self.expect('b')",
+    }
+    return Sample(f"self.expect('a')\n{code}\nself.expect('c')", "", methods, "\n".join(after), is_plain=is_plain)
+
+
 FAMILIES = [
     held_values, lists, kinds, patterns, named_helpers, moves, calls, wrappers, evaluation, choices, aliases, stops,
-    imports,
+    imports, second_parsers,
 ]
 
 if __name__ == "__main__":
