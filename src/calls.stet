@@ -44,10 +44,19 @@ fn Tracer.call(
   if target is :function(id) { meaning = @catalog.meaning_of_function(id) }
 
   call = Call { whole, callee, arguments, given }
+  is_second = @catalog.is_on_second_parser(whole, @callers + [@function])
   if meaning is :other | :untraceable and @catalog.class_named(callee, @function) is some(class) {
-    [made] = @chart.merge(@construct(call, class, route)) else return []
+    constructed = if is_second {
+      @construct_second(call, class, route)
+    } else {
+      @construct(call, class, route)
+    }
+
+    [made] = @chart.merge(constructed) else return []
     route = made
     if @catalog.made[class].constructors.any(id => @catalog.can_refuse[id]) { meaning = :other }
+  } else if is_second and @touches_tokens(callee, meaning) {
+    return @call_second_parser(call, meaning, route)
   }
 
   matters = meaning is :function(id) and @catalog.effects[id] is not :plain
@@ -84,8 +93,38 @@ fn Tracer.call_unfollowed(edit self, call: Call, take route: Route) -> List<Rout
     }
   }
 
-  note = @note(call.whole.line, call.whole.source, :unfollowed)
-  with_value(@add_step([route], :unfollowed(note)), :unknown)
+  with_value(@add_unfollowed(call.whole, route), :unknown)
+}
+
+fn Tracer.touches_tokens(self, callee: Expression, meaning: Meaning) -> Bool {
+  meaning is :helper(_, _) or @catalog.functions_run(callee, @function).any(id => {
+    @catalog.effects[id] is :peeks | :consumes or @catalog.meaning_of_function(id) is :helper(_, _)
+  })
+}
+
+// A second parser's tokens are no part of this input, but its rules are shown.
+fn Tracer.call_second_parser(
+  edit self,
+  call: Call,
+  meaning: Meaning,
+  take route: Route,
+) -> List<Route> {
+  if meaning is :helper(:peek | :at_end, _) { return with_value([route], :unknown) }
+  moved = Call { ..call, given: call.given.map(value => value.after_tokens()) }
+  for id in @catalog.functions_run(call.callee, @function) {
+    if @plan.treatments[id] is not :rule or @catalog.meaning_of_function(id) is :helper(_, _) {
+      continue
+    }
+
+    @enter(id, loading.only(:unstarted))
+    _ = @rule_for(id, bind(@catalog.module, @catalog.function(id), moved))
+  }
+
+  with_value(@add_unfollowed(call.whole, route), :unknown)
+}
+
+fn Tracer.add_unfollowed(edit self, call: Expression, take route: Route) -> List<Route> {
+  @add_step([route], :unfollowed(@note(call.line, call.source, :unfollowed)))
 }
 
 // Code outside the file is taken to leave the tokens alone, unless it's handed a way to read them.

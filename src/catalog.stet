@@ -1,5 +1,5 @@
 // Works out what the names in a parser refer to, and what each function does to its tokens.
-part constructors, holders, targets
+part constructors, holders, inputs, targets
 
 import ./cursor { Cursor }
 import ./syntax { Argument, Expression, Function, Module, Statement }
@@ -40,7 +40,10 @@ pub type Catalog {
   // The helpers are plain functions that are handed the tokens first, as in `peek(stream)`.
   pub readonly is_given_stream: Bool = false,
 
-  holders: Set<Holder> = Set(),  // The names that may hold a parser.
+  read_from: Set<Holder> = Set(),  // The names whose values may have a helper used on them.
+  holders: Set<Holder> = Set(),    // Those, and any other that may be given a parser.
+  captured: Set<Holder> = Set(),   // The locals that a nested function names.
+  own_readers: Set<Int> = Set(),   // The functions that read an input that they didn't make.
 
   classes_by_name: Map<Text, Int> = Map(),  // A nested class has a dot before its name.
   methods: List<Map<Text, Int>> = [],  // For each class, those that are written in it.
@@ -71,6 +74,7 @@ pub fn Catalog.new(take module: Module, helpers: [Helper]) -> Catalog {
   catalog.uses = List.filled_by(catalog.locals.size, id => catalog.find_uses(id))
   catalog.effects = catalog.find_effects()
   catalog.add_constructors()
+  catalog.find_own_readers()
   catalog
 }
 

@@ -205,6 +205,7 @@ test "the parser may reach imported code through a function that's passed around
 fn with_second_parser(code: Str, others: Str = "") -> List<Text> {
   grammar_of("""
     class Parser:
+        def __init__(self, text, parent=None): pass
         def advance(self): self.pos += 1
         def rule(self):
             inside = self.expect("a").text
@@ -228,8 +229,8 @@ test "a call of a second parser's rule is a note, and the rule is still printed"
     ("run(Parser(inside))", "def run(p): p.feature()"),
     ("run(inside)", "def run(text): Parser(text).feature()"),
   )
-  lines = with_second_parser(code, others)
-  expect lines[..2] == [`rule = "a" <note 1> "b"`, `feature = "+"`]
+  lines = with_second_parser(code, others).sorted()
+  expect lines[..2] == [`feature = "+"`, `rule = "a" <note 1> "b"`]
   expect lines[2..] == if others.contains("run") { ["run = feature"] } else { [] }
 }
 

@@ -160,3 +160,26 @@ test "a new parser has a new input, and the one that made it keeps its own" {
   expect grammar_in(recovery_with(source, "tok", "advance"))
     == "parse = \{ <if 1> run }\nrun   = <any>"
 }
+
+test "a parser that's made and kept for other code to read from is no second parser" {
+  start = each(
+    "global p; p = Parser(text); p.advance()",
+    "global p; made = Parser(text); p = made; made.advance()",
+    "global p; p = make(text)",
+    "p = Parser(text); p.advance()\n  def rule(): p.advance('a')",
+  )
+  source = """
+    def parse(text):
+      {start}
+      rule()
+    {if start.contains("def") { "" } else { "def rule(): p.advance('a')" }}
+    def look(): p.tok
+    def make(text):
+      made = Parser(text); made.advance(); return made
+    class Parser:
+      def __init__(self, text): self.tokens = iter(text)
+      def advance(self, kind=None): assert kind in (None, self.tok); self.tok = next(self.tokens)
+    """
+  reading = grammar_in(recovery_with(source, "tok", "advance")).lines()[0].cut_text("= ").1
+  expect reading == if start.contains("make") { "make rule" } else { "rule" }
+}

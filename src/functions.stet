@@ -61,6 +61,22 @@ fn Tracer.construct(edit self, call: Call, class: Int, take route: Route) -> Lis
   routes
 }
 
+// A second parser's checks are written out too, unless they go by its tokens.
+fn Tracer.construct_second(edit self, call: Call, class: Int, route: Route) -> List<Route> {
+  (node_count, note_count) = (@chart.nodes.size, @notes.size)
+  var routes = @construct(call, class, route)
+  if @chart.nodes[node_count..].any(
+    node => node.step is :consume | :call(_) | :branch(:ahead(0.., _))
+  ) {
+    @chart.rewind(node_count)
+    @notes.truncate(note_count)
+    return @add_unfollowed(call.whole, route)
+  }
+
+  for edit each in routes { each.stages = route.stages }
+  routes
+}
+
 // Whether a parser's constructor may be calling this to load its first token, as with `reset()`.
 fn Tracer.may_be_loader(self, id: Int, route: Route) -> Bool {
   @is_making_parser

@@ -9,14 +9,14 @@ type Holder =
   | object(class: Int)  // That class's `self`.
   | argument(Int)  // What's passed at that position to any function that's itself passed around.
 
-// For each name, those that it leads to.
-type Links { next: Map<Holder, List<Holder>> = Map() }
+// For each name or function, those that it leads to.
+type Links<T: Key + Copy + Owned> { next: Map<T, List<T>> = Map() }
 
-fn Links.add(edit self, from: [Holder], to: [Holder]) {
-  for holder in from { @next.get_or_insert(holder, []).extend(to) }
+fn Links.add(edit self, from: [T], to: [T]) {
+  for each in from { @next.get_or_insert(each, []).extend(to) }
 }
 
-fn Links.reached_from(self, take starts: Set<Holder>) -> Set<Holder> {
+fn Links.reached_from(self, take starts: Set<T>) -> Set<T> {
   var reached = starts, done = 0
   while done < reached.size {
     if @next.get(reached.key_at(done)) is some(more) { reached.extend(more) }
@@ -27,7 +27,12 @@ fn Links.reached_from(self, take starts: Set<Holder>) -> Set<Holder> {
 }
 
 // Where the values in a file come from and go to, and the names that helpers are used on.
-type Handling { sources: Links = Links {}, targets: Links = Links {}, used: Set<Holder> = Set() }
+type Handling {
+  sources: Links<Holder> = Links {},
+  targets: Links<Holder> = Links {},
+  used: Set<Holder> = Set(),
+  captured: Set<Holder> = Set(),
+}
 
 fn Handling.pass(edit self, from: [Holder], to: [Holder]) {
   @sources.add(to, from)
@@ -54,10 +59,16 @@ fn Catalog.find_holders(edit self) {
     })
   }
 
-  @holders = handling.targets.reached_from(handling.sources.reached_from(handling.used))
+  @read_from = handling.sources.reached_from(handling.used)
+  @holders = handling.targets.reached_from(@read_from)
+  @captured = handling.captured
 }
 
 fn Catalog.add_handling(self, edit handling: Handling, used: Expression, within: Int) {
+  if used.form is :variable(name) and not @is_local(name, within) {
+    handling.captured.extend(@holders_named(name, within))
+  }
+
   if used.form is :attribute(object, _) and @meaning(used, within, false) is :helper(_, _) {
     handling.used.extend(@holders_in(object, within) + @owner_of(object, within))
   }
@@ -137,6 +148,10 @@ fn Catalog.holds_parser(self, value: Expression, within: Int) -> Bool {
   @holders_in(value, within).any(holder => @holders.has(holder))
 }
 
+fn Catalog.is_read_from(self, name: Str, within: Int) -> Bool {
+  @holders_named(name, within).any(holder => @read_from.has(holder))
+}
+
 // Whether this is a call that hands the parser to code in another file.
 pub fn Catalog.hands_over(self, call: Expression, within: Int) -> Bool {
   :call(callee, arguments) = call.form else return false
@@ -156,9 +171,7 @@ fn Catalog.is_imported(self, callee: Expression, within: Int) -> Bool {
 
   match callee.form {
     // A parser's own ancestor only sets it up.
-    :attribute(_, name) if constructor_names.has(name) => {
-      not @holders_named("self", within).any(holder => @holders.has(holder))
-    }
+    :attribute(_, name) if constructor_names.has(name) => not @is_read_from("self", within)
     _ if @module.imports.has(callee.source.cut('.').0) => true
     :attribute(_, name) => {
       not @module.built_ins.has(".{name}") and @rivals(callee, within, is_called: true).is_empty()

@@ -110,6 +110,11 @@ pub fn Expression.dotted_name(self) -> Text? {
   }
 }
 
+// Returns what's called and with what. A name may be a property, which is called with nothing.
+pub fn Expression.as_call(self) -> (read Expression, [Argument]) {
+  if @form is :call(callee, arguments) { (callee, arguments) } else { (self, []) }
+}
+
 // Returns the end of a dotted name, as `Module.variables` spells it: `depth` or `.depth`.
 pub fn last_part(dotted: Str) -> Str { dotted[(dotted.find_last('.') else 0)..] }
 
