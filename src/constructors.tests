@@ -183,3 +183,54 @@ test "a parser that's made and kept for other code to read from is no second par
   reading = grammar_in(recovery_with(source, "tok", "advance")).lines()[0].cut_text("= ").1
   expect reading == if start.contains("make") { "make rule" } else { "rule" }
 }
+
+test "a constructor that reads is written out, however it gets at the tokens" {
+  (reading, expected) = each(
+    ("p.accept(':')", `[ ":" ]`),
+    ("self.p = p; self.p.advance()", "<any>"),
+    ("Skip(p)", "<any>"),
+    ("p.pos += 1", "<any>"),
+    ("p.pos += 2", "<note 1>"),
+    ("read(p)", "<note 1>"),
+    ("p.marks()", "marks"),
+  )
+  grammar = grammar_of("""
+    from other import read
+    class Parser:
+        def advance(self): self.pos += 1
+        def vowel(self): self.expect("a"), Length(self)
+        def marks(self): self.accept(":")
+    class Length:
+        def __init__(self, p): {reading}
+    class Skip:
+        def __init__(self, p): p.advance()
+    """)
+  expect grammar.lines()[0] == "vowel = \"a\" {expected}"
+}
+
+test "a constructor that only peeks, or that calls its ancestor's methods, is left out" {
+  classes = "class Node(Outside):\n  def __init__(self):\n    if peek().is_long: self.mark()"
+  expect notes_with(classes, "Node()").is_empty()
+}
+
+// Returns the grammar of a function that makes a parser, whose constructor can't refuse.
+fn made_without_check(setup: Str) -> Text {
+  source = """
+    def parse(line): make(line), Parser(line).rule()
+    def make(line): return Parser(line)
+    class Parser:
+        def __init__(self, line):
+            self.tokens = iter(line)
+            {setup}
+        def advance(self): self.tok = next(self.tokens)
+        def rule(self): self.advance("p"), self.tok
+    """
+  grammar_in(recovery_with(source, "tok", "advance"))
+}
+
+test "the parser's own constructor is only written out if it does more than load" {
+  expect made_without_check("if loud: print()\n        self.advance()")
+    == "parse = rule\nrule  = \"p\""
+  expect made_without_check("self.advance()\n        if self.tok == '#': self.advance()")
+    == "parse = make [ \"#\" ] rule\nmake  = [ \"#\" ]\nrule  = \"p\""
+}

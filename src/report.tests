@@ -573,3 +573,54 @@ test "a second parser's rule isn't printed as if it read the same input" {
 
     """
 }
+
+test "a constructor that reads is written out, though it can't refuse" {
+  source = """
+    class Length:
+        def __init__(self, parser):
+            self.long = False
+            if parser.accept(":"):
+                self.long = True
+
+    class Parser:
+        def peek(self):
+            return self.tokens[self.pos] if self.pos < len(self.tokens) else None
+
+        def advance(self):
+            self.pos += 1
+            return self.tokens[self.pos - 1]
+
+        def accept(self, wanted):
+            if self.peek() == wanted:
+                return self.advance()
+
+        def expect(self, wanted):
+            if self.peek() != wanted:
+                raise SyntaxError(wanted)
+            return self.advance()
+
+        def vowel(self):
+            self.expect("a")
+            length = Length(self)
+            self.expect(";")
+            return length
+    """
+  expect report(recovery_with(source, "peek", "advance")) == """
+    Grammar
+      vowel = "a" [ ":" ] ";"
+
+    How each rule can begin
+      vowel   "a"
+
+    Examples
+      vowel   "a" ";"
+              "a" ":" ";"
+
+    Warnings
+      No shadowed alternative was found.
+
+    Key
+      [ a ]          a, or nothing
+
+    """
+}
