@@ -462,9 +462,32 @@ def second_parsers(draw):
     return Sample(f"self.expect('a')\n{code}\nself.expect('c')", "", methods, "\n".join(after), is_plain=is_plain)
 
 
+def makers(draw):
+    """A rule makes an object whose constructor reads, though it may never refuse."""
+    step = draw.choice([
+        "$.accept('b')", "$.advance()", "$.expect('b')", "while $.peek() == 'b': $.advance()", "$.marks()", "$.pos += 1",
+        "if SETTING: $.accept('b')", "Skip($)", "self.is_long = $.peek() == 'b'",
+    ])
+    kept = step.replace("$", "self.p")
+    made = draw.choice([
+        block("class Made:", block("def __init__(self, p):", step.replace("$", "p"))),
+        block("class Made:", block("def __init__(self, p):", "self.p = p", kept)),
+        block("class Made:", "def __init__(self, p): self.p = p; self.fill()", block("def fill(self):", kept)),
+        block("@dataclasses.dataclass\nclass Made:", "p: object", block("def __post_init__(self):", kept)),
+        block("class Base:", block("def __init__(self, p):", step.replace("$", "p")))
+        + draw.choice(["\nclass Made(Base): pass", "\nclass Made(Base):\n    def __init__(self, p): super().__init__(p)"]),
+    ])
+    before = [
+        "import dataclasses", made, "class Skip:\n    def __init__(self, p): p.accept('b')", "def build(p): return Made(p)",
+        "def part(p): return Made(p), p.accept('a')",
+    ]
+    rule = f"self.expect('a')\n{draw.choice(['Made(self)', 'Made(self)', 'build(self)', 'part(self)'])}\nself.expect('c')"
+    return Sample(rule, "\n".join(before), {"marks": "def marks(self): self.accept('b')"}, is_plain="SETTING" not in step)
+
+
 FAMILIES = [
     held_values, lists, kinds, patterns, named_helpers, moves, calls, wrappers, evaluation, choices, aliases, stops,
-    imports, second_parsers,
+    imports, second_parsers, makers,
 ]
 
 if __name__ == "__main__":
