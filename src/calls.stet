@@ -54,7 +54,7 @@ fn Tracer.call(
 
     [made] = @chart.merge(constructed) else return []
     route = made
-    if @catalog.made[class].constructors.any(id => @catalog.can_refuse[id]) { meaning = :other }
+    if @catalog.made[class].constructors.any(id => @catalog.is_written_out(id)) { meaning = :other }
   } else if is_second and @touches_tokens(callee, meaning) {
     return @call_second_parser(call, meaning, route)
   }

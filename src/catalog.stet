@@ -52,6 +52,10 @@ pub type Catalog {
   copied_for: Map<Int, Int> = Map(),  // Each copy's class.
   originals: Map<Int, Int> = Map(),  // What each copy is of.
   pub readonly can_refuse: List<Bool> = [],  // This is only worked out if there are copies.
+
+  // The constructors that are written out only for the tokens that they may read with a helper.
+  pub readonly on_trial: Set<Int> = Set(),
+  written_out: Set<Int> = Set(),  // Those, and all the others that are.
 }
 
 pub fn Catalog.new(take module: Module, helpers: [Helper]) -> Catalog {
@@ -74,7 +78,6 @@ pub fn Catalog.new(take module: Module, helpers: [Helper]) -> Catalog {
   catalog.uses = List.filled_by(catalog.locals.size, id => catalog.find_uses(id))
   catalog.effects = catalog.find_effects()
   catalog.add_constructors()
-  catalog.find_own_readers()
   catalog
 }
 

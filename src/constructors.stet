@@ -22,7 +22,7 @@ pub fn Catalog.class_named(self, callee: Expression, within: Int) -> Int? {
   }
 }
 
-// A constructor only counts as called if it can refuse its object.
+// A constructor only counts as called if it can refuse its object, or may read its tokens.
 fn Catalog.add_constructors(edit self) {
   // The copies are added to the functions, so the classes that they make are found too.
   var called = List<List<Int>>()
@@ -36,13 +36,69 @@ fn Catalog.add_constructors(edit self) {
     called.push(constructors)
   }
 
+  callers = @find_own_readers()
   if @copies.is_empty() { return }
   for id in @uses.size..called.size { @uses.push(@find_uses(id)) }
   @can_refuse = @find_refusals(called)
+  @choose_constructors(callers)
   for id, constructors in called {
     for each in constructors {
-      if @can_refuse[each] { @uses[id].push_unique(:function(each)) }
+      if @is_written_out(each) { @uses[id].push_unique(:function(each)) }
     }
+  }
+
+  @effects = @find_effects()
+}
+
+// `callers` has those that call each function on their own input. A parser's constructor only moves
+// by hand to set itself up.
+fn Catalog.choose_constructors(edit self, callers: Links<Int>) {
+  all = List.filled_by(@uses.size, id => id)
+  moving = callers.reached_from(Set.of(all.filter(id => @moves_by_hand(id))))
+  handing = callers.reached_from(Set.of(all.filter(id => @hands_parser_on(id))))
+  for _, made in @made {
+    for id in made.constructors {
+      if @can_refuse[id] or handing.has(id) or moving.has(id) and not made.is_parser {
+        @written_out.add(id)
+      } else if @own_readers.has(id) {
+        @written_out.add(id)
+        @on_trial.add(id)
+      }
+    }
+  }
+}
+
+fn Catalog.moves_by_hand(self, id: Int) -> Bool {
+  @function(id).has_part(part => match part {
+    :expression(used) => @cursor.is_moved_by(used, @function(id))
+    :statement(statement) => statement.action is :set_shared(target, value)
+      and @cursor.move_by_assigning(target, value, @function(id)) is some(:jump)
+  })
+}
+
+// Whether a function hands the parser to code that can't be followed.
+fn Catalog.hands_parser_on(self, id: Int) -> Bool {
+  @function(id).has_part(part => {
+    :expression(used) = part else return false
+    (callee, arguments) = used.as_call()
+    @hands_over(used, id)
+      or arguments.any(each => @holds_parser(each.value, id))
+        and @meaning(callee, id, is_called: true) is :untraceable
+  })
+}
+
+pub fn Catalog.is_written_out(self, constructor: Int) -> Bool { @written_out.has(constructor) }
+
+pub fn Catalog.makes_parser(self, constructor: Int) -> Bool {
+  @made[@copied_for[constructor]].is_parser
+}
+
+// Ends the trial of the constructors, of which these were found only to peek or to load.
+pub fn Catalog.leave_out(edit self, idle: Set<Int>) {
+  @on_trial.clear()
+  @written_out = @written_out.difference(idle)
+  for edit uses in @uses {
+    uses.retain(use => not (use is :function(id) and idle.has(id)))
   }
 
   @effects = @find_effects()
@@ -60,7 +116,8 @@ fn Catalog.classes_made_by(self, id: Int) -> List<Int> {
 
 fn Catalog.copy_constructors(edit self, class: Int) {
   lineage = copy @module.classes[class].lineage
-  var made = MadeClass { is_parser: lineage.any(ancestor => @consumes_by_itself(ancestor)) }
+  is_parser = lineage.any(ancestor => @consumes_by_itself(ancestor)) and not @is_lent_parser(class)
+  var made = MadeClass { is_parser }
   var next = @module.functions.size
   for name in ["__new__", "__init__"] {
     if @method_in(lineage, name, class) is some(id) { made.constructors.push(@copy_of(id, class)) }
@@ -106,6 +163,32 @@ fn Catalog.consumes_by_itself(self, class: Int) -> Bool {
         and callee.source.starts_with("self.")
         and @meaning(callee, id, is_called: true) is :helper(:consume | :accept, _)
     })
+  })
+}
+
+// Whether a class reads from a parser that's already under way when it's handed one. A function
+// that only hands it a stream and calls its rules is starting a parser instead.
+fn Catalog.is_lent_parser(self, class: Int) -> Bool {
+  if @has_consuming_helper(class) { return false }
+  lineage = @module.classes[class].lineage
+  inside = Set.of(lineage.flat_map(ancestor => @methods[ancestor].values()))
+  outside = List.filled_by(@uses.size, id => id).filter(id => not inside.has(id))
+  has_rules = outside.any(
+    id => @callees(id).any(callee => inside.has(callee) and @effects[callee] is :consumes)
+  )
+  outside.any(id => @function(id).has_part(part => {
+    :expression(Expression { form: :call(callee, arguments), .. }) = part else return false
+    @class_named(callee, id) == class and arguments.any(each => {
+      @holds_parser(each.value, id)
+        and (each.value.source == "self" or not has_rules or @reads_apart_from(inside, id))
+    })
+  }))
+}
+
+fn Catalog.reads_apart_from(self, methods: Set<Int>, id: Int) -> Bool {
+  @uses[id].any(use => {
+    use is :helper(_, _)
+      or use is :function(callee) and @effects[callee] is :consumes and not methods.has(callee)
   })
 }
 

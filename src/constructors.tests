@@ -234,3 +234,15 @@ test "the parser's own constructor is only written out if it does more than load
   expect made_without_check("self.advance()\n        if self.tok == '#': self.advance()")
     == "parse = make [ \"#\" ] rule\nmake  = [ \"#\" ]\nrule  = \"p\""
 }
+
+test "the parser's own constructor may load the first token by hand" {
+  fill = "self.tok = self.tokens[self.pos]; self.pos += 1"
+  source = """
+    def parse(line): Parser(line).rule()
+    class Parser:
+        def __init__(self, line): self.tokens = line; self.pos = 0; {fill}
+        def advance(self): {fill}
+        def rule(self): self.advance("p"), self.tok
+    """
+  expect grammar_in(recovery_with(source, "tok", "advance")) == "parse = rule\nrule  = \"p\""
+}

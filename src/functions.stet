@@ -28,7 +28,8 @@ fn Tracer.call_function(edit self, call: Call, id: Int, take route: Route) -> Li
   }
 }
 
-// Runs the constructors that can refuse an object, as if they were ordinary functions.
+// Runs the constructors that can refuse an object or read tokens, as if they were ordinary
+// functions.
 fn Tracer.construct(edit self, call: Call, class: Int, take route: Route) -> List<Route> {
   made = @catalog.made[class]
   (was_making_parser, note_count, earlier) = (@is_making_parser, @notes.size, route.stages)
@@ -40,7 +41,7 @@ fn Tracer.construct(edit self, call: Call, class: Int, take route: Route) -> Lis
   var routes: List<Route> = [route]
   for id in made.constructors {
     routes = @chart.merge(routes)
-    if not @catalog.can_refuse[id] {
+    if not @catalog.is_written_out(id) {
       for edit each in routes {
         each.stages = @lookahead.after_call(@catalog, id, each.stages)
       }

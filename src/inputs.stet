@@ -157,7 +157,8 @@ fn Catalog.uses_on_own_input(self, id: Int) -> List<Meaning> {
   found
 }
 
-fn Catalog.find_own_readers(edit self) {
+// Returns, for each function, those that call it on their own input.
+fn Catalog.find_own_readers(edit self) -> Links<Int> {
   var callers = Links<Int> {}, readers = Set<Int>()
   for id in 0..@module.functions.size {
     for use in @uses_on_own_input(id) {
@@ -167,6 +168,7 @@ fn Catalog.find_own_readers(edit self) {
   }
 
   @own_readers = callers.reached_from(readers)
+  callers
 }
 
 // A function that has no input of its own may take one that it makes for that, by doing more with

@@ -11,7 +11,7 @@ import ./rules
 import ./runs { Run }
 import ./shadows { Shadow }
 import ./structure
-import ./syntax { Python }
+import ./syntax { Module, Python }
 import ./tidy { tidy }
 import ./tracer
 
@@ -32,7 +32,7 @@ pub data Recovery {
 }
 
 pub fn recover(source: [u8], hints: Hints) -> Recovery {
-  catalog = Catalog(Python.parse(source), hints.helpers)
+  catalog = catalog_of(Python.parse(source), hints.helpers)
   plan = Plan(catalog)
   starts = rules.starts(catalog, plan, hints.starts)
   var parser = tracer.trace_parser(catalog, plan, starts, hints.end_names)
@@ -51,6 +51,17 @@ pub fn recover(source: [u8], hints: Hints) -> Recovery {
 
   recovered.sort_unmarked_notes(catalog)
   recovered
+}
+
+// Only a trace can tell a constructor that reads from one that just loads the first token.
+fn catalog_of(take module: Module, helpers: [Helper]) -> Catalog {
+  var catalog = Catalog(module, helpers)
+  if not catalog.on_trial.is_empty() {
+    idle = tracer.idle_constructors(catalog, Plan(catalog))
+    catalog.leave_out(idle)
+  }
+
+  catalog
 }
 
 fn Recovery.sort_unmarked_notes(edit self, catalog: Catalog) {

@@ -56,6 +56,7 @@ fn Tracer.set_shared(
   routes = without_value(evaluated)
   match @catalog.cursor.move_by_assigning(target, value, @catalog.function(@function)) {
     none => routes
+    some(:step) if @is_loading_by_hand(routes) => routes
     some(:step) => @add_step(routes, :consume)
     some(:reset)
       if not replaces_token
@@ -66,6 +67,14 @@ fn Tracer.set_shared(
       @add_step(routes, :unfollowed(@note(value.line, "{target} = {value.source}", :unfollowed)))
     }
   }
+}
+
+// Whether a parser's constructor has yet to load its first token with a helper, or to test it.
+fn Tracer.is_loading_by_hand(self, routes: [Route]) -> Bool {
+  @is_making_parser
+    and not @lookahead.is_empty()
+    and not routes.any(route => route.stages.has(:under_way))
+    and not @chart.nodes.any(node => node.step is :branch(:ahead(_, _)))
 }
 
 fn assigned(take routes: List<Route>, name: Str) -> List<Route> {

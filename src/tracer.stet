@@ -48,11 +48,34 @@ type Tracer {
   with_fallback: Set<(Int, Text)> = Set(),
 }
 
+fn Tracer.new(catalog: Catalog, plan: Plan, end_names: [Text]) -> Tracer {
+  vocabulary = Vocabulary(end_names, catalog.module.enum_members)
+  Tracer { catalog, plan, lookahead: Lookahead(catalog), vocabulary }
+}
+
+// Returns the constructors on trial that read nothing, since they only peek or load the first
+// token.
+pub fn idle_constructors(catalog: Catalog, plan: Plan) -> Set<Int> {
+  var tracer = Tracer(catalog, plan, []), idle = Set<Int>()
+  for id in catalog.on_trial {
+    tracer.is_making_parser = catalog.makes_parser(id)
+    tracer.try_out(id, if tracer.is_making_parser { :unstarted } else { :under_way })
+    if not tracer.chart.nodes.any(node => node.step is :consume | :call(_)) { idle.add(id) }
+  }
+
+  idle
+}
+
+// Traces a function only to see what it does.
+fn Tracer.try_out(edit self, id: Int, stage: loading.Stage) {
+  @function = id
+  @chart = Chart()
+  _ = @run_function(@catalog.function(id).body, [@chart.start(Map(), loading.only(stage))])
+}
+
 // Traces the functions in `starts`, and all the rules that they lead to.
 pub fn trace_parser(catalog: Catalog, plan: Plan, starts: [Int], end_names: [Text]) -> Parser {
-  lookahead = Lookahead(catalog)
-  vocabulary = Vocabulary(end_names, catalog.module.enum_members)
-  var tracer = Tracer { catalog, plan, lookahead, vocabulary }
+  var tracer = Tracer(catalog, plan, end_names)
   for start in starts { tracer.enter(start, loading.only(:unstarted)) }
 
   // What one pass learns can change how earlier code should have been read.
