@@ -624,3 +624,59 @@ test "a constructor that reads is written out, though it can't refuse" {
 
     """
 }
+
+test "a check in a property's setter is a note" {
+  source = """
+    class Parser:
+        def peek(self):
+            return self.tokens[self.pos] if self.pos < len(self.tokens) else None
+
+        def advance(self):
+            self.pos += 1
+            return self.tokens[self.pos - 1]
+
+        def accept(self, wanted):
+            if self.peek() == wanted:
+                return self.advance()
+
+        def expect(self, wanted):
+            if self.peek() != wanted:
+                raise SyntaxError(wanted)
+            return self.advance()
+
+        @property
+        def target(self):
+            return self._target
+
+        @target.setter
+        def target(self, segment):
+            if self.frozen:
+                raise SyntaxError("no more changes")
+            self._target = segment
+
+        def change(self):
+            self.target = self.expect("p")
+            self.expect(">")
+            self.expect("f")
+    """
+  expect report(recovery_with(source, "peek", "advance")) == """
+    Grammar
+      change = "p" <unless 1> ">" "f"
+
+    How each rule can begin
+      change   "p"
+
+    Examples
+      change   "p" ">" "f"  (see note 1)
+
+    Warnings
+      No shadowed alternative was found.
+
+    Notes
+      1. line 24: whether `self.frozen` is true.
+
+    Key
+      <unless 1>     only if the answer to that note is no
+
+    """
+}

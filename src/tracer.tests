@@ -470,3 +470,44 @@ test "a `finally` only swallows an error on the ways that leave it" {
   expect accepted(source) == "ε a ac"
   expect accepted(source.replace("return", "pass")) == "ac"
 }
+
+// Returns a parser whose rule runs `code`, and whose property `target` has a setter with this body.
+fn with_setter(code: Str, body: Str) -> Text {
+  """
+    class Parser:
+        def rule(self):
+            {code}
+            self.expect("c")
+        def ordinary(self, token): {body}
+        @property
+        def target(self): return self.peek()
+        @target.setter
+        def target(self, token): {body}
+        other = property(None, ordinary)
+    class Node:
+        def __init__(self, token): self.target = token
+    """
+}
+
+test "a setter is an ordinary function that's called at the assignment" {
+  body = each("assert token == 'a'", "assert not self.frozen", "if self.loud: print(token)")
+  code = each(
+    "self.target = self.advance()",
+    "self.other = self.advance()",
+    "self.target, size = self.advance(), 1",
+    "self.target = self.last = self.advance()",
+    "self.target: str = self.advance()",
+  )
+  (assigning, calling) =
+    (with_setter(code, body), with_setter("self.ordinary(self.advance())", body))
+  expect grammar_of(assigning) == grammar_of(calling) and notes(assigning) == notes(calling)
+}
+
+test "a setter doesn't run where its property isn't assigned" {
+  code = each("Node(1)", "self.target[0] = 1", "del self.target", "print(self.target)")
+  expect notes(with_setter(code, "assert not self.frozen")).is_empty()
+}
+
+test "a property that has a setter is still read by its getter" {
+  expect accepted(with_setter("if self.target == 'a': self.advance()", "pass")) == "c ac"
+}
