@@ -485,9 +485,34 @@ def makers(draw):
     return Sample(rule, "\n".join(before), {"marks": "def marks(self): self.accept('b')"}, is_plain="SETTING" not in step)
 
 
+def setters(draw):
+    """An assignment runs a property's setter, which may check a setting or the token, or read on."""
+    body = draw.choice([
+        "if SETTING: raise SyntaxError", "if token != 'a': raise SyntaxError", "$.accept('b')", "if token == 'a': $.expect('b')",
+        "if token == 'a' and SETTING: raise SyntaxError",
+    ])
+    form = draw.choice([
+        "@property\ndef held(self): return 0\n@held.setter\n" + block("def held(self, token):", body),
+        block("def set_held(self, token):", body) + draw.choice(["\nheld = property(None, set_held)", "\nheld = property(fset=set_held)"]),
+    ])
+    assignment = draw.choice([
+        "$.held = @", "$.held = other = @", "other, $.held = 1, @", "$.held: str = @", "for $.held in [@]: pass", "$.held, = [@]",
+    ]).replace("@", "self.advance()")
+    before = [
+        block("class Node:", "def __init__(self, p): self.p = p", form.replace("$", "self.p")),
+        block("class Made(Node):", "def __init__(self, p, token): self.p = p; self.held = token"), "class Plain: pass",
+    ]
+    rule = draw.choice([
+        assignment.replace("$", "self"), "node = Node(self)\n" + assignment.replace("$", "node"), "Made(self, self.advance())",
+        assignment.replace("$", "Node(self)"), "node = Plain()\n" + assignment.replace("$", "node"),
+    ])
+    methods = {"held": form.replace("$", "self")} if "self.held" in rule else {}
+    return Sample(f"{rule}\nself.expect('c')", "\n".join(before), methods, is_plain="Plain" in rule and "[self" not in rule)
+
+
 FAMILIES = [
     held_values, lists, kinds, patterns, named_helpers, moves, calls, wrappers, evaluation, choices, aliases, stops,
-    imports, second_parsers, makers,
+    imports, second_parsers, makers, setters,
 ]
 
 if __name__ == "__main__":
