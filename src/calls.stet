@@ -134,7 +134,7 @@ fn Tracer.call_outside(edit self, call: Call, take route: Route) -> List<Route> 
       and (@catalog.effects[id] is :consumes or @catalog.meaning_of_function(id) is :helper(_, _))
   })
 
-  if is_given_reader { return @call_unfollowed(call, route) }
+  if is_given_reader and not call.callee.is_setter() { return @call_unfollowed(call, route) }
 
   with_value([route], match call.given {
     [token, _] if call.callee.source == "isinstance" and token.as_token() is some((_, :whole)) => {

@@ -66,8 +66,11 @@ pub fn Catalog.new(take module: Module, helpers: [Helper]) -> Catalog {
   }
 
   for id, function in catalog.module.functions {
-    if function.in_class is some(class) { catalog.methods[class][function.name] = id }
-    catalog.by_name.get_or_insert(function.name, []).push(id)
+    for name in function.names() {
+      if function.in_class is some(class) { catalog.methods[class][name] = id }
+      catalog.by_name.get_or_insert(name, []).push(id)
+    }
+
     catalog.locals.push(locals_of(function, catalog.module))
   }
 
@@ -182,7 +185,7 @@ pub fn Catalog.meaning_of_function(self, id: Int) -> Meaning {
 
 // Returns what a name means inside the function `within`.
 pub fn Catalog.meaning(self, expression: Expression, within: Int, is_called: Bool) -> Meaning {
-  unknown: Meaning = if is_called { :untraceable } else { :other }
+  unknown: Meaning = if is_called and not expression.is_setter() { :untraceable } else { :other }
   if @meaning_in_copy(expression, within, unknown) is some(meaning) { return meaning }
   dotted = expression.dotted_name() else return unknown
   if expression.form is :variable(name) and @is_local(name, within) { return unknown }

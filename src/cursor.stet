@@ -49,9 +49,7 @@ pub fn Cursor.learn_steps(
   })
 }
 
-fn is_increment(target: Str, value: Expression) -> Bool {
-  value.form is :joined(left, right) and left.source == target and right.source == "1"
-}
+fn is_increment(target: Str, value: Expression) -> Bool { value.source == "{target} + 1" }
 
 fn list_changed_by(expression: Expression) -> Str? {
   :call(callee, _) = expression.form else return none

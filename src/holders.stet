@@ -162,7 +162,7 @@ pub fn Catalog.hands_over(self, call: Expression, within: Int) -> Bool {
 
 // Code that's neither in the file nor built into Python must have been imported, by whatever name.
 fn Catalog.is_imported(self, callee: Expression, within: Int) -> Bool {
-  if @meaning(callee, within, is_called: true) is not :other { return false }
+  if @meaning(callee, within, is_called: true) is not :other or callee.is_setter() { return false }
   if @class_named(callee, within) is some(class) {
     return @method_of(class, "__new__") is none
       and @method_in(@module.classes[class].lineage, "__init__", class) is none

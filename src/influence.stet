@@ -58,6 +58,7 @@ fn Graph.add_function(edit self, id: Int) {
   @function = id
   function = @catalog.function(id)
   if @catalog.is_constructor(id) { @link(@callers(), :objects) }
+  if function.sets is some(property) { @link(@callers(), :calls(property)) }
   for parameter in function.parameters { @link(:local(id, parameter.name), @callers()) }
   syntax.walk(function.body, part => match part {
     :statement(statement) => @add_statement(statement)

@@ -127,7 +127,7 @@ fn streams_in(catalog: Catalog, value: Expression, within: Int, pending: [Text])
       }
     }
     :item(whole, index) => (operands, source) = ([whole, index], whole)
-    :attribute(inner, _) => operands = [inner]
+    :attribute(inner, _) | :after(_, inner) => operands = [inner]
     :conditional(_, yes, no) => operands = [yes, no]
     :any_of(parts) | :all_of(parts) => operands = parts
     else => {}

@@ -155,3 +155,14 @@ test "an input may be started inside a `with`, in a function that isn't traced" 
     """
   expect samples.grammar_in(samples.recovery_with(source, "tok", "advance")) == "parse = <any>"
 }
+
+test "the variable that's peeked at may be a property with a setter" {
+  methods = """
+    @property
+    def tok(self): return self.held
+    @tok.setter
+    def tok(self, token): self.held = token
+    def parse(self, given): self.tokens = given; self.advance(); self.expect("p")
+    """
+  expect grammar_with(methods) == `parse = "p"`
+}

@@ -35,6 +35,7 @@ def parse(source):
             tree = ast.parse(source)
         mark_lent_lists(tree)
         mark_stops(tree, {})
+        mark_setters(tree)
         constants, variables = find_constants(tree)
         imports = [(node.asname or node.name).split(".")[0] for node in ast.walk(tree) if isinstance(node, ast.alias)]
         classes = find_classes(tree)
@@ -222,6 +223,25 @@ def mark_stops(scope, outer):
             mark_stops(node, outer if isinstance(scope, ast.ClassDef) else meanings)
 
 
+def mark_setters(tree):
+    """Gives each setter its property's name, and marks each assignment to an attribute with such a name."""
+    nodes, names = list(ast.walk(tree)), set()
+    for members in (nodes_in(node.body) for node in nodes if isinstance(node, ast.ClassDef)):
+        properties = {}
+        for node in members:
+            match node:
+                case ast.Assign(targets=[ast.Name(id=name)], value=ast.Call(func=ast.Name(id="property")) as call):
+                    setters = call.args[1:2] + [each.value for each in call.keywords if each.arg == "fset"]
+                    properties |= {spelling(each): name for each in setters}
+        for node in members:
+            if isinstance(node, ast.FunctionDef):
+                node.sets = node.name if ".setter" in map(spelling, node.decorator_list) else properties.get(node.name)
+                names.add(node.sets)
+    for node in nodes:
+        if isinstance(node, ast.Attribute) and isinstance(node.ctx, ast.Store) and node.attr in names:
+            node.has_setter = True
+
+
 def assignments(parent, prefix):
     """Yields each name that's assigned outside any function, with its value if that's written beside it."""
     for node in ast.iter_child_nodes(parent):
@@ -343,8 +363,8 @@ class Translator:
         is_property, takes_self = "property" in decorators, is_method and not {"staticmethod", "classmethod"} & set(decorators)
         wrappers = [unknown(each.lineno, f"@{ast.unparse(each)}") for each in getattr(node, "decorator_list", []) if may_wrap(each)]
         return Function(
-            function_name(node), line, owner, in_class, is_property, takes_self, is_conditional, yields(node), wrappers,
-            parameters, body,
+            function_name(node), line, owner, in_class, is_property, getattr(node, "sets", None), takes_self,
+            is_conditional, yields(node), wrappers, parameters, body,
         )
 
     def parameter(self, node, fallback):
@@ -373,6 +393,11 @@ class Translator:
                 return [setup] + [each for target in node.targets for each in self.assign(target, value)]
             case ast.AnnAssign():
                 return self.assign(node.target, self.expression(node.value)) if node.value else []
+            case ast.AugAssign(target=target) if hasattr(target, "has_setter") and has_call(target):
+                # The getter and the setter share one object.
+                made = self.expression(target.value)
+                target.value = ast.copy_location(ast.Name(made.source), target)
+                return just(Action.set_local(made.source, made)) + self.statements(node)
             case ast.AugAssign():
                 return [self.store(node.target, self.expression(ast.copy_location(ast.BinOp(node.target, node.op, node.value), node)))]
             case ast.If():
@@ -434,16 +459,22 @@ class Translator:
                 # Python works out the value, and then where it goes.
                 parts = [Statement(line, Action.evaluate(value))] + self.parts(target)
                 return [self.store(target, unknown(line, value.source, parts))]
-        return [self.store(target, value)] + (self.parts(target) if has_call(target) else [])
+        is_evaluated = hasattr(target, "has_setter") or not has_call(target)
+        return [self.store(target, value)] + ([] if is_evaluated else self.parts(target))
 
     def store(self, target, value):
-        """Evaluates nothing in `target`. To change an item is to give its collection an unknown value."""
+        """Evaluates nothing in `target`, but to call its setter. To change an item is to give its collection an unknown value."""
         line = target.lineno
         match target:
             case ast.Name(id=name) if name not in self.shared:
                 return Statement(line, Action.set_local(name, value))
             case ast.Subscript():
                 return self.store(target.value, unknown(line, value.source, [Statement(line, Action.evaluate(value))]))
+            case ast.Attribute() if hasattr(target, "has_setter"):
+                setup, kept = stash(value)
+                setter = Expression(line, ast.unparse(target), Form.attribute(self.expression(target.value), f"{target.attr}="))
+                call = Expression(line, f"{setter.source} = {value.source}", Form.call(setter, [Argument(None, False, kept)]))
+                value = value._replace(form=Form.after([setup, Statement(line, Action.evaluate(call))], kept))
         return Statement(line, Action.set_shared(ast.unparse(target), value))
 
     def enter(self, item):

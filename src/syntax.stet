@@ -32,6 +32,7 @@ pub data Function {
   owner: Text,     // The function that it's in, or its class's first ancestor in the file.
   in_class: Int?,  // The class that it's a method of.
   is_property: Bool,
+  sets: Text?,           // The property that it's the setter of.
   takes_self: Bool,      // It's a method that's neither static nor a class's.
   is_conditional: Bool,  // Its `def` is inside an `if` or a `try`.
   is_generator: Bool,
@@ -99,6 +100,14 @@ pub port Python {
 
 pub fn Module.has_class(self, name: Str) -> Bool { @classes.any(class => class.name == name) }
 pub fn Function.is_method(self) -> Bool { @in_class is not none }
+
+// Returns the names that a function is called by. An assignment to a property calls `target=`.
+pub fn Function.names(self) -> List<Text> {
+  property = @sets else return [@name]
+  if property == @name { ["{property}="] } else { [@name, "{property}="] }
+}
+
+pub fn Expression.is_setter(self) -> Bool { @form is :attribute(_, name) and name.ends_with("=") }
 
 // Returns a name such as `self.tokens.peek`. An object that has no name is left out, so
 // `Parser(text).rule` gives `.rule`.

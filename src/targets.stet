@@ -26,8 +26,9 @@ fn Catalog.definitions(
   methods = @methods_named(name)
   if methods.is_empty() { return [] }
 
-  found = @lineages_of(object, within).filter_map(lineage => @first_method(lineage, name))
-  if not found.is_empty() {
+  lineages = @lineages_of(object, within)
+  found = lineages.filter_map(lineage => @first_method(lineage, name))
+  if not found.is_empty() or expression.is_setter() and not lineages.is_empty() {
     return @without_stubs(found.flat_map(id => @with_variants(id)))
   }
 
@@ -74,7 +75,7 @@ fn Catalog.functions_named(self, name: Str, line: Int, within: Int) -> List<Int>
 fn Catalog.with_variants(self, id: Int) -> List<Int> {
   chosen = @function(id)
   if not chosen.is_conditional { return [id] }
-  @by_name[chosen.name].filter(other => {
+  @by_name[chosen.names()[0]].filter(other => {
     @function(other).owner == chosen.owner and @function(other).in_class == chosen.in_class
   })
 }

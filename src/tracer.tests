@@ -490,7 +490,7 @@ fn with_setter(code: Str, body: Str) -> Text {
 }
 
 test "a setter is an ordinary function that's called at the assignment" {
-  body = each("assert token == 'a'", "assert not self.frozen", "if self.loud: print(token)")
+  body = each("assert token == 'a'", "assert not self.frozen", "print(token if self.loud else 1)")
   code = each(
     "self.target = self.advance()",
     "self.other = self.advance()",
@@ -510,4 +510,10 @@ test "a setter doesn't run where its property isn't assigned" {
 
 test "a property that has a setter is still read by its getter" {
   expect accepted(with_setter("if self.target == 'a': self.advance()", "pass")) == "c ac"
+}
+
+test "a setter's object is worked out once" {
+  code = "Parser(self.expect('a')).target {each("=", "+=")} 1"
+  source = with_setter(code, "assert self.is_open")
+  expect accepted(source) == "ac" and notes(source).has("condition self.is_open")
 }
