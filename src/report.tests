@@ -680,3 +680,41 @@ test "a check in a property's setter is a note" {
 
     """
 }
+
+test "a peek that subtracts 1 from its number counts from 1" {
+  source = """
+    class Parser:
+        def look(self, k):
+            return self.tokens[self.pos + k - 1]
+
+        def advance(self):
+            self.pos += 1
+
+        def segment(self):
+            if self.look(1) == "n" and self.look(2) == "g":
+                self.advance()
+                self.advance()
+            elif self.look(1) in ("n", "p"):
+                self.advance()
+            else:
+                raise SyntaxError("expected a segment")
+    """
+  expect report(recovery_with(source, "look", "advance")) == """
+    Grammar
+      segment = "n" "g" | "n" | "p"
+
+    How each rule can begin
+      segment   "n" | "p"
+
+    Examples
+      segment   "p"
+                "n" "g"
+
+    Warnings
+      No shadowed alternative was found.
+
+    Key
+      a | b          a, or else b. The parser takes the first that fits
+
+    """
+}

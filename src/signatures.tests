@@ -112,3 +112,43 @@ test "the checks of a lexer that a named helper calls aren't notes" {
     .notes()
     .is_empty()
 }
+
+// Returns the grammar of a rule that asks a peek with this code for the token at 1.
+fn with_peek(parameters: Str, body: Str) -> Text {
+  samples.grammar_of("""
+    def rule():
+        if peek(1) == "a": advance()
+    def peek({parameters}): {body}
+    """)
+}
+
+test "a peek with no default counts from 1 if it subtracts 1 from its number" {
+  body = each(
+    "return tokens[pos + k - 1]",
+    "return tokens[pos + (k - 1)]",
+    "return tokens[k - 1 + pos]",
+    "return tokens[pos - 1 + k]",
+    "k -= 1; return tokens[pos + k]",
+    "at = pos + k; return tokens[at - 1]",
+  )
+  expect with_peek(each("k", "k, missing=0"), body) == `rule = [ "a" ]`
+}
+
+test "a peek that subtracts 1 from something else counts from 0" {
+  body = each(
+    "return tokens[min(pos + k, len(tokens) - 1)]",
+    "return tokens[len(tokens) - k - 1]",
+    "last = size - 1; return tokens[min(pos + k, last)]",
+  )
+  expect with_peek(each("k", "k, missing=1"), body) == `rule = [ <any> &"a" ]`
+}
+
+test "a helper may return the next token by its number" {
+  expect samples.grammar_of("""
+    def rule():
+        if advance() == "a": advance()
+    def advance(): return peek(1)
+    def peek(k): return tokens[pos + k - 1]
+    """)
+    == `rule = <any> [ "a" ]`
+}
