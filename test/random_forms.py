@@ -510,9 +510,27 @@ def setters(draw):
     return Sample(f"{rule}\nself.expect('c')", "\n".join(before), methods, is_plain="Plain" in rule and "[self" not in rule)
 
 
+def counting(draw):
+    """A peek counts from 0 or from 1, and works out its place in one of many ways."""
+    first = draw.randint(0, 1)
+    place = draw.choice([
+        ["at = self.pos + k", "at = k + self.pos", "at = min(self.pos + k, len(self.tokens) + 9 - 1)", "last = 9 - 1\nat = self.pos + k"],
+        ["at = self.pos + k - 1", "at = self.pos + (k - 1)", "at = k - 1 + self.pos", "at = self.pos - 1 + k", "at = -1 + k + self.pos",
+         "k -= 1\nat = self.pos + k", "after = self.pos + k\nat = after - 1", "at = self.pos + k\nat -= 1"],
+    ][first])
+    parameters = draw.choice(["k", "k", f"k={first}", f"k, missing={draw.randint(0, 1)}"])
+    look = block(f"def look(self, {parameters}):", place, "return self.tokens[at] if at <= len(self.tokens) - 1 else None")
+
+    def test():
+        return f"self.look({draw.choice(['', 'k='])}{first + draw.randint(0, 1)}) == {draw.choice('ab')!r}"
+
+    rule = f"if {test()} and {test()}: self.advance(), self.expect('b')\nelif {test()}: self.advance()\nelse: raise SyntaxError"
+    return Sample(rule, "", {"look": look}, options="--peek peek --peek look --consume advance", is_plain=True)
+
+
 FAMILIES = [
     held_values, lists, kinds, patterns, named_helpers, moves, calls, wrappers, evaluation, choices, aliases, stops,
-    imports, second_parsers, makers, setters,
+    imports, second_parsers, makers, setters, counting,
 ]
 
 if __name__ == "__main__":
