@@ -169,6 +169,7 @@ fn Tracer.classes_named(self, classes: Expression) -> Value {
 type Request {
   wanted: TokenSet? = none,
   number: Int? = none,
+  distance: Int? = 0,           // What that number means to a peek.
   is_unreadable: Bool = false,  // Some argument matters, and its value isn't known.
   has_unknown_count: Bool = false,
 }
@@ -179,6 +180,12 @@ fn Tracer.request(edit self, call: Call, role: Role, definition: Int?) -> Reques
     if at == 0 and @catalog.is_given_stream and call.callee.form is :variable(_) { continue }
     if value is :literal(:number(number)) {
       request.number = number
+      request.distance = if definition is some(id) {
+        signatures.distance_of(@catalog.function(id), call.arguments, at, number)
+      } else {
+        number
+      }
+
       continue
     }
 
@@ -245,9 +252,7 @@ fn Tracer.call_helper(
 
   if role is :at_end { return with_value([route], :test(0, tokens.end())) }
   request = @request(call, role, definition)
-  if role is :peek {
-    return with_value([route], @peeked(call.callee, request, definition))
-  }
+  if role is :peek { return with_value([route], peeked(call.callee, request)) }
 
   if request.has_unknown_count or request.number is some(count) and count != 1 {
     return @call_unfollowed(call, route)
@@ -304,9 +309,8 @@ fn Tracer.load_or_consume(edit self, call: Call, take route: Route, result: Valu
   loaded + @consume(fork.no, result)
 }
 
-fn Tracer.peeked(self, callee: Expression, request: Request, definition: Int?) -> Value {
-  first = definition.map(id => signatures.first_distance(@catalog.function(id))) else 0
-  distance = (request.number else first).checked_sub(first) else return :unknown
+fn peeked(callee: Expression, request: Request) -> Value {
+  distance = request.distance else return :unknown
   if request.is_unreadable or not 0 <= distance <= furthest_peek { return :unknown }
   if request.wanted is some(wanted) { return :test(distance, wanted) }
 

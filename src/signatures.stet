@@ -1,7 +1,7 @@
 // Reads a helper's own code, to learn what its arguments and its result mean.
 import ./catalog { Catalog }
 import ./constants
-import ./syntax { Expression, Function, Statement }
+import ./syntax { Argument, Expression, Function, Statement }
 import ./values { Field }
 
 // Returns the field of a token that a helper compares its parameter with. It's none for a
@@ -93,19 +93,20 @@ pub fn is_lenient(catalog: Catalog, helper: Int) -> Bool {
 pub fn gives_next_token(catalog: Catalog, helper: Int) -> Bool {
   some(:give(value)) = catalog.function(helper).body.last()?.action else return false
   if value.form is :variable(local) and catalog.is_local(local, helper) { return false }
-  name = if value.form is :call(callee, []) { callee.source } else { value.source }
-  catalog.named_role(name) is some(:peek)
+  (callee, arguments) = value.as_call()
+  if catalog.named_role(callee.source) is not some(:peek) { return false }
+  arguments.is_empty()
+    or arguments is [Argument { value: Expression { form: :literal(:number(number)), .. }, .. }]
+      and catalog.meaning(callee, helper, is_called: true) is :helper(_, some(peek))
+      and distance_of(catalog.function(peek), arguments, 0, number) == 0
 }
 
-// Returns the number that means the next token, to a helper such as `peek(n=1)`.
-pub fn first_distance(helper: Function) -> Int {
-  for parameter in helper.parameters {
-    if parameter.fallback is some(fallback) and fallback.form is :literal(:number(number)) {
-      return number
-    }
-  }
-
-  0
+// Returns how far ahead a peek looks if its argument at `at` is this number. It counts from the
+// parameter's default, as in `peek(n=1)`, or else from 1 if it subtracts 1.
+pub fn distance_of(peek: Function, arguments: [Argument], at: Int, number: Int) -> Int? {
+  parameter = peek.parameters[peek.slots(arguments)[at] else return number]
+  if parameter.fallback?.form is some(:literal(:number(first))) { return number.checked_sub(first) }
+  number.checked_sub(Int(parameter.is_lowered_by_one))
 }
 
 // Whether a parameter is the parser or its tokens, as `p` is in `p.peek()`.

@@ -29,8 +29,8 @@ test "a helper that returns False or None for a wrong token is lenient" {
 }
 
 test "a peek counts from its default" {
-  catalog = catalog_of("def peek(n=1): pass\ndef look(n): pass")
-  expect first_distance(catalog.function(0)) == 1 and first_distance(catalog.function(1)) == 0
+  expect with_peek("n=1", "pass") == `rule = [ "a" ]`
+  expect with_peek("n", "pass") == `rule = [ <any> &"a" ]`
 }
 
 test "a helper's own settings are notes, and its checks on its place aren't" {
@@ -138,6 +138,7 @@ test "a peek that subtracts 1 from something else counts from 0" {
   body = each(
     "return tokens[min(pos + k, len(tokens) - 1)]",
     "return tokens[len(tokens) - k - 1]",
+    "count = k + 1; return fill(count)[count - 1]",
     "last = size - 1; return tokens[min(pos + k, last)]",
   )
   expect with_peek(each("k", "k, missing=1"), body) == `rule = [ <any> &"a" ]`

@@ -311,6 +311,33 @@ def catches_all(handlers):
     return not may_raise and any(handler.type is None for handler in handlers)
 
 
+def terms(node, sign=1):
+    """Returns the parts of a sum, each with its sign."""
+    match node:
+        case ast.BinOp(left, ast.Add() | ast.Sub() as op, right) | ast.AugAssign(left, ast.Add() | ast.Sub() as op, right):
+            return terms(left, sign) + terms(right, sign if isinstance(op, ast.Add) else -sign)
+        case ast.UnaryOp(op=ast.USub()):
+            return terms(node.operand, -sign)
+    return [(sign, node)]
+
+
+def lowered_by_one(function):
+    """Returns the parameters that a function subtracts 1 from, directly or once they're in another variable."""
+    nodes, found = nodes_in(ast.iter_child_nodes(function)), set()
+    offsets = {node.arg: (node.arg, 0) for node in nodes if isinstance(node, ast.arg)}
+    sums = [node for node in nodes if isinstance(node, (ast.BinOp, ast.Assign, ast.AugAssign))]
+    for node in sorted(sums, key=lambda node: (node.end_lineno, node.end_col_offset, isinstance(node, ast.stmt))):
+        parts = terms(node.value if isinstance(node, ast.Assign) else node)
+        added = sum(sign * part.value for sign, part in parts if isinstance(part, ast.Constant) and isinstance(part.value, int))
+        for parameter, offset in [offsets[spelling(part)] for sign, part in parts if sign > 0 and spelling(part) in offsets]:
+            if offset + added == -1:
+                found.add(parameter)
+            match node:
+                case ast.Assign(targets=[ast.Name(id=name)]) | ast.AugAssign(target=ast.Name(id=name)):
+                    offsets[name] = (parameter, offset + added)
+    return found
+
+
 def is_plain_pairing(targets, values):
     return len(targets) == len(values) and not any(isinstance(each, ast.Starred) for each in targets + values)
 
@@ -345,16 +372,17 @@ class Translator:
         signature = node.args
         positional = signature.posonlyargs + signature.args
         fallbacks = [None] * (len(positional) - len(signature.defaults)) + signature.defaults
-        parameters = [self.parameter(*pair) for pair in zip(positional, fallbacks)]
+        lowered = lowered_by_one(node)
+        parameters = [self.parameter(*pair, lowered) for pair in zip(positional, fallbacks)]
         decorators = [ast.unparse(each) for each in node.decorator_list] if is_method else []
         if is_method and "staticmethod" not in decorators:
             del parameters[:1]
         if signature.vararg:
-            parameters.append(Parameter(signature.vararg.arg, None, True))
-        parameters += [self.parameter(*pair) for pair in zip(signature.kwonlyargs, signature.kw_defaults)]
+            parameters.append(Parameter(signature.vararg.arg, None, True, False))
+        parameters += [self.parameter(*pair, lowered) for pair in zip(signature.kwonlyargs, signature.kw_defaults)]
 
         line = node.lineno
-        changed = [name for name, _, _ in parameters if name in self.shared]
+        changed = [each.name for each in parameters if each.name in self.shared]
         body = [Statement(line, Action.set_local(name, unknown(line, name))) for name in changed]
         if isinstance(node, ast.Lambda):
             body.append(Statement(line, Action.give(self.expression(node.body))))
@@ -367,8 +395,8 @@ class Translator:
             is_conditional, yields(node), wrappers, parameters, body,
         )
 
-    def parameter(self, node, fallback):
-        return Parameter(node.arg, fallback and self.expression(fallback), False)
+    def parameter(self, node, fallback, lowered):
+        return Parameter(node.arg, fallback and self.expression(fallback), False, node.arg in lowered)
 
     def block(self, nodes):
         return [statement for node in nodes for statement in self.statements(node)]

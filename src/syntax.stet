@@ -41,7 +41,13 @@ pub data Function {
   body: List<Statement>,
 }
 
-pub data Parameter { name: Text, fallback: Expression?, is_variadic: Bool }
+pub data Parameter {
+  name: Text,
+  fallback: Expression?,
+  is_variadic: Bool,
+  is_lowered_by_one: Bool,  // Its function subtracts 1 from it, as in `tokens[pos + k - 1]`.
+}
+
 pub data Statement { line: Int, action: Action }
 
 pub type Action =
