@@ -718,3 +718,45 @@ test "a peek that subtracts 1 from its number counts from 1" {
 
     """
 }
+
+test "a token with no text isn't the end, in a parser that tests kinds" {
+  source = """
+    class Parser:
+        def peek(self):
+            return self.tokens[self.pos]
+
+        def advance(self):
+            self.pos += 1
+
+        def target(self):
+            while self.peek().value is not None:
+                self.advance()
+            if self.peek().type != "ARROW":
+                raise SyntaxError("expected an arrow")
+            self.advance()
+    """
+  expect report(recovery_with(source, "peek", "advance")) == """
+    Grammar
+      target = \{ <if 1> <any> } ARROW
+
+    How each rule can begin
+      target   <any>
+
+    Examples
+      target   ARROW  (see note 1)
+               <other> ARROW  (see note 1)
+
+    Warnings
+      No shadowed alternative was found.
+
+    Notes
+      1. line 9: whether `self.peek().value is not None` is true.
+
+    Key
+      \{ a }          a, as many times as it fits, or not at all
+      <any>          any one token
+      <other>        a token that the parser doesn't mention
+      <if 1>         only if the answer to that note is yes
+
+    """
+}

@@ -517,3 +517,29 @@ test "a setter's object is worked out once" {
   source = with_setter(code, "assert self.is_open")
   expect accepted(source) == "ac" and notes(source).has("condition self.is_open")
 }
+
+test "in a parser that tests kinds, whether a text is missing or empty is a note" {
+  question = each("@ is None", "@ == ''", "@", "not @", "@ in (None, 'a')")
+    .replace("@", each("peek().value", "peek()[1]"))
+  kind = each("peek().type == 'ARROW'", "peek('ARROW')", "isinstance(peek(), ARROW)")
+  source = """
+    def rule():
+        if {question}: expect("NAME")
+        arrow(), expect("EOF")
+    def arrow(): assert {kind}; advance()
+    class ARROW: pass
+    """
+  expect notes(source) == ["condition {question.trim_prefix("not ")}"]
+  expect grammar_of(source).contains("arrow <end>")
+}
+
+test "the end is still asked for with the token itself, or with its text if no kind is tested" {
+  (question, wanted) = each(
+    ("peek() is not None", "peek().type"),
+    ("peek()", "peek().type"),
+    ("peek().value is not None", "peek().value"),
+    ("peek().value", "peek().value"),
+  )
+  expect grammar_of("def rule():\n  while {question}: assert {wanted} == 'a'; advance()")
+    == `rule = { "a" } <end>`
+}
