@@ -528,9 +528,28 @@ def counting(draw):
     return Sample(rule, "", {"look": look}, options="--peek peek --peek look --consume advance", is_plain=True)
 
 
+def textless(draw):
+    """Some kinds of token have no text, and a rule asks about that as well as about kinds."""
+    text = draw.choice(["self.peek().value", "self.peek()[1]", "token.value", "self.peek(1).value"])
+    has_text = draw.choice(["{} is not None", "{}", "{} != ''", "{} not in (None, '')"]).format(text)
+    second = "self.peek().type in ('ARROW', 'MARK')"
+    rule = draw.choice([
+        f"if {has_text}: self.advance()\nelif {second}: reached.append(1), self.advance(), self.advance()",
+        f"if not ({has_text}) and {second}: reached.append(1), self.advance()",
+        f"if {has_text}: return self.advance()\nreached.append(1), self.expect({draw.choice(['ARROW', 'MARK', 'SEG'])!r})",
+    ])
+    methods = {
+        "peek": "def peek(self, n=0): return (self.tokens[self.pos + n:] + [Token('EOF', None)])[0]",
+        "expect": "def expect(self, kind):\n    if self.peek().type != kind: raise SyntaxError\n    self.advance()",
+    }
+    tokens = {("SEG",): "Token('SEG', 'p')", ("ARROW",): "Token('ARROW', None)", ("MARK",): "Token('MARK', '')"}
+    before = "import collections\nToken = collections.namedtuple('Token', 'type value')\nreached = []"
+    return Sample(f"token = self.peek()\n{rule}", before, methods, tokens=tokens, has_every_token=False)
+
+
 FAMILIES = [
     held_values, lists, kinds, patterns, named_helpers, moves, calls, wrappers, evaluation, choices, aliases, stops,
-    imports, second_parsers, makers, setters, counting,
+    imports, second_parsers, makers, setters, counting, textless,
 ]
 
 if __name__ == "__main__":
