@@ -13,14 +13,7 @@ fn Tracer.evaluate(edit self, expression: Expression, take routes: List<Route>) 
     :variable(_) | :attribute(_, _) => @evaluate_name(expression, routes)
     :call(callee, arguments) => @call(expression, callee, arguments, routes)
     :item(left, right) | :equal(left, right) | :member(left, right) | :joined(left, right) => {
-      var operating = @evaluate(right, @evaluate(left, routes))
-      for edit route in operating {
-        second = route.pop()
-        first = route.pop()
-        route.operands.push(@operate(expression, first, second))
-      }
-
-      operating
+      @apply(expression, @evaluate(right, @evaluate(left, routes)))
     }
     :collection(items) => {
       var listing = routes
@@ -84,6 +77,17 @@ fn Tracer.evaluate_name(edit self, name: Expression, take routes: List<Route>) -
   })
 }
 
+// Replaces the last two operands with an operation's result.
+fn Tracer.apply(edit self, operation: Expression, take routes: List<Route>) -> List<Route> {
+  for edit route in routes {
+    second = route.pop()
+    first = route.pop()
+    route.operands.push(@operate(operation, first, second))
+  }
+
+  routes
+}
+
 fn Tracer.operate(edit self, operation: Expression, left: Value, right: Value) -> Value {
   if is_about_local(operation, name => @catalog.is_local(name, @function))
       and values.fixed_answer(
@@ -121,10 +125,24 @@ fn Tracer.test(edit self, condition: Expression, take routes: List<Route>) -> Fo
 fn Tracer.sort(edit self, condition: Expression, take routes: List<Route>) -> Fork {
   match condition.form {
     :literal(:boolean(true) | :number(1)) => Fork { yes: with_value(routes, :truthy) }
-    :negation(inner) => {
-      fork = @test(inner, routes)
-      Fork { yes: with_value(fork.no, :truthy), no: with_value(fork.yes, :falsy) }
+    // A note on `a != b` asks whether `a == b`, but one on a missing text is worded as it's
+    // written.
+    :negation(inner)
+        if inner.form is :equal(left, right) | :member(left, right)
+          and not condition.source.starts_with("not ") => {
+      operands = @evaluate(right, @evaluate(left, routes))
+      is_about_text = operands.all(route => {
+        route.operands is [.., first, second] and @vocabulary.asks_for_no_text(first, second)
+      })
+
+      compared = @apply(inner, operands)
+      if is_about_text {
+        @sort_by_value(condition, with_value_changed(compared, _ => :unknown))
+      } else {
+        opposite(@sort_by_value(inner, compared))
+      }
     }
+    :negation(inner) => opposite(@sort(inner, routes))
     :all_of(parts) => {
       (stopped, going) = @short_circuit(parts, true, routes)
       Fork { yes: with_value(going, :truthy), no: stopped }
@@ -139,6 +157,13 @@ fn Tracer.sort(edit self, condition: Expression, take routes: List<Route>) -> Fo
     }
     :after(body, value) => @sort(value, @run_within_line(body, routes))
     else => @sort_by_value(condition, @evaluate(condition, routes))
+  }
+}
+
+fn opposite(take fork: Fork) -> Fork {
+  Fork {
+    yes: with_value_changed(fork.no, _ => :truthy),
+    no: with_value_changed(fork.yes, _ => :falsy),
   }
 }
 

@@ -18,8 +18,8 @@ fn is_found(value: Value) -> Bool {
 }
 
 // Returns the outcome of a rule, if it has a plain one. `nodes` is its flowchart as it was traced,
-// and each of `returns` has a result.
-pub fn outcome(nodes: [Node], returns: [Route]) -> Outcome? {
+// and each of `returns` has a result. `may_lack_text` says that a token needn't have one.
+pub fn outcome(nodes: [Node], returns: [Route], may_lack_text: Bool) -> Outcome? {
   undecided = tokens_before_reading(nodes)
   var known = Outcome { declined: tokens.nothing(), refusal: :absent, found: :truthy }
   for route in returns {
@@ -34,6 +34,9 @@ pub fn outcome(nodes: [Node], returns: [Route]) -> Outcome? {
     }
   }
 
+  // If it never declines, a caller that tests its result is asking about the text.
+  gives_text = returns.any(route => route.top() is :token(_, :text))
+  if gives_text and may_lack_text and known.declined.is_empty() { return none }
   if known.declined.is_everything() { none } else { known }
 }
 

@@ -134,7 +134,7 @@ fn Tracer.trace_rule(edit self, rule: Int) -> Rule {
   is_known = known is not none
   if not is_known
       and rule >= @start_count
-      and results.outcome(@chart.nodes, returns) is some(outcome) {
+      and results.outcome(@chart.nodes, returns, @vocabulary.tests_kinds()) is some(outcome) {
     @outcomes.get_or_insert(id, []).push((bound, outcome))
     @has_new_outcome = true
   }

@@ -519,7 +519,7 @@ test "a setter's object is worked out once" {
 }
 
 test "in a parser that tests kinds, whether a text is missing or empty is a note" {
-  question = each("@ is None", "@ == ''", "@", "not @", "@ in (None, 'a')")
+  question = each("@ is None", "@ == ''", "@", "not @", "@ in (None, 'a')", "@ != ''", "'' != @")
     .replace("@", each("peek().value", "peek()[1]"))
   kind = each("peek().type == 'ARROW'", "peek('ARROW')", "isinstance(peek(), ARROW)")
   source = """
@@ -542,4 +542,13 @@ test "the end is still asked for with the token itself, or with its text if no k
   )
   expect grammar_of("def rule():\n  while {question}: assert {wanted} == 'a'; advance()")
     == `rule = { "a" } <end>`
+}
+
+test "a text that a rule returns may be missing too" {
+  expect grammar_of("""
+    def rule():
+        if text() is None: assert advance().type == "ARROW"
+    def text(): return advance().value
+    """)
+    == "rule = text [ <if 1> ARROW ]\ntext = <any>"
 }

@@ -85,6 +85,8 @@ pub fn Value.is_name(self) -> Bool {
   }
 }
 
+fn Value.is_nothing(self) -> Bool { self is :literal(:null | :string("")) | :absent }
+
 // Returns whether a value that's written in the code counts as true.
 pub fn Value.fixed_truth(self) -> Bool? {
   match self {
@@ -154,6 +156,11 @@ pub type Vocabulary {
   has_tested_kind: Bool = false,
 
   has_met_none: Bool = false,
+  has_met_no_text: Bool = false,
+
+  // The names in capitals that a whole token is compared with. They're only kept once a missing
+  // text has been asked for, since to learn of one costs another pass.
+  whole_names: Set<Text> = Set(),
 }
 
 pub Vocabulary is Equal
@@ -190,7 +197,21 @@ pub fn Vocabulary.is_instance(edit self, token: Value, classes: Value) -> Value 
 
 // Where a parser asks for None as well as for a name such as EOF, they're two things, and that
 // name is an ordinary token which comes before the end.
-fn Vocabulary.is_end(self, word: Str) -> Bool { not @has_met_none and @end_names.has(word) }
+fn Vocabulary.is_end(self, word: Str) -> Bool {
+  @end_names.has(word) and not @has_met_none and not (@has_met_no_text and not @tests_kinds())
+}
+
+pub fn Vocabulary.tests_kinds(self) -> Bool {
+  @has_tested_kind or @whole_names.any(name => not @texts.has(name) and not @end_names.has(name))
+}
+
+// Whether to compare these is to ask if a text is missing or empty, where that isn't the end.
+pub fn Vocabulary.asks_for_no_text(self, left: Value, right: Value) -> Bool {
+  (token, names) = if left.as_token() is none { (right, left) } else { (left, right) }
+  @tests_kinds()
+    and token is :token(_, :text)
+    and (names.is_nothing() or names is :collection(items) and items.any(item => item.is_nothing()))
+}
 
 // Returns the value of `not value`.
 pub fn Vocabulary.negate(edit self, value: Value) -> Value {
@@ -227,8 +248,18 @@ pub fn Vocabulary.look_for(edit self, item: Value, names: Value) -> Value {
 pub fn Vocabulary.equal_to(edit self, field: Field, name: Value) -> TokenSet? {
   if name is :symbol(word) { @symbols.add(word) }
   if field is :kind { @has_tested_kind = true }
+  if field is :whole and @has_met_no_text {
+    if name is :symbol(word) { @whole_names.add(word) }
+    if name is :literal(:string(word)) and is_kind_name(word) { @whole_names.add(word) }
+  }
+
   match name {
-    :literal(:null | :string("")) | :absent => {
+    // Where tokens have kinds, one that isn't the end may have no text.
+    _ if name.is_nothing() and field is :text => {
+      @has_met_no_text = true
+      if @tests_kinds() { none } else { tokens.end() }
+    }
+    _ if name.is_nothing() => {
       @has_met_none = true
       tokens.end()
     }
