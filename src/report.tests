@@ -760,3 +760,59 @@ test "a token with no text isn't the end, in a parser that tests kinds" {
 
     """
 }
+
+test "code at the top level that reads is a rule" {
+  source = """
+    import sys
+    tokens = sys.stdin.read().split()
+
+    def peek():
+        return tokens[0] if tokens else None
+
+    def advance():
+        return tokens.pop(0)
+
+    def expect(wanted):
+        if peek() != wanted:
+            raise SyntaxError(wanted)
+        return advance()
+
+    def change():
+        expect("p")
+        expect(">")
+        expect("f")
+
+    while peek() is not None:
+        change()
+        if "--strict" in sys.argv:
+            expect(";")
+    """
+  expect report(recovery_with(source, "peek", "advance")) == """
+    Grammar
+      top_level = \{ change [ <if 1> ";" ] } <end>
+      change    = "p" ">" "f"
+
+    How each rule can begin
+      top_level   "p"  (or it reads nothing)
+      change      "p"
+
+    Examples
+      top_level   <empty>
+                  "p" ">" "f"  (see note 1)
+                  "p" ">" "f" ";"  (see note 1)
+      change      "p" ">" "f"
+
+    Warnings
+      No shadowed alternative was found.
+
+    Notes
+      1. line 22: whether `'--strict' in sys.argv` is true.
+
+    Key
+      [ a ]          a, or nothing
+      \{ a }          a, as many times as it fits, or not at all
+      <end>          the end of the input
+      <if 1>         only if the answer to that note is yes
+
+    """
+}
