@@ -30,6 +30,7 @@ class Sample:
     before: str = ""  # What's defined above the class.
     methods: dict = dataclasses.field(default_factory=dict)
     after: str = ""
+    script: str = ""  # Code at the top level, which is run in place of the rule. Its `give_input(p)` is left undefined.
     options: str = "--peek peek --consume advance"
     start: str = "Parser()"
     modules: dict = dataclasses.field(default_factory=dict)  # The source of each one that's made up for it to import.
@@ -38,6 +39,9 @@ class Sample:
     tokens: dict = dataclasses.field(default_factory=lambda: LETTERS)
     has_every_token: bool = True  # Otherwise an example may have one that can't be made, so it isn't run.
     is_plain: bool = False  # There's nothing in it that calls for a note.
+
+    def name(self):
+        return "top_level" if self.script else "rule"
 
     def source(self):
         methods = {**HELPERS, **self.methods, "rule": block("def rule(self):", self.rule)}
@@ -74,6 +78,7 @@ def reader(sample, setting):
     """Returns a function that says how many of some tokens the parser reads, or None if it fails."""
     names = {"SETTING": setting, "__builtins__": builtins_for(sample)}
     exec(sample.source(), names)
+    script = compile(sample.script, "script", "exec")
     tokens = {printed: eval(code, names) for printed, code in sample.tokens.items()}
 
     def read(given):
@@ -81,7 +86,8 @@ def reader(sample, setting):
         parser.tokens, parser.pos, parser.setting = [tokens.get(each, "z") for each in given], 0, setting
         parser.next, parser.stream = parser.peek(), stream(parser)
         try:
-            parser.rule()
+            names["give_input"] = lambda made: setattr(made, "__dict__", vars(parser))
+            exec(script, names) if sample.script else parser.rule()
         except (SyntaxError, IndexError, SystemExit):
             return None
         size = parser.pos + len(given) - len(parser.tokens)
@@ -100,10 +106,11 @@ def with_plain_names(report):
 
 
 def check(sample, counts):
+    lines = [sample.source(), sample.script]
     try:
-        check_report(sample, report_on([sample.source()], *sample.options.split(), "--start", "rule"), counts)
+        check_report(sample, report_on(lines, *sample.options.split(), "--start", sample.name()), counts)
     except AssertionError as error:
-        raise AssertionError(f"{error}\n{sample.source()}") from None
+        raise AssertionError("\n".join([str(error), *lines])) from None
 
 
 def check_report(sample, report, counts):
@@ -130,9 +137,9 @@ def check_report(sample, report, counts):
     for tokens, size in {*off.items(), *on.items()}:
         if size is not None:
             counts["accepted inputs"] += 1
-            assert grammar.derives("rule", tokens, size, may_jump=True), f"the grammar leaves out {tokens[:size]} in {tokens}"
+            assert grammar.derives(sample.name(), tokens, size, may_jump=True), f"the grammar leaves out {tokens[:size]} in {tokens}"
     for line, rule, tokens, size in examples_in(report):
-        if rule == "rule" and sample.has_every_token and "(see note" not in line:
+        if rule == sample.name() and sample.has_every_token and "(see note" not in line:
             counts["examples"] += 1
             assert all(read(tokens) == size for read in readers), f"refused: {line}"
 
@@ -547,9 +554,30 @@ def textless(draw):
     return Sample(f"token = self.peek()\n{rule}", before, methods, tokens=tokens, has_every_token=False)
 
 
+def scripts(draw):
+    """Code outside any function reads, by way of variables that functions may share."""
+    setup, setting = draw.choice([
+        ("", "SETTING"), ("strict = SETTING", "strict"), ("STRICT = SETTING", "STRICT"), ("strict = False\nif SETTING: strict = True", "strict"),
+        ("strict = False\nchoose()", "strict"),
+    ])
+    reading = draw.choice([
+        "p.expect('b')", "p.advance()", "need('b')", "if p.peek() == 'b': p.rule()", "token = p.advance()\nassert_not(token == 'b')",
+        "token = p.peek()\nif token != 'b': quit()", "for kind in KINDS: p.accept(kind)", "p.accept('b'), inner()",
+    ])
+    body = "\n".join([draw.choice(["p.rule()", "change()"]), draw.choice([reading, block(f"if {setting}:", reading)])])
+    body = draw.choice([body, block("while p.peek() == 'a':", body), block("if __name__ != 'other':", body)])
+    after = [
+        "KINDS = ('b', 'c')", "def assert_not(flag):\n    if flag: raise SyntaxError", "def choose():\n    global strict\n    strict = SETTING",
+        "def inner():\n    other = Parser()\n    other.tokens, other.pos = 'a', 0\n    other.rule()",
+    ]
+    if "need" in body or "change" in body:
+        after += ["def need(kind): p.expect(kind)", "def change(): p.rule()"]
+    return Sample("self.expect('a')", after="\n".join(after), script="\n".join([setup, "p = Parser()", "give_input(p)", body]))
+
+
 FAMILIES = [
     held_values, lists, kinds, patterns, named_helpers, moves, calls, wrappers, evaluation, choices, aliases, stops,
-    imports, second_parsers, makers, setters, counting, textless,
+    imports, second_parsers, makers, setters, counting, textless, scripts,
 ]
 
 if __name__ == "__main__":
