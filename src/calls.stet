@@ -241,6 +241,7 @@ fn Tracer.call_helper(
   definition: Int?,
   take route: Route,
 ) -> List<Route> {
+  if not @is_making_parser { @has_used_helper = true }
   if definition is some(id) { @note_decorators(id) }
   for test in definition.map(id => signatures.side_conditions(@catalog, id)) else [] {
     _ = @note(test.line, test.source, :in_helper)

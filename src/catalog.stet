@@ -26,6 +26,7 @@ pub data UnusedHelper { name: Text }
 
 pub type Catalog {
   pub readonly module: Module,
+  pub readonly top_level: Int? = none,  // Where it is among the functions, if it's been added.
   helpers: List<Helper>,
   by_name: Map<Text, List<Int>> = Map(),
 
@@ -58,7 +59,7 @@ pub type Catalog {
   written_out: Set<Int> = Set(),  // Those, and all the others that are.
 }
 
-pub fn Catalog.new(take module: Module, helpers: [Helper]) -> Catalog {
+pub fn Catalog.new(take module: Module, helpers: [Helper], has_top_level: Bool = false) -> Catalog {
   var catalog = Catalog { module, helpers }
   catalog.methods = catalog.module.classes.map(_ => Map())
   for at, class in catalog.module.classes {
@@ -72,6 +73,12 @@ pub fn Catalog.new(take module: Module, helpers: [Helper]) -> Catalog {
     }
 
     catalog.locals.push(locals_of(function, catalog.module))
+  }
+
+  if has_top_level {
+    catalog.top_level = catalog.module.functions.size
+    catalog.module.functions.push(catalog.module.top_level)
+    catalog.locals.push(locals_of(catalog.module.top_level, catalog.module))
   }
 
   catalog.find_helpers()
@@ -247,7 +254,23 @@ fn Catalog.find_uses(self, id: Int) -> List<Meaning> {
     }
   })
 
-  found
+  if id == @top_level { @without_listed(found, id) } else { found }
+}
+
+// A table at the top level only lists its rules, for other code to call.
+fn Catalog.without_listed(self, found: [Meaning], id: Int) -> List<Meaning> {
+  var called = Set<Int>()
+  syntax.walk(@function(id).body, part => {
+    :expression(Expression { form: :call(callee, arguments), .. }) = part else return
+    called.extend(@functions_entered(callee, id))
+    for argument in arguments {
+      if @meaning(argument.value, id, is_called: false) is :function(given) { called.add(given) }
+    }
+  })
+
+  found.filter(
+    use => not (use is :function(each) and not called.has(each) and not @function(each).is_property)
+  )
 }
 
 fn Catalog.find_effects(self) -> List<Effect> {

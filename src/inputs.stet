@@ -149,12 +149,20 @@ fn Catalog.uses_on_own_input(self, id: Int) -> List<Meaning> {
         found.push(@meaning(callee, id, is_called: true))
         found += @functions_run(callee, id).map(each => Meaning.function(each))
       } else if not callees.has((used.line, used.source)) and not @is_on_new_parser(used, id) {
-        found.push(@meaning(used, id, is_called: false))
+        meaning = @meaning(used, id, is_called: false)
+        if not @is_unbound(used, meaning) { found.push(meaning) }
       }
     }
   })
 
   found
+}
+
+// Whether a name is of a function that has yet to be given its parser, as `Parser.item` is.
+fn Catalog.is_unbound(self, name: Expression, meaning: Meaning) -> Bool {
+  (:function(id) | :helper(_, some(id))) = meaning else return false
+  if name.form is :attribute(object, _) { return @module.has_class(object.source) }
+  @is_given_stream or @function(id).parameters.any(each => @is_read_from(each.name, id))
 }
 
 // Returns, for each function, those that call it on their own input.

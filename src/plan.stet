@@ -38,7 +38,21 @@ pub fn Plan.new(catalog: Catalog) -> Plan {
   Plan { treatments, token_parameters }
 }
 
+// Whether a function names a helper, itself or in those that are written out in it.
+pub fn Plan.may_use_helper(self, catalog: Catalog, id: Int) -> Bool {
+  var reached = Set.of([id]), done = 0
+  while done < reached.size {
+    reached.extend(
+      catalog.callees(reached.key_at(done)).filter(each => @treatments[each] is :inlined)
+    )
+    done += 1
+  }
+
+  reached.any(each => catalog.uses[each].any(use => use is :helper(_, _)))
+}
+
 fn first_treatment(catalog: Catalog, id: Int) -> Treatment {
+  if id == catalog.top_level { return :rule }
   function = catalog.function(id)
   match catalog.effects[id] {
     :plain => :ignored

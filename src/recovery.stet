@@ -53,9 +53,19 @@ pub fn recover(source: [u8], hints: Hints) -> Recovery {
   recovered
 }
 
-// Only a trace can tell a constructor that reads from one that just loads the first token.
+// A top level that only calls rules is left out altogether, so that it changes nothing.
 fn catalog_of(take module: Module, helpers: [Helper]) -> Catalog {
-  var catalog = Catalog(module, helpers)
+  if not module.top_level.body.is_empty() {
+    whole = tried_catalog(module, helpers, has_top_level: true)
+    if tracer.is_top_level_reading(whole, Plan(whole)) { return whole }
+  }
+
+  tried_catalog(module, helpers, has_top_level: false)
+}
+
+// Only a trace can tell a constructor that reads from one that just loads the first token.
+fn tried_catalog(take module: Module, helpers: [Helper], has_top_level: Bool) -> Catalog {
+  var catalog = Catalog(module, helpers, has_top_level)
   if not catalog.on_trial.is_empty() {
     idle = tracer.idle_constructors(catalog, Plan(catalog))
     catalog.leave_out(idle)

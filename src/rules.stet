@@ -43,7 +43,7 @@ pub fn starts(catalog: Catalog, plan: Plan, names: [Text]) -> List<Int> {
 
 // A constructor is written out where its object is made.
 fn is_rule(catalog: Catalog, id: Int) -> Bool {
-  (catalog.effects[id] is :consumes or is_dispatcher(catalog, id))
+  (catalog.effects[id] is :consumes or is_dispatcher(catalog, id) or id == catalog.top_level)
     and catalog.meaning_of_function(id) is :function(_)
     and not catalog.is_constructor(id)
 }

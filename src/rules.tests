@@ -71,7 +71,7 @@ fn rules_with(code: Str) -> List<Text> {
 test "code at the top level is a rule if it peeks or consumes" {
   (code, expected) = each(
     ("p.change(); p.need(';')", `change ";"`),
-    ("token = p.peek\nif token == 'p': p.change()", `[ &"p" change ]`),
+    ("token = p.peek\nif token == 'p': p.change()", "[ change ]"),
     ("if __name__ == '__main__': p.change(); p.advance()", "[ <if 2> change <any> ]"),
     ("strict = False\np.change()\nif strict: p.need(';')", `change [ <if 2> ";" ]`),
     ("RULES = \{1: Parser.spare}\np.change(); p.need(END)", "change END"),

@@ -3,6 +3,7 @@ import ast
 import builtins
 import warnings
 from collections import Counter, defaultdict, deque
+from copy import copy
 from functools import reduce
 from itertools import groupby
 
@@ -40,10 +41,11 @@ def parse(source):
         imports = [(node.asname or node.name).split(".")[0] for node in ast.walk(tree) if isinstance(node, ast.alias)]
         classes = find_classes(tree)
         functions = list(find_functions(tree, "", None, {}, {node: at for at, node in enumerate(classes)}))
-        for part in [*functions, *constants.values()]:
+        top_level = find_top_level(tree, constants)
+        for part in [*functions, *constants.values(), *top_level.body]:
             if depth(part) > DEEPEST:
                 raise NotPython(part.line, "this definition is nested too deeply")
-        return Module(functions, constants, variables, enum_members(classes), imports, BUILT_INS, list(classes.values()))
+        return Module(functions, top_level, constants, variables, enum_members(classes), imports, BUILT_INS, list(classes.values()))
     except SyntaxError as error:
         raise NotPython(error.lineno or None, as_utf8(error.msg)) from None
     except ValueError as error:
@@ -82,6 +84,29 @@ def find_functions(parent, owner, in_class, ancestors, positions):
             yield from find_functions(node, node.name if in_class is None else owner, None, ancestors, positions)
         else:
             yield from find_functions(node, owner, in_class, ancestors, positions)
+
+
+def find_top_level(tree, constants):
+    """Returns the code outside any function, as one. Its variables are local, but for those that are shared or are settings."""
+    translator = Translator(tree)
+    for node in nodes_in(tree.body, FUNCTIONS):
+        if isinstance(node, FUNCTIONS):
+            translator.shared |= free_names(node)
+        match node:
+            case ast.Name(id=name) if name.isupper():
+                translator.shared.add(name)
+            case ast.Assign([ast.Name(id=name)], ast.Constant()) | ast.AnnAssign(ast.Name(id=name), _, ast.Constant()) if name in constants:
+                translator.shared.add(name)
+            case ast.FunctionDef(name=name) | ast.ClassDef(name=name):
+                translator.shared.add(name)
+    return Function("top_level", 0, "", None, False, None, False, False, False, [], [], translator.block(tree.body))
+
+
+def free_names(function):
+    nodes = list(ast.walk(function))
+    bound = {node.id for node in nodes if isinstance(node, ast.Name) and isinstance(node.ctx, ast.Store)}
+    bound |= {node.arg for node in nodes if isinstance(node, ast.arg)}
+    return {node.id for node in nodes if isinstance(node, ast.Name)} - bound
 
 
 def find_classes(tree):
@@ -362,7 +387,7 @@ def stash(value, position=0):
 
 
 class Translator:
-    """Translates one function, or one constant's value."""
+    """Translates one function, the top level, or one constant's value."""
 
     def __init__(self, scope):
         self.shared = changed_names(scope)
@@ -423,9 +448,10 @@ class Translator:
                 return self.assign(node.target, self.expression(node.value)) if node.value else []
             case ast.AugAssign(target=target) if hasattr(target, "has_setter") and has_call(target):
                 # The getter and the setter share one object.
-                made = self.expression(target.value)
-                target.value = ast.copy_location(ast.Name(made.source), target)
-                return just(Action.set_local(made.source, made)) + self.statements(node)
+                made, changed = self.expression(target.value), copy(node)
+                changed.target = copy(target)
+                changed.target.value = ast.copy_location(ast.Name(made.source, ast.Load()), target)
+                return just(Action.set_local(made.source, made)) + self.statements(changed)
             case ast.AugAssign():
                 return [self.store(node.target, self.expression(ast.copy_location(ast.BinOp(node.target, node.op, node.value), node)))]
             case ast.If():

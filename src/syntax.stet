@@ -2,6 +2,7 @@
 
 pub data Module {
   functions: List<Function>,
+  top_level: Function,  // The code outside any function. Its line is 0.
 
   // What's assigned once, at the top level or in a class, and never changed. A class's constant
   // has a dot before its name, as it does where it's used.

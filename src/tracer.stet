@@ -41,6 +41,8 @@ type Tracer {
   exits: List<(Exit, Route)> = [],  // The routes that are on their way out of a loop or a function.
   is_making_parser: Bool = false,   // The parser's own constructor is being traced.
 
+  has_used_helper: Bool = false,  // Other than in that constructor.
+
   // The variables that a loop is known to change, with the loop's line.
   unsteady: Set<(Int, Text)> = Set(),
 
@@ -64,6 +66,15 @@ pub fn idle_constructors(catalog: Catalog, plan: Plan) -> Set<Int> {
   }
 
   idle
+}
+
+// Whether the top level peeks or consumes, itself or through a helper.
+pub fn is_top_level_reading(catalog: Catalog, plan: Plan) -> Bool {
+  id = catalog.top_level else return false
+  if not plan.may_use_helper(catalog, id) { return false }
+  var tracer = Tracer(catalog, plan, [])
+  tracer.try_out(id, :unstarted)
+  tracer.has_used_helper or tracer.chart.nodes.any(node => node.step is :consume)
 }
 
 // Traces a function only to see what it does.
