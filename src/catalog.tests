@@ -264,11 +264,36 @@ test "a rule that's handed a new list of tokens reads another input" {
   expect grammar_of("""
     def rule(tokens):
         inside = advance(tokens, "a")
-        {each("feature(inside.split())", "other = scan(inside); feature(other)")}
+        {each("feature(inside.split())", "other = scan(inside); feature(other)", "other = [*inside]; feature(other)")}
         advance(tokens, "b")
     def feature(tokens):
         if peek(tokens) == "+": advance(tokens)
     def scan(text): return [word for word in text]
     """)
     == "rule    = \"a\" <note 1> \"b\"\nfeature = [ \"+\" ]"
+}
+
+test "a function that only makes a parser and runs it has no second one" {
+  code = each(
+    "Parser(lexer).rule()",
+    "p = Parser(scan(lexer)); p.rule()",
+    "p = Parser(scan(lexer)); apply(p, run)",
+  )
+  grammar = grammar_of("""
+    def parse(lexer): {code}
+    class Lexer:
+        def advance(self): pass
+    class Parser:
+        def __init__(self, lexer): self.lexer = lexer; self.advance()
+        def advance(self): self.tok = self.lexer.advance()
+        def rule(self): self.expect("a")
+    def apply(p, each): each(p)
+    def run(p): p.rule()
+    """)
+  expect not grammar.contains("<note")
+}
+
+test "a function may step by hand through a parser that it has made" {
+  making = "def parse(text):\n  p = Parser(text)\n  p.pos += 1\n  p.feature()"
+  expect with_second_parser("", making).has("parse = <any> feature")
 }

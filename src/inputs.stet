@@ -67,12 +67,15 @@ fn Catalog.is_new(self, value: Expression, within: Int, kept: [Text], callers: [
   match value.form {
     :variable(name) => @is_private(name, within)
       and not kept.has(name)
-      and function.values_of(name).any(each => @is_new(each, within, kept + [name], callers))
+      and (function.values_of(name).any(each => @is_new(each, within, kept + [name], callers))
+        or function.values_of(name)
+          .all(each => each.form is :other(_) | :collection(_) | :joined(_, _)))
     :attribute(object, _) =>
       @is_kept_in_self(value.source, within, kept) or @is_new(object, within, kept, callers)
     :call(callee, arguments) if not is_super(value) => {
       if @class_named(callee, within) is some(class) and @has_consuming_helper(class) {
-        return true
+        return @parsers_read_by(value, within)
+          .all(stream => stream == value or not @is_existing(stream, within, kept, callers))
       }
 
       if arguments.any(each => @is_existing(each.value, within, kept, callers)) { return false }
@@ -139,7 +142,9 @@ fn Catalog.uses_on_own_input(self, id: Int) -> List<Meaning> {
   syntax.walk(@function(id).body, part => match part {
     :statement(Statement { action: :set_shared(target, value), .. }) => {
       move = @cursor.move_by_assigning(target, value, @function(id))
-      if move is some(:step) { found.push(:helper(:consume, none)) }
+      if move is some(:step) and not @is_private(target.cut('.').0, id) {
+        found.push(:helper(:consume, none))
+      }
     }
     :statement(_) => {}
     :expression(used) => {
