@@ -1,44 +1,38 @@
 # Notes
 
 ## Open questions
-- SPEC.md doesn't include the student's parser, so its style is a guess: recursive descent that looks
-  at tokens and then commits. Other styles are read as far as they can be, and the rest becomes notes.
-- SPEC.md doesn't say what "tokens" covers. Here a test of a token's kind or text against names that
-  are written in the file is grammar. Any other question about a token, such as `peek().isalpha()`, is
-  a note.
-- Read to the letter, `self.tok = None` starts the input wherever it is. But partway through the input
-  it drops a token, and the grammar would then leave out what the parser accepts. There rule 4 wins,
-  and the consume reads a token.
-- SPEC.md doesn't say whether rule 1 covers cases whose order can't be seen in what's accepted. Here it
-  doesn't: tokens that lead to the same code are listed with kinds before texts, and a way that reads
-  nothing may be written last, as in `[ a ]`. So may the first part of an `or` whose value is returned
-  or stored, if that part reads nothing.
-- Must a grammar be complete where a note owns up to a gap? Here a decorator, and a setting inside a
-  named helper, get a note that says the grammar leaves out what they change. The alternative is a
-  `<note>` at every call, which would bury the grammar of a parser that puts `@memoize` on each rule.
-- Is a name in capitals always a kind of token? Here `expect(SEP)` is printed as `SEP`, with no note,
-  even if `SEP` is imported or comes from `os.environ`, since kinds are defined in those ways too.
-- Does a peek that's named with `--peek` always give the next token? Here it does, so one that looks
-  further with no argument, or counts from 1 with no default, gives a wrong grammar or a false warning.
-  The alternative is an option that says where a peek counts from.
-- Is a token with no text the end? Here `token.value is None` and `not token.value` both ask for the
-  end, which is wrong for a lexer whose punctuation has no value.
-- Is the parser one file of functions that read one input? Here it is. So these get no note: a rule in
-  another module that's handed the parser, code at the top level, and a second parser that's run on a
-  token's text, whose rules are printed as if they read the same input.
-- Should a constructor that skips tokens, but can't refuse, be traced? Here it isn't, so the grammar
-  lacks those tokens. Nor is a property's setter, even one that can refuse.
+- Is `sys.exit(0)` an error too? Here it is, since the five calls that stop the program are errors
+  wherever they're called. So a script that reads at its top level and then exits can't succeed.
+- If a rule returns a token's text, or `None` for another's token, is a test of its result about the
+  text? Here it only asks whether the rule found its token, or each `word() or mark()` in that style
+  would be notes. That's wrong for a text that's missing or empty, even in a warning.
+- A function that only makes a parser and calls it is printed as if that were its own input. Is a call
+  of that function, from a rule that reads its own, a second parser's? Here it is, and is a note.
+- Should a note on a missing text be worded like the others? Here it's as the parser writes it, as in
+  `peek().value is not None`, where any other note on `a != b` asks whether `a == b`.
 
 ## Rules that must always hold
-1. Alternatives are printed in the order in which the parser tries them.
+1. Alternatives that lead to different code are printed in the order in which the parser tries them.
 2. Every example can be derived from the printed grammar.
 3. A condition that depends on anything besides tokens appears as a note, and is never silently dropped.
-4. The grammar leaves out nothing that the parser accepts.
+4. The grammar leaves out nothing that the parser accepts, unless a note says so or README.md gives
+   the limit.
 5. An alternative is only called unreachable if no input reaches it.
 6. The parser is only read. It's never run or changed.
 7. A note is only said to make no difference if it changes neither what's accepted nor what's read.
 
 ## Other rules
+- The parser is taken to be recursive descent that looks at tokens and then commits. Other styles are
+  read as far as they can be, and the rest becomes notes.
+- A test of a token's kind or text against names that are written in the file is grammar. Any other
+  question about a token, such as `peek().isalpha()`, is a note.
+- `self.tok = None` partway through the input drops a token, so the consume after it reads one.
+- Within one test, kinds may come before texts. A way that reads nothing may come last where the
+  meaning is the same, as in `[ a ]`.
+- A decorator, and a setting inside a named helper, get a note that says the grammar leaves out what
+  they change, and no `<note>` at each call.
+- A name in capitals that's imported or comes from a call is a kind, with no note.
+- A named peek with no argument gives the next token.
 - A token's kind is the token itself, `[0]`, or a field such as `.kind` or `.type`. Its text is `[1]`,
   or a field such as `.text` or `.value`. `field_named` in src/values.stet has them all. A peek
   whose name ends in one of the latter, as `peek_value` does, gives the text.
@@ -51,18 +45,36 @@
 - `peek() in "aeiou"` means one of those characters, and not a longer piece of the string.
 - `None`, `""` and `EOF` all mean the end. If a parser looks for `EOF` as well as one of the others,
   `EOF` is an ordinary token. Consuming at the end of the input reads nothing, and isn't an error.
+- In a parser that tests kinds, whether a token's text is missing or empty is a note, and not the end.
+  A parser tests kinds if it tests a kind's field or a class, or holds a whole token against a name in
+  capitals. A rule that always returns a text isn't then taken to return something true.
+- `quit`, `exit`, `sys.exit`, `os._exit` and `os.abort` are errors, under any name that an import or an
+  assignment gives them, but not where the file has its own `quit` or `exit`.
+- A `finally` with a `return`, `break` or `continue` that leaves it is a handler that catches
+  everything. Its note has that statement's line.
 - A named helper is taken to do what it was named for. One given to `--consume` counts as `--accept`
   if its code answers a wrong token with `False` or `None`.
 - If only some of the ways to a consume have started the input, and the grammar can't keep them apart,
   as in a loop, a note asks whether that consume only loads the first token.
-- Code outside the file, constructors that can't refuse anything, and functions that neither touch a
-  token nor raise are taken not to affect the input. Conditions inside those get no note, and nor does
-  code that can't be reached, or the making of an error that's being raised.
-- A constructor can refuse if it, or anything that it calls, raises, asserts or insists on a token. It's
-  then written out where its object is made, and is never a rule.
-- A class is a parser if it has a consuming helper, or calls one through `self`. Its constructor always
-  starts the input, whatever `--peek` names. Unless that helper is seen to fill the peeked attribute
-  straight from a stream, every consume there before the first test only loads.
+- Code outside the file that isn't handed the parser, constructors that neither read nor can refuse, and
+  functions that neither touch a token nor raise are taken not to affect the input. Conditions inside
+  those get no note, and nor does code that can't be reached, or the making of an error that's being
+  raised.
+- The parser is any object that a helper is used on, such as `self`, `p` or `self.lexer`. Code that's
+  neither in the file nor built into Python counts as imported, as a method of an unknown object does.
+- A call is the making of an error if it's of a class whose name ends in `Error`, `Exception` or
+  `Warning`, or is in such a call or in an error's own class, or runs straight on to a `raise`.
+- A constructor can refuse if it, or anything that it calls, raises, asserts or insists on a token. One
+  that can refuse, or that reads, is written out where its object is made, and is never a rule.
+- A class is a parser if it has a consuming helper, or calls one through `self` and isn't lent a parser
+  that's under way. Its constructor always starts the input, whatever `--peek` names. Unless that
+  helper is seen to fill the peeked attribute straight from a stream, every consume there before the
+  first test only loads.
+- A peek at a second parser's token is a note, and so is its constructor if that reads or tests one.
+  A function with no input of its own takes the first parser that it makes for that, if it uses a
+  helper or several rules on it. An object that's handed the parser or its stream shares its input.
+- `top_level` is printed first. Its variables are local, but for those that a function names, those in
+  capitals, and those that are given one literal, which may be settings.
 - A function that only peeks or raises, or that's told what to read and calls no rule, is a helper,
   and is written out where it's called. Any other that consumes is a rule, named without its `parse_`.
 - A rule that's told what to read is printed once for each way that it's called, as `list(item, ",")`.
@@ -88,5 +100,5 @@
 - A warning about a test inside a helper gives the line on which the rule calls that helper.
 - A rule has at most six examples, and none if a bounded search finds no input for it. One that needs a
   kind to differ from a text that's spelled alike is left out.
-- A peek more than 16 tokens ahead is a note. A definition that's nested more than about 75 blocks or
-  115 operators deep is refused.
+- A peek more than 16 tokens ahead is a note. Code that's nested more than about 75 blocks or 115
+  operators deep is refused.

@@ -25,7 +25,7 @@ isn't read.
 
 | Option | Names |
 |-|-|
-| `--peek NAME` | A helper or an attribute that gives the next token. `peek(1)` looks further, and `peek("X")` tests it. |
+| `--peek NAME` | A helper or an attribute that gives the next token. A number looks further, and `peek("X")` tests it. |
 | `--consume NAME` | A helper that takes the next token. `expect("X")` insists on that one. |
 | `--accept NAME` | A helper that takes the token it's given, only if that one is next. |
 | `--at-end NAME` | A helper that says whether the input is used up. |
@@ -35,6 +35,12 @@ isn't read.
 The first two are required, and each may be repeated. Only the innermost helpers need naming: an
 `expect` or a `match` that's written with them is worked out. A name may have dots, as in
 `tokens.pop`. If the file's lexer has a `peek` of its own, use `--start` to leave it out.
+
+A peek's number counts from its default. With no default, it counts from 1 if the peek's own code
+subtracts 1 from it, and otherwise from 0.
+
+If code outside any function peeks or consumes, itself or through a helper, it's reported as the rule
+`top_level`. If it only calls rules, it's left out.
 
 It exits with 0 if it printed a report, even one with warnings, 1 if the file isn't a parser that it
 can read, 2 for a wrong option or a file that can't be opened, and 3 if output was lost.
@@ -54,12 +60,30 @@ To set the attribute to `None` partway through the input only drops a token, so 
 does read one. That's missed in a rule that's only called in a way that can't be followed. A stream
 that's swapped partway through is taken for a new input, unless it's written in terms of the old one.
 
-## Checks in constructors
+## Constructors and setters
 
-When a rule or a helper makes an object of a class in the file, a check that can refuse it is reported
-as it would be in an ordinary function called there. That covers `__init__`, `__new__` and a data
-class's `__post_init__`, whether they're the class's own or inherited from a class in the file. The
-parser's own constructor counts too, and loading the first token there reads nothing.
+When a rule or a helper makes an object of a class in the file, a constructor that reads tokens or can
+refuse is reported as an ordinary function called there would be. That covers `__init__`, `__new__` and
+a data class's `__post_init__`, whether they're the class's own or inherited from a class in the file.
+The parser's own constructor counts too, and loading the first token there reads nothing. A property's
+setter is reported in the same way, at each assignment.
+
+## Other files and other parsers
+
+Imported code that's handed the parser is a call that couldn't be followed, with a `<note>`. Built-ins,
+calls that only get tokens, and the making of an error have none. The limit is that only one file is
+read, and the parser has to be an argument. So there's no note where imported code:
+- reaches the parser through a global, through an object that holds it, or because it kept it earlier
+- is handed only the list of tokens, even if it takes some from that list
+- is a method of the parser that's called on a name other than `self`, as in `p.environment()`
+- is called by a named helper, or by code that doesn't read and that no rule calls.
+
+When a rule that reads its own input makes another parser, as in `Parser(token.text).feature()`, the
+call is a `<note>` too, and the called rule is still printed. The limit is that the grammar doesn't say
+which text that rule reads, and that a function that only makes parsers and calls a rule of each is
+printed as if they read one input. A second parser is also missed if it's kept in a global, in a
+parameter or for a nested function, or is made in one method and run in another, or if it's made from a
+stream that a token holds.
 
 ## What it can't see
 
@@ -70,14 +94,20 @@ parser's own constructor counts too, and loading the first token there reads not
   to another name by being returned, or by being put inside something else.
 - A call that it can't follow, such as one through a table, is a note too. The grammar doesn't have
   what that call reads.
-- It doesn't see checks in a property's setter, a metaclass or a library's validators, or the tokens
-  that are skipped by a constructor that can't refuse anything.
+- It doesn't see checks in a metaclass, a descriptor, `__setattr__` or a library's validators, or a
+  setter that's run by `setattr` or by a data class's own `__init__`.
+- A name in capitals that's imported or comes from a call is printed as a kind of token, with no note,
+  even if it's a setting such as `SEP = os.environ.get(…)`.
+- A named peek with no argument is taken to give the next token, so one that looks further gives a
+  wrong grammar. So does one that counts from 1 with no default, unless it subtracts that 1 itself.
+- A call that stops the program is an error, even `sys.exit(0)`, so what leads only to it is left out.
+- If a rule returns a token's text, or `None` for another's token, that text is taken not to be empty.
 - It doesn't know which texts go with which kinds. So it won't warn that a test for the kind `NAME`
   shadows a later one for the text `"if"`.
 - It doesn't find shadows that are cast by backtracking. One that's cast by `peek(1)` is only found if
   it's total, and if both tests peek ahead in one rule with nothing read between them.
-- It doesn't see a rule in another module, or code outside any function. A generator that's kept in a
-  variable is taken to run to its end where it's made. NOTES.md has the other guesses that it makes.
+- A generator that's kept in a variable is taken to run to its end where it's made. NOTES.md has the
+  other guesses that it makes.
 - Time grows quickly with the options in one rule: 200 in a row take half a second, and 1,000 more than
   half a minute. It doubles with each level of helpers that call the next one twice.
 - The grammar may allow more than the parser does, mainly where a loop is left partway through a turn.
@@ -117,7 +147,8 @@ tested.
 
 **Tested:** everything else. Generated choices, in eight styles, keep their order, and just their
 repeated alternatives are shadowed. Those that backtrack keep their order, and none is shadowed.
-Generated grammars derive the same inputs once they're printed and read back.
+Generated grammars derive the same inputs once they're printed and read back, and no generated text of
+a token changes the key.
 
 Nine hundred random parsers are run in Python on every short input. A third have plain tokens, a third
 have kinds, texts, enums and backtracking, and a third ask about many settings. The scripts see that:
@@ -132,8 +163,9 @@ Three hundred more keep their next token in a variable and start their input in 
 the grammar reads just as many tokens as they do. And three hundred families of classes are run, to
 see that the grammar depends on just the settings with which a constructor refuses.
 
-Six hundred and sixty small parsers say one thing in many of Python's ways: settings in variables, lists
-of tokens, classes of tokens, `match`, named helpers, moves by hand, overrides and aliases, generators
-and decorators, and assignments. Each is run, to see that the grammar leaves out nothing unless a note
-says so, and that a setting that matters has a note. In those that are a choice of two, the second is
-called unreachable just when no input reaches it. The rest has example tests.
+Over a thousand small parsers say one thing in many of Python's ways: settings in variables, lists of
+tokens, classes of tokens, `match`, named helpers, moves by hand, overrides and aliases, generators and
+decorators, assignments, stopping, imports, second parsers, constructors that read, setters, peeks that
+count from 1, tokens with no text, and scripts. Each is run, to see that the grammar leaves out nothing
+unless a note says so, and that a setting that matters has a note. In those that are a choice of two,
+the second is called unreachable just when no input reaches it. The rest has example tests.
