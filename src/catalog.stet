@@ -41,10 +41,11 @@ pub type Catalog {
   // The helpers are plain functions that are handed the tokens first, as in `peek(stream)`.
   pub readonly is_given_stream: Bool = false,
 
-  read_from: Set<Holder> = Set(),  // The names whose values may have a helper used on them.
-  holders: Set<Holder> = Set(),    // Those, and any other that may be given a parser.
-  captured: Set<Holder> = Set(),   // The locals that a nested function names.
-  own_readers: Set<Int> = Set(),   // The functions that read an input that they didn't make.
+  read_from: Set<Holder> = Set(),   // The names whose values may have a helper used on them.
+  holders: Set<Holder> = Set(),     // Those, and any other that may be given a parser.
+  captured: Set<Holder> = Set(),    // The locals that a nested function names.
+  own_readers: Set<Int> = Set(),    // The functions that read an input that they didn't make.
+  adopted: Map<Int, Text> = Map(),  // The local that holds the main parser of any other.
 
   classes_by_name: Map<Text, Int> = Map(),  // A nested class has a dot before its name.
   methods: List<Map<Text, Int>> = [],  // For each class, those that are written in it.

@@ -181,6 +181,10 @@ fn Catalog.find_own_readers(edit self) -> Links<Int> {
   }
 
   @own_readers = callers.reached_from(readers)
+  for id in 0..@module.functions.size {
+    if not @own_readers.has(id) and @adopted_parser(id) is some(name) { @adopted[id] = name }
+  }
+
   callers
 }
 
@@ -207,12 +211,12 @@ pub fn Catalog.is_on_second_parser(self, used: Expression, active: [Int]) -> Boo
   within = active[active.size - 1]
   callee = used.as_call().0
   if @meaning(callee, within, is_called: true) is :function(id) and @only_runs_new_parsers(id) {
-    return active.any(each => @own_readers.has(each) or @adopted_parser(each) is not none)
+    return active.any(each => @own_readers.has(each) or @adopted.has(each))
   }
 
   @is_on_new_parser(used, within)
     and (active.any(each => @own_readers.has(each))
-      or @adopted_parser(within) is some(own) and @is_on_new_parser(used, within, [own]))
+      or @adopted.get(within) is some(own) and @is_on_new_parser(used, within, [own]))
 }
 
 // Whether a function only reads from parsers that it makes, and returns none of them.

@@ -31,3 +31,11 @@ awk 'BEGIN {
 }' > large.py
 "$PROGRAM" large.py --peek peek --consume advance --accept accept > out
 test "$(grep -c 'is never reached' out)" = 2000
+
+# And a script that asks the parser that it makes for 1,000 tokens in a row.
+awk 'BEGIN {
+  print "class Parser:\n  def advance(self, kind): assert self.peek() == kind\np = Parser()"
+  for (i = 0; i < 1000; i++) printf "p.advance(\"K%d\")\n", i
+}' > script.py
+timeout 20 "$PROGRAM" script.py --peek peek --consume advance > out
+grep -q 'top_level = K0 K1 .* K999$' out
