@@ -1,15 +1,13 @@
 # Notes
 
 ## Open questions
-- Is `sys.exit(0)` an error too? Here it is, since the five calls that stop the program are errors
-  wherever they're called. So a script that reads at its top level and then exits can't succeed.
-- If a rule returns a token's text, or `None` for another's token, is a test of its result about the
-  text? Here it only asks whether the rule found its token, or each `word() or mark()` in that style
-  would be notes. That's wrong for a text that's missing or empty, even in a warning.
-- A function that only makes a parser and calls it is printed as if that were its own input. Is a call
-  of that function, from a rule that reads its own, a second parser's? Here it is, and is a note.
-- Should a note on a missing text be worded like the others? Here it's as the parser writes it, as in
-  `peek().value is not None`, where any other note on `a != b` asks whether `a == b`.
+- What's expected where the parser peeks further ahead? Here it's the tokens that get further in place
+  of the one found, with the rest of the line as it is. So if only `peek(1)` turns a line away, it's
+  refused at the token before, which the parser never read.
+- Does a checked line end in `"\n"` if the grammar quotes that, but the table doesn't list it? Here it
+  doesn't. The table's line `\n \n` gives it one.
+- Is `sys.exit()`, or `raise SystemExit(0)`, a stop whose status is written as 0? Here neither is, so
+  both stay errors.
 
 ## Rules that must always hold
 1. Alternatives that lead to different code are printed in the order in which the parser tries them.
@@ -17,9 +15,14 @@
 3. A condition that depends on anything besides tokens appears as a note, and is never silently dropped.
 4. The grammar leaves out nothing that the parser accepts, unless a note says so or README.md gives
    the limit.
-5. An alternative is only called unreachable if no input reaches it.
+5. An alternative is only called unreachable if no input reaches it. The limit is a rule that returns a
+   token's text, or `None` for another's token: that text is taken not to be missing or empty.
 6. The parser is only read. It's never run or changed.
 7. A note is only said to make no difference if it changes neither what's accepted nor what's read.
+8. A line is only called refused if the parser refuses its tokens, and only said to fit if the parser
+   accepts them, however the open notes go. The exceptions are what a note says the grammar leaves out,
+   and README.md's limits on the grammar.
+9. Every line that isn't blank is counted exactly once, and no line's verdict depends on another line.
 
 ## Other rules
 - The parser is taken to be recursive descent that looks at tokens and then commits. Other styles are
@@ -48,8 +51,14 @@
 - In a parser that tests kinds, whether a token's text is missing or empty is a note, and not the end.
   A parser tests kinds if it tests a kind's field or a class, or holds a whole token against a name in
   capitals. A rule that always returns a text isn't then taken to return something true.
+- If a rule returns a token's text, or `None` for another's token, a test of its result only asks
+  whether it found its token.
+- A note on a missing text is worded as the parser writes it, as in `peek().value is not None`. Any
+  other note on `a != b` asks whether `a == b`.
 - `quit`, `exit`, `sys.exit`, `os._exit` and `os.abort` are errors, under any name that an import or an
   assignment gives them, but not where the file has its own `quit` or `exit`.
+- In the body of a rule that no other rule calls, or at the top level, a stop whose status is written
+  as 0 is a return. Every other stop is an error. `--start` doesn't change which rules are called.
 - A `finally` with a `return`, `break` or `continue` that leaves it is a handler that catches
   everything. Its note has that statement's line.
 - A named helper is taken to do what it was named for. One given to `--consume` counts as `--accept`
@@ -73,6 +82,8 @@
 - A peek at a second parser's token is a note, and so is its constructor if that reads or tests one.
   A function with no input of its own takes the first parser that it makes for that, if it uses a
   helper or several rules on it. An object that's handed the parser or its stream shares its input.
+- A function that only makes a parser and calls it is printed as if that were its own input. A call of
+  that function, from a rule that reads its own, is a second parser's, and is a note.
 - `top_level` is printed first. Its variables are local, but for those that a function names, those in
   capitals, and those that are given one literal, which may be settings.
 - A function that only peeks or raises, or that's told what to read and calls no rule, is a helper,
@@ -102,3 +113,26 @@
   kind to differ from a text that's spelled alike is left out.
 - A peek more than 16 tokens ahead is a note. Code that's nested more than about 75 blocks or 115
   operators deep is refused.
+
+## Rules for checking lines
+- A reading ends at a `<note>`, and meets no notes beyond it. That note is open even if its `<if>` is
+  answered.
+- A reading meets a note when the parser would ask it, so not in `a and b` once `a` has failed. A note
+  that has no mark in the grammar is never listed.
+- A reading ends as soon as only errors lie ahead. So a token that's only read in order to raise an
+  error is the one found, and is never expected.
+- A reading that can't get out of a loop, or of a rule that calls itself, doesn't take the line. One
+  that an open note may let out is taken to get out.
+- A token that leads a reading to a `<note>` counts as getting further. If no token would, what's
+  expected is `<impossible>`.
+- `<end>` is expected if the tokens before the one found may be a whole input, with no `\n` added.
+- A character is a code point, and texts aren't normalized. The line's end and `<end>` are both in the
+  column after the last character. A byte-order mark is dropped, and any Unicode space is blank.
+- A kind in the table is written without quotes, even if the grammar quotes it, and `\n` may be a kind.
+  Where the parser compares whole tokens, they're kinds, so `"p"` doesn't match a `p` that the table
+  lists under `SEGMENT`.
+- A token of a kind that means the end, as `EOF` or the one given to `--end` does, is the end if it's
+  last. Earlier in the line it only looks like the end, and the rest still has to be read.
+- For shadows, a line is derived from the printed grammar as an example is, so a `<note>` reads
+  nothing, but answers count. The lines of all its derivations are listed together.
+- The key doesn't explain marks that only the checked lines use.
