@@ -100,7 +100,11 @@ stream that a token holds.
   even if it's a setting such as `SEP = os.environ.get(…)`.
 - A named peek with no argument is taken to give the next token, so one that looks further gives a
   wrong grammar. So does one that counts from 1 with no default, unless it subtracts that 1 itself.
-- A call that stops the program is an error, even `sys.exit(0)`, so what leads only to it is left out.
+- A call that stops the program is an error, so what leads only to it is left out. The exception is a
+  status that's written as 0, as in `sys.exit(0)`, at the top level or in the body of a rule that no
+  other rule calls. That's a return, even if it follows an error message, or the rule calls itself. So
+  the grammar leaves out a success by `sys.exit()`, `sys.exit(status)` or `raise SystemExit(0)`, and
+  one by `sys.exit(0)` in a helper or in a rule that another calls.
 - If a rule returns a token's text, or `None` for another's token, that text is taken not to be empty.
 - It doesn't know which texts go with which kinds. So it won't warn that a test for the kind `NAME`
   shadows a later one for the text `"if"`.

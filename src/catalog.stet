@@ -101,6 +101,12 @@ pub fn Catalog.callees(self, id: Int) -> List<Int> {
   })
 }
 
+// Reads each stop with status 0 in this function as a return, which changes none of its uses.
+pub fn Catalog.make_outermost(edit self, id: Int) {
+  edit function = @module.functions[id]
+  if function.body_if_outermost.take() is some(body) { function.body = body }
+}
+
 // Returns a function and all that it calls, directly or not.
 pub fn Catalog.reached_from(self, id: Int) -> Set<Int> {
   var reached = Set.of([id]), done = 0

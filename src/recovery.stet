@@ -32,7 +32,8 @@ pub data Recovery {
 }
 
 pub fn recover(source: [u8], hints: Hints) -> Recovery {
-  catalog = catalog_of(Python.parse(source), hints.helpers)
+  var catalog = catalog_of(Python.parse(source), hints.helpers)
+  for rule in rules.outermost(catalog) { catalog.make_outermost(rule) }
   plan = Plan(catalog)
   starts = rules.starts(catalog, plan, hints.starts)
   var parser = tracer.trace_parser(catalog, plan, starts, hints.end_names)

@@ -816,3 +816,60 @@ test "code at the top level that reads is a rule" {
 
     """
 }
+
+test "a stop with status 0 ends the outermost rule, and is an error in another" {
+  source = """
+    import sys
+    class Parser:
+        def peek(self):
+            return self.tokens[self.pos] if self.pos < len(self.tokens) else None
+
+        def advance(self):
+            self.pos += 1
+            return self.tokens[self.pos - 1]
+
+        def accept(self, wanted):
+            if self.peek() == wanted:
+                return self.advance()
+
+        def expect(self, wanted):
+            if self.peek() != wanted:
+                raise SyntaxError(wanted)
+            return self.advance()
+
+        def main(self):
+            while self.peek() is not None:
+                self.change()
+            sys.exit(0)
+
+        def change(self):
+            self.expect("p")
+            if self.peek() != ">":
+                print("expected an arrow")
+                sys.exit(0)
+            self.advance()
+            self.expect("f")
+    """
+  expect report(recovery_with(source, "peek", "advance")) == """
+    Grammar
+      main   = \{ change } <end>
+      change = "p" ">" "f"
+
+    How each rule can begin
+      main     "p"  (or it reads nothing)
+      change   "p"
+
+    Examples
+      main     <empty>
+               "p" ">" "f"
+      change   "p" ">" "f"
+
+    Warnings
+      No shadowed alternative was found.
+
+    Key
+      \{ a }          a, as many times as it fits, or not at all
+      <end>          the end of the input
+
+    """
+}

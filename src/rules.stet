@@ -9,7 +9,7 @@ pub type StartError = no_rules | no_such_rule(Text)
 // Returns the functions with these names. With no names, it returns the rules that no other rule
 // calls, and then the first of any that only call each other.
 pub fn starts(catalog: Catalog, plan: Plan, names: [Text]) -> List<Int> {
-  rules = List.filled_by(catalog.effects.size, id => id).filter(id => is_rule(catalog, id))
+  rules = all_rules(catalog)
   if rules.is_empty() { fail StartError.no_rules }
 
   var found = List<Int>()
@@ -39,6 +39,22 @@ pub fn starts(catalog: Catalog, plan: Plan, names: [Text]) -> List<Int> {
   }
 
   found
+}
+
+// Returns the rules that no other rule calls, itself or by way of a constructor.
+pub fn outermost(catalog: Catalog) -> List<Int> {
+  rules = all_rules(catalog)
+  var called = Set.of(rules.flat_map(id => catalog.callees(id))), done = 0
+  while done < called.size {
+    called.extend(catalog.callees(called.key_at(done)))
+    done += 1
+  }
+
+  rules.filter(id => not called.has(id))
+}
+
+fn all_rules(catalog: Catalog) -> List<Int> {
+  List.filled_by(catalog.effects.size, id => id).filter(id => is_rule(catalog, id))
 }
 
 // A constructor is written out where its object is made.

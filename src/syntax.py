@@ -88,7 +88,7 @@ def find_functions(parent, owner, in_class, ancestors, positions):
 
 def find_top_level(tree, constants):
     """Returns the code outside any function, as one. Its variables are local, but for those that are shared or are settings."""
-    translator = Translator(tree)
+    translator = Translator(tree, is_outermost=True)
     for node in nodes_in(tree.body, FUNCTIONS):
         if isinstance(node, FUNCTIONS):
             translator.shared |= free_names(node)
@@ -99,7 +99,7 @@ def find_top_level(tree, constants):
                 translator.shared.add(name)
             case ast.FunctionDef(name=name) | ast.ClassDef(name=name):
                 translator.shared.add(name)
-    return Function("top_level", 0, "", None, False, None, False, False, False, [], [], translator.block(tree.body))
+    return Function("top_level", 0, "", None, False, None, False, False, False, [], [], translator.block(tree.body), None)
 
 
 def free_names(function):
@@ -248,6 +248,13 @@ def mark_stops(scope, outer):
             mark_stops(node, outer if isinstance(scope, ast.ClassDef) else meanings)
 
 
+def stops_with_zero(node):
+    match node:
+        case ast.Call(is_stop=True, args=[status], keywords=[]) | ast.Call(is_stop=True, args=[], keywords=[ast.keyword(value=status)]):
+            return ast.unparse(status) == "0"
+    return False
+
+
 def mark_setters(tree):
     """Gives each setter its property's name, and marks each assignment to an attribute with such a name."""
     nodes, names = list(ast.walk(tree)), set()
@@ -371,6 +378,10 @@ def unknown(line, source, statements=()):
     return Expression(line, source, Form.other(list(statements)))
 
 
+def nothing(line):
+    return Expression(line, "None", Form.literal(Literal.null))
+
+
 def combined(kind, tests):
     return tests[0] if len(tests) == 1 else Expression(tests[0].line, "", kind(tests))
 
@@ -389,8 +400,8 @@ def stash(value, position=0):
 class Translator:
     """Translates one function, the top level, or one constant's value."""
 
-    def __init__(self, scope):
-        self.shared = changed_names(scope)
+    def __init__(self, scope, is_outermost=False):
+        self.shared, self.is_outermost = changed_names(scope), is_outermost
 
     def function(self, node, owner, in_class, is_conditional):
         is_method = in_class is not None
@@ -409,15 +420,18 @@ class Translator:
         line = node.lineno
         changed = [each.name for each in parameters if each.name in self.shared]
         body = [Statement(line, Action.set_local(name, unknown(line, name))) for name in changed]
+        body_if_outermost = None
         if isinstance(node, ast.Lambda):
             body.append(Statement(line, Action.give(self.expression(node.body))))
         else:
+            if any(map(stops_with_zero, nodes_in(node.body))):
+                body_if_outermost = body + Translator(node, is_outermost=True).block(node.body)
             body += self.block(node.body)
         is_property, takes_self = "property" in decorators, is_method and not {"staticmethod", "classmethod"} & set(decorators)
         wrappers = [unknown(each.lineno, f"@{ast.unparse(each)}") for each in getattr(node, "decorator_list", []) if may_wrap(each)]
         return Function(
             function_name(node), line, owner, in_class, is_property, getattr(node, "sets", None), takes_self,
-            is_conditional, yields(node), wrappers, parameters, body,
+            is_conditional, yields(node), wrappers, parameters, body, body_if_outermost,
         )
 
     def parameter(self, node, fallback, lowered):
@@ -432,7 +446,7 @@ class Translator:
 
         match node:
             case ast.Expr() | ast.Return() if hasattr(node.value, "is_stop"):
-                return just(Action.reject)
+                return just(self.stop(node.value))
             case ast.Expr(value=ast.Constant()):
                 return []
             case ast.Assign(targets=[ast.Tuple(elts=targets)], value=ast.Tuple(elts=values)) if is_plain_pairing(targets, values):
@@ -481,8 +495,7 @@ class Translator:
                     body = just(Action.managed(Managed(self.expression(item.context_expr), self.enter(item), body)))
                 return body
             case ast.Return():
-                nothing = Expression(node.lineno, "None", Form.literal(Literal.null))
-                return just(Action.give(self.expression(node.value) if node.value else nothing))
+                return just(Action.give(self.expression(node.value) if node.value else nothing(node.lineno)))
             case ast.Raise():
                 return just(Action.reject)
             case ast.Break():
@@ -494,6 +507,9 @@ class Translator:
             case ast.Delete():
                 return [each for target in node.targets for each in self.assign(target, unknown(node.lineno, "del"))]
         return self.parts(node)
+
+    def stop(self, call):
+        return Action.give(nothing(call.lineno)) if self.is_outermost and stops_with_zero(call) else Action.reject
 
     def parts(self, node):
         return [self.evaluate(part) for part in ast.iter_child_nodes(node) if isinstance(part, ast.expr)]
@@ -545,6 +561,8 @@ class Translator:
 
         body, cleanup = self.block(node.body + node.orelse), self.block(node.finalbody)
         handlers, leaving = [self.handler(handler) for handler in node.handlers], ways_out(node.finalbody)
+        if self.is_outermost:
+            leaving += [each for each in nodes_in(node.finalbody) if stops_with_zero(each.value if isinstance(each, ast.Expr) else each)]
         if not leaving or catches_all(node.handlers):
             return attempted(body, handlers, cleanup)
         caught = unknown(leaving[0].lineno, "finally")
@@ -625,7 +643,7 @@ class Translator:
             case ast.Await():
                 return self.form(node.value)
             case ast.Call() if hasattr(node, "is_stop"):
-                return Form.other([Statement(node.lineno, Action.reject)])
+                return Form.other([Statement(node.lineno, self.stop(node))])
             case ast.Call(func=ast.Name(id="any" | "all" | "next" as name), args=[ast.GeneratorExp() as items, *rest]):
                 return Form.other([*map(self.evaluate, rest), *self.search(name, items)])
             case ast.Call():

@@ -40,6 +40,9 @@ pub data Function {
   decorators: List<Expression>,  // Those that may change what it does.
   parameters: List<Parameter>,   // A method's `self` is left out.
   body: List<Statement>,
+
+  // If it stops the program with status 0, its body with each such stop as a return.
+  body_if_outermost: List<Statement>?,
 }
 
 pub data Parameter {

@@ -439,6 +439,50 @@ test "a call that stops the program is an error wherever it's written" {
     == `rule = "a" "b"`
 }
 
+test "a stop with status 0 is a return, in a rule that no other calls or at the top level" {
+  stop = each("sys.exit(0)", "quit(0)", "exit(code=0)", "os._exit(0)")
+  check = each(
+    "if not accept('a'): STOP",
+    "if not accept('a'): code = STOP",
+    "accept('a') or STOP",
+    "print(1, advance() if peek() == 'a' else STOP)",
+  ).replace("STOP", stop)
+  expect grammar_of("def rule():\n  {check}\n  expect('b')") == `rule = [ "a" "b" ]`
+  expect grammar_of("{check}\nexpect('b')") == `top_level = [ "a" "b" ]`
+}
+
+test "any other status is an error there too" {
+  stop = each("exit()", "exit(1)", "exit(False)", "exit('0')", "exit(code)", "raise SystemExit(0)")
+  expect grammar_of("def rule():\n  if not accept('a'): {stop}") == `rule = "a"`
+}
+
+test "a stop with status 0 is an error in a helper, or in a rule that another calls" {
+  expect grammar_of("def rule(): accept('a') or done()\ndef done(): exit(0)") == `rule = "a"`
+  (call, maker) = each(("item()", ""), ("Made()", "class Made:\n  def __init__(self): item()"))
+  expect grammar_of("def rule(): {call}\ndef item(): accept('a') or exit(0)\n{maker}")
+    == "rule = item\nitem = \"a\""
+}
+
+test "a stop that's a return stays one where the rule calls itself, or has a `finally`" {
+  source = each(
+    "if at_end(): LEAVE\n  expect('a'), rule()",
+    "try: expect('a')\n  finally: LEAVE",
+    "try: expect('a')\n  finally:\n    if lax: LEAVE",
+    "try:\n    if not accept('a'): LEAVE\n  finally: expect('b')\n  expect('c')",
+  )
+  expect grammar_of("def rule():\n  {source.replace("LEAVE", "exit(0)")}")
+    == grammar_of("def rule():\n  {source.replace("LEAVE", "return")}")
+}
+
+test "a stop in the middle of an expression goes through a `finally` with the other returns" {
+  expect grammar_of("""
+    def rule():
+        try: return accept("a") and print(1, 2, accept("b") or exit(0))
+        finally: expect("c")
+    """)
+    == `rule = [ "a" [ "b" ] ] "c"`
+}
+
 test "a parser may have a `quit` or an `exit` of its own" {
   name = each("quit", "exit")
   expect accepted("def rule():\n  {name}()\n  return {name}()\ndef {name}(): expect('a')") == "aa"
