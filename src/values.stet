@@ -295,7 +295,7 @@ pub fn spelled(word: Str) -> Text {
   if is_kind_name(word) { word } else { quoted(word) }
 }
 
-fn quoted(word: Str) -> Text {
+pub fn quoted(word: Str) -> Text {
   var text = `"`
   for char in word.chars {
     text.add(match char {
@@ -308,4 +308,29 @@ fn quoted(word: Str) -> Text {
   }
 
   text + `"`
+}
+
+// Returns the word that `quoted` made this from, or none if it has no quotes.
+pub fn unquoted(name: Str) -> Text? {
+  var rest = try name.strip_prefix(`"`)?.strip_suffix(`"`), word = ""
+  while rest.next_char() is some(char) {
+    word.push_char(
+      if char != '\\' {
+        char
+      } else {
+        match try rest.next_char() {
+          'n' => '\n'
+          't' => '\t'
+          'u' => {
+            code = try rest.slice(0, 4)?.parse_digits(16)
+            rest = rest[4..]
+            try Char.of(u32(code))
+          }
+          escaped => escaped
+        }
+      }
+    )
+  }
+
+  word
 }

@@ -25,3 +25,8 @@ test "a string that's compared with a text is a text wherever the code doesn't s
 }
 
 expect quoted("\"\\\n\u{1b}ʔ") == `"\"\\\n\u001bʔ"`
+
+test "a word that's quoted can be read back" (word: Text) { expect unquoted(quoted(word)) == word }
+
+expect unquoted(quoted("\\n\n\t\"\r1")) == "\\n\n\t\"\r1"
+expect unquoted("SEGMENT") is none

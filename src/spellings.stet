@@ -1,0 +1,75 @@
+// The user's table of spellings, and how it splits a line into pieces.
+
+pub type Spellings {
+  pub readonly kinds: Set<Text> = Set(),  // A kind needn't have any text.
+  kind_by_text: Map<Text, Text> = Map(),
+}
+
+pub data TwoKinds { text: Text, first: Text, second: Text }
+
+const line_end = "\n"
+const written_line_end = `\n`
+
+fn as_meant(word: Str) -> Str {
+  if word == written_line_end { line_end } else { word }
+}
+
+// Reads a table whose lines are like `ARROW > ->`.
+pub fn Spellings.new(source: Str) -> Spellings {
+  var spellings = Spellings {}
+  for line in source.lines() {
+    words = line.words().list()
+    kind = as_meant(words.first() else continue)
+    spellings.kinds.add(kind)
+    for text in words[1..] {
+      first = spellings.kind_by_text.get_or_insert(as_meant(text), kind)
+      if first != kind { fail TwoKinds { text, first, second: kind } }
+    }
+  }
+
+  spellings
+}
+
+pub fn Spellings.kind_of(self, text: Str) -> Str { @kind_by_text.get(text) else text }
+
+// A column counts characters from 1.
+pub data Piece { text: Text, column: Int }
+
+pub type Splitter {
+  texts: Set<Text>,
+  sizes: List<Int>,  // Those of the texts, from the longest down.
+  adds_line_end: Bool,
+}
+
+// `quoted` has the texts that the grammar quotes.
+pub fn Splitter.new(spellings: Spellings, quoted: [Text]) -> Splitter {
+  texts = Set.of(spellings.kind_by_text.keys() + quoted).filter(text => not text.is_empty())
+  Splitter {
+    texts,
+    sizes: Set.of(texts.map(text => text.size)).keys().sorted().reversed(),
+    adds_line_end: spellings.kind_by_text.has(line_end),
+  }
+}
+
+pub fn Splitter.split(self, line: Str) -> List<Piece> {
+  var pieces = List<Piece>(), rest = line, column = 1
+  while not rest.is_empty() {
+    known = @longest_text(rest)
+    text = known else rest.first_chars(1)
+    if known is not none or text is not " " | "\t" { pieces.push(Piece { text, column }) }
+    column += text.char_count()
+    rest = rest[text.size..]
+  }
+
+  if @adds_line_end { pieces.push(Piece { text: line_end, column }) }
+  pieces
+}
+
+// Returns the longest text that `rest` starts with.
+fn Splitter.longest_text(self, rest: Str) -> Str? {
+  for size in @sizes {
+    if rest.slice(0, size) is some(text) and @texts.has(text) { return text }
+  }
+
+  none
+}
