@@ -1,0 +1,161 @@
+// Runs a parser's flowcharts on some tokens, in every way that its open notes can go.
+//
+// Readings that come to the same state go on as one, and a rule is only run once from each
+// position. So the work doesn't double at each note, and no depth of nesting uses up the stack.
+import ./conditions { Condition, Note }
+import ./flow { Node, Parser, Place }
+import ./tokens { Token }
+
+pub type Answers = Map<Note, Bool>
+
+// `start` is the position at which the state's rule was called.
+pub data State { place: Place, start: Int, position: Int }
+
+// A state is known by its position in `Readings.states`.
+pub data Move { from: Int, to: Int, kind: MoveKind }
+
+pub type MoveKind =
+  | step(way: Int)
+  | into_call
+  | past_call(finish: Int)  // The state in which the called rule finished.
+
+pub type Readings {
+  parser: read Parser,
+  tokens: [Token],
+  answers: read Answers,
+  pub readonly states: Set<State> = Set(),
+  pub readonly moves: List<Move> = [],
+  pub readonly open_notes: Set<Note> = Set(),  // Those that some reading meets.
+  calls: Map<(Int, Int), Call> = Map(),        // By the rule, and the position that it starts at.
+}
+
+type Call { callers: List<Int> = [], finishes: List<Int> = [] }
+
+pub fn Readings.new(parser: Parser, rule: Int, tokens: [Token], answers: Answers) -> Readings {
+  var readings = Readings { parser, tokens, answers }, done = 0
+  readings.states.add(entry(rule, 0))
+  while done < readings.states.size {
+    readings.go_on(done)
+    done += 1
+  }
+
+  readings
+}
+
+fn entry(rule: Int, position: Int) -> State {
+  State { place: Place { rule, node: 0 }, start: position, position }
+}
+
+pub fn Readings.node(self, id: Int) -> read Node { @parser.node(@states.key_at(id).place) }
+
+fn Readings.go_on(edit self, id: Int) {
+  state = @states.key_at(id)
+  parser = @parser
+  node = parser.node(state.place)
+  match node.step {
+    :consume => @move_to(id, node.next[0], min(state.position + 1, @tokens.size), :step(0))
+    :branch(condition) => {
+      ways = @ask(condition, state.position)
+      if ways.may_hold { @move_to(id, node.next[0], state.position, :step(0)) }
+      if ways.may_fail { @move_to(id, node.next[1], state.position, :step(1)) }
+    }
+    :call(rule) => {
+      @add_move(id, entry(rule, state.position), :into_call)
+      edit call = @calls.get_or_insert((rule, state.position), Call {})
+      call.callers.push(id)
+      for finish in copy call.finishes { @resume(id, finish) }
+    }
+    :finish => {
+      edit call = @calls.get_or_insert((state.place.rule, state.start), Call {})
+      call.finishes.push(id)
+      for caller in copy call.callers { @resume(caller, id) }
+    }
+    :loop_start | :jump | :arm => @move_to(id, node.next[0], state.position, :step(0))
+    :loop_again(start) => @move_to(id, start, state.position, :step(0))
+    :unfollowed(note) => @open_notes.add(note)  // Nothing is known of the reading from here on.
+    :reject => {}
+  }
+}
+
+fn Readings.resume(edit self, caller: Int, finish: Int) {
+  @move_to(caller, @node(caller).next[0], @states.key_at(finish).position, :past_call(finish))
+}
+
+fn Readings.move_to(edit self, from: Int, node: Int, position: Int, kind: MoveKind) {
+  state = @states.key_at(from)
+  @add_move(from, State { ..state, place: Place { ..state.place, node }, position }, kind)
+}
+
+fn Readings.add_move(edit self, from: Int, state: State, kind: MoveKind) {
+  to = if @states.add(state) {
+    @states.size - 1
+  } else {
+    @states.position(state) else panic("it was already there")
+  }
+
+  @moves.push(Move { from, to, kind })
+}
+
+type Ways { may_hold: Bool, may_fail: Bool }
+
+fn settled(holds: Bool) -> Ways { Ways { may_hold: holds, may_fail: not holds } }
+
+// Like the parser, it doesn't ask the parts that come after one that settles the condition.
+fn Readings.ask(edit self, condition: Condition, position: Int) -> Ways {
+  match condition {
+    :ahead(distance, allowed) => settled(allowed.has(@tokens.get(position + distance) else :end))
+    :note(note, wanted) => {
+      if @answers.get(note) is some(answer) { return settled(answer == wanted) }
+      @open_notes.add(note)
+      Ways { may_hold: true, may_fail: true }
+    }
+    :all_of(parts) => {
+      var ways = settled(true)
+      for part in parts {
+        own = @ask(part, position)
+        ways = Ways { may_hold: own.may_hold, may_fail: ways.may_fail or own.may_fail }
+        if not ways.may_hold { break }
+      }
+
+      ways
+    }
+    :any_of(parts) => {
+      var ways = settled(false)
+      for part in parts {
+        own = @ask(part, position)
+        ways = Ways { may_hold: ways.may_hold or own.may_hold, may_fail: own.may_fail }
+        if not ways.may_fail { break }
+      }
+
+      ways
+    }
+  }
+}
+
+pub fn Readings.find_all(self, matches: fn(Int) -> Bool) -> List<Int> {
+  List.filled_by(@states.size, id => id).filter(matches)
+}
+
+// Returns the states in which the first rule finishes.
+pub fn Readings.endings(self) -> [Int] {
+  if @calls.get((@states.key_at(0).place.rule, 0)) is some(call) { call.finishes } else { [] }
+}
+
+pub fn Readings.is_at_end(self, id: Int) -> Bool { @states.key_at(id).position == @tokens.size }
+
+// Returns the goals, and the states that lead to one within its rule or the rules that that calls.
+pub fn Readings.leading_to(self, goals: [Int]) -> Set<Int> {
+  var earlier = List.filled(@states.size, List<Int>())
+  for move in @moves {
+    if move.kind is not :into_call { earlier[move.to].push(move.from) }
+    if move.kind is :past_call(finish) { earlier[move.to].push(finish) }
+  }
+
+  var found = Set.of(goals), done = 0
+  while done < found.size {
+    found.extend(earlier[found.key_at(done)])
+    done += 1
+  }
+
+  found
+}

@@ -1,0 +1,51 @@
+// Says whether a parser takes a line's tokens.
+//
+// It goes by the flowcharts and not the grammar. Tidying drops the tests that commit the parser to
+// an alternative, so the grammar has inputs that the parser refuses.
+import ./beginnings { Beginning }
+import ./conditions { Note }
+import ./flow { Node, Parser }
+import ./readings { Answers, Readings }
+import ./tokens { Token }
+
+pub type Verdict =
+  | fits
+  | depends(Set<Note>)
+  | refused(at: Int)  // The first token that no reading gets past, which may be the end.
+
+pub type Judge { parser: Parser, rule: Int, answers: Answers }
+
+// A token that's only read in order to raise an error mustn't count as one that a reading gets
+// past. So a reading is rejected as soon as only errors lie ahead.
+pub fn Judge.new(take parser: Parser, of_rules: [Beginning], rule: Int, answers: Answers) -> Judge {
+  for edit each in parser.rules {
+    for at, rest in beginnings.of_nodes(each.nodes, of_rules) {
+      if not rest.is_possible() {
+        each.nodes[at] = Node { ..each.nodes[at], step: :reject, next: [] }
+      }
+    }
+  }
+
+  Judge { parser, rule, answers }
+}
+
+pub fn Judge.verdict(self, line: [Token]) -> Verdict {
+  readings = Readings(@parser, @rule, line, @answers)
+  if not may_take_all(readings) {
+    return :refused(readings.states.map(state => state.position).max() else 0)
+  }
+
+  if must_take_all(readings) { :fits } else { :depends(readings.open_notes) }
+}
+
+fn may_take_all(readings: Readings) -> Bool {
+  readings.endings().any(id => readings.is_at_end(id))
+    or not readings.find_all(id => readings.node(id).step is :unfollowed(_)).is_empty()
+}
+
+// From a state that leads to no finish, a reading comes to an error or a `<note>`, or never ends.
+fn must_take_all(readings: Readings) -> Bool {
+  finishes = readings.find_all(id => readings.node(id).step is :finish)
+  readings.endings().all(id => readings.is_at_end(id))
+    and readings.leading_to(finishes).size == readings.states.size
+}
