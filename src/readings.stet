@@ -4,7 +4,7 @@
 // position. So the work doesn't double at each note, and no depth of nesting uses up the stack.
 import ./conditions { Condition, Note }
 import ./flow { Node, Parser, Place }
-import ./tokens { Token }
+import ./tokens { Token, TokenSet }
 
 pub type Answers = Map<Note, Bool>
 
@@ -21,8 +21,9 @@ pub type MoveKind =
 
 pub type Readings {
   parser: read Parser,
-  tokens: [Token],
+  input: [Token],
   answers: read Answers,
+  gap: Int?,
   pub readonly states: Set<State> = Set(),
   pub readonly moves: List<Move> = [],
   pub readonly open_notes: Set<Note> = Set(),  // Those that some reading meets.
@@ -31,11 +32,18 @@ pub type Readings {
 
 type Call { callers: List<Int> = [], finishes: List<Int> = [] }
 
-pub fn Readings.new(parser: Parser, rule: Int, tokens: [Token], answers: Answers) -> Readings {
-  var readings = Readings { parser, tokens, answers }, done = 0
+// A test of the token at `gap` may go either way, and a reading ends once it's past that token.
+pub fn Readings.new(
+  parser: Parser,
+  rule: Int,
+  input: [Token],
+  answers: Answers,
+  gap: Int? = none,
+) -> Readings {
+  var readings = Readings { parser, input, answers, gap }, done = 0
   readings.states.add(entry(rule, 0))
   while done < readings.states.size {
-    readings.go_on(done)
+    if not readings.is_past_gap(done) { readings.go_on(done) }
     done += 1
   }
 
@@ -48,12 +56,16 @@ fn entry(rule: Int, position: Int) -> State {
 
 pub fn Readings.node(self, id: Int) -> read Node { @parser.node(@states.key_at(id).place) }
 
+pub fn Readings.is_past_gap(self, id: Int) -> Bool {
+  @gap is some(gap) and @states.key_at(id).position > gap
+}
+
 fn Readings.go_on(edit self, id: Int) {
   state = @states.key_at(id)
   parser = @parser
   node = parser.node(state.place)
   match node.step {
-    :consume => @move_to(id, node.next[0], min(state.position + 1, @tokens.size), :step(0))
+    :consume => @move_to(id, node.next[0], min(state.position + 1, @input.size), :step(0))
     :branch(condition) => {
       ways = @ask(condition, state.position)
       if ways.may_hold { @move_to(id, node.next[0], state.position, :step(0)) }
@@ -96,18 +108,25 @@ fn Readings.add_move(edit self, from: Int, state: State, kind: MoveKind) {
   @moves.push(Move { from, to, kind })
 }
 
+fn Readings.is_among(self, position: Int, allowed: TokenSet) -> Bool {
+  allowed.has(@input.get(position) else :end)
+}
+
 type Ways { may_hold: Bool, may_fail: Bool }
+
+const either_way = Ways { may_hold: true, may_fail: true }
 
 fn settled(holds: Bool) -> Ways { Ways { may_hold: holds, may_fail: not holds } }
 
 // Like the parser, it doesn't ask the parts that come after one that settles the condition.
 fn Readings.ask(edit self, condition: Condition, position: Int) -> Ways {
   match condition {
-    :ahead(distance, allowed) => settled(allowed.has(@tokens.get(position + distance) else :end))
+    :ahead(distance, _) if @gap == position + distance => either_way
+    :ahead(distance, allowed) => settled(@is_among(position + distance, allowed))
     :note(note, wanted) => {
       if @answers.get(note) is some(answer) { return settled(answer == wanted) }
       @open_notes.add(note)
-      Ways { may_hold: true, may_fail: true }
+      either_way
     }
     :all_of(parts) => {
       var ways = settled(true)
@@ -141,7 +160,7 @@ pub fn Readings.endings(self) -> [Int] {
   if @calls.get((@states.key_at(0).place.rule, 0)) is some(call) { call.finishes } else { [] }
 }
 
-pub fn Readings.is_at_end(self, id: Int) -> Bool { @states.key_at(id).position == @tokens.size }
+pub fn Readings.is_at_end(self, id: Int) -> Bool { @states.key_at(id).position == @input.size }
 
 // Returns the goals, and the states that lead to one within its rule or the rules that that calls.
 pub fn Readings.leading_to(self, goals: [Int]) -> Set<Int> {
@@ -158,4 +177,52 @@ pub fn Readings.leading_to(self, goals: [Int]) -> Set<Int> {
   }
 
   found
+}
+
+// Returns, for each state, the tokens in the gap with which a reading comes to it.
+pub fn Readings.fillings(self) -> List<TokenSet> {
+  var onward = List.filled(@states.size, List<Move>())
+  for move in @moves {
+    onward[move.from].push(move)
+    if move.kind is :past_call(finish) { onward[finish].push(move) }
+  }
+
+  var arriving = List.filled(@states.size, tokens.nothing()), pending = Heap<Int>()
+  arriving[0] = tokens.end().complement()
+  pending.push(0, (a, b) => a < b)
+  while pending.pop((a, b) => a < b) is some(id) {
+    for move in onward[id] {
+      more = match move.kind {
+        :past_call(finish) => arriving[move.from].intersection(arriving[finish])
+        :step(way) if @node(id).condition(way) is some(condition) => {
+          @passing(condition, @states.key_at(id).position).intersection(arriving[id])
+        }
+        :step(_) | :into_call => copy arriving[id]
+      }
+
+      if arriving[move.to].widen(more) { pending.push(move.to, (a, b) => a < b) }
+    }
+  }
+
+  arriving
+}
+
+// Returns the tokens in the gap with which a condition may hold.
+fn Readings.passing(self, condition: Condition, position: Int) -> TokenSet {
+  match condition {
+    :ahead(distance, allowed) if @gap == position + distance => allowed
+    :ahead(distance, allowed) if not @is_among(position + distance, allowed) => tokens.nothing()
+    :note(note, wanted) if @answers.get(note) == not wanted => tokens.nothing()
+    :ahead(_, _) | :note(_, _) => tokens.everything()
+    :all_of(parts) => {
+      var allowed = tokens.everything()
+      for part in parts { allowed = allowed.intersection(@passing(part, position)) }
+      allowed
+    }
+    :any_of(parts) => {
+      var allowed = tokens.nothing()
+      for part in parts { allowed = allowed.union(@passing(part, position)) }
+      allowed
+    }
+  }
 }

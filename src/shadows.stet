@@ -76,11 +76,11 @@ fn arriving_tokens(parser: Parser) -> List<List<TokenSet>> {
       here = copy arriving[rule][at]
       if here.is_empty() { continue }
       if node.step is :call(callee)
-          and widen(edit arriving[callee][0], here.union(parser.rules[callee].declined)) {
+          and arriving[callee][0].widen(here.union(parser.rules[callee].declined)) {
         pending.add(callee)
       }
 
-      if node.step is :finish and widen(edit leaving[rule], here) {
+      if node.step is :finish and leaving[rule].widen(here) {
         for site in call_sites[rule] { pending.add(site.rule) }
       }
 
@@ -91,19 +91,12 @@ fn arriving_tokens(parser: Parser) -> List<List<TokenSet>> {
           else => here.intersection(node.lets_through(way))
         }
 
-        if widen(edit arriving[rule][next], after) and next <= at { pending.add(rule) }
+        if arriving[rule][next].widen(after) and next <= at { pending.add(rule) }
       }
     }
   }
 
   arriving
-}
-
-// Returns whether the set grew.
-fn widen(edit set: TokenSet, more: TokenSet) -> Bool {
-  if more.is_within(set) { return false }
-  set = set.union(more)
-  true
 }
 
 type Search {

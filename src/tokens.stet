@@ -150,6 +150,13 @@ pub fn TokenSet.without(self, other: TokenSet) -> TokenSet {
 pub fn TokenSet.is_within(self, other: TokenSet) -> Bool { @without(other).is_empty() }
 pub fn TokenSet.overlaps(self, other: TokenSet) -> Bool { not @intersection(other).is_empty() }
 
+// Adds these tokens, and returns whether the set grew.
+pub fn TokenSet.widen(edit self, more: TokenSet) -> Bool {
+  if more.is_within(self) { return false }
+  self = @union(more)
+  true
+}
+
 // Returns one token for each name in the set. A kind is only paired with a text if the set doesn't
 // have either of them alone.
 pub fn TokenSet.samples(self) -> List<Token> {

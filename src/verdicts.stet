@@ -6,7 +6,7 @@ import ./beginnings { Beginning }
 import ./conditions { Note }
 import ./flow { Node, Parser }
 import ./readings { Answers, Readings }
-import ./tokens { Token }
+import ./tokens { Token, TokenSet }
 
 pub type Verdict =
   | fits
@@ -36,6 +36,22 @@ pub fn Judge.verdict(self, line: [Token]) -> Verdict {
   }
 
   if must_take_all(readings) { :fits } else { :depends(readings.open_notes) }
+}
+
+// Returns the tokens with which a reading would have got further, in place of the one at `at` that
+// none gets past. They include the end if the line could stop short there.
+pub fn Judge.expected(self, line: [Token], at: Int) -> TokenSet {
+  gapped = line[..at] + [Token.ordinary(none, none)] + line[min(at + 1, line.size)..]
+  readings = Readings(@parser, @rule, gapped, @answers, gap: at)
+  var found = tokens.nothing()
+  for id, filling in readings.fillings() {
+    if readings.is_past_gap(id) or readings.node(id).step is :unfollowed(_) {
+      found = found.union(filling)
+    }
+  }
+
+  may_end = may_take_all(Readings(@parser, @rule, line[..at], @answers))
+  if may_end { found.union(tokens.end()) } else { found }
 }
 
 fn may_take_all(readings: Readings) -> Bool {

@@ -1,19 +1,32 @@
 import ./samples { recovery_of }
 
-// Each letter is a token, and `answers` go by the notes' source.
-fn verdict(source: Str, letters: Str, answers: [(Text, Bool)] = []) -> Text {
+// `answers` go by the notes' source.
+fn judge_of(source: Str, answers: [(Text, Bool)]) -> Judge {
   recovered = recovery_of(source)
   notes = recovered.notes().keys()
   settled = Map.of_pairs(answers.flat_map(((asked, answer)) => {
     notes.filter(note => note.source == asked).map(note => (note, answer))
   }))
 
-  line = letters.char_list().map(letter => Token.ordinary("\"{letter}\"", none))
-  match Judge(recovered.parser, recovered.beginnings, 0, settled).verdict(line) {
+  Judge(recovered.parser, recovered.beginnings, 0, settled)
+}
+
+fn line_of(letters: Str) -> List<Token> {
+  letters.char_list().map(letter => Token.ordinary("\"{letter}\"", none))
+}
+
+fn verdict(source: Str, letters: Str, answers: [(Text, Bool)] = []) -> Text {
+  match judge_of(source, answers).verdict(line_of(letters)) {
     :fits => "fits"
     :depends(open) => "depends on {open.map(note => note.source).join(", ")}"
     :refused(at) => "refused at {at}"
   }
+}
+
+fn expected(source: Str, letters: Str, answers: [(Text, Bool)] = []) -> Text {
+  (judge, line) = (judge_of(source, answers), line_of(letters))
+  :refused(at) = judge.verdict(line) else panic("the line is refused")
+  judge.expected(line, at).terms().sorted().join(" ").replace(`"`, "")
 }
 
 test "a line has to be read to its end" {
@@ -94,4 +107,51 @@ test "neither many notes nor deep nesting is a problem" {
   expect verdict(choice, "a".repeat(500)) == "fits"
   nested = "def rule():\n  if accept('('): rule(), expect(')')"
   expect verdict(nested, "(".repeat(50_000) + ")".repeat(50_000)) == "fits"
+}
+
+test "what's expected comes from every reading that gets furthest, and every rule under way" {
+  source = """
+    def rule(): item(), accept("!"), lax and accept("?")
+    def item(): expect("a"), accept(":")
+    """
+  expect expected(source, each("", "x")) == "a"
+  expect expected(source, "ax") == "! : ? <end>"
+  expect expected(source, "a:x", [("lax", false)]) == "! <end>"
+  expect expected(source, "a?x") == "<end>"
+}
+
+test "a token that only a peek ahead looks for is expected" {
+  source = "def rule(): (expect('a'), advance()) if peek(1) == '=' else (expect('a'), expect('b'))"
+  expect expected(source, each("a", "ac")) == "= b"
+}
+
+test "what's expected is tried with the rest of the line as it is" {
+  source = "def rule(): expect('a') if peek(1) == '=' else expect('b')"
+  expect expected(source, "x=") == "a"
+  expect expected(source, "a") == "b"
+}
+
+test "a token that an earlier test turns away isn't expected" {
+  expect expected("def rule():\n  assert peek() != 'a'\n  expect('a', 'b')", "x") == "b"
+  expect expected("def rule():\n  assert peek() not in 'ab'\n  advance()", "a")
+    == "<any> - ( a | b )"
+  expect expected("def rule():\n  if accept('a'): raise E\n  expect('b')", "a") == "b"
+  expect expected("def rule(): expect('a'); assert lax", "a", [("lax", false)]) == "<impossible>"
+}
+
+test "a rule that two callers share gives each of them only its own tokens" {
+  expect expected(
+    """
+      def rule():
+          if peek() == "a": marks(), expect("a", "c")
+          elif peek() in "bc": marks(), expect("b")
+          else: raise E
+      def marks(): accept("*")
+      """,
+    "x",
+  ) == "a b"
+}
+
+test "a token that leads to a call that can't be followed is expected" {
+  expect expected("def rule(): table[1]() if peek() == '/' else expect('a')", "x") == "/ a"
 }
