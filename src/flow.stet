@@ -88,6 +88,12 @@ pub fn Parser.call_sites(self) -> List<List<Place>> {
   sites
 }
 
+// Returns the set of each test of a token.
+pub fn Rule.tested_sets(self) -> List<TokenSet> {
+  tests = @nodes.flat_map(node => node.condition(0)?.tests() else [])
+  tests.filter_map(test => if test is :ahead(_, allowed) { allowed } else { none })
+}
+
 pub data Edge { from: Int, way: Int }
 
 pub fn edges_into(nodes: [Node]) -> List<List<Edge>> {

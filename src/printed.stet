@@ -53,6 +53,19 @@ pub fn Printed.derives(self, name: Str, line: Str) -> Bool {
   derivation.derives(@grammar, rule, example.input, example.following)
 }
 
+// Returns each kind, text and pair such as `NAME:"if"` that a grammar has, as it first prints them.
+pub fn tokens_named(lines: [Text]) -> List<(Text, Text?)> {
+  rules = Set.of(lines.filter(line => not line.starts_with(" ")).map(line => words_of(line)[0]))
+  words = lines.flat_map(line => words_of(line))
+  var reader = Reader { words, names: rules }, found = Set<(Text, Text?)>()
+  while reader.take_word() is some(word) {
+    if rules.has(word) or word.starts_with("<") or "=|-&!()[]\{}".contains(word) { continue }
+    found.add((word, if reader.accept(":") { reader.take_word() } else { none }))
+  }
+
+  found.keys()
+}
+
 fn words_of(line: Str) -> List<Text> {
   var words = List<Text>(), at = 0
   while at < line.size {

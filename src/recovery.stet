@@ -97,3 +97,13 @@ pub fn Recovery.notes(self) -> Set<Note> {
 
   Set.of(@parser.rules.flat_map(rule => rule.notes).sorted_by(note => note.line))
 }
+
+// The starts come first, and then the rest as they're written in the parser.
+pub fn Recovery.printing_order(self) -> List<Int> {
+  productions = @grammar.productions
+  List
+    .filled_by(productions.size, rule => rule)
+    .sorted_by(rule => { (rule >= @parser.start_count, productions[rule].line) })
+}
+
+pub fn Recovery.grammar_lines(self) -> List<Text> { @grammar.lines(@printing_order(), @notes()) }

@@ -12,10 +12,9 @@ import ./warnings { warnings }
 
 pub fn report(recovery: Recovery) -> Text {
   notes = recovery.notes()
-  order = printing_order(recovery)
-  rules = order.filter(rule => rule < recovery.parser.rules.size)
+  rules = recovery.printing_order().filter(rule => rule < recovery.parser.rules.size)
   warned = warnings(recovery.parser, recovery.shadows)
-  grammar_lines = recovery.grammar.lines(order, notes)
+  grammar_lines = recovery.grammar_lines()
   examples = derivable_examples(recovery, grammar_lines, notes)
   sections: List<Text> = [
     section("Grammar", grammar_lines),
@@ -33,14 +32,6 @@ pub fn report(recovery: Recovery) -> Text {
   ]
   key = section("Key", key_lines(sections[..4].join("")))
   (sections + [key]).filter(text => not text.is_empty()).join("\n")
-}
-
-// The starts come first, and then the rest as they're written in the parser.
-fn printing_order(recovery: Recovery) -> List<Int> {
-  productions = recovery.grammar.productions
-  List.filled_by(productions.size, rule => rule).sorted_by(rule => {
-    (rule >= recovery.parser.start_count, productions[rule].line)
-  })
 }
 
 fn section(title: Str, lines: [Text]) -> Text {

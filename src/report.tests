@@ -350,7 +350,7 @@ test "only a note that changes nothing is said to make no difference" {
 fn examples_of(source: Str) -> List<Text> {
   recovered = recovery_with(source, "peek", "advance")
   notes = recovered.notes()
-  lines = recovered.grammar.lines(printing_order(recovered), notes)
+  lines = recovered.grammar_lines()
   derivable_examples(recovered, lines, notes).flat_map(own => own)
 }
 

@@ -90,7 +90,4 @@ pub fn give_plain_names(edit rules: List<Rule>) {
 }
 
 // A kind that's a class, as in `isinstance(peek(), Number)`, needn't be in capitals.
-fn kinds_tested_in(rule: Rule) -> List<Text> {
-  tests = rule.nodes.flat_map(node => node.condition(0)?.tests() else [])
-  tests.flat_map(test => if test is :ahead(_, allowed) { allowed.kinds() } else { [] })
-}
+fn kinds_tested_in(rule: Rule) -> List<Text> { rule.tested_sets().flat_map(set => set.kinds()) }

@@ -92,6 +92,11 @@ pub fn TokenSet.is_empty(self) -> Bool {
 // Returns the kinds that the set names, whether to have them or to leave them out.
 pub fn TokenSet.kinds(self) -> List<Text> { @by_kind.keys() }
 
+// The same for texts.
+pub fn TokenSet.texts(self) -> List<Text> {
+  @other_kinds.listed.keys() + @by_kind.values().flat_map(texts => texts.listed.keys())
+}
+
 pub fn TokenSet.is_everything(self) -> Bool { self == everything() }
 
 // Whether the set is a list of names, as opposed to everything but such a list.

@@ -1,0 +1,60 @@
+// Stands in for the parser's own lexer, and makes tokens that are named as in the grammar.
+import ./printed
+import ./recovery { Recovery }
+import ./spellings { Piece, Spellings, Splitter }
+import ./tokens { Token }
+import ./values
+
+pub type Lexer {
+  spellings: Spellings,
+  splitter: Splitter,
+  end_names: List<Text>,
+
+  // Those that the parser tests, even where the grammar has no need to say so.
+  kinds: Set<Text>,
+  text_names: Set<Text>,
+}
+
+pub data MissingKinds { kinds: List<Text> }
+
+pub fn Lexer.new(recovery: Recovery, take spellings: Spellings, end_names: [Text]) -> Lexer {
+  named = printed.tokens_named(recovery.grammar_lines())
+  names = Set.of(named.flat_map(((name, text)) => if text is some(its) {
+    [name, its]
+  } else {
+    [name]
+  })).keys()
+
+  missing = names.filter(name => is_unquoted(name) and not spellings.kinds.has(name))
+  if not missing.is_empty() { fail MissingKinds { kinds: missing } }
+
+  sets = recovery.parser.rules.flat_map(rule => rule.tested_sets())
+  Lexer {
+    splitter: Splitter(spellings, names.filter_map(name => values.unquoted(name))),
+    spellings,
+    end_names,
+    kinds: Set.of(sets.flat_map(set => set.kinds())),
+    text_names: Set.of(sets.flat_map(set => set.texts()).filter(is_unquoted)),
+  }
+}
+
+fn is_unquoted(name: Text) -> Bool { not name.starts_with(`"`) }
+
+// Returns a line's pieces and their tokens, but for any that only mark its end.
+pub fn Lexer.read(self, line: Str) -> (List<Piece>, List<Token>) {
+  var pieces = @splitter.split(line)
+  while pieces.last() is some(last) and @token(last.text) is :end { _ = pieces.pop() }
+  (pieces, pieces.map(piece => @token(piece.text)))
+}
+
+fn Lexer.token(self, text: Str) -> Token {
+  listed = @spellings.kind_of(text)
+  kind: Text = if @kinds.has(listed) { listed } else { values.spelled(listed) }
+
+  // A name that a text is compared with, as in `peek().text == ARROW`, is printed like a kind.
+  if @text_names.has(listed) { return :ordinary(kind, listed) }
+
+  // A name for the end is only tested as a kind if the parser has some other end as well.
+  if @end_names.has(listed) and not @kinds.has(kind) { return :end }
+  :ordinary(kind, values.quoted(text))
+}
