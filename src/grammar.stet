@@ -53,6 +53,17 @@ pub fn notes_in(items: [Item]) -> List<Note> {
   })
 }
 
+// Returns those of them that have an `<if>` or an `<unless>`.
+pub fn questions_in(items: [Item]) -> List<Note> {
+  items.flat_map(item => {
+    if item is :guard(condition) {
+      condition.notes()
+    } else {
+      item.sequences().flat_map(questions_in)
+    }
+  })
+}
+
 // The items that may read something, in the order in which they're printed.
 pub spec fn readers(items: [Item]) -> [Item] { items.flat_map(item => item.readers()) }
 

@@ -1,0 +1,119 @@
+// Judges each line of a file against a parser, and puts the verdicts into words.
+import ./conditions { Note }
+import ./grammar
+import ./lexer { Lexer }
+import ./printed
+import ./readings { Answers }
+import ./recovery { Recovery }
+import ./tokens { Token, TokenSet }
+import ./values
+import ./verdicts { Judge }
+
+// The user's answer to the note that has this number.
+pub data Answer { number: Int, is_yes: Bool }
+
+pub type AnswerError = not_asked(Int) | both_ways(Int)
+
+pub type Checker {
+  pub readonly rule_name: Text,
+  lexer: Lexer,
+  judge: Judge,
+  numbers: Map<Note, Int>,  // Of the notes that have a mark in the grammar.
+  printed_terms: Set<Text>,
+}
+
+pub fn Checker.new(recovery: Recovery, take lexer: Lexer, given: [Answer]) -> Checker {
+  rule = recovery.printing_order()[0]
+  notes = recovery.notes()
+  marked = recovery.grammar.productions.flat_map(each => grammar.notes_in(each.body))
+  named = printed.tokens_named(recovery.grammar_lines())
+  Checker {
+    rule_name: recovery.parser.rules[rule].name,
+    lexer,
+    judge: Judge(recovery.parser, recovery.beginnings, rule, answers_of(recovery, given)),
+    numbers: Map.of(marked, note => (note, grammar.number_of(note, notes))),
+    printed_terms: Set.of(named.map(((name, text)) => Token.ordinary(name, text).label())),
+  }
+}
+
+fn answers_of(recovery: Recovery, given: [Answer]) -> Answers {
+  notes = recovery.notes()
+  asked = recovery.grammar.productions.flat_map(each => grammar.questions_in(each.body))
+  var answers = Answers()
+  for answer in given {
+    note = asked.first_where(each => grammar.number_of(each, notes) == answer.number)
+      else fail AnswerError.not_asked(answer.number)
+    if answers.get_or_insert(note, answer.is_yes) != answer.is_yes {
+      fail AnswerError.both_ways(answer.number)
+    }
+  }
+
+  answers
+}
+
+pub type Outcome =
+  | fits
+  | depends(notes: List<Int>)
+  | refused(column: Int, found: Text, expected: List<Text>)
+
+pub data Finding { line_number: Int, outcome: Outcome }
+
+pub fn Checker.findings(self, lines: [Str]) -> List<Finding> {
+  var findings = List<Finding>()
+  for at, line in lines {
+    if not line.is_blank() {
+      findings.push(Finding { line_number: at + 1, outcome: @outcome(line) })
+    }
+  }
+
+  findings
+}
+
+fn Checker.outcome(self, line: Str) -> Outcome {
+  (pieces, input) = @lexer.read(line)
+  match @judge.verdict(input) {
+    :fits => :fits
+    :depends(notes) => :depends(notes.filter_map(note => @numbers.get(note)).sorted())
+    :refused(at) => {
+      expected = @in_printed_order(@judge.expected(input, at))
+      piece = pieces.get(at) else return :refused(line.char_count() + 1, "<end>", expected)
+      :refused(piece.column, values.quoted(piece.text), expected)
+    }
+  }
+}
+
+fn Checker.in_printed_order(self, set: TokenSet) -> List<Text> {
+  others = set.without(tokens.end())
+  if others.is_empty() { return set.terms() }
+
+  // A term may have exceptions after its name.
+  labels = others.samples().map(token => token.label())
+  terms = others.terms()
+  order = List
+    .filled_by(terms.size, at => at)
+    .sorted_by(at => @printed_terms.position(labels[at]) else @printed_terms.size)
+  Set.of(order.map(at => terms[at])).keys() + if set.has(:end) { ["<end>"] } else { [] }
+}
+
+// Returns a line for each finding that needs the user's attention, and then the counts.
+pub fn listing(file_name: Str, findings: [Finding]) -> List<Text> {
+  listed = findings.filter(each => each.outcome is not :fits)
+  fit = findings.count(each => each.outcome is :fits)
+  depend = findings.count(each => each.outcome is :depends(_))
+  refused = findings.count(each => each.outcome is :refused(_, _, _))
+  listed.map(each => "{file_name}:{each.line_number}: {wording(each.outcome)}")
+    + ["fit {fit}, depend {depend}, refused {refused}"]
+}
+
+fn wording(outcome: Outcome) -> Text {
+  match outcome {
+    :fits => "fits"
+    :depends([only]) => "depends on note {only}"
+    :depends(notes) => "depends on notes {with_commas(notes)}"
+    :refused(column, found, expected) => {
+      "refused at column {column}: found {found}, expected {expected.join(" | ")}"
+    }
+  }
+}
+
+fn with_commas(numbers: [Int]) -> Text { numbers.map(number => "{number}").join(", ") }
