@@ -12,10 +12,23 @@ import ./verdicts { Judge }
 // The user's answer to the note that has this number.
 pub data Answer { number: Int, is_yes: Bool }
 
+pub Answer is Shown {
+  fn text(self) -> Text { "{@number}={if @is_yes { "yes" } else { "no" }}" }
+}
+
+pub Answer is FromText {
+  misfit = "must be like 2=yes or 2=no"
+
+  fn read(text: Str) -> Answer? {
+    (number, some(word)) = text.cut('=') else return none
+    if word is not "yes" | "no" { return none }
+    Answer { number: try number.to_int(), is_yes: word == "yes" }
+  }
+}
+
 pub type AnswerError = not_asked(Int) | both_ways(Int)
 
 pub type Checker {
-  pub readonly rule_name: Text,
   lexer: Lexer,
   judge: Judge,
   numbers: Map<Note, Int>,  // Of the notes that have a mark in the grammar.
@@ -28,7 +41,6 @@ pub fn Checker.new(recovery: Recovery, take lexer: Lexer, given: [Answer]) -> Ch
   marked = recovery.grammar.productions.flat_map(each => grammar.notes_in(each.body))
   named = printed.tokens_named(recovery.grammar_lines())
   Checker {
-    rule_name: recovery.parser.rules[rule].name,
     lexer,
     judge: Judge(recovery.parser, recovery.beginnings, rule, answers_of(recovery, given)),
     numbers: Map.of(marked, note => (note, grammar.number_of(note, notes))),

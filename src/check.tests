@@ -82,6 +82,8 @@ test "what's expected is written like a beginning, in the order in which it's fi
 }
 
 test "lines are read as the first rule that's printed" {
-  source = "def early(): expect('a'), early()\ndef late(): expect('b')"
-  expect checker_of(source, "", []).rule_name == "early"
+  // The last is the first start that's found, since nothing calls it.
+  source =
+    "def one(): expect('a'), accept('+') and two()\ndef two(): one()\ndef last(): expect('b')"
+  expect checked(source, "a+a") == "fit 1, depend 0, refused 0"
 }

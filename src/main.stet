@@ -1,13 +1,16 @@
 // recover-grammar FILE --peek NAME --consume NAME
 //
-// Prints the grammar that a hand-written Python parser follows.
+// Prints the grammar that a hand-written Python parser follows, and checks lines against it.
 import cli
 import io
 import system
 import ./catalog { Helper, Role }
-import ./recovery { Hints }
+import ./check { Answer, Checker, Finding }
+import ./lexer { Lexer }
+import ./recovery { Hints, Recovery }
 import ./report { report }
 import ./rules
+import ./spellings { Spellings }
 import ./syntax
 
 type Names = List<Text> where it.size > 0, "is required"
@@ -15,13 +18,18 @@ type Names = List<Text> where it.size > 0, "is required"
 // Recovers the grammar of a hand-written Python parser.
 data Options {
   file: cli.File,
-  peek: Names,         // a helper or an attribute that gives the next token, and leaves it there
-  consume: Names,      // a helper that takes the next token, or insists on the one that it's given
+  peek: Names,  // a helper or an attribute that gives the next token, and leaves it there
+  consume: Names,  // a helper that takes the next token, or insists on the one that it's given
   accept: List<Text>,  // a helper that takes the token it's given, only if that one is next
   at_end: List<Text>,  // a helper that says whether the input is used up
-  end: List<Text>,     // a token that marks the end of the input (default: EOF)
-  start: List<Text>,   // a function to start from (default: those that no other rule calls)
+  end: List<Text>,  // a token that marks the end of the input (default: EOF)
+  start: List<Text>,  // a function to start from (default: those that no other rule calls)
+  check: cli.File?,  // a file whose lines are each to be judged as a whole input
+  spell: cli.File?,  // a table for --check, with a kind and then its texts on each line
+  answer: List<Answer>,  // settles a note for --check, as in 2=yes or 2=no
 }
+  where check is not none or spell is none, "--spell needs --check",
+    check is not none or answer.is_empty(), "--answer needs --check"
 
 Options is cli.Cli {
   file as "FILE",
@@ -30,7 +38,10 @@ Options is cli.Cli {
   accept as "--accept NAME",
   at_end as "--at-end NAME",
   end as "--end TOKEN",
-  start as "--start NAME"
+  start as "--start NAME",
+  check as "--check FILE",
+  spell as "--spell FILE",
+  answer as "--answer ANSWER"
 }
 
 type Failure { exit_code: u8, message: Text }
@@ -58,7 +69,33 @@ fn Options.hints(self) -> Hints {
   hints
 }
 
-fn run(options: Options) {
+fn read_text(path: Path) -> Text {
+  io.read_text(path) catch e { fail Failure { exit_code: 2, message: "{e}" } }
+}
+
+fn Options.findings(self, recovered: Recovery, end_names: [Text], text: Str) -> List<Finding> {
+  table_text = if @spell is some(file) { read_text(file.path()) } else { "" }
+  checker = Checker(
+    recovered,
+    Lexer(recovered, Spellings(table_text), end_names),
+    @answer,
+  ) catch e {
+    message: Text = match e {
+      spellings.TwoKinds { text: twice, first, second } =>
+        "--spell lists `{twice}` under both {first} and {second}"
+      lexer.MissingKinds { kinds } => "--spell has to list these kinds: {kinds.join(", ")}"
+      check.AnswerError(:not_asked(note)) =>
+        "--answer: the grammar has no <if {note}> or <unless {note}>"
+      check.AnswerError(:both_ways(note)) => "--answer: note {note} is answered both yes and no"
+    }
+
+    fail Failure { exit_code: 2, message }
+  }
+
+  checker.findings(text.lines())
+}
+
+fn run(options: Options) -> u8 {
   hints = options.hints()
   source = io.read(options.file.path()) catch e { fail Failure { exit_code: 2, message: "{e}" } }
   recovered = recovery.recover(source, hints) catch e {
@@ -73,7 +110,18 @@ fn run(options: Options) {
     fail Failure { exit_code: 1, message: "{options.file}: {problem}" }
   }
 
-  io.with_stdout(print => print(report(recovered))) catch e {
+  file = options.check else {
+    print(report(recovered))
+    return 0
+  }
+
+  findings = options.findings(recovered, hints.end_names, read_text(file.path()))
+  print(report(recovered, check.listing("{file}", findings)))
+  if findings.any(each => each.outcome is :refused(_, _, _)) { 4 } else { 0 }
+}
+
+fn print(text: Str) {
+  io.with_stdout(add => add(text)) catch e {
     fail Failure { exit_code: 3, message: "the output is incomplete: {e}" }
   }
 }
@@ -81,8 +129,6 @@ fn run(options: Options) {
 fn main() -> u8 {
   options = cli.read<Options>("recover-grammar") catch e { return cli.report(e) }
   run(options) catch failure {
-    return io.report(failure.exit_code, "recover-grammar: {system.unquoted_line(failure.message)}")
+    io.report(failure.exit_code, "recover-grammar: {system.unquoted_line(failure.message)}")
   }
-
-  0
 }

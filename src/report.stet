@@ -10,7 +10,8 @@ import ./runs { Run }
 import ./tokens { Token }
 import ./warnings { warnings }
 
-pub fn report(recovery: Recovery) -> Text {
+// `checked` is what's said of a file's lines, if there's one to be checked.
+pub fn report(recovery: Recovery, checked: [Text] = []) -> Text {
   notes = recovery.notes()
   rules = recovery.printing_order().filter(rule => rule < recovery.parser.rules.size)
   warned = warnings(recovery.parser, recovery.shadows)
@@ -29,6 +30,7 @@ pub fn report(recovery: Recovery) -> Text {
       if warned.is_empty() { ["No shadowed alternative was found."] } else { warned },
     ),
     section("Notes", note_lines(recovery, notes)),
+    section("Lines, read as {recovery.parser.rules[rules[0]].name}", checked),
   ]
   key = section("Key", key_lines(sections[..4].join("")))
   (sections + [key]).filter(text => not text.is_empty()).join("\n")
