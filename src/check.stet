@@ -2,6 +2,7 @@
 import ./conditions { Note }
 import ./grammar
 import ./lexer { Lexer }
+import ./misreadings { Deriver }
 import ./printed
 import ./readings { Answers }
 import ./recovery { Recovery }
@@ -31,6 +32,7 @@ pub type AnswerError = not_asked(Int) | both_ways(Int)
 pub type Checker {
   lexer: Lexer,
   judge: Judge,
+  deriver: Deriver?,
   numbers: Map<Note, Int>,  // Of the notes that have a mark in the grammar.
   printed_terms: Set<Text>,
 }
@@ -40,9 +42,11 @@ pub fn Checker.new(recovery: Recovery, take lexer: Lexer, given: [Answer]) -> Ch
   notes = recovery.notes()
   marked = recovery.grammar.productions.flat_map(each => grammar.notes_in(each.body))
   named = printed.tokens_named(recovery.grammar_lines())
+  answers = answers_of(recovery, given)
   Checker {
     lexer,
-    judge: Judge(recovery.parser, recovery.beginnings, rule, answers_of(recovery, given)),
+    judge: Judge(recovery.parser, recovery.beginnings, rule, answers),
+    deriver: misreadings.deriver_of(recovery, rule, answers),
     numbers: Map.of(marked, note => (note, grammar.number_of(note, notes))),
     printed_terms: Set.of(named.map(((name, text)) => Token.ordinary(name, text).label())),
   }
@@ -68,30 +72,34 @@ pub type Outcome =
   | depends(notes: List<Int>)
   | refused(column: Int, found: Text, expected: List<Text>)
 
-pub data Finding { line_number: Int, outcome: Outcome }
+pub data Finding {
+  line_number: Int,
+  outcome: Outcome,
+  meant_for: List<Int>,  // The warnings' lines, for the shadowed alternatives that could derive it.
+}
 
 pub fn Checker.findings(self, lines: [Str]) -> List<Finding> {
   var findings = List<Finding>()
   for at, line in lines {
-    if not line.is_blank() {
-      findings.push(Finding { line_number: at + 1, outcome: @outcome(line) })
-    }
+    if not line.is_blank() { findings.push(@finding(at + 1, line)) }
   }
 
   findings
 }
 
-fn Checker.outcome(self, line: Str) -> Outcome {
+fn Checker.finding(self, line_number: Int, line: Str) -> Finding {
   (pieces, input) = @lexer.read(line)
-  match @judge.verdict(input) {
+  outcome: Outcome = match @judge.verdict(input) {
     :fits => :fits
     :depends(notes) => :depends(notes.filter_map(note => @numbers.get(note)).sorted())
-    :refused(at) => {
-      expected = @in_printed_order(@judge.expected(input, at))
-      piece = pieces.get(at) else return :refused(line.char_count() + 1, "<end>", expected)
-      :refused(piece.column, values.quoted(piece.text), expected)
-    }
+    :refused(at) => :refused(
+      pieces.get(at)?.column else (line.char_count() + 1),
+      pieces.get(at).map(piece => values.quoted(piece.text)) else "<end>",
+      @in_printed_order(@judge.expected(input, at)),
+    )
   }
+
+  Finding { line_number, outcome, meant_for: @deriver?.shadowed_lines(input) else [] }
 }
 
 fn Checker.in_printed_order(self, set: TokenSet) -> List<Text> {
@@ -109,12 +117,13 @@ fn Checker.in_printed_order(self, set: TokenSet) -> List<Text> {
 
 // Returns a line for each finding that needs the user's attention, and then the counts.
 pub fn listing(file_name: Str, findings: [Finding]) -> List<Text> {
-  listed = findings.filter(each => each.outcome is not :fits)
+  listed = findings.filter(each => each.outcome is not :fits or not each.meant_for.is_empty())
   fit = findings.count(each => each.outcome is :fits)
   depend = findings.count(each => each.outcome is :depends(_))
   refused = findings.count(each => each.outcome is :refused(_, _, _))
-  listed.map(each => "{file_name}:{each.line_number}: {wording(each.outcome)}")
-    + ["fit {fit}, depend {depend}, refused {refused}"]
+  listed.map(
+    each => "{file_name}:{each.line_number}: {wording(each.outcome)}{hint(each.meant_for)}"
+  ) + ["fit {fit}, depend {depend}, refused {refused}"]
 }
 
 fn wording(outcome: Outcome) -> Text {
@@ -125,6 +134,14 @@ fn wording(outcome: Outcome) -> Text {
     :refused(column, found, expected) => {
       "refused at column {column}: found {found}, expected {expected.join(" | ")}"
     }
+  }
+}
+
+fn hint(meant_for: [Int]) -> Text {
+  match meant_for {
+    [] => ""
+    [only] => "; may be meant for the alternative on line {only}"
+    else => "; may be meant for the alternatives on lines {with_commas(meant_for)}"
   }
 }
 

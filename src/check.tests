@@ -87,3 +87,23 @@ test "lines are read as the first rule that's printed" {
     "def one(): expect('a'), accept('+') and two()\ndef two(): one()\ndef last(): expect('b')"
   expect checked(source, "a+a") == "fit 1, depend 0, refused 0"
 }
+
+test "a line that a shadowed alternative could derive is listed, whatever its verdict" {
+  source = """
+    def rule():
+        while peek() not in ("!", None): segment()
+        if accept("!"): assert bang
+    def segment():
+        if peek() in "nk": advance()
+        elif accept("n"): expect("k", "g")
+        elif accept("k"): expect("w")
+        else: raise E
+    """
+  expect checked(source, "kn\nnk\nnk!\nkwng\nkwg") == """
+    f:2: fits; may be meant for the alternative on line 6
+    f:3: depends on note 1; may be meant for the alternative on line 6
+    f:4: refused at column 2: found "w", expected "!" | "n" | "k" | <end>; may be meant for the alternatives on lines 6, 7
+    f:5: refused at column 2: found "w", expected "!" | "n" | "k" | <end>
+    fit 2, depend 1, refused 2
+    """
+}

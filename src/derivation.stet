@@ -65,7 +65,7 @@ pub spec fn item_fits(
     }
     :guard(condition) => from == to and can_hold(condition, input, from)
     :unfollowed(_) => from == to
-    :shadowed => false
+    :shadowed(_) => false
   }
 }
 
@@ -154,7 +154,7 @@ fn Matcher.ends_of_item(edit self, item: Item, start: Int) -> Set<Int> {
   match item {
     :token(set) if set.has(@token_at(start)) => Set.of([min(start + 1, @input.size)])
     :guard(condition) if @may_hold(condition, start) => here
-    :token(_) | :guard(_) | :shadowed => Set()
+    :token(_) | :guard(_) | :shadowed(_) => Set()
     :unfollowed(_) => here
     :rule(rule) => @ends_of_rule(rule, start)
     :choice(alternatives) => {

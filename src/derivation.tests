@@ -26,5 +26,5 @@ test "guards see what follows, and the end is only at the end" {
     and not is_derived(closed, "a")
     and not is_derived(closed, "a]")
   expect is_derived([:token(tokens.end())], "") and not is_derived([:token(tokens.end())], "", "a")
-  expect not is_derived([:shadowed, token("a")], "a")
+  expect not is_derived([:shadowed(none), token("a")], "a")
 }

@@ -16,7 +16,7 @@ pub type Item =
   // These read nothing.
   | guard(Condition)
   | unfollowed(Note)
-  | shadowed  // The parser never gets past this.
+  | shadowed(line: Int?)  // The parser never gets past this, as the warning on that line says.
 
 pub fn Item.sequences(self) -> List<List<Item>> {
   match self {
@@ -36,7 +36,7 @@ pub spec fn Item.marks(self, note: Note) -> Bool {
     :unfollowed(own) => own == note
     :choice(alternatives) => any each in alternatives { marks(each, note) }
     :repeat(body) => marks(body, note)
-    :token(_) | :rule(_) | :shadowed => false
+    :token(_) | :rule(_) | :shadowed(_) => false
   }
 }
 
@@ -49,7 +49,7 @@ pub fn notes_in(items: [Item]) -> List<Note> {
     :unfollowed(note) => [note]
     :choice(alternatives) => alternatives.flat_map(each => notes_in(each))
     :repeat(body) => notes_in(body)
-    :token(_) | :rule(_) | :shadowed => []
+    :token(_) | :rule(_) | :shadowed(_) => []
   })
 }
 
@@ -72,7 +72,7 @@ pub spec fn Item.readers(self) -> [Item] {
     :token(_) | :rule(_) | :unfollowed(_) => [self]
     :choice(alternatives) => readers_of_each(alternatives)
     :repeat(body) => readers(body)
-    :guard(_) | :shadowed => []
+    :guard(_) | :shadowed(_) => []
   }
 }
 
@@ -128,7 +128,7 @@ fn Writer.item(self, item: Item) -> Text {
     :repeat(body) => "\{ {@alternatives(body).join(" | ")} }"
     :guard(condition) => @condition(condition)
     :unfollowed(note) => "<note {number_of(note, @notes)}>"
-    :shadowed => "<shadowed>"
+    :shadowed(_) => "<shadowed>"
   }
 }
 

@@ -169,7 +169,7 @@ fn Reader.item(edit self) -> List<Item>? {
     "<any>" => [:token(tokens.everything())]
     "<end>" => [:token(tokens.end())]
     "<impossible>" => [:token(tokens.nothing())]
-    "<shadowed>" => [:shadowed]
+    "<shadowed>" => [:shadowed(none)]
     _ if word.starts_with("<") => [try mark(word)]
     _ if @names.position(word) is some(rule) => [:rule(rule)]
     _ if @accept(":") => [

@@ -62,7 +62,7 @@ fn items_of(shapes: [Shape]) -> List<Item> {
     :ahead_or_note(chosen, is_first) =>
       :guard(:any_of([:ahead(0, chosen.set()), :note(note(is_first), is_first)]))
     :unfollowed(is_first) => :unfollowed(note(is_first))
-    :shadowed => :shadowed
+    :shadowed => :shadowed(none)
   })
 }
 

@@ -15,7 +15,7 @@ pub fn simplify(traced: [Node]) -> List<Node> {
   nodes
 }
 
-fn without_jumps(nodes: [Node]) -> List<Node> {
+pub fn without_jumps(nodes: [Node]) -> List<Node> {
   compacted(bypassed(nodes, (all, at) => if all[at].step is :jump {
     all[at].next[0]
   } else {

@@ -12,7 +12,12 @@ import ./tokens { TokenSet }
 // gets a production of its own, which also keeps the grammar from doubling at each such place.
 const longest_copy = 16
 
-pub fn grammar_of(parser: Parser, shadowed: Set<(Place, Int)>) -> Grammar {
+// A shadowed edge's mark has a line if `warned_on` gives it one.
+pub fn grammar_of(
+  parser: Parser,
+  shadowed: Set<(Place, Int)>,
+  warned_on: Map<(Place, Int), Int> = Map(),
+) -> Grammar {
   var productions =
     parser.rules.map(rule => Production { name: rule.name, line: rule.line, body: [] })
   for id, rule in parser.rules {
@@ -20,6 +25,7 @@ pub fn grammar_of(parser: Parser, shadowed: Set<(Place, Int)>) -> Grammar {
       id,
       rule,
       shadowed,
+      warned_on,
       expected: expected_tokens(rule.nodes),
       first_piece: productions.size,
     }
@@ -91,6 +97,7 @@ type Builder {
   id: Int,
   rule: read Rule,
   shadowed: read Set<(Place, Int)>,
+  warned_on: read Map<(Place, Int), Int>,
   expected: List<TokenSet>,
   first_piece: Int,
   is_counting: Bool = true,
@@ -204,5 +211,6 @@ fn Builder.first_way(self, at: Int, condition: Condition) -> List<Item> {
 }
 
 fn Builder.mark(self, node: Int, way: Int) -> List<Item> {
-  if @shadowed.has((Place { rule: @id, node }, way)) { [:shadowed] } else { [] }
+  edge = (Place { rule: @id, node }, way)
+  if @shadowed.has(edge) { [:shadowed(@warned_on.get(edge))] } else { [] }
 }

@@ -74,7 +74,7 @@ fn Tidier.beginning(self, items: [Item]) -> Beginning {
       :repeat(body) => @beginning(body).or_else(beginnings.empty())
       :guard(condition) => beginnings.skipping(condition.next_tokens())
       :unfollowed(_) => beginnings.unknown()
-      :shadowed => beginnings.empty()
+      :shadowed(_) => beginnings.empty()
     })
 
     if beginning.skipped.is_empty() { break }
@@ -132,7 +132,7 @@ fn Tidier.sequence(self, original: [Item], setting: Setting) -> List<Item> {
       continue
     }
 
-    is_leading = items[..at].all(each => each is :guard(_) | :shadowed)
+    is_leading = items[..at].all(each => each is :guard(_) | :shadowed(_))
     looped = if items.get(at - 1) is some(:repeat(body)) { body[..] } else { [] }
     here = Setting {
       follow: @admitted(done, setting.follow),
@@ -177,7 +177,7 @@ fn has_only_guards(items: [Item]) -> Bool {
     :guard(_) => true
     :choice(alternatives) => alternatives.all(each => has_only_guards(each))
     :repeat(body) => has_only_guards(body)
-    :token(_) | :rule(_) | :unfollowed(_) | :shadowed => false
+    :token(_) | :rule(_) | :unfollowed(_) | :shadowed(_) => false
   })
 }
 

@@ -12,7 +12,7 @@ pub fn warnings(parser: Parser, found: [Shadow]) -> List<Text> {
 fn is_else(shadow: Shadow) -> Bool { shadow.way == 1 and shadow.is_total }
 
 // An `else` has no test of its own, so it's known by its first step.
-fn line_of(parser: Parser, shadow: Shadow) -> Int {
+pub fn line_of(parser: Parser, shadow: Shadow) -> Int {
   node = parser.node(shadow.place)
   if is_else(shadow) { parser.rules[shadow.place.rule].nodes[node.next[1]].line } else { node.line }
 }
