@@ -135,3 +135,391 @@ test "the options of a check need --check, and an answer has one form" with scen
     expect done.stderr.contains(message)
   })
 }
+
+// The rest are whole reports with checked lines, word for word.
+const kind_helpers = """
+  class Parser:
+      def peek(self, ahead=0):
+          return self.tokens[min(self.pos + ahead, len(self.tokens) - 1)]
+
+      def advance(self):
+          self.pos += 1
+          return self.tokens[self.pos - 1]
+
+      def accept(self, kind):
+          if self.peek().kind == kind:
+              return self.advance()
+
+      def expect(self, kind):
+          if self.peek().kind != kind:
+              raise SyntaxError(kind)
+          return self.advance()
+
+
+  """
+
+const plain_helpers = """
+  class Parser:
+      def peek(self):
+          return self.tokens[self.pos] if self.pos < len(self.tokens) else None
+
+      def advance(self):
+          self.pos += 1
+          return self.tokens[self.pos - 1]
+
+      def accept(self, wanted):
+          if self.peek() == wanted:
+              return self.advance()
+
+      def expect(self, wanted):
+          if self.peek() != wanted:
+              raise SyntaxError(wanted)
+          return self.advance()
+
+
+  """
+
+fn run_check(source: Str, changes: Str, kinds: Str, options: Str) -> CommandResult {
+  var done = CommandResult {}
+  with_tool(() => {
+    write_file("parser.py", source)
+    write_file("changes.txt", changes)
+    write_file("kinds.txt", kinds)
+    done = run_command("parser.py --peek peek --consume advance --check changes.txt {options}")
+  })
+
+  done
+}
+
+fn changes_parser() -> Text {
+  kind_helpers + """
+        def file(self):
+            while self.peek().kind != "EOF":
+                self.change()
+                self.expect("NEWLINE")
+
+        def change(self):
+            self.sequence()
+            self.expect("ARROW")
+            if not (self.allow_deletion and self.accept("∅")):
+                self.sequence()
+
+        def sequence(self):
+            self.element()
+            while self.peek().kind in ("SEGMENT", "#", "+"):
+                self.element()
+
+        def element(self):
+            if self.peek().kind in ("SEGMENT", "#", "+"):
+                self.advance()
+            elif self.accept("+"):  # Meant for features.
+                self.expect("SEGMENT")
+            else:
+                raise SyntaxError("expected an element")
+    """
+}
+
+test "lines fit, depend on a note, are refused or may be meant for a shadowed alternative"
+    with scenarios {
+  source = changes_parser()
+  changes = "p > f\n+v -> f\n\nʔ → ∅\nāng _ n\nk >\nnga#>na#\n+k > ∅"
+  kinds = "SEGMENT p t k f v ng n ʔ\nSEGMENT a ā\n\nARROW > -> →\nNEWLINE \\n\n"
+  expect run_check(source, changes, kinds, "--spell kinds.txt") == CommandResult {
+    exit_code: 4,
+    stdout: """
+      Grammar
+        file     = \{ change NEWLINE } <end>
+        change   = sequence ARROW ( <if 1> "∅" | sequence )
+        sequence = element \{ element }
+        element  = SEGMENT | "#" | "+" | <shadowed> "+" SEGMENT
+
+      How each rule can begin
+        file       SEGMENT | "#" | "+"  (or it reads nothing)
+        change     SEGMENT | "#" | "+"
+        sequence   SEGMENT | "#" | "+"
+        element    SEGMENT | "#" | "+"
+
+      Examples
+        file       <empty>
+                   SEGMENT ARROW "∅" NEWLINE  (see note 1)
+        change     SEGMENT ARROW "∅"  (see note 1)
+                   SEGMENT ARROW SEGMENT  (see note 1)
+        sequence   SEGMENT
+                   SEGMENT SEGMENT
+        element    SEGMENT
+
+      Warnings
+        line 37, in element: the alternative for "+" is never reached, because line 35 takes "+" first.
+
+      Notes
+        1. line 26: whether `self.allow_deletion` is true.
+
+      Lines, read as file
+        changes.txt:2: fits; may be meant for the alternative on line 37
+        changes.txt:4: depends on note 1
+        changes.txt:5: refused at column 5: found "_", expected ARROW | SEGMENT | "#" | "+"
+        changes.txt:6: refused at column 4: found "\\n", expected "∅" | SEGMENT | "#" | "+"
+        changes.txt:8: depends on note 1; may be meant for the alternative on line 37
+        fit 3, depend 2, refused 2
+
+      Key
+        a | b          a, or else b. The parser takes the first that fits
+        \{ a }          a, as many times as it fits, or not at all
+        <end>          the end of the input
+        <if 1>         only if the answer to that note is yes
+        <shadowed>     the parser never gets here, and a warning says why
+
+      """,
+  }
+}
+
+test "answers settle their notes, and the rest stay open" with scenarios {
+  source = kind_helpers + """
+        def change(self):
+            if self.starred:
+                self.expect("*")
+            self.expect("SEGMENT")
+            self.expect(">")
+            if not (self.allow_deletion and self.accept("∅")):
+                self.expect("SEGMENT")
+            if self.accept("!") and self.strict:
+                raise SyntaxError("no exceptions")
+    """
+  changes = "*p > f\np > f\n*k > ∅\n*t > k!\n*t > k k\n"
+  kinds = "SEGMENT p t k f\n"
+  expect run_check(source, changes, kinds, "--spell kinds.txt --answer 1=yes --answer 2=no")
+    == CommandResult {
+      exit_code: 4,
+      stdout: """
+        Grammar
+          change = [ <if 1> "*" ] SEGMENT ">" ( <if 2> "∅" | SEGMENT ) [ "!" <unless 3> ]
+
+        How each rule can begin
+          change   "*" | SEGMENT
+
+        Examples
+          change   SEGMENT ">" "∅"  (see notes 1, 2)
+                   "*" SEGMENT ">" "∅"  (see notes 1, 2)
+                   SEGMENT ">" SEGMENT  (see notes 1, 2)
+                   SEGMENT ">" "∅" "!"  (see notes 1, 2, 3)
+
+        Warnings
+          No shadowed alternative was found.
+
+        Notes
+          1. line 19: whether `self.starred` is true.
+          2. line 23: whether `self.allow_deletion` is true.
+          3. line 25: whether `self.strict` is true.
+
+        Lines, read as change
+          changes.txt:2: refused at column 1: found "p", expected "*"
+          changes.txt:3: refused at column 6: found "∅", expected SEGMENT
+          changes.txt:4: depends on note 3
+          changes.txt:5: refused at column 8: found "k", expected "!" | <end>
+          fit 1, depend 1, refused 3
+
+        Key
+          a | b          a, or else b. The parser takes the first that fits
+          [ a ]          a, or nothing
+          <if 1>         only if the answer to that note is yes
+          <unless 1>     only if the answer to that note is no
+
+        """,
+    }
+}
+
+test "a grammar that quotes a space reads it as a token, and needs no table" with scenarios {
+  source = plain_helpers + """
+        def change(self):
+            self.segment()
+            self.spaces()
+            self.expect(">")
+            self.spaces()
+            self.segment()
+
+        def spaces(self):
+            while self.accept(" "):
+                pass
+
+        def segment(self):
+            if self.peek() in ("n", "k", "ā"):
+                self.advance()
+            elif self.accept("n"):
+                self.expect("g")
+            elif self.accept("k"):
+                self.expect("w")
+            else:
+                raise SyntaxError("expected a segment")
+    """
+  changes = "ā > n\r\nā > ng\r\n k>n\r\nkw>ng\r\nā >\r\n"
+  kinds = ""
+  expect run_check(source, changes, kinds, "") == CommandResult {
+    exit_code: 4,
+    stdout: """
+      Grammar
+        change  = segment spaces ">" spaces segment
+        spaces  = \{ " " }
+        segment = "n" | "k" | "ā" | <shadowed> "n" "g" | <shadowed> "k" "w"
+
+      How each rule can begin
+        change    "n" | "k" | "ā"
+        spaces    " "  (or it reads nothing)
+        segment   "n" | "k" | "ā"
+
+      Examples
+        change    "n" ">" "n"
+        spaces    <empty>
+                  " "
+        segment   "n"
+
+      Warnings
+        line 32, in segment: the alternative for "n" is never reached, because line 30 takes "n" first.
+        line 34, in segment: the alternative for "k" is never reached, because line 30 takes "k" first.
+
+      Lines, read as change
+        changes.txt:2: refused at column 6: found "g", expected <end>; may be meant for the alternative on line 32
+        changes.txt:3: refused at column 1: found " ", expected "n" | "k" | "ā"
+        changes.txt:4: refused at column 2: found "w", expected ">" | " "; may be meant for the alternatives on lines 32, 34
+        changes.txt:5: refused at column 4: found <end>, expected " " | "n" | "k" | "ā"
+        fit 1, depend 0, refused 4
+
+      Key
+        a | b          a, or else b. The parser takes the first that fits
+        \{ a }          a, as many times as it fits, or not at all
+        <shadowed>     the parser never gets here, and a warning says why
+
+      """,
+  }
+}
+
+test "a check follows texts, peeks ahead and the longest spelling" with scenarios {
+  source = kind_helpers + """
+        def line(self):
+            if self.peek().kind == "NAME" and self.peek().text == "lang":
+                self.advance()
+                self.expect("NAME")
+            elif self.peek().kind == "CLASS" and self.peek(1).kind == "=":
+                self.advance()
+                self.advance()
+                self.expect("SEGMENT")
+            else:
+                self.change()
+
+        def change(self):
+            if not self.accept("CLASS"):
+                self.expect("SEGMENT")
+            self.accept("MINUS")
+            self.expect("ARROW")
+            self.expect("SEGMENT")
+            self.accept("STRESS")
+
+        def unused(self):
+            self.expect("OTHER")
+    """
+  changes = "lang tongan\nV=a\nng->n\n \t\nV -\t->  ng\nl-->a\n"
+  kinds = "NAME lang tongan\nCLASS V C\nSEGMENT a l n g ng\nMINUS -\nARROW ->\nSTRESS\nCOMMENT %\n"
+  expect run_check(source, changes, kinds, "--start line --spell kinds.txt") == CommandResult {
+    exit_code: 0,
+    stdout: """
+      Grammar
+        line   = NAME:"lang" NAME | CLASS "=" SEGMENT | change
+        change = ( CLASS | SEGMENT ) [ MINUS ] ARROW SEGMENT [ STRESS ]
+
+      How each rule can begin
+        line     NAME:"lang" | CLASS | SEGMENT
+        change   CLASS | SEGMENT
+
+      Examples
+        line     NAME:"lang" NAME
+                 CLASS "=" SEGMENT
+                 CLASS ARROW SEGMENT
+        change   CLASS ARROW SEGMENT
+                 SEGMENT ARROW SEGMENT
+                 CLASS MINUS ARROW SEGMENT
+                 CLASS ARROW SEGMENT STRESS
+
+      Warnings
+        No shadowed alternative was found.
+
+      Lines, read as line
+        fit 5, depend 0, refused 0
+
+      Key
+        a | b          a, or else b. The parser takes the first that fits
+        [ a ]          a, or nothing
+        KIND:"t"       a token with that kind and that text
+
+      """,
+  }
+}
+
+test "a check doesn't go back, and a line that reaches a <note> depends on it" with scenarios {
+  source = "from environments import read_environment\n" + plain_helpers + """
+        def change(self):
+            if self.accept("("):
+                self.expect("?")
+                self.expect(")")
+            self.target()
+            self.expect(">")
+            self.expect("f")
+            if self.accept("/"):
+                read_environment(self)
+
+        def target(self):
+            if self.accept("("):
+                self.expect("p")
+                self.expect(")")
+            else:
+                self.expect("p")
+    """
+  changes = "(?) (p) > f\n(p) > f\np > f / # _\np f / # _\n"
+  kinds = ""
+  expect run_check(source, changes, kinds, "") == CommandResult {
+    exit_code: 4,
+    stdout: """
+      Grammar
+        change = [ "(" "?" ")" ] target ">" "f" [ "/" <note 1> ]
+        target = "(" "p" ")" | "p"
+
+      How each rule can begin
+        change   "(" | "p"
+        target   "(" | "p"
+
+      Examples
+        change   "p" ">" "f"
+                 "(" "?" ")" "p" ">" "f"
+                 "p" ">" "f" "/"  (see note 1)
+        target   "p"
+                 "(" "p" ")"
+
+      Warnings
+        No shadowed alternative was found.
+
+      Notes
+        1. line 27: `read_environment(self)` couldn't be followed, and may read tokens or reject the input.
+
+      Lines, read as change
+        changes.txt:2: refused at column 2: found "p", expected "?"
+        changes.txt:3: depends on note 1
+        changes.txt:4: refused at column 3: found "f", expected ">"
+        fit 1, depend 1, refused 2
+
+      Key
+        a | b          a, or else b. The parser takes the first that fits
+        [ a ]          a, or nothing
+        <note 1>       something that only the note describes
+
+      """,
+  }
+}
+
+test "a table that lacks kinds, or has a text twice, gives no report" with scenarios {
+  (kinds, message) = each(
+    ("SEGMENT p f\n", "--spell has to list these kinds: NEWLINE, ARROW"),
+    (
+      "SEGMENT p f ngw\nARROW > ngw\nNEWLINE \\n\n",
+      "--spell lists `ngw` under both SEGMENT and ARROW",
+    ),
+  )
+  expect run_check(changes_parser(), "p > f\n", kinds, "--spell kinds.txt") == refusal(2, message)
+}
