@@ -159,7 +159,7 @@ class Runner:
         """Returns how many tokens the rule reads, or None if it fails."""
         parser, self.ticks, self.flags, self.tokens = self.make(), 0, flags, tokens
         parser.tokens, parser.pos = [self.writer.token(names) for names in tokens], 0
-        parser.mode, parser.seen = False, []
+        parser.mode, parser.seen, self.parser = False, [], parser
         try:
             getattr(parser, rule)()
         except SyntaxError:

@@ -131,7 +131,7 @@ def report_on(lines, *options):
     done = subprocess.run([os.environ["PROGRAM"], path, *options], capture_output=True, text=True, timeout=60)
     if "consumes a token" in done.stderr:
         return None
-    assert done.returncode == 0, done.stderr
+    assert done.returncode == (4 if ": refused at column " in done.stdout else 0), done.stderr
     return {part.split("\n")[0]: [line[2:] for line in part.splitlines()[1:]] for part in done.stdout.split("\n\n")}
 
 
