@@ -88,8 +88,11 @@ def reader(sample, setting):
         try:
             names["give_input"] = lambda made: setattr(made, "__dict__", vars(parser))
             exec(script, names) if sample.script else parser.rule()
-        except (SyntaxError, IndexError, SystemExit):
+        except (SyntaxError, IndexError):
             return None
+        except SystemExit as stop:
+            if stop.code != 0:
+                return None
         size = parser.pos + len(given) - len(parser.tokens)
         return size if size <= len(given) else None
 
@@ -412,6 +415,19 @@ def stops(draw):
     return Sample(rule, before, modules={"os": "from sys import exit as _exit, exit as abort"})
 
 
+def endings(draw):
+    """The outermost rule, or the top level, succeeds by stopping the program with status 0."""
+    stop = f"{draw.choice(['quit', 'exit', 'sys.exit'])}({draw.choice('0001')})"
+    code = draw.choice([
+        "if not $.accept('a'): @", "$.accept('a') or @", "size = max(1, len($.accept('a') or @))", "if SETTING: @",
+        "while True:\n    if $.peek() != 'a': @\n    $.advance()", "try: $.expect('a')\nfinally: @",
+        "try: $.accept('a') or @\nfinally: $.expect('c')", "try: $.expect('a')\nfinally: $.accept('c') or @",
+    ]).replace("@", stop) + draw.choice(["\n$.expect('b')", "\n$.expect('b')\nsys.exit(0)"])
+    if draw.random() < 0.5:
+        return Sample(code.replace("$", "self"), "import sys")
+    return Sample("self.expect('a')", "import sys", script="p = Parser()\ngive_input(p)\n" + code.replace("$", "p"))
+
+
 OTHER_FILE = """
 def read(p): p.expect('b')
 def show(thing): pass
@@ -577,7 +593,7 @@ def scripts(draw):
 
 FAMILIES = [
     held_values, lists, kinds, patterns, named_helpers, moves, calls, wrappers, evaluation, choices, aliases, stops,
-    imports, second_parsers, makers, setters, counting, textless, scripts,
+    imports, second_parsers, makers, setters, counting, textless, scripts, endings,
 ]
 
 if __name__ == "__main__":
