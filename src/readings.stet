@@ -32,7 +32,7 @@ pub type Readings {
 
 type Call { callers: List<Int> = [], finishes: List<Int> = [] }
 
-// A test of the token at `gap` may go either way, and a reading ends once it's past that token.
+// A test of the token at `gap` may go either way, and a reading ends on coming to read it.
 pub fn Readings.new(
   parser: Parser,
   rule: Int,
@@ -43,7 +43,7 @@ pub fn Readings.new(
   var readings = Readings { parser, input, answers, gap }, done = 0
   readings.states.add(entry(rule, 0))
   while done < readings.states.size {
-    if not readings.is_past_gap(done) { readings.go_on(done) }
+    if not readings.is_reading_gap(done) { readings.go_on(done) }
     done += 1
   }
 
@@ -56,8 +56,8 @@ fn entry(rule: Int, position: Int) -> State {
 
 pub fn Readings.node(self, id: Int) -> read Node { @parser.node(@states.key_at(id).place) }
 
-pub fn Readings.is_past_gap(self, id: Int) -> Bool {
-  @gap is some(gap) and @states.key_at(id).position > gap
+pub fn Readings.is_reading_gap(self, id: Int) -> Bool {
+  @gap == @states.key_at(id).position and @node(id).step is :consume
 }
 
 fn Readings.go_on(edit self, id: Int) {
@@ -160,6 +160,7 @@ pub fn Readings.endings(self) -> [Int] {
   if @calls.get((@states.key_at(0).place.rule, 0)) is some(call) { call.finishes } else { [] }
 }
 
+pub fn Readings.is_at_note(self, id: Int) -> Bool { @node(id).step is :unfollowed(_) }
 pub fn Readings.is_at_end(self, id: Int) -> Bool { @states.key_at(id).position == @input.size }
 
 // Returns the goals, and the states that lead to one within its rule or the rules that that calls.

@@ -156,10 +156,24 @@ pub fn TokenSet.is_within(self, other: TokenSet) -> Bool { @without(other).is_em
 pub fn TokenSet.overlaps(self, other: TokenSet) -> Bool { not @intersection(other).is_empty() }
 
 // Adds these tokens, and returns whether the set grew.
-pub fn TokenSet.widen(edit self, more: TokenSet) -> Bool {
+pub fn TokenSet.widen(edit self, take more: TokenSet) -> Bool {
+  if @is_empty() {
+    self = more
+    return not @is_empty()
+  }
+
   if more.is_within(self) { return false }
   self = @union(more)
   true
+}
+
+// It goes by halves, since a union takes as long as its larger set.
+pub fn union_of(sets: [TokenSet]) -> TokenSet {
+  match sets {
+    [] => nothing()
+    [only] => only
+    else => union_of(sets[..sets.size / 2]).union(union_of(sets[sets.size / 2..]))
+  }
 }
 
 // Returns one token for each name in the set. A kind is only paired with a text if the set doesn't

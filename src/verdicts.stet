@@ -43,20 +43,16 @@ pub fn Judge.verdict(self, line: [Token]) -> Verdict {
 pub fn Judge.expected(self, line: [Token], at: Int) -> TokenSet {
   gapped = line[..at] + [Token.ordinary(none, none)] + line[min(at + 1, line.size)..]
   readings = Readings(@parser, @rule, gapped, @answers, gap: at)
-  var found = tokens.nothing()
-  for id, filling in readings.fillings() {
-    if readings.is_past_gap(id) or readings.node(id).step is :unfollowed(_) {
-      found = found.union(filling)
-    }
-  }
-
+  fillings = readings.fillings()
+  further = readings.find_all(id => readings.is_reading_gap(id) or readings.is_at_note(id))
+  found = tokens.union_of(further.map(id => fillings[id]))
   may_end = may_take_all(Readings(@parser, @rule, line[..at], @answers))
   if may_end { found.union(tokens.end()) } else { found }
 }
 
 fn may_take_all(readings: Readings) -> Bool {
   readings.endings().any(id => readings.is_at_end(id))
-    or not readings.find_all(id => readings.node(id).step is :unfollowed(_)).is_empty()
+    or not readings.find_all(id => readings.is_at_note(id)).is_empty()
 }
 
 // From a state that leads to no finish, a reading comes to an error or a `<note>`, or never ends.

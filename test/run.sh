@@ -39,3 +39,28 @@ awk 'BEGIN {
 }' > script.py
 timeout 20 "$PROGRAM" script.py --peek peek --consume advance > out
 grep -q 'top_level = K0 K1 .* K999$' out
+
+# Five thousand sound changes, of which every fifth is refused and every fifth may have been misread.
+printf 'SEGMENT p t k f v n ng a ā\nCLASS V C\nNEWLINE \\n\n' > kinds.txt
+awk 'BEGIN {
+  for (i = 0; i < 1000; i++) {
+    print "*pānga > f(a)ng / #_V, {p, t, k}(V)_#\nV = {a, ā}\nk > ∅ / V_V\n+v > f / _#\nng > n / V_V,"
+  }
+}' > changes.txt
+check() {
+  code=0
+  timeout 60 "$PROGRAM" "$@" --peek peek --consume advance > out || code=$?
+  test "$code" = 4
+}
+check "$examples/sound_changes.py" --check changes.txt --spell kinds.txt
+grep -q '^  fit 3000, depend 1000, refused 1000$' out
+test "$(grep -c 'fits; may be meant for the alternative on line 98$' out)" = 1000
+
+# And one line that nests far deeper than Python could.
+awk 'BEGIN {
+  for (i = 0; i < 20000; i++) printf "("
+  printf "p"
+  for (i = 0; i < 20000; i++) printf ")"
+}' > deep.txt
+check "$examples/sound_changes.py" --check deep.txt --spell kinds.txt
+grep -q '^  deep.txt:1: refused at column 40002: found "\\n", expected CLASS | ">" | SEGMENT' out
