@@ -79,6 +79,16 @@ pub data Finding {
 }
 
 pub fn Checker.findings(self, lines: [Str]) -> List<Finding> {
+  claim result.size == lines.count(line => not line.is_blank())
+  claim every at in 1..result.size { result[at - 1].line_number < result[at].line_number }
+
+  // Each is about a line that isn't blank, and comes from that line alone.
+  claim every each in result {
+    lines.get(each.line_number - 1) is some(line)
+      and not line.is_blank()
+      and identical(each, @finding(each.line_number, line))
+  }
+
   var findings = List<Finding>()
   for at, line in lines {
     if not line.is_blank() { findings.push(@finding(at + 1, line)) }
@@ -88,6 +98,8 @@ pub fn Checker.findings(self, lines: [Str]) -> List<Finding> {
 }
 
 fn Checker.finding(self, line_number: Int, line: Str) -> Finding {
+  claim result.line_number == line_number
+
   (pieces, input) = @lexer.read(line)
   outcome: Outcome = match @judge.verdict(input) {
     :fits => :fits
@@ -115,12 +127,22 @@ fn Checker.in_printed_order(self, set: TokenSet) -> List<Text> {
   Set.of(order.map(at => terms[at])).keys() + if set.has(:end) { ["<end>"] } else { [] }
 }
 
+pub data Tally { fit: Int, depend: Int, refused: Int }
+
+pub fn tally(findings: [Finding]) -> Tally {
+  claim result.fit + result.depend + result.refused == findings.size
+
+  Tally {
+    fit: findings.count(each => each.outcome is :fits),
+    depend: findings.count(each => each.outcome is :depends(_)),
+    refused: findings.count(each => each.outcome is :refused(_, _, _)),
+  }
+}
+
 // Returns a line for each finding that needs the user's attention, and then the counts.
 pub fn listing(file_name: Str, findings: [Finding]) -> List<Text> {
   listed = findings.filter(each => each.outcome is not :fits or not each.meant_for.is_empty())
-  fit = findings.count(each => each.outcome is :fits)
-  depend = findings.count(each => each.outcome is :depends(_))
-  refused = findings.count(each => each.outcome is :refused(_, _, _))
+  Tally { fit, depend, refused } = tally(findings)
   listed.map(
     each => "{file_name}:{each.line_number}: {wording(each.outcome)}{hint(each.meant_for)}"
   ) + ["fit {fit}, depend {depend}, refused {refused}"]

@@ -117,7 +117,7 @@ fn run(options: Options) -> u8 {
 
   findings = options.findings(recovered, hints.end_names, read_text(file.path()))
   print(report(recovered, check.listing("{file}", findings)))
-  if findings.any(each => each.outcome is :refused(_, _, _)) { 4 } else { 0 }
+  if check.tally(findings).refused > 0 { 4 } else { 0 }
 }
 
 fn print(text: Str) {

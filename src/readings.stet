@@ -2,7 +2,7 @@
 //
 // Readings that come to the same state go on as one, and a rule is only run once from each
 // position. So the work doesn't double at each note, and no depth of nesting uses up the stack.
-import ./conditions { Condition, Note }
+import ./conditions { Condition, Note, Situation }
 import ./flow { Node, Parser, Place }
 import ./tokens { Token, TokenSet }
 
@@ -118,8 +118,23 @@ const either_way = Ways { may_hold: true, may_fail: true }
 
 fn settled(holds: Bool) -> Ways { Ways { may_hold: holds, may_fail: not holds } }
 
+// Whether the parser could be in this situation at a position, given its input and the answers.
+spec fn Readings.allows(self, now: Situation, position: Int) -> Bool {
+  (every distance: Int {
+    @gap == position + distance
+      or now.token_at(distance) == (@input.get(position + distance) else :end)
+  }) and every note, answer in @answers { now.true_notes.has(note) == answer }
+}
+
 // Like the parser, it doesn't ask the parts that come after one that settles the condition.
 fn Readings.ask(edit self, condition: Condition, position: Int) -> Ways {
+  claim identical(self, Readings { ..old self, open_notes: @open_notes })
+  claim every now: Situation {
+    if @allows(now, position) {
+      if condition.holds(now) { result.may_hold } else { result.may_fail }
+    }
+  }
+
   match condition {
     :ahead(distance, _) if @gap == position + distance => either_way
     :ahead(distance, allowed) => settled(@is_among(position + distance, allowed))
