@@ -2,7 +2,8 @@
 
 Reads a hand-written Python parser, and prints the grammar that it follows, how each rule can begin,
 short example inputs, and warnings about alternatives that an earlier choice keeps it from reaching.
-The parser is read with Python's `ast`, and is never run.
+It can also check real inputs against the parser, a line at a time. The parser is read with Python's
+`ast`, and is never run.
 
 ## Running it
 
@@ -32,7 +33,7 @@ isn't read.
 | `--end TOKEN` | The token that marks the end, in place of `EOF`. |
 | `--start NAME` | A function to start from. By default it's every rule that no other rule calls. |
 
-The first two are required, and each may be repeated. Only the innermost helpers need naming: an
+The first two are required, and each of these may be repeated. Only the innermost helpers need naming: an
 `expect` or a `match` that's written with them is worked out. A name may have dots, as in
 `tokens.pop`. If the file's lexer has a `peek` of its own, use `--start` to leave it out.
 
@@ -43,7 +44,49 @@ If code outside any function peeks or consumes, itself or through a helper, it's
 `top_level`. If it only calls rules, it's left out.
 
 It exits with 0 if it printed a report, even one with warnings, 1 if the file isn't a parser that it
-can read, 2 for a wrong option or a file that can't be opened, and 3 if output was lost.
+can read, 2 for a wrong option or a file that can't be opened, 3 if output was lost, and 4 if a checked
+line is refused.
+
+## Checking lines
+
+`--check FILE` judges each line that isn't blank, as a whole input for the first rule printed:
+
+    Lines, read as file
+      changes.txt:2: fits; may be meant for the alternative on line 98
+      changes.txt:3: depends on note 1
+      changes.txt:4: refused at column 4: found "_", expected CLASS | ">" | SEGMENT | "#" | "+" | "*" | "(" | "{"
+      fit 2, depend 1, refused 1
+
+`--spell FILE` says how tokens are spelled. Each line has a kind and then any texts, and a kind may have
+several lines. It has to list every kind that the grammar prints without quotes. If it has the text `\n`,
+that's every checked line's last token. Both files are UTF-8.
+
+    SEGMENT p t k f v n ng a ā
+    CLASS V C
+    NEWLINE \n
+
+A line is split from the left, by the longest text that's in the table or quoted in the grammar, or else
+by one character. An unlisted text is its own kind. Spaces and tabs only part tokens, unless the grammar
+quotes them.
+
+The tokens are read as the parser would read them, with no more going back, so a line may be refused
+though the printed grammar derives it. A note may go either way each time, and a reading that reaches a
+`<note>` may succeed or fail.
+- A line **fits** if every reading takes it all, and is then only counted.
+- It's **refused** if none does, at the first token that none gets past. What's expected is the tokens
+  that would have got further in its place.
+- Otherwise it **depends** on the open notes that its readings meet. `--answer 2=yes` or `--answer 2=no`
+  settles a note that has an `<if>` or an `<unless>`, and may be repeated.
+
+Whatever its verdict, a line is listed if it could be derived by way of `<shadowed>` alternatives, with
+their warnings' lines. If it fits, it may have been misread.
+
+It exits with 2 and no report for a text under two kinds, a kind that the table lacks, an answer to a
+note that has no `<if>` or `<unless>`, both answers to one, or `--spell` or `--answer` without `--check`.
+
+A verdict has the grammar's limits, which are below, and leaves out what a note says the grammar does.
+It's about the tokens that the table gives, which the parser's own lexer may not. Five thousand lines
+take under a second, or about 15 if each is refused at a choice of 200 alternatives.
 
 ## Loading the first token
 
@@ -106,6 +149,9 @@ stream that a token holds.
   the grammar leaves out a success by `sys.exit()`, `sys.exit(status)` or `raise SystemExit(0)`, and
   one by `sys.exit(0)` in a helper or in a rule that another calls.
 - If a rule returns a token's text, or `None` for another's token, that text is taken not to be empty.
+- Consuming at the end of the input, with no test first, is taken to read nothing. A loop that reads
+  nothing is taken to end if a note may end it, and rules may nest to any depth. So a line may fit
+  though the parser would run off its list of tokens, hang, or reach Python's limit on recursion.
 - It doesn't know which texts go with which kinds. So it won't warn that a test for the kind `NAME`
   shadows a later one for the text `"if"`.
 - It doesn't find shadows that are cast by backtracking. One that's cast by `peek(1)` is only found if
@@ -143,6 +189,10 @@ The proofs are about single steps, and none joins the Python source to the repor
   keeps their meaning and their notes, and a token with which a condition can hold is never ruled out
   by it. Nor is a test of several tokens, if some that are still possible pass it. The search for
   shadows, which builds on those, is only tested.
+- *Checked lines.* Each line that isn't blank gets one finding, in order, which is worked out from that
+  line and no other, and the three counts add up to the number of findings. When a reading asks a
+  condition, no outcome that the tokens and the answers allow is ruled out. Splitting a line, following
+  the readings to a verdict, what's expected, the shadows and the wording are only tested.
 
 **Checked on every run:** the matcher derives each example twice. If it can't from the grammar before
 printing, the program stops. Then the printed grammar and the example's line are read back from their
@@ -163,13 +213,19 @@ have kinds, texts, enums and backtracking, and a third ask about many settings. 
 - a plain test that's called unreachable, wholly or on some token, is never passed with it
 - every setting that's read has a note, and one that "makes no difference" changes no result.
 
+Three hundred of them have every short line checked, with and without answers, and are run on the same
+lines. None that's refused is accepted, and none that fits is refused. With no note open, none depends,
+and each expected token does get further. A token that would mend a line is always expected, a line
+that only a shadowed alternative derives is listed, and no verdict changes among other lines.
+
 Three hundred more keep their next token in a variable and start their input in many ways, to see that
 the grammar reads just as many tokens as they do. And three hundred families of classes are run, to
 see that the grammar depends on just the settings with which a constructor refuses.
 
 Over a thousand small parsers say one thing in many of Python's ways: settings in variables, lists of
 tokens, classes of tokens, `match`, named helpers, moves by hand, overrides and aliases, generators and
-decorators, assignments, stopping, imports, second parsers, constructors that read, setters, peeks that
-count from 1, tokens with no text, and scripts. Each is run, to see that the grammar leaves out nothing
-unless a note says so, and that a setting that matters has a note. In those that are a choice of two,
-the second is called unreachable just when no input reaches it. The rest has example tests.
+decorators, assignments, stopping with any status, imports, second parsers, constructors that read,
+setters, peeks that count from 1, tokens with no text, and scripts. Each is run, to see that the grammar
+leaves out nothing unless a note says so, and that a setting that matters has a note. In those that are
+a choice of two, the second is called unreachable just when no input reaches it. The rest has example
+tests.
