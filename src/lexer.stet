@@ -18,12 +18,11 @@ pub type Lexer {
 pub data MissingKinds { kinds: List<Text> }
 
 pub fn Lexer.new(recovery: Recovery, take spellings: Spellings, end_names: [Text]) -> Lexer {
-  named = printed.tokens_named(recovery.grammar_lines())
-  names = Set.of(named.flat_map(((name, text)) => if text is some(its) {
-    [name, its]
-  } else {
-    [name]
-  })).keys()
+  var names = List<Text>()
+  for (name, paired) in printed.tokens_named(recovery.grammar_lines()) {
+    names.push_unique(name)
+    if paired is some(text) { names.push_unique(text) }
+  }
 
   missing = names.filter(name => is_unquoted(name) and not spellings.kinds.has(name))
   if not missing.is_empty() { fail MissingKinds { kinds: missing } }
