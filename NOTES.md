@@ -1,17 +1,17 @@
 # Notes
 
 ## Open questions
-- What's expected where the parser peeks further ahead? Here it's the tokens that get further in place
-  of the one found, with the rest of the line as it is. So if only `peek(1)` turns a line away, it's
-  refused at the token before, which the parser never read.
-- Does a checked line end in `"\n"` if the grammar quotes that, but the table doesn't list it? Here it
-  doesn't. The table's line `\n \n` gives it one.
-- Is `sys.exit()`, or `raise SystemExit(0)`, a stop whose status is written as 0? Here neither is, so
-  both stay errors.
+- What if tokens run together when they're side by side, as `"-" ">"` do where `"->"` is a text too?
+  Here a kind takes a later text if that keeps them apart. Otherwise the example stays a list of tokens,
+  since the typed line would be another input (rule 2). No space is put in.
+- Is a quoted text typed if the table gives it the wrong kind, as when `NAME:"lang"` is wanted and `lang`
+  isn't listed under `NAME`? Here it isn't, for the same reason.
+- Is a last `"\n"` left off a typed example if the table doesn't list `\n`? Here it is, though `--check`
+  then refuses that line, as it does any that needs its end.
 
 ## Rules that must always hold
 1. Alternatives that lead to different code are printed in the order in which the parser tries them.
-2. Every example can be derived from the printed grammar.
+2. Every example can be derived from the printed grammar. A typed one is split as a checked line is.
 3. A condition that depends on anything besides tokens appears as a note, and is never silently dropped.
 4. The grammar leaves out nothing that the parser accepts, unless a note says so or README.md gives
    the limit.
@@ -23,6 +23,9 @@
    accepts them, however the open notes go. The exceptions are what a note says the grammar leaves out,
    and README.md's limits on the grammar.
 9. Every line that isn't blank is counted exactly once, and no line's verdict depends on another line.
+10. `--typed` changes nothing outside the Examples section, and each rule keeps as many examples, in the
+    same order.
+11. A refusal's column, and what's expected there, don't depend on the tokens after the one found.
 
 ## Other rules
 - The parser is taken to be recursive descent that looks at tokens and then commits. Other styles are
@@ -58,7 +61,8 @@
 - `quit`, `exit`, `sys.exit`, `os._exit` and `os.abort` are errors, under any name that an import or an
   assignment gives them, but not where the file has its own `quit` or `exit`.
 - In the body of a rule that no other rule calls, or at the top level, a stop whose status is written
-  as 0 is a return. Every other stop is an error. `--start` doesn't change which rules are called.
+  as 0 is a return. Every other stop is an error, even `sys.exit()` or `raise SystemExit(0)`. `--start`
+  doesn't change which rules are called.
 - A `finally` with a `return`, `break` or `continue` that leaves it is a handler that catches
   everything. Its note has that statement's line.
 - A named helper is taken to do what it was named for. One given to `--consume` counts as `--accept`
@@ -123,9 +127,13 @@
   error is the one found, and is never expected.
 - A reading that can't get out of a loop, or of a rule that calls itself, doesn't take the line. One
   that an open note may let out is taken to get out.
+- A token is got past, or expected, if a reading would get past it with some tokens after it, whether or
+  not they're the line's own. None of those comes after the end, unless a line can have a token that only
+  looks like the end.
 - A token that leads a reading to a `<note>` counts as getting further. If no token would, what's
   expected is `<impossible>`.
 - `<end>` is expected if the tokens before the one found may be a whole input, with no `\n` added.
+- A line only ends in `"\n"` if the table lists `\n`, even if the grammar quotes it.
 - A character is a code point, and texts aren't normalized. The line's end and `<end>` are both in the
   column after the last character. A byte-order mark is dropped, and any Unicode space is blank.
 - A kind in the table is written without quotes, even if the grammar quotes it, and `\n` may be a kind.
@@ -136,3 +144,12 @@
 - For shadows, a line is derived from the printed grammar as an example is, so a `<note>` reads
   nothing, but answers count. The lines of all its derivations are listed together.
 - The key doesn't explain marks that only the checked lines use.
+
+## Rules for typed examples
+- A kind takes the first of its texts that keeps the tokens apart, and earlier tokens choose first. If
+  the grammar or the parser wouldn't take that line, or it meets a note that the remark doesn't give,
+  only texts that pass the same tests as the example's own tokens are used.
+- A quoted kind that the table lists, such as `"vowel"`, is written as one of its texts.
+- A last token that can be the line's end is that, whatever else its kind lists. An earlier one takes
+  another of its kind's texts, if there is one.
+- A space or a tab is written as it is. A text with any other control character can't be typed.
