@@ -2,6 +2,7 @@
 import ./conditions { Condition, Note }
 import ./flow { Edge, Node, Parser, Place }
 import ./tokens { Token, TokenSet }
+import ./windows { Window, is_possible }
 
 pub data Run {
   input: List<Token> = [],
@@ -100,7 +101,7 @@ type Event = token(Token) | note(Note) | edge(Edge)
 
 type State {
   position: Position,
-  window: List<TokenSet>,  // What the tests so far allow for the next few tokens.
+  window: Window,  // What the tests so far allow for the next few tokens.
   cost: Int,
   last_event: Int?,
 }
@@ -114,7 +115,7 @@ type Search {
   has_refused_pair: Bool = false,
   frames: Set<Frame> = Set(),
   events: List<(Event, Int?)> = [],  // Each has the position of the one before it.
-  seen: Map<Position, List<List<TokenSet>>> = Map(),
+  seen: Map<Position, List<Window>> = Map(),
   states: List<State> = [],
   queue: Heap<(Int, Int)> = Heap(),
 }
@@ -130,9 +131,9 @@ fn Search.run(edit self) -> Run? {
   for _ in 0..most_steps {
     (_, id) = try @queue.pop((a, b) => a < b)
     state = copy @states[id]
-    edit windows = @seen.get_or_insert(state.position, [])
-    if windows.has(state.window) { continue }
-    windows.push(state.window)
+    edit tried = @seen.get_or_insert(state.position, [])
+    if tried.has(state.window) { continue }
+    tried.push(state.window)
 
     node = @finder.parser.node(state.position.place)
     if node.step is not :finish {
@@ -254,12 +255,6 @@ fn distinct(states: [State]) -> List<State> {
   }
 
   kept
-}
-
-// Nothing but the end comes after the end.
-fn is_possible(window: [TokenSet]) -> Bool {
-  ending = window.find(tokens.end()) else window.size
-  window.all(set => not set.is_empty()) and window[ending..].all(set => set.has(:end))
 }
 
 fn Search.finished(self, state: State) -> Run {
