@@ -44,8 +44,8 @@ pub fn Checker.new(recovery: Recovery, take lexer: Lexer, given: [Answer]) -> Ch
   named = printed.tokens_named(recovery.grammar_lines())
   answers = answers_of(recovery, given)
   Checker {
+    judge: Judge(recovery.parser, recovery.beginnings, rule, answers, lexer.has_false_ends()),
     lexer,
-    judge: Judge(recovery.parser, recovery.beginnings, rule, answers),
     deriver: misreadings.deriver_of(recovery, rule, answers),
     numbers: Map.of(marked, note => (note, grammar.number_of(note, notes))),
     printed_terms: Set.of(named.map(((name, text)) => Token.ordinary(name, text).label())),
@@ -104,10 +104,10 @@ fn Checker.finding(self, line_number: Int, line: Str) -> Finding {
   outcome: Outcome = match @judge.verdict(input) {
     :fits => :fits
     :depends(notes) => :depends(notes.filter_map(note => @numbers.get(note)).sorted())
-    :refused(at) => :refused(
+    :refused(at, expected) => :refused(
       pieces.get(at)?.column else (line.char_count() + 1),
       pieces.get(at).map(piece => values.quoted(piece.text)) else "<end>",
-      @in_printed_order(@judge.expected(input, at)),
+      @in_printed_order(expected),
     )
   }
 

@@ -81,6 +81,12 @@ test "what's expected is written like a beginning, in the order in which it's fi
     == `refused at column 1: found "a", expected <any> - "a" | <end>`
 }
 
+test "a token that only looks like the end may be got past, and have others after it" {
+  source = "def rule():\n  assert peek(1) == 'EOF' and peek(2) == 'x'\n  while lax: advance()"
+  expect said(source, "a;y", "EOF ;") == `refused at column 3: found "y", expected "x"`
+  expect said(source, "a;y") == `refused at column 1: found "a", expected <impossible>`
+}
+
 test "lines are read as the first rule that's printed" {
   // The last is the first start that's found, since nothing calls it.
   source =

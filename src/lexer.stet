@@ -1,7 +1,7 @@
 // Stands in for the parser's own lexer, and makes tokens that are named as in the grammar.
 import ./printed
 import ./recovery { Recovery }
-import ./spellings { Piece, Spellings, Splitter }
+import ./spellings { Piece, Spellings, Splitter, line_end }
 import ./tokens { Token }
 import ./values
 
@@ -44,6 +44,12 @@ pub fn Lexer.read(self, line: Str) -> (List<Piece>, List<Token>) {
   var pieces = @splitter.split(line)
   while pieces.last() is some(last) and @token(last.text) is :end { _ = pieces.pop() }
   (pieces, pieces.map(piece => @token(piece.text)))
+}
+
+// Whether a token that looks like the end can come partway through a line.
+pub fn Lexer.has_false_ends(self) -> Bool {
+  texts = @end_names.flat_map(name => @spellings.texts_of(name) + [name])
+  texts.any(text => text != line_end and @splitter.is_piece(text) and @token(text) is :end)
 }
 
 fn Lexer.token(self, text: Str) -> Token {

@@ -34,6 +34,18 @@ test "every unquoted kind that the table lacks is named, wherever the grammar pr
   expect labels(rule, "STRESS", "") fails MissingKinds { kinds: ["SEGMENT", "NAME", "TONE"] }
 }
 
+test "a line can only have a false end if the end has a text besides the line's own end" {
+  (table_text, end, has_any) = each(
+    ("", "EOF", false),
+    (`EOF \n`, "EOF", false),
+    ("EOF ;", "EOF", true),
+    ("", "$", true),
+    ("SIGN $", "$", false),
+  )
+  lexer = Lexer(recovery_of("def rule(): expect('a')"), Spellings(table_text), [end])
+  expect lexer.has_false_ends() == has_any
+}
+
 test "a token of the end's kind is the end, unless the parser has another" {
   expect labels("expect('a')", `EOF \n`, "a") == `"a":"a"`
   expect labels("expect('a')", "", "$a$", end: "$") == `<end> "a":"a"`

@@ -5,6 +5,7 @@
 import ./conditions { Condition, Note, Situation }
 import ./flow { Node, Parser, Place }
 import ./tokens { Token, TokenSet }
+import ./windows { Windows }
 
 pub type Answers = Map<Note, Bool>
 
@@ -23,7 +24,7 @@ pub type Readings {
   parser: read Parser,
   input: [Token],
   answers: read Answers,
-  gap: Int?,
+  goes_on: Bool,
   pub readonly states: Set<State> = Set(),
   pub readonly moves: List<Move> = [],
   pub readonly open_notes: Set<Note> = Set(),  // Those that some reading meets.
@@ -32,18 +33,19 @@ pub type Readings {
 
 type Call { callers: List<Int> = [], finishes: List<Int> = [] }
 
-// A test of the token at `gap` may go either way, and a reading ends on coming to read it.
+// If the input `goes_on`, the tokens after it are unknown. A test of one may go either way, and a
+// reading ends on coming to read the first.
 pub fn Readings.new(
   parser: Parser,
   rule: Int,
   input: [Token],
   answers: Answers,
-  gap: Int? = none,
+  goes_on: Bool = false,
 ) -> Readings {
-  var readings = Readings { parser, input, answers, gap }, done = 0
+  var readings = Readings { parser, input, answers, goes_on }, done = 0
   readings.states.add(entry(rule, 0))
   while done < readings.states.size {
-    if not readings.is_reading_gap(done) { readings.go_on(done) }
+    if not readings.is_reading_on(done) { readings.go_on(done) }
     done += 1
   }
 
@@ -56,9 +58,11 @@ fn entry(rule: Int, position: Int) -> State {
 
 pub fn Readings.node(self, id: Int) -> read Node { @parser.node(@states.key_at(id).place) }
 
-pub fn Readings.is_reading_gap(self, id: Int) -> Bool {
-  @gap == @states.key_at(id).position and @node(id).step is :consume
+pub fn Readings.is_reading_on(self, id: Int) -> Bool {
+  @is_unknown(@states.key_at(id).position) and @node(id).step is :consume
 }
+
+fn Readings.is_unknown(self, position: Int) -> Bool { @goes_on and position >= @input.size }
 
 fn Readings.go_on(edit self, id: Int) {
   state = @states.key_at(id)
@@ -121,7 +125,7 @@ fn settled(holds: Bool) -> Ways { Ways { may_hold: holds, may_fail: not holds } 
 // Whether the parser could be in this situation at a position, given its input and the answers.
 spec fn Readings.allows(self, now: Situation, position: Int) -> Bool {
   (every distance: Int {
-    @gap == position + distance
+    @goes_on and position + distance >= @input.size
       or now.token_at(distance) == (@input.get(position + distance) else :end)
   }) and every note, answer in @answers { now.true_notes.has(note) == answer }
 }
@@ -136,7 +140,7 @@ fn Readings.ask(edit self, condition: Condition, position: Int) -> Ways {
   }
 
   match condition {
-    :ahead(distance, _) if @gap == position + distance => either_way
+    :ahead(distance, _) if @is_unknown(position + distance) => either_way
     :ahead(distance, allowed) => settled(@is_among(position + distance, allowed))
     :note(note, wanted) => {
       if @answers.get(note) is some(answer) { return settled(answer == wanted) }
@@ -195,24 +199,27 @@ pub fn Readings.leading_to(self, goals: [Int]) -> Set<Int> {
   found
 }
 
-// Returns, for each state, the tokens in the gap with which a reading comes to it.
-pub fn Readings.fillings(self) -> List<TokenSet> {
+// Returns, for each state, the ways for the input to go on with which a reading comes to it.
+pub fn Readings.sequels(self) -> List<Windows> {
   var onward = List.filled(@states.size, List<Move>())
   for move in @moves {
     onward[move.from].push(move)
     if move.kind is :past_call(finish) { onward[finish].push(move) }
   }
 
-  var arriving = List.filled(@states.size, tokens.nothing()), pending = Heap<Int>()
-  arriving[0] = tokens.end().complement()
+  var arriving = List.filled(@states.size, windows.nothing()), pending = Heap<Int>()
+  arriving[0] = windows.everything()
   pending.push(0, (a, b) => a < b)
   while pending.pop((a, b) => a < b) is some(id) {
+    var by_way = [windows.nothing(), windows.nothing()]
+    if @node(id).step is :branch(condition) {
+      by_way = @split(condition, @states.key_at(id).position, arriving[id])
+    }
+
     for move in onward[id] {
       more = match move.kind {
         :past_call(finish) => arriving[move.from].intersection(arriving[finish])
-        :step(way) if @node(id).condition(way) is some(condition) => {
-          @passing(condition, @states.key_at(id).position).intersection(arriving[id])
-        }
+        :step(way) if @node(id).step is :branch(_) => replace(edit by_way[way], windows.nothing())
         :step(_) | :into_call => copy arriving[id]
       }
 
@@ -223,22 +230,32 @@ pub fn Readings.fillings(self) -> List<TokenSet> {
   arriving
 }
 
-// Returns the tokens in the gap with which a condition may hold.
-fn Readings.passing(self, condition: Condition, position: Int) -> TokenSet {
+// Returns the sequels with which a condition may hold, and those with which it may fail.
+fn Readings.split(self, condition: Condition, position: Int, given: Windows) -> [Windows; 2] {
   match condition {
-    :ahead(distance, allowed) if @gap == position + distance => allowed
-    :ahead(distance, allowed) if not @is_among(position + distance, allowed) => tokens.nothing()
-    :note(note, wanted) if @answers.get(note) == not wanted => tokens.nothing()
-    :ahead(_, _) | :note(_, _) => tokens.everything()
-    :all_of(parts) => {
-      var allowed = tokens.everything()
-      for part in parts { allowed = allowed.intersection(@passing(part, position)) }
-      allowed
+    :ahead(distance, allowed) if @is_unknown(position + distance) => {
+      beyond = position + distance - @input.size
+      [given.narrowed(beyond, allowed), given.narrowed(beyond, allowed.complement())]
     }
-    :any_of(parts) => {
-      var allowed = tokens.nothing()
-      for part in parts { allowed = allowed.union(@passing(part, position)) }
-      allowed
+    :ahead(distance, allowed) => one_way(@is_among(position + distance, allowed), given)
+    :note(note, wanted) if @answers.get(note) is some(answer) => one_way(answer == wanted, given)
+    :note(_, _) => [given, given]
+    :all_of(parts) | :any_of(parts) => {
+      // A part that goes this way settles the whole.
+      settling = Int(condition is :all_of(_))
+      var ways = one_way(condition is :all_of(_), given)
+      for part in parts {
+        settled_earlier = replace(edit ways[settling], windows.nothing())
+        ways = @split(part, position, ways[1 - settling])
+        later = replace(edit ways[settling], settled_earlier)
+        _ = ways[settling].widen(later)
+      }
+
+      ways
     }
   }
+}
+
+fn one_way(holds: Bool, take given: Windows) -> [Windows; 2] {
+  if holds { [given, windows.nothing()] } else { [windows.nothing(), given] }
 }

@@ -7,7 +7,7 @@ pub type Spellings {
 
 pub data TwoKinds { text: Text, first: Text, second: Text }
 
-const line_end = "\n"
+pub const line_end = "\n"
 const written_line_end = `\n`
 
 fn as_meant(word: Str) -> Str {
@@ -31,6 +31,11 @@ pub fn Spellings.new(source: Str) -> Spellings {
 }
 
 pub fn Spellings.kind_of(self, text: Str) -> Str { @kind_by_text.get(text) else text }
+
+// Returns a kind's texts in the order in which they're listed.
+pub fn Spellings.texts_of(self, kind: Str) -> List<Text> {
+  @kind_by_text.filter((_, own) => own == kind).keys()
+}
 
 // A column counts characters from 1.
 pub data Piece { text: Text, column: Int }
@@ -64,6 +69,9 @@ pub fn Splitter.split(self, line: Str) -> List<Piece> {
   if @adds_line_end { pieces.push(Piece { text: line_end, column }) }
   pieces
 }
+
+// Whether a line could have this text as one piece.
+pub fn Splitter.is_piece(self, text: Str) -> Bool { @split(text).first()?.text == text }
 
 // Returns the longest text that `rest` starts with.
 fn Splitter.longest_text(self, rest: Str) -> Str? {

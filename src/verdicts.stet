@@ -7,17 +7,32 @@ import ./conditions { Note }
 import ./flow { Node, Parser }
 import ./readings { Answers, Readings }
 import ./tokens { Token, TokenSet }
+import ./windows
 
 pub type Verdict =
   | fits
   | depends(Set<Note>)
-  | refused(at: Int)  // The first token that no reading gets past, which may be the end.
 
-pub type Judge { parser: Parser, rule: Int, answers: Answers }
+  // `at` is the first token that no reading would get past, whatever came after it, or else the
+  // end. What's expected includes the end if the line could stop short there.
+  | refused(at: Int, expected: TokenSet)
+
+pub type Judge {
+  parser: Parser,
+  rule: Int,
+  answers: Answers,
+  has_false_ends: Bool,  // Whether a token may look like the end, and have others after it.
+}
 
 // A token that's only read in order to raise an error mustn't count as one that a reading gets
 // past. So a reading is rejected as soon as only errors lie ahead.
-pub fn Judge.new(take parser: Parser, of_rules: [Beginning], rule: Int, answers: Answers) -> Judge {
+pub fn Judge.new(
+  take parser: Parser,
+  of_rules: [Beginning],
+  rule: Int,
+  answers: Answers,
+  has_false_ends: Bool,
+) -> Judge {
   for edit each in parser.rules {
     for at, rest in beginnings.of_nodes(each.nodes, of_rules) {
       if not rest.is_possible() {
@@ -26,28 +41,47 @@ pub fn Judge.new(take parser: Parser, of_rules: [Beginning], rule: Int, answers:
     }
   }
 
-  Judge { parser, rule, answers }
+  Judge { parser, rule, answers, has_false_ends }
 }
 
 pub fn Judge.verdict(self, line: [Token]) -> Verdict {
   readings = Readings(@parser, @rule, line, @answers)
   if not may_take_all(readings) {
-    return :refused(readings.states.map(state => state.position).max() else 0)
+    return @refusal(line, readings.states.map(state => state.position).max() else 0)
   }
 
   if must_take_all(readings) { :fits } else { :depends(readings.open_notes) }
 }
 
-// Returns the tokens with which a reading would have got further, in place of the one at `at` that
-// none gets past. They include the end if the line could stop short there.
-pub fn Judge.expected(self, line: [Token], at: Int) -> TokenSet {
-  gapped = line[..at] + [Token.ordinary(none, none)] + line[min(at + 1, line.size)..]
-  readings = Readings(@parser, @rule, gapped, @answers, gap: at)
-  fillings = readings.fillings()
-  further = readings.find_all(id => readings.is_reading_gap(id) or readings.is_at_note(id))
-  found = tokens.union_of(further.map(id => fillings[id]))
-  may_end = may_take_all(Readings(@parser, @rule, line[..at], @answers))
-  if may_end { found.union(tokens.end()) } else { found }
+// The line's own readings get as far as `reached`. Where it was a peek ahead that stopped them,
+// other tokens would let them get further.
+fn Judge.refusal(self, line: [Token], reached: Int) -> Verdict {
+  var at = reached
+  loop {
+    passing = @passing_after(line[..at])
+    if line.get(at) is some(token) and passing.has(token) {
+      at += 1
+    } else {
+      may_end = may_take_all(Readings(@parser, @rule, line[..at], @answers))
+      return :refused(
+        at,
+        if may_end { passing.union(tokens.end()) } else { passing.without(tokens.end()) },
+      )
+    }
+  }
+}
+
+// Returns the next tokens that a reading would get past, with some tokens after them.
+fn Judge.passing_after(self, start: [Token]) -> TokenSet {
+  readings = Readings(@parser, @rule, start, @answers, goes_on: true)
+  sequels = readings.sequels()
+  further = readings.find_all(id => readings.is_reading_on(id) or readings.is_at_note(id))
+  tokens.union_of(
+    further
+      .flat_map(id => sequels[id].all)
+      .filter(window => @has_false_ends or windows.is_possible(window))
+      .map(window => window.first() else tokens.everything())
+  )
 }
 
 fn may_take_all(readings: Readings) -> Bool {

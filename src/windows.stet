@@ -24,9 +24,10 @@ pub fn Windows.narrowed(self, distance: Int, allowed: TokenSet) -> Windows {
   for window in @all {
     left = window.get(distance).map(own => allowed.intersection(own)) else allowed
     if left.is_empty() { continue }
-    var narrower = copy window
-    narrower.grow_to(distance + 1, tokens.everything())
-    narrower[distance] = left
+    var narrower = copy window.first_items(distance)
+    narrower.grow_to(distance, tokens.everything())
+    narrower.push(left)
+    if distance < window.size { narrower.extend(window[distance + 1..]) }
     kept.push(narrower)
   }
 

@@ -4,6 +4,7 @@
 To try others: random_checks.py FIRST_SEED COUNT
 """
 import collections
+import functools
 import itertools
 import os
 import random
@@ -55,8 +56,10 @@ class Trial:
     """Runs a parser with each of the settings that the answers allow."""
 
     def __init__(self, writer, settings):
-        self.runner, self.settings = Runner(writer), settings
+        self.runner, self.settings, self.beginnings = Runner(writer), settings, None
+        self.sequels = [tokens for tokens in writer.INPUTS if len(tokens) <= 3]
 
+    @functools.cache
     def outcomes(self, tokens):
         """Returns whether each run takes all the tokens, or None for one that never ends."""
         taken = [(flags, self.runner.read("r0", tokens, flags) == len(tokens)) for flags in self.settings]
@@ -66,22 +69,42 @@ class Trial:
         self.runner.read("r0", tokens, self.settings[0])
         return self.runner.parser.pos
 
+    @functools.cache
+    def may_get_past(self, start):
+        return any(self.furthest(start + rest) >= len(start) for rest in self.sequels)
 
-def check_refusal(tokens, words, trial, is_exact, counts):
-    column, found, terms = re.match(r"refused at column (\d+): found (\S+), expected ([^;]*)", words).groups()
+    def may_begin(self, start):
+        """Whether a short input that's accepted begins with these tokens."""
+        if self.beginnings is None:
+            accepted = [tokens for tokens in self.runner.writer.INPUTS if True in self.outcomes(tokens)]
+            self.beginnings = {tokens[:size] for tokens in accepted for size in range(len(tokens) + 1)}
+        return start in self.beginnings
+
+
+def check_refusal(tokens, words, said, trial, is_exact, counts):
+    refusal = re.match(r"refused at column (\d+): found (\S+), expected ([^;]*)", words)
+    column, found, terms = refusal.groups()
     at = len(spelled(tokens)[:int(column) - 1].split())
+    if at == len(tokens) - 1:
+        for rest in trial.sequels:
+            longer = said.get(tokens + rest, words)
+            assert longer.split(";")[0] == refusal[0], f"with {rest} after the token that's found, it's {longer}"
+    else:
+        assert said[tokens[:at + 1]].split(";")[0] == refusal[0], "the tokens after the one that's found matter"
     assert found == (f'"{TEXTS[tokens[at]]}"' if at < len(tokens) else "<end>"), "that isn't the token in that column"
     may_end = True in trial.outcomes(tokens[:at])
     assert terms.endswith("<end>") >= may_end and (terms.endswith("<end>") == may_end or not is_exact), "<end> is wrong"
-    assert not is_exact or trial.furthest(tokens) >= at, "the parser doesn't get that far"
+    assert not is_exact or trial.may_get_past(tokens[:at]), "the parser doesn't get that far"
+    assert at == len(tokens) or not trial.may_begin(tokens[:at + 1]), "the parser can get further"
     expected = Grammar([f"expected = {terms}"], False)
     for (other,) in (each for each in trial.runner.writer.INPUTS if len(each) == 1):
-        mended = tokens[:at] + (other,) + tokens[at + 1:]
+        start = tokens[:at] + (other,)
         if not expected.derives("expected", (other,), 1):
-            assert True not in trial.outcomes(mended), f"{other} would do, but isn't expected"
+            assert True not in trial.outcomes(start + tokens[at + 1:]), f"{other} would mend it, but isn't expected"
+            assert not trial.may_begin(start), f"{other} would do, but isn't expected"
         elif is_exact:
             counts["expected tokens"] += 1
-            assert trial.furthest(mended) > at, f"{other} gets no further"
+            assert trial.may_get_past(start), f"{other} gets no further"
 
 
 def check_verdicts(writer, report, said, answers, flags, counts):
@@ -100,7 +123,7 @@ def check_verdicts(writer, report, said, answers, flags, counts):
             elif words.startswith("refused"):
                 assert True not in outcomes, "the parser accepts it"
                 if len(tokens) <= 3:
-                    check_refusal(tokens, words, trial, is_exact, counts)
+                    check_refusal(tokens, words, said, trial, is_exact, counts)
             else:
                 numbers = set(map(int, re.match(r"depends on notes? (\d[\d, ]*)", words)[1].split(",")))
                 assert not is_exact and not numbers & set(answers), "it depends on a note that isn't open"
