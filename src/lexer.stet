@@ -49,7 +49,7 @@ pub fn Lexer.read(self, line: Str) -> (List<Piece>, List<Token>) {
 // Whether a token that looks like the end can come partway through a line.
 pub fn Lexer.has_false_ends(self) -> Bool {
   texts = @end_names.flat_map(name => @spellings.texts_of(name) + [name])
-  texts.any(text => text != line_end and @splitter.is_piece(text) and @token(text) is :end)
+  texts.any(text => text != line_end and @splitter.keeps_apart([text]) and @token(text) is :end)
 }
 
 fn Lexer.token(self, text: Str) -> Token {

@@ -42,7 +42,8 @@ pub data Piece { text: Text, column: Int }
 
 pub type Splitter {
   texts: Set<Text>,
-  sizes: List<Int>,  // Those of the texts, from the longest down.
+  sizes: List<Int>,       // Those of the texts, from the longest down.
+  unfinished: Set<Text>,  // What a text begins with, short of the whole of it.
   adds_line_end: Bool,
 }
 
@@ -52,11 +53,24 @@ pub fn Splitter.new(spellings: Spellings, quoted: [Text]) -> Splitter {
   Splitter {
     texts,
     sizes: Set.of(texts.map(text => text.size)).keys().sorted().reversed(),
+    unfinished: Set.of(
+      texts.keys()
+        .flat_map(text => List.filled_by(text.char_count(), count => copy text.first_chars(count)))
+    ),
     adds_line_end: spellings.kind_by_text.has(line_end),
   }
 }
 
 pub fn Splitter.split(self, line: Str) -> List<Piece> {
+  var pieces = @written_pieces(line)
+  if @adds_line_end {
+    pieces.push(Piece { text: line_end, column: line.char_count() + 1 })
+  }
+
+  pieces
+}
+
+fn Splitter.written_pieces(self, line: Str) -> List<Piece> {
   var pieces = List<Piece>(), rest = line, column = 1
   while not rest.is_empty() {
     known = @longest_text(rest)
@@ -66,12 +80,49 @@ pub fn Splitter.split(self, line: Str) -> List<Piece> {
     rest = rest[text.size..]
   }
 
-  if @adds_line_end { pieces.push(Piece { text: line_end, column }) }
   pieces
 }
 
-// Whether a line could have this text as one piece.
-pub fn Splitter.is_piece(self, text: Str) -> Bool { @split(text).first()?.text == text }
+// Whether these texts, when they're side by side, are split into just themselves.
+pub fn Splitter.keeps_apart(self, texts: [Text]) -> Bool {
+  @written_pieces(texts.join("")).map(piece => piece.text) == texts
+}
+
+// Picks one text from each list, so that they're kept apart. Each is as early in its list as it can
+// be, given those before it.
+pub fn Splitter.pick_apart(self, choices: [List<Text>]) -> List<Text>? {
+  var picked = List<Text>(), tried: List<Int> = [0], seen = Set<(Int, List<Text>)>()
+  while picked.size < choices.size {
+    at = picked.size
+    if tried[at] == choices[at].size {
+      _ = try picked.pop()
+      _ = tried.pop()
+      continue
+    }
+
+    text = choices[at][tried[at]]
+    tried[at] += 1
+
+    // Only the open end matters to the rest. So one that was seen here before has led nowhere.
+    joined = @open_end(picked) + [text]
+    if @keeps_apart(joined) and seen.add((at, copy @open_end(joined))) {
+      picked.push(text)
+      tried.push(0)
+    }
+  }
+
+  picked
+}
+
+// Returns the last few texts, from the first that could yet become part of a longer one.
+fn Splitter.open_end(self, texts: [Text]) -> [Text] {
+  last = texts.last_items(@sizes.first() else 0)
+  for at in 0..last.size {
+    if @unfinished.has(last[at..].join("")) { return last[at..] }
+  }
+
+  []
+}
 
 // Returns the longest text that `rest` starts with.
 fn Splitter.longest_text(self, rest: Str) -> Str? {

@@ -55,3 +55,38 @@ test "each piece is the longest at its column, and only spaces are left out" (
 
   expect written(letters[column - 1..]).is_blank()
 }
+
+fn picked(table_text: Str, kinds: Str) -> Text? {
+  spellings = Spellings(table_text)
+  choices = kinds.words().map(kind => spellings.texts_of(kind))
+  Splitter(spellings, []).pick_apart(choices)?.join(" ")
+}
+
+test "each kind takes its first text, unless that would run together with others" {
+  expect picked("S n g\nV a", "S V S") == "n a n"
+  expect picked("S n nn g", "S S S") == "n g n"
+  expect picked("S n m\nG g\nW w\nX ngw", "S G W") == "m g w"
+  expect picked("S n m\nG g\nW w\nX ngw", "S G") == "n g"
+  expect picked("MINUS -\nOVER >\nARROW ->", "MINUS OVER") is none
+  expect picked("S n\nSTRESS", "S STRESS") is none
+}
+
+test "a long example that can't be kept apart doesn't hang the search" {
+  expect picked("S a b c d ab\nMINUS -\nOVER >\nARROW ->", "S ".repeat(5000) + "MINUS OVER") is none
+}
+
+type Word = List<Letter> where it.size <= 3
+
+test "the texts that are picked are the first that are split into themselves" (
+  others: List<Word>,
+  words: [[Word; 3]; 3],
+) {
+  choices = words.map(own => own.map(word => written(word)))
+  splitter = Splitter(Spellings(""), others.map(word => written(word)) + choices.join([]))
+  all = choices[0].flat_map(first => choices[1].flat_map(second => {
+    choices[2].map(third => [first, second, third].map(text => text))
+  }))
+
+  expect splitter.pick_apart(choices)
+    == all.first_where(texts => splitter.split(texts.join("")).map(piece => piece.text) == texts)
+}
