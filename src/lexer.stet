@@ -7,7 +7,7 @@ import ./values
 
 pub type Lexer {
   spellings: Spellings,
-  splitter: Splitter,
+  pub readonly splitter: Splitter,
   end_names: List<Text>,
 
   // Those that the parser tests, even where the grammar has no need to say so.
@@ -52,7 +52,21 @@ pub fn Lexer.has_false_ends(self) -> Bool {
   texts.any(text => text != line_end and @splitter.keeps_apart([text]) and @token(text) is :end)
 }
 
-fn Lexer.token(self, text: Str) -> Token {
+// Returns the texts that make a token like this one, in the table's order.
+pub fn Lexer.texts_for(self, wanted: Token) -> List<Text> {
+  :ordinary(kind, text) = wanted else return []
+  name = (text else kind) else return []
+  var texts = @spellings.texts_of(name)
+  if values.unquoted(name) is some(word) {
+    is_listed_kind = text is none and @spellings.kinds.has(word)
+    texts = if is_listed_kind { @spellings.texts_of(word) } else { [word] }
+  }
+
+  alike = tokens.like(wanted)
+  texts.filter(each => alike.has(@token(each)))
+}
+
+pub fn Lexer.token(self, text: Str) -> Token {
   listed = @spellings.kind_of(text)
   kind: Text = if @kinds.has(listed) { listed } else { values.spelled(listed) }
 

@@ -6,7 +6,8 @@ import ./windows { Window, is_possible }
 
 pub data Run {
   input: List<Token> = [],
-  following: List<Token> = [],  // What has to come after the input, if the end won't do.
+  allowed: List<TokenSet> = [],  // For each of those, the tokens that pass the same tests.
+  following: List<Token> = [],   // What has to come after the input, if the end won't do.
   notes: Set<Note> = Set(),
   edges: Set<Edge> = Set(),  // The edges that it takes in the outermost rule.
 }
@@ -97,7 +98,7 @@ pub fn Finder.find(self, rule: Int, through: Edge?) -> Run? {
 type Frame { caller: Int?, resume_at: Place, rest: Int }
 
 type Position { frame: Int?, place: Place, needs_edge: Bool }
-type Event = token(Token) | note(Note) | edge(Edge)
+type Event = token(Token, allowed: TokenSet) | note(Note) | edge(Edge)
 
 type State {
   position: Position,
@@ -214,8 +215,8 @@ fn Search.consume(edit self, edit state: State) -> Bool {
     return false
   }
 
-  @record(edit state, :token(token))
-  if not state.window.is_empty() { _ = state.window.remove(0) }
+  passing = if state.window.is_empty() { tokens.everything() } else { state.window.remove(0) }
+  @record(edit state, :token(token, passing))
   true
 }
 
@@ -267,7 +268,10 @@ fn Search.finished(self, state: State) -> Run {
   var run = Run {}
   for event in reverse events {
     match event {
-      :token(token) => run.input.push(token)
+      :token(token, allowed) => {
+        run.input.push(token)
+        run.allowed.push(allowed)
+      }
       :note(note) => run.notes.add(note)
       :edge(edge) => run.edges.add(edge)
     }

@@ -70,7 +70,8 @@ pub fn Splitter.split(self, line: Str) -> List<Piece> {
   pieces
 }
 
-fn Splitter.written_pieces(self, line: Str) -> List<Piece> {
+// The same, but for the line's end.
+pub fn Splitter.written_pieces(self, line: Str) -> List<Piece> {
   var pieces = List<Piece>(), rest = line, column = 1
   while not rest.is_empty() {
     known = @longest_text(rest)
