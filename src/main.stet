@@ -5,13 +5,14 @@ import cli
 import io
 import system
 import ./catalog { Helper, Role }
-import ./check { Answer, Checker, Finding }
-import ./lexer { Lexer }
+import ./check { Answer, Checker }
+import ./lexer { Lexer, MissingKinds }
 import ./recovery { Hints, Recovery }
 import ./report { report }
 import ./rules
 import ./spellings { Spellings }
 import ./syntax
+import ./typist { Typist }
 
 type Names = List<Text> where it.size > 0, "is required"
 
@@ -25,10 +26,11 @@ data Options {
   end: List<Text>,  // a token that marks the end of the input (default: EOF)
   start: List<Text>,  // a function to start from (default: those that no other rule calls)
   check: cli.File?,  // a file whose lines are each to be judged as a whole input
-  spell: cli.File?,  // a table for --check, with a kind and then its texts on each line
+  typed: Bool,  // show the examples as they'd be typed, and not as lists of tokens
+  spell: cli.File?,  // a table for --check or --typed, with a kind and then its texts on each line
   answer: List<Answer>,  // settles a note for --check, as in 2=yes or 2=no
 }
-  where check is not none or spell is none, "--spell needs --check",
+  where check is not none or typed or spell is none, "--spell needs --check or --typed",
     check is not none or answer.is_empty(), "--answer needs --check"
 
 Options is cli.Cli {
@@ -73,26 +75,28 @@ fn read_text(path: Path) -> Text {
   io.read_text(path) catch e { fail Failure { exit_code: 2, message: "{e}" } }
 }
 
-fn Options.findings(self, recovered: Recovery, end_names: [Text], text: Str) -> List<Finding> {
+fn Options.lexer(self, recovered: Recovery, end_names: [Text]) -> Lexer {
   table_text = if @spell is some(file) { read_text(file.path()) } else { "" }
-  checker = Checker(
-    recovered,
-    Lexer(recovered, Spellings(table_text), end_names),
-    @answer,
-  ) catch e {
+  Lexer(recovered, Spellings(table_text), end_names) catch e {
     message: Text = match e {
-      spellings.TwoKinds { text: twice, first, second } =>
-        "--spell lists `{twice}` under both {first} and {second}"
-      lexer.MissingKinds { kinds } => "--spell has to list these kinds: {kinds.join(", ")}"
-      check.AnswerError(:not_asked(note)) =>
-        "--answer: the grammar has no <if {note}> or <unless {note}>"
-      check.AnswerError(:both_ways(note)) => "--answer: note {note} is answered both yes and no"
+      spellings.TwoKinds { text, first, second } =>
+        "--spell lists `{text}` under both {first} and {second}"
+      MissingKinds { kinds } => "--spell has to list these kinds: {kinds.join(", ")}"
     }
 
     fail Failure { exit_code: 2, message }
   }
+}
 
-  checker.findings(text.lines())
+fn Options.checker(self, recovered: Recovery, take lexer: Lexer) -> Checker {
+  Checker(recovered, lexer, @answer) catch e {
+    message: Text = match e {
+      :not_asked(note) => "--answer: the grammar has no <if {note}> or <unless {note}>"
+      :both_ways(note) => "--answer: note {note} is answered both yes and no"
+    }
+
+    fail Failure { exit_code: 2, message }
+  }
 }
 
 fn run(options: Options) -> u8 {
@@ -110,13 +114,21 @@ fn run(options: Options) -> u8 {
     fail Failure { exit_code: 1, message: "{options.file}: {problem}" }
   }
 
-  file = options.check else {
+  if options.check is none and not options.typed {
     print(report(recovered))
     return 0
   }
 
-  findings = options.findings(recovered, hints.end_names, read_text(file.path()))
-  print(report(recovered, check.listing("{file}", findings)))
+  text = if options.check is some(file) { read_text(file.path()) } else { "" }
+  lexer = options.lexer(recovered, hints.end_names)
+  typist: Typist? = if options.typed { Typist(recovered, lexer) } else { none }
+  file = options.check else {
+    print(report(recovered, [], typist))
+    return 0
+  }
+
+  findings = options.checker(recovered, lexer).findings(text.lines())
+  print(report(recovered, check.listing("{file}", findings), typist))
   if check.tally(findings).refused > 0 { 4 } else { 0 }
 }
 

@@ -125,7 +125,8 @@ test "each mistake in a check exits with 2 and no report" with scenarios {
 test "the options of a check need --check, and an answer has one form" with scenarios {
   with_tool(() => {
     (options, message) = each(
-      ("--spell p.py", "--spell needs --check"),
+      ("--spell p.py", "--spell needs --check or --typed"),
+      ("--typed --answer 1=yes", "--answer needs --check"),
       ("--answer 1=yes", "--answer needs --check"),
       ("--check p.py --answer 1=maybe", "must be like 2=yes or 2=no"),
       ("--check p.py --answer yes", "must be like 2=yes or 2=no"),
@@ -136,7 +137,33 @@ test "the options of a check need --check, and an answer has one form" with scen
   })
 }
 
-// The rest are whole reports with checked lines, word for word.
+test "--typed needs a table as --check does" with scenarios {
+  with_tool(() => {
+    typing = "p.py --peek peek --consume eat --end END --typed"
+    write_file("twice.txt", "VOWEL a ngw\nSTOP ngw")
+    expect run_command(typing) == refusal(2, "--spell has to list these kinds: VOWEL, STOP")
+    expect run_command("{typing} --spell x.txt") == refusal(2, `"x.txt": no such file or folder`)
+    expect run_command("{typing} --spell twice.txt")
+      == refusal(2, "--spell lists `ngw` under both VOWEL and STOP")
+  })
+}
+
+test "a typed text isn't escaped, and changes nothing else" with scenarios {
+  with_tool(() => {
+    (written, text) = each((`"`, `"`), (`[ \t{`, "[ \t\{"), ("<any>", "<any>"), (`\\`, `\`))
+    write_file(
+      "p.py",
+      "def rule(): assert peek() == '{written}'; eat()\ndef last(): eat('a'), eat()",
+    )
+    plain = run_command("p.py --peek peek --consume eat").stdout
+    listed = plain.cut_text("Examples\n").1?.lines().first() else panic("there's an example")
+    (before, after) = plain.cut_text("Examples\n{listed}")
+    expect run_command("p.py --peek peek --consume eat --typed")
+      == CommandResult { stdout: "{before}Examples\n  rule   `{text}`{after else ""}" }
+  })
+}
+
+// The rest are whole reports with checked lines or typed examples, word for word.
 const kind_helpers = """
   class Parser:
       def peek(self, ahead=0):
@@ -180,12 +207,16 @@ const plain_helpers = """
   """
 
 fn run_check(source: Str, changes: Str, kinds: Str, options: Str) -> CommandResult {
+  run_on(source, changes, kinds, "--check changes.txt {options}")
+}
+
+fn run_on(source: Str, changes: Str, kinds: Str, options: Str) -> CommandResult {
   var done = CommandResult {}
   with_tool(() => {
     write_file("parser.py", source)
     write_file("changes.txt", changes)
     write_file("kinds.txt", kinds)
-    done = run_command("parser.py --peek peek --consume advance --check changes.txt {options}")
+    done = run_command("parser.py --peek peek --consume advance {options}")
   })
 
   done
@@ -522,4 +553,259 @@ test "a table that lacks kinds, or has a text twice, gives no report" with scena
     ),
   )
   expect run_check(changes_parser(), "p > f\n", kinds, "--spell kinds.txt") == refusal(2, message)
+}
+
+test "examples are typed with each kind's first text, and keep their remarks" with scenarios {
+  source = changes_parser()
+  kinds = "SEGMENT p t k\nSEGMENT a ā\nARROW → >\nNEWLINE \\n\n"
+  expect run_on(source, "", kinds, "--spell kinds.txt --typed") == CommandResult {
+    exit_code: 0,
+    stdout: """
+      Grammar
+        file     = \{ change NEWLINE } <end>
+        change   = sequence ARROW ( <if 1> "∅" | sequence )
+        sequence = element \{ element }
+        element  = SEGMENT | "#" | "+" | <shadowed> "+" SEGMENT
+
+      How each rule can begin
+        file       SEGMENT | "#" | "+"  (or it reads nothing)
+        change     SEGMENT | "#" | "+"
+        sequence   SEGMENT | "#" | "+"
+        element    SEGMENT | "#" | "+"
+
+      Examples
+        file       <empty>
+                   `p→∅`  (see note 1)
+        change     `p→∅`  (see note 1)
+                   `p→p`  (see note 1)
+        sequence   `p`
+                   `pp`
+        element    `p`
+
+      Warnings
+        line 37, in element: the alternative for "+" is never reached, because line 35 takes "+" first.
+
+      Notes
+        1. line 26: whether `self.allow_deletion` is true.
+
+      Key
+        a | b          a, or else b. The parser takes the first that fits
+        \{ a }          a, as many times as it fits, or not at all
+        <end>          the end of the input
+        <if 1>         only if the answer to that note is yes
+        <shadowed>     the parser never gets here, and a warning says why
+
+      """,
+  }
+}
+
+test "a grammar with no kinds is typed without a table" with scenarios {
+  source = plain_helpers + """
+        def change(self):
+            self.target()
+            self.expect(">")
+            self.expect("ʔ")
+            if self.accept('"'):
+                self.advance()
+
+        def target(self):
+            self.accept("*")
+            self.expect("k")
+            if self.peek() not in (">", "/"):
+                raise SyntaxError("expected an arrow")
+    """
+  expect run_on(source, "", "", "--typed") == CommandResult {
+    exit_code: 0,
+    stdout: """
+      Grammar
+        change = target ">" "ʔ" [ "\\"" <any> ]
+        target = [ "*" ] "k" &( ">" | "/" )
+
+      How each rule can begin
+        change   "*" | "k"
+        target   "*" | "k"
+
+      Examples
+        change   `k>ʔ`
+                 "k" ">" "ʔ" "\\"" <other>
+        target   `k`  (before ">")
+                 `*k`  (before ">")
+
+      Warnings
+        No shadowed alternative was found.
+
+      Key
+        a | b          a, or else b. The parser takes the first that fits
+        [ a ]          a, or nothing
+        &a             a has to come next, but isn't read here
+        <any>          any one token
+        <other>        a token that the parser doesn't mention
+
+      """,
+  }
+}
+
+test "an example that can't be typed stays a list of tokens, and lines are checked as well"
+    with scenarios {
+  source = kind_helpers + """
+        def entry(self):
+            if self.peek().kind == "NAME" and self.peek().text == "lang":
+                self.advance()
+                self.expect(":")
+                self.expect("NAME")
+                self.expect("NEWLINE")
+            elif self.accept("NEWLINE"):
+                return
+            self.change()
+            self.expect("NEWLINE")
+
+        def change(self):
+            if not self.accept("CLASS"):
+                self.expect("SEGMENT")
+            self.expect(">")
+            self.expect("SEGMENT")
+            self.accept("STRESS")
+
+        def heading(self):
+            if self.peek().kind != "NAME" or self.peek().text != "lang":
+                raise SyntaxError("expected a heading")
+            self.advance()
+            self.expect(":")
+            self.expect("NAME")
+    """
+  changes = "V>ŋ\nV>\n"
+  kinds = "NAME tongan lang\nCLASS\nCLASS V C\nSEGMENT ŋ p\nSTRESS\nNEWLINE \\n\n"
+  expect run_on(source, changes, kinds, "--check changes.txt --spell kinds.txt --typed")
+    == CommandResult {
+      exit_code: 4,
+      stdout: """
+        Grammar
+          entry   = NAME:"lang" ":" NAME NEWLINE change NEWLINE | NEWLINE | change NEWLINE
+          heading = NAME:"lang" ":" NAME
+          change  = ( CLASS | SEGMENT ) ">" SEGMENT [ STRESS ]
+
+        How each rule can begin
+          entry     NAME:"lang" | NEWLINE | CLASS | SEGMENT
+          heading   NAME:"lang"
+          change    CLASS | SEGMENT
+
+        Examples
+          entry     NEWLINE
+                    NAME:"lang" ":" NAME NEWLINE CLASS ">" SEGMENT NEWLINE
+                    `V>ŋ`
+          heading   `lang:tongan`
+          change    `V>ŋ`
+                    `ŋ>ŋ`
+                    CLASS ">" SEGMENT STRESS
+
+        Warnings
+          No shadowed alternative was found.
+
+        Lines, read as entry
+          changes.txt:2: refused at column 3: found "\\n", expected SEGMENT
+          fit 1, depend 0, refused 1
+
+        Key
+          a | b          a, or else b. The parser takes the first that fits
+          [ a ]          a, or nothing
+          KIND:"t"       a token with that kind and that text
+
+        """,
+    }
+}
+
+test "typing gives no report if the table lacks a kind" with scenarios {
+  source = changes_parser()
+  kinds = "SEGMENT p f\nNEWLINE \\n\n"
+  expect run_on(source, "", kinds, "--typed --spell kinds.txt")
+    == refusal(2, "--spell has to list these kinds: ARROW")
+}
+
+fn peeking_helpers() -> Text {
+  plain_helpers
+    .replace("peek(self)", "peek(self, ahead=0)")
+    .replace("[self.pos] if self.pos <", "[self.pos + ahead] if self.pos + ahead <")
+}
+
+test "an arrow that the parser peeks ahead for is expected a token at a time" with scenarios {
+  source = peeking_helpers() + """
+        def change(self):
+            self.expect("p")
+            if self.peek() == "-" and self.peek(1) == ">":
+                self.advance()
+                self.advance()
+            else:
+                self.expect("=")
+            self.expect("f")
+    """
+  changes = "p -> f\np f\np - f\np\np -\np ~> f\n"
+  expect run_on(source, changes, "", "--check changes.txt") == CommandResult {
+    exit_code: 4,
+    stdout: """
+      Grammar
+        change = "p" ( "-" ">" | "=" ) "f"
+
+      How each rule can begin
+        change   "p"
+
+      Examples
+        change   "p" "=" "f"
+                 "p" "-" ">" "f"
+
+      Warnings
+        No shadowed alternative was found.
+
+      Lines, read as change
+        changes.txt:2: refused at column 3: found "f", expected "-" | "="
+        changes.txt:3: refused at column 5: found "f", expected ">"
+        changes.txt:4: refused at column 2: found <end>, expected "-" | "="
+        changes.txt:5: refused at column 4: found <end>, expected ">"
+        changes.txt:6: refused at column 3: found "~", expected "-" | "="
+        fit 1, depend 0, refused 5
+
+      Key
+        a | b          a, or else b. The parser takes the first that fits
+
+      """,
+  }
+}
+
+test "so is a definition that it peeks two tokens ahead for" with scenarios {
+  source = kind_helpers + """
+        def definition(self):
+            if self.peek().kind == "CLASS" and self.peek(1).kind == "=" and self.peek(2).kind == "\{":
+                self.advance()
+                self.advance()
+                self.advance()
+                self.expect("SEGMENT")
+                self.expect("}")
+            else:
+                raise SyntaxError("expected a definition")
+    """
+  changes = "V = \{a}\nV = a\nV \{a}\na = \{a}\na\n"
+  kinds = "CLASS V C\nSEGMENT a e\n"
+  expect run_on(source, changes, kinds, "--check changes.txt --spell kinds.txt") == CommandResult {
+    exit_code: 4,
+    stdout: """
+      Grammar
+        definition = CLASS "=" "\{" SEGMENT "}"
+
+      How each rule can begin
+        definition   CLASS
+
+      Examples
+        definition   CLASS "=" "\{" SEGMENT "}"
+
+      Warnings
+        No shadowed alternative was found.
+
+      Lines, read as definition
+        changes.txt:2: refused at column 5: found "a", expected "\{"
+        changes.txt:3: refused at column 3: found "\{", expected "="
+        changes.txt:4: refused at column 1: found "a", expected CLASS
+        changes.txt:5: refused at column 1: found "a", expected CLASS
+        fit 1, depend 0, refused 4
+
+      """,
+  }
 }

@@ -8,22 +8,24 @@ import ./printed { read_grammar }
 import ./recovery { Recovery }
 import ./runs { Run }
 import ./tokens { Token }
+import ./typist { Typist }
 import ./warnings { warnings }
 
-// `checked` is what's said of a file's lines, if there's one to be checked.
-pub fn report(recovery: Recovery, checked: [Text] = []) -> Text {
+// `checked` is what's said of a file's lines, if there's one to be checked. With a typist, the
+// examples are shown as they'd be typed.
+pub fn report(recovery: Recovery, checked: [Text] = [], typist: Typist? = none) -> Text {
   notes = recovery.notes()
   rules = recovery.printing_order().filter(rule => rule < recovery.parser.rules.size)
   warned = warnings(recovery.parser, recovery.shadows)
   grammar_lines = recovery.grammar_lines()
   examples = derivable_examples(recovery, grammar_lines, notes)
-  sections: List<Text> = [
+  var sections: List<Text> = [
     section("Grammar", grammar_lines),
     section("How each rule can begin", beside_names(recovery, rules, rule => {
       [beginning_line(recovery.beginnings[rule])]
     })),
     section("Examples", beside_names(recovery, rules, rule => {
-      if examples[rule].is_empty() { ["(no short input was found)"] } else { examples[rule] }
+      or_none_found(examples[rule].map(run => example_line(run, notes)))
     })),
     section(
       "Warnings",
@@ -33,12 +35,30 @@ pub fn report(recovery: Recovery, checked: [Text] = []) -> Text {
     section("Lines, read as {recovery.parser.rules[rules[0]].name}", checked),
   ]
   key = section("Key", key_lines(sections[..4].join("")))
+
+  // This comes after the key, which a typed text mustn't change.
+  if typist is some(typing) {
+    sections[2] = section(
+      "Examples",
+      lines: beside_names(recovery, rules, rule => {
+        or_none_found(examples[rule].map(run => typed_line(typing, rule, run, notes)))
+      }),
+      keeps_tabs: true,
+    )
+  }
+
   (sections + [key]).filter(text => not text.is_empty()).join("\n")
 }
 
-fn section(title: Str, lines: [Text]) -> Text {
+fn section(title: Str, lines: [Text], keeps_tabs: Bool = false) -> Text {
   if lines.is_empty() { return "" }
-  "{title}\n{lines.map(line => "  {printf.replace_control_chars(line)}\n").join("")}"
+  safe = lines.map(line => if keeps_tabs {
+    line.split('\t').map(part => printf.replace_control_chars(part)).join("\t")
+  } else {
+    printf.replace_control_chars(line)
+  })
+
+  "{title}\n{safe.map(line => "  {line}\n").join("")}"
 }
 
 fn beside_names(recovery: Recovery, rules: [Int], lines_of: fn(Int) -> List<Text>) -> List<Text> {
@@ -61,30 +81,44 @@ fn beginning_line(beginning: Beginning) -> Text {
   if beginning.skipped.is_empty() { terms } else { "{terms}  (or it reads nothing)" }
 }
 
-// Returns the lines of each rule's examples. A kind and a text that are spelled alike are one thing
-// in print, so an example that needs them to differ is left out.
+// Returns each rule's examples. A kind and a text that are spelled alike are one thing in print,
+// so an example that needs them to differ is left out.
 fn derivable_examples(
   recovery: Recovery,
   grammar_lines: [Text],
   notes: Set<Note>,
-) -> List<List<Text>> {
+) -> List<List<Run>> {
   claim result.size == recovery.examples.size
-  claim read_grammar(grammar_lines) is some(shown) and every rule, lines in result {
-    every line in lines { shown.is_example(recovery.parser.rules[rule].name, line) }
+  claim read_grammar(grammar_lines) is some(shown) and every rule, runs in result {
+    every run in runs {
+      shown.is_example(recovery.parser.rules[rule].name, example_line(run, notes))
+    }
   }
 
   shown = read_grammar(grammar_lines) else panic("a printed grammar can be read back")
-  var all = List<List<Text>>()
+  var all = List<List<Run>>()
   for rule, runs in recovery.examples {
     name = recovery.parser.rules[rule].name
-    all.push(runs.map(run => example_line(run, notes)).filter(line => shown.derives(name, line)))
+    all.push(runs.filter(run => shown.derives(name, example_line(run, notes))))
   }
 
   all
 }
 
+fn or_none_found(take lines: List<Text>) -> List<Text> {
+  if lines.is_empty() { ["(no short input was found)"] } else { lines }
+}
+
 fn example_line(run: Run, notes: Set<Note>) -> Text {
-  var line = if run.input.is_empty() { "<empty>" } else { spaced(run.input) }
+  with_remarks(if run.input.is_empty() { "<empty>" } else { spaced(run.input) }, run, notes)
+}
+
+fn typed_line(typist: Typist, rule: Int, run: Run, notes: Set<Note>) -> Text {
+  typed = typist.typed(rule, run) else return example_line(run, notes)
+  with_remarks("`{typed.line}`", run, notes)
+}
+
+fn with_remarks(take line: Text, run: Run, notes: Set<Note>) -> Text {
   if not run.following.is_empty() { line += "  (before {spaced(run.following)})" }
   numbers = run.notes.map(note => grammar.number_of(note, notes)).sorted()
   noun = if numbers.size == 1 { "note" } else { "notes" }

@@ -351,7 +351,8 @@ fn examples_of(source: Str) -> List<Text> {
   recovered = recovery_with(source, "peek", "advance")
   notes = recovered.notes()
   lines = recovered.grammar_lines()
-  derivable_examples(recovered, lines, notes).flat_map(own => own)
+  derivable_examples(recovered, lines, notes)
+    .flat_map(own => own.map(run => example_line(run, notes)))
 }
 
 test "examples are derived from the printed grammar, however things are named" {
