@@ -40,6 +40,13 @@ awk 'BEGIN {
 timeout 20 "$PROGRAM" script.py --peek peek --consume advance > out
 grep -q 'top_level = K0 K1 .* K999$' out
 
+# Both again, with their examples typed from a table of 2,000 kinds.
+awk 'BEGIN { for (i = 0; i < 2000; i++) printf "K%d k%d\n", i, i }' > many.txt
+timeout 20 "$PROGRAM" script.py --peek peek --consume advance --typed --spell many.txt > out
+grep -q 'top_level   `k0k1.*k999`$' out
+timeout 60 "$PROGRAM" large.py --peek peek --consume advance --accept accept --typed --spell many.txt > out
+test "$(grep -c 'is never reached' out)" = 2000
+
 # Five thousand sound changes, of which every fifth is refused and every fifth may have been misread.
 printf 'SEGMENT p t k f v n ng a ā\nCLASS V C\nNEWLINE \\n\n' > kinds.txt
 awk 'BEGIN {
@@ -64,3 +71,13 @@ awk 'BEGIN {
 }' > deep.txt
 check "$examples/sound_changes.py" --check deep.txt --spell kinds.txt
 grep -q '^  deep.txt:1: refused at column 40002: found "\\n", expected CLASS | ">" | SEGMENT' out
+
+# A hundred lines that are refused at a choice of 200 alternatives, each of which peeks ahead.
+awk 'BEGIN {
+  print "def rule():"
+  for (i = 0; i < 200; i++) printf "  if peek() == \"k%d\" and peek(1) == \"m%d\": return advance(), advance()\n", i, i
+  print "  raise SyntaxError"
+}' > peeks.py
+awk 'BEGIN { for (i = 0; i < 100; i++) print "k7 m8" }' > pairs.txt
+check peeks.py --check pairs.txt
+test "$(grep -c 'refused at column 4: found "m8", expected "m7"$' out)" = 100
