@@ -56,6 +56,16 @@ pub fn Judge.verdict(self, line: [Token]) -> Verdict {
 // The line's own readings get as far as `reached`. Where it was a peek ahead that stopped them,
 // other tokens would let them get further.
 fn Judge.refusal(self, line: [Token], reached: Int) -> Verdict {
+  // What's expected comes from the tokens before the one found, and no others.
+  claim result is :refused(at, expected) and at <= line.size and every token: Token {
+    if token is not :end { expected.has(token) == @passing_after(line[..at]).has(token) }
+  }
+
+  // The token that's found is never among them.
+  claim if result is :refused(at, expected) and line.get(at) is some(found) and found is not :end {
+    not expected.has(found)
+  }
+
   var at = reached
   loop {
     passing = @passing_after(line[..at])
