@@ -22,7 +22,7 @@ That prints [this report](examples/sound_changes.txt), which includes:
     1. line 60: whether `self.allow_deletion` is true.
 
 Each report ends with a key to the marks that it uses. Examples are lists of tokens, since the lexer
-isn't read.
+isn't read, unless they're [typed](#typed-examples).
 
 | Option | Names |
 |-|-|
@@ -73,8 +73,9 @@ The tokens are read as the parser would read them, with no more going back, so a
 though the printed grammar derives it. A note may go either way each time, and a reading that reaches a
 `<note>` may succeed or fail.
 - A line **fits** if every reading takes it all, and is then only counted.
-- It's **refused** if none does, at the first token that none gets past. What's expected is the tokens
-  that would have got further in its place.
+- It's **refused** if none does, at the first token that none would get past, whatever tokens came after
+  it. What's expected is the tokens that one would get past in its place, with some tokens after them.
+  So where the parser peeks ahead for `-` and `>`, `p f` expects `"-"`, and `p - f` is refused at `f`.
 - Otherwise it **depends** on the open notes that its readings meet. `--answer 2=yes` or `--answer 2=no`
   settles a note that has an `<if>` or an `<unless>`, and may be repeated.
 
@@ -82,11 +83,29 @@ Whatever its verdict, a line is listed if it could be derived by way of `<shadow
 their warnings' lines. If it fits, it may have been misread.
 
 It exits with 2 and no report for a text under two kinds, a kind that the table lacks, an answer to a
-note that has no `<if>` or `<unless>`, both answers to one, or `--spell` or `--answer` without `--check`.
+note that has no `<if>` or `<unless>`, both answers to one, `--answer` without `--check`, or `--spell`
+with neither `--check` nor `--typed`.
 
 A verdict has the grammar's limits, which are below, and leaves out what a note says the grammar does.
 It's about the tokens that the table gives, which the parser's own lexer may not. Five thousand lines
-take under a second, or about 15 if each is refused at a choice of 200 alternatives.
+take under a second, or about 20 if each is refused at a choice of 200 alternatives, and 150 if those
+all peek ahead.
+
+## Typed examples
+
+`--typed` shows the examples as they'd be written in a file of changes. It works with or without
+`--check`, and needs a table in the same way, with the same errors. The rest of the report stays as it is.
+
+    change     `p>∅`  (see note 1)
+    sequence   `pp`
+
+The tokens are side by side, with nothing escaped. A quoted text is written as it is, and a kind as the
+first of its texts in the table. A later text is used where the first would run together with its
+neighbors, or isn't one that the parser takes there. A line's end is left off if it's the last token.
+
+An example stays a list of tokens if it would be empty or can't be typed. That's so if it has `<other>`,
+a kind with no text that will do, an earlier line's end or a control character besides a tab, or if the
+line would be split into other tokens, as `"-" ">"` is where `"->"` is a text too.
 
 ## Loading the first token
 
@@ -191,13 +210,16 @@ The proofs are about single steps, and none joins the Python source to the repor
   shadows, which builds on those, is only tested.
 - *Checked lines.* Each line that isn't blank gets one finding, in order, which is worked out from that
   line and no other, and the three counts add up to the number of findings. When a reading asks a
-  condition, no outcome that the tokens and the answers allow is ruled out. Splitting a line, following
-  the readings to a verdict, what's expected, the shadows and the wording are only tested.
+  condition, no outcome that the tokens and the answers allow is ruled out. The tokens that are expected,
+  apart from `<end>`, are worked out from those before the one found, and that one isn't among them.
+  Splitting a line, following the readings to a verdict, the column, that the right tokens are expected,
+  the shadows and the wording are only tested.
 
 **Checked on every run:** the matcher derives each example twice. If it can't from the grammar before
 printing, the program stops. Then the printed grammar and the example's line are read back from their
-text, and an example that fails is left out. Reading them back, and laying out the report, are only
-tested.
+text, and an example that fails is left out. A typed example is split again and derived a third time,
+with the line's end that was left off, and stays a list of tokens if that fails. Reading them back,
+choosing the texts and laying out the report are only tested.
 
 **Tested:** everything else. Generated choices, in eight styles, keep their order, and just their
 repeated alternatives are shadowed. Those that backtrack keep their order, and none is shadowed.
@@ -215,8 +237,15 @@ have kinds, texts, enums and backtracking, and a third ask about many settings. 
 
 Three hundred of them have every short line checked, with and without answers, and are run on the same
 lines. None that's refused is accepted, and none that fits is refused. With no note open, none depends,
-and each expected token does get further. A token that would mend a line is always expected, a line
-that only a shadowed alternative derives is listed, and no verdict changes among other lines.
+and each expected token does get further with some tokens after it. A token that would mend a line, or
+that leads on to one that's accepted, is always expected, and no refusal changes with the tokens after
+the one found. A line that only a shadowed alternative derives is listed, and no verdict changes among
+other lines. In generated flowcharts that look three tokens ahead, each refusal's place and what's
+expected there agree with trying every way for the line to go on.
+
+Three hundred have their examples typed, from tables whose texts run together. Each typed line is split
+into its example's tokens, is derivable, and is accepted unless it depends on a note. The examples keep
+their number, order and remarks, and no other section changes.
 
 Three hundred more keep their next token in a variable and start their input in many ways, to see that
 the grammar reads just as many tokens as they do. And three hundred families of classes are run, to
