@@ -184,42 +184,45 @@ stream that a token holds.
 ## What's proved, checked and tested
 
 The parser is traced into flowcharts, which are simplified, turned into a grammar, tidied and printed.
-The proofs are about single steps, and none joins the Python source to the report.
+The proofs are about single steps. **None shows that the grammar, a warning or a verdict is true of your
+parser**, since reading its Python, joining the steps and printing the report are only tested.
+[REVIEWS.md](REVIEWS.md) has parsers that are read wrongly.
 
 **Proved:**
-- *Order.* Tidying keeps every token, rule and `<note>` in its order, and adds or drops none, though it
-  may narrow a token, and that it loses no input is only tested. Making a choice from a branch's two
-  ways keeps the first ahead of the second, and so does joining an `if` with the one inside it. Putting
-  a branch's ways in the order in which they were traced, or an error last, doesn't change what it
-  decides. That tracing meets the alternatives as the parser does, the rest of simplifying and of
-  building the grammar, the place of an alternative that reads nothing, and printing are only tested.
-- *Notes.* When the tracer decides a condition whose value isn't a token, a test of one, or the outcome
-  of an earlier test, it has a note on it. That assumes the ways to it have equally many values under
-  way. The note may only say that the code settles it, and that this is right is only tested. The notes
-  that a rule has once it's traced are all on the report's list. Tidying never drops the last mark of a
-  note, and a note that has a mark is never classed as making no difference. That each condition comes
-  to be decided and keeps its note until the rule is traced, which ones lose their marks before
-  tidying, which may change another's answer, and the wording are only tested.
-- *Derivation.* The matcher only accepts an input that the grammar derives, as src/derivation.stet
-  defines that: any alternative may be used, and a note may go either way. That it accepts every such
-  input is only tested.
-- *Sets and conditions.* The union, intersection, difference and complement of sets of tokens have just
-  the tokens that they should, and a set that's called empty has none. Negating or joining conditions
-  keeps their meaning and their notes, and a token with which a condition can hold is never ruled out
-  by it. Nor is a test of several tokens, if some that are still possible pass it. The search for
-  shadows, which builds on those, is only tested.
-- *Checked lines.* Each line that isn't blank gets one finding, in order, which is worked out from that
-  line and no other, and the three counts add up to the number of findings. When a reading asks a
-  condition, no outcome that the tokens and the answers allow is ruled out. The tokens that are expected,
-  apart from `<end>`, are worked out from those before the one found, and that one isn't among them.
-  Splitting a line, following the readings to a verdict, the column, that the right tokens are expected,
-  the shadows and the wording are only tested.
+- *Alternatives keep their order,* in three steps: making a choice from a branch, joining an `if` with
+  the one inside it, and tidying. Tidying adds, drops and reorders no token, rule or `<note>`, though it
+  may narrow what a token matches. Where a branch's two ways are swapped, as to put an error last, it
+  still decides the same.
+  Only tested: that the alternatives are found in the parser's order and keep it in the other steps,
+  that tidying leaves each token in its own alternative and loses no input, and the place of an
+  alternative that reads nothing.
+- *A condition that isn't about tokens gets a note,* once tracing reaches it, unless its answer is
+  taken to follow from the path there. This assumes that every path to it has equally many half-finished
+  expressions. Every note that a traced rule has is gathered for the report. Tidying keeps at least one
+  mark of each marked note, and a marked note is never classed as making no difference.
+  Only tested: that tracing reaches every condition, tells rightly which are about tokens or already
+  settled, and loses no note or mark before tidying, and what's said about a note with no mark.
+- *The check on examples passes only inputs that the grammar derives.* Any alternative that isn't
+  shadowed may be used, a condition's note may go either way each time, and a `<note>` reads nothing. So
+  the parser itself may still refuse such an input.
+  Only tested: that the check passes every such input.
+- *Combining tests keeps their meaning.* The union, intersection, difference and complement of sets of
+  tokens are exact, and a set that's called empty is. Negating or joining conditions keeps their meaning
+  and their notes. A single condition is never taken to rule out tokens that could pass it.
+  Only tested: the search for shadowed alternatives, which builds on these.
+- *Each checked line is judged once, and alone.* Every line that isn't blank gets one verdict, in order,
+  and the three counts add up to the number of verdicts. Judging a line follows each way that its tokens
+  and the answers let a condition go. In a refusal, the expected tokens other than `<end>` are worked out
+  from those before the one found, and don't include it. A kind and a text that are spelled alike count
+  as different tokens, so a message can still say `found "V", expected "V"`.
+  Only tested: splitting a line, matching each `--answer` to its note, the verdict itself and which count
+  it goes in, the column, that the right tokens are expected, and the "may be meant for" hints.
 
-**Checked on every run:** the matcher derives each example twice. If it can't from the grammar before
-printing, the program stops. Then the printed grammar and the example's line are read back from their
-text, and an example that fails is left out. A typed example is split again and derived a third time,
-with the line's end that was left off, and stays a list of tokens if that fails. Reading them back,
-choosing the texts and laying out the report are only tested.
+**Checked on every run:** every example can be derived from the grammar. It's checked before printing,
+and the program stops if that fails. It's checked again with the grammar and the example read back from
+their printed text, and is left out if that fails. A typed example is split into tokens and checked a
+third time, with any line's end that was left off, and stays a list of tokens if that fails. Reading
+the text back and choosing what to type are only tested.
 
 **Tested:** everything else. Generated choices, in eight styles, keep their order, and just their
 repeated alternatives are shadowed. Those that backtrack keep their order, and none is shadowed.
