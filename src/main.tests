@@ -210,13 +210,19 @@ fn run_check(source: Str, changes: Str, kinds: Str, options: Str) -> CommandResu
   run_on(source, changes, kinds, "--check changes.txt {options}")
 }
 
-fn run_on(source: Str, changes: Str, kinds: Str, options: Str) -> CommandResult {
+fn run_on(
+  source: Str,
+  changes: Str,
+  kinds: Str,
+  options: Str,
+  consume: Str = "advance",
+) -> CommandResult {
   var done = CommandResult {}
   with_tool(() => {
     write_file("parser.py", source)
     write_file("changes.txt", changes)
     write_file("kinds.txt", kinds)
-    done = run_command("parser.py --peek peek --consume advance {options}")
+    done = run_command("parser.py --peek peek --consume {consume} {options}")
   })
 
   done
@@ -808,4 +814,103 @@ test "so is a definition that it peeks two tokens ahead for" with scenarios {
 
       """,
   }
+}
+
+test "a named helper that returns a token's text is compared as that text" with scenarios {
+  source = """
+    class Parser:
+        def __init__(self, tokens):
+            self.tokens, self.pos = tokens, 0
+
+        def peek(self):
+            return self.tokens[self.pos]
+
+        def eat(self, kind):
+            token = self.peek()
+            if token.kind != kind:
+                raise SyntaxError(kind)
+            self.pos += 1
+            return token.text
+
+        def change(self):
+            if self.eat("CLASS") == "V":
+                self.eat("ARROW")
+            self.eat("SEGMENT")
+    """
+  (changes, kinds) = ("V>p\nVp\nCp\nC>p\n", "SEGMENT p f\nCLASS V C\nARROW >\n")
+  expect run_on(source, changes, kinds, "--check changes.txt --spell kinds.txt", "eat")
+    == CommandResult {
+      exit_code: 4,
+      stdout: """
+        Grammar
+          change = ( CLASS:"V" ARROW | CLASS - "V" ) SEGMENT
+
+        How each rule can begin
+          change   CLASS
+
+        Examples
+          change   CLASS SEGMENT
+                   CLASS:"V" ARROW SEGMENT
+
+        Warnings
+          No shadowed alternative was found.
+
+        Lines, read as change
+          changes.txt:2: refused at column 2: found "p", expected ARROW
+          changes.txt:4: refused at column 2: found ">", expected SEGMENT
+          fit 2, depend 0, refused 2
+
+        Key
+          a | b          a, or else b. The parser takes the first that fits
+          A - B          a token that's an A but not a B
+          KIND:"t"       a token with that kind and that text
+
+        """,
+    }
+}
+
+test "a named helper that takes a kind or a text matches a quoted token by either" with scenarios {
+  source = """
+    class Parser:
+        def __init__(self, tokens):
+            self.tokens, self.pos = tokens, 0
+
+        def peek(self):
+            return self.tokens[self.pos]
+
+        def eat(self, wanted):
+            token = self.peek()
+            if token.kind != wanted and token.text != wanted:
+                raise SyntaxError(wanted)
+            self.pos += 1
+
+        def change(self):
+            self.eat("SEGMENT")
+            self.eat(">")
+            self.eat("CLASS")
+    """
+  (changes, kinds) = ("p>V\npV\np>f\n", "SEGMENT p f\nCLASS V C\nARROW >\n")
+  expect run_on(source, changes, kinds, "--check changes.txt --spell kinds.txt", "eat")
+    == CommandResult {
+      exit_code: 4,
+      stdout: """
+        Grammar
+          change = SEGMENT ">" CLASS
+
+        How each rule can begin
+          change   SEGMENT
+
+        Examples
+          change   SEGMENT ">" CLASS
+
+        Warnings
+          No shadowed alternative was found.
+
+        Lines, read as change
+          changes.txt:2: refused at column 2: found "V", expected ">"
+          changes.txt:3: refused at column 3: found "f", expected CLASS
+          fit 1, depend 0, refused 2
+
+        """,
+    }
 }
