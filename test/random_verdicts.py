@@ -1,0 +1,166 @@
+#!/usr/bin/env python3
+"""Writes small parsers that say one thing in many ways, and holds the verdict on every short line against Python's.
+
+A family draws the parsers for one kind of thing. Any of them may use SETTING, which isn't defined in its file.
+To try others: random_verdicts.py FIRST_SEED COUNT
+"""
+import collections
+import dataclasses
+import itertools
+import os
+import random
+import re
+import sys
+
+from random_forms import block
+from reports import check_seeds, report_on
+
+Token = collections.namedtuple("Token", "kind text")
+KINDS = {"p": "SEGMENT", "a": "vowel", "V": "CLASS", "C": "CLASS", ">": "ARROW"}
+LINES = [line for size in range(1, 5) for line in map("".join, itertools.product(KINDS, repeat=size))]
+HELPERS = {
+    "peek": "def peek(self): return self.tokens[self.pos]",
+    "advance": "def advance(self):\n    self.pos += 1\n    return self.tokens[self.pos - 1]",
+}
+
+
+@dataclasses.dataclass
+class Sample:
+    rule: str  # The body of `Parser.change`. A `REACHED` in it stands first in a branch that mustn't be falsely warned of.
+    methods: dict
+    options: str
+    before: str = ""  # What's defined above the class.
+    after: str = ""
+    has_kinds: bool = True  # Otherwise a token is its text, and there's no table.
+    is_plain: bool = True  # There's nothing in it that calls for a note, so no line may depend on one.
+
+    def lines(self):
+        methods = {**HELPERS, **self.methods, "change": block("def change(self):", self.rule)}
+        source = "\n".join([self.before, block("class Parser:", *methods.values()), self.after])
+        return [line.replace("REACHED", f"reached.add({above})") for above, line in enumerate(source.split("\n"))]
+
+
+def accepted(sample, setting, reached):
+    """Returns the lines that Python takes."""
+    names = {"SETTING": setting, "reached": reached}
+    exec("\n".join(sample.lines()), names)
+
+    def takes(line):
+        parser = names["Parser"]()
+        parser.tokens = [Token(KINDS[text], text) for text in line] + [Token("EOF", "EOF")] if sample.has_kinds else [*line, "EOF"]
+        parser.pos, parser.setting = 0, setting
+        try:
+            parser.change()
+        except (SyntaxError, LookupError, ValueError, SystemExit):
+            return False
+        return parser.pos == len(line)
+
+    return set(filter(takes, LINES))
+
+
+def checked_report(sample):
+    lines, table = f"lines{os.getpid()}.txt", f"table{os.getpid()}.txt"
+    with open(lines, "w") as file:
+        file.write("\n".join(LINES))
+    with open(table, "w") as file:
+        file.writelines(f"{kind} {text}\n" for text, kind in KINDS.items() if sample.has_kinds)
+    return report_on(sample.lines(), "--peek", "peek", "--consume", "advance", *sample.options.split(), "--check", lines, "--spell", table, "--typed")
+
+
+def check_report(sample, report, counts):
+    assert report and "Lines, read as change" in report, "the lines aren't read as the first rule"
+    notes, reached = report.get("Notes", []), set()
+    assert not (sample.is_plain and notes), f"a needless note: {notes}"
+    off, on = (accepted(sample, setting, reached) for setting in (False, True))
+    if off != on:
+        counts["settings that matter"] += 1
+        assert any("is settled" not in note and "no difference" not in note for note in notes), "the setting has no note"
+
+    # Such a note owns up to verdicts that are wrong when the answer goes one way.
+    if any("the grammar leaves out what it changes" in note for note in notes):
+        return
+    said = dict.fromkeys(LINES, "fits")
+    for listed in report["Lines, read as change"][:-1]:
+        _, number, words = listed.split(":", 2)
+        said[LINES[int(number) - 1]] = words.strip()
+    for line, words in said.items():
+        counts[words[:3]] += 1
+        assert not words.startswith("fits") or line in off & on, f"`{line}` fits, but the parser refuses it"
+        assert not words.startswith("refused") or line not in off | on, f"`{line}` is {words}, but the parser accepts it"
+    for warning in report["Warnings"]:
+        if found := re.match(r"line (\d+), in \w+: the alternative for .* is never reached, ", warning):
+            assert int(found[1]) not in reached, f"untrue: {warning}"
+    for example in report["Examples"]:
+        if example[0] != " ":
+            rule = example.split()[0]
+        if rule == "change" and (typed := re.search(r"`(.{1,4})`$", example)) and set(typed[1]) <= set(KINDS):
+            counts["typed examples"] += 1
+            assert typed[1] in off & on, f"the parser refuses the example `{typed[1]}`"
+
+
+def check(sample, counts):
+    try:
+        check_report(sample, checked_report(sample), counts)
+    except AssertionError as error:
+        raise AssertionError("\n".join([str(error), sample.options, *sample.lines()])) from None
+
+
+def branch(test, *body):
+    return block(f"if {test}:", "REACHED", *body)
+
+
+def returned_texts(draw):
+    """A named helper gives a token's text in one of many ways, and a rule compares that."""
+    setup, text = draw.choice([
+        ("", "token.text"), ("", "token[1]"), ("text = token.text", "text"), ("_, text = token", "text"),
+        ("", "self.tokens[self.pos - 1].text"), ("", "self.last_text()"), ("", "token.text if token else None"),
+    ])
+    wrong, role = draw.choice([("raise SyntaxError", "--consume")] * 2 + [("return None", "--consume"), ("return False", "--accept")])
+    methods = {
+        "eat": block("def eat(self, kind):", "token = self.tokens[self.pos]", setup, f"if token.kind != kind: {wrong}", "self.pos += 1", f"return {text}"),
+        "last_text": "def last_text(self): return self.tokens[self.pos - 1].text",
+    }
+    test = draw.choice(["== 'V'", "!= 'V'", "in ('V', 'p')", "in 'pC'"])
+    rules = ["name = self.eat('CLASS')\n" + block("if name:" if "return" in wrong else "if True:", branch(f"name {test}", "self.eat('ARROW')"))]
+    if "raise" in wrong:
+        rules.append(branch(f"self.eat('CLASS') {test}", "self.eat('ARROW')"))
+    if draw.random() < 0.4:
+        methods["peek"] = "def peek(self): return self.tokens[self.pos].text if self.pos < len(self.tokens) - 1 else None"
+        rules = [branch(f"self.peek() {test}", "self.eat('CLASS')"), "while self.peek() is not None and self.peek() != 'p':\n    self.eat('CLASS')\n    break"]
+    return Sample(f"{draw.choice(rules)}\nself.eat('SEGMENT')", methods, f"{role} eat")
+
+
+def kinds_or_texts(draw):
+    """Named helpers take a kind or a text, and a rule asks for both."""
+    setup, fits = draw.choice([
+        ("", "token.kind == wanted or token.text == wanted"), ("", "wanted in (token.kind, token.text)"),
+        ("", "token[0] == wanted or token[1] == wanted"), ("kind, text = token", "kind == wanted or text == wanted"),
+        ("", "any(token.kind == each or token.text == each for each in wanted)"),
+    ])
+    given, test = "*wanted" if "each" in fits else "wanted", ["token = self.peek()", setup]
+    asks = draw.choice([[*test, f"if not ({fits}): WRONG"], [f"if not self.at({given}): WRONG"]])
+    methods = {
+        "at": block(f"def at(self, {given}):", *test, f"return {fits}"),
+        "eat": block(f"def eat(self, {given}):", *asks, "self.pos += 1").replace("WRONG", "raise SyntaxError"),
+        "accept": block(f"def accept(self, {given}):", *asks, "self.pos += 1", "return True").replace("WRONG", "return False"),
+    }
+
+    def name():
+        return repr(draw.choice(["SEGMENT", "CLASS", "ARROW", "vowel", ">", "V", "a"]))
+
+    def step():
+        return draw.choice([
+            f"self.eat({name()})", f"self.accept({name()})", f"while self.accept({name()}): pass",
+            branch(f"self.accept({name()})", f"self.eat({name()})") + f"\nelse: self.eat({name()})",
+            block(f"if self.at({(outer := name())}):", branch(f"self.at({name()})", f"self.eat({outer})"), f"self.eat({name()})"),
+        ])
+
+    return Sample(f"{step()}\n{step()}", methods, "--peek at --consume eat --accept accept")
+
+
+FAMILIES = [returned_texts, kinds_or_texts]
+
+if __name__ == "__main__":
+    seeds = map(int, sys.argv[1:] or [0, 60 * len(FAMILIES)])
+    check_seeds(lambda seed, counts: check(FAMILIES[seed % len(FAMILIES)](random.Random(seed // len(FAMILIES))), counts),
+                ["fit", "ref", "typed examples"], *seeds)
