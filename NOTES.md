@@ -41,7 +41,8 @@
 - A named peek with no argument gives the next token.
 - A token's kind is the token itself, `[0]`, or a field such as `.kind` or `.type`. Its text is `[1]`,
   or a field such as `.text` or `.value`. `field_named` in src/values.stet has them all. A peek
-  whose name ends in one of the latter, as `peek_value` does, gives the text.
+  whose name ends in one of the latter, as `peek_value` does, gives the text, and so does any named
+  helper whose code returns it. A test of what a consuming helper makes from a text is a note.
 - A token has one kind. If several attributes could be it, it's the first that's met, with `.tag`,
   `.category` and `.cat` last, and a test of another is a note. A class, with its subclasses, is a kind
   only if no field is tested as one.
@@ -54,8 +55,8 @@
 - In a parser that tests kinds, whether a token's text is missing or empty is a note, and not the end.
   A parser tests kinds if it tests a kind's field or a class, or holds a whole token against a name in
   capitals. A rule that always returns a text isn't then taken to return something true.
-- If a rule returns a token's text, or `None` for another's token, a test of its result only asks
-  whether it found its token.
+- If a rule or a named helper returns a token's text, or `None` for another's token or for the end, a
+  test of its result only asks whether it found its token.
 - A note on a missing text is worded as the parser writes it, as in `peek().value is not None`. Any
   other note on `a != b` asks whether `a == b`.
 - `quit`, `exit`, `sys.exit`, `os._exit` and `os.abort` are errors, under any name that an import or an

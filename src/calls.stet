@@ -209,7 +209,7 @@ fn Tracer.request(edit self, call: Call, role: Role, definition: Int?) -> Reques
     }
 
     if set is some(named) {
-      edit earlier = by_field.get_or_insert(field is :text, tokens.nothing())
+      edit earlier = by_field.get_or_insert(field.is_text(), tokens.nothing())
       earlier = earlier.union(named)
     } else {
       request.is_unreadable = true
@@ -253,14 +253,23 @@ fn Tracer.call_helper(
 
   if role is :at_end { return with_value([route], :test(0, tokens.end())) }
   request = @request(call, role, definition)
-  if role is :peek { return with_value([route], peeked(call.callee, request)) }
+  given = if definition is some(id) { fields.returned_by(@catalog, id) } else { Field.whole }
+  if role is :peek {
+    return with_value([route], peeked(call.callee, request, given else :whole))
+  }
 
   if request.has_unknown_count or request.number is some(count) and count != 1 {
     return @call_unfollowed(call, route)
   }
 
+  is_lenient = role is :accept or definition is some(id) and signatures.is_lenient(@catalog, id)
   gives_next = definition is some(id) and signatures.gives_next_token(@catalog, id)
-  result: Value = :token(Int(gives_next), :whole)
+  result: Value = match given {
+    some(:text) if is_lenient => :token(Int(gives_next), :text_or_none)
+    some(field) => :token(Int(gives_next), field)
+    none => if request.wanted is none { :unknown } else { :truthy }
+  }
+
   fork = if request.is_unreadable or role is :accept and request.wanted is none {
     @fork_on_note([route], call.whole, :condition)
   } else if request.wanted is some(wanted) {
@@ -269,8 +278,8 @@ fn Tracer.call_helper(
     return @load_or_consume(call, route, result)
   }
 
-  if role is :accept or definition is some(id) and signatures.is_lenient(@catalog, id) {
-    taken = with_value_changed(@consume(fork.yes, result), value => if value is :taken {
+  if is_lenient {
+    taken = with_value_changed(@consume(fork.yes, result), value => if value is :taken(_) {
       value
     } else {
       :truthy
@@ -306,21 +315,18 @@ fn Tracer.load_or_consume(edit self, call: Call, take route: Route, result: Valu
     if @is_making_parser and not @lookahead.has_stream() { each.stages = loading.only(:unstarted) }
   }
 
-  loaded = with_value(fork.yes, if result is :token(1, _) { :token(0, :whole) } else { :unknown })
+  loaded =
+    with_value(fork.yes, if result is :token(1, field) { :token(0, field) } else { :unknown })
   loaded + @consume(fork.no, result)
 }
 
-fn peeked(callee: Expression, request: Request) -> Value {
+// `given` is the field that the peek's own code returns.
+fn peeked(callee: Expression, request: Request, given: Field) -> Value {
   distance = request.distance else return :unknown
   if request.is_unreadable or not 0 <= distance <= furthest_peek { return :unknown }
   if request.wanted is some(wanted) { return :test(distance, wanted) }
-
-  // A parser may have one helper for each field, such as `self.type` and `peek_value()`.
-  last_word = callee.source.split_in(name_separators).last() else ""
-  :token(distance, if values.field_named(last_word) is some(:text) { :text } else { :whole })
+  :token(distance, if fields.is_named_for_text(callee) { :text } else { given })
 }
-
-const name_separators = ascii_set("._")
 
 // A grammar would spell out each token up to the one that's peeked at, so a note is clearer
 // beyond this.

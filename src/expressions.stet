@@ -202,7 +202,7 @@ fn Tracer.known_truth(edit self, condition: Expression, value: Value) -> Bool? {
     has_note_on(@notes, condition)
   }
 
-  if value is :truthy | :taken { return true }
+  if value is :truthy | :taken(_) { return true }
   if value is :falsy | :absent { return false }
   is_local = is_about_local(condition, name => @catalog.is_local(name, @function))
   if not is_local and value is not :literal(:boolean(_)) | :built { return none }
@@ -213,7 +213,7 @@ fn Tracer.known_truth(edit self, condition: Expression, value: Value) -> Bool? {
 
 // Whether a value is a token, a test of one, or known from the way that the trace has come.
 spec fn needs_no_note(value: Value) -> Bool {
-  value is :token(_, _) | :test(_, _) | :taken | :truthy | :falsy | :absent
+  value is :token(_, _) | :test(_, _) | :taken(_) | :truthy | :falsy | :absent
 }
 
 spec fn has_note_on(notes: [Note], about: Expression) -> Bool {

@@ -14,7 +14,7 @@ pub data Outcome {
 pub fn is_refusal(value: Value) -> Bool { value is :absent | :falsy | :literal(:null) }
 
 fn is_found(value: Value) -> Bool {
-  value is :truthy | :taken | :built | :token(-1, :kind | :text) or value.fixed_truth() == true
+  value is :truthy | :taken(_) | :built | :token(-1, :kind | :text) or value.fixed_truth() == true
 }
 
 // Returns the outcome of a rule, if it has a plain one. `nodes` is its flowchart as it was traced,

@@ -1,38 +1,39 @@
 // Reads a helper's own code, to learn what its arguments and its result mean.
 import ./catalog { Catalog }
 import ./constants
+import ./fields { field_of }
 import ./syntax { Argument, Expression, Function, Statement }
 import ./values { Field }
 
 // Returns the field of a token that a helper compares its parameter with. It's none for a
 // parameter that has some other use, such as a message.
 pub fn compared_field(catalog: Catalog, helper: Int, parameter: Str) -> Field? {
-  var fields = List<Field>()
+  var found = List<Field>()
   syntax.walk(catalog.function(helper).body, part => match part {
     :expression(used) => match used.form {
       :equal(left, right) | :member(left, right) => {
         if right.source == parameter and left.form is not :literal(_) {
-          fields.push(field_of(left))
+          found.push(field_of(catalog, helper, left))
         }
 
         if left.source == parameter and right.form is not :literal(_) {
-          fields.push(field_of(right))
+          found.push(field_of(catalog, helper, right))
         }
       }
       :call(callee, _) if is_passed(parameter, used) => {
-        if catalog.meaning(callee, helper, is_called: true) is :helper(_, _) { fields.push(:whole) }
+        if catalog.meaning(callee, helper, is_called: true) is :helper(_, _) { found.push(:whole) }
       }
       else => {}
     }
     :statement(statement) => match statement.action {
-      :decide(arms, _) if arms.any(arm => is_passed(parameter, arm.test)) => fields.push(:whole)
-      :for_loop(each) if each.items.source == parameter => fields.push(:whole)
+      :decide(arms, _) if arms.any(arm => is_passed(parameter, arm.test)) => found.push(:whole)
+      :for_loop(each) if each.items.source == parameter => found.push(:whole)
       else => {}
     }
   })
 
-  first = try fields.first()
-  if fields.all(field => field == first) { first } else { :whole }
+  first = try found.first()
+  if found.all(field => field == first) { first } else { :whole }
 }
 
 // Returns the attributes that a helper compares with something, as in `token.type == kind`.
@@ -45,14 +46,6 @@ pub fn compared_attributes(helper: Function) -> List<Text> {
   })
 
   names
-}
-
-fn field_of(expression: Expression) -> Field {
-  match expression.form {
-    :attribute(_, name) => values.field_named(name) else :whole
-    :item(_, index) if index.source == "1" => :text
-    else => :whole
-  }
 }
 
 fn is_passed(parameter: Str, expression: Expression) -> Bool {
@@ -92,7 +85,18 @@ pub fn is_lenient(catalog: Catalog, helper: Int) -> Bool {
 // Whether a helper that consumes returns the token after the one that it read.
 pub fn gives_next_token(catalog: Catalog, helper: Int) -> Bool {
   some(:give(value)) = catalog.function(helper).body.last()?.action else return false
+  is_next_token(catalog, helper, value)
+}
+
+// Whether this is a peek at the next token, or at its text.
+fn is_next_token(catalog: Catalog, helper: Int, value: Expression) -> Bool {
   if value.form is :variable(local) and catalog.is_local(local, helper) { return false }
+  if value.form is :attribute(token, _) | :item(token, _)
+      and field_of(catalog, helper, value) is :text
+      and is_next_token(catalog, helper, token) {
+    return true
+  }
+
   (callee, arguments) = value.as_call()
   if catalog.named_role(callee.source) is not some(:peek) { return false }
   arguments.is_empty()

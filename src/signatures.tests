@@ -153,3 +153,33 @@ test "a helper may return the next token by its number" {
     """)
     == `rule = <any> [ "a" ]`
 }
+
+// Returns the grammar of a rule whose `advance(kind)` ends with this code.
+fn with_result(ending: Str, rule: Str) -> Text {
+  samples.grammar_of("""
+    def rule():
+        {rule}
+    def advance(kind):
+        token = peek()
+        if token.kind != kind: raise E
+        {ending}
+    """)
+}
+
+test "what a helper makes from a token's text is only known to be something" {
+  ending = "return {each("token.text.lower()", "int(token.text)", "Segment(token[1])")}"
+  expect with_result(ending, "if advance('NAME') == 'a': advance('MARK')")
+    == "rule = NAME [ <if 1> MARK ]"
+  expect with_result(ending, "if advance('NAME'): advance('MARK')") == "rule = NAME MARK"
+}
+
+test "a helper may return the next token's text" {
+  expect with_result("return peek().text", "if advance('NAME') == 'a': advance('MARK')")
+    == `rule = NAME [ &"a" MARK:"a" ]`
+}
+
+test "whether a helper's text is missing is a note, unless it has None for no token" {
+  rule = "if advance('NAME') is not None: advance('MARK')"
+  expect with_result("return token.text", rule) == "rule = NAME [ <if 1> MARK ]"
+  expect with_result("return token and token.text", rule) == "rule = NAME MARK"
+}

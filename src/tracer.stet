@@ -5,6 +5,7 @@ import ./catalog { Catalog, Meaning, Role }
 import ./chart { Chart, Route }
 import ./conditions { Note, NoteKind }
 import ./constants
+import ./fields
 import ./flow { Parser, Rule, Step }
 import ./loading { Event, Lookahead, Stages }
 import ./plan { Plan }

@@ -2,7 +2,14 @@
 import ./syntax { Literal }
 import ./tokens { TokenSet }
 
-pub type Field = whole | kind | text
+pub type Field =
+  | whole
+  | kind
+  | text
+  // What a helper gives that has None for no token. It's a text wherever it isn't that.
+  | text_or_none
+
+pub fn Field.is_text(self) -> Bool { self is :text | :text_or_none }
 
 // A distance counts from the next token, so it changes whenever one is read. Of those that have
 // been read, only the last is kept track of.
@@ -10,7 +17,7 @@ pub type Value =
   | unknown
   | token(distance: Int, Field)
   | test(distance: Int, TokenSet)  // True if that token is in the set.
-  | taken                          // The token at -1, which is known not to be the end.
+  | taken(Field)                   // The token at -1, which is known not to be the end.
   | bookmark                       // The parser's present place in its input.
   | literal(Literal)
   | symbol(Text)  // A name in capitals, such as an enum's member.
@@ -45,7 +52,7 @@ pub fn Value.part(self, name: Str) -> Value {
 pub fn Value.as_token(self) -> (Int, Field)? {
   match self {
     :token(distance, field) => (distance, field)
-    :taken => (-1, :whole)
+    :taken(field) => (-1, field)
     else => none
   }
 }
@@ -53,7 +60,7 @@ pub fn Value.as_token(self) -> (Int, Field)? {
 // Returns the value as it is once a token has been read. `is_real` says that it wasn't the end.
 pub fn Value.after_token(self, is_real: Bool) -> Value {
   match self {
-    :token(0, :whole) if is_real => :taken
+    :token(0, field) if is_real and field is :whole | :text_or_none => :taken(field)
     :token(distance, field) if distance >= 0 => :token(distance - 1, field)
     :test(distance, set) if distance >= 0 => :test(distance - 1, set)
     else => @after_tokens()
@@ -64,12 +71,12 @@ pub fn Value.after_token(self, is_real: Bool) -> Value {
 pub fn Value.after_tokens(self) -> Value {
   match self {
     :token(_, _) | :test(_, _) | :bookmark => :unknown
-    :taken => :truthy
+    :taken(_) => :truthy
     else => self
   }
 }
 
-pub fn Value.looks_back(self) -> Bool { self is :token(-1, _) | :test(-1, _) | :taken }
+pub fn Value.looks_back(self) -> Bool { self is :token(-1, _) | :test(-1, _) | :taken(_) }
 
 // A collection keeps no tokens, since it's only of use as a list of names.
 pub fn collection_of(items: [Value]) -> Value {
@@ -218,7 +225,7 @@ pub fn Vocabulary.negate(edit self, value: Value) -> Value {
   match value {
     :test(distance, set) => :test(distance, set.complement())
     :token(_, _) => @compare(value, :absent)
-    :truthy | :taken => :falsy
+    :truthy | :taken(_) => :falsy
     :falsy | :absent => :truthy
     :literal(:boolean(truth)) => :literal(:boolean(not truth))
     else => :unknown
@@ -229,7 +236,7 @@ pub fn Vocabulary.negate(edit self, value: Value) -> Value {
 pub fn Vocabulary.compare(edit self, left: Value, right: Value) -> Value {
   if right is :literal(:null) {
     if left is :absent { return :truthy }
-    if left is :truthy | :taken { return :falsy }
+    if left is :truthy | :taken(_) { return :falsy }
     if left is :built { return :literal(:boolean(false)) }
   }
 
@@ -264,9 +271,9 @@ pub fn Vocabulary.equal_to(edit self, field: Field, name: Value) -> TokenSet? {
       tokens.end()
     }
     :literal(:string(word)) | :symbol(word) if @is_end(word) => tokens.end()
-    :symbol(word) => if field is :text { tokens.of_text(word) } else { tokens.of_kind(word) }
+    :symbol(word) => if field.is_text() { tokens.of_text(word) } else { tokens.of_kind(word) }
     :literal(:string(word)) => {
-      if field is :text { @texts.add(word) }
+      if field.is_text() { @texts.add(word) }
       if field is not :kind and @texts.has(word) { return tokens.of_text(quoted(word)) }
       tokens.of_kind(spelled(word))
     }
