@@ -43,6 +43,8 @@
   or a field such as `.text` or `.value`. `field_named` in src/values.stet has them all. A peek
   whose name ends in one of the latter, as `peek_value` does, gives the text, and so does any named
   helper whose code returns it. A test of what a consuming helper makes from a text is a note.
+- With a named helper that takes a kind or a text, a quoted word is printed as a text if it's anywhere
+  asked of a token that's known to have another kind. If both have quotes, the shorter is the text.
 - A token has one kind. If several attributes could be it, it's the first that's met, with `.tag`,
   `.category` and `.cat` last, and a test of another is a note. A class, with its subclasses, is a kind
   only if no field is tested as one.

@@ -113,3 +113,37 @@ test "a line that a shadowed alternative could derive is listed, whatever its ve
     fit 2, depend 1, refused 2
     """
 }
+
+// Returns a rule with helpers that take a kind or a text.
+fn with_either(rule: Str) -> Text {
+  """
+    def rule():
+        {rule}
+    def peek(wanted): return wanted in (tokens[0].kind, tokens[0].text)
+    def advance(wanted=None): assert not wanted or wanted in (tokens[0].kind, tokens[0].text)
+    """
+}
+
+test "a word that may be a kind or a text is printed once, and expected once" {
+  source = with_either(
+    "while not peek('>'): advance('SEGMENT')\n    advance('>'); assert not peek('>'); advance()"
+  )
+  expect samples.grammar_of(source) == `rule = { SEGMENT } ">" ( <any> - ">" )`
+  kinds = "SEGMENT p\nARROW >"
+  expect said(source, "pV", kinds) == `refused at column 2: found "V", expected SEGMENT | ">"`
+  expect said(source, "p>>", kinds)
+    == `refused at column 3: found ">", expected <any> - ">" | <end>`
+}
+
+test "it's printed as a text where the token is known to have another kind" {
+  source = with_either(
+    "assert peek('CLASS')\n    if peek('V'): advance(), advance('>')\n    else: advance()"
+  )
+  expect samples.grammar_of(source) == `rule = CLASS:"V" ">" | CLASS - "V"`
+  expect said(source, "V>", "CLASS V C\nARROW >") == "fit 1, depend 0, refused 0"
+}
+
+test "a name with no quotes is only a kind" {
+  expect said(with_either("advance('CV')"), "CV", "CV\nSHAPE CV")
+    == `refused at column 1: found "CV", expected CV`
+}

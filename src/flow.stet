@@ -3,7 +3,11 @@ import ./conditions { Condition, Note, Situation }
 import ./tokens { TokenSet }
 
 // The rules that the parser starts from come first.
-pub data Parser { rules: List<Rule>, start_count: Int }
+pub data Parser {
+  rules: List<Rule>,
+  start_count: Int,
+  either_words: Set<Text> = Set(),  // Those that a named helper takes as a kind or as a text.
+}
 
 // A rule begins at node 0. `notes` also has those that no node needs.
 pub data Rule {

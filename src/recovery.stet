@@ -14,11 +14,12 @@ import ./structure
 import ./syntax { Module, Python }
 import ./tidy { tidy }
 import ./tracer
+import ./values
 
 // What the user says about the parser.
 pub data Hints { helpers: List<Helper>, starts: List<Text> = [], end_names: List<Text> = ["EOF"] }
 
-// A rule has the same position in each of these but the last three.
+// A rule has the same position in each of these but the last four.
 pub data Recovery {
   parser: Parser,
   grammar: Grammar,
@@ -29,6 +30,15 @@ pub data Recovery {
   // The notes that have no mark in the grammar, by whether they may change another's answer.
   feeding: Set<Note> = Set(),
   idle: Set<Note> = Set(),
+
+  // In print, a word such as ">" stands for a kind and for a text alike, so the rest takes it for
+  // just one. If the parser takes it as either, this has it as both.
+  with_both: Box<Recovery>? = none,
+}
+
+// Returns the recovery that a line's tokens are to be read by.
+pub fn Recovery.exact(self) -> read Recovery {
+  if @with_both is some(exact) { exact.value } else { self }
 }
 
 pub fn recover(source: [u8], hints: Hints) -> Recovery {
@@ -36,10 +46,42 @@ pub fn recover(source: [u8], hints: Hints) -> Recovery {
   for rule in rules.outermost(catalog) { catalog.make_outermost(rule) }
   plan = Plan(catalog)
   starts = rules.starts(catalog, plan, hints.starts)
-  var parser = tracer.trace_parser(catalog, plan, starts, hints.end_names)
+  exact = Recovery(catalog, tracer.trace_parser(catalog, plan, starts, hints.end_names))
+  if exact.parser.either_words.is_empty() { return exact }
+
+  texts = words_read_as_texts(exact.parser)
+  shown = tracer.trace_parser(catalog, plan, starts, hints.end_names, texts)
+  Recovery(catalog, shown, Box.of(exact))
+}
+
+// Returns the words that are asked for where the token is known to have another kind. If that kind
+// has quotes too, the shorter of the two is the likelier text.
+fn words_read_as_texts(exact: Parser) -> List<Text> {
+  shadows.tokens_read(exact).flat_map(set => set.samples()).filter_map(token => {
+    :ordinary(some(kind), some(text)) = token else return none
+    word = try values.unquoted(text)
+    is_likely = values.unquoted(kind) is none or text.size < kind.size
+    if is_likely and exact.either_words.has(word) { word } else { none }
+  })
+}
+
+// Whether there's a shadow like one that was found in another trace of the same parser.
+fn Recovery.confirms(self, other: Parser, shadow: Shadow) -> Bool {
+  @shadows.any(own => {
+    (own.place.rule, @parser.node(own.place).line, own.is_total)
+      == (shadow.place.rule, other.node(shadow.place).line, shadow.is_total)
+  })
+}
+
+fn Recovery.new(
+  catalog: Catalog,
+  take parser: Parser,
+  take with_both: Box<Recovery>? = none,
+) -> Recovery {
   rules.give_plain_names(edit parser.rules)
   of_rules = beginnings.of_rules(parser)
-  found = shadows.find_shadows(parser, of_rules)
+  var found = shadows.find_shadows(parser, of_rules)
+  if with_both is some(exact) { found.retain(shadow => exact.value.confirms(parser, shadow)) }
   shadowed = shadows.dead_ends(found)
   grammar = tidy(structure.grammar_of(parser, shadowed), of_rules)
   var recovered = Recovery {
@@ -48,6 +90,7 @@ pub fn recover(source: [u8], hints: Hints) -> Recovery {
     beginnings: of_rules,
     examples: examples(parser, grammar, shadowed),
     shadows: found,
+    with_both,
   }
 
   recovered.sort_unmarked_notes(catalog)

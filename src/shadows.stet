@@ -55,6 +55,18 @@ pub fn dead_ends(found: [Shadow]) -> Set<(Place, Int)> {
   Set.of(found.filter(shadow => shadow.is_total).map(shadow => (shadow.place, shadow.way)))
 }
 
+// Returns the tokens that each `consume` can read.
+pub fn tokens_read(parser: Parser) -> List<TokenSet> {
+  var found = List<TokenSet>()
+  for rule, arriving in arriving_tokens(parser) {
+    for at, node in parser.rules[rule].nodes {
+      if node.step is :consume { found.push(arriving[at]) }
+    }
+  }
+
+  found
+}
+
 // Returns the tokens that can be next at each node of each rule.
 fn arriving_tokens(parser: Parser) -> List<List<TokenSet>> {
   var arriving = parser.rules.map(rule => List.filled(rule.nodes.size, tokens.nothing()))

@@ -8,32 +8,77 @@ import ./values { Field }
 // Returns the field of a token that a helper compares its parameter with. It's none for a
 // parameter that has some other use, such as a message.
 pub fn compared_field(catalog: Catalog, helper: Int, parameter: Str) -> Field? {
-  var found = List<Field>()
-  syntax.walk(catalog.function(helper).body, part => match part {
+  found = comparisons(catalog, helper, parameter, [])
+  first = try found.first()
+  if found.all(field => field == first) {
+    first
+  } else if found.has(:text) {
+    :either
+  } else {
+    :whole
+  }
+}
+
+// Returns the field in each comparison of a local. `pending` has those that are being followed.
+fn comparisons(catalog: Catalog, within: Int, name: Str, pending: [(Int, Text)]) -> List<Field> {
+  var found = List<Field>(), handed = List<List<(Int, Text)>>()
+  syntax.walk(catalog.function(within).body, part => match part {
     :expression(used) => match used.form {
       :equal(left, right) | :member(left, right) => {
-        if right.source == parameter and left.form is not :literal(_) {
-          found.push(field_of(catalog, helper, left))
-        }
-
-        if left.source == parameter and right.form is not :literal(_) {
-          found.push(field_of(catalog, helper, right))
-        }
+        if right.source == name { found += fields_in(catalog, within, left) }
+        if left.source == name { found += fields_in(catalog, within, right) }
       }
-      :call(callee, _) if is_passed(parameter, used) => {
-        if catalog.meaning(callee, helper, is_called: true) is :helper(_, _) { found.push(:whole) }
+      :call(callee, _) if catalog.meaning(callee, within, is_called: true) is :helper(_, _) => {
+        handed += calls_given(name, used).map(call => receivers(catalog, within, name, call))
       }
       else => {}
     }
     :statement(statement) => match statement.action {
-      :decide(arms, _) if arms.any(arm => is_passed(parameter, arm.test)) => found.push(:whole)
-      :for_loop(each) if each.items.source == parameter => found.push(:whole)
+      :decide(arms, _) => for call in arms.flat_map(arm => calls_given(name, arm.test)) {
+        handed.push(receivers(catalog, within, name, call))
+      }
+      :for_loop(each) if each.items.source == name => {
+        handed.push([(within, copy each.variable.trim_prefix("(").trim_suffix(")"))])
+      }
       else => {}
     }
   })
 
-  first = try found.first()
-  if found.all(field => field == first) { first } else { :whole }
+  followed = pending + [(within, copy name)]
+  for locals in handed {
+    further = locals
+      .filter(local => not followed.has(local))
+      .flat_map(((id, local)) => comparisons(catalog, id, local, followed))
+    if further.is_empty() { found.push(:whole) }
+    for field in further {
+      found.push(if field is :kind { :whole } else { field })
+    }
+  }
+
+  found
+}
+
+// There may be several, as in `wanted in (token.kind, token.text)`.
+fn fields_in(catalog: Catalog, within: Int, value: Expression) -> List<Field> {
+  match value.form {
+    :literal(_) => []
+    :collection(items) => items.map(item => field_of(catalog, within, item))
+    else => [field_of(catalog, within, value)]
+  }
+}
+
+// Returns the parameters in the file that a call gives a local to, each with its function.
+fn receivers(catalog: Catalog, within: Int, name: Str, call: Expression) -> List<(Int, Text)> {
+  (callee, arguments) = call.as_call()
+  (:helper(_, some(id)) | :function(id)) =
+    catalog.meaning(callee, within, is_called: true) else return []
+  var found = List<(Int, Text)>()
+  for at, slot in catalog.function(id).slots(arguments) {
+    parameter = catalog.function(id).parameters[slot else continue]
+    if arguments[at].value.source == name { found.push((id, parameter.name)) }
+  }
+
+  found
 }
 
 // Returns the attributes that a helper compares with something, as in `token.type == kind`.
@@ -48,13 +93,9 @@ pub fn compared_attributes(helper: Function) -> List<Text> {
   names
 }
 
-fn is_passed(parameter: Str, expression: Expression) -> Bool {
-  match expression.form {
-    :call(_, arguments) => arguments.any(argument => argument.value.source == parameter)
-    :negation(inner) => is_passed(parameter, inner)
-    :all_of(parts) | :any_of(parts) => parts.any(part => is_passed(parameter, part))
-    else => false
-  }
+// Returns the calls in a test that have this local as an argument.
+fn calls_given(name: Str, test: Expression) -> List<Expression> {
+  single_tests(test).filter(part => part.as_call().1.any(argument => argument.value.source == name))
 }
 
 // Whether a helper that consumes answers a wrong token with False or None, and doesn't raise.

@@ -217,7 +217,7 @@ pub fn TokenSet.terms(self) -> List<Text> {
 }
 
 fn less(term: Str, exceptions: [Text]) -> Text {
-  if exceptions.is_empty() { term } else { "{term} - {grouped(exceptions)}" }
+  if exceptions.is_empty() { term } else { "{term} - {grouped(Set.of(exceptions).keys())}" }
 }
 
 // Returns the set as one item of a grammar.

@@ -85,9 +85,17 @@ fn Tracer.try_out(edit self, id: Int, stage: loading.Stage) {
   _ = @run_function(@catalog.function(id).body, [@chart.start(Map(), loading.only(stage))])
 }
 
-// Traces the functions in `starts`, and all the rules that they lead to.
-pub fn trace_parser(catalog: Catalog, plan: Plan, starts: [Int], end_names: [Text]) -> Parser {
+// Traces the functions in `starts`, and all the rules that they lead to. With `texts`, a word
+// that may be a kind or a text is taken for just one, which is a text for those.
+pub fn trace_parser(
+  catalog: Catalog,
+  plan: Plan,
+  starts: [Int],
+  end_names: [Text],
+  texts: List<Text>? = none,
+) -> Parser {
   var tracer = Tracer(catalog, plan, end_names)
+  if texts is some(chosen) { tracer.vocabulary.choose_texts(chosen) }
   for start in starts { tracer.enter(start, loading.only(:unstarted)) }
 
   // What one pass learns can change how earlier code should have been read.
@@ -120,7 +128,7 @@ fn Tracer.trace_rules(edit self, starts: [Int]) -> Parser {
   var traced = List<Rule>()
   while traced.size < @rules.size { traced.push(@trace_rule(traced.size)) }
   for at, edit rule in traced { rule.name = @name_of(@rules[at]) }
-  Parser { rules: traced, start_count: @start_count }
+  Parser { rules: traced, start_count: @start_count, either_words: @vocabulary.either_words }
 }
 
 fn Tracer.trace_rule(edit self, rule: Int) -> Rule {

@@ -1,4 +1,5 @@
 // Writes an example as a line that a user could type, which is split into the example's tokens.
+import ./conditions { Note }
 import ./derivation { derives, is_derivable }
 import ./flow { Parser }
 import ./lexer { Lexer }
@@ -13,7 +14,7 @@ pub type Typist { lexer: read Lexer, parser: read Parser, shown: Printed }
 
 pub fn Typist.new(recovery: Recovery, lexer: Lexer) -> Typist {
   shown = read_grammar(recovery.grammar_lines()) else panic("a printed grammar can be read back")
-  Typist { lexer, parser: recovery.parser, shown }
+  Typist { lexer, parser: recovery.exact().parser, shown }
 }
 
 // `line` never has the line's end, even if that's the last token.
@@ -28,15 +29,28 @@ pub fn Typist.typed(self, rule: Int, run: Run) -> Typed? {
   }
 
   var choices = run.input.map(token => @lexer.texts_for(token))
-  if @derivable(rule, run, choices) is some(typed) and @is_taken(rule, run, typed) { return typed }
-
-  // A text may lead the parser another way than its kind does. Those that pass the run's tests
-  // can't.
-  for at, edit texts in choices {
-    texts.retain(text => run.allowed[at].has(@lexer.token(text)))
+  if @derivable(rule, run, choices) is some(typed)
+      and @notes_met(rule, run, typed) is some(notes)
+      and run.notes.has_all(notes) {
+    return typed
   }
 
-  @derivable(rule, run, choices)
+  // A text may lead the parser another way than its kind does. Those that pass the run's tests
+  // can't, but for a word that the parser takes as a kind or as a text, which the run has as one.
+  for at, edit texts in choices {
+    texts.retain(text => {
+      run.allowed[at].has(@lexer.token(text)) or @lexer.is_either_word(run.input[at], text)
+    })
+
+    texts.sort_by(text => @parser.either_words.has(text))
+  }
+
+  typed = try @derivable(rule, run, choices)
+  if @parser.either_words.is_empty() or @notes_met(rule, run, typed) is not none {
+    typed
+  } else {
+    none
+  }
 }
 
 // Returns the line with the earliest texts that stay apart, if the printed grammar derives it.
@@ -60,10 +74,10 @@ fn Typist.tokens_of(self, typed: Typed) -> List<Token> {
   input
 }
 
-// Whether the parser takes the line, with no notes but the run's.
-fn Typist.is_taken(self, rule: Int, run: Run, typed: Typed) -> Bool {
+// Returns the notes that the parser may meet in the line, or none if it doesn't take it.
+fn Typist.notes_met(self, rule: Int, run: Run, typed: Typed) -> Set<Note>? {
   (input, answers) = (@tokens_of(typed) + run.following, Answers())
   readings = Readings(@parser, rule, input, answers)
-  run.notes.has_all(readings.open_notes)
-    and readings.endings().any(id => readings.states.key_at(id).position == run.input.size)
+  is_taken = readings.endings().any(id => readings.states.key_at(id).position == run.input.size)
+  if is_taken { readings.open_notes } else { none }
 }

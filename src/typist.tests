@@ -69,3 +69,13 @@ test "a test of a text that changes nothing doesn't keep a kind from its first" 
 test "a call that can't be followed reads nothing" {
   expect typed("expect('a'), table[1](), expect('b')") == ["ab"]
 }
+
+test "a word that a helper takes as a kind or a text is typed, and isn't given to another kind" {
+  source = """
+    if peek('V'): advance()
+      else: advance('CLASS'), advance('>')
+    def peek(wanted): return wanted in (tokens[0].kind, tokens[0].text)
+    def advance(wanted=None): assert not wanted or wanted in (tokens[0].kind, tokens[0].text)
+    """
+  expect typed(source, "CLASS V C\nARROW >") == ["V", "C>"]
+}

@@ -8,6 +8,7 @@ pub type Field =
   | text
   // What a helper gives that has None for no token. It's a text wherever it isn't that.
   | text_or_none
+  | either  // What a helper goes by that takes a token for its kind or for its text.
 
 pub fn Field.is_text(self) -> Bool { self is :text | :text_or_none }
 
@@ -162,6 +163,11 @@ pub type Vocabulary {
   kind_attributes: Set<Text> = Set(),
   has_tested_kind: Bool = false,
 
+  // The quoted words that a token may have as its kind or as its text. They only stand for both if
+  // the trace is exact. Otherwise they're read as if the code didn't say which.
+  pub readonly either_words: Set<Text> = Set(),
+  is_exact: Bool = true,
+
   has_met_none: Bool = false,
   has_met_no_text: Bool = false,
 
@@ -174,6 +180,12 @@ pub Vocabulary is Equal
 
 pub fn Vocabulary.new(end_names: [Text], enum_members: [Text] = []) -> Vocabulary {
   Vocabulary { end_names, symbols: Set.of(enum_members) }
+}
+
+// From now on, each word stands for a kind or for a text but never for both. These are texts.
+pub fn Vocabulary.choose_texts(edit self, texts: [Text]) {
+  @is_exact = false
+  @texts.extend(texts)
 }
 
 // Returns as much of a value as may be relied on to settle a condition.
@@ -253,6 +265,7 @@ pub fn Vocabulary.look_for(edit self, item: Value, names: Value) -> Value {
 
 // Returns the tokens whose field equals `name`.
 pub fn Vocabulary.equal_to(edit self, field: Field, name: Value) -> TokenSet? {
+  if field is :either { return @equal_to_either(name) }
   if name is :symbol(word) { @symbols.add(word) }
   if field is :kind { @has_tested_kind = true }
   if field is :whole and @has_met_no_text {
@@ -278,6 +291,19 @@ pub fn Vocabulary.equal_to(edit self, field: Field, name: Value) -> TokenSet? {
       tokens.of_kind(spelled(word))
     }
     else => none
+  }
+}
+
+// A name that's printed with no quotes stays a kind.
+fn Vocabulary.equal_to_either(edit self, name: Value) -> TokenSet? {
+  set = try @equal_to(:whole, name)
+  :literal(:string(word)) = name else return set
+  if set == tokens.end() or is_kind_name(word) and not @texts.has(word) { return set }
+  @either_words.add(word)
+  if @is_exact {
+    tokens.of_kind(spelled(word)).union(tokens.of_text(quoted(word)))
+  } else {
+    set
   }
 }
 
