@@ -914,3 +914,55 @@ test "a named helper that takes a kind or a text matches a quoted token by eithe
         """,
     }
 }
+
+test "a helper insists however many calls away its error is raised" with scenarios {
+  source = """
+    class Parser:
+        def __init__(self, tokens):
+            self.tokens, self.pos = tokens, 0
+
+        def peek(self):
+            return self.tokens[self.pos]
+
+        def eat(self, kind):
+            if self.peek().kind == kind:
+                self.pos += 1
+                return True
+            self.unexpected(kind)
+
+        def unexpected(self, kind):
+            self.error("expected " + kind)
+
+        def error(self, message):
+            raise SyntaxError(message)
+
+        def change(self):
+            self.eat("SEGMENT")
+            self.eat("ARROW")
+            self.eat("SEGMENT")
+    """
+  (changes, kinds) = ("p>f\np>\n>\n", "SEGMENT p f\nCLASS V C\nARROW >\n")
+  expect run_on(source, changes, kinds, "--check changes.txt --spell kinds.txt", "eat")
+    == CommandResult {
+      exit_code: 4,
+      stdout: """
+        Grammar
+          change = SEGMENT ARROW SEGMENT
+
+        How each rule can begin
+          change   SEGMENT
+
+        Examples
+          change   SEGMENT ARROW SEGMENT
+
+        Warnings
+          No shadowed alternative was found.
+
+        Lines, read as change
+          changes.txt:2: refused at column 3: found <end>, expected SEGMENT
+          changes.txt:3: refused at column 1: found ">", expected SEGMENT
+          fit 1, depend 0, refused 2
+
+        """,
+    }
+}
