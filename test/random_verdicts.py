@@ -51,7 +51,7 @@ def accepted(sample, setting, reached):
         parser.pos, parser.setting = 0, setting
         try:
             parser.change()
-        except (SyntaxError, LookupError, ValueError, SystemExit):
+        except (SyntaxError, LookupError, ValueError, AssertionError, SystemExit):
             return False
         return parser.pos == len(line)
 
@@ -158,7 +158,33 @@ def kinds_or_texts(draw):
     return Sample(f"{step()}\n{step()}", methods, "--peek at --consume eat --accept accept")
 
 
-FAMILIES = [returned_texts, kinds_or_texts]
+def chain(name, depth, last, draw):
+    """Returns methods of which the first runs `last`, by way of the others."""
+    calls = [draw.choice(["{}", "{}", "return {}", "if what: {0}\nelse: {0}"]).format(f"self.{name}{at + 1}(what)") for at in range(depth - 1)]
+    return {f"{name}{at}": block(f"def {name}{at}(self, what):", body) for at, body in enumerate([*calls, last])}
+
+
+def far_errors(draw):
+    """A helper's error is some calls away. So is its lexer's, which has nothing to do with a wrong token."""
+    error = draw.choice(["raise SyntaxError(what)", "sys.exit(what)", "assert not what", "if self.setting: raise SyntaxError"])
+    methods = {**chain("fail", draw.randint(1, 4), error, draw), **chain("scan", draw.randint(2, 4), "assert what", draw)}
+    methods["check"] = "def check(self, kind):\n    if self.peek().kind != kind: self.fail0(kind)\n    return True"
+    methods["strictly"] = "def strictly(self, what):\n    if self.setting: self.fail0(what)"
+    wrong = draw.choice(["self.fail0(kind)", "return self.fail0('wrong')", "self.fail0(kind); return False", "self.strictly(kind)", "return False"])
+    right = "self.pos += 1; self.scan0(1); return True"
+    body = draw.choice([
+        [f"if self.peek().kind == kind: {right}", wrong], [f"if self.peek().kind == kind: {right}", f"else: {wrong}"],
+        ["self.scan0(1)", block("if self.peek().kind != kind:", wrong, "return False"), right],
+        ["fits = self.peek().kind == kind", f"if fits: {right}", wrong],
+        [f"if self.check(kind): {right}", "return False"],
+        [block("try:", "self.check(kind)"), "except (SyntaxError, SystemExit, AssertionError): return False", right],
+    ][:4 if "setting" in error else 6])
+    methods["eat"] = block("def eat(self, kind):", *body)
+    rule = "self.eat('SEGMENT')\nself.eat('ARROW')\nself.eat('CLASS')"
+    return Sample(rule, methods, "--consume eat", "import sys", is_plain="setting" not in error and "strictly" not in wrong)
+
+
+FAMILIES = [returned_texts, kinds_or_texts, far_errors]
 
 if __name__ == "__main__":
     seeds = map(int, sys.argv[1:] or [0, 60 * len(FAMILIES)])
