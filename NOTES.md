@@ -69,7 +69,8 @@
 - A `finally` with a `return`, `break` or `continue` that leaves it is a handler that catches
   everything. Its note has that statement's line.
 - A named helper is taken to do what it was named for. One given to `--consume` counts as `--accept`
-  if its code answers a wrong token with `False` or `None`.
+  if its code answers a wrong token with `False` or `None`. It doesn't if it may raise, itself or in a
+  function that it calls, or if a wrong token may lead to an error through any number of calls.
 - If only some of the ways to a consume have started the input, and the grammar can't keep them apart,
   as in a loop, a note asks whether that consume only loads the first token.
 - Code outside the file that isn't handed the parser, constructors that neither read nor can refuse, and
@@ -107,7 +108,8 @@
   it's a loop or an option, and the items beside it have those marks.
 - Inside a named helper, a test gets a note if it mentions no token, position, or argument that names
   one, or if it holds a token against a name whose value isn't in the file, as `token in self.inventory`
-  does. So does a check that raises, in a function of the same class that the helper calls.
+  does. So does a check that raises, in a function of the same class that the helper calls, or that it
+  reaches through calls whose results aren't kept.
 - A name that may mean several functions, as an overridden method does, is a choice among them, with a
   note. A method that only raises is left out if another overrides it.
 - A `with` whose manager may read, refuse or catch has a `<note>` before and after its block. So does

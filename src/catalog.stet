@@ -1,5 +1,5 @@
 // Works out what the names in a parser refer to, and what each function does to its tokens.
-part constructors, holders, inputs, targets
+part constructors, errors, holders, inputs, targets
 
 import ./cursor { Cursor }
 import ./syntax { Argument, Expression, Function, Module, Statement }
@@ -37,6 +37,7 @@ pub type Catalog {
   pub readonly cursor: Cursor = Cursor(),
   pub readonly uses: List<List<Meaning>> = [],
   pub readonly effects: List<Effect> = [],
+  doomed: Set<Int> = Set(),  // The functions that always raise.
 
   // The helpers are plain functions that are handed the tokens first, as in `peek(stream)`.
   pub readonly is_given_stream: Bool = false,
@@ -89,6 +90,7 @@ pub fn Catalog.new(take module: Module, helpers: [Helper], has_top_level: Bool =
   catalog.uses = List.filled_by(catalog.locals.size, id => catalog.find_uses(id))
   catalog.effects = catalog.find_effects()
   catalog.add_constructors()
+  catalog.find_doomed()
   catalog
 }
 

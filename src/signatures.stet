@@ -1,4 +1,6 @@
 // Reads a helper's own code, to learn what its arguments and its result mean.
+part leniency
+
 import ./catalog { Catalog }
 import ./constants
 import ./fields { field_of }
@@ -31,6 +33,11 @@ fn comparisons(catalog: Catalog, within: Int, name: Str, pending: [(Int, Text)])
       :call(callee, _) if catalog.meaning(callee, within, is_called: true) is :helper(_, _) => {
         handed += calls_given(name, used).map(call => receivers(catalog, within, name, call))
       }
+      :call(_, _) => {
+        checks = receivers(catalog, within, name, used)
+          .filter(((id, local)) => is_check_of(catalog, id, local))
+        if not checks.is_empty() { handed.push(checks) }
+      }
       else => {}
     }
     :statement(statement) => match statement.action {
@@ -38,7 +45,7 @@ fn comparisons(catalog: Catalog, within: Int, name: Str, pending: [(Int, Text)])
         handed.push(receivers(catalog, within, name, call))
       }
       :for_loop(each) if each.items.source == name => {
-        handed.push([(within, copy each.variable.trim_prefix("(").trim_suffix(")"))])
+        handed.push([(within, copy each.variable.trim_chars(brackets))])
       }
       else => {}
     }
@@ -56,6 +63,15 @@ fn comparisons(catalog: Catalog, within: Int, name: Str, pending: [(Int, Text)])
   }
 
   found
+}
+
+// Whether a function raises for some tokens, going by a parameter, as `require(kind)` does.
+fn is_check_of(catalog: Catalog, id: Int, parameter: Str) -> Bool {
+  checks_in(catalog.function(id), block => leads_to_raise(catalog, id, block)).any(test => {
+    test.mentions(parameter)
+      and not catalog.always_raises(id)
+      and is_about_tokens(catalog, id, test)
+  })
 }
 
 // There may be several, as in `wanted in (token.kind, token.text)`.
@@ -98,30 +114,7 @@ fn calls_given(name: Str, test: Expression) -> List<Expression> {
   single_tests(test).filter(part => part.as_call().1.any(argument => argument.value.source == name))
 }
 
-// Whether a helper that consumes answers a wrong token with False or None, and doesn't raise.
-pub fn is_lenient(catalog: Catalog, helper: Int) -> Bool {
-  function = catalog.function(helper)
-
-  // A function that it's handed is taken for a test of the token.
-  calls_unknown = function.has_part(part => {
-    part is :expression(Expression { form: :call(callee, _), .. })
-      and catalog.meaning(callee, helper, is_called: true) is :untraceable
-      and not catalog.is_local(callee.source, helper)
-  })
-
-  may_raise = function.raises() or calls_unknown or catalog.uses[helper].any(use => {
-    use is :function(id) and catalog.function(id).raises() and not catalog.is_copy(id)
-  })
-
-  returns_answer = function.has_part(part => {
-    part is :statement(Statement { action: :give(value), .. })
-      and value.form is :literal(:boolean(_) | :null)
-  })
-
-  falls_through = function.body.last()?.action is some(:decide([arm], []))
-    and arm.body.last()?.action is some(:give(_))
-  not may_raise and (returns_answer or falls_through)
-}
+const brackets = ascii_set("()")  // A loop's variable is kept in these.
 
 // Whether a helper that consumes returns the token after the one that it read.
 pub fn gives_next_token(catalog: Catalog, helper: Int) -> Bool {
@@ -191,10 +184,20 @@ pub fn is_count(helper: Function, parameter: Str) -> Bool {
 // another class is left out.
 pub fn side_conditions(catalog: Catalog, helper: Int) -> List<Expression> {
   own = tests_in(catalog.function(helper))
-  callees = catalog.callees(helper)
+
+  // A function that always raises only chooses its words.
+  further = checkers(catalog, helper, id => catalog.function(id).body)
+    .filter(id => catalog.meaning_of_function(id) is :function(_) and not catalog.always_raises(id))
+  callees = Set.of(catalog.callees(helper))
+    .union(further)
+    .keys()
     .filter(id => catalog.function(id).owner == catalog.function(helper).owner)
   own.filter(test => not is_about_tokens(catalog, helper, test)) + callees.flat_map(callee => {
-    checks_in(catalog.function(callee)).filter(test => not is_about_tokens(catalog, callee, test))
+    checks = checks_in(catalog.function(callee), block => {
+      syntax.raises(block) or further.has(callee) and leads_to_raise(catalog, callee, block)
+    })
+
+    checks.filter(test => not is_about_tokens(catalog, callee, test))
   })
 }
 
@@ -213,13 +216,23 @@ fn tests_in(function: Function) -> List<Expression> {
   tests
 }
 
+// Whether a block has a `raise`, or a statement that calls a function that may get to one.
+fn leads_to_raise(catalog: Catalog, within: Int, block: [Statement]) -> Bool {
+  syntax.raises(block) or syntax.has_part(block, part => {
+    part is :statement(Statement { action: :evaluate(value) | :give(value), .. })
+      and value.form is :call(callee, _)
+      and catalog.meaning(callee, within, is_called: true) is :function(id)
+      and catalog.reached_from(id).any(each => catalog.function(each).raises())
+  })
+}
+
 // Returns the tests in a function that only decide whether it raises. A lexer's choices and the
 // wording of an error are no part of the grammar.
-fn checks_in(function: Function) -> List<Expression> {
+fn checks_in(function: Function, raises: fn([Statement]) -> Bool) -> List<Expression> {
   var tests = List<Expression>()
   syntax.walk(function.body, part => {
     :statement(Statement { action: :decide([arm], otherwise), .. }) = part else return
-    if syntax.raises(arm.body) or syntax.raises(otherwise) { tests += single_tests(arm.test) }
+    if raises(arm.body) or raises(otherwise) { tests += single_tests(arm.test) }
   })
 
   tests

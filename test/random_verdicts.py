@@ -176,9 +176,9 @@ def far_errors(draw):
         [f"if self.peek().kind == kind: {right}", wrong], [f"if self.peek().kind == kind: {right}", f"else: {wrong}"],
         ["self.scan0(1)", block("if self.peek().kind != kind:", wrong, "return False"), right],
         ["fits = self.peek().kind == kind", f"if fits: {right}", wrong],
-        [f"if self.check(kind): {right}", "return False"],
+        [f"if self.check(kind): {right}", "return False"], ["self.check(kind)", right],
         [block("try:", "self.check(kind)"), "except (SyntaxError, SystemExit, AssertionError): return False", right],
-    ][:4 if "setting" in error else 6])
+    ][:4 if "setting" in error else 7])
     methods["eat"] = block("def eat(self, kind):", *body)
     rule = "self.eat('SEGMENT')\nself.eat('ARROW')\nself.eat('CLASS')"
     return Sample(rule, methods, "--consume eat", "import sys", is_plain="setting" not in error and "strictly" not in wrong)
