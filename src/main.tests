@@ -966,3 +966,52 @@ test "a helper insists however many calls away its error is raised" with scenari
         """,
     }
 }
+
+test "a string that a helper looks for the token in means one of its characters" with scenarios {
+  source = """
+    VOWELS = "aeiou"
+
+    class Parser:
+        def __init__(self, tokens):
+            self.tokens, self.pos = tokens, 0
+
+        def peek(self):
+            return self.tokens[self.pos] if self.pos < len(self.tokens) else None
+
+        def eat(self, chars):
+            if self.peek() not in chars:
+                raise SyntaxError(chars)
+            self.pos += 1
+
+        def change(self):
+            self.eat("ptk")
+            self.eat(">")
+            self.eat(VOWELS)
+    """
+  (changes, kinds) = ("p>a\nk > u\npt>a\nt>k\n", "")
+  expect run_on(source, changes, kinds, "--check changes.txt", "eat") == CommandResult {
+    exit_code: 4,
+    stdout: """
+      Grammar
+        change = ( "p" | "t" | "k" ) ">" ( "a" | "e" | "i" | "o" | "u" )
+
+      How each rule can begin
+        change   "p" | "t" | "k"
+
+      Examples
+        change   "p" ">" "a"
+
+      Warnings
+        No shadowed alternative was found.
+
+      Lines, read as change
+        changes.txt:3: refused at column 2: found "t", expected ">"
+        changes.txt:4: refused at column 3: found "k", expected "a" | "e" | "i" | "o" | "u"
+        fit 2, depend 0, refused 2
+
+      Key
+        a | b          a, or else b. The parser takes the first that fits
+
+      """,
+  }
+}
