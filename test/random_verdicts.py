@@ -184,7 +184,35 @@ def far_errors(draw):
     return Sample(rule, methods, "--consume eat", "import sys", is_plain="setting" not in error and "strictly" not in wrong)
 
 
-FAMILIES = [returned_texts, kinds_or_texts, far_errors]
+def strings(draw):
+    """A helper is given a string, which its code may take whole or as its characters."""
+    has_kinds = draw.random() < 0.5
+    token = "self.peek().text" if has_kinds else "self.peek()"
+    given, setup, fits = draw.choice([
+        ("chars", "", "{} in chars"), ("chars", "", "{} in chars"), ("chars", "chars = set(chars)", "{} in chars"),
+        ("chars", "", "any({} == each for each in chars)"), ("*chars", "", "any({} in each for each in chars)"),
+        ("chars", "", "self.among(chars)"), ("chars", "", "self.one_of(*chars)"), ("chars", "", "self.one_of(chars)"),
+        ("chars", "", "{} == chars"), ("*chars", "", "{} in chars"), ("chars", "chars = chars.split()", "{} in chars"),
+        ("chars", "if isinstance(chars, str): chars = [chars]", "{} in chars"),
+        ("chars", "", "({0} == chars if isinstance(chars, str) else {0} in chars)"),
+    ])
+    fits = fits.format(token)
+    methods = {
+        "among": f"def among(self, listed): return {token} in listed", "one_of": f"def one_of(self, *listed): return {token} in listed",
+        "at": block(f"def at(self, {given}):", setup, f"if {fits}: return True", "return False"),
+        "eat": block(f"def eat(self, {given}):", setup, f"if not {fits}: raise SyntaxError", "self.pos += 1"),
+        "accept": block(f"def accept(self, {given}):", setup, f"if not {fits}: return False", "self.pos += 1", "return True"),
+    }
+
+    def chars():
+        """No line has an x, so a string that's taken whole doesn't change how lines are split."""
+        return draw.choice(["'p'", "'>'", "'pxa'", "'Vx>'", "SOUNDS"] + ["*'p>'"] * ("*" in given))
+
+    rule = f"self.eat({chars()})\nif self.at({chars()}): self.advance()\nwhile self.accept({chars()}): pass"
+    return Sample(rule, methods, "--peek at --consume eat --accept accept", "SOUNDS = 'axC'", has_kinds=has_kinds)
+
+
+FAMILIES = [returned_texts, kinds_or_texts, far_errors, strings]
 
 if __name__ == "__main__":
     seeds = map(int, sys.argv[1:] or [0, 60 * len(FAMILIES)])
