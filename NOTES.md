@@ -51,7 +51,9 @@
 - A `case` that names a value, as `Token("NAME", text)` does, is taken to fit every token's length, and
   its class too unless the `match` has cases for several.
 - A name in capitals only settles a condition if it's an enum's member or is compared with a token.
-- `peek() in "aeiou"` means one of those characters, and not a longer piece of the string.
+- `peek() in "aeiou"` means one of those characters, and not a longer piece of the string. So does
+  `eat("aeiou")` if the helper searches its argument or loops over it, unless it asks for its type or
+  makes something else of it first. A name in capitals that a kind is looked for in is that kind.
 - `None`, `""` and `EOF` all mean the end. If a parser looks for `EOF` as well as one of the others,
   `EOF` is an ordinary token. Consuming at the end of the input reads nothing, and isn't an error.
 - In a parser that tests kinds, whether a token's text is missing or empty is a note, and not the end.

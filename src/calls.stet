@@ -202,10 +202,16 @@ fn Tracer.request(edit self, call: Call, role: Role, definition: Int?) -> Reques
     }
 
     if value is :literal(:null) { continue }
-    set = if value is :collection(_) {
-      @vocabulary.member_of(field, value)
+    names = if definition is some(id) and value is :literal(:string(word)) {
+      signatures.names_in_string(@catalog, id, call.arguments, at, word)
     } else {
-      @vocabulary.equal_to(field, value)
+      value
+    }
+
+    set = if names is :collection(_) {
+      @vocabulary.member_of(field, names)
+    } else {
+      @vocabulary.equal_to(field, names)
     }
 
     if set is some(named) {

@@ -26,6 +26,10 @@ pub fn field_of(catalog: Catalog, within: Int, value: Expression) -> Field {
   if real is [:field(:kind)] and value.form is :attribute(_, _) { :kind } else { :whole }
 }
 
+pub fn may_be_kind(catalog: Catalog, within: Int, value: Expression) -> Bool {
+  origins(catalog, within, value, []).has(:field(:kind))
+}
+
 // A parser may have one peek for each field, such as `self.type` and `peek_value()`.
 pub fn is_named_for_text(peek: Expression) -> Bool {
   values.field_named(peek.source.split_in(name_separators).last() else "") is some(:text)

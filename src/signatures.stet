@@ -1,101 +1,11 @@
 // Reads a helper's own code, to learn what its arguments and its result mean.
-part leniency
+part arguments, leniency
 
 import ./catalog { Catalog }
 import ./constants
 import ./fields { field_of }
 import ./syntax { Argument, Expression, Function, Statement }
-import ./values { Field }
-
-// Returns the field of a token that a helper compares its parameter with. It's none for a
-// parameter that has some other use, such as a message.
-pub fn compared_field(catalog: Catalog, helper: Int, parameter: Str) -> Field? {
-  found = comparisons(catalog, helper, parameter, [])
-  first = try found.first()
-  if found.all(field => field == first) {
-    first
-  } else if found.has(:text) {
-    :either
-  } else {
-    :whole
-  }
-}
-
-// Returns the field in each comparison of a local. `pending` has those that are being followed.
-fn comparisons(catalog: Catalog, within: Int, name: Str, pending: [(Int, Text)]) -> List<Field> {
-  var found = List<Field>(), handed = List<List<(Int, Text)>>()
-  syntax.walk(catalog.function(within).body, part => match part {
-    :expression(used) => match used.form {
-      :equal(left, right) | :member(left, right) => {
-        if right.source == name { found += fields_in(catalog, within, left) }
-        if left.source == name { found += fields_in(catalog, within, right) }
-      }
-      :call(callee, _) if catalog.meaning(callee, within, is_called: true) is :helper(_, _) => {
-        handed += calls_given(name, used).map(call => receivers(catalog, within, name, call))
-      }
-      :call(_, _) => {
-        checks = receivers(catalog, within, name, used)
-          .filter(((id, local)) => is_check_of(catalog, id, local))
-        if not checks.is_empty() { handed.push(checks) }
-      }
-      else => {}
-    }
-    :statement(statement) => match statement.action {
-      :decide(arms, _) => for call in arms.flat_map(arm => calls_given(name, arm.test)) {
-        handed.push(receivers(catalog, within, name, call))
-      }
-      :for_loop(each) if each.items.source == name => {
-        handed.push([(within, copy each.variable.trim_chars(brackets))])
-      }
-      else => {}
-    }
-  })
-
-  followed = pending + [(within, copy name)]
-  for locals in handed {
-    further = locals
-      .filter(local => not followed.has(local))
-      .flat_map(((id, local)) => comparisons(catalog, id, local, followed))
-    if further.is_empty() { found.push(:whole) }
-    for field in further {
-      found.push(if field is :kind { :whole } else { field })
-    }
-  }
-
-  found
-}
-
-// Whether a function raises for some tokens, going by a parameter, as `require(kind)` does.
-fn is_check_of(catalog: Catalog, id: Int, parameter: Str) -> Bool {
-  checks_in(catalog.function(id), block => leads_to_raise(catalog, id, block)).any(test => {
-    test.mentions(parameter)
-      and not catalog.always_raises(id)
-      and is_about_tokens(catalog, id, test)
-  })
-}
-
-// There may be several, as in `wanted in (token.kind, token.text)`.
-fn fields_in(catalog: Catalog, within: Int, value: Expression) -> List<Field> {
-  match value.form {
-    :literal(_) => []
-    :collection(items) => items.map(item => field_of(catalog, within, item))
-    else => [field_of(catalog, within, value)]
-  }
-}
-
-// Returns the parameters in the file that a call gives a local to, each with its function.
-fn receivers(catalog: Catalog, within: Int, name: Str, call: Expression) -> List<(Int, Text)> {
-  (callee, arguments) = call.as_call()
-  (:helper(_, some(id)) | :function(id)) =
-    catalog.meaning(callee, within, is_called: true) else return []
-  var found = List<(Int, Text)>()
-  for at, slot in catalog.function(id).slots(arguments) {
-    parameter = catalog.function(id).parameters[slot else continue]
-    if arguments[at].value.source == name { found.push((id, parameter.name)) }
-  }
-
-  found
-}
+import ./values { Field, Value }
 
 // Returns the attributes that a helper compares with something, as in `token.type == kind`.
 pub fn compared_attributes(helper: Function) -> List<Text> {

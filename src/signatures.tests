@@ -183,3 +183,10 @@ test "whether a helper's text is missing is a note, unless it has None for no to
   expect with_result("return token.text", rule) == "rule = NAME [ <if 1> MARK ]"
   expect with_result("return token and token.text", rule) == "rule = NAME MARK"
 }
+
+test "a kind that's looked for in a name in capitals is that kind, as it is in a rule" {
+  (token, grammar) = each(("peek().kind", "CV"), ("peek()[0]", "CV"), ("peek().text", `"C" | "V"`))
+  expect samples.grammar_of(
+    "def rule(): advance('CV')\ndef advance(kinds): assert {token} in kinds"
+  ) == "rule = {grammar}"
+}
