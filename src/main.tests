@@ -1015,3 +1015,60 @@ test "a string that a helper looks for the token in means one of its characters"
       """,
   }
 }
+
+test "an enum's member isn't another class's constant of the same name" with scenarios {
+  source = """
+    from enum import Enum
+
+    class Kind(Enum):
+        SEGMENT = 1
+        ARROW = 2
+
+    class Lexer:
+        SEGMENT = "[a-z]"
+        ARROW = "-?>"
+
+    class Parser:
+        def __init__(self, tokens):
+            self.tokens, self.pos = tokens, 0
+
+        def peek(self):
+            return self.tokens[self.pos]
+
+        def advance(self):
+            self.pos += 1
+            return self.tokens[self.pos - 1]
+
+        def expect(self, wanted):
+            if self.peek().kind != wanted:
+                raise SyntaxError(wanted)
+            return self.advance()
+
+        def change(self):
+            self.expect(Kind.SEGMENT)
+            self.expect(Kind.ARROW)
+            self.expect(Kind.SEGMENT)
+    """
+  (changes, kinds) = ("p>f\npf\n", "SEGMENT p f\nARROW >\n")
+  expect run_on(source, changes, kinds, "--check changes.txt --spell kinds.txt") == CommandResult {
+    exit_code: 4,
+    stdout: """
+      Grammar
+        change = SEGMENT ARROW SEGMENT
+
+      How each rule can begin
+        change   SEGMENT
+
+      Examples
+        change   SEGMENT ARROW SEGMENT
+
+      Warnings
+        No shadowed alternative was found.
+
+      Lines, read as change
+        changes.txt:2: refused at column 2: found "f", expected ARROW
+        fit 1, depend 0, refused 1
+
+      """,
+  }
+}
