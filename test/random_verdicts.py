@@ -22,6 +22,7 @@ HELPERS = {
     "peek": "def peek(self): return self.tokens[self.pos]",
     "advance": "def advance(self):\n    self.pos += 1\n    return self.tokens[self.pos - 1]",
 }
+EXPECT = "def expect(self, kind):\n    if self.peek().kind != kind: raise SyntaxError\n    return self.advance()"
 
 
 @dataclasses.dataclass
@@ -33,6 +34,7 @@ class Sample:
     after: str = ""
     has_kinds: bool = True  # Otherwise a token is its text, and there's no table.
     is_plain: bool = True  # There's nothing in it that calls for a note, so no line may depend on one.
+    twin: object = None  # Another sample, whose report has to have the same grammar and verdicts.
 
     def lines(self):
         methods = {**HELPERS, **self.methods, "change": block("def change(self):", self.rule)}
@@ -100,7 +102,12 @@ def check_report(sample, report, counts):
 
 def check(sample, counts):
     try:
-        check_report(sample, checked_report(sample), counts)
+        report = checked_report(sample)
+        check_report(sample, report, counts)
+        if sample.twin:
+            twin = checked_report(sample.twin)
+            for title in ["Grammar", "Lines, read as change"]:
+                assert report[title] == twin[title], f"its twin differs in {title}: {report['Grammar']} and {twin['Grammar']}"
     except AssertionError as error:
         raise AssertionError("\n".join([str(error), sample.options, *sample.lines()])) from None
 
@@ -212,7 +219,34 @@ def strings(draw):
     return Sample(rule, methods, "--peek at --consume eat --accept accept", "SOUNDS = 'axC'", has_kinds=has_kinds)
 
 
-FAMILIES = [returned_texts, kinds_or_texts, far_errors, strings]
+def shared_names(draw):
+    """A rule goes by something called CLASS or name, and something else is too. The twin calls that OTHER."""
+    before, method, after, rule = draw.choice([
+        ("class Kind(str, enum.Enum): CLASS = 'CLASS'", "", "", "self.expect(Kind.CLASS)"),
+        ("class Kind: CLASS = 'ARROW'", "", "", "self.expect(Kind.CLASS)"),
+        ("class Kind: CLASS = 'ARROW'\nclass Sort(Kind): pass\nK = Sort", "", "", "self.expect(K.CLASS)"),
+        ("", "CLASS = 'ARROW'", "", "self.expect(self.CLASS)"), ("", "", "CLASS = 'ARROW'", "self.expect(CLASS)"),
+        ("CLASS = 'ARROW'", "MARKS = (CLASS, 'vowel')", "", "if self.peek().kind in self.MARKS: self.advance()"),
+        ("", "CLASS = 'ARROW'\ndef mark(self, kind=CLASS): self.expect(kind)", "", "self.mark()"),
+        ("", "", "", "name = self.peek().kind\nINSIDE\nif name == 'ARROW': self.advance()"),
+        ("", "", "", "INSIDE\nfor name in ['ARROW'][:]: self.expect(name)"),
+        ("", "def pair(self, name):\n    def rest(): self.expect(name)\n    rest()", "", "self.pair('ARROW')"),
+        ("", "def twice(self, name):\n    def once(): name(self)\n    once()", "def mark(p): p.expect('ARROW')", "self.twice(mark)"),
+    ])
+    word = "name" if "name" in method + rule else "CLASS"
+    inside, outside = draw.choice([
+        ("", "class Lexer: OTHER = 'SEGMENT'"), ("", "class Lexer: OTHER = 'a'\nclass Colors: OTHER = 'b'"),
+        ("", "class Lexer:\n    def __init__(self): self.OTHER = 'a'"), ("", "class Pattern(enum.Enum): OTHER = 'a'"),
+    ] + [("", "OTHER = 'SEGMENT'"), ("", "def OTHER(p): pass")] * ("CLASS = " not in after and not before.startswith("CLASS")) + [
+        ("[OTHER for OTHER in ('a', 'b')]", ""), ("any(OTHER for OTHER in ('a', ''))", ""),
+    ] * 2 + [("for OTHER in ('a', 'b'): pass", "")] * 4 * ("for name" in rule))
+    rule = (rule if "INSIDE" in rule else f"INSIDE\n{rule}").replace("INSIDE", inside) + "\nself.expect('SEGMENT')"
+    methods = {"expect": EXPECT, "other": method}
+    twin = Sample(rule, methods, "", f"import enum\n{outside}\n{before}", after, is_plain=False)
+    return dataclasses.replace(twin, rule=rule.replace("OTHER", word), before=twin.before.replace("OTHER", word), twin=twin)
+
+
+FAMILIES = [returned_texts, kinds_or_texts, far_errors, strings, shared_names]
 
 if __name__ == "__main__":
     seeds = map(int, sys.argv[1:] or [0, 60 * len(FAMILIES)])
