@@ -26,6 +26,7 @@
 10. `--typed` changes nothing outside the Examples section, and each rule keeps as many examples, in the
     same order.
 11. A refusal's column, and what's expected there, don't depend on the tokens after the one found.
+12. A constant or a variable is never given the value of another that only shares its name.
 
 ## Other rules
 - The parser is taken to be recursive descent that looks at tokens and then commits. Other styles are
@@ -37,6 +38,8 @@
   meaning is the same, as in `[ a ]`.
 - A decorator, and a setting inside a named helper, get a note that says the grammar leaves out what
   they change, and no `<note>` at each call.
+- If tokens are compared with two enums' members of one name, each is printed with its enum, as
+  `Open.PAREN`.
 - A name in capitals that's imported or comes from a call is a kind, with no note.
 - A named peek with no argument gives the next token.
 - A token's kind is the token itself, `[0]`, or a field such as `.kind` or `.type`. Its text is `[1]`,

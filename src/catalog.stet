@@ -206,6 +206,7 @@ pub fn Catalog.meaning(self, expression: Expression, within: Int, is_called: Boo
   dotted = expression.dotted_name() else return unknown
   if expression.form is :variable(name) and @is_local(name, within) { return unknown }
   role = @named_role(dotted)
+  if expression.binding is :hiding and role is none { return unknown }
   if @definitions(expression, within, is_called, role is not none).last() is some(id) {
     return @meaning_of_function(id)
   }

@@ -1,5 +1,5 @@
 // The values of names that are defined outside any function.
-import ./syntax { Expression, Module }
+import ./syntax { Binding, Expression, Module }
 import ./values { Value }
 
 // Returns the value of an expression that names no local variable or function.
@@ -11,12 +11,7 @@ pub fn value_of(module: Module, expression: Expression) -> Value {
 fn evaluate(module: Module, expression: Expression, pending: [Text]) -> Value {
   match expression.form {
     :literal(literal) => :literal(literal)
-    :variable(name) => {
-      // A class's constants can name each other with no dot.
-      is_in_class = pending.last() is some(last) and last.starts_with(".")
-      own = ".{name}"
-      look_up(module, if is_in_class and module.constants.has(own) { own } else { name }, pending)
-    }
+    :variable(name) => look_up(module, name, expression.binding, pending)
     :attribute(object, name) => {
       dotted = object.dotted_name() else return :unknown
       is_class = syntax.last_part(dotted).trim_prefix(".").get(0) is some('A'..='Z')
@@ -24,8 +19,8 @@ fn evaluate(module: Module, expression: Expression, pending: [Text]) -> Value {
         return :unknown
       }
 
-      value = look_up(module, ".{name}", pending)
-      is_member = is_class and not module.variables.has(".{name}")
+      value = look_up(module, name, expression.binding, pending)
+      is_member = is_class and expression.binding is not :changing
       if value is :unknown and is_member { :symbol("{dotted}.{name}") } else { value }
     }
     :collection(items) => values.collection_of(items.map(item => evaluate(module, item, pending)))
@@ -39,16 +34,20 @@ fn evaluate(module: Module, expression: Expression, pending: [Text]) -> Value {
   }
 }
 
-fn look_up(module: Module, name: Str, pending: [Text]) -> Value {
-  if module.variables.has(name) or pending.has(name) { return :unknown }
-  bare = name.trim_prefix(".")
-  if module.constants.get(name) is some(definition) {
-    value = evaluate(module, definition, pending + [name])
-    if value is :literal(:string(_)) | :symbol(_) | :collection(_) { return value }
-    if value is :literal(:null) and syntax.is_in_capitals(bare) { return value }
+fn look_up(module: Module, name: Str, binding: Binding, pending: [Text]) -> Value {
+  match binding {
+    :changing | :hiding => return :unknown
+    :member(symbol) => return :symbol(symbol)
+    :constant(key) => {
+      if pending.has(key) { return :unknown }
+      value = evaluate(module, module.constants[key], pending + [key])
+      if value is :literal(:string(_)) | :symbol(_) | :collection(_) { return value }
+      if value is :literal(:null) and syntax.is_in_capitals(name) { return value }
+    }
+    :unwritten => {}
   }
 
-  if syntax.is_in_capitals(bare) { :symbol(bare) } else { :unknown }
+  if syntax.is_in_capitals(name) { :symbol(name) } else { :unknown }
 }
 
 // Returns the value of a call such as `frozenset("aeiou")`.

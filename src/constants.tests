@@ -1,3 +1,4 @@
+import ./samples
 import ./syntax { Python }
 
 fn value_in_file(name: Str) -> Value {
@@ -33,4 +34,24 @@ test "a name with no value in the file stands for itself, unless it may change" 
   expect value_in_file("LOOP") == :symbol("LOOP")
   expect value_in_file("CLOSER") == :unknown
   expect value_in_file("self.closer") == :unknown
+}
+
+test "two enums' members of one name are only told apart if tokens are compared with both" {
+  enums =
+    "class Open(Enum): PAREN = 1\nclass Close(Enum): PAREN = 2\ndef rule(): expect(Open.PAREN)"
+  expect samples.grammar_of(enums) == "rule = PAREN"
+  expect samples.grammar_of("{enums}, expect(Close.PAREN)") == "rule = Open.PAREN Close.PAREN"
+}
+
+test "a constant is its own class's, and is unknown if a subclass has another" {
+  source = """
+    import lexer
+    SEP = ","
+    class Lexer: END = "x"
+    class Parser:
+        SEP = SEP; END = ";"; MARK = "*"
+        def rule(self): expect(self.SEP), expect(self.END), expect(lexer.END), expect(self.MARK)
+    class Old(Parser): MARK = "+"
+    """
+  expect samples.grammar_of(source) == `rule = "," ";" END <if 1> <any>`
 }

@@ -202,7 +202,7 @@ fn Tracer.label(self, value: Value) -> Text? {
   match value {
     :literal(:string(word)) => values.spelled(word)
     :literal(:null) => "None"
-    :symbol(name) => name
+    :symbol(name) => @vocabulary.name_of(name)
     :function(id) => rules.short_name(@catalog.function(id).name)
     :collection(items) => items.filter_map(item => @label(item)).join(" | ")
     else => none

@@ -5,11 +5,11 @@ import warnings
 from collections import Counter, defaultdict, deque
 from copy import copy
 from functools import reduce
-from itertools import groupby
+from itertools import groupby, product
 
 from stet import (
-    Action, Argument, Arm, Class, Expression, ForLoop, Form, Function, Literal, Managed, Module, NotPython,
-    Parameter, Statement,
+    Action, Argument, Arm, Binding, Class, Expression, ForLoop, Form, Function, Literal, Managed, Module,
+    NotPython, Parameter, Statement,
 )
 
 FUNCTIONS = (ast.FunctionDef, ast.AsyncFunctionDef, ast.Lambda)
@@ -37,15 +37,17 @@ def parse(source):
         mark_lent_lists(tree)
         mark_stops(tree, {})
         mark_setters(tree)
-        constants, variables = find_constants(tree)
-        imports = [(node.asname or node.name).split(".")[0] for node in ast.walk(tree) if isinstance(node, ast.alias)]
+        mark_homes(tree)
         classes = find_classes(tree)
+        names = Names(tree, classes)
+        constants = {key: Translator(value).expression(value) for key, value in names.constants.items()}
+        imports = [(node.asname or node.name).split(".")[0] for node in ast.walk(tree) if isinstance(node, ast.alias)]
         functions = list(find_functions(tree, "", None, {}, {node: at for at, node in enumerate(classes)}))
         top_level = find_top_level(tree, constants)
         for part in [*functions, *constants.values(), *top_level.body]:
             if depth(part) > DEEPEST:
                 raise NotPython(part.line, "this definition is nested too deeply")
-        return Module(functions, top_level, constants, variables, enum_members(classes), imports, BUILT_INS, list(classes.values()))
+        return Module(functions, top_level, constants, sorted(names.variables), names.members, imports, BUILT_INS, list(classes.values()))
     except SyntaxError as error:
         raise NotPython(error.lineno or None, as_utf8(error.msg)) from None
     except ValueError as error:
@@ -137,12 +139,6 @@ def find_classes(tree):
     return classes
 
 
-def enum_members(classes):
-    enums = [node for node in classes if any(spelling(base) in ("Enum", ".Enum") for base in node.bases)]
-    members = [(node.name, name) for node in enums for name, _ in assignments(node, "")]
-    return [name if name.isupper() else f"{enum}.{name}" for enum, name in members]
-
-
 def writes_init(decorator, aliases):
     if isinstance(decorator, ast.Call):
         return writes_init(decorator.func, aliases) and "init=False" not in map(ast.unparse, decorator.keywords)
@@ -158,22 +154,22 @@ def spelling(node):
 def object_changed_by(node):
     match node:
         case ast.Subscript(ctx=ast.Store() | ast.Del()):
-            return spelling(node.value)
+            return node.value
         case ast.Call(func=ast.Attribute(value=receiver, attr=method)) if method in MUTATORS:
-            return spelling(receiver)
+            return receiver
     return None
+
+
+def place_changed_by(node):
+    is_assigned = isinstance(node, ast.Attribute) and not isinstance(node.ctx, ast.Load)
+    return node if is_assigned or hasattr(node, "is_lent") else object_changed_by(node)
 
 
 def changed_names(tree):
     """Returns the names whose values may change other than by a plain assignment in their own scope."""
     names = set()
     for node in ast.walk(tree):
-        if isinstance(node, (ast.Global, ast.Nonlocal)):
-            names.update(node.names)
-        elif isinstance(node, ast.Attribute) and not isinstance(node.ctx, ast.Load) or hasattr(node, "is_lent"):
-            names.add(spelling(node))
-        else:
-            names.add(object_changed_by(node))
+        names.update(node.names if isinstance(node, (ast.Global, ast.Nonlocal)) else [spelling(place_changed_by(node))])
     return names - {None}
 
 
@@ -200,7 +196,7 @@ def mark_lent_lists(tree):
                 pairs += [pair for parameters in signatures[name] for pair in zip(node.args, parameters)]
                 pairs += [(keyword.value, keyword.arg) for keyword in node.keywords]
 
-    changed = set(map(object_changed_by, nodes)) - {None}
+    changed = {spelling(object_changed_by(node)) for node in nodes} - {None}
     while more := {spelling(value) for value, name in pairs if name in changed} - changed - {None}:
         changed |= more
     lists = {name for value, name in pairs if is_mutable_list(value)} - {None}
@@ -274,29 +270,153 @@ def mark_setters(tree):
             node.has_setter = True
 
 
-def assignments(parent, prefix):
-    """Yields each name that's assigned outside any function, with its value if that's written beside it."""
-    for node in ast.iter_child_nodes(parent):
+def split_by_scope(scope):
+    """Returns the parts of a scope's code that Python works out around it, and those that it does inside it."""
+    if isinstance(scope, COMPREHENSIONS):
+        first, *others = scope.generators
+        results = [scope.key, scope.value] if isinstance(scope, ast.DictComp) else [scope.elt]
+        return [first.iter], [first.target, *first.ifs, *others, *results]
+    inside = [scope.body] if isinstance(scope, ast.Lambda) else scope.body
+    inner = set(inside)
+    return [part for part in ast.iter_child_nodes(scope) if part not in inner], inside
+
+
+def names_bound_by(scope):
+    if isinstance(scope, COMPREHENSIONS):
+        return {node.id for each in scope.generators for node in ast.walk(each.target) if isinstance(node, ast.Name)}
+    nodes, bound = nodes_in(split_by_scope(scope)[1]), set()
+    looped = {inner for node in nodes if isinstance(node, ast.comprehension) for inner in ast.walk(node.target)}
+    for node in nodes + (nodes_in([scope.args]) if isinstance(scope, FUNCTIONS) else []):
         match node:
-            case ast.Assign(targets=[ast.Name(id=name)]) | ast.AnnAssign(target=ast.Name(id=name)):
-                yield prefix + name, node.value
-            case ast.Name(ctx=ast.Store()):
-                yield prefix + node.id, None
-            case ast.ClassDef():
-                # An enum's members are known by their names, whatever their values are.
-                if not any(ast.unparse(base).endswith("Enum") for base in node.bases):
-                    yield from assignments(node, ".")
-            case _ if not isinstance(node, FUNCTIONS + COMPREHENSIONS):
-                yield from assignments(node, prefix)
+            case ast.Name(id=name, ctx=ast.Store()) | ast.arg(arg=name) if node not in looped:
+                bound.add(name)
+            case ast.ExceptHandler(name=str(name)) | ast.MatchAs(name=str(name)) | ast.MatchStar(name=str(name)):
+                bound.add(name)
+    return bound - {name for node in nodes if isinstance(node, (ast.Global, ast.Nonlocal)) for name in node.names}
 
 
-def find_constants(tree):
-    assigned = list(assignments(tree, ""))
-    counts = Counter(name for name, _ in assigned)
-    variables = changed_names(tree) | {name for name, count in counts.items() if count > 1}
-    variables |= {name for name, value in assigned if isinstance(value, (ast.IfExp, ast.BoolOp))}
-    constants = {name: Translator(value).expression(value) for name, value in assigned if value and name not in variables}
-    return constants, sorted(variables)
+def mark_homes(tree):
+    """Gives each name the scope whose variable it is, as `home`, and the class that it's written in, as `in_class`."""
+    pending = [(tree, [])]
+    for node, scopes in pending:
+        if isinstance(node, SCOPES + COMPREHENSIONS):
+            around, inside = split_by_scope(node)
+            inner = [(node, names_bound_by(node))] + scopes
+            pending += [(part, scopes) for part in around] + [(part, inner) for part in inside]
+        elif isinstance(node, ast.Name):
+            node.home = next((scope for at, (scope, bound) in enumerate(scopes) if node.id in bound and is_seen(node, scope, at)), tree)
+            node.in_class = next((scope for scope, _ in scopes if isinstance(scope, ast.ClassDef)), None)
+        else:
+            pending += [(part, scopes) for part in ast.iter_child_nodes(node)]
+
+
+def is_seen(name, scope, distance):
+    """A class's variable is only seen directly in its body, after a statement that gives it a value."""
+    if not isinstance(scope, ast.ClassDef) or distance == 0 and isinstance(name.ctx, ast.Store):
+        return True
+    earlier = (each for each in scope.body if (each.end_lineno, each.end_col_offset) <= (name.lineno, name.col_offset))
+    return distance == 0 and any(spelling(node) == name.id and isinstance(node.ctx, ast.Store) for node in nodes_in(earlier))
+
+
+def assignments(scope):
+    """Returns each name that's assigned in a module or a class, with its value if that's written beside it."""
+    nodes, values = nodes_in(scope.body, SCOPES + COMPREHENSIONS), {}
+    for node in nodes:
+        match node:
+            case ast.Assign(targets=[target]) | ast.AnnAssign(target=target):
+                values[target] = node.value
+    names = [node for node in nodes if isinstance(node, ast.Name) and isinstance(node.ctx, ast.Store)]
+    return [(node.id, values.get(node)) for node in sorted(names, key=lambda node: (node.lineno, node.col_offset))]
+
+
+def is_enum(definition):
+    return any(ast.unparse(base).endswith("Enum") for base in definition.bases)
+
+
+class Names:
+    """Finds the file's constants, and gives each variable and attribute its `binding`."""
+
+    def __init__(self, tree, classes):
+        nodes, definitions = list(ast.walk(tree)), list(classes)
+        self.lineages = {node: [definitions[at] for at in classes[node].lineage] for node in classes}
+        self.by_name = {key: node for node in classes if classes[node].is_nested for key in (node.name, f".{node.name}")}
+        self.by_name |= {node.name: node for node in classes if not classes[node].is_nested}
+        self.descendants = {node: [each for each in classes if node in [None, *self.lineages[each]]] for node in [None, *classes]}
+        self.own = {node: dict(assignments(node)) for node in classes}
+        self.aliases, self.changes = defaultdict(list), defaultdict(list)
+        for node in nodes:
+            match node:
+                case ast.Assign(targets=[target], value=ast.Call(func=value) | value) if key := self.alias_key(target):
+                    self.aliases[key] += self.classes_of(value)
+        for node in nodes:
+            if isinstance(changed := place_changed_by(node), ast.Attribute):
+                self.changes[changed.attr].append(self.classes_of(changed.value))
+
+        # An enum's members are known by their names, whatever their values are.
+        outermost = [node for node in nodes_in(tree.body, FUNCTIONS) if node in classes and not is_enum(node)]
+        assigned = assignments(tree) + [(f"{node.name}.{name}", value) for node in outermost for name, value in assignments(node)]
+        self.variables = {name for name in changed_names(tree) if name[0] != "."}
+        self.variables |= {key for key, count in Counter(key for key, _ in assigned).items() if count > 1}
+        self.variables |= {key for key, value in assigned if isinstance(value, (ast.IfExp, ast.BoolOp))}
+        self.variables |= {f"{node.name}.{name}" for node in outermost for name in self.own[node] if self.is_changed([node], name)}
+        self.constants = {key: value for key, value in assigned if value and key not in self.variables}
+
+        self.sharing = Counter(name for node in classes if is_enum(node) for name in self.own[node])
+        plain_enums = [node for node in classes if any(spelling(base) in ("Enum", ".Enum") for base in node.bases)]
+        self.members = [self.symbol(node, name) for node in plain_enums for name in self.own[node]]
+        self.defined = {node.name for node in nodes_in(tree.body) if isinstance(node, (ast.FunctionDef, ast.ClassDef))}
+        written = {name for own in self.own.values() for name in own}
+        for node in nodes:
+            match node:
+                case ast.Attribute(value=ast.Name(id="self"), attr=name) if name not in written and not name.isupper():
+                    pass  # Most are like this, and nothing is known of them.
+                case ast.Name() | ast.Attribute():
+                    node.binding = self.binding(node)
+
+    def alias_key(self, node):
+        return (node.home, node.id) if isinstance(node, ast.Name) else spelling(node)
+
+    def classes_of(self, node):
+        """Returns the classes in the file that an expression may be, or be an object of."""
+        if spelling(node) in ("self", "cls"):
+            return self.descendants[node.in_class]
+        is_variable = isinstance(node, ast.Name) and isinstance(node.home, FUNCTIONS)
+        if spelling(node) in self.by_name and not is_variable:
+            return [self.by_name[spelling(node)]]
+        return self.aliases.get(self.alias_key(node), [])
+
+    def is_changed(self, classes, name):
+        """A change to an object that isn't known may be to any."""
+        def are_related(one, other):
+            return one in self.lineages[other] or other in self.lineages[one]
+
+        return any(not changed or any(are_related(*pair) for pair in product(changed, classes)) for changed in self.changes.get(name, []))
+
+    def symbol(self, enum, name):
+        return name if name.isupper() and self.sharing[name] == 1 else f"{enum.name}.{name}"
+
+    def binding(self, node):
+        if isinstance(node, ast.Attribute):
+            return self.binding_in(self.classes_of(node.value), node.attr)
+        if isinstance(node.home, ast.ClassDef):
+            return self.binding_in([node.home], node.id)
+        if not isinstance(node.home, ast.Module) and (node.id in self.constants or node.id in self.defined):
+            return Binding.hiding
+        return self.binding_of(node.id)
+
+    def binding_in(self, classes, name):
+        owners = {next((each for each in self.lineages[node] if name in self.own[each]), None) for node in classes} - {None}
+        match list(owners):
+            case [enum] if is_enum(enum):
+                return Binding.member(self.symbol(enum, name)) if name.isupper() and self.sharing[name] > 1 else Binding.unwritten
+            case _ if len(owners) > 1 or self.is_changed(classes, name):
+                return Binding.changing
+            case [owner]:
+                return self.binding_of(f"{owner.name}.{name}")
+        return Binding.unwritten
+
+    def binding_of(self, key):
+        return Binding.changing if key in self.variables else Binding.constant(key) if key in self.constants else Binding.unwritten
 
 
 def literal(value):
@@ -621,7 +741,7 @@ class Translator:
         return has_shape
 
     def expression(self, node):
-        return Expression(node.lineno, ast.unparse(node), self.form(node))
+        return Expression(node.lineno, ast.unparse(node), self.form(node), getattr(node, "binding", Binding.unwritten))
 
     def expressions(self, nodes):
         return [self.expression(node) for node in nodes]

@@ -5,13 +5,13 @@ pub data Module {
   top_level: Function,  // The code outside any function. Its line is 0.
 
   // What's assigned once, at the top level or in a class, and never changed. A class's constant
-  // has a dot before its name, as it does where it's used.
+  // is known as `Class.NAME`.
   constants: Map<Text, Expression>,
 
-  // The names, spelled in the same way, whose values are changed or chosen as the file runs.
+  // The names whose values are changed or chosen as the file runs.
   variables: List<Text>,
 
-  enum_members: List<Text>,  // As they're printed: `NAME`, or `Kind.name`.
+  enum_members: List<Text>,  // As symbols: `NAME`, `Kind.name`, or `Kind.NAME` if it's shared.
   imports: List<Text>,
   built_ins: List<Text>,  // Python's own functions, and with a dot the methods of its collections.
   classes: List<Class>,
@@ -80,7 +80,16 @@ pub data ForLoop {
   otherwise: List<Statement>,
 }
 
-pub data Expression { line: Int, source: Text, form: Form }
+pub data Expression { line: Int, source: Text, form: Form, binding: Binding = :unwritten }
+
+// What a variable or an attribute stands for, by Python's rules of scope.
+pub type Binding =
+  | constant(Text)  // Its key in `Module.constants`.
+  | member(Text)    // An enum's member whose name another enum has too, as `Kind.NAME`.
+  | changing
+  | hiding  // A function's variable, which keeps something in the file with that name out of sight.
+  | unwritten  // The file has no value for it.
+
 pub type Literal = string(Text) | number(Int) | boolean(Bool) | null
 
 pub type Form =
@@ -134,7 +143,7 @@ pub fn Expression.as_call(self) -> (read Expression, [Argument]) {
   if @form is :call(callee, arguments) { (callee, arguments) } else { (self, []) }
 }
 
-// Returns the end of a dotted name, as `Module.variables` spells it: `depth` or `.depth`.
+// Returns the end of a dotted name: `depth` or `.depth`.
 pub fn last_part(dotted: Str) -> Str { dotted[(dotted.find_last('.') else 0)..] }
 
 // Whether a name is written in capitals, as constants and kinds of token are.

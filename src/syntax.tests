@@ -56,8 +56,8 @@ test "a name is only a constant if nothing changes it" {
             self.strict = True
             STOPS.append("t")
     """)
-  expect module.constants.keys() == ["VOWELS", ".OPENERS"]
-  expect module.variables == [".strict", "STOPS", "TWICE"]
+  expect module.constants.keys() == ["VOWELS", "Parser.OPENERS"]
+  expect module.variables == ["Parser.strict", "STOPS", "TWICE"]
 }
 
 test "an elif chain is one decision" {

@@ -6,7 +6,8 @@ part of catalog
 // Returns what else a name may mean. A named helper does the same whichever it is.
 pub fn Catalog.rivals(self, name: Expression, within: Int, is_called: Bool) -> List<Int> {
   dotted = name.dotted_name() else return []
-  if @is_local(dotted, within) or @named_role(dotted) is not none { return [] }
+  if @is_local(dotted, within) or name.binding is :hiding { return [] }
+  if @named_role(dotted) is not none { return [] }
   if @meaning_in_copy(name, within, :other) is not none { return [] }
   found = @definitions(name, within, is_called, is_helper: false)
   if not found.is_empty() { return found[..found.size - 1] }

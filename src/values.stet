@@ -159,6 +159,9 @@ pub type Vocabulary {
   // setting.
   symbols: Set<Text>,
 
+  // Those that are compared, each with whether it's with a text.
+  compared: Set<(Text, Bool)> = Set(),
+
   // A token has one kind here, though it may have a class and several attributes that could be it.
   kind_attributes: Set<Text> = Set(),
   has_tested_kind: Bool = false,
@@ -195,6 +198,15 @@ pub fn Vocabulary.without_settings(self, value: Value) -> Value {
     :collection(items) => :collection(items.map(item => @without_settings(item)))
     else => value
   }
+}
+
+// Returns a symbol as it's printed. A member that shares its name only keeps its enum's, as in
+// `Open.PAREN`, if tokens are compared with the other too.
+pub fn Vocabulary.name_of(self, symbol: Str) -> Text {
+  member = syntax.last_part(symbol)
+  plain = member.strip_prefix(".") else return symbol
+  has_rival = @compared.any(((other, _)) => other != symbol and other.ends_with(member))
+  if has_rival or not syntax.is_in_capitals(plain) { symbol } else { plain }
 }
 
 // Records that tokens have this attribute.
@@ -266,7 +278,13 @@ pub fn Vocabulary.look_for(edit self, item: Value, names: Value) -> Value {
 // Returns the tokens whose field equals `name`.
 pub fn Vocabulary.equal_to(edit self, field: Field, name: Value) -> TokenSet? {
   if field is :either { return @equal_to_either(name) }
-  if name is :symbol(word) { @symbols.add(word) }
+  if name is :symbol(word) {
+    @symbols.add(word)
+    @compared.add((word, field.is_text()))
+    plain = @name_of(word)
+    if plain != word { return @equal_to(field, :symbol(plain)) }
+  }
+
   if field is :kind { @has_tested_kind = true }
   if field is :whole and @has_met_no_text {
     if name is :symbol(word) { @whole_names.add(word) }
