@@ -185,7 +185,9 @@ fn Tracer.goes_back(self, handler: [Statement]) -> Bool {
   @catalog.cursor.move_by_assigning(target, value, @catalog.function(@function)) is some(:jump)
 }
 
-fn Tracer.run_for(edit self, each: ForLoop, take routes: List<Route>) -> List<Route> {
+fn Tracer.run_for(edit self, each: ForLoop, take arriving: List<Route>) -> List<Route> {
+  // An earlier loop may have had a variable of the same name.
+  routes = assigned(with_value(arriving, :unknown), each.variable)
   if @with_turns_noted(each) is some(noted) {
     return @repeat(each.items.line, :for_each(each.items), noted.body, noted.otherwise, routes)
   }

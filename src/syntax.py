@@ -38,6 +38,7 @@ def parse(source):
         mark_stops(tree, {})
         mark_setters(tree)
         mark_homes(tree)
+        rename_looped(tree)
         classes = find_classes(tree)
         names = Names(tree, classes)
         constants = {key: Translator(value).expression(value) for key, value in names.constants.items()}
@@ -308,6 +309,19 @@ def mark_homes(tree):
             node.in_class = next((scope for scope, _ in scopes if isinstance(scope, ast.ClassDef)), None)
         else:
             pending += [(part, scopes) for part in ast.iter_child_nodes(node)]
+
+
+def rename_looped(tree):
+    """A comprehension is traced as a part of its function, so its variable gets a new name if another has the same."""
+    nodes = list(ast.walk(tree))
+    for scope in [tree] + [node for node in nodes if isinstance(node, FUNCTIONS)]:
+        inside = nodes_in(ast.iter_child_nodes(scope))
+        names = [node for node in inside if isinstance(node, ast.Name)]
+        taken = {node.id for node in names if not isinstance(node.home, COMPREHENSIONS)}
+        taken |= {node.arg for node in inside if isinstance(node, ast.arg)}
+        for node in names:
+            if isinstance(node.home, COMPREHENSIONS) and node.id in taken:
+                node.renamed = f"{node.id} at {node.home.lineno}:{node.home.col_offset}"
 
 
 def is_seen(name, scope, distance):
@@ -656,6 +670,8 @@ class Translator:
         """Evaluates nothing in `target`, but to call its setter. To change an item is to give its collection an unknown value."""
         line = target.lineno
         match target:
+            case ast.Name(renamed=name):
+                return Statement(line, Action.set_local(name, value))
             case ast.Name(id=name) if name not in self.shared:
                 return Statement(line, Action.set_local(name, value))
             case ast.Subscript():
@@ -752,8 +768,8 @@ class Translator:
                 return Form.literal(value)
             case ast.UnaryOp(op=ast.USub(), operand=ast.Constant(value=int(number))) if number < 2**63:
                 return Form.literal(Literal.number(-number))
-            case ast.Name():
-                return Form.variable(node.id)
+            case ast.Name(renamed=name) | ast.Name(id=name):
+                return Form.variable(name)
             case ast.Lambda():
                 return Form.variable(function_name(node))
             case ast.Attribute():

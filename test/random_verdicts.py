@@ -231,9 +231,9 @@ def shared_names(draw):
         ("", "", "", "name = self.peek().kind\nINSIDE\nif name == 'ARROW': self.advance()"),
         ("", "", "", "INSIDE\nfor name in ['ARROW'][:]: self.expect(name)"),
         ("", "def pair(self, name):\n    def rest(): self.expect(name)\n    rest()", "", "self.pair('ARROW')"),
-        ("", "def twice(self, name):\n    def once(): name(self)\n    once()", "def mark(p): p.expect('ARROW')", "self.twice(mark)"),
+        ("", "", "def mark(p): p.expect('ARROW')\ndef run(p, name):\n    def once(): name(p)\n    once()", "run(self, mark)"),
     ])
-    word = "name" if "name" in method + rule else "CLASS"
+    word = "name" if "name" in method + after + rule else "CLASS"
     inside, outside = draw.choice([
         ("", "class Lexer: OTHER = 'SEGMENT'"), ("", "class Lexer: OTHER = 'a'\nclass Colors: OTHER = 'b'"),
         ("", "class Lexer:\n    def __init__(self): self.OTHER = 'a'"), ("", "class Pattern(enum.Enum): OTHER = 'a'"),
