@@ -1072,3 +1072,75 @@ test "an enum's member isn't another class's constant of the same name" with sce
       """,
   }
 }
+
+test "a lookup of a token is grammar if its table is in the file, and otherwise a note"
+    with scenarios {
+  source = """
+    from enum import Enum
+
+    class Arrow(Enum):
+        TO = ">"
+        FROM = "<"
+
+    SOUNDS = \{"p": "stop", "f": "fricative"}
+
+    class Parser:
+        def __init__(self, tokens):
+            self.tokens, self.pos = tokens, 0
+
+        def peek(self):
+            return self.tokens[self.pos] if self.pos < len(self.tokens) else None
+
+        def advance(self):
+            self.pos += 1
+            return self.tokens[self.pos - 1]
+
+        def expect(self, wanted):
+            if self.peek() != wanted:
+                raise SyntaxError(wanted)
+            return self.advance()
+
+        def change(self):
+            sound = SOUNDS[self.advance()]
+            arrow = Arrow(self.advance())
+            self.expect("@")
+            name = self.advance()
+            members = self.classes[name]
+            self.expect(";")
+            return sound, arrow, members
+    """
+  (changes, kinds) = ("p>@V;\nx>@V;\nf=@V;\nf<@V\n", "")
+  expect run_on(source, changes, kinds, "--check changes.txt") == CommandResult {
+    exit_code: 4,
+    stdout: """
+      Grammar
+        change = ( "p" | "f" ) ( ">" | "<" ) "@" <any> <if 1> ";"
+
+      How each rule can begin
+        change   "p" | "f"
+
+      Examples
+        change   "p" ">" "@" <other> ";"  (see note 1)
+
+      Warnings
+        No shadowed alternative was found.
+
+      Notes
+        1. line 30: whether `name in self.classes` is true.
+
+      Lines, read as change
+        changes.txt:1: depends on note 1
+        changes.txt:2: refused at column 1: found "x", expected "p" | "f"
+        changes.txt:3: refused at column 2: found "=", expected ">" | "<"
+        changes.txt:4: refused at column 5: found <end>, expected ";"
+        fit 0, depend 1, refused 3
+
+      Key
+        a | b          a, or else b. The parser takes the first that fits
+        <any>          any one token
+        <other>        a token that the parser doesn't mention
+        <if 1>         only if the answer to that note is yes
+
+      """,
+  }
+}
