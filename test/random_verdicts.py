@@ -50,7 +50,7 @@ def accepted(sample, setting, reached):
     def takes(line):
         parser = names["Parser"]()
         parser.tokens = [Token(KINDS[text], text) for text in line] + [Token("EOF", "EOF")] if sample.has_kinds else [*line, "EOF"]
-        parser.pos, parser.setting = 0, setting
+        parser.pos, parser.setting, parser.classes, parser.seen = 0, setting, {'V' if setting else 'p': 1}, {}
         try:
             parser.change()
         except (SyntaxError, LookupError, ValueError, AssertionError, SystemExit):
@@ -246,7 +246,60 @@ def shared_names(draw):
     return dataclasses.replace(twin, rule=rule.replace("OTHER", word), before=twin.before.replace("OTHER", word), twin=twin)
 
 
-FAMILIES = [returned_texts, kinds_or_texts, far_errors, strings, shared_names]
+TABLES = """
+import collections, contextlib, enum
+SOUNDS = {'p': 1, 'V': 2}
+SIZES = {'CLASS': 1, 'ARROW': 2}
+COUNTS = collections.defaultdict(int)
+class Mark(enum.Enum): TO = '>'; V = 'p'
+"""
+
+
+def lookups(draw):
+    """A token is looked up, near to where it's read or far. The twin tests it instead, or does nothing if it needn't."""
+    lookup, listed, field = draw.choice([
+        ("SOUNDS[{}]", "SOUNDS", ".text"), ("SIZES[{}]", "SIZES", draw.choice([".kind", "[0]"])), ("{{'a': 1, 'C': 2}}[{}]", "{'a': 1, 'C': 2}", "[1]"),
+        ("Mark({})", "('>', 'p')", ".text"), ("Mark[{}]", "('TO', 'V')", ".text"), ("'pa'.index({})", "'pa'", ".text"),
+    ] + [("self.classes[{}]", "self.classes", ".text")] * 3)
+    test, error = f"if {{0}}{field} not in LISTED: raise SyntaxError", "ValueError" if "(" in lookup else "KeyError"
+    passes = f"{{}}{field} in LISTED".format
+    read, far = "token = self.expect('CLASS') if self.peek().kind == 'CLASS' else self.expect('SEGMENT')", "self.expect('ARROW')"
+    read = draw.choice([read, "assert self.peek().kind != 'EOF'\ntoken = self.advance()", "token = self.peek()\nassert token.kind != 'EOF'\nself.advance()"])
+    rule, method = draw.choice([
+        ([read, "TESTS token"], ""), ([read, far, "TESTS token"], ""), (["TESTS self.peek()", "self.advance()"], ""),
+        ([read, "self.find(token)"], "TESTS given"), ([read, "self.find(token)"], f"{far}\nTESTS given"),
+        (["self.last = self.find(None)", "TESTS self.last"], f"{read}\nreturn token"),
+        ([read, "TESTS token", far, "NEEDLESS token"], ""), ([read, test.format("token"), draw.choice([far, ""]), "NEEDLESS token"], ""),
+        ([block(f"while {passes('self.peek()')}:", "token = self.advance()", draw.choice([far, ""]), "NEEDLESS token")], ""),
+        ([block(f"if {passes('self.peek()')}:", "self.find(None)")], "token = self.advance()\nNEEDLESS token"),
+        ([read, block(f"if {passes('token')}:", far, "self.find(token)")], "NEEDLESS given"),
+        ([block("if self.find(None):", "token = self.advance()", "NEEDLESS token")], f"return {passes('self.peek()')}"),
+        ([read, test.format("token"), read, "TESTS token"], ""), ([read, block(f"if {passes('token')}:", far), "TESTS token"], ""),
+        ([read, block("try:", "NEEDLESS token"), f"except {draw.choice([error, 'Exception'])}: {far}"], ""),
+        ([read, block("try:", "self.find(token)"), f"except {error}: {far}"], "NEEDLESS given"),
+        ([read, block("try:", "TESTS token"), f"except OSError: {far}"], ""),
+        ([read, "try: pass", f"except {error}: {far}", block("else:", "TESTS token")], ""),
+        ([read, block(f"with contextlib.suppress({error}):", "NEEDLESS token")], ""),
+        ([read, f"COUNTS[token{field}], self.classes.get(token{field})", f"self.seen[token{field}] = 1"], ""),
+    ])
+    if lookup[0] == "M" and "NEEDLESS" in "".join([*rule, method]) and "LISTED" in "".join([*rule, method]):
+        lookup, listed = "SOUNDS[{}]", "SOUNDS"  # No test of a list is the same as an enum's.
+
+    def sample(tests, needless):
+        def written(code):
+            code = re.sub(r"TESTS (.*)", lambda found: tests(found[1]), code)
+            return re.sub(r"NEEDLESS (.*)", lambda found: needless(found[1]), code).replace("LISTED", listed)
+
+        methods = {"expect": EXPECT, "find": block("def find(self, given):", written(method)) * bool(method)}
+        return Sample(written("\n".join(rule)), methods, "--start change", TABLES, is_plain=False)
+
+    def looks_up(token):
+        return "found = " + lookup.format(token + field)
+
+    return dataclasses.replace(sample(looks_up, looks_up), twin=sample(test.format, lambda token: "found = len('')"))
+
+
+FAMILIES = [returned_texts, kinds_or_texts, far_errors, strings, shared_names, lookups]
 
 if __name__ == "__main__":
     seeds = map(int, sys.argv[1:] or [0, 60 * len(FAMILIES)])
