@@ -119,6 +119,10 @@
   note. A method that only raises is left out if another overrides it.
 - A `with` whose manager may read, refuse or catch has a `<note>` before and after its block. So does
   each turn of a loop that reads or leaves early, over a generator that reads or refuses.
+- A lookup is `table[key]`, `table.index(key)`, `table.pop(key)`, or an enum's `Arrow(key)` or
+  `Arrow[key]`. It's none if the table is a list, a `defaultdict` or a `Counter`, if it's anywhere in what's
+  assigned to or deleted, if its result is called, or if only an error comes after it.
+- A lookup's error is caught if a handler for it is round the lookup, or round every call that leads there.
 - `with suppress(…)` is read as a `try` whose handler does nothing.
 - A rule whose name looks like a kind of token has `()` after it.
 - An alternative that only raises is no alternative, so it's neither printed nor warned about.

@@ -37,7 +37,7 @@ fn Tracer.call(
 
   for argument in arguments { routes = @evaluate(argument.value, routes) }
 
-  [merged] = @chart.merge(routes) else return []
+  [merged] = @chart.merge(@look_up(whole, routes)) else return []
   var route = merged
   given = route.pop_many(arguments.size)
   target = route.pop()

@@ -1,8 +1,9 @@
 // Works out what the names in a parser refer to, and what each function does to its tokens.
-part constructors, errors, holders, inputs, targets
+part constructors, errors, holders, inputs, keys, targets
 
 import ./cursor { Cursor }
-import ./syntax { Argument, Expression, Function, Module, Statement }
+import ./syntax { Argument, Expression, Function, Lookup, Module, Statement }
+import ./values
 
 pub type Role = peek | consume | accept | at_end
 
@@ -37,7 +38,8 @@ pub type Catalog {
   pub readonly cursor: Cursor = Cursor(),
   pub readonly uses: List<List<Meaning>> = [],
   pub readonly effects: List<Effect> = [],
-  doomed: Set<Int> = Set(),  // The functions that always raise.
+  lookups: Map<Int, List<Lookup>> = Map(),  // For each function, those that may refuse a token.
+  doomed: Set<Int> = Set(),                 // The functions that always raise.
 
   // The helpers are plain functions that are handed the tokens first, as in `peek(stream)`.
   pub readonly is_given_stream: Bool = false,
@@ -89,6 +91,9 @@ pub fn Catalog.new(take module: Module, helpers: [Helper], has_top_level: Bool =
   catalog.find_holders()
   catalog.uses = List.filled_by(catalog.locals.size, id => catalog.find_uses(id))
   catalog.effects = catalog.find_effects()
+  catalog.find_doomed()
+  catalog.find_lookups()
+  if not catalog.lookups.is_empty() { catalog.effects = catalog.find_effects() }
   catalog.add_constructors()
   catalog.find_doomed()
   catalog
@@ -284,8 +289,12 @@ fn Catalog.without_listed(self, found: [Meaning], id: Int) -> List<Meaning> {
 }
 
 fn Catalog.find_effects(self) -> List<Effect> {
-  var effects =
-    @module.functions.map(each => if each.raises() { Effect.rejects } else { Effect.plain })
+  var effects = List.filled_by(@module.functions.size, id => if @raises(id) {
+    Effect.rejects
+  } else {
+    Effect.plain
+  })
+
   var has_changed = true
   while has_changed {
     has_changed = false

@@ -245,7 +245,7 @@ fn Catalog.find_refusals(self, constructors: [List<Int>]) -> List<Bool> {
   var callers = List.filled(@uses.size, List<Int>()), refusing = Set<Int>(), done = 0
   for id, called in constructors {
     for callee in called + @callees(id) { callers[callee].push(id) }
-    if @function(id).raises() or @insists(id) { refusing.add(id) }
+    if @raises(id) or @insists(id) { refusing.add(id) }
   }
 
   while done < refusing.size {

@@ -46,3 +46,19 @@ fn Catalog.is_doomed_call(self, call: Expression, within: Int) -> Bool {
     and @doomed.has(id)
     and @rivals(callee, within, is_called: true).all(rival => @doomed.has(rival))
 }
+
+// Whether some code only runs on the way to an error, as it does where a message is put together.
+fn Catalog.only_leads_to_error(self, line: Int, source: Str, within: Int) -> Bool {
+  body = @function(within).body
+  var blocks: List<[Statement]> = [body]
+  while blocks.pop() is some(block) {
+    at = block.find_where(statement => syntax.has_part([statement], part => {
+      part is :expression(used) and used.line == line and used.source == source
+    })) else continue
+
+    if @is_doomed(block[at..], within) { return true }
+    blocks = block[at].blocks()
+  }
+
+  false
+}

@@ -13,7 +13,7 @@ fn Tracer.evaluate(edit self, expression: Expression, take routes: List<Route>) 
     :variable(_) | :attribute(_, _) => @evaluate_name(expression, routes)
     :call(callee, arguments) => @call(expression, callee, arguments, routes)
     :item(left, right) | :equal(left, right) | :member(left, right) | :joined(left, right) => {
-      @apply(expression, @evaluate(right, @evaluate(left, routes)))
+      @apply(expression, @look_up(expression, @evaluate(right, @evaluate(left, routes))))
     }
     :collection(items) => {
       var listing = routes

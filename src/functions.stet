@@ -9,7 +9,7 @@ fn Tracer.call_function(edit self, call: Call, id: Int, take route: Route) -> Li
   match @plan.treatments[id] {
     :rule if is_free and @may_be_loader(id, route) => @inline(call, id, route)
     :rule => {
-      @enter(id, route.stages)
+      @enter(id, route.stages, @caught_at(call))
       @call_rule(call, @rule_for(id, bind(@catalog.module, function, call)), route)
     }
     :inlined if is_free => @inline(call, id, route)
@@ -150,10 +150,12 @@ fn Tracer.inline(edit self, call: Call, id: Int, take route: Route) -> List<Rout
   function = @catalog.function(id)
   @note_decorators(id)
   route.frames.push(bind(@catalog.module, function, call))
+  caught_further_out = replace(edit @caught, @caught_at(call))
   @callers.push(@function)
   @function = id
   var returned = @run_function(function.body, [route])
   @function = @callers.pop() else panic("it was pushed above")
+  @caught = caught_further_out
   for edit each in returned { _ = each.frames.pop() }
   returned
 }

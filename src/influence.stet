@@ -60,6 +60,10 @@ fn Graph.add_function(edit self, id: Int) {
   if @catalog.is_constructor(id) { @link(@callers(), :objects) }
   if function.sets is some(property) { @link(@callers(), :calls(property)) }
   for parameter in function.parameters { @link(:local(id, parameter.name), @callers()) }
+  for lookup in @catalog.lookups_in(id) {
+    @link(code_of(lookup.test), :code(lookup.line, lookup.source))
+  }
+
   syntax.walk(function.body, part => match part {
     :statement(statement) => @add_statement(statement)
     :expression(expression) => @add_expression(expression)

@@ -93,7 +93,7 @@ pub fn is_count(helper: Function, parameter: Str) -> Bool {
 // `self.is_strict`. The helper isn't traced, so they'd otherwise go unmentioned. A lexer in
 // another class is left out.
 pub fn side_conditions(catalog: Catalog, helper: Int) -> List<Expression> {
-  own = tests_in(catalog.function(helper))
+  own = tests_in(catalog.function(helper)) + catalog.lookups_in(helper).map(each => each.test)
 
   // A function that always raises only chooses its words.
   further = checkers(catalog, helper, id => catalog.function(id).body)
@@ -107,7 +107,9 @@ pub fn side_conditions(catalog: Catalog, helper: Int) -> List<Expression> {
       syntax.raises(block) or further.has(callee) and leads_to_raise(catalog, callee, block)
     })
 
-    checks.filter(test => not is_about_tokens(catalog, callee, test))
+    (checks + catalog.lookups_in(callee).map(each => each.test)).filter(
+      test => not is_about_tokens(catalog, callee, test)
+    )
   })
 }
 

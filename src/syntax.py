@@ -8,8 +8,8 @@ from functools import reduce
 from itertools import groupby, product
 
 from stet import (
-    Action, Argument, Arm, Binding, Class, Expression, ForLoop, Form, Function, Literal, Managed, Module,
-    NotPython, Parameter, Statement,
+    Action, Argument, Arm, Binding, Catch, Class, Expression, ForLoop, Form, Function, Literal, Lookup, Managed,
+    Module, NotPython, Parameter, Statement,
 )
 
 FUNCTIONS = (ast.FunctionDef, ast.AsyncFunctionDef, ast.Lambda)
@@ -24,6 +24,8 @@ MUTATORS = {
     "popitem", "remove", "setdefault", "symmetric_difference_update", "update",
 }
 BUILT_INS = dir(builtins) + [f".{name}" for kind in (deque, dict, list, set, str) for name in dir(kind)]
+DEFAULTING = {"Counter", "defaultdict"}
+LOOKUP_ERRORS = {"KeyError": {"KeyError", "LookupError"}, "ValueError": {"ValueError"}}
 STOPS = {"quit", "exit", "sys.exit", "os._exit", "os.abort"}
 
 # A result can only be handed to Stet if its records, cases and lists nest a little less than 256 deep.
@@ -41,6 +43,7 @@ def parse(source):
         rename_looped(tree)
         classes = find_classes(tree)
         names = Names(tree, classes)
+        mark_lookups(tree, names)
         constants = {key: Translator(value).expression(value) for key, value in names.constants.items()}
         imports = [(node.asname or node.name).split(".")[0] for node in ast.walk(tree) if isinstance(node, ast.alias)]
         functions = list(find_functions(tree, "", None, {}, {node: at for at, node in enumerate(classes)}))
@@ -102,7 +105,7 @@ def find_top_level(tree, constants):
                 translator.shared.add(name)
             case ast.FunctionDef(name=name) | ast.ClassDef(name=name):
                 translator.shared.add(name)
-    return Function("top_level", 0, "", None, False, None, False, False, False, [], [], translator.block(tree.body), None)
+    return Function("top_level", 0, "", None, False, None, False, False, False, [], [], translator.block(tree.body), None, *translator.lookups(tree))
 
 
 def free_names(function):
@@ -399,6 +402,11 @@ class Names:
             return [self.by_name[spelling(node)]]
         return self.aliases.get(self.alias_key(node), [])
 
+    def enum_named(self, node):
+        """Returns the lineage of the enum in the file that an expression names, if it does."""
+        classes = [] if spelling(node) in ("self", "cls") else self.classes_of(node)
+        return self.lineages[classes[0]] if len(classes) == 1 and any(map(is_enum, self.lineages[classes[0]])) else None
+
     def is_changed(self, classes, name):
         """A change to an object that isn't known may be to any."""
         def are_related(one, other):
@@ -431,6 +439,81 @@ class Names:
 
     def binding_of(self, key):
         return Binding.changing if key in self.variables else Binding.constant(key) if key in self.constants else Binding.unwritten
+
+
+def mark_lookups(tree, names):
+    """Gives each node that may fail to find a key its `lookup`: the key, the table, its name, the error and any members."""
+    nodes, assigned, bound = list(ast.walk(tree)), defaultdict(list), {}
+    for node in nodes:
+        match node:
+            case ast.Assign(targets=[target]) | ast.AnnAssign(target=target) | ast.NamedExpr(target=target) if node.value:
+                assigned[names.alias_key(target)].append(node.value)
+                bound[node.value] = [names.alias_key(each) for each in getattr(target, "elts", [target]) if isinstance(each, ast.Name)]
+    callees = {node.func for node in nodes if isinstance(node, ast.Call)}
+    called = {names.alias_key(callee) for callee in callees if isinstance(callee, ast.Name)}
+
+    def takes_any_key(table):
+        """Whether it has a default, or is a list, whose items go by their positions."""
+        match table:
+            case ast.Name() | ast.Attribute():
+                given = [value for value in assigned[names.alias_key(table)] if not spelling(value) and ast.unparse(value) != "None"]
+                return bool(given) and all(map(takes_any_key, given))
+            case ast.Call(func=maker):
+                lineage = [each for made in names.classes_of(maker) for each in names.lineages[made]]
+                makers = [maker, *(base for each in lineage for base in each.bases)]
+                return any(ast.unparse(each).split(".")[-1] in DEFAULTING for each in makers) or has_method(lineage, "__missing__")
+        return isinstance(table, (ast.List, ast.Tuple, ast.ListComp, ast.Constant))
+
+    # A call through a table and an assignment to one aren't lookups. A target is met before its parts.
+    targets = set()
+    for node in nodes:
+        if isinstance(node, (ast.Subscript, ast.Attribute)) and (node in targets or not isinstance(node.ctx, ast.Load)):
+            targets |= {node, node.value}
+        if node in targets or node in callees or called.intersection(bound.get(node, [])):
+            continue
+        match node:
+            case ast.Subscript(enum, key) | ast.Call(enum, [key], []) if lineage := names.enum_named(enum):
+                node.lookup = enum_lookup(node, key, enum, lineage, names)
+            case ast.Subscript(table, key) if not isinstance(key, (ast.Constant, ast.Slice)) and not takes_any_key(table):
+                node.lookup = key, table, ast.unparse(table), "KeyError", []
+            case ast.Call(ast.Attribute(table, "index" | "pop" as method), [key], []) if not isinstance(key, (ast.Constant, ast.Starred)):
+                node.lookup = key, not has_call(table) and table, ast.unparse(table), "KeyError" if method == "pop" else "ValueError", []
+
+
+def has_method(classes, *names):
+    return any(isinstance(node, ast.FunctionDef) and node.name in names for each in classes for node in each.body)
+
+
+def enum_lookup(node, key, enum, lineage, names):
+    """`Arrow[key]` goes by the members' names, and `Arrow(key)` by their values, if those are plain to see."""
+    def listing(items):
+        return ast.fix_missing_locations(ast.copy_location(ast.Tuple(items, ast.Load()), node))
+
+    members = {name: value for name, value in names.own[lineage[0]].items() if not name.startswith("_")}
+    if isinstance(node, ast.Subscript):
+        return key, listing([ast.Constant(name) for name in members]), f"{ast.unparse(enum)}.__members__", "KeyError", []
+    if any(ast.unparse(base).endswith("StrEnum") for base in lineage[0].bases):
+        members |= {name: ast.Constant(name.lower()) for name, value in members.items() if value and ast.unparse(value).endswith("auto()")}
+    is_plain = not has_method(lineage, "_missing_", "__new__", "_generate_next_value_")
+    is_plain &= all(isinstance(value, (ast.Constant, ast.Name, ast.Attribute)) for value in members.values())
+    values = [value for value in members.values() if not (isinstance(value, ast.Name) and value.home is lineage[0])]
+    symbols = [names.symbol(lineage[0], name) for name, value in members.items() if value in values]
+    return key, is_plain and listing(values), ast.unparse(enum), "ValueError", symbols
+
+
+def caught_by(node):
+    """Returns the errors of a lookup that a `try` or a `with` catches."""
+    match node:
+        case ast.Try() | ast.TryStar():
+            if ways_out(node.finalbody) or any(handler.type is None for handler in node.handlers):
+                return list(LOOKUP_ERRORS)
+            types = [handler.type for handler in node.handlers]
+        case ast.With():
+            types = [each for item in node.items if is_suppress(item.context_expr) for each in item.context_expr.args]
+        case _:
+            return []
+    named = set(map(spelling, nodes_in(types)))
+    return [error for error, classes in LOOKUP_ERRORS.items() if named & {*classes, "Exception", "BaseException"}]
 
 
 def literal(value):
@@ -565,8 +648,19 @@ class Translator:
         wrappers = [unknown(each.lineno, f"@{ast.unparse(each)}") for each in getattr(node, "decorator_list", []) if may_wrap(each)]
         return Function(
             function_name(node), line, owner, in_class, is_property, getattr(node, "sets", None), takes_self,
-            is_conditional, yields(node), wrappers, parameters, body, body_if_outermost,
+            is_conditional, yields(node), wrappers, parameters, body, body_if_outermost, *self.lookups(node),
         )
+
+    def lookups(self, scope):
+        """Returns a function's lookups, and where it catches their errors."""
+        nodes, found = nodes_in(split_by_scope(scope)[1]), []
+        for node in nodes:
+            if hasattr(node, "lookup"):
+                key, table, name, error, members = node.lookup
+                listed = self.expression(table) if table else unknown(node.lineno, name)
+                test = Form.member(self.expression(key), listed._replace(source=name))
+                found.append(Lookup(node.lineno, ast.unparse(node), Expression(node.lineno, f"{ast.unparse(key)} in {name}", test), error, members))
+        return found, [Catch(error, node.body[0].lineno, node.body[-1].end_lineno) for node in nodes for error in caught_by(node)]
 
     def parameter(self, node, fallback, lowered):
         return Parameter(node.arg, fallback and self.expression(fallback), False, node.arg in lowered)

@@ -43,6 +43,33 @@ pub data Function {
 
   // If it stops the program with status 0, its body with each such stop as a return.
   body_if_outermost: List<Statement>?,
+
+  lookups: List<Lookup>,
+  catches: List<Catch>,
+}
+
+// Code such as `table[key]` or `Arrow(key)`, which raises `error` unless `test` holds.
+pub data Lookup {
+  line: Int,
+  source: Text,
+  test: Expression,  // `key in table`
+  error: Text,
+  members: List<Text>,  // If the table is an enum's values, the symbol for each one.
+}
+
+// A lookup's error, and the lines on which it's caught.
+pub data Catch { error: Text, first_line: Int, last_line: Int }
+
+pub fn Lookup.key(self) -> read Expression { @sides().0 }
+pub fn Lookup.table(self) -> read Expression { @sides().1 }
+
+fn Lookup.sides(self) -> (read Expression, read Expression) {
+  :member(key, table) = @test.form else panic("a lookup's test is an `in`")
+  (key, table)
+}
+
+pub fn Function.caught_at(self, line: Int) -> Set<Text> {
+  Set.of(@catches.filter(each => each.first_line <= line <= each.last_line).map(each => each.error))
 }
 
 pub data Parameter {

@@ -1,5 +1,5 @@
 // Follows each rule's code down every path at once, and draws its flowchart.
-part statements, expressions, calls, functions, wrappers, fallbacks
+part statements, expressions, calls, functions, wrappers, fallbacks, lookups
 
 import ./catalog { Catalog, Meaning, Role }
 import ./chart { Chart, Route }
@@ -13,7 +13,9 @@ import ./results { Outcome }
 import ./rules
 import ./signatures
 import ./simplify { simplify }
-import ./syntax { Argument, Arm, Expression, ForLoop, Function, Managed, Module, Part, Statement }
+import ./syntax {
+  Argument, Arm, Expression, ForLoop, Function, Lookup, Managed, Module, Part, Statement,
+}
 import ./tokens { TokenSet }
 import ./values { Field, Value, Vocabulary }
 
@@ -34,9 +36,13 @@ type Tracer {
   // For each function, the stages at which it's called as a rule.
   entries: Map<Int, Stages> = Map(),
 
+  // For each function, the errors that are caught wherever it's called as a rule.
+  contexts: Map<Int, Set<Text>> = Map(),
+
   // The rest is about the rule that's being traced.
   function: Int = 0,
-  callers: List<Int> = [],  // The functions that `function` is being traced inside.
+  callers: List<Int> = [],    // The functions that `function` is being traced inside.
+  caught: Set<Text> = Set(),  // The errors that its callers catch.
   chart: Chart = Chart(),
   notes: List<Note> = [],
   exits: List<(Exit, Route)> = [],  // The routes that are on their way out of a loop or a function.
@@ -101,10 +107,10 @@ pub fn trace_parser(
   // What one pass learns can change how earlier code should have been read.
   loop {
     known = copy tracer.vocabulary
-    entries = copy tracer.entries
+    (entries, contexts) = (copy tracer.entries, copy tracer.contexts)
     tracer.has_new_outcome = false
     parser = tracer.trace_rules(starts)
-    if tracer.vocabulary != known or tracer.entries != entries {
+    if tracer.vocabulary != known or tracer.entries != entries or tracer.contexts != contexts {
       tracer.outcomes.clear()
     } else if tracer.has_new_outcome {
       // Going from callees to callers learns a whole chain of outcomes in one pass.
@@ -115,8 +121,13 @@ pub fn trace_parser(
   }
 }
 
-// With no variable to load, the stage makes no difference, and isn't worth another pass.
-fn Tracer.enter(edit self, rule_function: Int, stages: Stages) {
+// With no lookup, or no variable to load, these make no difference, and aren't worth another pass.
+fn Tracer.enter(edit self, rule_function: Int, stages: Stages, caught: Set<Text> = Set()) {
+  if @catalog.has_lookups() {
+    edit common = @contexts.get_or_insert(rule_function, caught)
+    common = common.intersection(caught)
+  }
+
   if @lookahead.is_empty() { return }
   edit known = @entries.get_or_insert(rule_function, Stages {})
   known = known.union(stages.after(:enter_rule))
@@ -145,6 +156,7 @@ fn Tracer.trace_rule(edit self, rule: Int) -> Rule {
   @chart = Chart()
   @chart.line = function.line
   @notes = []
+  @caught = @contexts.get(id) else Set()
   @note_decorators(id)
   stages = @entries.get(id) else loading.only(:under_way)
   returned = @run_function(function.body, [@chart.start(bound, stages)])

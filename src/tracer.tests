@@ -596,3 +596,66 @@ test "a text that a rule returns may be missing too" {
     """)
     == "rule = text [ <if 1> ARROW ]\ntext = <any>"
 }
+
+// Returns the grammar of a rule that may look tokens up, and then what its notes ask.
+fn with_tables(rule: Str) -> Text {
+  recovered = samples.recovery_of("""
+    SOUNDS = \{"p": 1, "f": 2}
+    NAMES = ["SEGMENT", "ARROW"]
+    class Arrow(str, Enum): TO = ">"; FROM = "<"
+    class Tone(StrEnum): HIGH = auto()
+    class Size(Enum): ONE = 1
+    class Lax(Enum):
+        TO = ">"
+        def _missing_(cls, text): pass
+    class Segment:
+        def __init__(self, text): self.manner = SOUNDS[text]
+    def fail(what): raise E
+    def rule():
+        {rule}
+    """)
+  ([samples.grammar_in(recovered)] + recovered.notes().map(note => note.source)).join("; ")
+}
+
+test "an enum's values are grammar if they're plain to see" {
+  expect with_tables("Tone(advance())") == `rule = "high"`
+  expect with_tables("Size(advance())") == "rule = <any> <if 1>; advance() in Size"
+  expect with_tables("Lax(advance())") == "rule = <any> <if 1>; advance() in Lax"
+  expect with_tables("if peek() in (Arrow.TO, Arrow.FROM): Arrow(advance())")
+    == "rule = [ TO | FROM ]"
+}
+
+test "a token is looked up by way of a constructor, a list or a method of the table" {
+  expect with_tables("Segment(advance())") == `rule = "p" | "f"`
+  expect with_tables("classes.pop(advance())") == "rule = <any> <if 1>; advance() in classes"
+  expect with_tables("all = []; all.append(advance()); [classes[name] for name in all]")
+    == "rule = <any> \{ <if 1> <if 2> }; all; name in classes"
+}
+
+test "a lookup of something else, in a list or on the way to an error adds nothing" {
+  code = each(
+    "classes[setting], classes[peek().line], NAMES[peek().kind]",
+    "classes[peek()] = 1; classes[peek()] += 1; classes.pop(peek(), None)",
+    "if peek() != 'p': fail(classes[peek()])",
+    "if peek() != 'p': message = classes[peek()]; raise E",
+  )
+  expect with_tables("{code}\n    expect('p')") == `rule = "p"`
+}
+
+test "a call through a table stays one note" {
+  expect with_tables("SOUNDS[advance()]()") == "rule = <any> <note 1>; SOUNDS[advance()]()"
+  expect with_tables("run = SOUNDS[advance()]; run()") == "rule = <any> <note 1>; run()"
+}
+
+test "a lookup inside a named helper is a note on that helper" {
+  recovered = samples.recovery_of("""
+    class Parser:
+        def rule(self): self.advance()
+        def advance(self):
+            name = self.tokens[self.pos]
+            self.pos += 1
+            return self.classes[name]
+    """)
+  expect recovered.notes().map(note => "{note.kind} {note.source}")
+    == ["in_helper name in self.classes"]
+}

@@ -200,6 +200,10 @@ pub fn Vocabulary.without_settings(self, value: Value) -> Value {
   }
 }
 
+pub fn Vocabulary.is_compared(self, symbol: Str, with_text: Bool) -> Bool {
+  @compared.has((symbol, with_text))
+}
+
 // Returns a symbol as it's printed. A member that shares its name only keeps its enum's, as in
 // `Open.PAREN`, if tokens are compared with the other too.
 pub fn Vocabulary.name_of(self, symbol: Str) -> Text {

@@ -1,0 +1,94 @@
+part of catalog
+
+// Which lookups may have a token for their key. It goes by names, and follows a token through
+// variables, arguments, results and the lists that it's added to.
+
+const input: Holder = :shared("the input")
+
+fn Catalog.find_lookups(edit self) {
+  var flows = Links<Holder> {}
+  for id in 0..@module.functions.size { @add_flows(edit flows, id) }
+  with_tokens = flows.reached_from(Set.of([input]))
+  for id, function in @module.functions {
+    found = function.lookups.filter(lookup => {
+      @sources_of(lookup.key(), id).any(source => with_tokens.has(source))
+        and not function.caught_at(lookup.line).has(lookup.error)
+        and not @is_read_by_peek(lookup.table().source)
+        and not @only_leads_to_error(lookup.line, lookup.source, id)
+    })
+
+    if not found.is_empty() { @lookups[id] = found }
+  }
+}
+
+pub fn Catalog.has_lookups(self) -> Bool { not @lookups.is_empty() }
+
+// Returns the lookups in a function that may refuse a token.
+pub fn Catalog.lookups_in(self, id: Int) -> [Lookup] {
+  if @lookups.get(@original_of(id)) is some(found) { found } else { [] }
+}
+
+// Whether a function has a `raise`, an `assert` or such a lookup of its own.
+pub fn Catalog.raises(self, id: Int) -> Bool {
+  @function(id).raises() or not @lookups_in(id).is_empty()
+}
+
+fn Catalog.add_flows(self, edit flows: Links<Holder>, id: Int) {
+  syntax.walk(@function(id).body, part => match part {
+    :statement(statement) => match statement.action {
+      :set_local(name, value) => flows.add(@sources_of(value, id), [:local(id, name)])
+      :give(value) => flows.add(@sources_of(value, id), [:local(id, "return")])
+      :for_loop(each) => flows.add(@sources_of(each.items, id), [:local(id, each.variable)])
+      :set_shared(target, value) =>
+        flows.add(@sources_of(value, id), @holders_named(syntax.last_part(target), id))
+      else => {}
+    }
+    :expression(used) => {
+      :call(callee, written) = used.form else return
+      arguments = @passed(callee, written, id)
+      if callee.form is :attribute(list, "append" | "add") and arguments is [item] {
+        flows.add(@sources_of(item.value, id), @holders_in(list, id))
+      }
+
+      for entered in @functions_entered(callee, id) {
+        function = @function(entered)
+        for at, slot in function.slots(arguments) {
+          name = function.parameters[slot else continue].name
+          flows.add(@sources_of(arguments[at].value, id), [:local(entered, name)])
+        }
+      }
+    }
+  })
+}
+
+// Returns the names from which a value may come, as a whole or as a token's kind or text.
+fn Catalog.sources_of(self, value: Expression, within: Int) -> List<Holder> {
+  callee = value.as_call().0
+  match @meaning(callee, within, is_called: value.form is :call(_, _)) {
+    :helper(:peek | :consume | :accept, _) => return [input]
+    :function(id) => return (@rivals(callee, within, is_called: true) + [id]).map(
+      each => Holder.local(each, "return")
+    )
+    else => {}
+  }
+
+  match value.form {
+    _ if @roles.has(within) and @is_taken_from_list(value, within) => [input]
+    :variable(name) => @holders_named(name, within)
+    :attribute(object, name) if is_self(object) => [:shared(".{name}")]
+    :attribute(object, name) if name == "name" or values.field_named(name) is not none =>
+      @sources_of(object, within)
+    :item(object, index) if index.source is "0" | "1" | "-1" => @sources_of(object, within)
+    :after(_, inner) | :collection([inner]) => @sources_of(inner, within)
+    :conditional(_, yes, no) => @sources_of(yes, within) + @sources_of(no, within)
+    :all_of(parts) | :any_of(parts) => parts.flat_map(part => @sources_of(part, within))
+    else => []
+  }
+}
+
+// Whether this is like `self.tokens[self.pos]` or `self.tokens.pop(0)`.
+fn Catalog.is_taken_from_list(self, value: Expression, within: Int) -> Bool {
+  @cursor.is_moved_by(value, @function(within))
+    or value.form is :item(_, index)
+      and index.has_part(used => @cursor.has(used.source, @function(within)))
+}
