@@ -122,6 +122,8 @@
 - A lookup is `table[key]`, `table.index(key)`, `table.pop(key)`, or an enum's `Arrow(key)` or
   `Arrow[key]`. It's none if the table is a list, a `defaultdict` or a `Counter`, if it's anywhere in what's
   assigned to or deleted, if its result is called, or if only an error comes after it.
+- A lookup's test has passed on each way to it that has an `in` or a lookup with the same key and with the
+  table written alike. That's followed into the functions that a rule calls, but not back out of a rule.
 - A lookup's error is caught if a handler for it is round the lookup, or round every call that leads there.
 - `with suppress(…)` is read as a `try` whose handler does nothing.
 - A rule whose name looks like a kind of token has `()` after it.

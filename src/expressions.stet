@@ -83,6 +83,9 @@ fn Tracer.apply(edit self, operation: Expression, take routes: List<Route>) -> L
     second = route.pop()
     first = route.pop()
     route.operands.push(@operate(operation, first, second))
+    if operation.form is :member(key, table) and @catalog.has_lookups() {
+      route.asking = (@passes_of(key, first, table, route), route.operands.size)
+    }
   }
 
   routes
@@ -248,7 +251,7 @@ fn Tracer.sort_by_value(edit self, condition: Expression, take routes: List<Rout
   }
 
   [route] = @chart.merge(undecided) else return sorted
-  fork = if @vocabulary.negate(route.top()) is :test(distance, refused) {
+  var fork = if @vocabulary.negate(route.top()) is :test(distance, refused) {
     @fork([route], :ahead(distance, refused.complement()))
   } else if condition.has_part(
     used => @catalog.meaning(used, @function, is_called: false) is :helper(:peek, _)
@@ -258,6 +261,7 @@ fn Tracer.sort_by_value(edit self, condition: Expression, take routes: List<Rout
     @fork_on_note([route], condition, :condition)
   }
 
+  for edit each in fork.yes { each.confirm() }
   sorted.yes += with_value_changed(fork.yes, value => if value is :token(_, _) {
     value
   } else {

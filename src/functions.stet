@@ -9,7 +9,7 @@ fn Tracer.call_function(edit self, call: Call, id: Int, take route: Route) -> Li
   match @plan.treatments[id] {
     :rule if is_free and @may_be_loader(id, route) => @inline(call, id, route)
     :rule => {
-      @enter(id, route.stages, @caught_at(call))
+      @enter(id, route.stages, @context_of(call, id, route))
       @call_rule(call, @rule_for(id, bind(@catalog.module, function, call)), route)
     }
     :inlined if is_free => @inline(call, id, route)
@@ -149,6 +149,7 @@ fn bind(module: Module, function: Function, call: Call) -> Map<Text, Value> {
 fn Tracer.inline(edit self, call: Call, id: Int, take route: Route) -> List<Route> {
   function = @catalog.function(id)
   @note_decorators(id)
+  route.passes.extend(@handed_passes(call, id, route, route.frames.size))
   route.frames.push(bind(@catalog.module, function, call))
   caught_further_out = replace(edit @caught, @caught_at(call))
   @callers.push(@function)
@@ -156,7 +157,7 @@ fn Tracer.inline(edit self, call: Call, id: Int, take route: Route) -> List<Rout
   var returned = @run_function(function.body, [route])
   @function = @callers.pop() else panic("it was pushed above")
   @caught = caught_further_out
-  for edit each in returned { _ = each.frames.pop() }
+  for edit each in returned { each.leave_frame() }
   returned
 }
 

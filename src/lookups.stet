@@ -2,6 +2,9 @@ part of tracer
 
 // A lookup of a token is traced as a test that it's in the table, with an error if it isn't.
 
+// What a rule's lookups may rely on as it starts.
+type Context { caught: Set<Text> = Set(), passes: Set<Pass> = Set() }
+
 // Each route has the key as its last operand, and for `table[key]` the table before it. Returns
 // those that get past the lookup, if this code is one.
 fn Tracer.look_up(edit self, code: Expression, take routes: List<Route>) -> List<Route> {
@@ -12,7 +15,12 @@ fn Tracer.look_up(edit self, code: Expression, take routes: List<Route>) -> List
 
   var settled = List<Route>(), asking = List<Route>()
   for route in take routes {
-    if route.top().is_name() { settled.push(route) } else { asking.push(route) }
+    asked = @passes_of(lookup.key(), route.top(), lookup.table(), route)
+    if route.top().is_name() or asked.any(pass => route.passes.has(pass)) {
+      settled.push(route)
+    } else {
+      asking.push(route)
+    }
   }
 
   if code.form is :item(table, _) and table.source == lookup.table().source {
@@ -58,4 +66,59 @@ fn Tracer.with_members(self, table: Value, lookup: Lookup, key: Value) -> Value 
 // Returns the errors that are caught round a call, here or further out.
 fn Tracer.caught_at(self, call: Call) -> Set<Text> {
   @catalog.function(@function).caught_at(call.whole.line).union(@caught)
+}
+
+// Returns what's passed if a key with this value is in a table.
+fn Tracer.passes_of(
+  self,
+  key: Expression,
+  value: Value,
+  table: Expression,
+  route: Route,
+) -> List<Pass> {
+  @keys_of(key, value, route)
+    .map(each => Pass { table: table.source.trim_suffix(".keys()"), key: each })
+}
+
+// Returns the ways in which a key can be known again: by its place in the input, and by its name.
+fn Tracer.keys_of(self, key: Expression, value: Value, route: Route) -> List<Key> {
+  (holder, field): (read Expression, Field?) = match key.form {
+    :attribute(token, name) if values.field_named(name) is some(part) => (token, part)
+    :item(token, index) if values.field_named(index.source) is some(part) => (token, part)
+    else => (key, none)
+  }
+
+  var keys = List<Key>()
+  if passes.key_of(value) is some(place) { keys.push(place) }
+  if holder.form is :variable(name) and @catalog.is_local(name, @function) {
+    keys.push(:local(route.frames.size - 1, name, field))
+  } else if keys.is_empty() and not key.has_part(used => used.form is :call(_, _)) {
+    keys.push(:written(key.source))
+  }
+
+  keys
+}
+
+// Returns the passes about a call's arguments, as they are about its parameters in this frame.
+fn Tracer.handed_passes(self, call: Call, id: Int, route: Route, frame: Int) -> List<Pass> {
+  if route.passes.is_empty() { return [] }
+  function = @catalog.function(id)
+  var handed = List<Pass>()
+  for at, slot in function.slots(call.arguments) {
+    name = function.parameters[slot else continue].name
+    for key in @keys_of(call.arguments[at].value, call.given[at], route) {
+      handed += passes.for_local(route.passes.keys(), key, frame, name)
+    }
+  }
+
+  handed
+}
+
+fn Tracer.context_of(self, call: Call, id: Int, route: Route) -> Context {
+  ahead = route.passes.keys().filter(pass => pass.key is :token(0.., _))
+  known = ahead + @handed_passes(call, id, route, 0)
+  Context {
+    caught: @caught_at(call),
+    passes: Set.of(known.filter(pass => not @catalog.is_local(pass.table, @function))),
+  }
 }

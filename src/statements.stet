@@ -53,7 +53,8 @@ fn Tracer.set_shared(
   take evaluated: List<Route>,
 ) -> List<Route> {
   is_in_place = evaluated.all(route => route.top() is :bookmark)
-  routes = without_value(evaluated)
+  var routes = without_value(evaluated)
+  for edit route in routes { route.forget(target) }
   match @catalog.cursor.move_by_assigning(target, value, @catalog.function(@function)) {
     none => routes
     some(:step) if @is_loading_by_hand(routes) => routes
@@ -222,11 +223,13 @@ fn Tracer.repeat(
   take routes: List<Route>,
 ) -> List<Route> {
   [entry] = @chart.merge(routes) else return []
+  var kept: Set<Pass>? = none  // The passes that have held at the start of each turn so far.
   (node_count, note_count, earlier) = (@chart.nodes.size, @notes.size, @exits.size)
   var stages = entry.stages
   loop {
     var head = entry.at_loop_start(name => not @unsteady.has((line, name)))
     head.stages = stages
+    if kept is some(steady) { head.passes = steady }
     start = @chart.add(edit head, :loop_start)
     fork = match test {
       :while_true(condition) => @test(condition, [head])
@@ -241,7 +244,8 @@ fn Tracer.repeat(
     })
 
     for route in again { stages = stages.with_later_turn(route.stages) }
-    if changed.is_empty() and stages == head.stages {
+    kept = head.passes.filter(pass => again.all(route => route.passes.has(pass)))
+    if changed.is_empty() and stages == head.stages and kept == head.passes {
       for route in @chart.merge(again) { @chart.end(route, :loop_again(start)) }
       broken = @take_exits(earlier, :leave_loop)
       return broken + @run(otherwise, fork.no)

@@ -8,6 +8,7 @@ import ./constants
 import ./fields
 import ./flow { Parser, Rule, Step }
 import ./loading { Event, Lookahead, Stages }
+import ./passes { Key, Pass }
 import ./plan { Plan }
 import ./results { Outcome }
 import ./rules
@@ -36,8 +37,8 @@ type Tracer {
   // For each function, the stages at which it's called as a rule.
   entries: Map<Int, Stages> = Map(),
 
-  // For each function, the errors that are caught wherever it's called as a rule.
-  contexts: Map<Int, Set<Text>> = Map(),
+  // For each function, what holds wherever it's called as a rule.
+  contexts: Map<Int, Context> = Map(),
 
   // The rest is about the rule that's being traced.
   function: Int = 0,
@@ -122,10 +123,11 @@ pub fn trace_parser(
 }
 
 // With no lookup, or no variable to load, these make no difference, and aren't worth another pass.
-fn Tracer.enter(edit self, rule_function: Int, stages: Stages, caught: Set<Text> = Set()) {
+fn Tracer.enter(edit self, rule_function: Int, stages: Stages, context: Context = Context {}) {
   if @catalog.has_lookups() {
-    edit common = @contexts.get_or_insert(rule_function, caught)
-    common = common.intersection(caught)
+    edit common = @contexts.get_or_insert(rule_function, context)
+    common.caught = common.caught.intersection(context.caught)
+    common.passes = common.passes.intersection(context.passes)
   }
 
   if @lookahead.is_empty() { return }
@@ -156,10 +158,13 @@ fn Tracer.trace_rule(edit self, rule: Int) -> Rule {
   @chart = Chart()
   @chart.line = function.line
   @notes = []
-  @caught = @contexts.get(id) else Set()
+  context = copy @contexts.get(id) else Context {}
+  @caught = context.caught
   @note_decorators(id)
   stages = @entries.get(id) else loading.only(:under_way)
-  returned = @run_function(function.body, [@chart.start(bound, stages)])
+  var start = @chart.start(bound, stages)
+  start.passes = context.passes
+  returned = @run_function(function.body, [start])
   returns = with_value_changed(returned, value => @vocabulary.without_settings(value))
 
   known = @outcome_of(rule)

@@ -659,3 +659,14 @@ test "a lookup inside a named helper is a note on that helper" {
   expect recovered.notes().map(note => "{note.kind} {note.source}")
     == ["in_helper name in self.classes"]
 }
+
+test "a lookup only repeats its test on a way that hasn't passed it, or once the key has changed" {
+  expect with_tables("name = advance()\n    if name in classes: expect('p')\n    classes[name]")
+    == `rule = <any> ( <if 1> "p" | <if 2> ); name in classes; name in classes`
+  expect with_tables(
+    "name = advance(); assert name in classes\n    while accept('p'): classes[name]"
+  ) == `rule = <any> <if 1> { "p" }; name in classes`
+  expect with_tables(
+    "name = advance(); assert name in classes\n    while accept('p'): classes[name]; name = advance()"
+  ) == `rule = <any> <if 1> { "p" <if 2> <any> }; name in classes; name in classes`
+}

@@ -274,7 +274,7 @@ def lookups(draw):
         ([block(f"if {passes('self.peek()')}:", "self.find(None)")], "token = self.advance()\nNEEDLESS token"),
         ([read, block(f"if {passes('token')}:", far, "self.find(token)")], "NEEDLESS given"),
         ([block("if self.find(None):", "token = self.advance()", "NEEDLESS token")], f"return {passes('self.peek()')}"),
-        ([read, test.format("token"), read, "TESTS token"], ""), ([read, block(f"if {passes('token')}:", far), "TESTS token"], ""),
+        ([read, test.format("token"), read, "TESTS token"], ""), ([read, block(f"if {passes('token')}:", far), "TESTS token"], "pass"),
         ([read, block("try:", "NEEDLESS token"), f"except {draw.choice([error, 'Exception'])}: {far}"], ""),
         ([read, block("try:", "self.find(token)"), f"except {error}: {far}"], "NEEDLESS given"),
         ([read, block("try:", "TESTS token"), f"except OSError: {far}"], ""),
@@ -296,7 +296,9 @@ def lookups(draw):
     def looks_up(token):
         return "found = " + lookup.format(token + field)
 
-    return dataclasses.replace(sample(looks_up, looks_up), twin=sample(test.format, lambda token: "found = len('')"))
+    # Where only one of two ways has passed the test, a twin would test on both.
+    twin = method != "pass" and sample(test.format, lambda token: "found = len('')")
+    return dataclasses.replace(sample(looks_up, looks_up), twin=twin)
 
 
 FAMILIES = [returned_texts, kinds_or_texts, far_errors, strings, shared_names, lookups]
