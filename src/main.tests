@@ -1144,3 +1144,22 @@ test "a lookup of a token is grammar if its table is in the file, and otherwise 
       """,
   }
 }
+
+test "a second file to check or table to spell by is refused" with scenarios {
+  (options, name) = each(
+    ("--check changes.txt --check kinds.txt", "--check"),
+    ("--check changes.txt --check=changes.txt", "--check"),
+    ("--check changes.txt --spell kinds.txt --spell changes.txt", "--spell"),
+    ("--typed --spell kinds.txt --spell kinds.txt", "--spell"),
+  )
+  source =
+    plain_helpers + "    def change(self): self.expect('p'), self.expect('>'), self.expect('f')"
+  done = run_on(source, "p>\n", "p>f\n", options)
+  expect done.exit_code == 2 and done.stdout.is_empty()
+  expect done.stderr.contains("{name} was given twice")
+}
+
+test "--typed may be repeated, since nothing is lost" with scenarios {
+  source = plain_helpers + "    def change(self): self.expect('p')"
+  expect run_on(source, "", "", "--typed --typed") == run_on(source, "", "", "--typed")
+}
