@@ -139,7 +139,10 @@ fn print(text: Str) {
 }
 
 fn main() -> u8 {
-  options = cli.read<Options>("recover-grammar") catch e { return cli.report(e) }
+  options = cli.read<Options>("recover-grammar", reject_repeats: true) catch e {
+    return cli.report(e)
+  }
+
   run(options) catch failure {
     io.report(failure.exit_code, "recover-grammar: {system.unquoted_line(failure.message)}")
   }
