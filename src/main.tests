@@ -1163,3 +1163,61 @@ test "--typed may be repeated, since nothing is lost" with scenarios {
   source = plain_helpers + "    def change(self): self.expect('p')"
   expect run_on(source, "", "", "--typed --typed") == run_on(source, "", "", "--typed")
 }
+
+test "a decorator and its wrapper are no rules, and its note stays" with scenarios {
+  source = """
+    def starred(rule):
+        def wrapper(self):
+            if self.peek() == "*":
+                self.advance()
+            return rule(self)
+        return wrapper
+
+    class Parser:
+        def __init__(self, tokens):
+            self.tokens, self.pos = tokens, 0
+
+        def peek(self):
+            return self.tokens[self.pos] if self.pos < len(self.tokens) else None
+
+        def advance(self):
+            self.pos += 1
+            return self.tokens[self.pos - 1]
+
+        def expect(self, wanted):
+            if self.peek() != wanted:
+                raise SyntaxError(wanted)
+            return self.advance()
+
+        @starred
+        def change(self):
+            self.expect("p")
+            self.expect(">")
+            self.expect("f")
+    """
+  (changes, kinds) = ("p>f\np>\n", "")
+  expect run_on(source, changes, kinds, "--check changes.txt") == CommandResult {
+    exit_code: 4,
+    stdout: """
+      Grammar
+        change = "p" ">" "f"
+
+      How each rule can begin
+        change   "p"
+
+      Examples
+        change   "p" ">" "f"
+
+      Warnings
+        No shadowed alternative was found.
+
+      Notes
+        1. line 24: `@starred` wraps a function, and the grammar leaves out what it changes.
+
+      Lines, read as change
+        changes.txt:2: refused at column 3: found <end>, expected "f"
+        fit 1, depend 0, refused 1
+
+      """,
+  }
+}
