@@ -71,6 +71,7 @@ def checked_report(sample):
 
 def check_report(sample, report, counts):
     assert report and "Lines, read as change" in report, "the lines aren't read as the first rule"
+    assert not any(re.match(r"starred|wrap|marked|__call__", line) for line in report["Grammar"]), "a decorator is a rule"
     notes, reached = report.get("Notes", []), set()
     assert not (sample.is_plain and notes), f"a needless note: {notes}"
     off, on = (accepted(sample, setting, reached) for setting in (False, True))
@@ -301,7 +302,28 @@ def lookups(draw):
     return dataclasses.replace(sample(looks_up, looks_up), twin=twin)
 
 
-FAMILIES = [returned_texts, kinds_or_texts, far_errors, strings, shared_names, lookups]
+def decorators(draw):
+    """A decorator that reads is written in one of many ways. Lines are still read as the parser's own first rule."""
+    reads = draw.choice(["if p.peek().kind == 'vowel': p.advance()", "p.expect('vowel')", "p.peek()", "p.stars()"])
+    wrapper = block("def wrapper(p):", reads, "return rule(p)")
+    plain = block("def starred(rule):", draw.choice(["", "@functools.wraps(rule)"]), wrapper, "return wrapper")
+    before, inside, use = draw.choice([
+        (plain, "", "@starred"), ("", plain, "@starred"),
+        (block("def starred(mark):", block("def wrap(rule):", wrapper, "return wrapper"), "return wrap"), "", "@starred('*')"),
+        ("def starred(rule): return lambda p: (p.advance(), rule(p))", "", "@starred"),
+        (plain.replace("starred", "marked") + "\ndef starred(rule): return marked(rule)", "", "@starred"),
+        (wrapper.replace("(p):", "(p, rule):") + "\ndef starred(rule): return functools.partialmethod(wrapper, rule)", "", "@starred"),
+        (block("class Starred:", "def __init__(self, rule): self.rule = rule", "def __get__(self, p, _): return functools.partial(self, p)",
+               block("def __call__(self, p):", reads, "return self.rule(p)")), "", "@Starred"),
+    ])
+    item = draw.choice([f"{use}\ndef item(self): self.expect('SEGMENT')", f"{use}\ndef item(self): pass"] + [
+        "def item(self): self.expect('SEGMENT')\nitem = starred(item)",
+    ] * (use == "@starred"))
+    methods = {"expect": EXPECT, "inside": inside, "stars": "def stars(self): self.expect('vowel')" * ("stars" in before + inside), "item": item}
+    return Sample("self.item()\nself.expect('ARROW')", methods, "", f"import functools\n{before}", is_plain=False)
+
+
+FAMILIES = [returned_texts, kinds_or_texts, far_errors, strings, shared_names, lookups, decorators]
 
 if __name__ == "__main__":
     seeds = map(int, sys.argv[1:] or [0, 60 * len(FAMILIES)])
