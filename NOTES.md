@@ -38,6 +38,8 @@
   meaning is the same, as in `[ a ]`.
 - A decorator, and a setting inside a named helper, get a note that says the grammar leaves out what
   they change, and no `<note>` at each call.
+- A rule that only a decorator calls is still printed, but not first. `rule = starred(rule)` counts as a
+  decorator if both functions are in the file, and so does a class that's only used as one.
 - If tokens are compared with two enums' members of one name, each is printed with its enum, as
   `Open.PAREN`.
 - A name in capitals that's imported or comes from a call is a kind, with no note.

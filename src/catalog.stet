@@ -39,7 +39,8 @@ pub type Catalog {
   pub readonly uses: List<List<Meaning>> = [],
   pub readonly effects: List<Effect> = [],
   lookups: Map<Int, List<Lookup>> = Map(),  // For each function, those that may refuse a token.
-  doomed: Set<Int> = Set(),                 // The functions that always raise.
+  pub readonly called_by_decorators: Set<Int> = Set(),
+  doomed: Set<Int> = Set(),  // The functions that always raise.
 
   // The helpers are plain functions that are handed the tokens first, as in `peek(stream)`.
   pub readonly is_given_stream: Bool = false,
@@ -93,7 +94,8 @@ pub fn Catalog.new(take module: Module, helpers: [Helper], has_top_level: Bool =
   catalog.effects = catalog.find_effects()
   catalog.find_doomed()
   catalog.find_lookups()
-  if not catalog.lookups.is_empty() { catalog.effects = catalog.find_effects() }
+  catalog.add_decorators()
+  catalog.effects = catalog.find_effects()
   catalog.add_constructors()
   catalog.find_doomed()
   catalog
@@ -287,6 +289,22 @@ fn Catalog.without_listed(self, found: [Meaning], id: Int) -> List<Meaning> {
     use => not (use is :function(each) and not called.has(each) and not @function(each).is_property)
   )
 }
+
+// A function that reads nothing itself can't be passed over if its decorator may.
+fn Catalog.add_decorators(edit self) {
+  wrapping = List.filled_by(@uses.size, id => id).filter(id => @function(id).is_decorator)
+  @called_by_decorators = Set.of(wrapping.flat_map(id => @callees(id)))
+  if not wrapping.any(id => @effects[id] is :consumes) { return }
+  for id, function in @module.functions {
+    names =
+      function.decorators.map(each => each.source.cut('(').0.split_in(name_marks).last() else "")
+    if @effects[id] is :plain and names.any(name => @by_name.has(name) or @module.has_class(name)) {
+      @uses[id].push(:untraceable)
+    }
+  }
+}
+
+const name_marks = ascii_set("@.")
 
 fn Catalog.find_effects(self) -> List<Effect> {
   var effects = List.filled_by(@module.functions.size, id => if @raises(id) {

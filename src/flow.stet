@@ -19,6 +19,8 @@ pub data Rule {
   // The tokens for which the function returns None at once. Its callers test for them, and the
   // flowchart rejects them.
   declined: TokenSet,
+
+  is_for_decorator: Bool = false,  // A decorator calls it.
 }
 
 // Every node in `next` comes later in the rule, so only `loop_again` leads back.

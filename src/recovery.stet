@@ -141,12 +141,15 @@ pub fn Recovery.notes(self) -> Set<Note> {
   Set.of(@parser.rules.flat_map(rule => rule.notes).sorted_by(note => note.line))
 }
 
-// The starts come first, and then the rest as they're written in the parser.
+// The starts come first, and then the rest as they're written in the parser. A rule that a
+// decorator calls only looks like a start, unless there's no other.
 pub fn Recovery.printing_order(self) -> List<Int> {
   productions = @grammar.productions
-  List
-    .filled_by(productions.size, rule => rule)
-    .sorted_by(rule => { (rule >= @parser.start_count, productions[rule].line) })
+  is_aside = @parser.rules[..@parser.start_count].map(rule => rule.is_for_decorator)
+  has_other = is_aside.has(false)
+  List.filled_by(productions.size, rule => rule).sorted_by(rule => {
+    (rule >= is_aside.size or has_other and is_aside[rule], productions[rule].line)
+  })
 }
 
 pub fn Recovery.grammar_lines(self) -> List<Text> { @grammar.lines(@printing_order(), @notes()) }

@@ -41,10 +41,11 @@ pub fn starts(catalog: Catalog, plan: Plan, names: [Text]) -> List<Int> {
   found
 }
 
-// Returns the rules that no other rule calls, itself or by way of a constructor.
+// Returns the rules that no other rule calls, itself or by way of a constructor or a decorator.
 pub fn outermost(catalog: Catalog) -> List<Int> {
   rules = all_rules(catalog)
   var called = Set.of(rules.flat_map(id => catalog.callees(id))), done = 0
+  called.add_all(catalog.called_by_decorators)
   while done < called.size {
     called.extend(catalog.callees(called.key_at(done)))
     done += 1
@@ -57,11 +58,12 @@ fn all_rules(catalog: Catalog) -> List<Int> {
   List.filled_by(catalog.effects.size, id => id).filter(id => is_rule(catalog, id))
 }
 
-// A constructor is written out where its object is made.
+// A constructor is written out where its object is made, and a decorator is a note.
 fn is_rule(catalog: Catalog, id: Int) -> Bool {
   (catalog.effects[id] is :consumes or is_dispatcher(catalog, id) or id == catalog.top_level)
     and catalog.meaning_of_function(id) is :function(_)
     and not catalog.is_constructor(id)
+    and not catalog.function(id).is_decorator
 }
 
 // Whether it looks at a token, and then makes a call that can't be traced, as with `getattr`.

@@ -36,6 +36,7 @@ def parse(source):
     try:
         with warnings.catch_warnings(action="ignore"):
             tree = ast.parse(source)
+        move_decorators(tree)
         mark_lent_lists(tree)
         mark_stops(tree, {})
         mark_setters(tree)
@@ -44,6 +45,7 @@ def parse(source):
         classes = find_classes(tree)
         names = Names(tree, classes)
         mark_lookups(tree, names)
+        mark_decorators(tree, names)
         constants = {key: Translator(value).expression(value) for key, value in names.constants.items()}
         imports = [(node.asname or node.name).split(".")[0] for node in ast.walk(tree) if isinstance(node, ast.alias)]
         functions = list(find_functions(tree, "", None, {}, {node: at for at, node in enumerate(classes)}))
@@ -105,7 +107,7 @@ def find_top_level(tree, constants):
                 translator.shared.add(name)
             case ast.FunctionDef(name=name) | ast.ClassDef(name=name):
                 translator.shared.add(name)
-    return Function("top_level", 0, "", None, False, None, False, False, False, [], [], translator.block(tree.body), None, *translator.lookups(tree))
+    return Function("top_level", 0, "", None, False, None, False, False, False, False, [], [], translator.block(tree.body), None, *translator.lookups(tree))
 
 
 def free_names(function):
@@ -542,6 +544,52 @@ def may_wrap(decorator):
     return ast.unparse(decorator).split("(")[0].split(".")[-1] not in PLAIN_DECORATORS
 
 
+def move_decorators(tree):
+    """Rewrites `rule = starred(rule)` as a decorator, if both functions are in the file."""
+    nodes = list(ast.walk(tree))
+    functions = {node.name for node in nodes if isinstance(node, ast.FunctionDef)}
+    for scope in (node for node in nodes if isinstance(node, (ast.Module, ast.ClassDef))):
+        defined = {}
+        for node in list(scope.body):
+            match node:
+                case ast.FunctionDef():
+                    defined[node.name] = node
+                case ast.Assign([ast.Name(name)], ast.Call(ast.Name(wrapping) as decorator, [ast.Name(given)], [])):
+                    if given == name and name in defined and wrapping in functions:
+                        defined[name].decorator_list.insert(0, decorator)
+                        scope.body.remove(node)
+
+
+def mark_decorators(tree, names):
+    """Marks all that's in a function or a class that's only used as a decorator, or only by one to wrap with."""
+    nodes, uses = list(ast.walk(tree)), defaultdict(list)
+    heads = {getattr(each, "func", each) for node in nodes for each in getattr(node, "decorator_list", []) if may_wrap(each)}
+    if not heads:
+        return
+    for node in nodes:
+        if isinstance(node, ast.Attribute) or isinstance(node, ast.Name) and not isinstance(node.home, FUNCTIONS):
+            uses[spelling(node)].append(node)
+    classes = {inner: node for node in nodes if isinstance(node, ast.ClassDef) for inner in node.body}
+
+    def uses_of(node):
+        if not (own := classes.get(node)):
+            return uses[node.name]
+        named = [use for use in uses[node.name] if use.in_class is own]
+        return named + [use for use in uses[f".{node.name}"] if use not in heads or own in names.classes_of(use.value)]
+
+    def calls_parameter(node):
+        return any(isinstance(each, ast.Call) and getattr(each.func, "home", None) is node for each in ast.walk(node))
+
+    candidates = [node for node in nodes if isinstance(node, (ast.FunctionDef, ast.ClassDef))]
+    candidates = [node for node in candidates if heads.intersection(uses_of(node)) or uses_of(node) and calls_parameter(node)]
+    marked = set()
+    while found := [node for node in candidates if node not in marked and (outer := set(uses_of(node)) - set(ast.walk(node))) and outer <= heads | marked]:
+        marked.update(*map(ast.walk, found))
+    for node in marked:
+        if isinstance(node, FUNCTIONS):
+            node.is_decorator = True
+
+
 def is_suppress(node):
     return isinstance(node, ast.Call) and spelling(node.func) in ("suppress", ".suppress")
 
@@ -648,7 +696,8 @@ class Translator:
         wrappers = [unknown(each.lineno, f"@{ast.unparse(each)}") for each in getattr(node, "decorator_list", []) if may_wrap(each)]
         return Function(
             function_name(node), line, owner, in_class, is_property, getattr(node, "sets", None), takes_self,
-            is_conditional, yields(node), wrappers, parameters, body, body_if_outermost, *self.lookups(node),
+            is_conditional, yields(node), hasattr(node, "is_decorator"), wrappers, parameters, body, body_if_outermost,
+            *self.lookups(node),
         )
 
     def lookups(self, scope):

@@ -37,8 +37,9 @@ pub data Function {
   takes_self: Bool,      // It's a method that's neither static nor a class's.
   is_conditional: Bool,  // Its `def` is inside an `if` or a `try`.
   is_generator: Bool,
+  is_decorator: Bool,  // It's only used as a decorator, or is a part of one, as its wrapper is.
   decorators: List<Expression>,  // Those that may change what it does.
-  parameters: List<Parameter>,   // A method's `self` is left out.
+  parameters: List<Parameter>,  // A method's `self` is left out.
   body: List<Statement>,
 
   // If it stops the program with status 0, its body with each such stop as a return.

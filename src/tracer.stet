@@ -188,6 +188,7 @@ fn Tracer.trace_rule(edit self, rule: Int) -> Rule {
     nodes,
     notes: Set.of(@notes).keys(),
     declined: known?.declined else tokens.nothing(),
+    is_for_decorator: @catalog.called_by_decorators.has(id),
   }
 }
 
