@@ -37,17 +37,18 @@ def parse(source):
         with warnings.catch_warnings(action="ignore"):
             tree = ast.parse(source)
         move_decorators(tree)
-        mark_lent_lists(tree)
+        nodes = list(ast.walk(tree))
+        mark_lent_lists(nodes)
         mark_stops(tree, {})
-        mark_setters(tree)
+        mark_setters(nodes)
         mark_homes(tree)
-        rename_looped(tree)
-        classes = find_classes(tree)
-        names = Names(tree, classes)
-        mark_lookups(tree, names)
-        mark_decorators(tree, names)
+        rename_looped(nodes)
+        classes = find_classes(nodes)
+        names = Names(tree, nodes, classes)
+        mark_lookups(nodes, names)
+        mark_decorators(nodes, names)
         constants = {key: Translator(value).expression(value) for key, value in names.constants.items()}
-        imports = [(node.asname or node.name).split(".")[0] for node in ast.walk(tree) if isinstance(node, ast.alias)]
+        imports = [(node.asname or node.name).split(".")[0] for node in nodes if isinstance(node, ast.alias)]
         functions = list(find_functions(tree, "", None, {}, {node: at for at, node in enumerate(classes)}))
         top_level = find_top_level(tree, constants)
         for part in [*functions, *constants.values(), *top_level.body]:
@@ -117,9 +118,8 @@ def free_names(function):
     return {node.id for node in nodes if isinstance(node, ast.Name)} - bound
 
 
-def find_classes(tree):
+def find_classes(nodes):
     """Returns the Class for each definition, in the order in which they're written."""
-    nodes = list(ast.walk(tree))
     definitions = sorted((node for node in nodes if isinstance(node, ast.ClassDef)), key=lambda node: node.lineno)
     nested = {inner for node in definitions for inner in node.body}
     aliases = {node.asname: node.name for node in nodes if isinstance(node, ast.alias)}
@@ -188,9 +188,9 @@ def is_mutable_list(node):
     return False
 
 
-def mark_lent_lists(tree):
+def mark_lent_lists(nodes):
     """Marks each place where a list that's written in the file is given a name under which it's changed."""
-    nodes, signatures, pairs = list(ast.walk(tree)), defaultdict(list), []
+    signatures, pairs = defaultdict(list), []
     for node in nodes:
         if isinstance(node, ast.FunctionDef):
             signatures[node.name].append([each.arg for each in node.args.args if each.arg not in ("self", "cls")])
@@ -257,9 +257,9 @@ def stops_with_zero(node):
     return False
 
 
-def mark_setters(tree):
+def mark_setters(nodes):
     """Gives each setter its property's name, and marks each assignment to an attribute with such a name."""
-    nodes, names = list(ast.walk(tree)), set()
+    names = set()
     for members in (nodes_in(node.body) for node in nodes if isinstance(node, ast.ClassDef)):
         properties = {}
         for node in members:
@@ -316,10 +316,11 @@ def mark_homes(tree):
             pending += [(part, scopes) for part in ast.iter_child_nodes(node)]
 
 
-def rename_looped(tree):
+def rename_looped(nodes):
     """A comprehension is traced as a part of its function, so its variable gets a new name if another has the same."""
-    nodes = list(ast.walk(tree))
-    for scope in [tree] + [node for node in nodes if isinstance(node, FUNCTIONS)]:
+    if not any(isinstance(node, COMPREHENSIONS) for node in nodes):
+        return
+    for scope in (node for node in nodes if isinstance(node, (ast.Module, *FUNCTIONS))):
         inside = nodes_in(ast.iter_child_nodes(scope))
         names = [node for node in inside if isinstance(node, ast.Name)]
         taken = {node.id for node in names if not isinstance(node.home, COMPREHENSIONS)}
@@ -355,8 +356,8 @@ def is_enum(definition):
 class Names:
     """Finds the file's constants, and gives each variable and attribute its `binding`."""
 
-    def __init__(self, tree, classes):
-        nodes, definitions = list(ast.walk(tree)), list(classes)
+    def __init__(self, tree, nodes, classes):
+        definitions = list(classes)
         self.lineages = {node: [definitions[at] for at in classes[node].lineage] for node in classes}
         self.by_name = {key: node for node in classes if classes[node].is_nested for key in (node.name, f".{node.name}")}
         self.by_name |= {node.name: node for node in classes if not classes[node].is_nested}
@@ -406,7 +407,7 @@ class Names:
 
     def enum_named(self, node):
         """Returns the lineage of the enum in the file that an expression names, if it does."""
-        classes = [] if spelling(node) in ("self", "cls") else self.classes_of(node)
+        classes = [] if spelling(node) == "self" else self.classes_of(node)
         return self.lineages[classes[0]] if len(classes) == 1 and any(map(is_enum, self.lineages[classes[0]])) else None
 
     def is_changed(self, classes, name):
@@ -443,9 +444,9 @@ class Names:
         return Binding.changing if key in self.variables else Binding.constant(key) if key in self.constants else Binding.unwritten
 
 
-def mark_lookups(tree, names):
+def mark_lookups(nodes, names):
     """Gives each node that may fail to find a key its `lookup`: the key, the table, its name, the error and any members."""
-    nodes, assigned, bound = list(ast.walk(tree)), defaultdict(list), {}
+    assigned, bound = defaultdict(list), {}
     for node in nodes:
         match node:
             case ast.Assign(targets=[target]) | ast.AnnAssign(target=target) | ast.NamedExpr(target=target) if node.value:
@@ -546,7 +547,7 @@ def may_wrap(decorator):
 
 def move_decorators(tree):
     """Rewrites `rule = starred(rule)` as a decorator, if both functions are in the file."""
-    nodes = list(ast.walk(tree))
+    nodes = nodes_in([tree], (*FUNCTIONS, ast.expr))
     functions = {node.name for node in nodes if isinstance(node, ast.FunctionDef)}
     for scope in (node for node in nodes if isinstance(node, (ast.Module, ast.ClassDef))):
         defined = {}
@@ -560,9 +561,9 @@ def move_decorators(tree):
                         scope.body.remove(node)
 
 
-def mark_decorators(tree, names):
+def mark_decorators(nodes, names):
     """Marks all that's in a function or a class that's only used as a decorator, or only by one to wrap with."""
-    nodes, uses = list(ast.walk(tree)), defaultdict(list)
+    uses = defaultdict(list)
     heads = {getattr(each, "func", each) for node in nodes for each in getattr(node, "decorator_list", []) if may_wrap(each)}
     if not heads:
         return
