@@ -1,13 +1,10 @@
 # Notes
 
 ## Open questions
-- What if tokens run together when they're side by side, as `"-" ">"` do where `"->"` is a text too?
-  Here a kind takes a later text if that keeps them apart. Otherwise the example stays a list of tokens,
-  since the typed line would be another input (rule 2). No space is put in.
-- Is a quoted text typed if the table gives it the wrong kind, as when `NAME:"lang"` is wanted and `lang`
-  isn't listed under `NAME`? Here it isn't, for the same reason.
-- Is a last `"\n"` left off a typed example if the table doesn't list `\n`? Here it is, though `--check`
-  then refuses that line, as it does any that needs its end.
+- Does a lookup add anything straight after its key is assigned, as in `self.classes[name] = []` and then
+  `self.classes[name].append(…)`? Here it gets its note, since only a test that has passed excuses it.
+- Is `eat("vowel")` five characters if the helper asks `token.kind in kinds`? Here it is, as it is in a
+  rule, though Python takes the kind `vowel` too. Only a name in capitals stays whole.
 
 ## Rules that must always hold
 1. Alternatives that lead to different code are printed in the order in which the parser tries them.
@@ -15,8 +12,9 @@
 3. A condition that depends on anything besides tokens appears as a note, and is never silently dropped.
 4. The grammar leaves out nothing that the parser accepts, unless a note says so or README.md gives
    the limit.
-5. An alternative is only called unreachable if no input reaches it. The limit is a rule that returns a
-   token's text, or `None` for another's token: that text is taken not to be missing or empty.
+5. An alternative is only called unreachable if no input reaches it. The limit is a rule or a named
+   helper that returns a token's text, or `None` for another's token: that text is taken not to be
+   missing or empty.
 6. The parser is only read. It's never run or changed.
 7. A note is only said to make no difference if it changes neither what's accepted nor what's read.
 8. A line is only called refused if the parser refuses its tokens, and only said to fit if the parser
@@ -167,6 +165,10 @@
 - A kind takes the first of its texts that keeps the tokens apart, and earlier tokens choose first. If
   the grammar or the parser wouldn't take that line, or it meets a note that the remark doesn't give,
   only texts that pass the same tests as the example's own tokens are used.
+- If no texts keep the tokens apart, the example stays a list of tokens. No space is put in.
+- A quoted text isn't typed if the table gives it the wrong kind, as when `NAME:"lang"` is wanted and
+  `lang` isn't listed under `NAME`.
+- A last `"\n"` is left off even if the table doesn't list `\n`.
 - A quoted kind that the table lists, such as `"vowel"`, is written as one of its texts.
 - A last token that can be the line's end is that, whatever else its kind lists. An earlier one takes
   another of its kind's texts, if there is one.

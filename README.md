@@ -37,6 +37,15 @@ The first two are required, and each of these may be repeated. Only the innermos
 `expect` or a `match` that's written with them is worked out. A name may have dots, as in
 `tokens.pop`. If the file's lexer has a `peek` of its own, use `--start` to leave it out.
 
+A named helper's own code says what its arguments and its result mean:
+- If it returns the token's text, `eat("CLASS") == "V"` is `CLASS:"V"`.
+- If it takes a kind or a text, a quoted token such as `">"` matches by either, and a name with no quotes
+  is a kind.
+- If it looks for the token in a string, `eat("ptk")` is any one of those characters.
+- If a wrong token leads to an error, however many calls away, it insists.
+
+A function that's only used as a decorator is no rule, and nor is its wrapper. Each use gets a note.
+
 A peek's number counts from its default. With no default, it counts from 1 if the peek's own code
 subtracts 1 from it, and otherwise from 0.
 
@@ -83,8 +92,8 @@ Whatever its verdict, a line is listed if it could be derived by way of `<shadow
 their warnings' lines. If it fits, it may have been misread.
 
 It exits with 2 and no report for a text under two kinds, a kind that the table lacks, an answer to a
-note that has no `<if>` or `<unless>`, both answers to one, `--answer` without `--check`, or `--spell`
-with neither `--check` nor `--typed`.
+note that has no `<if>` or `<unless>`, both answers to one, `--answer` without `--check`, `--spell` with
+neither `--check` nor `--typed`, or a second `--check` or `--spell`.
 
 A verdict has the grammar's limits, which are below, and leaves out what a note says the grammar does.
 It's about the tokens that the table gives, which the parser's own lexer may not. Five thousand lines
@@ -101,11 +110,34 @@ all peek ahead.
 
 The tokens are side by side, with nothing escaped. A quoted text is written as it is, and a kind as the
 first of its texts in the table. A later text is used where the first would run together with its
-neighbors, or isn't one that the parser takes there. A line's end is left off if it's the last token.
+neighbors, or isn't one that the parser takes there. A line's end is left off if it's the last token,
+and such an example only fits, when it's checked, if the table lists `\n`.
 
 An example stays a list of tokens if it would be empty or can't be typed. That's so if it has `<other>`,
 a kind with no text that will do, an earlier line's end or a control character besides a tab, or if the
 line would be split into other tokens, as `"-" ">"` is where `"->"` is a text too.
+
+## Lookups
+
+A lookup of a token, or of its kind or text, is reported as if the parser had first tested that it's
+there, and raised an error if not. So the keys in `SOUNDS[self.advance()]` and the values in
+`Arrow(self.advance())` are grammar, if they're written in the file. Any other table gets a note, such as
+`name in self.classes`. A lookup adds nothing after the same test has passed, or where its error is
+caught. Assignments, lookups with a default and calls through a table aren't lookups.
+
+There's a note in place of grammar wherever the test would have one. That's so once another token has
+been read after the key, if a rule returned the key, and if the table is set up in a constructor, is
+made by a call or is ever changed. The test is also asked again if its answer was kept in a variable, or
+if it was passed inside a rule that has since returned.
+
+The limit is that these add nothing, so a line may fit though the parser refuses it:
+- a key that's made from a token, as `name.lower()` and `(left, right)` are
+- a token that gets there by way of another object's field, a data class's field, a tuple, a
+  comprehension or a function that's passed around, or that a rule takes straight from the list of tokens
+- an enum that's imported or made by a call, an index into a list, `del` and `remove`
+- a lookup in what's assigned to, as in `self.counts[name] += 1` or `self.classes[name].size = 1`
+- a lookup inside a named helper, if its table is written in the file
+- a key that a call takes out of the table between the test and the lookup.
 
 ## Loading the first token
 
@@ -155,11 +187,21 @@ stream that a token holds.
   often said of one that doesn't. That, or a change to a list of tokens, is missed if the object gets
   to another name by being returned, or by being put inside something else.
 - A call that it can't follow, such as one through a table, is a note too. The grammar doesn't have
-  what that call reads.
+  what that call reads. There's no note if a function inside a method calls that method's variable.
 - It doesn't see checks in a metaclass, a descriptor, `__setattr__` or a library's validators, or a
   setter that's run by `setattr` or by a data class's own `__init__`.
 - A name in capitals that's imported or comes from a call is printed as a kind of token, with no note,
   even if it's a setting such as `SEP = os.environ.get(…)`.
+- A named helper whose code isn't in the file is taken to compare and return whole tokens, so
+  `eat("CLASS") == "V"` is then called never reached. So is one that gets the text from a function in
+  another class, or from a field that NOTES.md doesn't count as one. What a helper does to a text before
+  comparing it is left out, and so is what a peek does before returning it. A test of what a consuming
+  helper makes from a text, such as `token.text.lower()`, is a note, but that's taken not to be empty.
+- With a helper that takes a kind or a text, a name with no quotes never matches a text that's spelled
+  the same. The grammar and the examples take each quoted word for just one of the two, so they may leave
+  out a token that has one such word as its kind and another as its text. Verdicts and warnings don't.
+- A string that a token is looked for in means one of its characters, though Python would also find a
+  longer piece of it, such as `ng` in `"mng"`.
 - A named peek with no argument is taken to give the next token, so one that looks further gives a
   wrong grammar. So does one that counts from 1 with no default, unless it subtracts that 1 itself.
 - A call that stops the program is an error, so what leads only to it is left out. The exception is a
@@ -167,7 +209,8 @@ stream that a token holds.
   other rule calls. That's a return, even if it follows an error message, or the rule calls itself. So
   the grammar leaves out a success by `sys.exit()`, `sys.exit(status)` or `raise SystemExit(0)`, and
   one by `sys.exit(0)` in a helper or in a rule that another calls.
-- If a rule returns a token's text, or `None` for another's token, that text is taken not to be empty.
+- If a rule or a named helper returns a token's text, or `None` for another's token, that text is taken
+  not to be empty.
 - Consuming at the end of the input, with no test first, is taken to read nothing. A loop that reads
   nothing is taken to end if a note may end it, and rules may nest to any depth. So a line may fit
   though the parser would run off its list of tokens, hang, or reach Python's limit on recursion.
@@ -179,6 +222,7 @@ stream that a token holds.
   other guesses that it makes.
 - Time grows quickly with the options in one rule: 200 in a row take half a second, and 1,000 more than
   half a minute. It doubles with each level of helpers that call the next one twice.
+- The open bugs and the known gaps in [REVIEWS.md](REVIEWS.md) give wrong verdicts with no note.
 - The grammar may allow more than the parser does, mainly where a loop is left partway through a turn.
 
 ## What's proved, checked and tested
@@ -245,6 +289,12 @@ that leads on to one that's accepted, is always expected, and no refusal changes
 the one found. A line that only a shadowed alternative derives is listed, and no verdict changes among
 other lines. In generated flowcharts that look three tokens ahead, each refusal's place and what's
 expected there agree with trying every way for the line to go on.
+
+Four hundred and twenty small parsers have every line of up to four tokens checked, and are run on the
+same lines. They have helpers that return or match texts, search strings or raise from afar, lookups,
+names that are shared, and decorators. No verdict or typed example is untrue unless a note says what's
+left out. A lookup gives the same grammar and verdicts as the test that it stands for, and renaming
+something that only shares a name changes neither.
 
 Three hundred have their examples typed, from tables whose texts run together. Each typed line is split
 into its example's tokens, is derivable, and is accepted unless it depends on a note. The examples keep

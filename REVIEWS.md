@@ -1,5 +1,8 @@
 # Reviews
 
+Bugs 1, 2, 3, 9, 10, 11 and 19 are fixed, and so is the gap about a lookup that refuses a token. The rest
+are open.
+
 ## 2027-01-09, of f364a9d
 
 I ran about 110 small hand-written parsers in Python on every line of up to four tokens, and compared
