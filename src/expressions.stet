@@ -237,11 +237,9 @@ fn Tracer.sort_by_value(edit self, condition: Expression, take routes: List<Rout
       every each in undecided { each.operands.size == (old routes)[0].operands.size }
     }
 
-    invariant every done in (old routes)[..at] {
-      needs_no_note(done.top())
-        or has_note_on(@notes, condition)
-        or any each in undecided { not needs_no_note(each.top()) }
-    }
+    invariant has_note_on(@notes, condition)
+      or (any each in undecided { not needs_no_note(each.top()) })
+      or every done in (old routes)[..at] { needs_no_note(done.top()) }
 
     match @known_truth(condition, route.top()) {
       some(true) => sorted.yes.push(route)
