@@ -1,11 +1,5 @@
 # Notes
 
-## Open questions
-- Does a lookup add anything straight after its key is assigned, as in `self.classes[name] = []` and then
-  `self.classes[name].append(…)`? Here it gets its note, since only a test that has passed excuses it.
-- Is `eat("vowel")` five characters if the helper asks `token.kind in kinds`? Here it is, as it is in a
-  rule, though Python takes the kind `vowel` too. Only a name in capitals stays whole.
-
 ## Rules that must always hold
 1. Alternatives that lead to different code are printed in the order in which the parser tries them.
 2. Every example can be derived from the printed grammar. A typed one is split as a checked line is.
@@ -56,7 +50,8 @@
 - A name in capitals only settles a condition if it's an enum's member or is compared with a token.
 - `peek() in "aeiou"` means one of those characters, and not a longer piece of the string. So does
   `eat("aeiou")` if the helper searches its argument or loops over it, unless it asks for its type or
-  makes something else of it first. A name in capitals that a kind is looked for in is that kind.
+  makes something else of it first, even if it's the token's kind that's looked for. A name in capitals
+  that a kind is looked for in is that kind.
 - `None`, `""` and `EOF` all mean the end. If a parser looks for `EOF` as well as one of the others,
   `EOF` is an ordinary token. Consuming at the end of the input reads nothing, and isn't an error.
 - In a parser that tests kinds, whether a token's text is missing or empty is a note, and not the end.
@@ -124,6 +119,7 @@
   assigned to or deleted, if its result is called, or if only an error comes after it.
 - A lookup's test has passed on each way to it that has an `in` or a lookup with the same key and with the
   table written alike. That's followed into the functions that a rule calls, but not back out of a rule.
+  Nothing else excuses it, so a lookup straight after its key is assigned has its note.
 - A lookup's error is caught if a handler for it is round the lookup, or round every call that leads there.
 - `with suppress(…)` is read as a `try` whose handler does nothing.
 - A rule whose name looks like a kind of token has `()` after it.
