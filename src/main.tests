@@ -1,63 +1,9 @@
-// These tests run the real main on a simulated machine.
+// The command's options, its mistakes and its exit codes.
 import server/scenarios { CommandResult, run_command, write_file }
-
-const parser = """
-  class Parser:
-      def parse_word(self):
-          while self.peek() != "END":
-              self.parse_segment()
-      def parse_segment(self):
-          if self.is_strict: print("checking")
-          self.eat("VOWEL", "STOP")
-  """
-
-fn with_tool(scene: fn()) {
-  idle = "def f(): peek()\ndef eat(): 1"
-  scenarios.run(
-    main,
-    autostart: false,
-    files: [("p.py", parser), ("bad.py", "x = 1\ndef f(:"), ("idle.py", idle)],
-    scene,
-  )
-}
+import ./commands { changes_parser, plain_helpers, run_on, with_tool }
 
 fn refusal(exit_code: u8, message: Str) -> CommandResult {
   CommandResult { exit_code, stderr: "recover-grammar: {message}\n" }
-}
-
-test "a parser is reported on" with scenarios {
-  with_tool(() => {
-    expect run_command("p.py --peek peek --consume eat --end END") == CommandResult {
-      stdout: """
-        Grammar
-          word    = \{ segment } <end>
-          segment = VOWEL | STOP
-
-        How each rule can begin
-          word      VOWEL | STOP  (or it reads nothing)
-          segment   VOWEL | STOP
-
-        Examples
-          word      <empty>
-                    VOWEL
-          segment   VOWEL
-
-        Warnings
-          No shadowed alternative was found.
-
-        Notes
-          1. line 6: whether `self.is_strict` is true (this makes no difference to the grammar).
-
-        Key
-          a | b          a, or else b. The parser takes the first that fits
-          \{ a }          a, as many times as it fits, or not at all
-          <end>          the end of the input
-
-        """,
-    }
-
-    expect not run_command("p.py --peek peek --consume eat --start segment").stdout.contains("word")
-  })
 }
 
 test "each mistake has its message and its exit code" with scenarios {
@@ -163,393 +109,6 @@ test "a typed text isn't escaped, and changes nothing else" with scenarios {
   })
 }
 
-// The rest are whole reports with checked lines or typed examples, word for word.
-const kind_helpers = """
-  class Parser:
-      def peek(self, ahead=0):
-          return self.tokens[min(self.pos + ahead, len(self.tokens) - 1)]
-
-      def advance(self):
-          self.pos += 1
-          return self.tokens[self.pos - 1]
-
-      def accept(self, kind):
-          if self.peek().kind == kind:
-              return self.advance()
-
-      def expect(self, kind):
-          if self.peek().kind != kind:
-              raise SyntaxError(kind)
-          return self.advance()
-
-
-  """
-
-const plain_helpers = """
-  class Parser:
-      def peek(self):
-          return self.tokens[self.pos] if self.pos < len(self.tokens) else None
-
-      def advance(self):
-          self.pos += 1
-          return self.tokens[self.pos - 1]
-
-      def accept(self, wanted):
-          if self.peek() == wanted:
-              return self.advance()
-
-      def expect(self, wanted):
-          if self.peek() != wanted:
-              raise SyntaxError(wanted)
-          return self.advance()
-
-
-  """
-
-fn run_check(source: Str, changes: Str, kinds: Str, options: Str) -> CommandResult {
-  run_on(source, changes, kinds, "--check changes.txt {options}")
-}
-
-fn run_on(
-  source: Str,
-  changes: Str,
-  kinds: Str,
-  options: Str,
-  consume: Str = "advance",
-) -> CommandResult {
-  var done = CommandResult {}
-  with_tool(() => {
-    write_file("parser.py", source)
-    write_file("changes.txt", changes)
-    write_file("kinds.txt", kinds)
-    done = run_command("parser.py --peek peek --consume {consume} {options}")
-  })
-
-  done
-}
-
-fn changes_parser() -> Text {
-  kind_helpers + """
-        def file(self):
-            while self.peek().kind != "EOF":
-                self.change()
-                self.expect("NEWLINE")
-
-        def change(self):
-            self.sequence()
-            self.expect("ARROW")
-            if not (self.allow_deletion and self.accept("∅")):
-                self.sequence()
-
-        def sequence(self):
-            self.element()
-            while self.peek().kind in ("SEGMENT", "#", "+"):
-                self.element()
-
-        def element(self):
-            if self.peek().kind in ("SEGMENT", "#", "+"):
-                self.advance()
-            elif self.accept("+"):  # Meant for features.
-                self.expect("SEGMENT")
-            else:
-                raise SyntaxError("expected an element")
-    """
-}
-
-test "lines fit, depend on a note, are refused or may be meant for a shadowed alternative"
-    with scenarios {
-  source = changes_parser()
-  changes = "p > f\n+v -> f\n\nʔ → ∅\nāng _ n\nk >\nnga#>na#\n+k > ∅"
-  kinds = "SEGMENT p t k f v ng n ʔ\nSEGMENT a ā\n\nARROW > -> →\nNEWLINE \\n\n"
-  expect run_check(source, changes, kinds, "--spell kinds.txt") == CommandResult {
-    exit_code: 4,
-    stdout: """
-      Grammar
-        file     = \{ change NEWLINE } <end>
-        change   = sequence ARROW ( <if 1> "∅" | sequence )
-        sequence = element \{ element }
-        element  = SEGMENT | "#" | "+" | <shadowed> "+" SEGMENT
-
-      How each rule can begin
-        file       SEGMENT | "#" | "+"  (or it reads nothing)
-        change     SEGMENT | "#" | "+"
-        sequence   SEGMENT | "#" | "+"
-        element    SEGMENT | "#" | "+"
-
-      Examples
-        file       <empty>
-                   SEGMENT ARROW "∅" NEWLINE  (see note 1)
-        change     SEGMENT ARROW "∅"  (see note 1)
-                   SEGMENT ARROW SEGMENT  (see note 1)
-        sequence   SEGMENT
-                   SEGMENT SEGMENT
-        element    SEGMENT
-
-      Warnings
-        line 37, in element: the alternative for "+" is never reached, because line 35 takes "+" first.
-
-      Notes
-        1. line 26: whether `self.allow_deletion` is true.
-
-      Lines, read as file
-        changes.txt:2: fits; may be meant for the alternative on line 37
-        changes.txt:4: depends on note 1
-        changes.txt:5: refused at column 5: found "_", expected ARROW | SEGMENT | "#" | "+"
-        changes.txt:6: refused at column 4: found "\\n", expected "∅" | SEGMENT | "#" | "+"
-        changes.txt:8: depends on note 1; may be meant for the alternative on line 37
-        fit 3, depend 2, refused 2
-
-      Key
-        a | b          a, or else b. The parser takes the first that fits
-        \{ a }          a, as many times as it fits, or not at all
-        <end>          the end of the input
-        <if 1>         only if the answer to that note is yes
-        <shadowed>     the parser never gets here, and a warning says why
-
-      """,
-  }
-}
-
-test "answers settle their notes, and the rest stay open" with scenarios {
-  source = kind_helpers + """
-        def change(self):
-            if self.starred:
-                self.expect("*")
-            self.expect("SEGMENT")
-            self.expect(">")
-            if not (self.allow_deletion and self.accept("∅")):
-                self.expect("SEGMENT")
-            if self.accept("!") and self.strict:
-                raise SyntaxError("no exceptions")
-    """
-  changes = "*p > f\np > f\n*k > ∅\n*t > k!\n*t > k k\n"
-  kinds = "SEGMENT p t k f\n"
-  expect run_check(source, changes, kinds, "--spell kinds.txt --answer 1=yes --answer 2=no")
-    == CommandResult {
-      exit_code: 4,
-      stdout: """
-        Grammar
-          change = [ <if 1> "*" ] SEGMENT ">" ( <if 2> "∅" | SEGMENT ) [ "!" <unless 3> ]
-
-        How each rule can begin
-          change   "*" | SEGMENT
-
-        Examples
-          change   SEGMENT ">" "∅"  (see notes 1, 2)
-                   "*" SEGMENT ">" "∅"  (see notes 1, 2)
-                   SEGMENT ">" SEGMENT  (see notes 1, 2)
-                   SEGMENT ">" "∅" "!"  (see notes 1, 2, 3)
-
-        Warnings
-          No shadowed alternative was found.
-
-        Notes
-          1. line 19: whether `self.starred` is true.
-          2. line 23: whether `self.allow_deletion` is true.
-          3. line 25: whether `self.strict` is true.
-
-        Lines, read as change
-          changes.txt:2: refused at column 1: found "p", expected "*"
-          changes.txt:3: refused at column 6: found "∅", expected SEGMENT
-          changes.txt:4: depends on note 3
-          changes.txt:5: refused at column 8: found "k", expected "!" | <end>
-          fit 1, depend 1, refused 3
-
-        Key
-          a | b          a, or else b. The parser takes the first that fits
-          [ a ]          a, or nothing
-          <if 1>         only if the answer to that note is yes
-          <unless 1>     only if the answer to that note is no
-
-        """,
-    }
-}
-
-test "a grammar that quotes a space reads it as a token, and needs no table" with scenarios {
-  source = plain_helpers + """
-        def change(self):
-            self.segment()
-            self.spaces()
-            self.expect(">")
-            self.spaces()
-            self.segment()
-
-        def spaces(self):
-            while self.accept(" "):
-                pass
-
-        def segment(self):
-            if self.peek() in ("n", "k", "ā"):
-                self.advance()
-            elif self.accept("n"):
-                self.expect("g")
-            elif self.accept("k"):
-                self.expect("w")
-            else:
-                raise SyntaxError("expected a segment")
-    """
-  changes = "ā > n\r\nā > ng\r\n k>n\r\nkw>ng\r\nā >\r\n"
-  kinds = ""
-  expect run_check(source, changes, kinds, "") == CommandResult {
-    exit_code: 4,
-    stdout: """
-      Grammar
-        change  = segment spaces ">" spaces segment
-        spaces  = \{ " " }
-        segment = "n" | "k" | "ā" | <shadowed> "n" "g" | <shadowed> "k" "w"
-
-      How each rule can begin
-        change    "n" | "k" | "ā"
-        spaces    " "  (or it reads nothing)
-        segment   "n" | "k" | "ā"
-
-      Examples
-        change    "n" ">" "n"
-        spaces    <empty>
-                  " "
-        segment   "n"
-
-      Warnings
-        line 32, in segment: the alternative for "n" is never reached, because line 30 takes "n" first.
-        line 34, in segment: the alternative for "k" is never reached, because line 30 takes "k" first.
-
-      Lines, read as change
-        changes.txt:2: refused at column 6: found "g", expected <end>; may be meant for the alternative on line 32
-        changes.txt:3: refused at column 1: found " ", expected "n" | "k" | "ā"
-        changes.txt:4: refused at column 2: found "w", expected ">" | " "; may be meant for the alternatives on lines 32, 34
-        changes.txt:5: refused at column 4: found <end>, expected " " | "n" | "k" | "ā"
-        fit 1, depend 0, refused 4
-
-      Key
-        a | b          a, or else b. The parser takes the first that fits
-        \{ a }          a, as many times as it fits, or not at all
-        <shadowed>     the parser never gets here, and a warning says why
-
-      """,
-  }
-}
-
-test "a check follows texts, peeks ahead and the longest spelling" with scenarios {
-  source = kind_helpers + """
-        def line(self):
-            if self.peek().kind == "NAME" and self.peek().text == "lang":
-                self.advance()
-                self.expect("NAME")
-            elif self.peek().kind == "CLASS" and self.peek(1).kind == "=":
-                self.advance()
-                self.advance()
-                self.expect("SEGMENT")
-            else:
-                self.change()
-
-        def change(self):
-            if not self.accept("CLASS"):
-                self.expect("SEGMENT")
-            self.accept("MINUS")
-            self.expect("ARROW")
-            self.expect("SEGMENT")
-            self.accept("STRESS")
-
-        def unused(self):
-            self.expect("OTHER")
-    """
-  changes = "lang tongan\nV=a\nng->n\n \t\nV -\t->  ng\nl-->a\n"
-  kinds = "NAME lang tongan\nCLASS V C\nSEGMENT a l n g ng\nMINUS -\nARROW ->\nSTRESS\nCOMMENT %\n"
-  expect run_check(source, changes, kinds, "--start line --spell kinds.txt") == CommandResult {
-    exit_code: 0,
-    stdout: """
-      Grammar
-        line   = NAME:"lang" NAME | CLASS "=" SEGMENT | change
-        change = ( CLASS | SEGMENT ) [ MINUS ] ARROW SEGMENT [ STRESS ]
-
-      How each rule can begin
-        line     NAME:"lang" | CLASS | SEGMENT
-        change   CLASS | SEGMENT
-
-      Examples
-        line     NAME:"lang" NAME
-                 CLASS "=" SEGMENT
-                 CLASS ARROW SEGMENT
-        change   CLASS ARROW SEGMENT
-                 SEGMENT ARROW SEGMENT
-                 CLASS MINUS ARROW SEGMENT
-                 CLASS ARROW SEGMENT STRESS
-
-      Warnings
-        No shadowed alternative was found.
-
-      Lines, read as line
-        fit 5, depend 0, refused 0
-
-      Key
-        a | b          a, or else b. The parser takes the first that fits
-        [ a ]          a, or nothing
-        KIND:"t"       a token with that kind and that text
-
-      """,
-  }
-}
-
-test "a check doesn't go back, and a line that reaches a <note> depends on it" with scenarios {
-  source = "from environments import read_environment\n" + plain_helpers + """
-        def change(self):
-            if self.accept("("):
-                self.expect("?")
-                self.expect(")")
-            self.target()
-            self.expect(">")
-            self.expect("f")
-            if self.accept("/"):
-                read_environment(self)
-
-        def target(self):
-            if self.accept("("):
-                self.expect("p")
-                self.expect(")")
-            else:
-                self.expect("p")
-    """
-  changes = "(?) (p) > f\n(p) > f\np > f / # _\np f / # _\n"
-  kinds = ""
-  expect run_check(source, changes, kinds, "") == CommandResult {
-    exit_code: 4,
-    stdout: """
-      Grammar
-        change = [ "(" "?" ")" ] target ">" "f" [ "/" <note 1> ]
-        target = "(" "p" ")" | "p"
-
-      How each rule can begin
-        change   "(" | "p"
-        target   "(" | "p"
-
-      Examples
-        change   "p" ">" "f"
-                 "(" "?" ")" "p" ">" "f"
-                 "p" ">" "f" "/"  (see note 1)
-        target   "p"
-                 "(" "p" ")"
-
-      Warnings
-        No shadowed alternative was found.
-
-      Notes
-        1. line 27: `read_environment(self)` couldn't be followed, and may read tokens or reject the input.
-
-      Lines, read as change
-        changes.txt:2: refused at column 2: found "p", expected "?"
-        changes.txt:3: depends on note 1
-        changes.txt:4: refused at column 3: found "f", expected ">"
-        fit 1, depend 1, refused 2
-
-      Key
-        a | b          a, or else b. The parser takes the first that fits
-        [ a ]          a, or nothing
-        <note 1>       something that only the note describes
-
-      """,
-  }
-}
-
 test "a table that lacks kinds, or has a text twice, gives no report" with scenarios {
   (kinds, message) = each(
     ("SEGMENT p f\n", "--spell has to list these kinds: NEWLINE, ARROW"),
@@ -558,166 +117,8 @@ test "a table that lacks kinds, or has a text twice, gives no report" with scena
       "--spell lists `ngw` under both SEGMENT and ARROW",
     ),
   )
-  expect run_check(changes_parser(), "p > f\n", kinds, "--spell kinds.txt") == refusal(2, message)
-}
-
-test "examples are typed with each kind's first text, and keep their remarks" with scenarios {
-  source = changes_parser()
-  kinds = "SEGMENT p t k\nSEGMENT a ā\nARROW → >\nNEWLINE \\n\n"
-  expect run_on(source, "", kinds, "--spell kinds.txt --typed") == CommandResult {
-    exit_code: 0,
-    stdout: """
-      Grammar
-        file     = \{ change NEWLINE } <end>
-        change   = sequence ARROW ( <if 1> "∅" | sequence )
-        sequence = element \{ element }
-        element  = SEGMENT | "#" | "+" | <shadowed> "+" SEGMENT
-
-      How each rule can begin
-        file       SEGMENT | "#" | "+"  (or it reads nothing)
-        change     SEGMENT | "#" | "+"
-        sequence   SEGMENT | "#" | "+"
-        element    SEGMENT | "#" | "+"
-
-      Examples
-        file       <empty>
-                   `p→∅`  (see note 1)
-        change     `p→∅`  (see note 1)
-                   `p→p`  (see note 1)
-        sequence   `p`
-                   `pp`
-        element    `p`
-
-      Warnings
-        line 37, in element: the alternative for "+" is never reached, because line 35 takes "+" first.
-
-      Notes
-        1. line 26: whether `self.allow_deletion` is true.
-
-      Key
-        a | b          a, or else b. The parser takes the first that fits
-        \{ a }          a, as many times as it fits, or not at all
-        <end>          the end of the input
-        <if 1>         only if the answer to that note is yes
-        <shadowed>     the parser never gets here, and a warning says why
-
-      """,
-  }
-}
-
-test "a grammar with no kinds is typed without a table" with scenarios {
-  source = plain_helpers + """
-        def change(self):
-            self.target()
-            self.expect(">")
-            self.expect("ʔ")
-            if self.accept('"'):
-                self.advance()
-
-        def target(self):
-            self.accept("*")
-            self.expect("k")
-            if self.peek() not in (">", "/"):
-                raise SyntaxError("expected an arrow")
-    """
-  expect run_on(source, "", "", "--typed") == CommandResult {
-    exit_code: 0,
-    stdout: """
-      Grammar
-        change = target ">" "ʔ" [ "\\"" <any> ]
-        target = [ "*" ] "k" &( ">" | "/" )
-
-      How each rule can begin
-        change   "*" | "k"
-        target   "*" | "k"
-
-      Examples
-        change   `k>ʔ`
-                 "k" ">" "ʔ" "\\"" <other>
-        target   `k`  (before ">")
-                 `*k`  (before ">")
-
-      Warnings
-        No shadowed alternative was found.
-
-      Key
-        a | b          a, or else b. The parser takes the first that fits
-        [ a ]          a, or nothing
-        &a             a has to come next, but isn't read here
-        <any>          any one token
-        <other>        a token that the parser doesn't mention
-
-      """,
-  }
-}
-
-test "an example that can't be typed stays a list of tokens, and lines are checked as well"
-    with scenarios {
-  source = kind_helpers + """
-        def entry(self):
-            if self.peek().kind == "NAME" and self.peek().text == "lang":
-                self.advance()
-                self.expect(":")
-                self.expect("NAME")
-                self.expect("NEWLINE")
-            elif self.accept("NEWLINE"):
-                return
-            self.change()
-            self.expect("NEWLINE")
-
-        def change(self):
-            if not self.accept("CLASS"):
-                self.expect("SEGMENT")
-            self.expect(">")
-            self.expect("SEGMENT")
-            self.accept("STRESS")
-
-        def heading(self):
-            if self.peek().kind != "NAME" or self.peek().text != "lang":
-                raise SyntaxError("expected a heading")
-            self.advance()
-            self.expect(":")
-            self.expect("NAME")
-    """
-  changes = "V>ŋ\nV>\n"
-  kinds = "NAME tongan lang\nCLASS\nCLASS V C\nSEGMENT ŋ p\nSTRESS\nNEWLINE \\n\n"
-  expect run_on(source, changes, kinds, "--check changes.txt --spell kinds.txt --typed")
-    == CommandResult {
-      exit_code: 4,
-      stdout: """
-        Grammar
-          entry   = NAME:"lang" ":" NAME NEWLINE change NEWLINE | NEWLINE | change NEWLINE
-          heading = NAME:"lang" ":" NAME
-          change  = ( CLASS | SEGMENT ) ">" SEGMENT [ STRESS ]
-
-        How each rule can begin
-          entry     NAME:"lang" | NEWLINE | CLASS | SEGMENT
-          heading   NAME:"lang"
-          change    CLASS | SEGMENT
-
-        Examples
-          entry     NEWLINE
-                    NAME:"lang" ":" NAME NEWLINE CLASS ">" SEGMENT NEWLINE
-                    `V>ŋ`
-          heading   `lang:tongan`
-          change    `V>ŋ`
-                    `ŋ>ŋ`
-                    CLASS ">" SEGMENT STRESS
-
-        Warnings
-          No shadowed alternative was found.
-
-        Lines, read as entry
-          changes.txt:2: refused at column 3: found "\\n", expected SEGMENT
-          fit 1, depend 0, refused 1
-
-        Key
-          a | b          a, or else b. The parser takes the first that fits
-          [ a ]          a, or nothing
-          KIND:"t"       a token with that kind and that text
-
-        """,
-    }
+  expect run_on(changes_parser(), "p > f\n", kinds, "--check changes.txt --spell kinds.txt")
+    == refusal(2, message)
 }
 
 test "typing gives no report if the table lacks a kind" with scenarios {
@@ -725,424 +126,6 @@ test "typing gives no report if the table lacks a kind" with scenarios {
   kinds = "SEGMENT p f\nNEWLINE \\n\n"
   expect run_on(source, "", kinds, "--typed --spell kinds.txt")
     == refusal(2, "--spell has to list these kinds: ARROW")
-}
-
-fn peeking_helpers() -> Text {
-  plain_helpers
-    .replace("peek(self)", "peek(self, ahead=0)")
-    .replace("[self.pos] if self.pos <", "[self.pos + ahead] if self.pos + ahead <")
-}
-
-test "an arrow that the parser peeks ahead for is expected a token at a time" with scenarios {
-  source = peeking_helpers() + """
-        def change(self):
-            self.expect("p")
-            if self.peek() == "-" and self.peek(1) == ">":
-                self.advance()
-                self.advance()
-            else:
-                self.expect("=")
-            self.expect("f")
-    """
-  changes = "p -> f\np f\np - f\np\np -\np ~> f\n"
-  expect run_on(source, changes, "", "--check changes.txt") == CommandResult {
-    exit_code: 4,
-    stdout: """
-      Grammar
-        change = "p" ( "-" ">" | "=" ) "f"
-
-      How each rule can begin
-        change   "p"
-
-      Examples
-        change   "p" "=" "f"
-                 "p" "-" ">" "f"
-
-      Warnings
-        No shadowed alternative was found.
-
-      Lines, read as change
-        changes.txt:2: refused at column 3: found "f", expected "-" | "="
-        changes.txt:3: refused at column 5: found "f", expected ">"
-        changes.txt:4: refused at column 2: found <end>, expected "-" | "="
-        changes.txt:5: refused at column 4: found <end>, expected ">"
-        changes.txt:6: refused at column 3: found "~", expected "-" | "="
-        fit 1, depend 0, refused 5
-
-      Key
-        a | b          a, or else b. The parser takes the first that fits
-
-      """,
-  }
-}
-
-test "so is a definition that it peeks two tokens ahead for" with scenarios {
-  source = kind_helpers + """
-        def definition(self):
-            if self.peek().kind == "CLASS" and self.peek(1).kind == "=" and self.peek(2).kind == "\{":
-                self.advance()
-                self.advance()
-                self.advance()
-                self.expect("SEGMENT")
-                self.expect("}")
-            else:
-                raise SyntaxError("expected a definition")
-    """
-  changes = "V = \{a}\nV = a\nV \{a}\na = \{a}\na\n"
-  kinds = "CLASS V C\nSEGMENT a e\n"
-  expect run_on(source, changes, kinds, "--check changes.txt --spell kinds.txt") == CommandResult {
-    exit_code: 4,
-    stdout: """
-      Grammar
-        definition = CLASS "=" "\{" SEGMENT "}"
-
-      How each rule can begin
-        definition   CLASS
-
-      Examples
-        definition   CLASS "=" "\{" SEGMENT "}"
-
-      Warnings
-        No shadowed alternative was found.
-
-      Lines, read as definition
-        changes.txt:2: refused at column 5: found "a", expected "\{"
-        changes.txt:3: refused at column 3: found "\{", expected "="
-        changes.txt:4: refused at column 1: found "a", expected CLASS
-        changes.txt:5: refused at column 1: found "a", expected CLASS
-        fit 1, depend 0, refused 4
-
-      """,
-  }
-}
-
-test "a named helper that returns a token's text is compared as that text" with scenarios {
-  source = """
-    class Parser:
-        def __init__(self, tokens):
-            self.tokens, self.pos = tokens, 0
-
-        def peek(self):
-            return self.tokens[self.pos]
-
-        def eat(self, kind):
-            token = self.peek()
-            if token.kind != kind:
-                raise SyntaxError(kind)
-            self.pos += 1
-            return token.text
-
-        def change(self):
-            if self.eat("CLASS") == "V":
-                self.eat("ARROW")
-            self.eat("SEGMENT")
-    """
-  (changes, kinds) = ("V>p\nVp\nCp\nC>p\n", "SEGMENT p f\nCLASS V C\nARROW >\n")
-  expect run_on(source, changes, kinds, "--check changes.txt --spell kinds.txt", "eat")
-    == CommandResult {
-      exit_code: 4,
-      stdout: """
-        Grammar
-          change = ( CLASS:"V" ARROW | CLASS - "V" ) SEGMENT
-
-        How each rule can begin
-          change   CLASS
-
-        Examples
-          change   CLASS SEGMENT
-                   CLASS:"V" ARROW SEGMENT
-
-        Warnings
-          No shadowed alternative was found.
-
-        Lines, read as change
-          changes.txt:2: refused at column 2: found "p", expected ARROW
-          changes.txt:4: refused at column 2: found ">", expected SEGMENT
-          fit 2, depend 0, refused 2
-
-        Key
-          a | b          a, or else b. The parser takes the first that fits
-          A - B          a token that's an A but not a B
-          KIND:"t"       a token with that kind and that text
-
-        """,
-    }
-}
-
-test "a named helper that takes a kind or a text matches a quoted token by either" with scenarios {
-  source = """
-    class Parser:
-        def __init__(self, tokens):
-            self.tokens, self.pos = tokens, 0
-
-        def peek(self):
-            return self.tokens[self.pos]
-
-        def eat(self, wanted):
-            token = self.peek()
-            if token.kind != wanted and token.text != wanted:
-                raise SyntaxError(wanted)
-            self.pos += 1
-
-        def change(self):
-            self.eat("SEGMENT")
-            self.eat(">")
-            self.eat("CLASS")
-    """
-  (changes, kinds) = ("p>V\npV\np>f\n", "SEGMENT p f\nCLASS V C\nARROW >\n")
-  expect run_on(source, changes, kinds, "--check changes.txt --spell kinds.txt", "eat")
-    == CommandResult {
-      exit_code: 4,
-      stdout: """
-        Grammar
-          change = SEGMENT ">" CLASS
-
-        How each rule can begin
-          change   SEGMENT
-
-        Examples
-          change   SEGMENT ">" CLASS
-
-        Warnings
-          No shadowed alternative was found.
-
-        Lines, read as change
-          changes.txt:2: refused at column 2: found "V", expected ">"
-          changes.txt:3: refused at column 3: found "f", expected CLASS
-          fit 1, depend 0, refused 2
-
-        """,
-    }
-}
-
-test "a helper insists however many calls away its error is raised" with scenarios {
-  source = """
-    class Parser:
-        def __init__(self, tokens):
-            self.tokens, self.pos = tokens, 0
-
-        def peek(self):
-            return self.tokens[self.pos]
-
-        def eat(self, kind):
-            if self.peek().kind == kind:
-                self.pos += 1
-                return True
-            self.unexpected(kind)
-
-        def unexpected(self, kind):
-            self.error("expected " + kind)
-
-        def error(self, message):
-            raise SyntaxError(message)
-
-        def change(self):
-            self.eat("SEGMENT")
-            self.eat("ARROW")
-            self.eat("SEGMENT")
-    """
-  (changes, kinds) = ("p>f\np>\n>\n", "SEGMENT p f\nCLASS V C\nARROW >\n")
-  expect run_on(source, changes, kinds, "--check changes.txt --spell kinds.txt", "eat")
-    == CommandResult {
-      exit_code: 4,
-      stdout: """
-        Grammar
-          change = SEGMENT ARROW SEGMENT
-
-        How each rule can begin
-          change   SEGMENT
-
-        Examples
-          change   SEGMENT ARROW SEGMENT
-
-        Warnings
-          No shadowed alternative was found.
-
-        Lines, read as change
-          changes.txt:2: refused at column 3: found <end>, expected SEGMENT
-          changes.txt:3: refused at column 1: found ">", expected SEGMENT
-          fit 1, depend 0, refused 2
-
-        """,
-    }
-}
-
-test "a string that a helper looks for the token in means one of its characters" with scenarios {
-  source = """
-    VOWELS = "aeiou"
-
-    class Parser:
-        def __init__(self, tokens):
-            self.tokens, self.pos = tokens, 0
-
-        def peek(self):
-            return self.tokens[self.pos] if self.pos < len(self.tokens) else None
-
-        def eat(self, chars):
-            if self.peek() not in chars:
-                raise SyntaxError(chars)
-            self.pos += 1
-
-        def change(self):
-            self.eat("ptk")
-            self.eat(">")
-            self.eat(VOWELS)
-    """
-  (changes, kinds) = ("p>a\nk > u\npt>a\nt>k\n", "")
-  expect run_on(source, changes, kinds, "--check changes.txt", "eat") == CommandResult {
-    exit_code: 4,
-    stdout: """
-      Grammar
-        change = ( "p" | "t" | "k" ) ">" ( "a" | "e" | "i" | "o" | "u" )
-
-      How each rule can begin
-        change   "p" | "t" | "k"
-
-      Examples
-        change   "p" ">" "a"
-
-      Warnings
-        No shadowed alternative was found.
-
-      Lines, read as change
-        changes.txt:3: refused at column 2: found "t", expected ">"
-        changes.txt:4: refused at column 3: found "k", expected "a" | "e" | "i" | "o" | "u"
-        fit 2, depend 0, refused 2
-
-      Key
-        a | b          a, or else b. The parser takes the first that fits
-
-      """,
-  }
-}
-
-test "an enum's member isn't another class's constant of the same name" with scenarios {
-  source = """
-    from enum import Enum
-
-    class Kind(Enum):
-        SEGMENT = 1
-        ARROW = 2
-
-    class Lexer:
-        SEGMENT = "[a-z]"
-        ARROW = "-?>"
-
-    class Parser:
-        def __init__(self, tokens):
-            self.tokens, self.pos = tokens, 0
-
-        def peek(self):
-            return self.tokens[self.pos]
-
-        def advance(self):
-            self.pos += 1
-            return self.tokens[self.pos - 1]
-
-        def expect(self, wanted):
-            if self.peek().kind != wanted:
-                raise SyntaxError(wanted)
-            return self.advance()
-
-        def change(self):
-            self.expect(Kind.SEGMENT)
-            self.expect(Kind.ARROW)
-            self.expect(Kind.SEGMENT)
-    """
-  (changes, kinds) = ("p>f\npf\n", "SEGMENT p f\nARROW >\n")
-  expect run_on(source, changes, kinds, "--check changes.txt --spell kinds.txt") == CommandResult {
-    exit_code: 4,
-    stdout: """
-      Grammar
-        change = SEGMENT ARROW SEGMENT
-
-      How each rule can begin
-        change   SEGMENT
-
-      Examples
-        change   SEGMENT ARROW SEGMENT
-
-      Warnings
-        No shadowed alternative was found.
-
-      Lines, read as change
-        changes.txt:2: refused at column 2: found "f", expected ARROW
-        fit 1, depend 0, refused 1
-
-      """,
-  }
-}
-
-test "a lookup of a token is grammar if its table is in the file, and otherwise a note"
-    with scenarios {
-  source = """
-    from enum import Enum
-
-    class Arrow(Enum):
-        TO = ">"
-        FROM = "<"
-
-    SOUNDS = \{"p": "stop", "f": "fricative"}
-
-    class Parser:
-        def __init__(self, tokens):
-            self.tokens, self.pos = tokens, 0
-
-        def peek(self):
-            return self.tokens[self.pos] if self.pos < len(self.tokens) else None
-
-        def advance(self):
-            self.pos += 1
-            return self.tokens[self.pos - 1]
-
-        def expect(self, wanted):
-            if self.peek() != wanted:
-                raise SyntaxError(wanted)
-            return self.advance()
-
-        def change(self):
-            sound = SOUNDS[self.advance()]
-            arrow = Arrow(self.advance())
-            self.expect("@")
-            name = self.advance()
-            members = self.classes[name]
-            self.expect(";")
-            return sound, arrow, members
-    """
-  (changes, kinds) = ("p>@V;\nx>@V;\nf=@V;\nf<@V\n", "")
-  expect run_on(source, changes, kinds, "--check changes.txt") == CommandResult {
-    exit_code: 4,
-    stdout: """
-      Grammar
-        change = ( "p" | "f" ) ( ">" | "<" ) "@" <any> <if 1> ";"
-
-      How each rule can begin
-        change   "p" | "f"
-
-      Examples
-        change   "p" ">" "@" <other> ";"  (see note 1)
-
-      Warnings
-        No shadowed alternative was found.
-
-      Notes
-        1. line 30: whether `name in self.classes` is true.
-
-      Lines, read as change
-        changes.txt:1: depends on note 1
-        changes.txt:2: refused at column 1: found "x", expected "p" | "f"
-        changes.txt:3: refused at column 2: found "=", expected ">" | "<"
-        changes.txt:4: refused at column 5: found <end>, expected ";"
-        fit 0, depend 1, refused 3
-
-      Key
-        a | b          a, or else b. The parser takes the first that fits
-        <any>          any one token
-        <other>        a token that the parser doesn't mention
-        <if 1>         only if the answer to that note is yes
-
-      """,
-  }
 }
 
 test "a second file to check or table to spell by is refused" with scenarios {
@@ -1162,62 +145,4 @@ test "a second file to check or table to spell by is refused" with scenarios {
 test "--typed may be repeated, since nothing is lost" with scenarios {
   source = plain_helpers + "    def change(self): self.expect('p')"
   expect run_on(source, "", "", "--typed --typed") == run_on(source, "", "", "--typed")
-}
-
-test "a decorator and its wrapper are no rules, and its note stays" with scenarios {
-  source = """
-    def starred(rule):
-        def wrapper(self):
-            if self.peek() == "*":
-                self.advance()
-            return rule(self)
-        return wrapper
-
-    class Parser:
-        def __init__(self, tokens):
-            self.tokens, self.pos = tokens, 0
-
-        def peek(self):
-            return self.tokens[self.pos] if self.pos < len(self.tokens) else None
-
-        def advance(self):
-            self.pos += 1
-            return self.tokens[self.pos - 1]
-
-        def expect(self, wanted):
-            if self.peek() != wanted:
-                raise SyntaxError(wanted)
-            return self.advance()
-
-        @starred
-        def change(self):
-            self.expect("p")
-            self.expect(">")
-            self.expect("f")
-    """
-  (changes, kinds) = ("p>f\np>\n", "")
-  expect run_on(source, changes, kinds, "--check changes.txt") == CommandResult {
-    exit_code: 4,
-    stdout: """
-      Grammar
-        change = "p" ">" "f"
-
-      How each rule can begin
-        change   "p"
-
-      Examples
-        change   "p" ">" "f"
-
-      Warnings
-        No shadowed alternative was found.
-
-      Notes
-        1. line 24: `@starred` wraps a function, and the grammar leaves out what it changes.
-
-      Lines, read as change
-        changes.txt:2: refused at column 3: found <end>, expected "f"
-        fit 1, depend 0, refused 1
-
-      """,
-  }
 }
