@@ -1776,3 +1776,528 @@ test "a decorator and its wrapper are no rules, and its note stays" with scenari
       """,
   }
 }
+
+test "a lookup adds nothing once its test has passed, or where its error is caught" with scenarios {
+  source = """
+    SOUNDS = \{"p": "stop", "f": "fricative"}
+
+    class Parser:
+        def __init__(self, tokens):
+            self.tokens, self.pos = tokens, 0
+
+        def peek(self, ahead=0):
+            at = self.pos + ahead
+            return self.tokens[at] if at < len(self.tokens) else None
+
+        def advance(self):
+            self.pos += 1
+            return self.tokens[self.pos - 1]
+
+        def expect(self, wanted):
+            if self.peek() != wanted:
+                raise SyntaxError(wanted)
+            return self.advance()
+
+        def members(self, name):
+            return self.classes[name]
+
+        def change(self):
+            self.expect("@")
+            name = self.advance()
+            if name not in self.classes:
+                raise SyntaxError(name)
+            self.expect(">")
+            self.source = self.members(name)
+            sound = self.advance()
+            try:
+                self.manner = SOUNDS[sound]
+            except KeyError:
+                self.manner = None
+            self.expect(";")
+    """
+  (changes, kinds) = ("@V>p;\n@V>x;\n@V p;\n", "")
+  expect run_on(source, changes, kinds, "--check changes.txt") == CommandResult {
+    exit_code: 4,
+    stdout: """
+      Grammar
+        change = "@" <any> <if 1> ">" <any> ";"
+
+      How each rule can begin
+        change   "@"
+
+      Examples
+        change   "@" <other> ">" <other> ";"  (see note 1)
+
+      Warnings
+        No shadowed alternative was found.
+
+      Notes
+        1. line 26: whether `name in self.classes` is true.
+        2. line 33: whether `except KeyError` catches an error, perhaps partway through its `try` (this makes no difference to the grammar).
+
+      Lines, read as change
+        changes.txt:1: depends on note 1
+        changes.txt:2: depends on note 1
+        changes.txt:3: refused at column 4: found "p", expected ">"
+        fit 0, depend 2, refused 1
+
+      Key
+        <any>          any one token
+        <other>        a token that the parser doesn't mention
+        <if 1>         only if the answer to that note is yes
+
+      """,
+  }
+}
+
+test "names that are shared by enums, loops and comprehensions are kept apart" with scenarios {
+  source = """
+    from enum import Enum
+
+    class Open(Enum):
+        BRACE = 1
+
+    class Close(Enum):
+        BRACE = 2
+
+    class Parser:
+        def __init__(self, tokens):
+            self.tokens, self.pos = tokens, 0
+
+        def peek(self):
+            return self.tokens[self.pos]
+
+        def advance(self):
+            self.pos += 1
+            return self.tokens[self.pos - 1]
+
+        def expect(self, wanted):
+            if self.peek().kind != wanted:
+                raise SyntaxError(wanted)
+            return self.advance()
+
+        def accept(self, wanted):
+            return self.peek().kind == wanted and self.advance()
+
+        def change(self):
+            for mark in ("*", "?"):
+                self.accept(mark)
+            mark = self.peek().kind
+            message = " or ".join(str(mark) for mark in ("\{", "SEGMENT"))
+            if mark == Open.BRACE:
+                self.advance()
+                self.expect("SEGMENT")
+                self.expect(Close.BRACE)
+            elif mark == "SEGMENT":
+                self.advance()
+            else:
+                raise SyntaxError(message)
+            for mark in ("ː", "ʰ"):
+                self.accept(mark)
+    """
+  (changes, kinds) = ("*\{p}ː\n?pʰ\n\{p\{\np?\n", "SEGMENT p f\nOpen.BRACE \{\nClose.BRACE }\n")
+  expect run_on(source, changes, kinds, "--check changes.txt --spell kinds.txt") == CommandResult {
+    exit_code: 4,
+    stdout: """
+      Grammar
+        change = [ "*" ] [ "?" ] ( Open.BRACE SEGMENT Close.BRACE | SEGMENT ) [ "ː" ] [ "ʰ" ]
+
+      How each rule can begin
+        change   "*" | "?" | Open.BRACE | SEGMENT
+
+      Examples
+        change   SEGMENT
+                 "*" SEGMENT
+                 "?" SEGMENT
+                 Open.BRACE SEGMENT Close.BRACE
+                 SEGMENT "ː"
+                 SEGMENT "ʰ"
+
+      Warnings
+        No shadowed alternative was found.
+
+      Lines, read as change
+        changes.txt:3: refused at column 3: found "\{", expected Close.BRACE
+        changes.txt:4: refused at column 2: found "?", expected "ː" | "ʰ" | <end>
+        fit 2, depend 0, refused 2
+
+      Key
+        a | b          a, or else b. The parser takes the first that fits
+        [ a ]          a, or nothing
+
+      """,
+  }
+}
+
+test "a helper stays optional if its far error has nothing to do with a wrong token"
+    with scenarios {
+  source = """
+    class Parser:
+        def __init__(self, tokens):
+            self.tokens, self.pos = tokens, 0
+
+        def peek(self):
+            return self.tokens[self.pos]
+
+        def check_length(self):
+            if self.pos > len(self.tokens):
+                raise OverflowError
+
+        def step(self):
+            self.check_length()
+
+        def eat(self, kind):
+            if self.peek().kind != kind:
+                return False
+            self.pos += 1
+            self.step()
+            return True
+
+        def fail(self, message):
+            raise SyntaxError(message)
+
+        def complain(self, message):
+            if self.strict:
+                self.fail(message)
+
+        def change(self):
+            if not self.eat("SEGMENT"):
+                self.fail("expected a segment")
+            if not self.eat("ARROW"):
+                self.complain("expected an arrow")
+            self.eat("SEGMENT")
+    """
+  (changes, kinds) = ("p>f\np>\npf\n>f\n", "SEGMENT p f\nARROW >\n")
+  expect run_on(source, changes, kinds, "--check changes.txt --spell kinds.txt", "eat")
+    == CommandResult {
+      exit_code: 4,
+      stdout: """
+        Grammar
+          change = SEGMENT ( ARROW | <unless 1> ) [ SEGMENT ]
+
+        How each rule can begin
+          change   SEGMENT
+
+        Examples
+          change   SEGMENT  (see note 1)
+                   SEGMENT ARROW
+                   SEGMENT SEGMENT  (see note 1)
+
+        Warnings
+          No shadowed alternative was found.
+
+        Notes
+          1. line 26: whether `self.strict` is true.
+
+        Lines, read as change
+          changes.txt:3: depends on note 1
+          changes.txt:4: refused at column 1: found ">", expected SEGMENT
+          fit 2, depend 1, refused 1
+
+        Key
+          a | b          a, or else b. The parser takes the first that fits
+          [ a ]          a, or nothing
+          <unless 1>     only if the answer to that note is no
+
+        """,
+    }
+}
+
+test "helpers may be handed the stream, and a rule is printed for each way that it's called"
+    with scenarios {
+  source = """
+    def peek(stream):
+        return stream[0] if stream else None
+
+    def take(stream):
+        return stream.pop(0)
+
+    def skip(stream, wanted):
+        if stream and stream[0] == wanted:
+            return stream.pop(0)
+
+    def is_done(stream):
+        return not stream
+
+    def parse_segment(stream):
+        if peek(stream) not in ("p", "f"):
+            raise SyntaxError("expected a segment")
+        return take(stream)
+
+    def parse_list(stream, separator):
+        parse_segment(stream)
+        while skip(stream, separator):
+            parse_segment(stream)
+
+    def parse_change(stream):
+        parse_list(stream, ",")
+        if not skip(stream, ">"):
+            raise SyntaxError("expected an arrow")
+        if not is_done(stream):
+            parse_list(stream, "~")
+    """
+  (changes, kinds) = ("p,f>f~p\np>\np~f>f\np>f,p\n", "")
+  expect run_on(
+    source,
+    changes,
+    kinds,
+    "--accept skip --at-end is_done --check changes.txt",
+    "take",
+  )
+    == CommandResult {
+      exit_code: 4,
+      stdout: """
+        Grammar
+          change    = list(",") ">" [ list("~") ]
+          segment   = "p" | "f"
+          list(",") = segment \{ "," segment }
+          list("~") = segment \{ "~" segment }
+
+        How each rule can begin
+          change      "p" | "f"
+          segment     "p" | "f"
+          list(",")   "p" | "f"
+          list("~")   "p" | "f"
+
+        Examples
+          change      "p" ">"
+                      "p" ">" "p"
+          segment     "p"
+          list(",")   "p"
+                      "p" "," "p"
+          list("~")   "p"
+                      "p" "~" "p"
+
+        Warnings
+          No shadowed alternative was found.
+
+        Lines, read as change
+          changes.txt:3: refused at column 2: found "~", expected ">" | ","
+          changes.txt:4: refused at column 4: found ",", expected "~" | <end>
+          fit 2, depend 0, refused 2
+
+        Key
+          a | b          a, or else b. The parser takes the first that fits
+          [ a ]          a, or nothing
+          \{ a }          a, as many times as it fits, or not at all
+
+        """,
+    }
+}
+
+test "an alternative that's shadowed further ahead is warned of, typed around and hinted at"
+    with scenarios {
+  source = """
+    class Parser:
+        def __init__(self, tokens):
+            self.tokens, self.pos = tokens, 0
+
+        def peek(self, ahead=0):
+            at = self.pos + ahead
+            return self.tokens[at] if at < len(self.tokens) else None
+
+        def advance(self):
+            self.pos += 1
+            return self.tokens[self.pos - 1]
+
+        def expect(self, wanted):
+            if self.peek() != wanted:
+                raise SyntaxError(wanted)
+            return self.advance()
+
+        def change(self):
+            if self.peek() == "n" and self.peek(1) in ("g", "y"):
+                self.advance()
+                self.advance()
+            elif self.peek() == "n" and self.peek(1) == "g":
+                self.advance()
+                self.advance()
+                self.expect("w")
+            else:
+                self.expect("&")
+            self.expect(">")
+    """
+  (changes, kinds) = ("ng>\nngw>\nnw>\n", "")
+  expect run_on(source, changes, kinds, "--typed --check changes.txt") == CommandResult {
+    exit_code: 4,
+    stdout: """
+      Grammar
+        change = ( "n" ( "g" | "y" ) | <shadowed> "n" "g" "w" | "&" ) ">"
+
+      How each rule can begin
+        change   "n" | "&"
+
+      Examples
+        change   `&>`
+                 `ng>`
+
+      Warnings
+        line 22, in change: the alternative for "n" is never reached, because line 19 takes its tokens first.
+
+      Lines, read as change
+        changes.txt:2: refused at column 3: found "w", expected ">"; may be meant for the alternative on line 22
+        changes.txt:3: refused at column 2: found "w", expected "g" | "y"
+        fit 1, depend 0, refused 2
+
+      Key
+        a | b          a, or else b. The parser takes the first that fits
+        <shadowed>     the parser never gets here, and a warning says why
+
+      """,
+  }
+}
+
+test "rules that decline are options, and an overridden rule is a choice" with scenarios {
+  source = """
+    class Parser:
+        def __init__(self, tokens):
+            self.tokens, self.pos = tokens, 0
+
+        def peek(self, ahead=0):
+            at = self.pos + ahead
+            return self.tokens[at] if at < len(self.tokens) else "$"
+
+        def advance(self):
+            self.pos += 1
+            return self.tokens[self.pos - 1]
+
+        def expect(self, wanted):
+            if self.peek() != wanted:
+                raise SyntaxError(wanted)
+            return self.advance()
+
+        def accept(self, wanted):
+            return self.peek() == wanted and self.advance()
+
+        def vowel(self):
+            if self.peek() in ("a", "i"):
+                return self.advance()
+
+        def stop(self):
+            if self.peek() in ("p", "ʔ"):
+                return self.advance()
+
+        def arrow(self):
+            self.expect(">")
+
+        def change(self):
+            while self.vowel() or self.stop():
+                pass
+            self.arrow()
+            if self.peek() != "$":
+                raise SyntaxError("expected the end")
+
+    class OldParser(Parser):
+        def arrow(self):
+            self.expect("=")
+    """
+  (changes, kinds) = ("paʔi>\npa=\npa>a\n", "")
+  expect run_on(source, changes, kinds, "--end $ --check changes.txt") == CommandResult {
+    exit_code: 4,
+    stdout: """
+      Grammar
+        change  = \{ vowel | stop } ( <if 1> arrow | arrow#2 ) <end>
+        vowel   = "a" | "i"
+        stop    = "p" | "ʔ"
+        arrow   = ">"
+        arrow#2 = "="
+
+      How each rule can begin
+        change    "a" | "i" | "p" | "ʔ" | ">" | "="
+        vowel     "a" | "i"
+        stop      "p" | "ʔ"
+        arrow     ">"
+        arrow#2   "="
+
+      Examples
+        change    ">"  (see note 1)
+                  "a" ">"  (see note 1)
+                  "p" ">"  (see note 1)
+                  "="  (see note 1)
+        vowel     "a"
+        stop      "p"
+        arrow     ">"
+        arrow#2   "="
+
+      Warnings
+        No shadowed alternative was found.
+
+      Notes
+        1. line 35: whether `self.arrow()` calls the function on line 29.
+
+      Lines, read as change
+        changes.txt:1: depends on note 1
+        changes.txt:2: depends on note 1
+        changes.txt:3: refused at column 4: found "a", expected <end>
+        fit 0, depend 2, refused 1
+
+      Key
+        a | b          a, or else b. The parser takes the first that fits
+        \{ a }          a, as many times as it fits, or not at all
+        <end>          the end of the input
+        <if 1>         only if the answer to that note is yes
+
+      """,
+  }
+}
+
+test "a lookup straight after its key is assigned keeps its note" with scenarios {
+  source = """
+    class Parser:
+        def __init__(self, tokens):
+            self.tokens, self.pos = tokens, 0
+
+        def peek(self, ahead=0):
+            at = self.pos + ahead
+            return self.tokens[at] if at < len(self.tokens) else None
+
+        def advance(self):
+            self.pos += 1
+            return self.tokens[self.pos - 1]
+
+        def expect(self, wanted):
+            if self.peek() != wanted:
+                raise SyntaxError(wanted)
+            return self.advance()
+
+        def change(self):
+            name = self.advance()
+            self.expect("=")
+            self.classes[name] = []
+            while self.peek() in ("a", "i"):
+                self.classes[name].append(self.advance())
+    """
+  (changes, kinds) = ("V=\nV=ai\nV=p\n", "")
+  expect run_on(source, changes, kinds, "--answer 1=yes --check changes.txt") == CommandResult {
+    exit_code: 4,
+    stdout: """
+      Grammar
+        change = <any> "=" \{ <if 1> ( "a" | "i" ) }
+
+      How each rule can begin
+        change   <any>
+
+      Examples
+        change   <other> "="
+                 <other> "=" "a"  (see note 1)
+
+      Warnings
+        No shadowed alternative was found.
+
+      Notes
+        1. line 23: whether `name in self.classes` is true.
+
+      Lines, read as change
+        changes.txt:3: refused at column 3: found "p", expected "a" | "i" | <end>
+        fit 2, depend 0, refused 1
+
+      Key
+        a | b          a, or else b. The parser takes the first that fits
+        \{ a }          a, as many times as it fits, or not at all
+        <any>          any one token
+        <other>        a token that the parser doesn't mention
+        <if 1>         only if the answer to that note is yes
+
+      """,
+  }
+}
