@@ -149,7 +149,7 @@ fn Tracer.call_outside(edit self, call: Call, take route: Route) -> List<Route> 
 fn Tracer.makes_true_object(self, callee: Expression) -> Bool {
   class = @catalog.class_named(callee, @function)
   if class is some(known) and @catalog.module.classes[known].may_be_false { return false }
-  name = syntax.last_part(callee.source).trim_prefix(".")
+  name = syntax.bare_name(callee.source)
   name.get(0) is some('A'..='Z') and not syntax.is_in_capitals(name)
 }
 

@@ -1,6 +1,7 @@
 // Works out what the names in a parser refer to, and what each function does to its tokens.
 part constructors, errors, holders, inputs, keys, targets
 
+import graph
 import ./cursor { Cursor }
 import ./syntax { Argument, Expression, Function, Lookup, Module, Statement }
 import ./values
@@ -118,13 +119,7 @@ pub fn Catalog.make_outermost(edit self, id: Int) {
 
 // Returns a function and all that it calls, directly or not.
 pub fn Catalog.reached_from(self, id: Int) -> Set<Int> {
-  var reached = Set.of([id]), done = 0
-  while done < reached.size {
-    reached.extend(@callees(reached.key_at(done)))
-    done += 1
-  }
-
-  reached
+  graph.reachable([id], each => @callees(each))
 }
 
 fn locals_of(function: Function, module: Module) -> Map<Text, Bool> {
@@ -149,7 +144,7 @@ fn is_new_object(value: Expression, module: Module) -> Bool {
 // code says best what it does.
 fn Catalog.find_helpers(edit self) {
   for helper in @helpers {
-    name = syntax.last_part(helper.name).trim_prefix(".")
+    name = syntax.bare_name(helper.name)
     mentions = @module.functions.any(function => function.has_part(part => {
       part is :expression(used) and used.dotted_name() is some(dotted) and helper.is_named(dotted)
     }))
@@ -220,7 +215,7 @@ pub fn Catalog.meaning(self, expression: Expression, within: Int, is_called: Boo
 
   if role is some(named) {
     is_exact = dotted.has('.') and @helpers.any(helper => helper.name == dotted)
-    is_defined = @by_name.has(syntax.last_part(dotted).trim_prefix("."))
+    is_defined = @by_name.has(syntax.bare_name(dotted))
     is_foreign = expression.form is :attribute(object, _) and @is_foreign(object, within)
     if is_exact or not (is_defined or is_foreign) { return :helper(named, none) }
   }

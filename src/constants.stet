@@ -14,7 +14,7 @@ fn evaluate(module: Module, expression: Expression, pending: [Text]) -> Value {
     :variable(name) => look_up(module, name, expression.binding, pending)
     :attribute(object, name) => {
       dotted = object.dotted_name() else return :unknown
-      is_class = syntax.last_part(dotted).trim_prefix(".").get(0) is some('A'..='Z')
+      is_class = syntax.bare_name(dotted).get(0) is some('A'..='Z')
       if not is_class and dotted is not "self" | "cls" and not module.imports.has(dotted) {
         return :unknown
       }

@@ -54,8 +54,8 @@ fn Catalog.add_constructors(edit self) {
 // by hand to set itself up.
 fn Catalog.choose_constructors(edit self, callers: Links<Int>) {
   all = List.filled_by(@uses.size, id => id)
-  moving = callers.reached_from(Set.of(all.filter(id => @moves_by_hand(id))))
-  handing = callers.reached_from(Set.of(all.filter(id => @hands_parser_on(id))))
+  moving = callers.reached_from(all.filter(id => @moves_by_hand(id)))
+  handing = callers.reached_from(all.filter(id => @hands_parser_on(id)))
   for _, made in @made {
     for id in made.constructors {
       if @can_refuse[id] or handing.has(id) or moving.has(id) and not made.is_parser {
@@ -242,17 +242,13 @@ fn Catalog.meaning_in_copy(
 // Returns whether each function may raise, or insists on a token, by itself or through what it
 // calls. `constructors` has those that each one calls.
 fn Catalog.find_refusals(self, constructors: [List<Int>]) -> List<Bool> {
-  var callers = List.filled(@uses.size, List<Int>()), refusing = Set<Int>(), done = 0
+  var callers = Links<Int> {}, sources = List<Int>()
   for id, called in constructors {
-    for callee in called + @callees(id) { callers[callee].push(id) }
-    if @raises(id) or @insists(id) { refusing.add(id) }
+    callers.add(called + @callees(id), [id])
+    if @raises(id) or @insists(id) { sources.push(id) }
   }
 
-  while done < refusing.size {
-    refusing.extend(callers[refusing.key_at(done)])
-    done += 1
-  }
-
+  refusing = callers.reached_from(sources)
   List.filled_by(@uses.size, id => refusing.has(id))
 }
 

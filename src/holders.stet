@@ -16,14 +16,8 @@ fn Links.add(edit self, from: [T], to: [T]) {
   for each in from { @next.get_or_insert(each, []).extend(to) }
 }
 
-fn Links.reached_from(self, take starts: Set<T>) -> Set<T> {
-  var reached = starts, done = 0
-  while done < reached.size {
-    if @next.get(reached.key_at(done)) is some(more) { reached.extend(more) }
-    done += 1
-  }
-
-  reached
+fn Links.reached_from(self, starts: [T]) -> Set<T> {
+  graph.reachable(starts, each => @next.get(each) else [])
 }
 
 // Where the values in a file come from and go to, and the names that helpers are used on.
@@ -59,8 +53,8 @@ fn Catalog.find_holders(edit self) {
     })
   }
 
-  @read_from = handling.sources.reached_from(handling.used)
-  @holders = handling.targets.reached_from(@read_from)
+  @read_from = handling.sources.reached_from(handling.used.keys())
+  @holders = handling.targets.reached_from(@read_from.keys())
   @captured = handling.captured
 }
 

@@ -5,6 +5,7 @@
 //     if self.limit: raise SyntaxError
 //
 // It goes by names, and ignores the order of statements, so it finds more than really do.
+import graph
 import ./catalog { Catalog }
 import ./conditions { Note }
 import ./syntax { Expression, Part, Statement }
@@ -22,15 +23,11 @@ type Source =
 // Returns those of `others` that may change the answer to one of `deciding`.
 pub fn feeding(catalog: Catalog, deciding: [Note], others: [Note]) -> List<Note> {
   if deciding.is_empty() or others.is_empty() { return [] }
-  var graph = Graph { catalog }
-  for id in 0..catalog.module.functions.size { graph.add_function(id) }
+  var found = Graph { catalog }
+  for id in 0..catalog.module.functions.size { found.add_function(id) }
 
-  var reached = Set.of(deciding.map(note => Source.code(note.line, note.source))), done = 0
-  while done < reached.size {
-    if graph.needs.get(reached.key_at(done)) is some(sources) { reached.add_all(sources) }
-    done += 1
-  }
-
+  starts = deciding.map(note => Source.code(note.line, note.source))
+  reached = graph.reachable(starts, each => found.needs.get(each)?.keys() else [])
   others.filter(note => reached.has(:code(note.line, note.source)))
 }
 
@@ -153,7 +150,7 @@ fn Graph.changed_by(self, part: Part) -> List<Source> {
 
 // A method may change its object, and a function in the file may change its arguments too.
 fn Graph.changed_by_call(self, callee: Expression, arguments: [Str]) -> List<Source> {
-  var changed: List<Source> = [:calls(syntax.last_part(callee.source).trim_prefix("."))]
+  var changed: List<Source> = [:calls(syntax.bare_name(callee.source))]
   if @catalog.class_named(callee, @function) is not none { changed.push(:objects) }
   var objects = List<Str>()
   if callee.form is :attribute(object, _) { objects.push(object.source) }

@@ -180,7 +180,7 @@ fn Catalog.find_own_readers(edit self) -> Links<Int> {
     }
   }
 
-  @own_readers = callers.reached_from(readers)
+  @own_readers = callers.reached_from(readers.keys())
   for id in 0..@module.functions.size {
     if not @own_readers.has(id) and @adopted_parser(id) is some(name) { @adopted[id] = name }
   }

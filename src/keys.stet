@@ -8,7 +8,7 @@ const input: Holder = :shared("the input")
 fn Catalog.find_lookups(edit self) {
   var flows = Links<Holder> {}
   for id in 0..@module.functions.size { @add_flows(edit flows, id) }
-  with_tokens = flows.reached_from(Set.of([input]))
+  with_tokens = flows.reached_from([input])
   for id, function in @module.functions {
     found = function.lookups.filter(lookup => {
       @sources_of(lookup.key(), id).any(source => with_tokens.has(source))

@@ -35,31 +35,30 @@ fn may_raise(catalog: Catalog, within: Int, body: [Statement]) -> Bool {
 // called for their own sake or are told what's wanted, where a lexer is asked for a token. Only
 // `code_of` each function is looked in.
 fn checkers(catalog: Catalog, helper: Int, code_of: fn(Int) -> List<Statement>) -> Set<Int> {
-  var reached = Set.of([helper]), done = 0
-  while done < reached.size {
-    id = reached.key_at(done)
-    done += 1
-    wanted = wanted_names(catalog, id)
-    syntax.walk(code_of(id), part => {
-      calls: List<Expression> = match part {
-        :statement(Statement { action: :evaluate(value) | :give(value), .. }) => single_tests(value)
-        :expression(used) if used.form is :call(_, _) =>
-          wanted.flat_map(name => calls_given(name, used))
-        else => []
-      }
+  graph.reachable([helper], id => checkers_in(catalog, id, code_of(id)))
+}
 
-      for call in calls {
-        :call(callee, _) = call.form else continue
-        reached.extend(catalog.rivals(callee, id, is_called: true))
-        if catalog.meaning(callee, id, is_called: true) is :helper(_, some(next))
-            | :function(next) {
-          reached.add(next)
-        }
-      }
-    })
-  }
+fn checkers_in(catalog: Catalog, within: Int, code: [Statement]) -> List<Int> {
+  wanted = wanted_names(catalog, within)
+  var found = List<Int>()
+  syntax.walk(code, part => {
+    calls: List<Expression> = match part {
+      :statement(Statement { action: :evaluate(value) | :give(value), .. }) => single_tests(value)
+      :expression(used) if used.form is :call(_, _) =>
+        wanted.flat_map(name => calls_given(name, used))
+      else => []
+    }
 
-  reached
+    for call in calls {
+      :call(callee, _) = call.form else continue
+      found += catalog.rivals(callee, within, is_called: true)
+      if catalog.meaning(callee, within, is_called: true) is :helper(_, some(id)) | :function(id) {
+        found.push(id)
+      }
+    }
+  })
+
+  found
 }
 
 fn wanted_names(catalog: Catalog, id: Int) -> List<Text> {

@@ -1,5 +1,6 @@
 // A parser that keeps its next token in a variable may load the first one with the helper that
 // consumes. That call reads nothing, and this module tells it from the others.
+import graph
 import ./catalog { Catalog }
 import ./syntax { Expression, Statement }
 
@@ -75,15 +76,12 @@ pub type Lookahead {
 type Variable { name: Text, owner: Text, is_stream: Bool }
 
 pub fn Lookahead.new(catalog: Catalog) -> Lookahead {
-  var found = Lookahead {}, done = 0
-  var reached = Set.of(List.filled_by(catalog.effects.size, id => id).filter(id => {
+  consuming = List.filled_by(catalog.effects.size, id => id).filter(id => {
     catalog.meaning_of_function(id) is :helper(:consume | :accept, _)
-  }))
+  })
 
-  while done < reached.size {
-    id = reached.key_at(done)
-    done += 1
-    reached.extend(catalog.callees(id))
+  var found = Lookahead {}
+  for id in graph.reachable(consuming, each => catalog.callees(each)) {
     owner = catalog.function(id).owner
     syntax.walk(catalog.function(id).body, part => {
       :statement(Statement { action: :set_shared(target, value), .. }) = part else return

@@ -1,4 +1,5 @@
 // Decides which functions are rules, and which are helpers to be traced wherever they're called.
+import graph
 import ./catalog { Catalog }
 import ./signatures
 import ./syntax { Argument, Expression, Function }
@@ -40,13 +41,9 @@ pub fn Plan.new(catalog: Catalog) -> Plan {
 
 // Whether a function names a helper, itself or in those that are written out in it.
 pub fn Plan.may_use_helper(self, catalog: Catalog, id: Int) -> Bool {
-  var reached = Set.of([id]), done = 0
-  while done < reached.size {
-    reached.extend(
-      catalog.callees(reached.key_at(done)).filter(each => @treatments[each] is :inlined)
-    )
-    done += 1
-  }
+  reached = graph.reachable([id], each => {
+    catalog.callees(each).filter(callee => @treatments[callee] is :inlined)
+  })
 
   reached.any(each => catalog.uses[each].any(use => use is :helper(_, _)))
 }
@@ -142,8 +139,7 @@ fn names_token(
 }
 
 fn is_fixed(expression: Expression) -> Bool {
-  expression.form is :literal(_)
-    or syntax.is_in_capitals(syntax.last_part(expression.source).trim_prefix("."))
+  expression.form is :literal(_) or syntax.is_in_capitals(syntax.bare_name(expression.source))
 }
 
 fn variables_in(expression: Expression) -> List<Text> {

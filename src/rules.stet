@@ -1,4 +1,5 @@
 // Which functions a parser starts from, and what its rules are called.
+import graph
 import ./catalog { Catalog }
 import ./flow { Rule }
 import ./plan { Plan }
@@ -30,12 +31,9 @@ pub fn starts(catalog: Catalog, plan: Plan, names: [Text]) -> List<Int> {
   for id in candidates.filter(id => not called.has(id)) + candidates {
     if reached.has(id) { continue }
     found.push(id)
-    var done = reached.size
-    reached.add(id)
-    while done < reached.size {
-      reached.extend(catalog.callees(reached.key_at(done)))
-      done += 1
-    }
+    more =
+      graph.reachable([id], each => catalog.callees(each).filter(next => not reached.has(next)))
+    reached.add_all(more)
   }
 
   found
@@ -44,13 +42,8 @@ pub fn starts(catalog: Catalog, plan: Plan, names: [Text]) -> List<Int> {
 // Returns the rules that no other rule calls, itself or by way of a constructor or a decorator.
 pub fn outermost(catalog: Catalog) -> List<Int> {
   rules = all_rules(catalog)
-  var called = Set.of(rules.flat_map(id => catalog.callees(id))), done = 0
-  called.add_all(catalog.called_by_decorators)
-  while done < called.size {
-    called.extend(catalog.callees(called.key_at(done)))
-    done += 1
-  }
-
+  directly = rules.flat_map(id => catalog.callees(id)) + catalog.called_by_decorators.keys()
+  called = graph.reachable(directly, each => catalog.callees(each))
   rules.filter(id => not called.has(id))
 }
 

@@ -1,6 +1,7 @@
 // Reads a helper's own code, to learn what its arguments and its result mean.
 part arguments, leniency
 
+import graph
 import ./catalog { Catalog }
 import ./constants
 import ./fields { field_of }

@@ -174,6 +174,9 @@ pub fn Expression.as_call(self) -> (read Expression, [Argument]) {
 // Returns the end of a dotted name: `depth` or `.depth`.
 pub fn last_part(dotted: Str) -> Str { dotted[(dotted.find_last('.') else 0)..] }
 
+// The same, but never with its dot.
+pub fn bare_name(dotted: Str) -> Str { last_part(dotted).trim_prefix(".") }
+
 // Whether a name is written in capitals, as constants and kinds of token are.
 pub fn is_in_capitals(name: Str) -> Bool {
   name.bytes.any(byte => byte is 'A'..='Z')

@@ -98,3 +98,5 @@ test "code that's too deep to hand over is refused, and never crashes" {
     expect Python.parse(source) fails NotPython { line: some(2), .. }
   }
 }
+
+expect ["self.tokens.pop", ".pop", "pop"].all(dotted => bare_name(dotted) == "pop")

@@ -118,7 +118,7 @@ fn Catalog.lineages_of(self, object: Expression, within: Int) -> List<List<Int>>
 fn Catalog.may_be_of_any_class(self, object: Expression, within: Int, pending: [Text]) -> Bool {
   match object.form {
     :item(_, _) | :conditional(_, _, _) => true
-    :call(callee, _) => @by_name.has(syntax.last_part(callee.source).trim_prefix("."))
+    :call(callee, _) => @by_name.has(syntax.bare_name(callee.source))
       and not (callee.form is :attribute(owner, _) and @is_foreign(owner, within))
     :variable(local) if not pending.has(local) => @function(within)
       .values_of(local)
@@ -140,7 +140,6 @@ fn Catalog.may_hold_function(self, name: Str, within: Int) -> Bool {
 
   parts.any(part => {
     part.dotted_name() is some(dotted)
-      and (@by_name.has(syntax.last_part(dotted).trim_prefix("."))
-        or @named_role(dotted) is not none)
+      and (@by_name.has(syntax.bare_name(dotted)) or @named_role(dotted) is not none)
   })
 }
