@@ -37,19 +37,27 @@ pub fn is_named_for_text(peek: Expression) -> Bool {
 
 const name_separators = ascii_set("._")
 
-// The locals that are being followed, each with its function. A result is called "return".
-type Pending = List<(Int, Text)>
+// Something whose values are being followed.
+type Followed = local(function: Int, Text) | result(function: Int)
+type Pending = List<Followed>
 
 fn results_of(catalog: Catalog, id: Int, pending: Pending) -> List<Origin> {
-  found = origins_of_local(catalog, id, "return", pending)
-  may_fall_through = catalog.function(id).body.last()?.action is some(:decide(_, []))
+  function = catalog.function(id)
+  found = follow(catalog, id, :result(id), function.results(), pending)
+  may_fall_through = function.body.last()?.action is some(:decide(_, []))
   if may_fall_through { found + [Origin.stand_in] } else { found }
 }
 
-fn origins_of_local(catalog: Catalog, within: Int, local: Str, pending: Pending) -> List<Origin> {
-  given = catalog.function(within).values_of(local)
-  if given.is_empty() or pending.has((within, local)) { return [:field(:whole)] }
-  followed = pending + [(within, local)]
+// `given` has the values that `next` is given.
+fn follow(
+  catalog: Catalog,
+  within: Int,
+  next: Followed,
+  given: [Expression],
+  pending: Pending,
+) -> List<Origin> {
+  if given.is_empty() or pending.has(next) { return [:field(:whole)] }
+  followed = pending + [next]
   given.flat_map(value => origins(catalog, within, value, followed))
 }
 
@@ -74,8 +82,13 @@ fn origins(catalog: Catalog, within: Int, value: Expression, pending: Pending) -
 
   match value.form {
     :literal(_) => [:stand_in]
-    :variable(name) if catalog.is_local(name, within) =>
-      origins_of_local(catalog, within, name, pending)
+    :variable(name) if catalog.is_local(name, within) => follow(
+      catalog,
+      within,
+      :local(within, name),
+      catalog.function(within).values_of(name),
+      pending,
+    )
     :variable(name) | :attribute(_, name) if syntax.is_in_capitals(name) => [:stand_in]
     :attribute(object, "symbol") if object.source == "self" => [:field(:whole)]  // The next token.
     :attribute(object, "name" | "value")

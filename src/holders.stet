@@ -6,6 +6,7 @@ part of catalog
 type Holder =
   | local(function: Int, Text)
   | shared(Text)  // A global, or an attribute with its dot.
+  | result(function: Int)
   | object(class: Int)  // That class's `self`.
   | argument(Int)  // What's passed at that position to any function that's itself passed around.
 

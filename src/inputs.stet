@@ -80,7 +80,7 @@ fn Catalog.is_new(self, value: Expression, within: Int, kept: [Text], callers: [
 
       if arguments.any(each => @is_existing(each.value, within, kept, callers)) { return false }
       match @meaning(callee, within, is_called: true) {
-        :function(id) => not callers.has(id) and @function(id).values_of("return").all(result => {
+        :function(id) => not callers.has(id) and @function(id).results().all(result => {
           @is_new(result, id, [], callers + [id])
             or result.form is not :attribute(_, _) | :call(_, _) and not @holds_parser(result, id)
         })
@@ -124,10 +124,7 @@ fn Catalog.is_kept_in_self(self, name: Str, within: Int, kept: [Text]) -> Bool {
 fn Catalog.class_made_by(self, call: Expression, within: Int) -> Int? {
   :call(callee, _) = call.form else return none
   :function(id) = @meaning(callee, within, is_called: true) else return @class_named(callee, within)
-  @function(id)
-    .values_of("return")
-    .filter_map(result => @class_named(result.as_call().0, id))
-    .first()
+  @function(id).results().filter_map(result => @class_named(result.as_call().0, id)).first()
 }
 
 fn Catalog.has_consuming_helper(self, class: Int) -> Bool {
@@ -223,7 +220,7 @@ pub fn Catalog.is_on_second_parser(self, used: Expression, active: [Int]) -> Boo
 fn Catalog.only_runs_new_parsers(self, id: Int) -> Bool {
   @effects[id] is :consumes
     and not @own_readers.has(id)
-    and not @function(id).values_of("return").any(result => {
+    and not @function(id).results().any(result => {
       @holds_parser(result, id)
         or @class_named(result.as_call().0, id) is some(class) and @read_from.has(:object(class))
     })

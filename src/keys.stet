@@ -37,7 +37,7 @@ fn Catalog.add_flows(self, edit flows: Links<Holder>, id: Int) {
   syntax.walk(@function(id).body, part => match part {
     :statement(statement) => match statement.action {
       :set_local(name, value) => flows.add(@sources_of(value, id), [:local(id, name)])
-      :give(value) => flows.add(@sources_of(value, id), [:local(id, "return")])
+      :give(value) => flows.add(@sources_of(value, id), [:result(id)])
       :for_loop(each) => flows.add(@sources_of(each.items, id), [:local(id, each.variable)])
       :set_shared(target, value) =>
         flows.add(@sources_of(value, id), @holders_named(syntax.last_part(target), id))
@@ -66,9 +66,8 @@ fn Catalog.sources_of(self, value: Expression, within: Int) -> List<Holder> {
   callee = value.as_call().0
   match @meaning(callee, within, is_called: value.form is :call(_, _)) {
     :helper(:peek | :consume | :accept, _) => return [input]
-    :function(id) => return (@rivals(callee, within, is_called: true) + [id]).map(
-      each => Holder.local(each, "return")
-    )
+    :function(id) =>
+      return (@rivals(callee, within, is_called: true) + [id]).map(each => Holder.result(each))
     else => {}
   }
 

@@ -119,7 +119,7 @@ fn streams_in(catalog: Catalog, value: Expression, within: Int, pending: [Text])
       } else if catalog.meaning(callee, within, is_called: true) is :function(id) {
         if pending.has(callee.source) { return [] }
         inner = catalog.function(id)
-          .values_of("return")
+          .results()
           .flat_map(result => streams_in(catalog, result, id, pending + [callee.source]))
         if not inner.is_empty() { return inner }
       }

@@ -303,8 +303,8 @@ pub fn Expression.has_part(self, matches: fn(Expression) -> Bool) -> Bool {
 
 pub fn Expression.mentions(self, name: Str) -> Bool { @has_part(used => used.source == name) }
 
-// Returns all that a function assigns to a local, or with "return" all that it returns. A
-// loop's variable is given an item of what it goes through.
+// Returns all that a function assigns to a local. A loop's variable is given an item of what it
+// goes through.
 pub fn Function.values_of(self, local: Str) -> List<Expression> {
   var found = List<Expression>()
   walk(@body, part => match part {
@@ -312,8 +312,17 @@ pub fn Function.values_of(self, local: Str) -> List<Expression> {
       found.push(value)
     :statement(Statement { action: :for_loop(each), .. }) if each.variable == local =>
       found.push(Expression { ..each.items, form: :item(each.items, each.items) })
-    :statement(Statement { action: :give(value), .. }) if local == "return" => found.push(value)
     else => {}
+  })
+
+  found
+}
+
+// Returns all that a function returns.
+pub fn Function.results(self) -> List<Expression> {
+  var found = List<Expression>()
+  walk(@body, part => {
+    if part is :statement(Statement { action: :give(value), .. }) { found.push(value) }
   })
 
   found
