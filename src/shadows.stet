@@ -225,33 +225,34 @@ fn Search.culprit(self, start: Place, token: Token, is_total: Bool) -> (Place, B
 fn Search.culprit_further_ahead(self, start: Place) -> Cause? {
   own = try @parser.node(start).condition(0)
   if not own.tests().any(test => test is :ahead(1.., _)) { return none }
-  var window = Window {}, place = start
-  window.narrow(own)
+  var surroundings = Surroundings {}, place = start
+  surroundings.narrow(own)
   while @edges[place.rule][place.node] is [edge] {
     place.node = edge.from
     passed = try @parser.node(place).condition(edge.way)
-    if not window.allows(passed) {
+    if not surroundings.allows(passed) {
       return Cause { branch: place, is_taken: edge.way == 1, lost: [] }
     }
 
-    window.narrow(passed)
+    surroundings.narrow(passed)
   }
 
   none
 }
 
-// The tokens that may be at each distance. It may have too many, but never too few.
-type Window { by_distance: Map<Int, TokenSet> = Map() }
+// The tokens that may be at each distance, behind as well as ahead. It may have too many, but never
+// too few.
+type Surroundings { by_distance: Map<Int, TokenSet> = Map() }
 
-fn Window.at(self, distance: Int) -> TokenSet {
+fn Surroundings.at(self, distance: Int) -> TokenSet {
   @by_distance.get(distance) else tokens.everything()
 }
 
-spec fn Window.fits(self, now: Situation) -> Bool {
+spec fn Surroundings.fits(self, now: Situation) -> Bool {
   every distance, allowed in @by_distance { allowed.has(now.token_at(distance)) }
 }
 
-fn Window.allows(self, condition: Condition) -> Bool {
+fn Surroundings.allows(self, condition: Condition) -> Bool {
   claim every now: Situation {
     if @fits(now) and condition.holds(now) { result }
   }
@@ -264,7 +265,7 @@ fn Window.allows(self, condition: Condition) -> Bool {
   }
 }
 
-fn Window.narrow(edit self, condition: Condition) {
+fn Surroundings.narrow(edit self, condition: Condition) {
   match condition {
     :ahead(distance, allowed) => @by_distance[distance] = @at(distance).intersection(allowed)
     :note(_, _) => {}
