@@ -19,35 +19,35 @@ pub fn report(recovery: Recovery, checked: [Text] = [], typist: Typist? = none) 
   warned = warnings(recovery.parser, recovery.shadows)
   grammar_lines = recovery.grammar_lines()
   examples = derivable_examples(recovery, grammar_lines, notes)
-  var sections: List<Text> = [
+  beginning_lines =
+    beside_names(recovery, rules, rule => [beginning_line(recovery.beginnings[rule])])
+  example_lines = beside_names(recovery, rules, rule => {
+    or_none_found(examples[rule].map(run => {
+      if typist is some(typing) {
+        typed_line(typing, rule, run, notes)
+      } else {
+        example_line(run, notes)
+      }
+    }))
+  })
+
+  // A typed text mustn't change the key, so that goes by each example's tokens.
+  listed = rules.flat_map(rule => examples[rule].map(run => example_line(run, notes)))
+  key = key_lines((grammar_lines + beginning_lines + listed + warned).join("\n"))
+
+  sections: List<Text> = [
     section("Grammar", grammar_lines),
-    section("How each rule can begin", beside_names(recovery, rules, rule => {
-      [beginning_line(recovery.beginnings[rule])]
-    })),
-    section("Examples", beside_names(recovery, rules, rule => {
-      or_none_found(examples[rule].map(run => example_line(run, notes)))
-    })),
+    section("How each rule can begin", beginning_lines),
+    section("Examples", example_lines, keeps_tabs: typist is not none),
     section(
       "Warnings",
       if warned.is_empty() { ["No shadowed alternative was found."] } else { warned },
     ),
     section("Notes", note_lines(recovery, notes)),
     section("Lines, read as {recovery.parser.rules[rules[0]].name}", checked),
+    section("Key", key),
   ]
-  key = section("Key", key_lines(sections[..4].join("")))
-
-  // This comes after the key, which a typed text mustn't change.
-  if typist is some(typing) {
-    sections[2] = section(
-      "Examples",
-      lines: beside_names(recovery, rules, rule => {
-        or_none_found(examples[rule].map(run => typed_line(typing, rule, run, notes)))
-      }),
-      keeps_tabs: true,
-    )
-  }
-
-  (sections + [key]).filter(text => not text.is_empty()).join("\n")
+  sections.filter(text => not text.is_empty()).join("\n")
 }
 
 fn section(title: Str, lines: [Text], keeps_tabs: Bool = false) -> Text {
