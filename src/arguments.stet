@@ -137,8 +137,8 @@ fn treats_strings_apart(function: Function, name: Str) -> Bool {
 // Whether a function raises for some tokens, going by a parameter, as `require(kind)` does.
 fn is_check(catalog: Catalog, receiver: Receiver) -> Bool {
   id = receiver.function
-  not catalog.always_raises(id)
-    and checks_in(catalog.function(id), block => leads_to_raise(catalog, id, block))
+  not catalog.never_returns(id)
+    and checks_in(catalog, id, :raising_calls)
       .any(test => test.mentions(receiver.name) and is_about_tokens(catalog, id, test))
 }
 

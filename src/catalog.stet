@@ -3,7 +3,7 @@ part constructors, errors, holders, inputs, keys, targets
 
 import graph
 import ./cursor { Cursor }
-import ./syntax { Argument, Expression, Function, Lookup, Module, Statement }
+import ./syntax { Argument, Expression, Function, Lookup, Module, Part, Statement }
 import ./values
 
 pub type Role = peek | consume | accept | at_end
@@ -41,7 +41,7 @@ pub type Catalog {
   pub readonly effects: List<Effect> = [],
   lookups: Map<Int, List<Lookup>> = Map(),  // For each function, those that may refuse a token.
   pub readonly called_by_decorators: Set<Int> = Set(),
-  doomed: Set<Int> = Set(),  // The functions that always raise.
+  never_returning: Set<Int> = Set(),
 
   // The helpers are plain functions that are handed the tokens first, as in `peek(stream)`.
   pub readonly is_given_stream: Bool = false,
@@ -58,7 +58,7 @@ pub type Catalog {
   copies: Map<(Int, Int), Int> = Map(),  // By the original and the class that's being made.
   copied_for: Map<Int, Int> = Map(),  // Each copy's class.
   originals: Map<Int, Int> = Map(),  // What each copy is of.
-  pub readonly can_refuse: List<Bool> = [],  // This is only worked out if there are copies.
+  refusing: Set<Int> = Set(),  // This is only worked out if there are copies.
 
   // The constructors that are written out only for the tokens that they may read with a helper.
   pub readonly on_trial: Set<Int> = Set(),
@@ -92,13 +92,16 @@ pub fn Catalog.new(take module: Module, helpers: [Helper], has_top_level: Bool =
   catalog.is_given_stream = catalog.finds_stream_given()
   catalog.find_holders()
   catalog.uses = List.filled_by(catalog.locals.size, id => catalog.find_uses(id))
+
+  // The effects are found twice, since lookups and decorators both go by them and add to them. Only
+  // the effects say which lookups just lead to an error, and which decorators read.
   catalog.effects = catalog.find_effects()
-  catalog.find_doomed()
+  catalog.find_never_returning()
   catalog.find_lookups()
   catalog.add_decorators()
   catalog.effects = catalog.find_effects()
+
   catalog.add_constructors()
-  catalog.find_doomed()
   catalog
 }
 
@@ -302,7 +305,7 @@ fn Catalog.add_decorators(edit self) {
 const name_marks = ascii_set("@.")
 
 fn Catalog.find_effects(self) -> List<Effect> {
-  var effects = List.filled_by(@module.functions.size, id => if @raises(id) {
+  var effects = List.filled_by(@module.functions.size, id => if @may_refuse_by_itself(id) {
     Effect.rejects
   } else {
     Effect.plain

@@ -297,3 +297,24 @@ test "a function may step by hand through a parser that it has made" {
   making = "def parse(text):\n  p = Parser(text)\n  p.pos += 1\n  p.feature()"
   expect with_second_parser("", making).has("parse = <any> feature")
 }
+
+test "the questions about raising differ in what they count" {
+  catalog = catalog_of("""
+    def fail(): raise E
+    def far(): fail()
+    def maybe():
+        if strict: far()
+    def unknown(): table[0]()
+    def looks_up(): return SOUNDS[peek()]
+    def make(): return Node()
+    class Node:
+        def __init__(self): advance("a")
+    """)
+  all = List.filled_by(7, id => id)
+  (counted, raising): (Calls, List<Int>) =
+    each((Calls.no_calls, [0]), (Calls.unknown_calls, [0, 3]), (Calls.raising_calls, [0, 1, 2]))
+  expect all.filter(id => catalog.may_raise(catalog.function(id).body, id, counted)) == raising
+  expect all.filter(id => catalog.may_refuse_by_itself(id)) == [0, 4]
+  expect all.filter(id => catalog.may_refuse(id)) == [0, 1, 2, 4, 5, 6]
+  expect all.filter(id => catalog.never_returns(id)) == [0, 1]
+}

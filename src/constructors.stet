@@ -39,7 +39,7 @@ fn Catalog.add_constructors(edit self) {
   callers = @find_own_readers()
   if @copies.is_empty() { return }
   for id in @uses.size..called.size { @uses.push(@find_uses(id)) }
-  @can_refuse = @find_refusals(called)
+  @refusing = @find_refusing(called)
   @choose_constructors(callers)
   for id, constructors in called {
     for each in constructors {
@@ -58,7 +58,7 @@ fn Catalog.choose_constructors(edit self, callers: Links<Int>) {
   handing = callers.reached_from(all.filter(id => @hands_parser_on(id)))
   for _, made in @made {
     for id in made.constructors {
-      if @can_refuse[id] or handing.has(id) or moving.has(id) and not made.is_parser {
+      if @may_refuse(id) or handing.has(id) or moving.has(id) and not made.is_parser {
         @written_out.add(id)
       } else if @own_readers.has(id) {
         @written_out.add(id)
@@ -237,19 +237,6 @@ fn Catalog.meaning_in_copy(
 
   // A node's `self.token` is its own, whatever the parser's is called.
   if is_self(object) and not @made[class].is_parser { unknown } else { none }
-}
-
-// Returns whether each function may raise, or insists on a token, by itself or through what it
-// calls. `constructors` has those that each one calls.
-fn Catalog.find_refusals(self, constructors: [List<Int>]) -> List<Bool> {
-  var callers = Links<Int> {}, sources = List<Int>()
-  for id, called in constructors {
-    callers.add(called + @callees(id), [id])
-    if @raises(id) or @insists(id) { sources.push(id) }
-  }
-
-  refusing = callers.reached_from(sources)
-  List.filled_by(@uses.size, id => refusing.has(id))
 }
 
 // Whether a function tells a named helper which token to consume.

@@ -84,7 +84,7 @@ fn Tracer.may_be_loader(self, id: Int, route: Route) -> Bool {
     and route.stages.may_be_unloaded()
     and not @catalog.insists(id)
     and not @catalog.callees(id)
-      .any(callee => @catalog.effects[callee] is :consumes and @catalog.can_refuse[callee])
+      .any(callee => @catalog.effects[callee] is :consumes and @catalog.may_refuse(callee))
 }
 
 // If the rule declines some tokens, the test for them is drawn here, and left out of the rule.

@@ -152,7 +152,7 @@ pub fn Catalog.hands_over(self, call: Expression, within: Int) -> Bool {
   :call(callee, arguments) = call.form else return false
   arguments.any(argument => @holds_parser(argument.value, within))
     and @is_imported(callee, within)
-    and not @makes_error(call, within)
+    and not @is_part_of_error(call, within)
 }
 
 // Code that's neither in the file nor built into Python must have been imported, by whatever name.
@@ -176,31 +176,4 @@ fn Catalog.is_imported(self, callee: Expression, within: Int) -> Bool {
     }
     else => @module.imports.has("*") and not @module.built_ins.has(callee.source)
   }
-}
-
-// Whether a call is a part of making an error, or of code that runs straight on to raise one.
-fn Catalog.makes_error(self, call: Expression, within: Int) -> Bool {
-  function = @function(within)
-  if function.in_class is some(class) and @module.classes[class].is_error { return true }
-  is_last_before_raise(call, function.body) or function.has_part(part => match part {
-    :statement(statement) => statement.blocks().any(block => is_last_before_raise(call, block))
-    :expression(used) => used.form is :call(callee, _)
-      and @is_error_class(callee, within)
-      and used.has_part(inner => inner == call)
-  })
-}
-
-fn Catalog.is_error_class(self, name: Expression, within: Int) -> Bool {
-  if @class_named(name, within) is some(class) { return @module.classes[class].is_error }
-  ["Error", "Exception", "Warning"].any(ending => name.source.ends_with(ending))
-}
-
-fn is_last_before_raise(call: Expression, block: [Statement]) -> Bool {
-  if block.last()?.action is not some(:reject) { return false }
-  for statement in reverse block[..block.size - 1] {
-    (:evaluate(value) | :set_local(_, value) | :set_shared(_, value)) = statement.action else break
-    if value.has_part(used => used == call) { return true }
-  }
-
-  false
 }

@@ -14,7 +14,7 @@ fn Catalog.find_lookups(edit self) {
       @sources_of(lookup.key(), id).any(source => with_tokens.has(source))
         and not function.caught_at(lookup.line).has(lookup.error)
         and not @is_read_by_peek(lookup.table().source)
-        and not @only_leads_to_error(lookup.line, lookup.source, id)
+        and not @only_leads_to_error(lookup, id)
     })
 
     if not found.is_empty() { @lookups[id] = found }
@@ -26,11 +26,6 @@ pub fn Catalog.has_lookups(self) -> Bool { not @lookups.is_empty() }
 // Returns the lookups in a function that may refuse a token.
 pub fn Catalog.lookups_in(self, id: Int) -> [Lookup] {
   if @lookups.get(@original_of(id)) is some(found) { found } else { [] }
-}
-
-// Whether a function has a `raise`, an `assert` or such a lookup of its own.
-pub fn Catalog.raises(self, id: Int) -> Bool {
-  @function(id).raises() or not @lookups_in(id).is_empty()
 }
 
 fn Catalog.add_flows(self, edit flows: Links<Holder>, id: Int) {

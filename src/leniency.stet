@@ -14,21 +14,10 @@ pub fn is_lenient(catalog: Catalog, helper: Int) -> Bool {
 
   // An error that's more than one call away may be the lexer's, so it only counts if a wrong token
   // leads to it.
-  not may_raise(catalog, helper, function.body)
-    and not catalog.callees(helper)
-      .any(id => catalog.function(id).raises() and not catalog.is_copy(id))
+  not catalog.may_raise(function.body, helper, :unknown_calls)
+    and not catalog.callees(helper).any(id => catalog.has_raise(id) and not catalog.is_copy(id))
     and not checkers(catalog, helper, id => if_wrong(catalog, id))
-      .any(id => may_raise(catalog, id, if_wrong(catalog, id)))
-}
-
-// A function that's handed over is taken for a test of the token, and any other unknown one for an
-// error.
-fn may_raise(catalog: Catalog, within: Int, body: [Statement]) -> Bool {
-  syntax.raises(body) or syntax.has_part(body, part => {
-    part is :expression(Expression { form: :call(callee, _), .. })
-      and catalog.meaning(callee, within, is_called: true) is :untraceable
-      and not catalog.is_local(callee.source, within)
-  })
+      .any(id => catalog.may_raise(if_wrong(catalog, id), id, :unknown_calls))
 }
 
 // Returns a helper, and the functions that it runs as checks, however many calls away. Those are

@@ -2,7 +2,7 @@
 part arguments, leniency
 
 import graph
-import ./catalog { Catalog }
+import ./catalog { Calls, Catalog }
 import ./constants
 import ./fields { field_of }
 import ./syntax { Argument, Expression, Function, Statement }
@@ -98,16 +98,14 @@ pub fn side_conditions(catalog: Catalog, helper: Int) -> List<Expression> {
 
   // A function that always raises only chooses its words.
   further = checkers(catalog, helper, id => catalog.function(id).body)
-    .filter(id => catalog.meaning_of_function(id) is :function(_) and not catalog.always_raises(id))
+    .filter(id => catalog.meaning_of_function(id) is :function(_) and not catalog.never_returns(id))
   callees = Set.of(catalog.callees(helper))
     .union(further)
     .keys()
     .filter(id => catalog.function(id).owner == catalog.function(helper).owner)
   own.filter(test => not is_about_tokens(catalog, helper, test)) + callees.flat_map(callee => {
-    checks = checks_in(catalog.function(callee), block => {
-      syntax.raises(block) or further.has(callee) and leads_to_raise(catalog, callee, block)
-    })
-
+    checks =
+      checks_in(catalog, callee, if further.has(callee) { :raising_calls } else { :no_calls })
     (checks + catalog.lookups_in(callee).map(each => each.test)).filter(
       test => not is_about_tokens(catalog, callee, test)
     )
@@ -129,23 +127,15 @@ fn tests_in(function: Function) -> List<Expression> {
   tests
 }
 
-// Whether a block has a `raise`, or a statement that calls a function that may get to one.
-fn leads_to_raise(catalog: Catalog, within: Int, block: [Statement]) -> Bool {
-  syntax.raises(block) or syntax.has_part(block, part => {
-    part is :statement(Statement { action: :evaluate(value) | :give(value), .. })
-      and value.form is :call(callee, _)
-      and catalog.meaning(callee, within, is_called: true) is :function(id)
-      and catalog.reached_from(id).any(each => catalog.function(each).raises())
-  })
-}
-
 // Returns the tests in a function that only decide whether it raises. A lexer's choices and the
 // wording of an error are no part of the grammar.
-fn checks_in(function: Function, raises: fn([Statement]) -> Bool) -> List<Expression> {
+fn checks_in(catalog: Catalog, id: Int, counted: Calls) -> List<Expression> {
   var tests = List<Expression>()
-  syntax.walk(function.body, part => {
+  syntax.walk(catalog.function(id).body, part => {
     :statement(Statement { action: :decide([arm], otherwise), .. }) = part else return
-    if raises(arm.body) or raises(otherwise) { tests += single_tests(arm.test) }
+    if catalog.may_raise(arm.body, id, counted) or catalog.may_raise(otherwise, id, counted) {
+      tests += single_tests(arm.test)
+    }
   })
 
   tests

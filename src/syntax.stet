@@ -328,13 +328,6 @@ pub fn Function.results(self) -> List<Expression> {
   found
 }
 
-// Whether it has a `raise` or an `assert` of its own.
-pub fn Function.raises(self) -> Bool { raises(@body) }
-
-pub fn raises(body: [Statement]) -> Bool {
-  has_part(body, part => part is :statement(statement) and statement.action is :reject)
-}
-
 pub fn Function.has_for_loop(self) -> Bool {
   @has_part(part => part is :statement(statement) and statement.action is :for_loop(_))
 }

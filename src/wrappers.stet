@@ -68,8 +68,9 @@ fn Tracer.generator_called(self, call: Expression) -> Int? {
 
 // Whether a function may read, move or raise. To peek, as for a node's position, does no harm.
 fn Tracer.may_disturb(self, function: Int) -> Bool {
-  @catalog.effects[function] is :consumes or @catalog.reached_from(function)
-    .any(id => { @catalog.raises(id) or @catalog.uses[id].has(:untraceable) })
+  @catalog.effects[function] is :consumes
+    or @catalog.reached_from(function)
+      .any(id => @catalog.may_refuse_by_itself(id) or @catalog.uses[id].has(:untraceable))
 }
 
 // Returns a call to nothing that's known, which is written as this code.
