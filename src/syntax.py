@@ -6,6 +6,7 @@ from collections import Counter, defaultdict, deque
 from copy import copy
 from functools import reduce
 from itertools import groupby, product
+from typing import NamedTuple
 
 from stet import (
     Action, Argument, Arm, Binding, Catch, Class, Expression, ForLoop, Form, Function, Literal, Lookup, Managed,
@@ -86,10 +87,10 @@ def find_functions(parent, owner, in_class, ancestors, positions):
             ancestors[node.name] = bases[0] if bases else node.name
             yield from find_functions(node, ancestors[node.name], positions[node], ancestors, positions)
         elif isinstance(node, ast.Lambda):
-            yield Translator(node).function(node, owner, None, False)
+            yield Translator(node).function(node, owner, in_class=None, is_conditional=False)
             yield from find_functions(node, owner, None, ancestors, positions)
         elif isinstance(node, FUNCTIONS):
-            yield Translator(node).function(node, owner, in_class, not isinstance(parent, SCOPES))
+            yield Translator(node).function(node, owner, in_class, is_conditional=not isinstance(parent, SCOPES))
             yield from find_functions(node, node.name if in_class is None else owner, None, ancestors, positions)
         else:
             yield from find_functions(node, owner, in_class, ancestors, positions)
@@ -108,7 +109,12 @@ def find_top_level(tree, constants):
                 translator.shared.add(name)
             case ast.FunctionDef(name=name) | ast.ClassDef(name=name):
                 translator.shared.add(name)
-    return Function("top_level", 0, "", None, False, None, False, False, False, False, [], [], translator.block(tree.body), None, *translator.lookups(tree))
+    own_nodes = nodes_in(tree.body)
+    return Function(
+        name="top_level", line=0, owner="", in_class=None, is_property=False, sets=None, takes_self=False,
+        is_conditional=False, is_generator=False, is_decorator=False, decorators=[], parameters=[],
+        body=translator.block(tree.body), body_if_outermost=None, lookups=translator.lookups(own_nodes), catches=catches_in(own_nodes),
+    )
 
 
 def free_names(function):
@@ -444,8 +450,17 @@ class Names:
         return Binding.changing if key in self.variables else Binding.constant(key) if key in self.constants else Binding.unwritten
 
 
+class Search(NamedTuple):
+    """What a lookup looks for, and where."""
+    key: ast.expr
+    table: ast.expr | None  # None if what's in it can't be read from the file.
+    table_name: str
+    error: str
+    members: tuple = ()  # If the table is an enum's values, the symbol for each one.
+
+
 def mark_lookups(nodes, names):
-    """Gives each node that may fail to find a key its `lookup`: the key, the table, its name, the error and any members."""
+    """Gives each node that may fail to find a key its `lookup`."""
     assigned, bound = defaultdict(list), {}
     for node in nodes:
         match node:
@@ -478,9 +493,9 @@ def mark_lookups(nodes, names):
             case ast.Subscript(enum, key) | ast.Call(enum, [key], []) if lineage := names.enum_named(enum):
                 node.lookup = enum_lookup(node, key, enum, lineage, names)
             case ast.Subscript(table, key) if not isinstance(key, (ast.Constant, ast.Slice)) and not takes_any_key(table):
-                node.lookup = key, table, ast.unparse(table), "KeyError", []
+                node.lookup = Search(key, table, ast.unparse(table), "KeyError")
             case ast.Call(ast.Attribute(table, "index" | "pop" as method), [key], []) if not isinstance(key, (ast.Constant, ast.Starred)):
-                node.lookup = key, not has_call(table) and table, ast.unparse(table), "KeyError" if method == "pop" else "ValueError", []
+                node.lookup = Search(key, None if has_call(table) else table, ast.unparse(table), "KeyError" if method == "pop" else "ValueError")
 
 
 def has_method(classes, *names):
@@ -494,14 +509,18 @@ def enum_lookup(node, key, enum, lineage, names):
 
     members = {name: value for name, value in names.own[lineage[0]].items() if not name.startswith("_")}
     if isinstance(node, ast.Subscript):
-        return key, listing([ast.Constant(name) for name in members]), f"{ast.unparse(enum)}.__members__", "KeyError", []
+        return Search(key, listing([ast.Constant(name) for name in members]), f"{ast.unparse(enum)}.__members__", "KeyError")
     if any(ast.unparse(base).endswith("StrEnum") for base in lineage[0].bases):
         members |= {name: ast.Constant(name.lower()) for name, value in members.items() if value and ast.unparse(value).endswith("auto()")}
     is_plain = not has_method(lineage, "_missing_", "__new__", "_generate_next_value_")
     is_plain &= all(isinstance(value, (ast.Constant, ast.Name, ast.Attribute)) for value in members.values())
     values = [value for value in members.values() if not (isinstance(value, ast.Name) and value.home is lineage[0])]
     symbols = [names.symbol(lineage[0], name) for name, value in members.items() if value in values]
-    return key, is_plain and listing(values), ast.unparse(enum), "ValueError", symbols
+    return Search(key, listing(values) if is_plain else None, ast.unparse(enum), "ValueError", tuple(symbols))
+
+
+def catches_in(nodes):
+    return [Catch(error, node.body[0].lineno, node.body[-1].end_lineno) for node in nodes for error in caught_by(node)]
 
 
 def caught_by(node):
@@ -680,7 +699,7 @@ class Translator:
         if is_method and "staticmethod" not in decorators:
             del parameters[:1]
         if signature.vararg:
-            parameters.append(Parameter(signature.vararg.arg, None, True, False))
+            parameters.append(Parameter(signature.vararg.arg, fallback=None, is_variadic=True, is_lowered_by_one=False))
         parameters += [self.parameter(*pair, lowered) for pair in zip(signature.kwonlyargs, signature.kw_defaults)]
 
         line = node.lineno
@@ -693,27 +712,38 @@ class Translator:
             if any(map(stops_with_zero, nodes_in(node.body))):
                 body_if_outermost = body + Translator(node, is_outermost=True).block(node.body)
             body += self.block(node.body)
-        is_property, takes_self = "property" in decorators, is_method and not {"staticmethod", "classmethod"} & set(decorators)
-        wrappers = [unknown(each.lineno, f"@{ast.unparse(each)}") for each in getattr(node, "decorator_list", []) if may_wrap(each)]
+        own_nodes = nodes_in(split_by_scope(node)[1])
         return Function(
-            function_name(node), line, owner, in_class, is_property, getattr(node, "sets", None), takes_self,
-            is_conditional, yields(node), hasattr(node, "is_decorator"), wrappers, parameters, body, body_if_outermost,
-            *self.lookups(node),
+            name=function_name(node),
+            line=line,
+            owner=owner,
+            in_class=in_class,
+            is_property="property" in decorators,
+            sets=getattr(node, "sets", None),
+            takes_self=is_method and not {"staticmethod", "classmethod"} & set(decorators),
+            is_conditional=is_conditional,
+            is_generator=yields(node),
+            is_decorator=hasattr(node, "is_decorator"),
+            decorators=[unknown(each.lineno, f"@{ast.unparse(each)}") for each in getattr(node, "decorator_list", []) if may_wrap(each)],
+            parameters=parameters,
+            body=body,
+            body_if_outermost=body_if_outermost,
+            lookups=self.lookups(own_nodes),
+            catches=catches_in(own_nodes),
         )
 
-    def lookups(self, scope):
-        """Returns a function's lookups, and where it catches their errors."""
-        nodes, found = nodes_in(split_by_scope(scope)[1]), []
+    def lookups(self, nodes):
+        found = []
         for node in nodes:
-            if hasattr(node, "lookup"):
-                key, table, name, error, members = node.lookup
-                listed = self.expression(table) if table else unknown(node.lineno, name)
-                test = Form.member(self.expression(key), listed._replace(source=name))
-                found.append(Lookup(node.lineno, ast.unparse(node), Expression(node.lineno, f"{ast.unparse(key)} in {name}", test), error, members))
-        return found, [Catch(error, node.body[0].lineno, node.body[-1].end_lineno) for node in nodes for error in caught_by(node)]
+            if search := getattr(node, "lookup", None):
+                listed = self.expression(search.table) if search.table else unknown(node.lineno, search.table_name)
+                form = Form.member(self.expression(search.key), listed._replace(source=search.table_name))
+                test = Expression(node.lineno, f"{ast.unparse(search.key)} in {search.table_name}", form)
+                found.append(Lookup(line=node.lineno, source=ast.unparse(node), test=test, error=search.error, members=list(search.members)))
+        return found
 
     def parameter(self, node, fallback, lowered):
-        return Parameter(node.arg, fallback and self.expression(fallback), False, node.arg in lowered)
+        return Parameter(node.arg, fallback and self.expression(fallback), is_variadic=False, is_lowered_by_one=node.arg in lowered)
 
     def block(self, nodes):
         return [statement for node in nodes for statement in self.statements(node)]
