@@ -38,30 +38,59 @@ def parse(source):
         with warnings.catch_warnings(action="ignore"):
             tree = ast.parse(source)
         move_decorators(tree)
-        nodes = list(ast.walk(tree))
-        mark_lent_lists(nodes)
-        mark_stops(tree, {})
-        mark_setters(nodes)
-        mark_homes(tree)
-        rename_looped(nodes)
-        classes = find_classes(nodes)
-        names = Names(tree, nodes, classes)
-        mark_lookups(nodes, names)
-        mark_decorators(nodes, names)
-        constants = {key: Translator(value).expression(value) for key, value in names.constants.items()}
-        imports = [(node.asname or node.name).split(".")[0] for node in nodes if isinstance(node, ast.alias)]
-        functions = list(find_functions(tree, "", None, {}, {node: at for at, node in enumerate(classes)}))
-        top_level = find_top_level(tree, constants)
+        facts = find_facts(tree)
+        constants = {key: Translator(value, facts).expression(value) for key, value in facts.constants.values.items()}
+        functions = list(find_functions(tree, facts, owner="", in_class=None, ancestors={}))
+        top_level = find_top_level(tree, facts)
         for part in [*functions, *constants.values(), *top_level.body]:
             if depth(part) > DEEPEST:
                 raise NotPython(part.line, "this definition is nested too deeply")
-        return Module(functions, top_level, constants, sorted(names.variables), names.members, imports, BUILT_INS, list(classes.values()))
+        return Module(
+            functions=functions, top_level=top_level, constants=constants, variables=sorted(facts.constants.variables),
+            enum_members=facts.classes.enum_members(), imports=facts.imports, built_ins=BUILT_INS,
+            classes=list(facts.classes.records.values()),
+        )
     except SyntaxError as error:
         raise NotPython(error.lineno or None, as_utf8(error.msg)) from None
     except ValueError as error:
         raise NotPython(None, as_utf8(str(error))) from None
     except (RecursionError, MemoryError):
         raise NotPython(None, "it's nested too deeply for Python to read") from None
+
+
+class Facts(NamedTuple):
+    """What's found out about a file before it's translated. The sets and the dictionaries go by Python's nodes."""
+    imports: list
+    lent_lists: set  # The places where a list is given a name under which it's changed.
+    stops: set  # The calls that stop the program.
+    setters: "Setters"
+    renamed: dict  # A new name for each comprehension's variable that needs one.
+    classes: "Classes"
+    constants: "Constants"
+    bindings: dict  # What each variable and attribute stands for, unless that's `Binding.unwritten`.
+    searches: dict  # The Search for each lookup.
+    decorators: set  # All that's in a decorator.
+
+
+def find_facts(tree):
+    """Each pass is handed the results that it needs, and none of them changes the tree."""
+    nodes = list(ast.walk(tree))
+    lent_lists = find_lent_lists(nodes)
+    scopes = Scopes(tree)
+    classes = Classes(nodes, scopes)
+    constants = Constants(tree, nodes, classes, lent_lists)
+    return Facts(
+        imports=[(node.asname or node.name).split(".")[0] for node in nodes if isinstance(node, ast.alias)],
+        lent_lists=lent_lists,
+        stops=find_stops(tree, {}),
+        setters=Setters(nodes),
+        renamed=find_renamed(nodes, scopes),
+        classes=classes,
+        constants=constants,
+        bindings=find_bindings(tree, nodes, scopes, classes, constants),
+        searches=find_searches(nodes, scopes, classes),
+        decorators=find_decorators(nodes, scopes, classes),
+    )
 
 
 def depth(value):
@@ -80,32 +109,76 @@ def function_name(node):
     return f"lambda_{node.lineno}_{node.col_offset}" if isinstance(node, ast.Lambda) else node.name
 
 
-def find_functions(parent, owner, in_class, ancestors, positions):
+def find_functions(parent, facts, owner, in_class, ancestors):
     for node in ast.iter_child_nodes(parent):
         if isinstance(node, ast.ClassDef):
             bases = [ancestors[name] for name in map(ast.unparse, node.bases) if name in ancestors]
             ancestors[node.name] = bases[0] if bases else node.name
-            yield from find_functions(node, ancestors[node.name], positions[node], ancestors, positions)
+            yield from find_functions(node, facts, ancestors[node.name], facts.classes.position(node), ancestors)
         elif isinstance(node, ast.Lambda):
-            yield Translator(node).function(node, owner, in_class=None, is_conditional=False)
-            yield from find_functions(node, owner, None, ancestors, positions)
+            yield translate_function(node, facts, owner, in_class=None, is_conditional=False)
+            yield from find_functions(node, facts, owner, None, ancestors)
         elif isinstance(node, FUNCTIONS):
-            yield Translator(node).function(node, owner, in_class, is_conditional=not isinstance(parent, SCOPES))
-            yield from find_functions(node, node.name if in_class is None else owner, None, ancestors, positions)
+            yield translate_function(node, facts, owner, in_class, is_conditional=not isinstance(parent, SCOPES))
+            yield from find_functions(node, facts, node.name if in_class is None else owner, None, ancestors)
         else:
-            yield from find_functions(node, owner, in_class, ancestors, positions)
+            yield from find_functions(node, facts, owner, in_class, ancestors)
 
 
-def find_top_level(tree, constants):
+def translate_function(node, facts, owner, in_class, is_conditional):
+    translator, is_method = Translator(node, facts), in_class is not None
+    signature = node.args
+    positional = signature.posonlyargs + signature.args
+    fallbacks = [None] * (len(positional) - len(signature.defaults)) + signature.defaults
+    lowered = lowered_by_one(node)
+    parameters = [translator.parameter(*pair, lowered) for pair in zip(positional, fallbacks)]
+    decorators = [ast.unparse(each) for each in node.decorator_list] if is_method else []
+    if is_method and "staticmethod" not in decorators:
+        del parameters[:1]
+    if signature.vararg:
+        parameters.append(Parameter(signature.vararg.arg, fallback=None, is_variadic=True, is_lowered_by_one=False))
+    parameters += [translator.parameter(*pair, lowered) for pair in zip(signature.kwonlyargs, signature.kw_defaults)]
+
+    line, own_nodes = node.lineno, nodes_in(split_by_scope(node)[1])
+    changed = [each.name for each in parameters if each.name in translator.shared]
+    body = [Statement(line, Action.set_local(name, unknown(line, name))) for name in changed]
+    body_if_outermost = None
+    if isinstance(node, ast.Lambda):
+        body.append(Statement(line, Action.give(translator.expression(node.body))))
+    else:
+        if any(stops_with_zero(each, facts.stops) for each in own_nodes):
+            body_if_outermost = body + Translator(node, facts, is_outermost=True).block(node.body)
+        body += translator.block(node.body)
+    return Function(
+        name=function_name(node),
+        line=line,
+        owner=owner,
+        in_class=in_class,
+        is_property="property" in decorators,
+        sets=facts.setters.properties.get(node),
+        takes_self=is_method and not {"staticmethod", "classmethod"} & set(decorators),
+        is_conditional=is_conditional,
+        is_generator=yields(node),
+        is_decorator=node in facts.decorators,
+        decorators=[unknown(each.lineno, f"@{ast.unparse(each)}") for each in getattr(node, "decorator_list", []) if may_wrap(each)],
+        parameters=parameters,
+        body=body,
+        body_if_outermost=body_if_outermost,
+        lookups=translator.lookups(own_nodes),
+        catches=catches_in(own_nodes),
+    )
+
+
+def find_top_level(tree, facts):
     """Returns the code outside any function, as one. Its variables are local, but for those that are shared or are settings."""
-    translator = Translator(tree, is_outermost=True)
+    translator = Translator(tree, facts, is_outermost=True)
     for node in nodes_in(tree.body, FUNCTIONS):
         if isinstance(node, FUNCTIONS):
             translator.shared |= free_names(node)
         match node:
             case ast.Name(id=name) if name.isupper():
                 translator.shared.add(name)
-            case ast.Assign([ast.Name(id=name)], ast.Constant()) | ast.AnnAssign(ast.Name(id=name), _, ast.Constant()) if name in constants:
+            case ast.Assign([ast.Name(id=name)], ast.Constant()) | ast.AnnAssign(ast.Name(id=name), _, ast.Constant()) if name in facts.constants.values:
                 translator.shared.add(name)
             case ast.FunctionDef(name=name) | ast.ClassDef(name=name):
                 translator.shared.add(name)
@@ -172,16 +245,16 @@ def object_changed_by(node):
     return None
 
 
-def place_changed_by(node):
+def place_changed_by(node, lent_lists):
     is_assigned = isinstance(node, ast.Attribute) and not isinstance(node.ctx, ast.Load)
-    return node if is_assigned or hasattr(node, "is_lent") else object_changed_by(node)
+    return node if is_assigned or node in lent_lists else object_changed_by(node)
 
 
-def changed_names(tree):
+def changed_names(tree, lent_lists):
     """Returns the names whose values may change other than by a plain assignment in their own scope."""
     names = set()
     for node in ast.walk(tree):
-        names.update(node.names if isinstance(node, (ast.Global, ast.Nonlocal)) else [spelling(place_changed_by(node))])
+        names.update(node.names if isinstance(node, (ast.Global, ast.Nonlocal)) else [spelling(place_changed_by(node, lent_lists))])
     return names - {None}
 
 
@@ -194,8 +267,8 @@ def is_mutable_list(node):
     return False
 
 
-def mark_lent_lists(nodes):
-    """Marks each place where a list that's written in the file is given a name under which it's changed."""
+def find_lent_lists(nodes):
+    """Returns each place where a list that's written in the file is given a name under which it's changed."""
     signatures, pairs = defaultdict(list), []
     for node in nodes:
         if isinstance(node, ast.FunctionDef):
@@ -212,9 +285,7 @@ def mark_lent_lists(nodes):
     while more := {spelling(value) for value, name in pairs if name in changed} - changed - {None}:
         changed |= more
     lists = {name for value, name in pairs if is_mutable_list(value)} - {None}
-    for value, name in pairs:
-        if name in changed and spelling(value) in lists:
-            value.is_lent = True
+    return {value for value, name in pairs if name in changed and spelling(value) in lists}
 
 
 def nodes_in(parents, closed=SCOPES):
@@ -226,8 +297,8 @@ def nodes_in(parents, closed=SCOPES):
     return nodes
 
 
-def mark_stops(scope, outer):
-    """Marks each call that stops the program. `outer` has what names stand for, or "" if they're the file's own."""
+def find_stops(scope, outer):
+    """Returns each call that stops the program. `outer` has what names stand for, or "" if they're the file's own."""
     nodes, meanings, aliases = nodes_in(ast.iter_child_nodes(scope)), dict(outer), set()
 
     def meaning(node):
@@ -249,37 +320,47 @@ def mark_stops(scope, outer):
                 aliases.add(target)
             case ast.Name(id=name, ctx=ast.Store()) | ast.arg(arg=name) | ast.FunctionDef(name=name) if node not in aliases:
                 meanings[name] = ""
+    stops = set()
     for node in nodes:
         if isinstance(node, ast.Call) and meaning(node.func) in STOPS:
-            node.is_stop = True
+            stops.add(node)
         elif isinstance(node, SCOPES):
-            mark_stops(node, outer if isinstance(scope, ast.ClassDef) else meanings)
+            stops |= find_stops(node, outer if isinstance(scope, ast.ClassDef) else meanings)
+    return stops
 
 
-def stops_with_zero(node):
+def stops_with_zero(node, stops):
     match node:
-        case ast.Call(is_stop=True, args=[status], keywords=[]) | ast.Call(is_stop=True, args=[], keywords=[ast.keyword(value=status)]):
+        case ast.Call(args=[status], keywords=[]) | ast.Call(args=[], keywords=[ast.keyword(value=status)]) if node in stops:
             return ast.unparse(status) == "0"
     return False
 
 
-def mark_setters(nodes):
-    """Gives each setter its property's name, and marks each assignment to an attribute with such a name."""
-    names = set()
-    for members in (nodes_in(node.body) for node in nodes if isinstance(node, ast.ClassDef)):
-        properties = {}
+class Setters:
+    """The setters of the file's properties."""
+
+    def __init__(self, nodes):
+        self.properties = {}  # For each setter, its property's name.
+        for node in nodes:
+            if isinstance(node, ast.ClassDef):
+                self.add_class(nodes_in(node.body))
+        self.names = set(self.properties.values())
+
+    def add_class(self, members):
+        named = {}
         for node in members:
             match node:
                 case ast.Assign(targets=[ast.Name(id=name)], value=ast.Call(func=ast.Name(id="property")) as call):
                     setters = call.args[1:2] + [each.value for each in call.keywords if each.arg == "fset"]
-                    properties |= {spelling(each): name for each in setters}
+                    named |= {spelling(each): name for each in setters}
         for node in members:
             if isinstance(node, ast.FunctionDef):
-                node.sets = node.name if ".setter" in map(spelling, node.decorator_list) else properties.get(node.name)
-                names.add(node.sets)
-    for node in nodes:
-        if isinstance(node, ast.Attribute) and isinstance(node.ctx, ast.Store) and node.attr in names:
-            node.has_setter = True
+                if name := node.name if ".setter" in map(spelling, node.decorator_list) else named.get(node.name):
+                    self.properties[node] = name
+
+    def may_run(self, target):
+        """Whether this is an assignment to an attribute that has a property's name."""
+        return isinstance(target, ast.Attribute) and isinstance(target.ctx, ast.Store) and target.attr in self.names
 
 
 def split_by_scope(scope):
@@ -307,33 +388,45 @@ def names_bound_by(scope):
     return bound - {name for node in nodes if isinstance(node, (ast.Global, ast.Nonlocal)) for name in node.names}
 
 
-def mark_homes(tree):
-    """Gives each name the scope whose variable it is, as `home`, and the class that it's written in, as `in_class`."""
-    pending = [(tree, [])]
-    for node, scopes in pending:
-        if isinstance(node, SCOPES + COMPREHENSIONS):
-            around, inside = split_by_scope(node)
-            inner = [(node, names_bound_by(node))] + scopes
-            pending += [(part, scopes) for part in around] + [(part, inner) for part in inside]
-        elif isinstance(node, ast.Name):
-            node.home = next((scope for at, (scope, bound) in enumerate(scopes) if node.id in bound and is_seen(node, scope, at)), tree)
-            node.in_class = next((scope for scope, _ in scopes if isinstance(scope, ast.ClassDef)), None)
-        else:
-            pending += [(part, scopes) for part in ast.iter_child_nodes(node)]
+class Scopes:
+    """Gives each name the scope whose variable it is, in `homes`, and the class that it's written in, in `in_class`."""
+
+    def __init__(self, tree):
+        self.homes, self.in_class = {}, {}
+        pending = [(tree, [])]
+        for node, scopes in pending:
+            if isinstance(node, SCOPES + COMPREHENSIONS):
+                around, inside = split_by_scope(node)
+                inner = [(node, names_bound_by(node))] + scopes
+                pending += [(part, scopes) for part in around] + [(part, inner) for part in inside]
+            elif isinstance(node, ast.Name):
+                self.homes[node] = next((scope for at, (scope, bound) in enumerate(scopes) if node.id in bound and is_seen(node, scope, at)), tree)
+                self.in_class[node] = next((scope for scope, _ in scopes if isinstance(scope, ast.ClassDef)), None)
+            else:
+                pending += [(part, scopes) for part in ast.iter_child_nodes(node)]
+
+    def key(self, node):
+        """Returns what's the same for each use of one variable, or of any attribute with one name."""
+        return (self.homes[node], node.id) if isinstance(node, ast.Name) else spelling(node)
+
+    def is_local(self, node):
+        return isinstance(self.homes.get(node), FUNCTIONS)
 
 
-def rename_looped(nodes):
+def find_renamed(nodes, scopes):
     """A comprehension is traced as a part of its function, so its variable gets a new name if another has the same."""
+    renamed = {}
     if not any(isinstance(node, COMPREHENSIONS) for node in nodes):
-        return
+        return renamed
     for scope in (node for node in nodes if isinstance(node, (ast.Module, *FUNCTIONS))):
         inside = nodes_in(ast.iter_child_nodes(scope))
-        names = [node for node in inside if isinstance(node, ast.Name)]
-        taken = {node.id for node in names if not isinstance(node.home, COMPREHENSIONS)}
+        homes = {node: scopes.homes[node] for node in inside if isinstance(node, ast.Name)}
+        taken = {node.id for node, home in homes.items() if not isinstance(home, COMPREHENSIONS)}
         taken |= {node.arg for node in inside if isinstance(node, ast.arg)}
-        for node in names:
-            if isinstance(node.home, COMPREHENSIONS) and node.id in taken:
-                node.renamed = f"{node.id} at {node.home.lineno}:{node.home.col_offset}"
+        for node, home in homes.items():
+            if isinstance(home, COMPREHENSIONS) and node.id in taken:
+                renamed[node] = f"{node.id} at {home.lineno}:{home.col_offset}"
+    return renamed
 
 
 def is_seen(name, scope, distance):
@@ -359,95 +452,120 @@ def is_enum(definition):
     return any(ast.unparse(base).endswith("Enum") for base in definition.bases)
 
 
-class Names:
-    """Finds the file's constants, and gives each variable and attribute its `binding`."""
+class Classes:
+    """The file's classes, each known by its definition, and the expressions that may stand for them."""
 
-    def __init__(self, tree, nodes, classes):
-        definitions = list(classes)
-        self.lineages = {node: [definitions[at] for at in classes[node].lineage] for node in classes}
-        self.by_name = {key: node for node in classes if classes[node].is_nested for key in (node.name, f".{node.name}")}
-        self.by_name |= {node.name: node for node in classes if not classes[node].is_nested}
+    def __init__(self, nodes, scopes):
+        self.scopes, self.records = scopes, find_classes(nodes)
+        classes = list(self.records)
+        self.lineages = {node: [classes[at] for at in record.lineage] for node, record in self.records.items()}
         self.descendants = {node: [each for each in classes if node in [None, *self.lineages[each]]] for node in [None, *classes]}
+        self.by_name = {key: node for node in classes if self.records[node].is_nested for key in (node.name, f".{node.name}")}
+        self.by_name |= {node.name: node for node in classes if not self.records[node].is_nested}
         self.own = {node: dict(assignments(node)) for node in classes}
-        self.aliases, self.changes = defaultdict(list), defaultdict(list)
+        self.enums_with = Counter(name for node in classes if is_enum(node) for name in self.own[node])
+        self.aliases = defaultdict(list)
+        self.add_aliases(nodes)
+
+    def add_aliases(self, nodes):
+        """Records each name that's given a class, or an object of one."""
         for node in nodes:
             match node:
-                case ast.Assign(targets=[target], value=ast.Call(func=value) | value) if key := self.alias_key(target):
-                    self.aliases[key] += self.classes_of(value)
-        for node in nodes:
-            if isinstance(changed := place_changed_by(node), ast.Attribute):
-                self.changes[changed.attr].append(self.classes_of(changed.value))
+                case ast.Assign(targets=[target], value=ast.Call(func=value) | value) if key := self.scopes.key(target):
+                    self.aliases[key] += self.of(value)
 
-        # An enum's members are known by their names, whatever their values are.
-        outermost = [node for node in nodes_in(tree.body, FUNCTIONS) if node in classes and not is_enum(node)]
-        assigned = assignments(tree) + [(f"{node.name}.{name}", value) for node in outermost for name, value in assignments(node)]
-        self.variables = {name for name in changed_names(tree) if name[0] != "."}
-        self.variables |= {key for key, count in Counter(key for key, _ in assigned).items() if count > 1}
-        self.variables |= {key for key, value in assigned if isinstance(value, (ast.IfExp, ast.BoolOp))}
-        self.variables |= {f"{node.name}.{name}" for node in outermost for name in self.own[node] if self.is_changed([node], name)}
-        self.constants = {key: value for key, value in assigned if value and key not in self.variables}
+    def position(self, definition):
+        return self.records[definition].lineage[0]
 
-        self.sharing = Counter(name for node in classes if is_enum(node) for name in self.own[node])
-        plain_enums = [node for node in classes if any(spelling(base) in ("Enum", ".Enum") for base in node.bases)]
-        self.members = [self.symbol(node, name) for node in plain_enums for name in self.own[node]]
-        self.defined = {node.name for node in nodes_in(tree.body) if isinstance(node, (ast.FunctionDef, ast.ClassDef))}
-        written = {name for own in self.own.values() for name in own}
-        for node in nodes:
-            match node:
-                case ast.Attribute(value=ast.Name(id="self"), attr=name) if name not in written and not name.isupper():
-                    pass  # Most are like this, and nothing is known of them.
-                case ast.Name() | ast.Attribute():
-                    node.binding = self.binding(node)
-
-    def alias_key(self, node):
-        return (node.home, node.id) if isinstance(node, ast.Name) else spelling(node)
-
-    def classes_of(self, node):
-        """Returns the classes in the file that an expression may be, or be an object of."""
+    def of(self, node):
+        """Returns the classes that an expression may be, or be an object of."""
         if spelling(node) in ("self", "cls"):
-            return self.descendants[node.in_class]
-        is_variable = isinstance(node, ast.Name) and isinstance(node.home, FUNCTIONS)
-        if spelling(node) in self.by_name and not is_variable:
+            return self.descendants[self.scopes.in_class[node]]
+        if spelling(node) in self.by_name and not self.scopes.is_local(node):
             return [self.by_name[spelling(node)]]
-        return self.aliases.get(self.alias_key(node), [])
+        return self.aliases.get(self.scopes.key(node), [])
+
+    def are_related(self, one, other):
+        return one in self.lineages[other] or other in self.lineages[one]
 
     def enum_named(self, node):
-        """Returns the lineage of the enum in the file that an expression names, if it does."""
-        classes = [] if spelling(node) == "self" else self.classes_of(node)
+        """Returns the lineage of the enum that an expression names, if it does."""
+        classes = [] if spelling(node) == "self" else self.of(node)
         return self.lineages[classes[0]] if len(classes) == 1 and any(map(is_enum, self.lineages[classes[0]])) else None
 
-    def is_changed(self, classes, name):
-        """A change to an object that isn't known may be to any."""
-        def are_related(one, other):
-            return one in self.lineages[other] or other in self.lineages[one]
-
-        return any(not changed or any(are_related(*pair) for pair in product(changed, classes)) for changed in self.changes.get(name, []))
-
     def symbol(self, enum, name):
-        return name if name.isupper() and self.sharing[name] == 1 else f"{enum.name}.{name}"
+        return name if name.isupper() and self.enums_with[name] == 1 else f"{enum.name}.{name}"
 
-    def binding(self, node):
-        if isinstance(node, ast.Attribute):
-            return self.binding_in(self.classes_of(node.value), node.attr)
-        if isinstance(node.home, ast.ClassDef):
-            return self.binding_in([node.home], node.id)
-        if not isinstance(node.home, ast.Module) and (node.id in self.constants or node.id in self.defined):
+    def enum_members(self):
+        plain_enums = [node for node in self.records if any(spelling(base) in ("Enum", ".Enum") for base in node.bases)]
+        return [self.symbol(node, name) for node in plain_enums for name in self.own[node]]
+
+
+class Constants:
+    """Sorts what's assigned at the top level or in a class into `values`, which never change, and `variables`."""
+
+    def __init__(self, tree, nodes, classes, lent_lists):
+        self.classes, self.changes = classes, find_changes(nodes, classes, lent_lists)
+
+        # An enum's members are known by their names, whatever their values are.
+        outermost = [node for node in nodes_in(tree.body, FUNCTIONS) if isinstance(node, ast.ClassDef) and not is_enum(node)]
+        assigned = assignments(tree) + [(f"{node.name}.{name}", value) for node in outermost for name, value in assignments(node)]
+        self.variables = {name for name in changed_names(tree, lent_lists) if name[0] != "."}
+        self.variables |= {key for key, count in Counter(key for key, _ in assigned).items() if count > 1}
+        self.variables |= {key for key, value in assigned if isinstance(value, (ast.IfExp, ast.BoolOp))}
+        self.variables |= {f"{node.name}.{name}" for node in outermost for name in classes.own[node] if self.is_changed([node], name)}
+        self.values = {key: value for key, value in assigned if value and key not in self.variables}
+
+    def is_changed(self, owners, name):
+        """A change to an object that isn't known may be to any."""
+        return any(not changed or any(self.classes.are_related(*pair) for pair in product(changed, owners)) for changed in self.changes.get(name, []))
+
+    def binding(self, key):
+        return Binding.changing if key in self.variables else Binding.constant(key) if key in self.values else Binding.unwritten
+
+
+def find_changes(nodes, classes, lent_lists):
+    """Returns, for each attribute, the classes that its object may have at each place where it's changed."""
+    changes = defaultdict(list)
+    for node in nodes:
+        if isinstance(changed := place_changed_by(node, lent_lists), ast.Attribute):
+            changes[changed.attr].append(classes.of(changed.value))
+    return changes
+
+
+def find_bindings(tree, nodes, scopes, classes, constants):
+    """Returns what each variable and attribute stands for."""
+    defined = {node.name for node in nodes_in(tree.body) if isinstance(node, (ast.FunctionDef, ast.ClassDef))}
+    written = {name for own in classes.own.values() for name in own}
+
+    def of_variable(name, home):
+        if isinstance(home, ast.ClassDef):
+            return of_attribute([home], name)
+        if not isinstance(home, ast.Module) and (name in constants.values or name in defined):
             return Binding.hiding
-        return self.binding_of(node.id)
+        return constants.binding(name)
 
-    def binding_in(self, classes, name):
-        owners = {next((each for each in self.lineages[node] if name in self.own[each]), None) for node in classes} - {None}
+    def of_attribute(possible, name):
+        owners = {next((each for each in classes.lineages[node] if name in classes.own[each]), None) for node in possible} - {None}
         match list(owners):
             case [enum] if is_enum(enum):
-                return Binding.member(self.symbol(enum, name)) if name.isupper() and self.sharing[name] > 1 else Binding.unwritten
-            case _ if len(owners) > 1 or self.is_changed(classes, name):
+                return Binding.member(classes.symbol(enum, name)) if name.isupper() and classes.enums_with[name] > 1 else Binding.unwritten
+            case _ if len(owners) > 1 or constants.is_changed(possible, name):
                 return Binding.changing
             case [owner]:
-                return self.binding_of(f"{owner.name}.{name}")
+                return constants.binding(f"{owner.name}.{name}")
         return Binding.unwritten
 
-    def binding_of(self, key):
-        return Binding.changing if key in self.variables else Binding.constant(key) if key in self.constants else Binding.unwritten
+    bindings = {}
+    for node in nodes:
+        match node:
+            case ast.Attribute(value=ast.Name(id="self"), attr=name) if name not in written and not name.isupper():
+                pass  # Most are like this, and nothing is known of them.
+            case ast.Attribute():
+                bindings[node] = of_attribute(classes.of(node.value), node.attr)
+            case ast.Name():
+                bindings[node] = of_variable(node.id, scopes.homes[node])
+    return bindings
 
 
 class Search(NamedTuple):
@@ -459,63 +577,64 @@ class Search(NamedTuple):
     members: tuple = ()  # If the table is an enum's values, the symbol for each one.
 
 
-def mark_lookups(nodes, names):
-    """Gives each node that may fail to find a key its `lookup`."""
+def find_searches(nodes, scopes, classes):
+    """Returns the Search for each node that may fail to find a key."""
     assigned, bound = defaultdict(list), {}
     for node in nodes:
         match node:
             case ast.Assign(targets=[target]) | ast.AnnAssign(target=target) | ast.NamedExpr(target=target) if node.value:
-                assigned[names.alias_key(target)].append(node.value)
-                bound[node.value] = [names.alias_key(each) for each in getattr(target, "elts", [target]) if isinstance(each, ast.Name)]
+                assigned[scopes.key(target)].append(node.value)
+                bound[node.value] = [scopes.key(each) for each in getattr(target, "elts", [target]) if isinstance(each, ast.Name)]
     callees = {node.func for node in nodes if isinstance(node, ast.Call)}
-    called = {names.alias_key(callee) for callee in callees if isinstance(callee, ast.Name)}
+    called = {scopes.key(callee) for callee in callees if isinstance(callee, ast.Name)}
 
     def takes_any_key(table):
         """Whether it has a default, or is a list, whose items go by their positions."""
         match table:
             case ast.Name() | ast.Attribute():
-                given = [value for value in assigned[names.alias_key(table)] if not spelling(value) and ast.unparse(value) != "None"]
+                given = [value for value in assigned[scopes.key(table)] if not spelling(value) and ast.unparse(value) != "None"]
                 return bool(given) and all(map(takes_any_key, given))
             case ast.Call(func=maker):
-                lineage = [each for made in names.classes_of(maker) for each in names.lineages[made]]
+                lineage = [each for made in classes.of(maker) for each in classes.lineages[made]]
                 makers = [maker, *(base for each in lineage for base in each.bases)]
                 return any(ast.unparse(each).split(".")[-1] in DEFAULTING for each in makers) or has_method(lineage, "__missing__")
         return isinstance(table, (ast.List, ast.Tuple, ast.ListComp, ast.Constant))
 
     # A call through a table and an assignment to one aren't lookups. A target is met before its parts.
-    targets = set()
+    searches, targets = {}, set()
     for node in nodes:
         if isinstance(node, (ast.Subscript, ast.Attribute)) and (node in targets or not isinstance(node.ctx, ast.Load)):
             targets |= {node, node.value}
         if node in targets or node in callees or called.intersection(bound.get(node, [])):
             continue
         match node:
-            case ast.Subscript(enum, key) | ast.Call(enum, [key], []) if lineage := names.enum_named(enum):
-                node.lookup = enum_lookup(node, key, enum, lineage, names)
+            case ast.Subscript(enum, key) | ast.Call(enum, [key], []) if lineage := classes.enum_named(enum):
+                searches[node] = enum_search(node, key, enum, lineage, scopes, classes)
             case ast.Subscript(table, key) if not isinstance(key, (ast.Constant, ast.Slice)) and not takes_any_key(table):
-                node.lookup = Search(key, table, ast.unparse(table), "KeyError")
+                searches[node] = Search(key, table, ast.unparse(table), "KeyError")
             case ast.Call(ast.Attribute(table, "index" | "pop" as method), [key], []) if not isinstance(key, (ast.Constant, ast.Starred)):
-                node.lookup = Search(key, None if has_call(table) else table, ast.unparse(table), "KeyError" if method == "pop" else "ValueError")
+                searches[node] = Search(key, None if has_call(table) else table, ast.unparse(table), "KeyError" if method == "pop" else "ValueError")
+    return searches
 
 
 def has_method(classes, *names):
     return any(isinstance(node, ast.FunctionDef) and node.name in names for each in classes for node in each.body)
 
 
-def enum_lookup(node, key, enum, lineage, names):
+def enum_search(node, key, enum, lineage, scopes, classes):
     """`Arrow[key]` goes by the members' names, and `Arrow(key)` by their values, if those are plain to see."""
     def listing(items):
         return ast.fix_missing_locations(ast.copy_location(ast.Tuple(items, ast.Load()), node))
 
-    members = {name: value for name, value in names.own[lineage[0]].items() if not name.startswith("_")}
+    members = {name: value for name, value in classes.own[lineage[0]].items() if not name.startswith("_")}
     if isinstance(node, ast.Subscript):
         return Search(key, listing([ast.Constant(name) for name in members]), f"{ast.unparse(enum)}.__members__", "KeyError")
     if any(ast.unparse(base).endswith("StrEnum") for base in lineage[0].bases):
         members |= {name: ast.Constant(name.lower()) for name, value in members.items() if value and ast.unparse(value).endswith("auto()")}
     is_plain = not has_method(lineage, "_missing_", "__new__", "_generate_next_value_")
     is_plain &= all(isinstance(value, (ast.Constant, ast.Name, ast.Attribute)) for value in members.values())
-    values = [value for value in members.values() if not (isinstance(value, ast.Name) and value.home is lineage[0])]
-    symbols = [names.symbol(lineage[0], name) for name, value in members.items() if value in values]
+    values = [value for value in members.values() if scopes.homes.get(value) is not lineage[0]]
+    symbols = [classes.symbol(lineage[0], name) for name, value in members.items() if value in values]
     return Search(key, listing(values) if is_plain else None, ast.unparse(enum), "ValueError", tuple(symbols))
 
 
@@ -580,34 +699,32 @@ def move_decorators(tree):
                         scope.body.remove(node)
 
 
-def mark_decorators(nodes, names):
-    """Marks all that's in a function or a class that's only used as a decorator, or only by one to wrap with."""
+def find_decorators(nodes, scopes, classes):
+    """Returns all that's in a function or a class that's only used as a decorator, or only by one to wrap with."""
     uses = defaultdict(list)
     heads = {getattr(each, "func", each) for node in nodes for each in getattr(node, "decorator_list", []) if may_wrap(each)}
     if not heads:
-        return
+        return set()
     for node in nodes:
-        if isinstance(node, ast.Attribute) or isinstance(node, ast.Name) and not isinstance(node.home, FUNCTIONS):
+        if isinstance(node, ast.Attribute) or isinstance(node, ast.Name) and not scopes.is_local(node):
             uses[spelling(node)].append(node)
-    classes = {inner: node for node in nodes if isinstance(node, ast.ClassDef) for inner in node.body}
+    owners = {inner: node for node in nodes if isinstance(node, ast.ClassDef) for inner in node.body}
 
     def uses_of(node):
-        if not (own := classes.get(node)):
+        if not (own := owners.get(node)):
             return uses[node.name]
-        named = [use for use in uses[node.name] if use.in_class is own]
-        return named + [use for use in uses[f".{node.name}"] if use not in heads or own in names.classes_of(use.value)]
+        named = [use for use in uses[node.name] if scopes.in_class[use] is own]
+        return named + [use for use in uses[f".{node.name}"] if use not in heads or own in classes.of(use.value)]
 
     def calls_parameter(node):
-        return any(isinstance(each, ast.Call) and getattr(each.func, "home", None) is node for each in ast.walk(node))
+        return any(isinstance(each, ast.Call) and scopes.homes.get(each.func) is node for each in ast.walk(node))
 
     candidates = [node for node in nodes if isinstance(node, (ast.FunctionDef, ast.ClassDef))]
     candidates = [node for node in candidates if heads.intersection(uses_of(node)) or uses_of(node) and calls_parameter(node)]
     marked = set()
     while found := [node for node in candidates if node not in marked and (outer := set(uses_of(node)) - set(ast.walk(node))) and outer <= heads | marked]:
         marked.update(*map(ast.walk, found))
-    for node in marked:
-        if isinstance(node, FUNCTIONS):
-            node.is_decorator = True
+    return marked
 
 
 def is_suppress(node):
@@ -685,57 +802,14 @@ def stash(value, position=0):
 class Translator:
     """Translates one function, the top level, or one constant's value."""
 
-    def __init__(self, scope, is_outermost=False):
-        self.shared, self.is_outermost = changed_names(scope), is_outermost
-
-    def function(self, node, owner, in_class, is_conditional):
-        is_method = in_class is not None
-        signature = node.args
-        positional = signature.posonlyargs + signature.args
-        fallbacks = [None] * (len(positional) - len(signature.defaults)) + signature.defaults
-        lowered = lowered_by_one(node)
-        parameters = [self.parameter(*pair, lowered) for pair in zip(positional, fallbacks)]
-        decorators = [ast.unparse(each) for each in node.decorator_list] if is_method else []
-        if is_method and "staticmethod" not in decorators:
-            del parameters[:1]
-        if signature.vararg:
-            parameters.append(Parameter(signature.vararg.arg, fallback=None, is_variadic=True, is_lowered_by_one=False))
-        parameters += [self.parameter(*pair, lowered) for pair in zip(signature.kwonlyargs, signature.kw_defaults)]
-
-        line = node.lineno
-        changed = [each.name for each in parameters if each.name in self.shared]
-        body = [Statement(line, Action.set_local(name, unknown(line, name))) for name in changed]
-        body_if_outermost = None
-        if isinstance(node, ast.Lambda):
-            body.append(Statement(line, Action.give(self.expression(node.body))))
-        else:
-            if any(map(stops_with_zero, nodes_in(node.body))):
-                body_if_outermost = body + Translator(node, is_outermost=True).block(node.body)
-            body += self.block(node.body)
-        own_nodes = nodes_in(split_by_scope(node)[1])
-        return Function(
-            name=function_name(node),
-            line=line,
-            owner=owner,
-            in_class=in_class,
-            is_property="property" in decorators,
-            sets=getattr(node, "sets", None),
-            takes_self=is_method and not {"staticmethod", "classmethod"} & set(decorators),
-            is_conditional=is_conditional,
-            is_generator=yields(node),
-            is_decorator=hasattr(node, "is_decorator"),
-            decorators=[unknown(each.lineno, f"@{ast.unparse(each)}") for each in getattr(node, "decorator_list", []) if may_wrap(each)],
-            parameters=parameters,
-            body=body,
-            body_if_outermost=body_if_outermost,
-            lookups=self.lookups(own_nodes),
-            catches=catches_in(own_nodes),
-        )
+    def __init__(self, scope, facts, is_outermost=False):
+        self.facts, self.is_outermost = facts, is_outermost
+        self.shared = changed_names(scope, facts.lent_lists)
 
     def lookups(self, nodes):
         found = []
         for node in nodes:
-            if search := getattr(node, "lookup", None):
+            if search := self.facts.searches.get(node):
                 listed = self.expression(search.table) if search.table else unknown(node.lineno, search.table_name)
                 form = Form.member(self.expression(search.key), listed._replace(source=search.table_name))
                 test = Expression(node.lineno, f"{ast.unparse(search.key)} in {search.table_name}", form)
@@ -753,7 +827,7 @@ class Translator:
             return [Statement(node.lineno, action)]
 
         match node:
-            case ast.Expr() | ast.Return() if hasattr(node.value, "is_stop"):
+            case ast.Expr() | ast.Return() if node.value in self.facts.stops:
                 return just(self.stop(node.value))
             case ast.Expr(value=ast.Constant()):
                 return []
@@ -768,11 +842,12 @@ class Translator:
                 return [setup] + [each for target in node.targets for each in self.assign(target, value)]
             case ast.AnnAssign():
                 return self.assign(node.target, self.expression(node.value)) if node.value else []
-            case ast.AugAssign(target=target) if hasattr(target, "has_setter") and has_call(target):
+            case ast.AugAssign(target=target) if self.facts.setters.may_run(target) and has_call(target):
                 # The getter and the setter share one object.
                 made, changed = self.expression(target.value), copy(node)
                 changed.target = copy(target)
                 changed.target.value = ast.copy_location(ast.Name(made.source, ast.Load()), target)
+                self.facts.bindings[changed.target] = self.binding(target)
                 return just(Action.set_local(made.source, made)) + self.statements(changed)
             case ast.AugAssign():
                 return [self.store(node.target, self.expression(ast.copy_location(ast.BinOp(node.target, node.op, node.value), node)))]
@@ -817,7 +892,7 @@ class Translator:
         return self.parts(node)
 
     def stop(self, call):
-        return Action.give(nothing(call.lineno)) if self.is_outermost and stops_with_zero(call) else Action.reject
+        return Action.give(nothing(call.lineno)) if self.is_outermost and stops_with_zero(call, self.facts.stops) else Action.reject
 
     def parts(self, node):
         return [self.evaluate(part) for part in ast.iter_child_nodes(node) if isinstance(part, ast.expr)]
@@ -837,20 +912,20 @@ class Translator:
                 # Python works out the value, and then where it goes.
                 parts = [Statement(line, Action.evaluate(value))] + self.parts(target)
                 return [self.store(target, unknown(line, value.source, parts))]
-        is_evaluated = hasattr(target, "has_setter") or not has_call(target)
+        is_evaluated = self.facts.setters.may_run(target) or not has_call(target)
         return [self.store(target, value)] + ([] if is_evaluated else self.parts(target))
 
     def store(self, target, value):
         """Evaluates nothing in `target`, but to call its setter. To change an item is to give its collection an unknown value."""
         line = target.lineno
         match target:
-            case ast.Name(renamed=name):
-                return Statement(line, Action.set_local(name, value))
+            case ast.Name() if target in self.facts.renamed:
+                return Statement(line, Action.set_local(self.facts.renamed[target], value))
             case ast.Name(id=name) if name not in self.shared:
                 return Statement(line, Action.set_local(name, value))
             case ast.Subscript():
                 return self.store(target.value, unknown(line, value.source, [Statement(line, Action.evaluate(value))]))
-            case ast.Attribute() if hasattr(target, "has_setter"):
+            case ast.Attribute() if self.facts.setters.may_run(target):
                 setup, kept = stash(value)
                 setter = Expression(line, ast.unparse(target), Form.attribute(self.expression(target.value), f"{target.attr}="))
                 call = Expression(line, f"{setter.source} = {value.source}", Form.call(setter, [Argument(None, False, kept)]))
@@ -872,7 +947,7 @@ class Translator:
         body, cleanup = self.block(node.body + node.orelse), self.block(node.finalbody)
         handlers, leaving = [self.handler(handler) for handler in node.handlers], ways_out(node.finalbody)
         if self.is_outermost:
-            leaving += [each for each in nodes_in(node.finalbody) if stops_with_zero(each.value if isinstance(each, ast.Expr) else each)]
+            leaving += [each for each in nodes_in(node.finalbody) if stops_with_zero(each.value if isinstance(each, ast.Expr) else each, self.facts.stops)]
         if not leaving or catches_all(node.handlers):
             return attempted(body, handlers, cleanup)
         caught = unknown(leaving[0].lineno, "finally")
@@ -931,7 +1006,10 @@ class Translator:
         return has_shape
 
     def expression(self, node):
-        return Expression(node.lineno, ast.unparse(node), self.form(node), getattr(node, "binding", Binding.unwritten))
+        return Expression(node.lineno, ast.unparse(node), self.form(node), self.binding(node))
+
+    def binding(self, node):
+        return self.facts.bindings.get(node, Binding.unwritten)
 
     def expressions(self, nodes):
         return [self.expression(node) for node in nodes]
@@ -942,8 +1020,8 @@ class Translator:
                 return Form.literal(value)
             case ast.UnaryOp(op=ast.USub(), operand=ast.Constant(value=int(number))) if number < 2**63:
                 return Form.literal(Literal.number(-number))
-            case ast.Name(renamed=name) | ast.Name(id=name):
-                return Form.variable(name)
+            case ast.Name():
+                return Form.variable(self.facts.renamed.get(node, node.id))
             case ast.Lambda():
                 return Form.variable(function_name(node))
             case ast.Attribute():
@@ -952,7 +1030,7 @@ class Translator:
                 return Form.item(self.expression(node.value), self.expression(node.slice))
             case ast.Await():
                 return self.form(node.value)
-            case ast.Call() if hasattr(node, "is_stop"):
+            case ast.Call() if node in self.facts.stops:
                 return Form.other([Statement(node.lineno, self.stop(node))])
             case ast.Call(func=ast.Name(id="any" | "all" | "next" as name), args=[ast.GeneratorExp() as items, *rest]):
                 return Form.other([*map(self.evaluate, rest), *self.search(name, items)])
