@@ -1,0 +1,47 @@
+"""Runs the passes that look at the whole file, before any of it is translated."""
+import ast
+from typing import NamedTuple
+
+from .bindings import Constants, find_bindings
+from .changes import find_lent_lists
+from .classes import Classes
+from .decorators import find_decorators
+from .scopes import Scopes, find_renamed
+from .searches import find_searches
+from .setters import Setters
+from .stops import find_stops
+
+
+class Facts(NamedTuple):
+    """What's found out about a file before it's translated. The sets and the dictionaries go by Python's nodes."""
+    imports: list
+    lent_lists: set  # The places where a list is given a name under which it's changed.
+    stops: set  # The calls that stop the program.
+    setters: Setters
+    renamed: dict  # A new name for each comprehension's variable that needs one.
+    classes: Classes
+    constants: Constants
+    bindings: dict  # What each variable and attribute stands for. One that's left out is `Binding.unwritten`.
+    searches: dict  # The Search for each lookup.
+    decorators: set  # All that's in a decorator.
+
+
+def find_facts(tree):
+    """Each pass is handed the results that it needs, and none of them changes the tree."""
+    nodes = list(ast.walk(tree))
+    lent_lists = find_lent_lists(nodes)
+    scopes = Scopes(tree)
+    classes = Classes(nodes, scopes)
+    constants = Constants(tree, nodes, classes, lent_lists)
+    return Facts(
+        imports=[(node.asname or node.name).split(".")[0] for node in nodes if isinstance(node, ast.alias)],
+        lent_lists=lent_lists,
+        stops=find_stops(tree, {}),
+        setters=Setters(nodes),
+        renamed=find_renamed(nodes, scopes),
+        classes=classes,
+        constants=constants,
+        bindings=find_bindings(tree, nodes, scopes, classes, constants),
+        searches=find_searches(nodes, scopes, classes),
+        decorators=find_decorators(nodes, scopes, classes),
+    )
