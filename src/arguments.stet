@@ -1,7 +1,74 @@
 part of signatures
 
-// How a helper holds its arguments against a token, itself or in the functions that it hands them
-// to.
+// What a helper does with each argument, itself or in the functions that it hands them to.
+
+// What a parameter is used for. The defaults are for an argument whose parameter isn't known.
+type Usage {
+  field: Field? = Field.whole,  // What it's compared with. It's none for a message or the like.
+  first_number: Int = 0,
+
+  // If it has no field, it may still matter in one of these ways.
+  is_tested: Bool = false,
+  is_count: Bool = false,
+
+  // How many times an argument is taken apart for each comparison, and whether any is with a kind.
+  depths: List<Int> = [],
+  is_of_kind: Bool = false,
+}
+
+fn usage_of(catalog: Catalog, helper: Int, parameter: syntax.Parameter) -> Usage {
+  name = parameter.name
+  found = comparisons(catalog, helper, name, [])
+  field = common_field(found)
+  may_matter = field is none and not is_stream(catalog, helper, name)
+  Usage {
+    field,
+    first_number: first_number(parameter),
+    is_tested: may_matter and is_tested(catalog, helper, name),
+    is_count: may_matter and is_count(catalog.function(helper), name),
+    depths: found.filter_map(each => each.depth).map(depth => depth - Int(parameter.is_variadic)),
+    is_of_kind: found.any(each => each.is_of_kind),
+  }
+}
+
+// Returns the number with which a peek gives the next token. That's the parameter's default, as in
+// `peek(n=1)`, or else 1 if it subtracts 1.
+fn first_number(parameter: syntax.Parameter) -> Int {
+  if parameter.fallback?.form is some(:literal(:number(first))) { return first }
+  Int(parameter.is_lowered_by_one)
+}
+
+// Whether a parameter is the parser or its tokens, as `p` is in `p.peek()`.
+fn is_stream(catalog: Catalog, helper: Int, parameter: Str) -> Bool {
+  function = catalog.function(helper)
+  catalog.is_given_stream and function.parameters[0].name == parameter
+    or function.has_part(part => {
+      part is :expression(used)
+        and used.source.starts_with("{parameter}.")
+        and touches_tokens(catalog, helper, used)
+    })
+}
+
+// Whether a helper asks about a token in terms of a parameter, as in `if fits(peek())`.
+fn is_tested(catalog: Catalog, helper: Int, parameter: Str) -> Bool {
+  function = catalog.function(helper)
+  tests_in(function).any(test => {
+    test.mentions(parameter) and is_about_tokens(catalog, helper, test)
+      or test.has_part(used => function.values_of(used.source).any(it => it.mentions(parameter)))
+  })
+}
+
+// Whether a parameter says how far a helper goes, as in `self.pos += count`.
+fn is_count(helper: Function, parameter: Str) -> Bool {
+  helper.has_part(part => {
+    :statement(statement) = part else return false
+    match statement.action {
+      :set_shared(target, value) => value.mentions(target) and value.mentions(parameter)
+      :for_loop(each) => each.items.mentions(parameter)
+      else => false
+    }
+  })
+}
 
 type Comparison {
   field: Field,
@@ -17,8 +84,12 @@ type Receiver { function: Int, name: Text, depth: Int }
 
 // Returns the field of a token that a helper compares its parameter with. It's none for a
 // parameter that has some other use, such as a message.
-pub fn compared_field(catalog: Catalog, helper: Int, parameter: Str) -> Field? {
-  found = comparisons(catalog, helper, parameter, []).map(each => each.field)
+fn compared_field(catalog: Catalog, helper: Int, parameter: Str) -> Field? {
+  common_field(comparisons(catalog, helper, parameter, []))
+}
+
+fn common_field(made: [Comparison]) -> Field? {
+  found = made.map(each => each.field)
   first = try found.first()
   if found.all(field => field == first) {
     first
@@ -27,25 +98,6 @@ pub fn compared_field(catalog: Catalog, helper: Int, parameter: Str) -> Field? {
   } else {
     :whole
   }
-}
-
-// Returns the names that a string stands for as the argument at `at`. If the helper looks for the
-// token in it, those are its characters, unless it's a kind's name.
-pub fn names_in_string(
-  catalog: Catalog,
-  helper: Int,
-  arguments: [Argument],
-  at: Int,
-  word: Str,
-) -> Value {
-  whole: Value = :literal(:string(word))
-  receiver = receiver_at(catalog, helper, arguments, at) else return whole
-  found = comparisons(catalog, helper, receiver.name, [])
-  depths = found.filter_map(each => each.depth).map(depth => depth + receiver.depth)
-  is_kind = values.is_kind_name(word) and found.any(each => each.is_of_kind)
-  if word.is_empty() or is_kind or not depths.any(depth => depth > 0) { return whole }
-  characters = values.characters_of(word)
-  if depths.has(0) { values.joined(:collection([whole]), characters) } else { characters }
 }
 
 // `pending` has the locals that are being followed.
@@ -157,3 +209,10 @@ fn receiver_at(catalog: Catalog, id: Int, arguments: [Argument], at: Int) -> Rec
   depth = Int(arguments[at].is_spread) - Int(parameter.is_variadic)
   Receiver { function: id, name: parameter.name, depth }
 }
+
+// Returns the calls in a test that have this local as an argument.
+fn calls_given(name: Str, test: Expression) -> List<Expression> {
+  single_tests(test).filter(part => part.as_call().1.any(argument => argument.value.source == name))
+}
+
+const brackets = ascii_set("()")  // A loop's variable is kept in these.

@@ -1,4 +1,5 @@
 // Which field of a token an expression stands for, in a named helper's code, which isn't traced.
+// Only signatures.stet asks.
 import ./catalog { Catalog }
 import ./syntax { Expression }
 import ./values { Field }

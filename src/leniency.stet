@@ -1,7 +1,7 @@
 part of signatures
 
 // Whether a helper that consumes answers a wrong token with False or None, and doesn't raise.
-pub fn is_lenient(catalog: Catalog, helper: Int) -> Bool {
+fn is_lenient(catalog: Catalog, helper: Int) -> Bool {
   function = catalog.function(helper)
 
   returns_answer = function.has_part(part => {

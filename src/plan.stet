@@ -1,7 +1,7 @@
 // Decides which functions are rules, and which are helpers to be traced wherever they're called.
 import graph
 import ./catalog { Catalog }
-import ./signatures
+import ./signatures { Signatures }
 import ./syntax { Argument, Expression, Function }
 
 pub type Treatment =
@@ -15,10 +15,13 @@ pub data Plan {
 
   // For each function, the parameters that say which token or which rule it's to read.
   token_parameters: List<Set<Text>>,
+
+  signatures: Signatures,
 }
 
 pub fn Plan.new(catalog: Catalog) -> Plan {
-  token_parameters = find_token_parameters(catalog)
+  helpers = Signatures(catalog)
+  token_parameters = find_token_parameters(catalog, helpers)
   var treatments = List.filled_by(catalog.effects.size, id => first_treatment(catalog, id))
 
   // One like `expect(kind)` is a helper if all that it consumes with are helpers too.
@@ -36,7 +39,7 @@ pub fn Plan.new(catalog: Catalog) -> Plan {
     }
   }
 
-  Plan { treatments, token_parameters }
+  Plan { treatments, token_parameters, signatures: helpers }
 }
 
 // Whether a function names a helper, itself or in those that are written out in it.
@@ -72,13 +75,13 @@ fn has_loop(function: Function, counts_for: Bool) -> Bool {
   })
 }
 
-fn find_token_parameters(catalog: Catalog) -> List<Set<Text>> {
+fn find_token_parameters(catalog: Catalog, helpers: Signatures) -> List<Set<Text>> {
   var found = List.filled(catalog.effects.size, Set<Text>())
   loop {
     var has_changed = false
     for id, function in catalog.module.functions {
       if catalog.effects[id] is :plain | :rejects or function.parameters.is_empty() { continue }
-      used = variables_naming_tokens(catalog, id, found)
+      used = variables_naming_tokens(catalog, helpers, id, found)
       for parameter in function.parameters {
         if used.has(parameter.name) and found[id].add(parameter.name) { has_changed = true }
       }
@@ -89,7 +92,12 @@ fn find_token_parameters(catalog: Catalog) -> List<Set<Text>> {
 }
 
 // A variable that's only compared with a literal, as in `side == "left"`, is a setting.
-fn variables_naming_tokens(catalog: Catalog, id: Int, known: [Set<Text>]) -> Set<Text> {
+fn variables_naming_tokens(
+  catalog: Catalog,
+  helpers: Signatures,
+  id: Int,
+  known: [Set<Text>],
+) -> Set<Text> {
   var names = Set<Text>()
   syntax.walk(catalog.function(id).body, part => match part {
     :statement(statement) => if statement.action is :for_loop(each) {
@@ -103,7 +111,7 @@ fn variables_naming_tokens(catalog: Catalog, id: Int, known: [Set<Text>]) -> Set
       :call(callee, arguments) => {
         names.extend(variables_in(callee))
         for at, argument in arguments {
-          if names_token(catalog, id, callee, arguments, at, known) {
+          if names_token(catalog, helpers, id, callee, arguments, at, known) {
             names.extend(variables_in(argument.value))
           }
         }
@@ -117,6 +125,7 @@ fn variables_naming_tokens(catalog: Catalog, id: Int, known: [Set<Text>]) -> Set
 
 fn names_token(
   catalog: Catalog,
+  helpers: Signatures,
   caller: Int,
   callee: Expression,
   arguments: [Argument],
@@ -133,9 +142,8 @@ fn names_token(
 
   (:helper(_, some(id)) | :function(id)) = meaning else return meaning is :helper(_, none)
   slot = catalog.function(id).slots(arguments)[at] else return false
-  name = catalog.function(id).parameters[slot].name
-  if meaning is :function(_) { return known[id].has(name) }
-  signatures.compared_field(catalog, id, name) is not none
+  if meaning is :helper(role, _) { return helpers.get(role, id).names_token(slot) }
+  known[id].has(catalog.function(id).parameters[slot].name)
 }
 
 fn is_fixed(expression: Expression) -> Bool {

@@ -1,18 +1,17 @@
 // Follows each rule's code down every path at once, and draws its flowchart.
-part statements, expressions, calls, functions, wrappers, fallbacks, lookups
+part statements, expressions, calls, helper_calls, functions, wrappers, fallbacks, lookups
 
 import ./catalog { Catalog, Meaning, Role }
 import ./chart { Chart, Route }
 import ./conditions { Note, NoteKind }
 import ./constants
-import ./fields
 import ./flow { Parser, Rule, Step }
 import ./loading { Event, Lookahead, Stages }
 import ./passes { Key, Pass }
 import ./plan { Plan }
 import ./results { Outcome }
 import ./rules
-import ./signatures
+import ./signatures { Signature }
 import ./simplify { simplify }
 import ./syntax {
   Argument, Arm, Expression, ForLoop, Function, Lookup, Managed, Module, Part, Statement,
