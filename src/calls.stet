@@ -4,8 +4,9 @@ part of tracer
 type Call {
   whole: read Expression,
   callee: read Expression,
+  target: Value,  // The callee's value, if it's not known by its name.
   arguments: [Argument],
-  given: List<Value>,
+  given: List<Value>,  // The value of each argument.
 }
 
 fn Tracer.call(
@@ -16,70 +17,79 @@ fn Tracer.call(
   take arriving: List<Route>,
 ) -> List<Route> {
   arguments = @catalog.passed(callee, written, @function)
-  var meaning = @catalog.meaning(callee, @function, is_called: true)
-
-  // The routes on which a consume only loads the first token are kept apart from the others.
-  if meaning is :helper(:consume, _)
-      and arriving.any(route => route.is_about_to_load())
-      and not arriving.all(route => route.is_about_to_load()) {
-    loaded = @call(whole, callee, arguments, arriving.filter(route => route.is_about_to_load()))
-    return loaded
-      + @call(whole, callee, arguments, arriving.filter(route => not route.is_about_to_load()))
+  named = @catalog.meaning(callee, @function, is_called: true)
+  if named is :helper(:consume, _) and are_partly_about_to_load(arriving) {
+    return @call_apart(whole, callee, arguments, arriving)
   }
 
-  var routes = if meaning is :other | :untraceable {
-    @evaluate(callee, arriving)
-  } else if callee.form is :attribute(object, _) {
-    with_value_changed(@evaluate(object, arriving), _ => :unknown)
-  } else {
-    with_value(arriving, :unknown)
-  }
-
+  var routes = @evaluate_callee(callee, named, arriving)
   for argument in arguments { routes = @evaluate(argument.value, routes) }
 
   [merged] = @chart.merge(@look_up(whole, routes)) else return []
   var route = merged
   given = route.pop_many(arguments.size)
-  target = route.pop()
-  if target is :function(id) { meaning = @catalog.meaning_of_function(id) }
+  call = Call { whole, callee, target: route.pop(), arguments, given }
+  meaning = if call.target is :function(id) { @catalog.meaning_of_function(id) } else { named }
 
-  call = Call { whole, callee, arguments, given }
-  is_second = @catalog.is_on_second_parser(whole, @callers + [@function])
   if meaning is :other | :untraceable and @catalog.class_named(callee, @function) is some(class) {
-    constructed = if is_second {
-      @construct_second(call, class, route)
-    } else {
-      @construct(call, class, route)
-    }
-
-    [made] = @chart.merge(constructed) else return []
-    route = made
-    if @catalog.made[class].constructors.any(id => @catalog.is_written_out(id)) { meaning = :other }
-  } else if is_second and @touches_tokens(callee, meaning) {
-    return @call_second_parser(call, meaning, route)
+    @call_class(call, class, meaning, route)
+  } else if @is_on_second_parser(call) and @touches_tokens(callee, meaning) {
+    @call_second_parser(call, meaning, route)
+  } else {
+    @call_with_rivals(call, meaning, route)
   }
+}
 
+// A callee that's known by its name isn't evaluated, since that would call it if it's a property.
+fn Tracer.evaluate_callee(
+  edit self,
+  callee: Expression,
+  meaning: Meaning,
+  take routes: List<Route>,
+) -> List<Route> {
+  if meaning is :other | :untraceable {
+    @evaluate(callee, routes)
+  } else if callee.form is :attribute(object, _) {
+    with_value_changed(@evaluate(object, routes), _ => :unknown)
+  } else {
+    with_value(routes, :unknown)
+  }
+}
+
+// If a name may mean other functions too, a note asks about each of them first.
+fn Tracer.call_with_rivals(
+  edit self,
+  call: Call,
+  meaning: Meaning,
+  take route: Route,
+) -> List<Route> {
   matters = meaning is :function(id) and @catalog.effects[id] is not :plain
   var called = List<Route>()
-  for rival in @catalog.rivals(callee, @function, is_called: true) {
+  for rival in @catalog.rivals(call.callee, @function, is_called: true) {
     if not matters and @catalog.effects[rival] is :plain { continue }
-    note = @note(whole.line, whole.source, :calls(@catalog.function(rival).line))
+    note = @note(call.whole.line, call.whole.source, :calls(@catalog.function(rival).line))
     (yes, no) = @chart.fork(route, :note(note, true))
     called += @call_function(call, rival, yes)
     route = no
   }
 
-  called + match meaning {
+  called + @call_meaning(call, meaning, route)
+}
+
+fn Tracer.call_meaning(edit self, call: Call, meaning: Meaning, take route: Route) -> List<Route> {
+  match meaning {
     :helper(role, definition) => @call_helper(call, @plan.signatures.get(role, definition), route)
     :function(id) => @call_function(call, id, route)
-    :untraceable if target is :unknown => @call_unfollowed(call, route)
-    :other
-      if not @is_making_parser
-        and @catalog.cursor.is_moved_by(whole, @catalog.function(@function)) =>
-          @call_unfollowed(call, route)
-    :other if @catalog.hands_over(whole, @function) => @call_unfollowed(call, route)
+    :untraceable if call.target is :unknown => @call_unfollowed(call, route)
+    :other if @moves_by_hand(call) or @catalog.hands_over(call.whole, @function) =>
+      @call_unfollowed(call, route)
     :untraceable | :other => @call_outside(call, route)
   }
+}
+
+// A parser's constructor only does that to set itself up.
+fn Tracer.moves_by_hand(self, call: Call) -> Bool {
+  not @is_making_parser and @catalog.cursor.is_moved_by(call.whole, @catalog.function(@function))
 }
 
 fn Tracer.call_unfollowed(edit self, call: Call, take route: Route) -> List<Route> {
@@ -91,33 +101,6 @@ fn Tracer.call_unfollowed(edit self, call: Call, take route: Route) -> List<Rout
       @enter(id, loading.only(:under_way))
       _ = @rule_for(id, Map())
     }
-  }
-
-  with_value(@add_unfollowed(call.whole, route), :unknown)
-}
-
-fn Tracer.touches_tokens(self, callee: Expression, meaning: Meaning) -> Bool {
-  meaning is :helper(_, _) or @catalog.functions_run(callee, @function).any(id => {
-    @catalog.effects[id] is :peeks | :consumes or @catalog.meaning_of_function(id) is :helper(_, _)
-  })
-}
-
-// A second parser's tokens are no part of this input, but its rules are shown.
-fn Tracer.call_second_parser(
-  edit self,
-  call: Call,
-  meaning: Meaning,
-  take route: Route,
-) -> List<Route> {
-  if meaning is :helper(:peek | :at_end, _) { return with_value([route], :unknown) }
-  moved = Call { ..call, given: call.given.map(value => value.after_tokens()) }
-  for id in @catalog.functions_run(call.callee, @function) {
-    if @plan.treatments[id] is not :rule or @catalog.meaning_of_function(id) is :helper(_, _) {
-      continue
-    }
-
-    @enter(id, loading.only(:unstarted))
-    _ = @rule_for(id, bind(@catalog.module, @catalog.function(id), moved))
   }
 
   with_value(@add_unfollowed(call.whole, route), :unknown)

@@ -28,56 +28,6 @@ fn Tracer.call_function(edit self, call: Call, id: Int, take route: Route) -> Li
   }
 }
 
-// Runs the constructors that can refuse an object or read tokens, as if they were ordinary
-// functions.
-fn Tracer.construct(edit self, call: Call, class: Int, take route: Route) -> List<Route> {
-  made = @catalog.made[class]
-  (was_making_parser, note_count, earlier) = (@is_making_parser, @notes.size, route.stages)
-  if made.is_parser {
-    @is_making_parser = true
-    route.stages = loading.only(:unstarted)
-  }
-
-  var routes: List<Route> = [route]
-  for id in made.constructors {
-    routes = @chart.merge(routes)
-    if not @catalog.is_written_out(id) {
-      for edit each in routes {
-        each.stages = @lookahead.after_call(@catalog, id, each.stages)
-      }
-    } else if routes.pop() is some(only) {
-      routes = without_value(@call_function(call, id, only))
-    }
-  }
-
-  @is_making_parser = was_making_parser
-
-  // One parser's method may make another, and then go on with its own input.
-  if made.is_parser and @catalog.function(@function).is_method() {
-    for edit each in routes { each.stages = each.stages.after(:enter_rule).union(earlier) }
-  }
-
-  // It can't matter whether an error that's raised is refused, so only the flowchart's notes count.
-  if @catalog.module.classes[class].is_error { @notes.truncate(note_count) }
-  routes
-}
-
-// A second parser's checks are written out too, unless they go by its tokens.
-fn Tracer.construct_second(edit self, call: Call, class: Int, route: Route) -> List<Route> {
-  (node_count, note_count) = (@chart.nodes.size, @notes.size)
-  var routes = @construct(call, class, route)
-  if @chart.nodes[node_count..].any(
-    node => node.step is :consume | :call(_) | :branch(:ahead(0.., _))
-  ) {
-    @chart.rewind(node_count)
-    @notes.truncate(note_count)
-    return @add_unfollowed(call.whole, route)
-  }
-
-  for edit each in routes { each.stages = route.stages }
-  routes
-}
-
 // Whether a parser's constructor may be calling this to load its first token, as with `reset()`.
 fn Tracer.may_be_loader(self, id: Int, route: Route) -> Bool {
   @is_making_parser

@@ -47,6 +47,23 @@ fn Tracer.consume(edit self, take routes: List<Route>, result: Value) -> List<Ro
   @add_step(with_value(routes, result), :consume)
 }
 
+fn are_partly_about_to_load(routes: [Route]) -> Bool {
+  routes.any(route => route.is_about_to_load())
+    and not routes.all(route => route.is_about_to_load())
+}
+
+// Keeps the routes on which a consume only loads the first token apart from the others.
+fn Tracer.call_apart(
+  edit self,
+  whole: Expression,
+  callee: Expression,
+  arguments: [Argument],
+  routes: [Route],
+) -> List<Route> {
+  loaded = @call(whole, callee, arguments, routes.filter(route => route.is_about_to_load()))
+  loaded + @call(whole, callee, arguments, routes.filter(route => not route.is_about_to_load()))
+}
+
 // A parser's own constructor always starts the input. Where that has been started on only some of
 // the ways here, a note asks which it is.
 fn Tracer.load_or_consume(edit self, call: Call, take route: Route, result: Value) -> List<Route> {

@@ -1,5 +1,5 @@
 // Follows each rule's code down every path at once, and draws its flowchart.
-part statements, expressions, calls, helper_calls, functions, wrappers, fallbacks, lookups
+part statements, expressions, calls, helper_calls, functions, objects, wrappers, fallbacks, lookups
 
 import ./catalog { Catalog, Meaning, Role }
 import ./chart { Chart, Route }
