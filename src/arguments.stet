@@ -94,7 +94,7 @@ fn common_field(made: [Comparison]) -> Field? {
   if found.all(field => field == first) {
     first
   } else if found.has(:text) {
-    :either
+    :kind_or_text
   } else {
     :whole
   }

@@ -43,11 +43,11 @@ pub fn Checker.new(recovery: Recovery, take lexer: Lexer, given: [Answer]) -> Ch
   marked = recovery.grammar.productions.flat_map(each => grammar.notes_in(each.body))
   named = printed.tokens_named(recovery.grammar_lines())
   answers = answers_of(recovery, given)
-  exact = recovery.exact()
+  ambiguous = recovery.with_ambiguity()
   Checker {
-    judge: Judge(exact.parser, exact.beginnings, rule, answers, lexer.has_false_ends()),
+    judge: Judge(ambiguous.parser, ambiguous.beginnings, rule, answers, lexer.has_false_ends()),
     lexer,
-    deriver: misreadings.deriver_of(exact, rule, answers),
+    deriver: misreadings.deriver_of(ambiguous, rule, answers),
     numbers: Map.of(marked, note => (note, grammar.number_of(note, notes))),
     printed_terms: Set.of(named.map(((name, text)) => Token.ordinary(name, text).label())),
   }

@@ -6,7 +6,7 @@ import ./tokens { TokenSet }
 pub data Parser {
   rules: List<Rule>,
   start_count: Int,
-  either_words: Set<Text> = Set(),  // Those that a named helper takes as a kind or as a text.
+  ambiguous_words: Set<Text> = Set(),  // Those that a named helper takes as a kind or as a text.
 }
 
 // A rule begins at node 0. `notes` also has those that no node needs.

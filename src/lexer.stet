@@ -13,7 +13,7 @@ pub type Lexer {
   // Those that the parser tests, even where the grammar has no need to say so.
   kinds: Set<Text>,
   text_names: Set<Text>,
-  either_words: Set<Text>,
+  ambiguous_words: Set<Text>,
 }
 
 pub data MissingKinds { kinds: List<Text> }
@@ -35,7 +35,7 @@ pub fn Lexer.new(recovery: Recovery, take spellings: Spellings, end_names: [Text
     end_names,
     kinds: Set.of(sets.flat_map(set => set.kinds())),
     text_names: Set.of(sets.flat_map(set => set.texts()).filter(is_unquoted)),
-    either_words: recovery.parser.either_words,
+    ambiguous_words: recovery.parser.ambiguous_words,
   }
 }
 
@@ -65,12 +65,12 @@ pub fn Lexer.texts_for(self, wanted: Token) -> List<Text> {
   }
 
   alike = tokens.like(wanted)
-  texts.filter(each => alike.has(@token(each)) or @is_either_word(wanted, each))
+  texts.filter(each => alike.has(@token(each)) or @is_ambiguous_word(wanted, each))
 }
 
 // Whether a token is printed as this text alone, which the parser takes whatever its kind is.
-pub fn Lexer.is_either_word(self, token: Token, text: Str) -> Bool {
-  @either_words.has(text) and token.label() == values.quoted(text)
+pub fn Lexer.is_ambiguous_word(self, token: Token, text: Str) -> Bool {
+  @ambiguous_words.has(text) and token.label() == values.quoted(text)
 }
 
 pub fn Lexer.token(self, text: Str) -> Token {

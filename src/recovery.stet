@@ -1,4 +1,6 @@
 // Goes from a parser's source to all that's found out about it.
+part ambiguity
+
 import ./beginnings { Beginning }
 import ./catalog { Catalog, Helper }
 import ./conditions { Note }
@@ -14,12 +16,12 @@ import ./structure
 import ./syntax { Module, Python }
 import ./tidy { tidy }
 import ./tracer
-import ./values
+import ./values { Ambiguity }
 
 // What the user says about the parser.
 pub data Hints { helpers: List<Helper>, starts: List<Text> = [], end_names: List<Text> = ["EOF"] }
 
-// A rule has the same position in each of these but the last four.
+// A rule has the same position in each of the first four of these.
 pub data Recovery {
   parser: Parser,
   grammar: Grammar,
@@ -31,14 +33,8 @@ pub data Recovery {
   feeding: Set<Note> = Set(),
   idle: Set<Note> = Set(),
 
-  // In print, a word such as ">" stands for a kind and for a text alike, so the rest takes it for
-  // just one. If the parser takes it as either, this has it as both.
-  with_both: Box<Recovery>? = none,
-}
-
-// Returns the recovery that a line's tokens are to be read by.
-pub fn Recovery.exact(self) -> read Recovery {
-  if @with_both is some(exact) { exact.value } else { self }
+  // If the parser has ambiguous words, the rest has them resolved, and this has them kept.
+  ambiguous: Box<Recovery>? = none,
 }
 
 pub fn recover(source: [u8], hints: Hints) -> Recovery {
@@ -46,42 +42,22 @@ pub fn recover(source: [u8], hints: Hints) -> Recovery {
   for rule in rules.outermost(catalog) { catalog.make_outermost(rule) }
   plan = Plan(catalog)
   starts = rules.starts(catalog, plan, hints.starts)
-  exact = Recovery(catalog, tracer.trace_parser(catalog, plan, starts, hints.end_names))
-  if exact.parser.either_words.is_empty() { return exact }
+  first = Recovery(catalog, tracer.trace_parser(catalog, plan, starts, hints.end_names, :kept))
+  if first.parser.ambiguous_words.is_empty() { return first }
 
-  texts = words_read_as_texts(exact.parser)
-  shown = tracer.trace_parser(catalog, plan, starts, hints.end_names, texts)
-  Recovery(catalog, shown, Box.of(exact))
-}
-
-// Returns the words that are asked for where the token is known to have another kind. If that kind
-// has quotes too, the shorter of the two is the likelier text.
-fn words_read_as_texts(exact: Parser) -> List<Text> {
-  shadows.tokens_read(exact).flat_map(set => set.samples()).filter_map(token => {
-    :ordinary(some(kind), some(text)) = token else return none
-    word = try values.unquoted(text)
-    is_likely = values.unquoted(kind) is none or text.size < kind.size
-    if is_likely and exact.either_words.has(word) { word } else { none }
-  })
-}
-
-// Whether there's a shadow like one that was found in another trace of the same parser.
-fn Recovery.confirms(self, other: Parser, shadow: Shadow) -> Bool {
-  @shadows.any(own => {
-    (own.place.rule, @parser.node(own.place).line, own.is_total)
-      == (shadow.place.rule, other.node(shadow.place).line, shadow.is_total)
-  })
+  second = tracer.trace_parser(catalog, plan, starts, hints.end_names, resolve(first.parser))
+  Recovery(catalog, second, ambiguous: Box.of(first))
 }
 
 fn Recovery.new(
   catalog: Catalog,
   take parser: Parser,
-  take with_both: Box<Recovery>? = none,
+  take ambiguous: Box<Recovery>? = none,
 ) -> Recovery {
   rules.give_plain_names(edit parser.rules)
   of_rules = beginnings.of_rules(parser)
   var found = shadows.find_shadows(parser, of_rules)
-  if with_both is some(exact) { found.retain(shadow => exact.value.confirms(parser, shadow)) }
+  if ambiguous is some(first) { found.retain(shadow => first.value.confirms(parser, shadow)) }
   shadowed = shadows.dead_ends(found)
   grammar = tidy(structure.grammar_of(parser, shadowed), of_rules)
   var recovered = Recovery {
@@ -90,7 +66,7 @@ fn Recovery.new(
     beginnings: of_rules,
     examples: examples(parser, grammar, shadowed),
     shadows: found,
-    with_both,
+    ambiguous,
   }
 
   recovered.sort_unmarked_notes(catalog)

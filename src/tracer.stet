@@ -17,7 +17,7 @@ import ./syntax {
   Argument, Arm, Expression, ForLoop, Function, Lookup, Managed, Module, Part, Statement,
 }
 import ./tokens { TokenSet }
-import ./values { Field, Value, Vocabulary }
+import ./values { Ambiguity, Field, Value, Vocabulary }
 
 type Exit = give | leave_loop | next_turn
 
@@ -57,8 +57,13 @@ type Tracer {
   with_fallback: Set<(Int, Text)> = Set(),
 }
 
-fn Tracer.new(catalog: Catalog, plan: Plan, end_names: [Text]) -> Tracer {
-  vocabulary = Vocabulary(end_names, catalog.module.enum_members)
+fn Tracer.new(
+  catalog: Catalog,
+  plan: Plan,
+  end_names: [Text],
+  ambiguity: Ambiguity = :kept,
+) -> Tracer {
+  vocabulary = Vocabulary(end_names, catalog.module.enum_members, ambiguity)
   Tracer { catalog, plan, lookahead: Lookahead(catalog), vocabulary }
 }
 
@@ -91,17 +96,15 @@ fn Tracer.try_out(edit self, id: Int, stage: loading.Stage) {
   _ = @run_function(@catalog.function(id).body, [@chart.start(Map(), loading.only(stage))])
 }
 
-// Traces the functions in `starts`, and all the rules that they lead to. With `texts`, a word
-// that may be a kind or a text is taken for just one, which is a text for those.
+// Traces the functions in `starts`, and all the rules that they lead to.
 pub fn trace_parser(
   catalog: Catalog,
   plan: Plan,
   starts: [Int],
   end_names: [Text],
-  texts: List<Text>? = none,
+  ambiguity: Ambiguity = :kept,
 ) -> Parser {
-  var tracer = Tracer(catalog, plan, end_names)
-  if texts is some(chosen) { tracer.vocabulary.choose_texts(chosen) }
+  var tracer = Tracer(catalog, plan, end_names, ambiguity)
   for start in starts { tracer.enter(start, loading.only(:unstarted)) }
 
   // What one pass learns can change how earlier code should have been read.
@@ -140,7 +143,7 @@ fn Tracer.trace_rules(edit self, starts: [Int]) -> Parser {
   var traced = List<Rule>()
   while traced.size < @rules.size { traced.push(@trace_rule(traced.size)) }
   for at, edit rule in traced { rule.name = @name_of(@rules[at]) }
-  Parser { rules: traced, start_count: @start_count, either_words: @vocabulary.either_words }
+  Parser { rules: traced, start_count: @start_count, ambiguous_words: @vocabulary.ambiguous_words }
 }
 
 fn Tracer.trace_rule(edit self, rule: Int) -> Rule {

@@ -14,7 +14,7 @@ pub type Typist { lexer: read Lexer, parser: read Parser, shown: Printed }
 
 pub fn Typist.new(recovery: Recovery, lexer: Lexer) -> Typist {
   shown = read_grammar(recovery.grammar_lines()) else panic("a printed grammar can be read back")
-  Typist { lexer, parser: recovery.exact().parser, shown }
+  Typist { lexer, parser: recovery.with_ambiguity().parser, shown }
 }
 
 // `line` never has the line's end, even if that's the last token.
@@ -39,14 +39,14 @@ pub fn Typist.typed(self, rule: Int, run: Run) -> Typed? {
   // can't, but for a word that the parser takes as a kind or as a text, which the run has as one.
   for at, edit texts in choices {
     texts.retain(text => {
-      run.allowed[at].has(@lexer.token(text)) or @lexer.is_either_word(run.input[at], text)
+      run.allowed[at].has(@lexer.token(text)) or @lexer.is_ambiguous_word(run.input[at], text)
     })
 
-    texts.sort_by(text => @parser.either_words.has(text))
+    texts.sort_by(text => @parser.ambiguous_words.has(text))
   }
 
   typed = try @derivable(rule, run, choices)
-  if @parser.either_words.is_empty() or @notes_met(rule, run, typed) is not none {
+  if @parser.ambiguous_words.is_empty() or @notes_met(rule, run, typed) is not none {
     typed
   } else {
     none

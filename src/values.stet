@@ -8,7 +8,7 @@ pub type Field =
   | text
   // What a helper gives that has None for no token. It's a text wherever it isn't that.
   | text_or_none
-  | either  // What a helper goes by that takes a token for its kind or for its text.
+  | kind_or_text  // What a helper goes by that takes a token for either.
 
 pub fn Field.is_text(self) -> Bool { self is :text | :text_or_none }
 
@@ -147,6 +147,12 @@ pub fn characters_of(word: Str) -> Value {
   :collection(word.char_list().map(char => :literal(:string("{char}"))))
 }
 
+// What a trace does with a word that may be a token's kind or its text (see ambiguity.stet).
+pub type Ambiguity =
+  | kept  // The word stands for both.
+  // These are texts, and the others are read as if the code didn't say.
+  | resolved(texts: List<Text>)
+
 // Says which tokens a parser's names stand for.
 pub type Vocabulary {
   end_names: List<Text>,
@@ -166,10 +172,9 @@ pub type Vocabulary {
   kind_attributes: Set<Text> = Set(),
   has_tested_kind: Bool = false,
 
-  // The quoted words that a token may have as its kind or as its text. They only stand for both if
-  // the trace is exact. Otherwise they're read as if the code didn't say which.
-  pub readonly either_words: Set<Text> = Set(),
-  is_exact: Bool = true,
+  // The quoted words that a token may have as its kind or as its text.
+  pub readonly ambiguous_words: Set<Text> = Set(),
+  ambiguity: Ambiguity,
 
   has_met_none: Bool = false,
   has_met_no_text: Bool = false,
@@ -181,14 +186,13 @@ pub type Vocabulary {
 
 pub Vocabulary is Equal
 
-pub fn Vocabulary.new(end_names: [Text], enum_members: [Text] = []) -> Vocabulary {
-  Vocabulary { end_names, symbols: Set.of(enum_members) }
-}
-
-// From now on, each word stands for a kind or for a text but never for both. These are texts.
-pub fn Vocabulary.choose_texts(edit self, texts: [Text]) {
-  @is_exact = false
-  @texts.extend(texts)
+pub fn Vocabulary.new(
+  end_names: [Text],
+  enum_members: [Text] = [],
+  ambiguity: Ambiguity = :kept,
+) -> Vocabulary {
+  texts = if ambiguity is :resolved(chosen) { Set.of(chosen) } else { Set<Text>() }
+  Vocabulary { end_names, texts, symbols: Set.of(enum_members), ambiguity }
 }
 
 // Returns as much of a value as may be relied on to settle a condition.
@@ -281,7 +285,7 @@ pub fn Vocabulary.look_for(edit self, item: Value, names: Value) -> Value {
 
 // Returns the tokens whose field equals `name`.
 pub fn Vocabulary.equal_to(edit self, field: Field, name: Value) -> TokenSet? {
-  if field is :either { return @equal_to_either(name) }
+  if field is :kind_or_text { return @equal_to_kind_or_text(name) }
   if name is :symbol(word) {
     @symbols.add(word)
     @compared.add((word, field.is_text()))
@@ -317,12 +321,12 @@ pub fn Vocabulary.equal_to(edit self, field: Field, name: Value) -> TokenSet? {
 }
 
 // A name that's printed with no quotes stays a kind.
-fn Vocabulary.equal_to_either(edit self, name: Value) -> TokenSet? {
+fn Vocabulary.equal_to_kind_or_text(edit self, name: Value) -> TokenSet? {
   set = try @equal_to(:whole, name)
   :literal(:string(word)) = name else return set
   if set == tokens.end() or is_kind_name(word) and not @texts.has(word) { return set }
-  @either_words.add(word)
-  if @is_exact {
+  @ambiguous_words.add(word)
+  if @ambiguity is :kept {
     tokens.of_kind(spelled(word)).union(tokens.of_text(quoted(word)))
   } else {
     set
