@@ -1,5 +1,5 @@
 // Works out what the names in a parser refer to, and what each function does to its tokens.
-part constructors, errors, holders, inputs, keys, targets
+part constructors, errors, holders, inputs, targets, token_lookups
 
 import graph
 import ./cursor { Cursor }

@@ -2,7 +2,7 @@
 import ./conditions { Condition }
 import ./flow { Node, Step }
 import ./loading { Stages }
-import ./passes { Pass }
+import ./memberships { Membership }
 import ./values { Value }
 
 // One way through the code so far. It ends in the jump `tail`, which doesn't lead anywhere yet.
@@ -12,10 +12,10 @@ pub type Route {
   pub operands: List<Value> = [],  // The values of the expressions that are under way.
   pub readonly is_next_real: Bool = false,  // A test has shown that the next token isn't the end.
   pub stages: Stages,
-  pub passes: Set<Pass> = Set(),
+  pub memberships: Set<Membership> = Set(),
 
   // What's passed if the last operand is true, and how many operands there are while it's the last.
-  pub asking: (List<Pass>, Int) = ([], 0),
+  pub asking: (List<Membership>, Int) = ([], 0),
 }
 
 pub fn Route.locals(self) -> read Map<Text, Value> { @frames[@frames.size - 1] }
@@ -26,21 +26,21 @@ pub fn Route.set_local(edit self, name: Str, take value: Value) {
   @forget(name)
 }
 
-// Drops the passes that go by a name.
+// Drops the memberships that go by a name.
 pub fn Route.forget(edit self, name: Str) {
   frame = @frames.size - 1
-  @passes.retain(pass => not pass.goes_by(frame, name))
+  @memberships.retain(each => not each.goes_by(frame, name))
 }
 
 pub fn Route.leave_frame(edit self) {
   for name in @locals().keys() { @forget(name) }
   _ = @frames.pop()
-  @asking.0.retain(pass => pass.key is :token(_, _))
+  @asking.0.retain(each => each.key is :token(_, _))
 }
 
 // Records that the last operand is true.
 pub fn Route.confirm(edit self) {
-  if @asking.1 == @operands.size { @passes.extend(@asking.0) }
+  if @asking.1 == @operands.size { @memberships.extend(@asking.0) }
 }
 
 pub fn Route.pop(edit self) -> Value {
@@ -75,7 +75,7 @@ pub fn Route.load(edit self) {
 }
 
 fn Route.change_values(edit self, change: fn(Value) -> Value) {
-  if not @passes.is_empty() { @move_passes(change) }
+  if not @memberships.is_empty() { @move_memberships(change) }
   for edit frame in @frames {
     for _, edit value in frame { value = change(value) }
   }
@@ -84,13 +84,13 @@ fn Route.change_values(edit self, change: fn(Value) -> Value) {
 }
 
 // What's known of a token is kept for the locals that hold it, which may outlast its place.
-fn Route.move_passes(edit self, change: fn(Value) -> Value) {
-  known = @passes.keys()
-  @passes = Set.of(known.filter_map(pass => pass.moved(change)))
+fn Route.move_memberships(edit self, change: fn(Value) -> Value) {
+  known = @memberships.keys()
+  @memberships = Set.of(known.filter_map(each => each.moved(change)))
   for at, frame in @frames {
     for name, value in frame {
-      if passes.key_of(value) is some(key) {
-        @passes.extend(passes.for_local(known, key, at, name))
+      if memberships.key_of(value) is some(key) {
+        @memberships.extend(memberships.for_local(known, key, at, name))
       }
     }
   }
@@ -171,7 +171,7 @@ pub fn Chart.merge(edit self, take routes: List<Route>) -> List<Route> {
     @nodes[route.tail].next = [merged.tail]
     if not route.is_next_real { merged.is_next_real = false }
     merged.stages = merged.stages.union(route.stages)
-    merged.passes = merged.passes.intersection(route.passes)
+    merged.memberships = merged.memberships.intersection(route.memberships)
     if route.asking != merged.asking { merged.asking.0.clear() }
     for depth, edit frame in merged.frames {
       frame.retain((name, value) => route.frames[depth].get(name) == value)

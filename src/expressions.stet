@@ -84,7 +84,7 @@ fn Tracer.apply(edit self, operation: Expression, take routes: List<Route>) -> L
     first = route.pop()
     route.operands.push(@operate(operation, first, second))
     if operation.form is :member(key, table) and @catalog.has_lookups() {
-      route.asking = (@passes_of(key, first, table, route), route.operands.size)
+      route.asking = (@memberships_of(key, first, table, route), route.operands.size)
     }
   }
 

@@ -99,7 +99,7 @@ fn bind(module: Module, function: Function, call: Call) -> Map<Text, Value> {
 fn Tracer.inline(edit self, call: Call, id: Int, take route: Route) -> List<Route> {
   function = @catalog.function(id)
   @note_decorators(id)
-  route.passes.extend(@handed_passes(call, id, route, route.frames.size))
+  route.memberships.extend(@handed_memberships(call, id, route, route.frames.size))
   route.frames.push(bind(@catalog.module, function, call))
   caught_further_out = replace(edit @caught, @caught_at(call))
   @callers.push(@function)

@@ -3,7 +3,7 @@ part of tracer
 // A lookup of a token is traced as a test that it's in the table, with an error if it isn't.
 
 // What a rule's lookups may rely on as it starts.
-type Context { caught: Set<Text> = Set(), passes: Set<Pass> = Set() }
+type Context { caught: Set<Text> = Set(), memberships: Set<Membership> = Set() }
 
 // Each route has the key as its last operand, and for `table[key]` the table before it. Returns
 // those that get past the lookup, if this code is one.
@@ -15,8 +15,8 @@ fn Tracer.look_up(edit self, code: Expression, take routes: List<Route>) -> List
 
   var settled = List<Route>(), asking = List<Route>()
   for route in take routes {
-    asked = @passes_of(lookup.key(), route.top(), lookup.table(), route)
-    if route.top().is_name() or asked.any(pass => route.passes.has(pass)) {
+    asked = @memberships_of(lookup.key(), route.top(), lookup.table(), route)
+    if route.top().is_name() or asked.any(each => route.memberships.has(each)) {
       settled.push(route)
     } else {
       asking.push(route)
@@ -68,16 +68,16 @@ fn Tracer.caught_at(self, call: Call) -> Set<Text> {
   @catalog.function(@function).caught_at(call.whole.line).union(@caught)
 }
 
-// Returns what's passed if a key with this value is in a table.
-fn Tracer.passes_of(
+// Returns what's known if a key with this value is in a table.
+fn Tracer.memberships_of(
   self,
   key: Expression,
   value: Value,
   table: Expression,
   route: Route,
-) -> List<Pass> {
+) -> List<Membership> {
   @keys_of(key, value, route)
-    .map(each => Pass { table: table.source.trim_suffix(".keys()"), key: each })
+    .map(each => Membership { table: table.source.trim_suffix(".keys()"), key: each })
 }
 
 // Returns the ways in which a key can be known again: by its place in the input, and by its name.
@@ -89,7 +89,7 @@ fn Tracer.keys_of(self, key: Expression, value: Value, route: Route) -> List<Key
   }
 
   var keys = List<Key>()
-  if passes.key_of(value) is some(place) { keys.push(place) }
+  if memberships.key_of(value) is some(place) { keys.push(place) }
   if holder.form is :variable(name) and @catalog.is_local(name, @function) {
     keys.push(:local(route.frames.size - 1, name, field))
   } else if keys.is_empty() and not key.has_part(used => used.form is :call(_, _)) {
@@ -99,15 +99,21 @@ fn Tracer.keys_of(self, key: Expression, value: Value, route: Route) -> List<Key
   keys
 }
 
-// Returns the passes about a call's arguments, as they are about its parameters in this frame.
-fn Tracer.handed_passes(self, call: Call, id: Int, route: Route, frame: Int) -> List<Pass> {
-  if route.passes.is_empty() { return [] }
+// Returns the memberships about a call's arguments, as they are about its parameters in this frame.
+fn Tracer.handed_memberships(
+  self,
+  call: Call,
+  id: Int,
+  route: Route,
+  frame: Int,
+) -> List<Membership> {
+  if route.memberships.is_empty() { return [] }
   function = @catalog.function(id)
-  var handed = List<Pass>()
+  var handed = List<Membership>()
   for at, slot in function.slots(call.arguments) {
     name = function.parameters[slot else continue].name
     for key in @keys_of(call.arguments[at].value, call.given[at], route) {
-      handed += passes.for_local(route.passes.keys(), key, frame, name)
+      handed += memberships.for_local(route.memberships.keys(), key, frame, name)
     }
   }
 
@@ -115,10 +121,10 @@ fn Tracer.handed_passes(self, call: Call, id: Int, route: Route, frame: Int) -> 
 }
 
 fn Tracer.context_of(self, call: Call, id: Int, route: Route) -> Context {
-  ahead = route.passes.keys().filter(pass => pass.key is :token(0.., _))
-  known = ahead + @handed_passes(call, id, route, 0)
+  ahead = route.memberships.keys().filter(each => each.key is :token(0.., _))
+  known = ahead + @handed_memberships(call, id, route, 0)
   Context {
     caught: @caught_at(call),
-    passes: Set.of(known.filter(pass => not @catalog.is_local(pass.table, @function))),
+    memberships: Set.of(known.filter(each => not @catalog.is_local(each.table, @function))),
   }
 }

@@ -223,13 +223,15 @@ fn Tracer.repeat(
   take routes: List<Route>,
 ) -> List<Route> {
   [entry] = @chart.merge(routes) else return []
-  var kept: Set<Pass>? = none  // The passes that have held at the start of each turn so far.
+
+  // The memberships that have held at the start of each turn so far.
+  var kept: Set<Membership>? = none
   (node_count, note_count, earlier) = (@chart.nodes.size, @notes.size, @exits.size)
   var stages = entry.stages
   loop {
     var head = entry.at_loop_start(name => not @unsteady.has((line, name)))
     head.stages = stages
-    if kept is some(steady) { head.passes = steady }
+    if kept is some(steady) { head.memberships = steady }
     start = @chart.add(edit head, :loop_start)
     fork = match test {
       :while_true(condition) => @test(condition, [head])
@@ -244,8 +246,8 @@ fn Tracer.repeat(
     })
 
     for route in again { stages = stages.with_later_turn(route.stages) }
-    kept = head.passes.filter(pass => again.all(route => route.passes.has(pass)))
-    if changed.is_empty() and stages == head.stages and kept == head.passes {
+    kept = head.memberships.filter(each => again.all(route => route.memberships.has(each)))
+    if changed.is_empty() and stages == head.stages and kept == head.memberships {
       for route in @chart.merge(again) { @chart.end(route, :loop_again(start)) }
       broken = @take_exits(earlier, :leave_loop)
       return broken + @run(otherwise, fork.no)

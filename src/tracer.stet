@@ -7,7 +7,7 @@ import ./conditions { Note, NoteKind }
 import ./constants
 import ./flow { Parser, Rule, Step }
 import ./loading { Event, Lookahead, Stages }
-import ./passes { Key, Pass }
+import ./memberships { Key, Membership }
 import ./plan { Plan }
 import ./results { Outcome }
 import ./rules
@@ -129,7 +129,7 @@ fn Tracer.enter(edit self, rule_function: Int, stages: Stages, context: Context 
   if @catalog.has_lookups() {
     edit common = @contexts.get_or_insert(rule_function, context)
     common.caught = common.caught.intersection(context.caught)
-    common.passes = common.passes.intersection(context.passes)
+    common.memberships = common.memberships.intersection(context.memberships)
   }
 
   if @lookahead.is_empty() { return }
@@ -165,7 +165,7 @@ fn Tracer.trace_rule(edit self, rule: Int) -> Rule {
   @note_decorators(id)
   stages = @entries.get(id) else loading.only(:under_way)
   var start = @chart.start(bound, stages)
-  start.passes = context.passes
+  start.memberships = context.memberships
   returned = @run_function(function.body, [start])
   returns = with_value_changed(returned, value => @vocabulary.without_settings(value))
 
