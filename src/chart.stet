@@ -9,13 +9,13 @@ import ./values { Value }
 pub type Route {
   pub readonly tail: Int,
   pub frames: List<Map<Text, Value>>,  // The local variables of each function that's under way.
-  pub operands: List<Value> = [],  // The values of the expressions that are under way.
+  pub readonly operands: List<Value> = [],  // The values of the expressions that are under way.
   pub readonly is_next_real: Bool = false,  // A test has shown that the next token isn't the end.
   pub stages: Stages,
   pub memberships: Set<Membership> = Set(),
 
-  // What's passed if the last operand is true, and how many operands there are while it's the last.
-  pub asking: (List<Membership>, Int) = ([], 0),
+  // What's known if the last operand is true. It comes and goes with that operand.
+  implied: List<Membership> = [],
 }
 
 pub fn Route.locals(self) -> read Map<Text, Value> { @frames[@frames.size - 1] }
@@ -35,24 +35,29 @@ pub fn Route.forget(edit self, name: Str) {
 pub fn Route.leave_frame(edit self) {
   for name in @locals().keys() { @forget(name) }
   _ = @frames.pop()
-  @asking.0.retain(each => each.key is :token(_, _))
+  @implied.retain(each => each.key is :token(_, _))
 }
 
 // Records that the last operand is true.
-pub fn Route.confirm(edit self) {
-  if @asking.1 == @operands.size { @memberships.extend(@asking.0) }
+pub fn Route.confirm(edit self) { @memberships.extend(@implied) }
+
+pub fn Route.push(edit self, take value: Value, take implied: List<Membership> = []) {
+  @operands.push(value)
+  @implied = implied
 }
 
 pub fn Route.pop(edit self) -> Value {
-  @asking.0.clear()
+  @implied = []
   @operands.pop() else panic("an expression leaves a value")
 }
 
 pub fn Route.top(self) -> read Value { @operands[@operands.size - 1] }
 
+// Returns the last operands, in the order in which they were pushed.
 pub fn Route.pop_many(edit self, count: Int) -> List<Value> {
-  @asking.0.clear()
-  @operands.split_off(@operands.size - count)
+  var popped = List.filled_by(count, _ => @pop())
+  popped.reverse()
+  popped
 }
 
 // Returns the route with only what may hold on every turn of a loop that starts here.
@@ -172,7 +177,7 @@ pub fn Chart.merge(edit self, take routes: List<Route>) -> List<Route> {
     if not route.is_next_real { merged.is_next_real = false }
     merged.stages = merged.stages.union(route.stages)
     merged.memberships = merged.memberships.intersection(route.memberships)
-    if route.asking != merged.asking { merged.asking.0.clear() }
+    if route.implied != merged.implied { merged.implied = [] }
     for depth, edit frame in merged.frames {
       frame.retain((name, value) => route.frames[depth].get(name) == value)
     }

@@ -7,7 +7,7 @@ fn Tracer.evaluate(edit self, expression: Expression, take routes: List<Route>) 
     :literal(literal) => with_value(routes, :literal(literal))
     :variable(name) if @catalog.is_local(name, @function) => {
       var reading = routes
-      for edit route in reading { route.operands.push(route.local(name)) }
+      for edit route in reading { route.push(route.local(name)) }
       reading
     }
     :variable(_) | :attribute(_, _) => @evaluate_name(expression, routes)
@@ -20,7 +20,7 @@ fn Tracer.evaluate(edit self, expression: Expression, take routes: List<Route>) 
       for item in items { listing = @evaluate(item, listing) }
       for edit route in listing {
         listed = route.pop_many(items.size)
-        route.operands.push(values.collection_of(listed))
+        route.push(values.collection_of(listed))
       }
 
       listing
@@ -28,7 +28,7 @@ fn Tracer.evaluate(edit self, expression: Expression, take routes: List<Route>) 
     :distinct(inner) => with_value_changed(@evaluate(inner, routes), listed => listed.distinct())
     :negation(inner) => {
       var negating = @evaluate(inner, routes)
-      for edit route in negating { route.operands.push(@vocabulary.negate(route.pop())) }
+      for edit route in negating { route.push(@vocabulary.negate(route.pop())) }
       negating
     }
     :all_of(parts) | :any_of(parts) => {
@@ -82,10 +82,13 @@ fn Tracer.apply(edit self, operation: Expression, take routes: List<Route>) -> L
   for edit route in routes {
     second = route.pop()
     first = route.pop()
-    route.operands.push(@operate(operation, first, second))
-    if operation.form is :member(key, table) and @catalog.has_lookups() {
-      route.asking = (@memberships_of(key, first, table, route), route.operands.size)
+    implied = if operation.form is :member(key, table) and @catalog.has_lookups() {
+      @memberships_of(key, first, table, route)
+    } else {
+      List<Membership>()
     }
+
+    route.push(@operate(operation, first, second), implied)
   }
 
   routes

@@ -13,30 +13,30 @@ fn Tracer.look_up(edit self, code: Expression, take routes: List<Route>) -> List
     else return routes
   if @caught.has(lookup.error) { return routes }
 
-  var settled = List<Route>(), asking = List<Route>()
+  var settled = List<Route>(), untested = List<Route>()
   for route in take routes {
     asked = @memberships_of(lookup.key(), route.top(), lookup.table(), route)
     if route.top().is_name() or asked.any(each => route.memberships.has(each)) {
       settled.push(route)
     } else {
-      asking.push(route)
+      untested.push(route)
     }
   }
 
   if code.form is :item(table, _) and table.source == lookup.table().source {
-    for edit route in asking { route.operands.push(route.operands[route.operands.size - 2]) }
+    for edit route in untested { route.push(route.operands[route.operands.size - 2]) }
   } else {
-    asking = @evaluate(lookup.table(), asking)
+    untested = @evaluate(lookup.table(), untested)
   }
 
-  for edit route in asking {
+  for edit route in untested {
     table = route.pop()
     key = copy route.top()
-    route.operands.push(as_key(key, lookup))
-    route.operands.push(@with_members(table, lookup, key))
+    route.push(as_key(key, lookup))
+    route.push(@with_members(table, lookup, key))
   }
 
-  fork = @sort_by_value(lookup.test, @apply(lookup.test, asking))
+  fork = @sort_by_value(lookup.test, @apply(lookup.test, untested))
   @reject(fork.no)
   settled + without_value(fork.yes)
 }

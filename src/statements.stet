@@ -90,7 +90,11 @@ fn assigned(take routes: List<Route>, name: Str) -> List<Route> {
 fn Tracer.leave(edit self, exit: Exit, take routes: List<Route>) -> List<Route> {
   for edit route in routes {
     // A stop may return from the middle of an expression, which is then never finished.
-    if exit is :give and @callers.is_empty() { route.operands = [route.pop()] }
+    if exit is :give and @callers.is_empty() {
+      result = route.pop()
+      _ = route.pop_many(route.operands.size)
+      route.push(result)
+    }
   }
 
   for route in take routes { @exits.push((exit, route)) }

@@ -255,7 +255,7 @@ fn Tracer.fork_on_note(
 }
 
 fn with_value(take routes: List<Route>, value: Value) -> List<Route> {
-  for edit route in routes { route.operands.push(value) }
+  for edit route in routes { route.push(value) }
   routes
 }
 
@@ -274,7 +274,7 @@ fn without_value(take routes: List<Route>) -> List<Route> {
 fn with_value_changed(take routes: List<Route>, change: fn(Value) -> Value) -> List<Route> {
   for edit route in routes {
     value = change(route.pop())
-    route.operands.push(value)
+    route.push(value)
   }
 
   routes
