@@ -1,8 +1,9 @@
 // Works out what the names in a parser refer to, and what each function does to its tokens.
-part constructors, errors, holders, inputs, targets, token_lookups
+part constructors, errors, holders, inputs, targets, token_lookups, transfers
 
 import graph
 import ./cursor { Cursor }
+import ./links { Links }
 import ./syntax { Argument, Expression, Function, Lookup, Module, Part, Statement }
 import ./values
 
@@ -46,9 +47,9 @@ pub type Catalog {
   // The helpers are plain functions that are handed the tokens first, as in `peek(stream)`.
   pub readonly is_given_stream: Bool = false,
 
-  read_from: Set<Holder> = Set(),   // The names whose values may have a helper used on them.
-  holders: Set<Holder> = Set(),     // Those, and any other that may be given a parser.
-  captured: Set<Holder> = Set(),    // The locals that a nested function names.
+  read_from: Set<Cell> = Set(),     // The names whose values may have a helper used on them.
+  holders: Set<Cell> = Set(),       // Those, and any other that may be given a parser.
+  captured: Set<Cell> = Set(),      // The locals that a nested function names.
   own_readers: Set<Int> = Set(),    // The functions that read an input that they didn't make.
   adopted: Map<Int, Text> = Map(),  // The local that holds the main parser of any other.
 

@@ -3,33 +3,15 @@ part of catalog
 // Which names hold a parser. One does if a helper is used on it, if its value goes on to such a
 // name, or if it's given the value of another that does.
 
-type Holder =
-  | local(function: Int, Text)
-  | shared(Text)  // A global, or an attribute with its dot.
-  | result(function: Int)
-  | object(class: Int)  // That class's `self`.
-  | argument(Int)  // What's passed at that position to any function that's itself passed around.
-
-// For each name or function, those that it leads to.
-type Links<T: Key + Copy + Owned> { next: Map<T, List<T>> = Map() }
-
-fn Links.add(edit self, from: [T], to: [T]) {
-  for each in from { @next.get_or_insert(each, []).extend(to) }
-}
-
-fn Links.reached_from(self, starts: [T]) -> Set<T> {
-  graph.reachable(starts, each => @next.get(each) else [])
-}
-
 // Where the values in a file come from and go to, and the names that helpers are used on.
 type Handling {
-  sources: Links<Holder> = Links {},
-  targets: Links<Holder> = Links {},
-  used: Set<Holder> = Set(),
-  captured: Set<Holder> = Set(),
+  sources: Links<Cell> = Links {},
+  targets: Links<Cell> = Links {},
+  used: Set<Cell> = Set(),
+  captured: Set<Cell> = Set(),
 }
 
-fn Handling.pass(edit self, from: [Holder], to: [Holder]) {
+fn Handling.pass(edit self, from: [Cell], to: [Cell]) {
   @sources.add(to, from)
   @targets.add(from, to)
 }
@@ -37,20 +19,14 @@ fn Handling.pass(edit self, from: [Holder], to: [Holder]) {
 fn Catalog.find_holders(edit self) {
   var handling = Handling {}
   for at, class in @module.classes {
-    handling.pass([:object(at)], class.lineage.map(ancestor => Holder.object(ancestor)))
+    handling.pass([:object(at)], class.lineage.map(ancestor => Cell.object(ancestor)))
   }
 
   for id, function in @module.functions {
     if @roles.has(id) and function.in_class is some(class) { handling.used.add(:object(class)) }
-    syntax.walk(function.body, part => match part {
-      :statement(Statement { action: :set_local(name, value), .. }) => {
-        handling.pass(@holders_in(value, id), [:local(id, name)])
-      }
-      :statement(Statement { action: :set_shared(target, value), .. }) => {
-        handling.pass(@holders_in(value, id), @holders_named(syntax.last_part(target), id))
-      }
-      :statement(_) => {}
-      :expression(used) => @add_handling(edit handling, used, id)
+    syntax.walk(function.body, part => {
+      @for_each_transfer(part, id, (value, cells) => handling.pass(@cells_in(value, id), cells))
+      if part is :expression(used) { @add_handling(edit handling, used, id) }
     })
   }
 
@@ -61,23 +37,23 @@ fn Catalog.find_holders(edit self) {
 
 fn Catalog.add_handling(self, edit handling: Handling, used: Expression, within: Int) {
   if used.form is :variable(name) and not @is_local(name, within) {
-    handling.captured.extend(@holders_named(name, within))
+    handling.captured.extend(@cells_named(name, within))
   }
 
   if used.form is :attribute(object, _) and @meaning(used, within, false) is :helper(_, _) {
-    handling.used.extend(@holders_in(object, within) + @owner_of(object, within))
+    handling.used.extend(@cells_in(object, within) + @owner_of(object, within))
   }
 
   :call(callee, written) = used.form else return
   arguments = @passed(callee, written, within)
   meaning = @meaning(callee, within, is_called: true)
   if meaning is :helper(_, _) and @is_given_stream and callee.form is :variable(_) {
-    handling.used.extend(arguments.first_items(1).flat_map(each => @holders_in(each.value, within)))
+    handling.used.extend(arguments.first_items(1).flat_map(each => @cells_in(each.value, within)))
   }
 
   for at, argument in arguments {
     if meaning is :untraceable {
-      handling.targets.add(@holders_in(argument.value, within), [:argument(at)])
+      handling.targets.add(@cells_in(argument.value, within), [:argument(at)])
     }
 
     :function(id) = @meaning(argument.value, within, is_called: false) else continue
@@ -86,65 +62,26 @@ fn Catalog.add_handling(self, edit handling: Handling, used: Expression, within:
     }
   }
 
-  for id in @functions_entered(callee, within) {
-    function = @function(id)
-    for at, slot in function.slots(arguments) {
-      name = function.parameters[slot else continue].name
-      handling.pass(@holders_in(arguments[at].value, within), [:local(id, name)])
-    }
-
-    if function.takes_self and meaning is :function(_) and callee.form is :attribute(object, _) {
-      own = @holders_named("self", id)
-      handling.pass(@holders_in(object, within), own)
-      handling.sources.add(own, @owner_of(object, within))
-    }
+  if meaning is not :function(_) { return }
+  :attribute(object, _) = callee.form else return
+  for id in @functions_entered(callee, within).filter(each => @function(each).takes_self) {
+    own = @cells_named("self", id)
+    handling.pass(@cells_in(object, within), own)
+    handling.sources.add(own, @owner_of(object, within))
   }
-}
-
-// Returns the functions that may get a call's arguments, but for a named helper.
-fn Catalog.functions_entered(self, callee: Expression, within: Int) -> List<Int> {
-  if @class_named(callee, within) is some(class) {
-    return ["__init__"].filter_map(name => @method_of(class, name))
-  }
-
-  var found = @rivals(callee, within, is_called: true)
-  if @meaning(callee, within, is_called: true) is :function(id) { found.push(id) }
-  found
 }
 
 // An object that reads by way of `self.lexer` is a parser too.
-fn Catalog.owner_of(self, name: Expression, within: Int) -> List<Holder> {
-  if name.source.starts_with("self.") { @holders_named("self", within) } else { [] }
-}
-
-// Returns the names whose values an expression may have, or have as its items.
-fn Catalog.holders_in(self, value: Expression, within: Int) -> List<Holder> {
-  match value.form {
-    _ if is_super(value) => @holders_named("self", within)
-    :variable(name) => @holders_named(name, within)
-    :attribute(_, name) => [:shared(".{name}")]
-    :after(_, inner) => @holders_in(inner, within)
-    :conditional(_, yes, no) => @holders_in(yes, within) + @holders_in(no, within)
-    :any_of(parts) | :collection(parts) => parts.flat_map(part => @holders_in(part, within))
-    else => []
-  }
-}
-
-fn Catalog.holders_named(self, name: Str, within: Int) -> List<Holder> {
-  if @is_local(name, within) { return [:local(@original_of(within), name)] }
-  function = @function(within)
-  class = function.in_class else @classes_by_name.get(function.owner)
-  if name is "self" | "cls" and class is some(own) { return [:object(own)] }
-  outer = (@by_name.get(function.owner) else []).filter(id => @is_local(name, id))
-  if outer.is_empty() { [:shared(name)] } else { outer.map(id => Holder.local(id, name)) }
+fn Catalog.owner_of(self, name: Expression, within: Int) -> List<Cell> {
+  if name.source.starts_with("self.") { @cells_named("self", within) } else { [] }
 }
 
 fn Catalog.holds_parser(self, value: Expression, within: Int) -> Bool {
-  @holders_in(value, within).any(holder => @holders.has(holder))
+  @cells_in(value, within).any(cell => @holders.has(cell))
 }
 
 fn Catalog.is_read_from(self, name: Str, within: Int) -> Bool {
-  @holders_named(name, within).any(holder => @read_from.has(holder))
+  @cells_named(name, within).any(cell => @read_from.has(cell))
 }
 
 // Whether this is a call that hands the parser to code in another file.

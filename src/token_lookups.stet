@@ -3,12 +3,11 @@ part of catalog
 // Which lookups may have a token for their key. It goes by names, and follows a token through
 // variables, arguments, results and the lists that it's added to.
 
-const input: Holder = :shared("the input")
-
 fn Catalog.find_lookups(edit self) {
-  var flows = Links<Holder> {}
+  if @module.functions.all(function => function.lookups.is_empty()) { return }
+  var flows = Links<Cell> {}
   for id in 0..@module.functions.size { @add_flows(edit flows, id) }
-  with_tokens = flows.reached_from([input])
+  with_tokens = flows.reached_from([:input])
   for id, function in @module.functions {
     found = function.lookups.filter(lookup => {
       @sources_of(lookup.key(), id).any(source => with_tokens.has(source))
@@ -28,47 +27,39 @@ pub fn Catalog.lookups_in(self, id: Int) -> [Lookup] {
   if @lookups.get(@original_of(id)) is some(found) { found } else { [] }
 }
 
-fn Catalog.add_flows(self, edit flows: Links<Holder>, id: Int) {
-  syntax.walk(@function(id).body, part => match part {
-    :statement(statement) => match statement.action {
-      :set_local(name, value) => flows.add(@sources_of(value, id), [:local(id, name)])
-      :give(value) => flows.add(@sources_of(value, id), [:result(id)])
-      :for_loop(each) => flows.add(@sources_of(each.items, id), [:local(id, each.variable)])
-      :set_shared(target, value) =>
-        flows.add(@sources_of(value, id), @holders_named(syntax.last_part(target), id))
-      else => {}
-    }
-    :expression(used) => {
-      :call(callee, written) = used.form else return
-      arguments = @passed(callee, written, id)
-      if callee.form is :attribute(list, "append" | "add") and arguments is [item] {
-        flows.add(@sources_of(item.value, id), @holders_in(list, id))
-      }
-
-      for entered in @functions_entered(callee, id) {
-        function = @function(entered)
-        for at, slot in function.slots(arguments) {
-          name = function.parameters[slot else continue].name
-          flows.add(@sources_of(arguments[at].value, id), [:local(entered, name)])
+// Unlike a parser, a token is also followed out of a function, and into and out of a list.
+fn Catalog.add_flows(self, edit flows: Links<Cell>, id: Int) {
+  syntax.walk(@function(id).body, part => {
+    @for_each_transfer(part, id, (value, cells) => flows.add(@sources_of(value, id), cells))
+    match part {
+      :statement(Statement { action: :give(value), .. }) =>
+        flows.add(@sources_of(value, id), [:result(id)])
+      :statement(Statement { action: :for_loop(each), .. }) =>
+        flows.add(@sources_of(each.items, id), [:local(id, each.variable)])
+      :expression(Expression { form: :call(callee, written), .. }) => {
+        if callee.form is :attribute(list, "append" | "add")
+            and @passed(callee, written, id) is [item] {
+          flows.add(@sources_of(item.value, id), @cells_in(list, id))
         }
       }
+      else => {}
     }
   })
 }
 
-// Returns the names from which a value may come, as a whole or as a token's kind or text.
-fn Catalog.sources_of(self, value: Expression, within: Int) -> List<Holder> {
+// Returns the cells from which a value may come, as a whole or as a token's kind or text.
+fn Catalog.sources_of(self, value: Expression, within: Int) -> List<Cell> {
   callee = value.as_call().0
   match @meaning(callee, within, is_called: value.form is :call(_, _)) {
-    :helper(:peek | :consume | :accept, _) => return [input]
+    :helper(:peek | :consume | :accept, _) => return [:input]
     :function(id) =>
-      return (@rivals(callee, within, is_called: true) + [id]).map(each => Holder.result(each))
+      return (@rivals(callee, within, is_called: true) + [id]).map(each => Cell.result(each))
     else => {}
   }
 
   match value.form {
-    _ if @roles.has(within) and @is_taken_from_list(value, within) => [input]
-    :variable(name) => @holders_named(name, within)
+    _ if @roles.has(within) and @is_taken_from_list(value, within) => [:input]
+    :variable(name) => @cells_named(name, within)
     :attribute(object, name) if is_self(object) => [:shared(".{name}")]
     :attribute(object, name) if name == "name" or values.field_named(name) is not none =>
       @sources_of(object, within)
