@@ -3,10 +3,8 @@
 
 To try others: random_checks.py FIRST_SEED COUNT
 """
-import collections
 import functools
 import itertools
-import os
 import random
 import re
 import sys
@@ -14,9 +12,9 @@ import sys
 from random_notes import NoteWriter
 from random_parsers import Runner, Writer
 from random_styles import StyledWriter
-from reports import Grammar, check_seeds, report_on
+from reports import Grammar, check_seeds, report_on, verdicts_on
 
-TABLE = "NAME if name\nOP +\nNUM 1\nEOF"
+TABLE = ["NAME if name", "OP +", "NUM 1", "EOF"]
 TEXTS = {
     ('"a"',): "a", ('"b"',): "b", ('"c"',): "c", (): "z",
     ("NAME", '"if"'): "if", ("NAME",): "name", ("OP", '"+"'): "+", ("NUM",): "1",
@@ -27,22 +25,12 @@ def spelled(tokens):
     return " ".join(TEXTS[token] for token in tokens)
 
 
-def verdicts_on(writer, inputs, answers):
-    """Returns the report, and what it says of each input."""
-    lines, table = f"lines{os.getpid()}.txt", f"table{os.getpid()}.txt"
-    for path, text in [(lines, "\n \n".join(map(spelled, inputs))), (table, TABLE)]:
-        with open(path, "w") as file:
-            file.write(text)
+def judged(writer, inputs, answers):
+    """Returns the report, and what it says of each input. There's a blank line between each two."""
+    lines = "\n \n".join(map(spelled, inputs)).split("\n")
     options = [f"--answer={number}={'yes' if answer else 'no'}" for number, answer in answers.items()]
-    report = report_on(writer.lines, *writer.OPTIONS, "--start", "r0", "--check", lines, "--spell", table, *options)
-    *listed, totals = report["Lines, read as r0"]
-    said = dict.fromkeys(inputs, "fits")
-    for line in listed:
-        _, number, words = line.split(":", 2)
-        said[inputs[int(number) // 2]] = words.strip()
-    tally = collections.Counter(words[:3] for words in said.values())
-    assert totals == f"fit {tally['fit']}, depend {tally['dep']}, refused {tally['ref']}", "the lines are miscounted"
-    return report, said
+    report, said = verdicts_on(writer.lines, "r0", lines, TABLE, *writer.OPTIONS, "--start", "r0", *options)
+    return report, {tokens: said[spelled(tokens)] for tokens in inputs}
 
 
 class StrictGrammar(Grammar):
@@ -142,10 +130,10 @@ def check(seed, counts):
     if not plain:
         return
     inputs = [tokens for tokens in writer.INPUTS if tokens]
-    report, said = verdicts_on(writer, inputs, {})
+    report, said = judged(writer, inputs, {})
     assert {title: lines for title, lines in report.items() if not title.startswith("Lines")} == plain, "another section changed"
     others = draw.sample(inputs, len(inputs) // 2)
-    assert verdicts_on(writer, others, {})[1].items() <= said.items(), "a verdict depends on the other lines"
+    assert judged(writer, others, {})[1].items() <= said.items(), "a verdict depends on the other lines"
 
     notes = re.findall(r"(\d+)\. .*`self.flag(\d)` is true", "\n".join(report.get("Notes", [])))
     asked = re.findall(r"<(?:if|unless) (\d+)>", " ".join(report["Grammar"]))
@@ -153,7 +141,7 @@ def check(seed, counts):
     check_verdicts(writer, report, said, {}, flags, counts)
     if answers := {number: draw.random() < 0.5 for number in flags.values()}:
         counts["answers"] += 1
-        check_verdicts(writer, *verdicts_on(writer, inputs, answers), answers, flags, counts)
+        check_verdicts(writer, *judged(writer, inputs, answers), answers, flags, counts)
 
 
 if __name__ == "__main__":

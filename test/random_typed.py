@@ -3,14 +3,13 @@
 
 To try others: random_typed.py FIRST_SEED COUNT
 """
-import os
 import random
 import re
 import sys
 
 from random_parsers import MOST_TICKS, Runner
 from random_styles import KINDS, StyledWriter
-from reports import Grammar, check_seeds, examples_in, report_on
+from reports import Grammar, check_seeds, examples_in, file_of, report_on
 
 # The parsers test for the texts `if` and `+`.
 TEXTS = {"NAME": ["if", "i", "f", "ii", "x"], "OP": ["+", "++", "-"], "NUM": ["1", "11", "+1"]}
@@ -34,9 +33,8 @@ def check(seed, counts):
     plain = report_on(writer.lines, *options)
     if not plain:
         return
-    table, path = {kind: draw.sample(TEXTS[kind], draw.randint(1, 3)) for kind in KINDS}, f"table{os.getpid()}.txt"
-    with open(path, "w") as file:
-        file.write("".join(f"{kind} {' '.join(texts)}\n" for kind, texts in table.items()) + "EOF")
+    table = {kind: draw.sample(TEXTS[kind], draw.randint(1, 3)) for kind in KINDS}
+    path = file_of("table.txt", [f"{kind} {' '.join(texts)}" for kind, texts in table.items()] + ["EOF"])
     report = report_on(writer.lines, *options, "--typed", "--spell", path)
     assert {**report, "Examples": len(report["Examples"])} == {**plain, "Examples": len(plain["Examples"])}, "the rest changed"
 

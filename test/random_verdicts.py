@@ -7,13 +7,12 @@ To try others: random_verdicts.py FIRST_SEED COUNT
 import collections
 import dataclasses
 import itertools
-import os
 import random
 import re
 import sys
 
 from random_forms import block
-from reports import check_seeds, report_on
+from reports import check_seeds, verdicts_on
 
 Token = collections.namedtuple("Token", "kind text")
 KINDS = {"p": "SEGMENT", "a": "vowel", "V": "CLASS", "C": "CLASS", ">": "ARROW"}
@@ -60,17 +59,12 @@ def accepted(sample, setting, reached):
     return set(filter(takes, LINES))
 
 
-def checked_report(sample):
-    lines, table = f"lines{os.getpid()}.txt", f"table{os.getpid()}.txt"
-    with open(lines, "w") as file:
-        file.write("\n".join(LINES))
-    with open(table, "w") as file:
-        file.writelines(f"{kind} {text}\n" for text, kind in KINDS.items() if sample.has_kinds)
-    return report_on(sample.lines(), "--peek", "peek", "--consume", "advance", *sample.options.split(), "--check", lines, "--spell", table, "--typed")
+def judged(sample):
+    table = [f"{kind} {text}" for text, kind in KINDS.items() if sample.has_kinds]
+    return verdicts_on(sample.lines(), "change", LINES, table, "--peek", "peek", "--consume", "advance", *sample.options.split(), "--typed")
 
 
-def check_report(sample, report, counts):
-    assert report and "Lines, read as change" in report, "the lines aren't read as the first rule"
+def check_report(sample, report, said, counts):
     assert not any(re.match(r"starred|wrap|marked|__call__", line) for line in report["Grammar"]), "a decorator is a rule"
     notes, reached = report.get("Notes", []), set()
     assert not (sample.is_plain and notes), f"a needless note: {notes}"
@@ -82,10 +76,6 @@ def check_report(sample, report, counts):
     # Such a note owns up to verdicts that are wrong when the answer goes one way.
     if any("the grammar leaves out what it changes" in note for note in notes):
         return
-    said = dict.fromkeys(LINES, "fits")
-    for listed in report["Lines, read as change"][:-1]:
-        _, number, words = listed.split(":", 2)
-        said[LINES[int(number) - 1]] = words.strip()
     for line, words in said.items():
         counts[words[:3]] += 1
         assert not words.startswith("fits") or line in off & on, f"`{line}` fits, but the parser refuses it"
@@ -103,10 +93,10 @@ def check_report(sample, report, counts):
 
 def check(sample, counts):
     try:
-        report = checked_report(sample)
-        check_report(sample, report, counts)
+        report, said = judged(sample)
+        check_report(sample, report, said, counts)
         if sample.twin:
-            twin = checked_report(sample.twin)
+            twin, _ = judged(sample.twin)
             for title in ["Grammar", "Lines, read as change"]:
                 assert report[title] == twin[title], f"its twin differs in {title}: {report['Grammar']} and {twin['Grammar']}"
     except AssertionError as error:

@@ -123,16 +123,36 @@ def short_inputs(tokens):
     return [word for size in range(5) for word in itertools.product(tokens, repeat=size)]
 
 
-def report_on(lines, *options):
-    """Returns the lines of each section of the report on a parser, or None if it has no such rule."""
-    path = f"parser{os.getpid()}.py"
+def file_of(name, lines):
+    """Writes a file that's this process's own, and returns its path."""
+    path = f"{os.getpid()}-{name}"
     with open(path, "w") as file:
         file.write("\n".join(lines))
+    return path
+
+
+def report_on(lines, *options):
+    """Returns the lines of each section of the report on a parser, or None if it has no such rule."""
+    path = file_of("parser.py", lines)
     done = subprocess.run([os.environ["PROGRAM"], path, *options], capture_output=True, text=True, timeout=60)
     if "consumes a token" in done.stderr:
         return None
     assert done.returncode == (4 if ": refused at column " in done.stdout else 0), done.stderr
     return {part.split("\n")[0]: [line[2:] for line in part.splitlines()[1:]] for part in done.stdout.split("\n\n")}
+
+
+def verdicts_on(parser, rule, lines, table, *options):
+    """Has these lines checked, as read by `rule`. Returns the report, and what it says of each line that isn't blank."""
+    report = report_on(parser, *options, "--check", file_of("lines.txt", lines), "--spell", file_of("table.txt", table))
+    assert report and f"Lines, read as {rule}" in report, "the lines aren't read as the first rule"
+    *listed, totals = report[f"Lines, read as {rule}"]
+    said = {line: "fits" for line in lines if line.strip()}
+    for finding in listed:
+        _, number, words = finding.split(":", 2)
+        said[lines[int(number) - 1]] = words.strip()
+    tally = collections.Counter(words[:3] for words in said.values())
+    assert totals == f"fit {tally['fit']}, depend {tally['dep']}, refused {tally['ref']}", "the lines are miscounted"
+    return report, said
 
 
 def check_seed(seed):
