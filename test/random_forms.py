@@ -1,19 +1,17 @@
 #!/usr/bin/env python3
 """Writes small parsers that say one thing in many of Python's ways, and holds each report against what Python does.
 
-A family draws the parsers for one kind of thing. Any of them may use SETTING, which isn't defined in its file.
 To try others: random_forms.py FIRST_SEED COUNT
 """
 import builtins
 import dataclasses
 import itertools
-import random
 import re
 import sys
-import textwrap
 import types
 
-from reports import Grammar, check_seeds, examples_in, report_on
+from families import Sample, block, check_families, check_notes, owns_up
+from reports import Grammar, examples_in, report_on
 
 HELPERS = {
     "peek": "def peek(self, n=0): return self.tokens[self.pos + n] if self.pos + n < len(self.tokens) else None",
@@ -25,31 +23,23 @@ LETTERS = {('"a"',): "'a'", ('"b"',): "'b'", ('"c"',): "'c'"}
 
 
 @dataclasses.dataclass
-class Sample:
-    rule: str  # The body of `Parser.rule`.
-    before: str = ""  # What's defined above the class.
-    methods: dict = dataclasses.field(default_factory=dict)
-    after: str = ""
-    script: str = ""  # Code at the top level, which is run in place of the rule. Its `give_input(p)` is left undefined.
+class Form(Sample):
+    RULE, HELPERS = "rule", HELPERS
+
     options: str = "--peek peek --consume advance"
+    script: str = ""  # Code at the top level, which is run in place of the rule. Its `give_input(p)` is left undefined.
     start: str = "Parser()"
     modules: dict = dataclasses.field(default_factory=dict)  # The source of each one that's made up for it to import.
 
     # The names that each token may be printed with, and the code that makes it.
     tokens: dict = dataclasses.field(default_factory=lambda: LETTERS)
     has_every_token: bool = True  # Otherwise an example may have one that can't be made, so it isn't run.
-    is_plain: bool = False  # There's nothing in it that calls for a note.
 
     def name(self):
-        return "top_level" if self.script else "rule"
+        return "top_level" if self.script else self.RULE
 
-    def source(self):
-        methods = {**HELPERS, **self.methods, "rule": block("def rule(self):", self.rule)}
-        return "\n".join([self.before, block("class Parser:", *methods.values()), self.after])
-
-
-def block(head, *lines):
-    return "\n".join([head, *(textwrap.indent(line, "    ") for line in lines)])
+    def lines(self):
+        return [self.source(), self.script]
 
 
 def either(test):
@@ -109,33 +99,21 @@ def with_plain_names(report):
 
 
 def check(sample, counts):
-    lines = [sample.source(), sample.script]
-    try:
-        check_report(sample, report_on(lines, *sample.options.split(), "--start", sample.name()), counts)
-    except AssertionError as error:
-        raise AssertionError("\n".join([str(error), *lines])) from None
-
-
-def check_report(sample, report, counts):
+    report = report_on(sample.lines(), *sample.options.split(), "--start", sample.name())
     assert report, "no rule was found"
     report = with_plain_names(report)
-    grammar, notes = Grammar(report["Grammar"], False), report.get("Notes", [])
-    assert not (sample.is_plain and notes), f"a needless note: {notes}"
+    grammar = Grammar(report["Grammar"], False)
     inputs = [tokens for size in range(5) for tokens in itertools.product(sample.tokens, repeat=size)]
     readers = [reader(sample, setting) for setting in (False, True)]
     off, on = ({tokens: read(tokens) for tokens in inputs} for read in readers)
-    if off != on:
-        counts["settings that matter"] += 1
-        assert any("is settled" not in note and "no difference" not in note for note in notes), "the setting has no note"
-        assert not any("`SETTING`" in note and "no difference" in note for note in notes), "the setting makes a difference"
+    check_notes(sample, report, off != on, counts)
 
     if "reached" in readers[0].names:
         is_warned = any("is never reached," in warning for warning in report["Warnings"])
         counts["shadows"] += is_warned
         assert is_warned != bool(readers[0].names["reached"]), "the warning is untrue" if is_warned else "a shadow has no warning"
 
-    # Such a note owns up to a grammar that's wrong when the answer goes one way.
-    if any("the grammar leaves out what it changes" in note for note in notes):
+    if owns_up(report):
         return
     for tokens, size in {*off.items(), *on.items()}:
         if size is not None:
@@ -170,7 +148,7 @@ def held_values(draw):
         (f"held = None\ntry:\n    while self.accept('c'): held = {value}; self.expect('c')\n"
          f"except SyntaxError: self.pos = start\n{either(question)}", ""),
     ] + [(either(f"self.peek() == {value}"), "")] * ("'c'" in before))
-    return Sample(f"start = self.pos\n{rule}", f"ONE, TWO = 1, 2\n{before}", {"other": method})
+    return Form(f"start = self.pos\n{rule}", f"ONE, TWO = 1, 2\n{before}", {"other": method})
 
 
 def lists(draw):
@@ -189,7 +167,7 @@ def lists(draw):
         (f"self.go(*{listed})", "def go(self, *kinds):"), (f"self.go(*{listed}, {items()})", "def go(self, *kinds):"),
         (f"kinds = {listed}\n{use}", "def go(self):"),
     ] * (not again))
-    return Sample(rule, f"HEAD = ({items()})", {"go": block(head, method)})
+    return Form(rule, f"HEAD = ({items()})", {"go": block(head, method)})
 
 
 TOKEN_CLASSES = """
@@ -210,7 +188,7 @@ CLASSED = {
 
 def classed(rule):
     peek = "def peek(self): return self.tokens[self.pos] if self.pos < len(self.tokens) else Token('EOF', 'EOF')"
-    return Sample(rule, TOKEN_CLASSES, {"peek": peek}, tokens=CLASSED, has_every_token=False)
+    return Form(rule, TOKEN_CLASSES, {"peek": peek}, tokens=CLASSED, has_every_token=False)
 
 
 def kinds(draw):
@@ -263,7 +241,7 @@ def named_helpers(draw):
         "check": block("def check(self):", check), "stop": "stop = property(lambda self: STOPS[self.setting])",
     }
     role = "--accept" if wrong == "return False" and draw.random() < 0.5 else "--consume"
-    return Sample(f"if self.take({arguments}): self.expect('c')", f"STOPS = {stops}", methods, options=f"--peek peek --consume advance {role} take")
+    return Form(f"if self.take({arguments}): self.expect('c')", f"STOPS = {stops}", methods, options=f"--peek peek --consume advance {role} take")
 
 
 def moves(draw):
@@ -281,7 +259,7 @@ def moves(draw):
         f"{saving}\nself.advance()\n{test}: {place} = saved",
     ] * bool(place))
     methods = {"advance": f"def advance(self, count=1): {draw.choice(steps)}", "bump": "def bump(self): self.pos += 1"}
-    return Sample(rule, "", methods, options=f"--peek {peek} --consume advance")
+    return Form(rule, "", methods, options=f"--peek {peek} --consume advance")
 
 
 def calls(draw):
@@ -306,7 +284,7 @@ def calls(draw):
         ("twice(self, read)", f"def read(p): {one}\ndef twice(p, each):\n    def once(): each(p)\n    once(), once()"),
     ])
     before = ["import functools", "def assert_not(flag):\n    if flag: raise SyntaxError", *classes, definitions]
-    return Sample(f"{rule}\nself.expect('c')", "\n".join(before))
+    return Form(f"{rule}\nself.expect('c')", "\n".join(before))
 
 
 def wrappers(draw):
@@ -331,7 +309,7 @@ def wrappers(draw):
         ("next((self.expect(kind) for kind in ('a', 'b') for _ in (1, 2)), None)", "", ""),
         ("self.item()", wrapper, "@wrap\n" + block("def item(self):", body)),
     ])
-    return Sample(f"{rule}\nself.expect('b')", f"import contextlib\n{before}", {"item": method})
+    return Form(f"{rule}\nself.expect('b')", f"import contextlib\n{before}", {"item": method})
 
 
 EXPRESSIONS = [
@@ -354,12 +332,12 @@ def evaluation(draw):
     if draw.random() < 0.2:
         takes = [draw.choice(["self.advance()", "self.peek()"]) for _ in range(3)]
         test = f"{draw.choice(['first', 'second', 'third'])} == 'a'"
-        return Sample(f"first, second, third = {', '.join(takes)}\n{either(test)}")
+        return Form(f"first, second, third = {', '.join(takes)}\n{either(test)}")
 
     while True:
         statement = re.sub(r"\$", lambda _: draw.choice(EXPRESSIONS).replace("$", "@"), draw.choice(STATEMENTS))
         if statement.count("@") <= 4:
-            return Sample(re.sub("@", lambda _: 'self.expect("%s")' % draw.choice("abc"), statement), ANYTHING)
+            return Form(re.sub("@", lambda _: 'self.expect("%s")' % draw.choice("abc"), statement), ANYTHING)
 
 
 def choices(draw):
@@ -378,7 +356,7 @@ def choices(draw):
         *[f"if {test()}: self.advance()\nelif {test()}: self.mark()"] * 5,
     ])
     methods = {"word": block("def word(self):", word), "mark": "def mark(self): reached.append(1), self.advance()"}
-    return Sample(rule, "reached = []\nclass Word:\n    def __init__(self, text): pass", methods)
+    return Form(rule, "reached = []\nclass Word:\n    def __init__(self, text): pass", methods)
 
 
 def aliases(draw):
@@ -392,7 +370,7 @@ def aliases(draw):
     ])
     before += "\ndef pass_on(given): widen(given)\ndef widen(listed): listed.append('b')"
     test = f"if self.peek() in {name}: self.advance()"
-    return Sample("\n".join([made, change.format(name), test]), before, {"widen": "def widen(self, count, into): into[count:] = 'b'"})
+    return Form("\n".join([made, change.format(name), test]), before, {"widen": "def widen(self, count, into): into[count:] = 'b'"})
 
 
 def stops(draw):
@@ -412,7 +390,7 @@ def stops(draw):
         cleanup = draw.choice([leave, f"self.accept('c')\n{leave}", f"if {setting}: {leave}", "while True: break"])
         handlers = draw.choice([[], [], ["except SyntaxError: self.expect('c')"], ["except: pass"]])
         rule = block("for _ in (1,):", block("try:", rule), *handlers, block("finally:", cleanup), "self.expect('a')")
-    return Sample(rule, before, modules={"os": "from sys import exit as _exit, exit as abort"})
+    return Form(rule, before, modules={"os": "from sys import exit as _exit, exit as abort"})
 
 
 def endings(draw):
@@ -424,8 +402,8 @@ def endings(draw):
         "try: $.accept('a') or @\nfinally: $.expect('c')", "try: $.expect('a')\nfinally: $.accept('c') or @",
     ]).replace("@", stop) + draw.choice(["\n$.expect('b')", "\n$.expect('b')\nsys.exit(0)"])
     if draw.random() < 0.5:
-        return Sample(code.replace("$", "self"), "import sys")
-    return Sample("self.expect('a')", "import sys", script="p = Parser()\ngive_input(p)\n" + code.replace("$", "p"))
+        return Form(code.replace("$", "self"), "import sys")
+    return Form("self.expect('a')", "import sys", script="p = Parser()\ngive_input(p)\n" + code.replace("$", "p"))
 
 
 OTHER_FILE = """
@@ -460,7 +438,7 @@ def imports(draw):
     ])
     before = "\n".join([before, definition, block("def part(p):", call)]).replace("@", prefix)
     rule = "\n".join(["self.expect('a')", rule.replace("@", prefix), "self.expect('c')"])
-    return Sample(rule, before, {"part": method.replace("@", prefix)}, modules={"other": OTHER_FILE}, is_plain=is_plain)
+    return Form(rule, before, {"part": method.replace("@", prefix)}, modules={"other": OTHER_FILE}, is_plain=is_plain)
 
 
 def second_parsers(draw):
@@ -482,7 +460,7 @@ def second_parsers(draw):
         "init": "def __init__(self, text='', parent=None): self.tokens, self.pos = list(text), 0",
         "item": "def item(self): self.expect('b')",
     }
-    return Sample(f"self.expect('a')\n{code}\nself.expect('c')", "", methods, "\n".join(after), is_plain=is_plain)
+    return Form(f"self.expect('a')\n{code}\nself.expect('c')", "", methods, "\n".join(after), is_plain=is_plain)
 
 
 def makers(draw):
@@ -505,7 +483,7 @@ def makers(draw):
         "def part(p): return Made(p), p.accept('a')",
     ]
     rule = f"self.expect('a')\n{draw.choice(['Made(self)', 'Made(self)', 'build(self)', 'part(self)'])}\nself.expect('c')"
-    return Sample(rule, "\n".join(before), {"marks": "def marks(self): self.accept('b')"}, is_plain="SETTING" not in step)
+    return Form(rule, "\n".join(before), {"marks": "def marks(self): self.accept('b')"}, is_plain="SETTING" not in step)
 
 
 def setters(draw):
@@ -530,7 +508,7 @@ def setters(draw):
         assignment.replace("$", "Node(self)"), "node = Plain()\n" + assignment.replace("$", "node"),
     ])
     methods = {"held": form.replace("$", "self")} if "self.held" in rule else {}
-    return Sample(f"{rule}\nself.expect('c')", "\n".join(before), methods, is_plain="Plain" in rule and "[self" not in rule)
+    return Form(f"{rule}\nself.expect('c')", "\n".join(before), methods, is_plain="Plain" in rule and "[self" not in rule)
 
 
 def counting(draw):
@@ -548,7 +526,7 @@ def counting(draw):
         return f"self.look({draw.choice(['', 'k='])}{first + draw.randint(0, 1)}) == {draw.choice('ab')!r}"
 
     rule = f"if {test()} and {test()}: self.advance(), self.expect('b')\nelif {test()}: self.advance()\nelse: raise SyntaxError"
-    return Sample(rule, "", {"look": look}, options="--peek peek --peek look --consume advance", is_plain=True)
+    return Form(rule, "", {"look": look}, options="--peek peek --peek look --consume advance", is_plain=True)
 
 
 def textless(draw):
@@ -567,7 +545,7 @@ def textless(draw):
     }
     tokens = {("SEG",): "Token('SEG', 'p')", ("ARROW",): "Token('ARROW', None)", ("MARK",): "Token('MARK', '')"}
     before = "import collections\nToken = collections.namedtuple('Token', 'type value')\nreached = []"
-    return Sample(f"token = self.peek()\n{rule}", before, methods, tokens=tokens, has_every_token=False)
+    return Form(f"token = self.peek()\n{rule}", before, methods, tokens=tokens, has_every_token=False)
 
 
 def scripts(draw):
@@ -588,7 +566,7 @@ def scripts(draw):
     ]
     if "need" in body or "change" in body:
         after += ["def need(kind): p.expect(kind)", "def change(): p.rule()"]
-    return Sample("self.expect('a')", after="\n".join(after), script="\n".join([setup, "p = Parser()", "give_input(p)", body]))
+    return Form("self.expect('a')", after="\n".join(after), script="\n".join([setup, "p = Parser()", "give_input(p)", body]))
 
 
 FAMILIES = [
@@ -597,6 +575,4 @@ FAMILIES = [
 ]
 
 if __name__ == "__main__":
-    seeds = map(int, sys.argv[1:] or [0, 60 * len(FAMILIES)])
-    check_seeds(lambda seed, counts: check(FAMILIES[seed % len(FAMILIES)](random.Random(seed // len(FAMILIES))), counts),
-                ["settings that matter", "shadows", "accepted inputs", "examples"], *seeds)
+    check_families(FAMILIES, check, ["settings that matter", "shadows", "accepted inputs", "examples"])

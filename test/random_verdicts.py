@@ -1,18 +1,15 @@
 #!/usr/bin/env python3
 """Writes small parsers that say one thing in many ways, and holds the verdict on every short line against Python's.
 
-A family draws the parsers for one kind of thing. Any of them may use SETTING, which isn't defined in its file.
 To try others: random_verdicts.py FIRST_SEED COUNT
 """
 import collections
 import dataclasses
 import itertools
-import random
 import re
-import sys
 
-from random_forms import block
-from reports import check_seeds, verdicts_on
+from families import Sample, block, check_families, check_notes, owns_up
+from reports import verdicts_on
 
 Token = collections.namedtuple("Token", "kind text")
 KINDS = {"p": "SEGMENT", "a": "vowel", "V": "CLASS", "C": "CLASS", ">": "ARROW"}
@@ -25,20 +22,16 @@ EXPECT = "def expect(self, kind):\n    if self.peek().kind != kind: raise Syntax
 
 
 @dataclasses.dataclass
-class Sample:
-    rule: str  # The body of `Parser.change`. A `REACHED` in it stands first in a branch that mustn't be falsely warned of.
-    methods: dict
-    options: str
-    before: str = ""  # What's defined above the class.
-    after: str = ""
+class Change(Sample):
+    RULE, HELPERS = "change", HELPERS
+
+    is_plain: bool = True
     has_kinds: bool = True  # Otherwise a token is its text, and there's no table.
-    is_plain: bool = True  # There's nothing in it that calls for a note, so no line may depend on one.
     twin: object = None  # Another sample, whose report has to have the same grammar and verdicts.
 
     def lines(self):
-        methods = {**HELPERS, **self.methods, "change": block("def change(self):", self.rule)}
-        source = "\n".join([self.before, block("class Parser:", *methods.values()), self.after])
-        return [line.replace("REACHED", f"reached.add({above})") for above, line in enumerate(source.split("\n"))]
+        """A `REACHED` stands first in a branch that mustn't be falsely warned of."""
+        return [line.replace("REACHED", f"reached.add({above})") for above, line in enumerate(self.source().split("\n"))]
 
 
 def accepted(sample, setting, reached):
@@ -64,17 +57,12 @@ def judged(sample):
     return verdicts_on(sample.lines(), "change", LINES, table, "--peek", "peek", "--consume", "advance", *sample.options.split(), "--typed")
 
 
-def check_report(sample, report, said, counts):
+def check_verdicts(sample, report, said, counts):
     assert not any(re.match(r"starred|wrap|marked|__call__", line) for line in report["Grammar"]), "a decorator is a rule"
-    notes, reached = report.get("Notes", []), set()
-    assert not (sample.is_plain and notes), f"a needless note: {notes}"
+    reached = set()
     off, on = (accepted(sample, setting, reached) for setting in (False, True))
-    if off != on:
-        counts["settings that matter"] += 1
-        assert any("is settled" not in note and "no difference" not in note for note in notes), "the setting has no note"
-
-    # Such a note owns up to verdicts that are wrong when the answer goes one way.
-    if any("the grammar leaves out what it changes" in note for note in notes):
+    check_notes(sample, report, off != on, counts)
+    if owns_up(report):
         return
     for line, words in said.items():
         counts[words[:3]] += 1
@@ -92,15 +80,12 @@ def check_report(sample, report, said, counts):
 
 
 def check(sample, counts):
-    try:
-        report, said = judged(sample)
-        check_report(sample, report, said, counts)
-        if sample.twin:
-            twin, _ = judged(sample.twin)
-            for title in ["Grammar", "Lines, read as change"]:
-                assert report[title] == twin[title], f"its twin differs in {title}: {report['Grammar']} and {twin['Grammar']}"
-    except AssertionError as error:
-        raise AssertionError("\n".join([str(error), sample.options, *sample.lines()])) from None
+    report, said = judged(sample)
+    check_verdicts(sample, report, said, counts)
+    if sample.twin:
+        twin, _ = judged(sample.twin)
+        for title in ["Grammar", "Lines, read as change"]:
+            assert report[title] == twin[title], f"its twin differs in {title}: {report['Grammar']} and {twin['Grammar']}"
 
 
 def branch(test, *body):
@@ -125,7 +110,7 @@ def returned_texts(draw):
     if draw.random() < 0.4:
         methods["peek"] = "def peek(self): return self.tokens[self.pos].text if self.pos < len(self.tokens) - 1 else None"
         rules = [branch(f"self.peek() {test}", "self.eat('CLASS')"), "while self.peek() is not None and self.peek() != 'p':\n    self.eat('CLASS')\n    break"]
-    return Sample(f"{draw.choice(rules)}\nself.eat('SEGMENT')", methods, f"{role} eat")
+    return Change(f"{draw.choice(rules)}\nself.eat('SEGMENT')", "", methods, options=f"{role} eat")
 
 
 def kinds_or_texts(draw):
@@ -153,7 +138,7 @@ def kinds_or_texts(draw):
             block(f"if self.at({(outer := name())}):", branch(f"self.at({name()})", f"self.eat({outer})"), f"self.eat({name()})"),
         ])
 
-    return Sample(f"{step()}\n{step()}", methods, "--peek at --consume eat --accept accept")
+    return Change(f"{step()}\n{step()}", "", methods, options="--peek at --consume eat --accept accept")
 
 
 def chain(name, depth, last, draw):
@@ -179,7 +164,7 @@ def far_errors(draw):
     ][:4 if "setting" in error else 7])
     methods["eat"] = block("def eat(self, kind):", *body)
     rule = "self.eat('SEGMENT')\nself.eat('ARROW')\nself.eat('CLASS')"
-    return Sample(rule, methods, "--consume eat", "import sys", is_plain="setting" not in error and "strictly" not in wrong)
+    return Change(rule, "import sys", methods, options="--consume eat", is_plain="setting" not in error and "strictly" not in wrong)
 
 
 def strings(draw):
@@ -207,7 +192,7 @@ def strings(draw):
         return draw.choice(["'p'", "'>'", "'pxa'", "'Vx>'", "SOUNDS"] + ["*'p>'"] * ("*" in given))
 
     rule = f"self.eat({chars()})\nif self.at({chars()}): self.advance()\nwhile self.accept({chars()}): pass"
-    return Sample(rule, methods, "--peek at --consume eat --accept accept", "SOUNDS = 'axC'", has_kinds=has_kinds)
+    return Change(rule, "SOUNDS = 'axC'", methods, options="--peek at --consume eat --accept accept", has_kinds=has_kinds)
 
 
 def shared_names(draw):
@@ -233,7 +218,7 @@ def shared_names(draw):
     ] * 2 + [("for OTHER in ('a', 'b'): pass", "")] * 4 * ("for name" in rule))
     rule = (rule if "INSIDE" in rule else f"INSIDE\n{rule}").replace("INSIDE", inside) + "\nself.expect('SEGMENT')"
     methods = {"expect": EXPECT, "other": method}
-    twin = Sample(rule, methods, "", f"import enum\n{outside}\n{before}", after, is_plain=False)
+    twin = Change(rule, f"import enum\n{outside}\n{before}", methods, after, is_plain=False)
     return dataclasses.replace(twin, rule=rule.replace("OTHER", word), before=twin.before.replace("OTHER", word), twin=twin)
 
 
@@ -282,7 +267,7 @@ def lookups(draw):
             return re.sub(r"NEEDLESS (.*)", lambda found: needless(found[1]), code).replace("LISTED", listed)
 
         methods = {"expect": EXPECT, "find": block("def find(self, given):", written(method)) * bool(method)}
-        return Sample(written("\n".join(rule)), methods, "--start change", TABLES, is_plain=False)
+        return Change(written("\n".join(rule)), TABLES, methods, options="--start change", is_plain=False)
 
     def looks_up(token):
         return "found = " + lookup.format(token + field)
@@ -310,12 +295,10 @@ def decorators(draw):
         "def item(self): self.expect('SEGMENT')\nitem = starred(item)",
     ] * (use == "@starred"))
     methods = {"expect": EXPECT, "inside": inside, "stars": "def stars(self): self.expect('vowel')" * ("stars" in before + inside), "item": item}
-    return Sample("self.item()\nself.expect('ARROW')", methods, "", f"import functools\n{before}", is_plain=False)
+    return Change("self.item()\nself.expect('ARROW')", f"import functools\n{before}", methods, is_plain=False)
 
 
 FAMILIES = [returned_texts, kinds_or_texts, far_errors, strings, shared_names, lookups, decorators]
 
 if __name__ == "__main__":
-    seeds = map(int, sys.argv[1:] or [0, 60 * len(FAMILIES)])
-    check_seeds(lambda seed, counts: check(FAMILIES[seed % len(FAMILIES)](random.Random(seed // len(FAMILIES))), counts),
-                ["fit", "ref", "typed examples"], *seeds)
+    check_families(FAMILIES, check, ["fit", "ref", "typed examples"])
