@@ -9,7 +9,7 @@ from stet import Action, Form, Module, NotPython
 from translation.decorators import move_decorators
 from translation.facts import find_facts
 from translation.functions import find_functions, find_top_level
-from translation.translator import Translator, as_utf8
+from translation.translator import as_utf8, translator_for
 
 BUILT_INS = dir(builtins) + [f".{name}" for kind in (deque, dict, list, set, str) for name in dir(kind)]
 
@@ -23,7 +23,7 @@ def parse(source):
             tree = ast.parse(source)
         move_decorators(tree)
         facts = find_facts(tree)
-        constants = {key: Translator(value, facts).expression(value) for key, value in facts.constants.values.items()}
+        constants = {key: translator_for(value, facts).expression(value) for key, value in facts.constants.values.items()}
         functions = list(find_functions(tree, facts, owner="", in_class=None, ancestors={}))
         top_level = find_top_level(tree, facts)
         for part in [*functions, *constants.values(), *top_level.body]:

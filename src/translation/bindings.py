@@ -5,7 +5,7 @@ from itertools import product
 
 from stet import Binding
 
-from .changes import changed_names, place_changed_by
+from .changes import place_changed_by
 from .classes import is_enum
 from .trees import FUNCTIONS, assignments, nodes_in
 
@@ -13,13 +13,13 @@ from .trees import FUNCTIONS, assignments, nodes_in
 class Constants:
     """Sorts what's assigned at the top level or in a class into `values`, which never change, and `variables`."""
 
-    def __init__(self, tree, nodes, classes, lent_lists):
+    def __init__(self, tree, nodes, classes, lent_lists, changed):
         self.classes, self.changes = classes, find_changes(nodes, classes, lent_lists)
 
         # An enum's members are known by their names, whatever their values are.
         outermost = [node for node in nodes_in(tree.body, FUNCTIONS) if isinstance(node, ast.ClassDef) and not is_enum(node)]
         assigned = assignments(tree) + [(f"{node.name}.{name}", value) for node in outermost for name, value in assignments(node)]
-        self.variables = {name for name in changed_names(tree, lent_lists) if name[0] != "."}
+        self.variables = {name for name in changed if name[0] != "."}
         self.variables |= {key for key, count in Counter(key for key, _ in assigned).items() if count > 1}
         self.variables |= {key for key, value in assigned if isinstance(value, (ast.IfExp, ast.BoolOp))}
         self.variables |= {f"{node.name}.{name}" for node in outermost for name in classes.own[node] if self.is_changed([node], name)}

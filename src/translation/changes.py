@@ -24,10 +24,10 @@ def place_changed_by(node, lent_lists):
     return node if is_assigned or node in lent_lists else object_changed_by(node)
 
 
-def changed_names(tree, lent_lists):
+def changed_names(nodes, lent_lists):
     """Returns the names whose values may change other than by a plain assignment in their own scope."""
     names = set()
-    for node in ast.walk(tree):
+    for node in nodes:
         names.update(node.names if isinstance(node, (ast.Global, ast.Nonlocal)) else [spelling(place_changed_by(node, lent_lists))])
     return names - {None}
 

@@ -6,7 +6,7 @@ from stet import Action, Function, Parameter, Statement
 from .decorators import may_wrap
 from .searches import catches_in
 from .stops import stops_with_zero
-from .translator import Translator, function_name, unknown
+from .translator import Translator, function_name, translator_for, unknown
 from .trees import FUNCTIONS, SCOPES, nodes_in, spelling, split_by_scope
 
 
@@ -27,7 +27,7 @@ def find_functions(parent, facts, owner, in_class, ancestors):
 
 
 def translate_function(node, facts, owner, in_class, is_conditional):
-    translator, is_method = Translator(node, facts), in_class is not None
+    translator, is_method = translator_for(node, facts), in_class is not None
     signature = node.args
     positional = signature.posonlyargs + signature.args
     fallbacks = [None] * (len(positional) - len(signature.defaults)) + signature.defaults
@@ -48,7 +48,7 @@ def translate_function(node, facts, owner, in_class, is_conditional):
         body.append(Statement(line, Action.give(translator.expression(node.body))))
     else:
         if any(stops_with_zero(each, facts.stops) for each in own_nodes):
-            body_if_outermost = body + Translator(node, facts, is_outermost=True).block(node.body)
+            body_if_outermost = body + Translator(facts, translator.shared, is_outermost=True).block(node.body)
         body += translator.block(node.body)
     return Function(
         name=function_name(node),
@@ -72,18 +72,18 @@ def translate_function(node, facts, owner, in_class, is_conditional):
 
 def find_top_level(tree, facts):
     """Returns the code outside any function, as one. Its variables are local, but for those that are shared or are settings."""
-    translator = Translator(tree, facts, is_outermost=True)
+    shared = set(facts.changed)
     for node in nodes_in(tree.body, FUNCTIONS):
         if isinstance(node, FUNCTIONS):
-            translator.shared |= free_names(node)
+            shared |= free_names(node)
         match node:
             case ast.Name(id=name) if name.isupper():
-                translator.shared.add(name)
+                shared.add(name)
             case ast.Assign([ast.Name(id=name)], ast.Constant()) | ast.AnnAssign(ast.Name(id=name), _, ast.Constant()) if name in facts.constants.values:
-                translator.shared.add(name)
+                shared.add(name)
             case ast.FunctionDef(name=name) | ast.ClassDef(name=name):
-                translator.shared.add(name)
-    own_nodes = nodes_in(tree.body)
+                shared.add(name)
+    translator, own_nodes = Translator(facts, shared, is_outermost=True), nodes_in(tree.body)
     return Function(
         name="top_level", line=0, owner="", in_class=None, is_property=False, sets=None, takes_self=False,
         is_conditional=False, is_generator=False, is_decorator=False, decorators=[], parameters=[],

@@ -64,12 +64,16 @@ def catches_all(handlers):
     return not may_raise and any(handler.type is None for handler in handlers)
 
 
+def translator_for(code, facts):
+    return Translator(facts, changed_names(ast.walk(code), facts.lent_lists))
+
+
 class Translator:
     """Translates one function, the top level, or one constant's value."""
 
-    def __init__(self, scope, facts, is_outermost=False):
-        self.facts, self.is_outermost = facts, is_outermost
-        self.shared = changed_names(scope, facts.lent_lists)
+    def __init__(self, facts, shared, is_outermost=False):
+        """`shared` has the names that aren't plain locals. In outermost code, a stop with status 0 is a return."""
+        self.facts, self.shared, self.is_outermost = facts, shared, is_outermost
 
     def lookups(self, nodes):
         found = []
