@@ -203,12 +203,14 @@ A lookup such as `SOUNDS[self.advance()]` counts as a test of the token. But a l
 - It doesn't find shadows that are cast by backtracking. One that's cast by `peek(1)` is only found if
   it's total, and if both tests peek ahead in one rule with nothing read between them.
 
-### Size and speed
+### Size, speed and crashes
 - A rule with 200 options in a row takes half a second, and one with 1,000 more than half a minute. The
   time doubles with each level of helpers that call the next one twice.
 - Five thousand lines take under a second to check. They take about 20 seconds if each is refused at a
   choice of 200 alternatives, and 150 if those all peek ahead.
 - Code that's nested more than about 75 blocks or 115 operators deep is refused.
+- The command may crash on a `finally` whose `break` or `continue` cancels a `return`, and on a `break`
+  outside any loop (bugs).
 
 ## What's proved, and what's only tested
 

@@ -94,8 +94,8 @@ pub fn Catalog.new(take module: Module, helpers: [Helper], has_top_level: Bool =
   catalog.find_holders()
   catalog.uses = List.filled_by(catalog.locals.size, id => catalog.find_uses(id))
 
-  // The effects are found twice, since lookups and decorators both go by them and add to them. Only
-  // the effects say which lookups just lead to an error, and which decorators read.
+  // The effects are found twice, since lookups and decorators both go by them and add to them. It
+  // takes the effects to tell which lookups only lead to an error, and which decorators read.
   catalog.effects = catalog.find_effects()
   catalog.find_never_returning()
   catalog.find_lookups()

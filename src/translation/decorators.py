@@ -2,7 +2,7 @@
 import ast
 from collections import defaultdict
 
-from .trees import FUNCTIONS, nodes_in, spelling
+from .trees import FUNCTIONS, nodes_in, spelling, walk
 
 PLAIN_DECORATORS = {
     "abstractmethod", "classmethod", "contextmanager", "final", "override", "property", "setter", "staticmethod", "wraps",
@@ -47,11 +47,11 @@ def find_decorators(nodes, scopes, classes):
         return named + [use for use in uses[f".{node.name}"] if use not in heads or own in classes.of(use.value)]
 
     def calls_parameter(node):
-        return any(isinstance(each, ast.Call) and scopes.homes.get(each.func) is node for each in ast.walk(node))
+        return any(isinstance(each, ast.Call) and scopes.homes.get(each.func) is node for each in walk(node))
 
     candidates = [node for node in nodes if isinstance(node, (ast.FunctionDef, ast.ClassDef))]
     candidates = [node for node in candidates if heads.intersection(uses_of(node)) or uses_of(node) and calls_parameter(node)]
     marked = set()
-    while found := [node for node in candidates if node not in marked and (outer := set(uses_of(node)) - set(ast.walk(node))) and outer <= heads | marked]:
-        marked.update(*map(ast.walk, found))
+    while found := [node for node in candidates if node not in marked and (outer := set(uses_of(node)) - set(walk(node))) and outer <= heads | marked]:
+        marked.update(*map(walk, found))
     return marked

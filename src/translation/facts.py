@@ -10,6 +10,7 @@ from .scopes import Scopes, find_renamed
 from .searches import find_searches
 from .setters import Setters
 from .stops import find_stops
+from .trees import walk
 
 
 class Facts(NamedTuple):
@@ -29,7 +30,7 @@ class Facts(NamedTuple):
 
 def find_facts(tree):
     """Each pass is handed the results that it needs, and none of them changes the tree."""
-    nodes = list(ast.walk(tree))
+    nodes = walk(tree)
     lent_lists = find_lent_lists(nodes)
     changed = changed_names(nodes, lent_lists)
     scopes = Scopes(tree)

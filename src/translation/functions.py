@@ -7,11 +7,11 @@ from .decorators import may_wrap
 from .searches import catches_in
 from .stops import stops_with_zero
 from .translator import Translator, function_name, translator_for, unknown
-from .trees import FUNCTIONS, SCOPES, nodes_in, spelling, split_by_scope
+from .trees import FUNCTIONS, SCOPES, children, nodes_in, spelling, split_by_scope, walk
 
 
 def find_functions(parent, facts, owner, in_class, ancestors):
-    for node in ast.iter_child_nodes(parent):
+    for node in children(parent):
         if isinstance(node, ast.ClassDef):
             bases = [ancestors[name] for name in map(ast.unparse, node.bases) if name in ancestors]
             ancestors[node.name] = bases[0] if bases else node.name
@@ -92,14 +92,14 @@ def find_top_level(tree, facts):
 
 
 def free_names(function):
-    nodes = list(ast.walk(function))
+    nodes = walk(function)
     bound = {node.id for node in nodes if isinstance(node, ast.Name) and isinstance(node.ctx, ast.Store)}
     bound |= {node.arg for node in nodes if isinstance(node, ast.arg)}
     return {node.id for node in nodes if isinstance(node, ast.Name)} - bound
 
 
 def yields(parent):
-    inside = [node for node in ast.iter_child_nodes(parent) if not isinstance(node, FUNCTIONS)]
+    inside = [node for node in children(parent) if not isinstance(node, FUNCTIONS)]
     return any(isinstance(node, (ast.Yield, ast.YieldFrom)) or yields(node) for node in inside)
 
 
@@ -115,7 +115,7 @@ def terms(node, sign=1):
 
 def lowered_by_one(function):
     """Returns the parameters that a function subtracts 1 from, directly or once they're in another variable."""
-    nodes, found = nodes_in(ast.iter_child_nodes(function)), set()
+    nodes, found = nodes_in(children(function)), set()
     offsets = {node.arg: (node.arg, 0) for node in nodes if isinstance(node, ast.arg)}
     sums = [node for node in nodes if isinstance(node, (ast.BinOp, ast.Assign, ast.AugAssign))]
     for node in sorted(sums, key=lambda node: (node.end_lineno, node.end_col_offset, isinstance(node, ast.stmt))):

@@ -1,7 +1,7 @@
 """Whose variable each name is, by Python's rules of scope."""
 import ast
 
-from .trees import COMPREHENSIONS, FUNCTIONS, SCOPES, nodes_in, spelling, split_by_scope
+from .trees import COMPREHENSIONS, FUNCTIONS, SCOPES, children, nodes_in, spelling, split_by_scope, walk
 
 
 class Scopes:
@@ -19,7 +19,7 @@ class Scopes:
                 self.homes[node] = next((scope for at, (scope, bound) in enumerate(scopes) if node.id in bound and is_seen(node, scope, at)), tree)
                 self.in_class[node] = next((scope for scope, _ in scopes if isinstance(scope, ast.ClassDef)), None)
             else:
-                pending += [(part, scopes) for part in ast.iter_child_nodes(node)]
+                pending += [(part, scopes) for part in children(node)]
 
     def key(self, node):
         """Returns what's the same for each use of one variable, or of any attribute with one name."""
@@ -31,9 +31,9 @@ class Scopes:
 
 def names_bound_by(scope):
     if isinstance(scope, COMPREHENSIONS):
-        return {node.id for each in scope.generators for node in ast.walk(each.target) if isinstance(node, ast.Name)}
+        return {node.id for each in scope.generators for node in walk(each.target) if isinstance(node, ast.Name)}
     nodes, bound = nodes_in(split_by_scope(scope)[1]), set()
-    looped = {inner for node in nodes if isinstance(node, ast.comprehension) for inner in ast.walk(node.target)}
+    looped = {inner for node in nodes if isinstance(node, ast.comprehension) for inner in walk(node.target)}
     for node in nodes + (nodes_in([scope.args]) if isinstance(scope, FUNCTIONS) else []):
         match node:
             case ast.Name(id=name, ctx=ast.Store()) | ast.arg(arg=name) if node not in looped:
@@ -57,7 +57,7 @@ def find_renamed(nodes, scopes):
     if not any(isinstance(node, COMPREHENSIONS) for node in nodes):
         return renamed
     for scope in (node for node in nodes if isinstance(node, (ast.Module, *FUNCTIONS))):
-        inside = nodes_in(ast.iter_child_nodes(scope))
+        inside = nodes_in(children(scope))
         homes = {node: scopes.homes[node] for node in inside if isinstance(node, ast.Name)}
         taken = {node.id for node, home in homes.items() if not isinstance(home, COMPREHENSIONS)}
         taken |= {node.arg for node in inside if isinstance(node, ast.arg)}

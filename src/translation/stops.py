@@ -1,14 +1,14 @@
 """The calls that stop the program."""
 import ast
 
-from .trees import SCOPES, nodes_in
+from .trees import SCOPES, children, nodes_in
 
 STOPS = {"quit", "exit", "sys.exit", "os._exit", "os.abort"}
 
 
 def find_stops(scope, outer):
     """Returns each call that stops the program. `outer` has what names stand for, or "" if they're the file's own."""
-    nodes, meanings, aliases = nodes_in(ast.iter_child_nodes(scope)), dict(outer), set()
+    nodes, meanings, aliases = nodes_in(children(scope)), dict(outer), set()
 
     def meaning(node):
         match node:

@@ -8,7 +8,7 @@ from stet import Action, Argument, Arm, Binding, Expression, ForLoop, Form, Lite
 
 from .changes import changed_names
 from .stops import stops_with_zero
-from .trees import COMPREHENSIONS, has_call, is_suppress, nodes_in, ways_out
+from .trees import COMPREHENSIONS, children, has_call, is_suppress, nodes_in, walk, ways_out
 
 
 def as_utf8(text):
@@ -65,7 +65,7 @@ def catches_all(handlers):
 
 
 def translator_for(code, facts):
-    return Translator(facts, changed_names(ast.walk(code), facts.lent_lists))
+    return Translator(facts, changed_names(walk(code), facts.lent_lists))
 
 
 class Translator:
@@ -130,7 +130,7 @@ class Translator:
                 return just(Action.decide([Arm(self.expression(node.test), [])], just(Action.reject)))
             case ast.Match():
                 setup, subject = stash(self.expression(node.subject))
-                patterns = [each for case in node.cases for each in ast.walk(case.pattern)]
+                patterns = [each for case in node.cases for each in walk(case.pattern)]
                 has_one_class = len({ast.unparse(each.cls) for each in patterns if isinstance(each, ast.MatchClass)}) == 1
                 return [setup] + just(Action.decide([self.case(subject, case, has_one_class) for case in node.cases], []))
             case ast.While():
@@ -164,7 +164,7 @@ class Translator:
         return Action.give(nothing(call.lineno)) if self.is_outermost and stops_with_zero(call, self.facts.stops) else Action.reject
 
     def parts(self, node):
-        return [self.evaluate(part) for part in ast.iter_child_nodes(node) if isinstance(part, ast.expr)]
+        return [self.evaluate(part) for part in children(node) if isinstance(part, ast.expr)]
 
     def evaluate(self, node):
         return Statement(node.lineno, Action.evaluate(self.expression(node)))
@@ -246,7 +246,7 @@ class Translator:
         line, source = node.lineno, f"{subject.source} matches {ast.unparse(node)}"
         always = Expression(line, "True", Form.literal(Literal.boolean(True)))
         has_shape = unknown(line, source, [Statement(line, Action.evaluate(subject))])
-        names_value = any(isinstance(each, ast.MatchValue) for each in ast.walk(node))
+        names_value = any(isinstance(each, ast.MatchValue) for each in walk(node))
 
         def all_match(shape, pairs):
             return combined(Form.all_of, shape + [self.pattern(part, pattern, has_one_class) for part, pattern in pairs])

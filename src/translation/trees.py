@@ -11,12 +11,29 @@ def spelling(node):
     return node.id if isinstance(node, ast.Name) else "." + node.attr if isinstance(node, ast.Attribute) else None
 
 
+def children(node):
+    """Like `ast.iter_child_nodes`, but quicker, and without the `Load` or `Store` that every name has."""
+    found = []
+    for field in node._fields:
+        value = getattr(node, field, None)
+        if isinstance(value, list):
+            found += [each for each in value if isinstance(each, ast.AST)]
+        elif field != "ctx" and isinstance(value, ast.AST):
+            found.append(value)
+    return found
+
+
+def walk(node):
+    """Returns a node and all that's in it, each before its parts."""
+    return nodes_in([node], closed=())
+
+
 def nodes_in(parents, closed=SCOPES):
     """Returns these nodes and all that's in them, but for the insides of those whose types are `closed`."""
     nodes = list(parents)
     for node in nodes:
         if not isinstance(node, closed):
-            nodes += ast.iter_child_nodes(node)
+            nodes += children(node)
     return nodes
 
 
@@ -28,7 +45,7 @@ def split_by_scope(scope):
         return [first.iter], [first.target, *first.ifs, *others, *results]
     inside = [scope.body] if isinstance(scope, ast.Lambda) else scope.body
     inner = set(inside)
-    return [part for part in ast.iter_child_nodes(scope) if part not in inner], inside
+    return [part for part in children(scope) if part not in inner], inside
 
 
 def assignments(scope):
@@ -43,7 +60,7 @@ def assignments(scope):
 
 
 def has_call(tree):
-    return any(isinstance(node, ast.Call) for node in ast.walk(tree))
+    return any(isinstance(node, ast.Call) for node in walk(tree))
 
 
 def is_suppress(node):
