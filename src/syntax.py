@@ -7,7 +7,7 @@ from collections import deque
 from stet import Action, Form, Module, NotPython
 
 from translation.decorators import move_decorators
-from translation.facts import find_facts
+from translation.facts import Facts
 from translation.functions import find_functions, find_top_level
 from translation.translator import as_utf8, translator_for
 
@@ -22,7 +22,7 @@ def parse(source):
         with warnings.catch_warnings(action="ignore"):
             tree = ast.parse(source)
         move_decorators(tree)
-        facts = find_facts(tree)
+        facts = Facts(tree)
         constants = {key: translator_for(value, facts).expression(value) for key, value in facts.constants.values.items()}
         functions = list(find_functions(tree, facts, owner="", in_class=None, ancestors={}))
         top_level = find_top_level(tree, facts)

@@ -52,7 +52,7 @@ def is_seen(name, scope, distance):
 
 
 def find_renamed(nodes, scopes):
-    """A comprehension is traced as a part of its function, so its variable gets a new name if another has the same."""
+    """Returns a new name for each use of a comprehension's variable that would clash, since that's traced in its function."""
     renamed = {}
     if not any(isinstance(node, COMPREHENSIONS) for node in nodes):
         return renamed

@@ -1,7 +1,6 @@
 """The lookups that may fail to find their key, and where their errors are caught."""
 import ast
 from collections import defaultdict
-from typing import NamedTuple
 
 from stet import Catch
 
@@ -12,13 +11,13 @@ DEFAULTING = {"Counter", "defaultdict"}
 LOOKUP_ERRORS = {"KeyError": {"KeyError", "LookupError"}, "ValueError": {"ValueError"}}
 
 
-class Search(NamedTuple):
+class Search:
     """What a lookup looks for, and where."""
-    key: ast.expr
-    table: ast.expr | None  # None if what's in it can't be read from the file.
-    table_name: str
-    error: str
-    members: tuple = ()  # If the table is an enum's values, the symbol for each one.
+
+    def __init__(self, key, table, table_name, error, members=()):
+        self.key, self.table_name, self.error = key, table_name, error
+        self.table = table  # None if what's in it can't be read from the file.
+        self.members = list(members)  # If the table is an enum's values, the symbol for each one.
 
 
 def find_searches(nodes, scopes, classes):
@@ -75,7 +74,7 @@ def enum_search(node, key, enum, lineage, scopes, classes):
     is_plain &= all(isinstance(value, (ast.Constant, ast.Name, ast.Attribute)) for value in members.values())
     values = [value for value in members.values() if scopes.homes.get(value) is not lineage[0]]
     symbols = [classes.symbol(lineage[0], name) for name, value in members.items() if value in values]
-    return Search(key, listing(values) if is_plain else None, ast.unparse(enum), "ValueError", tuple(symbols))
+    return Search(key, listing(values) if is_plain else None, ast.unparse(enum), "ValueError", symbols)
 
 
 def catches_in(nodes):

@@ -82,7 +82,7 @@ class Translator:
                 listed = self.expression(search.table) if search.table else unknown(node.lineno, search.table_name)
                 form = Form.member(self.expression(search.key), listed._replace(source=search.table_name))
                 test = Expression(node.lineno, f"{ast.unparse(search.key)} in {search.table_name}", form)
-                found.append(Lookup(line=node.lineno, source=ast.unparse(node), test=test, error=search.error, members=list(search.members)))
+                found.append(Lookup(line=node.lineno, source=ast.unparse(node), test=test, error=search.error, members=search.members))
         return found
 
     def parameter(self, node, fallback, lowered):
